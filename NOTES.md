@@ -1,0 +1,17 @@
+# Notes
+
+## Open questions
+- **Is a reading a whole repetition?** I took it to be one: a start, an end and a mean bar speed. The broker doesn't look for repetitions in raw samples.
+- **Should a credit ever be taken back?** A repetition is judged on the tablet reports that have arrived. If a later report contradicts them, it counts against the repetitions that aren't credited yet, and what coaches were already told stands.
+- **Should anything be saved?** The spec asks for a broker, so nothing is. A coach gets only what happens while they're connected, and a restart forgets everything, including unfinished sets.
+- **May any coach follow any athlete?** For now, yes. The broker has no roster of squads.
+- **Do the devices' clocks agree?** The join assumes so, and leaves no margin around a handover.
+
+## Rules that must always hold
+1. A repetition goes to whoever held the rack when it was measured, however late it arrives.
+2. Nobody is credited by guesswork. A repetition with no clear owner is reported as unassigned.
+3. A set never mixes athletes or loads.
+4. No repetition that the broker accepted is lost, and none is counted twice.
+5. A coach gets what they asked for about the athletes they follow, and nothing about anyone else.
+6. A coach is warned when speed first drops their chosen amount below the set's best, and never for less.
+7. A slow or broken client doesn't hold up the rest of the gym.
