@@ -1,0 +1,17 @@
+// The values that the rest of the program talks about.
+
+// Names are lower case only, so that "Ann" and "ann" can't be taken for two people.
+pub type Name = Text
+  where 1 <= it.size <= 64 and it.bytes.all(byte => byte is 'a'..='z' | '0'..='9' | '-' | '_' | '.')
+
+pub type MetersPerSecond = Decimal(3)
+pub type Speed = MetersPerSecond where 0 < it <= 100
+
+// One repetition, timed by the sensor's clock.
+pub data Rep { start: Moment, end: Moment, speed: Speed } where start < end
+
+pub fn Rep.overlaps(self, other: Rep) -> Bool { @start < other.end and other.start < @end }
+
+// Why a command wasn't carried out. The client is sent the case's name.
+pub type Refusal =
+  | overlap  // The rack already has a different repetition at that time.

@@ -1,0 +1,29 @@
+// follow-the-lifter --listen HOST:PORT
+//
+// A broker between rack sensors, rack tablets and coaches. README.md describes the protocol.
+import cli
+import net
+import tasks
+import server/listener
+import ./broker { Shared }
+import ./talk
+
+data Options is cli.Cli {
+  listen: net.Address,  // where sensors, tablets and coaches connect
+}
+
+// The exit code is 2 for a bad setting, and 1 for any other failure.
+fn main() {
+  Options { listen: address } = cli.read<Options>("follow-the-lifter")
+  with Shared = broker.new() {
+    has_listened = listener.serve(
+      address.host,
+      address.port,
+      talk.options,
+      port => Console.line("listening on {address.line_with_port(port)}"),
+      connection => talk.handle_connection(edit connection),
+      talk.send_goodbye,
+    )
+    if not has_listened { tasks.quit(1) }
+  }
+}
