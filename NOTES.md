@@ -15,3 +15,7 @@
 5. A coach gets what they asked for about the athletes they follow, and nothing about anyone else.
 6. A coach is warned when speed first drops their chosen amount below the set's best, and never for less.
 7. A slow or broken client doesn't hold up the rest of the gym.
+
+## Other rules
+- If two stays that agree on the athlete and the load both cover a repetition, it belongs to the later one.
+- An athlete who steps in to two racks in the same millisecond is credited on neither.

@@ -7,10 +7,19 @@ pub type Name = Text
 pub type MetersPerSecond = Decimal(3)
 pub type Speed = MetersPerSecond where 0 < it <= 100
 
+pub type Kilograms = Decimal(2)
+pub type Load = Kilograms where 0 <= it <= 10_000
+
 // One repetition, timed by the sensor's clock.
 pub data Rep { start: Moment, end: Moment, speed: Speed } where start < end
 
 pub fn Rep.overlaps(self, other: Rep) -> Bool { @start < other.end and other.start < @end }
+
+// An athlete stepped in to a rack with this load on the bar. Changing the load starts a new turn.
+pub data Turn { athlete: Name, rack: Name, load: Load, from: Moment }
+
+// A tablet's word that a turn went on at least until then. It says nothing about any later time.
+pub data Stay { turn: Turn, until: Moment } where turn.from <= until
 
 // Why a command wasn't carried out. The client is sent the case's name.
 pub type Refusal =

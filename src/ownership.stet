@@ -1,0 +1,45 @@
+// Decides whose a repetition is. Only the times at which things were measured count, and never the
+// times at which they were reported.
+import shared_state { Table }
+import ./lifting { Name, Rep, Stay, Turn }
+
+// Each athlete's recent turns, on every rack.
+pub type TurnsByAthlete = Table<Name, List<Turn>>
+
+// Why a repetition has no clear owner. Coaches are sent the case's name.
+pub type Doubt =
+  | nobody     // No tablet report covers any of it.
+  | partial    // Reports touch it, but none covers all of it.
+  | contested  // Another athlete or load was reported on the rack.
+  | elsewhere  // The athlete had stepped in to another rack.
+
+pub type Verdict = owned(Turn) | unclear(Doubt)
+
+// `stays` are those of the rack that the repetition was measured on.
+pub fn judge(rep: Rep, stays: [Stay], turns: TurnsByAthlete) -> Verdict {
+  latest = stays.filter(stay => covers(stay, rep)).max_by(stay => stay.turn.from)
+    else return :unclear(if stays.any(stay => touches(stay, rep)) { :partial } else { :nobody })
+
+  turn = latest.turn
+  if stays.any(other => contests(other, turn, rep)) { return :unclear(:contested) }
+  if has_moved_on(turn, rep, turns) { return :unclear(:elsewhere) }
+  :owned(turn)
+}
+
+fn covers(stay: Stay, rep: Rep) -> Bool { stay.turn.from <= rep.start and rep.end <= stay.until }
+
+fn touches(stay: Stay, rep: Rep) -> Bool { stay.turn.from < rep.end and rep.start < stay.until }
+
+// A different athlete or load spoils a turn by being reported during the repetition, or by stepping
+// in at any time since the turn began.
+fn contests(other: Stay, turn: Turn, rep: Rep) -> Bool {
+  differs = other.turn.athlete != turn.athlete or other.turn.load != turn.load
+  differs and (touches(other, rep) or turn.from <= other.turn.from < rep.end)
+}
+
+// An athlete who walks off without stepping out is still shown on the old rack's tablet, while
+// someone else may be lifting there.
+fn has_moved_on(turn: Turn, rep: Rep, turns: TurnsByAthlete) -> Bool {
+  own_turns = turns.get(turn.athlete) else return false
+  own_turns.any(other => other.rack != turn.rack and turn.from <= other.from < rep.end)
+}
