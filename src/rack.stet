@@ -1,13 +1,95 @@
-// What has happened on one rack.
-import ./lifting { Refusal, Rep }
+// Joins one rack's two streams by time: the sensor's repetitions and the tablet's stays. Either may
+// be late or out of order.
+import ./events { Credit, Event }
+import ./lifting { Name, Refusal, Rep, Stay }
+import ./ownership { Doubt, TurnsByAthlete }
 
-pub type Rack { reps: List<Rep> = [] }
+// How long a repetition waits for the tablet before it's reported as unassigned.
+const tablet_wait = 2s
 
-pub fn Rack.new() -> Rack { Rack {} }
+// A repetition with no owner yet. `report_at` is none once it has been reported as unassigned, and
+// it can still be credited after that.
+data Unowned { rep: Rep, doubt: Doubt, report_at: Moment? }
+
+pub type Rack {
+  name: Name,
+  stays: List<Stay> = [],
+  unowned: List<Unowned> = [],  // in the order they were measured
+  credited: List<Rep> = [],
+}
+
+pub fn Rack.new(name: Name) -> Rack { Rack { name } }
 
 // A sensor that reconnects may send a repetition again, which changes nothing.
-pub fn Rack.record_rep(edit self, rep: Rep) {
-  if @reps.has(rep) { return }
-  if @reps.any(known => known.overlaps(rep)) { fail Refusal.overlap }
-  @reps.push(rep)
+pub fn Rack.record_rep(edit self, rep: Rep, turns: TurnsByAthlete, now: Moment) -> List<Event> {
+  if @any_rep(known => known == rep) { return [] }
+  if @any_rep(known => known.overlaps(rep)) { fail Refusal.overlap }
+
+  match ownership.judge(rep, @stays, turns) {
+    :owned(turn) => [@credit(Credit { turn, rep })]
+    :unclear(doubt) => {
+      position = @unowned.partition_point(waiting => waiting.rep.end < rep.end)
+      @unowned.insert(position, Unowned { rep, doubt, report_at: now + tablet_wait })
+      []
+    }
+  }
+}
+
+fn Rack.any_rep(self, matches: fn(Rep) -> Bool) -> Bool {
+  @unowned.any(waiting => matches(waiting.rep)) or @credited.any(rep => matches(rep))
+}
+
+fn Rack.credit(edit self, credit: Credit) -> Event {
+  @credited.push(credit.rep)
+  :credited(credit)
+}
+
+// Records a new stay or lengthens a known one, and credits the repetitions that were waiting for
+// it.
+pub fn Rack.record_stay(edit self, stay: Stay, turns: TurnsByAthlete) -> List<Event> {
+  var news_from = stay.turn.from
+  if edit @stays.first_where(known => known.turn == stay.turn) is some(known) {
+    if stay.until <= known.until { return [] }
+    news_from = replace(edit known, stay).until
+  } else {
+    @stays.push(stay)
+  }
+
+  @judge_again(news_from, stay.until, turns)
+}
+
+// Looks again at the unowned repetitions that touch a span of time.
+fn Rack.judge_again(edit self, from: Moment, until: Moment, turns: TurnsByAthlete) -> List<Event> {
+  var news = List<Event>()
+  for waiting in replace(edit @unowned, []) {
+    rep = waiting.rep
+    if rep.end <= from or until <= rep.start {
+      @unowned.push(waiting)
+      continue
+    }
+
+    match ownership.judge(rep, @stays, turns) {
+      :owned(turn) => news.push(@credit(Credit { turn, rep }))
+      :unclear(doubt) => @unowned.push(Unowned { ..waiting, doubt })
+    }
+  }
+
+  news
+}
+
+fn Unowned.is_due(self, now: Moment) -> Bool { @report_at is some(due) and due <= now }
+
+// Whether `pass_time` would report anything.
+pub fn Rack.has_news(self, now: Moment) -> Bool { @unowned.any(waiting => waiting.is_due(now)) }
+
+// Reports the repetitions that have waited long enough for an owner.
+pub fn Rack.pass_time(edit self, now: Moment) -> List<Event> {
+  var news = List<Event>()
+  for edit waiting in @unowned {
+    if not waiting.is_due(now) { continue }
+    waiting.report_at = none
+    news.push(:unassigned(@name, waiting.rep, waiting.doubt))
+  }
+
+  news
 }

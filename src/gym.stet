@@ -1,0 +1,34 @@
+// All of the racks. Each method takes the broker's time, and returns what coaches should be told.
+import shared_state { Table, Visitor }
+import ./events { Event }
+import ./lifting { Name, Rep, Stay }
+import ./ownership { TurnsByAthlete }
+import ./rack { Rack }
+
+pub type Gym { racks: Table<Name, Rack> = Table(), turns: TurnsByAthlete = Table() }
+
+pub fn Gym.new() -> Gym { Gym {} }
+
+pub fn Gym.visit_tables(edit self, edit visitor: Visitor) {
+  @racks.visit(edit visitor)
+  @turns.visit(edit visitor)
+}
+
+pub fn Gym.record_rep(edit self, rack: Name, rep: Rep, now: Moment) -> List<Event> {
+  @racks.get_or_insert(rack, Rack(rack)).record_rep(rep, @turns, now)
+}
+
+pub fn Gym.record_stay(edit self, stay: Stay) -> List<Event> {
+  turn = stay.turn
+  @turns.get_or_insert(turn.athlete, []).push_unique(turn)
+  @racks.get_or_insert(turn.rack, Rack(turn.rack)).record_stay(stay, @turns)
+}
+
+pub fn Gym.pass_time(edit self, now: Moment) -> List<Event> {
+  var news = List<Event>()
+  for name in @racks.keys_where((_, rack) => rack.has_news(now)).sorted() {
+    news.append(@racks.at_to_edit(name).pass_time(now))
+  }
+
+  news
+}

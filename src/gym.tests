@@ -1,0 +1,68 @@
+import ./samples { at, rep_at, stay_of }
+
+// Describes each event in a few words, with the second at which its repetition began.
+fn brief(news: [Event]) -> List<Text> {
+  news.map(event => match event {
+    :credited(credit) => "{credit.turn.athlete} {credit.rep.start.seconds()}"
+    :unassigned(_, rep, doubt) => "{doubt.name} {rep.start.seconds()}"
+  })
+}
+
+fn Gym.lift(edit self, start: Int, now: Int) -> List<Text> {
+  brief(@record_rep("r1", rep_at(start, start + 2), at(now)))
+}
+
+fn Gym.report(edit self, stay: Stay) -> List<Text> { brief(@record_stay(stay)) }
+
+fn Gym.tick(edit self, now: Int) -> List<Text> { brief(@pass_time(at(now))) }
+
+test "a repetition waits until the tablet has vouched for all of it" {
+  var gym = Gym()
+  expect gym.report(stay_of("ann", 0, 10)) == []
+  expect gym.lift(10, now: 12) == []
+  expect gym.report(stay_of("ann", 0, 11)) == []
+  expect gym.report(stay_of("ann", 0, 12)) == ["ann 10"]
+  expect gym.tick(14) == []
+}
+
+test "a late reading goes to the earlier athlete" {
+  var gym = Gym()
+  _ = gym.report(stay_of("ann", 0, 20))
+  _ = gym.report(stay_of("bob", 20, 600))
+  expect gym.lift(590, now: 600) == ["bob 590"]
+  expect gym.lift(10, now: 600) == ["ann 10"]
+}
+
+test "a silent tablet leaves repetitions unassigned, until it says who was there" {
+  var gym = Gym()
+  _ = gym.report(stay_of("ann", 0, 10))
+  expect gym.lift(24, now: 26) + gym.lift(20, now: 26) == []
+  expect gym.tick(27) == []
+  expect gym.tick(28) == ["nobody 20", "nobody 24"]
+  expect gym.tick(29) == []
+  expect gym.report(stay_of("bob", 15, 30)) == ["bob 20", "bob 24"]
+}
+
+test "a repetition across a handover is unassigned" {
+  var gym = Gym()
+  expect gym.lift(9, now: 11) == []
+  expect gym.report(stay_of("ann", 0, 10)) + gym.report(stay_of("bob", 10, 12)) == []
+  expect gym.tick(13) == ["partial 9"]
+}
+
+test "an athlete who has gone to another rack isn't credited on the old one" {
+  var gym = Gym()
+  _ = gym.report(stay_of("ann", 5, 6, rack: "r2"))
+  _ = gym.report(stay_of("ann", 0, 20))
+  expect gym.lift(10, now: 20) + gym.tick(22) == ["elsewhere 10"]
+}
+
+test "reports that are sent again change nothing" {
+  var gym = Gym()
+  _ = gym.report(stay_of("ann", 0, 20))
+  expect gym.report(stay_of("ann", 0, 5)) == []
+  expect gym.lift(10, now: 20) + gym.lift(10, now: 20) == ["ann 10"]
+  expect gym.lift(30, now: 32) + gym.lift(30, now: 33) + gym.tick(34) == ["nobody 30"]
+  expect gym.lift(30, now: 35) + gym.tick(40) == []
+  expect gym.lift(each(11, 31), now: 40) fails :overlap
+}
