@@ -1,0 +1,52 @@
+import ./events { Credit }
+import ./interests { Interest }
+import ./samples { rep_at, stay_of }
+
+fn Coaches.tell(edit self, news: [Event]) {
+  var tx = Tx.for_test()
+  @publish(edit tx, news)
+}
+
+fn lift_by(athlete: Str) -> Event {
+  :credited(Credit { turn: stay_of(athlete, 0, 9).turn, rep: rep_at(1, 2) })
+}
+
+test "a coach hears of an athlete between following and unfollowing" {
+  var coaches = Coaches()
+  id = coaches.join()
+  coaches.tell([lift_by("ann")])
+  expect not coaches.has_output(id)
+
+  coaches.apply(id, :follow("ann", Interest { reps: true }))
+  coaches.tell([lift_by("ann"), lift_by("bob")])
+  coaches.apply(id, :unfollow("ann"))
+  coaches.tell([lift_by("ann")])
+  expect coaches.take_output(id)
+    == "OK\nREP athlete=ann rack=r1 load=100.00 start=1000 end=2000 speed=1.000\nOK\n"
+}
+
+test "only the coaches who ask hear of unassigned repetitions" {
+  var coaches = Coaches()
+  asker = coaches.join()
+  other = coaches.join()
+  coaches.apply(asker, :want_unassigned(true))
+  coaches.tell([:unassigned("r1", rep_at(1, 2), :nobody)])
+  expect coaches.take_output(asker)
+    == "OK\nUNASSIGNED rack=r1 start=1000 end=2000 speed=1.000 reason=nobody\n"
+  expect not coaches.has_output(other)
+}
+
+test "a coach who falls too far behind gets an unbroken run of lines, and then no more" {
+  var coaches = Coaches()
+  id = coaches.join()
+  coaches.apply(id, :follow("ann", Interest { reps: true }))
+  coaches.tell(List.filled(max_outbox_lines, lift_by("ann")))
+
+  var count = 0
+  while coaches.take_output(id) is some(text) {
+    count += text.count("\n")
+    coaches.tell([lift_by("ann")])
+  }
+
+  expect count == max_outbox_lines
+}

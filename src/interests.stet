@@ -1,0 +1,32 @@
+// What one coach has asked for, and so which events they're told about.
+import ./events { Credit, Event }
+import ./lifting { Name, Rep }
+import ./ownership { Doubt }
+
+// What a coach wants to hear about one athlete.
+pub data Interest { reps: Bool = false }
+
+pub data Interests { athletes: Map<Name, Interest> = Map(), unassigned: Bool = false }
+
+pub type Request = follow(Name, Interest) | unfollow(Name) | want_unassigned(Bool)
+
+pub fn Interests.apply(edit self, request: Request) {
+  match request {
+    :follow(athlete, interest) => @athletes[athlete] = interest
+    :unfollow(athlete) => _ = @athletes.swap_remove(athlete)
+    :want_unassigned(is_wanted) => @unassigned = is_wanted
+  }
+}
+
+// One line for one coach.
+pub type Notice = rep(Credit) | unassigned(rack: Name, rep: Rep, doubt: Doubt)
+
+pub fn Interests.notices(self, event: Event) -> List<Notice> {
+  match event {
+    :credited(credit) => {
+      interest = @athletes.get(credit.turn.athlete) else return []
+      if interest.reps { [:rep(credit)] } else { [] }
+    }
+    :unassigned(rack, rep, doubt) => if @unassigned { [:unassigned(rack, rep, doubt)] } else { [] }
+  }
+}

@@ -1,0 +1,25 @@
+// Writes the lines that the broker sends.
+import ./interests { Notice }
+import ./lifting { Refusal, Rep, Turn }
+
+pub const ok = "OK\n"
+
+// Sent for a line that isn't a command. The connection then closes, since the client may be
+// speaking some other protocol.
+pub const bad_line = "ERR bad_line\n"
+
+pub fn refused(refusal: Refusal) -> Text { "ERR {refusal.name}\n" }
+
+pub fn notice(notice: Notice) -> Text {
+  match notice {
+    :rep(credit) => "REP {turn_fields(credit.turn)} {rep_fields(credit.rep)}\n"
+    :unassigned(rack, rep, doubt) =>
+      "UNASSIGNED rack={rack} {rep_fields(rep)} reason={doubt.name}\n"
+  }
+}
+
+fn turn_fields(turn: Turn) -> Text { "athlete={turn.athlete} rack={turn.rack} load={turn.load}" }
+
+fn rep_fields(rep: Rep) -> Text {
+  "start={rep.start.ms()} end={rep.end.ms()} speed={rep.speed}"
+}
