@@ -1,17 +1,80 @@
 // The state that all connections share. A change runs on a draft, so one that's refused or that
 // panics leaves the state as it was.
 import shared_state { SharedState, Visitor }
+import tasks
+import ./coaches { CoachId, Coaches }
+import ./events { Event }
 import ./gym { Gym }
-import ./lifting { Name, Rep }
+import ./interests { Request }
+import ./lifting { Name, Refusal, Rep, Stay }
+
+const tick_interval = 250ms
 
 pub shared port Shared = SharedState<Broker>
 
-pub type Broker { gym: Gym }
+pub type Broker { gym: Gym, coaches: Coaches }
 
-fn Broker.visit_tables(edit self, edit visitor: Visitor) { @gym.visit_tables(edit visitor) }
+fn Broker.visit_tables(edit self, edit visitor: Visitor) {
+  @gym.visit_tables(edit visitor)
+  @coaches.visit_tables(edit visitor)
+}
 
-pub fn new() -> SharedState<Broker> { shared_state.new(Broker { gym: Gym() }, Broker.visit_tables) }
+pub fn new() -> SharedState<Broker> {
+  shared_state.new(Broker { gym: Gym(), coaches: Coaches() }, Broker.visit_tables)
+}
 
-pub fn record_rep(rack: Name, rep: Rep) {
-  _ = shared_state.change(Shared, (broker, _) => broker.gym.record_rep(rack, rep, Clock.now()))
+// ## The gym
+
+// Changes the gym and tells the coaches in one step, so that they all see the same order.
+fn change_gym<E>(step: pure fn(edit Gym, Moment) -> List<Event> fails E) fails E {
+  now = Clock.now()
+  shared_state.change(Shared, (broker, tx) => {
+    news = step(edit broker.gym, now)
+    broker.coaches.publish(edit tx, news)
+
+    // These are logged as well, since there may be no coach who has asked for them.
+    for event in news {
+      if event is :unassigned(rack, rep, doubt) {
+        tx.log_after_commit("unassigned on {rack} at {rep.start}: {doubt.name}")
+      }
+    }
+  })
+}
+
+pub fn record_rep(rack: Name, rep: Rep) { change_gym((gym, now) => gym.record_rep(rack, rep, now)) }
+
+pub fn record_stay(stay: Stay) { change_gym((gym, _) => gym.record_stay(stay)) }
+
+// Reports what falls due without any input, until it's canceled.
+pub fn keep_time() {
+  while tasks.sleep(tick_interval) is :woke {
+    tasks.isolated(() => change_gym((gym, now) => gym.pass_time(now))) catch why {
+      Log.line("the timer's work failed: {why}")
+    }
+  }
+}
+
+// ## Coaches
+
+// However a coach's connection ends, dropping this removes their subscriptions and outbox.
+pub unique type Coach { pub readonly id: CoachId } cleanup leave(id)
+
+pub fn join() -> Coach {
+  Coach { id: shared_state.change(Shared, (broker, _) => broker.coaches.join()) }
+}
+
+fn leave(id: CoachId) {
+  shared_state.change(Shared, (broker, _) => broker.coaches.leave(id))
+}
+
+pub fn Coach.apply(self, request: Request) {
+  shared_state.change(Shared, (broker, _) => broker.coaches.apply(@id, request))
+}
+
+pub fn Coach.has_output(self) -> Bool {
+  shared_state.read(Shared, broker => broker.coaches.has_output(@id))
+}
+
+pub fn Coach.take_output(self) -> Text? {
+  shared_state.change(Shared, (broker, _) => broker.coaches.take_output(@id))
 }

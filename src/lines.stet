@@ -8,6 +8,8 @@ pub const ok = "OK\n"
 // speaking some other protocol.
 pub const bad_line = "ERR bad_line\n"
 
+pub const too_slow = "BYE too_slow\n"
+
 pub fn refused(refusal: Refusal) -> Text { "ERR {refusal.name}\n" }
 
 pub fn notice(notice: Notice) -> Text {

@@ -1,5 +1,6 @@
 // These tests run the real main on a simulated network and clock.
-import server/scenarios { checkpoint, send_sigterm, wait, write_bytes }
+import tasks
+import server/scenarios { checkpoint, close, send_sigterm, wait, write_bytes }
 
 with scenarios
 
@@ -17,6 +18,81 @@ fn receive(connection: Str) -> Text { send(connection, "") }
 // Opens a connection, and returns the broker's time in milliseconds.
 fn sign_in(connection: Str, line: Str) -> Int {
   send(connection, "{line}\n").trim().strip_prefix("OK ")?.to_int() else panic("not signed in")
+}
+
+// Signs in "r1 sensor", "r1 tablet" and so on, and returns a time that's a minute ago.
+fn open_rack(rack: Str) -> Int {
+  _ = sign_in("{rack} sensor", "SENSOR {rack}")
+  sign_in("{rack} tablet", "TABLET {rack}") - 60_000
+}
+
+fn open_coach(name: Str, requests: [Str]) {
+  _ = sign_in(name, "COACH")
+  for request in requests { expect send(name, "{request}\n") == "OK\n" }
+}
+
+fn report(rack: Str, from: Int, until: Int, athlete_and_load: Str) {
+  expect send("{rack} tablet", "STAY {from} {until} {athlete_and_load}\n") == "OK\n"
+}
+
+// Publishes a repetition that lasts a second.
+fn lift(rack: Str, start: Int, speed: Str) {
+  expect send("{rack} sensor", "REP {start} {start + 1000} {speed}\n") == "OK\n"
+}
+
+fn timing(start: Int) -> Text { "start={start} end={start + 1000}" }
+
+test "each coach follows their own athlete from rack to rack" {
+  with_server(() => {
+    _ = open_rack("r1")
+    t = open_rack("r2")
+    open_coach("kim", ["FOLLOW ann reps"])
+    open_coach("lee", ["FOLLOW bob reps"])
+    report("r1", t, t + 10_000, "ann 100")
+    report("r1", t + 10_000, t + 20_000, "bob 140")
+    report("r2", t + 10_000, t + 20_000, "ann 62.5")
+    lift("r1", t + 15_000, "0.5")
+    lift("r2", t + 15_000, "0.9")
+    lift("r1", t + 5000, "0.7")
+    expect receive("kim").lines() == [
+      "REP athlete=ann rack=r2 load=62.50 {timing(t + 15_000)} speed=0.900",
+      "REP athlete=ann rack=r1 load=100.00 {timing(t + 5000)} speed=0.700",
+    ]
+    expect receive("lee")
+      == "REP athlete=bob rack=r1 load=140.00 {timing(t + 15_000)} speed=0.500\n"
+  })
+}
+
+test "a repetition after a tablet goes silent is unassigned, and not given to the last athlete" {
+  with_server(() => {
+    t = open_rack("r1")
+    open_coach("kim", ["FOLLOW ann reps", "UNASSIGNED on"])
+    report("r1", t, t + 10_000, "ann 100")
+    close("r1 tablet")
+    lift("r1", t + 11_000, "0.5")
+    expect receive("kim") == ""
+    wait(2500ms)
+    expect receive("kim") == "UNASSIGNED rack=r1 {timing(t + 11_000)} speed=0.500 reason=nobody\n"
+  })
+}
+
+test "a repetition is credited once, however two sensors, a tablet and a leaving coach race" {
+  with_server(() => {
+    t = open_rack("r1")
+    _ = sign_in("spare sensor", "SENSOR r1")
+    open_coach("kim", ["FOLLOW ann reps"])
+    open_coach("lee", ["FOLLOW ann reps"])
+    simulate(only: [], () => {
+      _ = tasks.all(
+        () => lift("r1", t, "0.5"),
+        () => lift("spare", t, "0.5"),
+        () => report("r1", t, t + 5000, "ann 100"),
+        () => close("lee"),
+      )
+    })
+
+    expect receive("kim") == "REP athlete=ann rack=r1 load=100.00 {timing(t)} speed=0.500\n"
+  })
 }
 
 test "a sensor may repeat a repetition, but not contradict it" {

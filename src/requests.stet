@@ -1,12 +1,15 @@
 // Parses the lines that clients send. Each parser returns none for a line that isn't valid.
-import ./lifting { MetersPerSecond, Name, Rep, Speed }
+import ./interests { Interest, Request }
+import ./lifting { Kilograms, Load, MetersPerSecond, Name, Rep, Speed, Stay, Turn }
 
 // A connection's first line says who is calling.
-pub type Caller = sensor(rack: Name)
+pub type Caller = sensor(rack: Name) | tablet(rack: Name) | coach
 
 pub fn parse_caller(line: Str) -> Caller? {
   match line.words().list() {
     ["SENSOR", rack] => :sensor(try Name.of(rack))
+    ["TABLET", rack] => :tablet(try Name.of(rack))
+    ["COACH"] => :coach
     else => none
   }
 }
@@ -19,6 +22,45 @@ pub fn parse_rep(line: Str) -> Rep? {
   Rep { start, end, speed: try parse_speed(speed) }
 }
 
+pub fn parse_stay(line: Str, rack: Name) -> Stay? {
+  ["STAY", from, until_word, athlete, load] = line.words().list() else return none
+  turn = Turn {
+    athlete: try Name.of(athlete),
+    rack,
+    load: try parse_load(load),
+    from: try parse_time(from),
+  }
+
+  until = try parse_time(until_word)
+  if until < turn.from { return none }
+  Stay { turn, until }
+}
+
+pub fn parse_request(line: Str) -> Request? {
+  words = line.words().list()
+  match words {
+    ["FOLLOW", athlete, _, ..] => :follow(try Name.of(athlete), try parse_interest(words[2..]))
+    ["UNFOLLOW", athlete] => :unfollow(try Name.of(athlete))
+    ["UNASSIGNED", "on"] => :want_unassigned(true)
+    ["UNASSIGNED", "off"] => :want_unassigned(false)
+    else => none
+  }
+}
+
+fn parse_interest(words: [Str]) -> Interest? {
+  var interest = Interest {}
+  for word in words {
+    match word {
+      "reps" => interest.reps = true
+      else => return none
+    }
+  }
+
+  interest
+}
+
 fn parse_time(word: Str) -> Moment? { Moment.checked_from_ms(try Int.of(try word.to_u64())) }
 
 fn parse_speed(word: Str) -> Speed? { Speed.of(try MetersPerSecond.read(word)) }
+
+fn parse_load(word: Str) -> Load? { Load.of(try Kilograms.read(word)) }

@@ -1,3 +1,5 @@
+import ./samples { stay_of }
+
 test "a first line names a role and a rack" {
   expect parse_caller("SENSOR rack-1") == :sensor("rack-1")
   expect parse_caller(each("", "SENSOR", "SENSOR Rack", "SENSOR a=b", "SENSOR a b c")) is none
@@ -14,4 +16,18 @@ test "a repetition with an impossible time or speed isn't read" {
   times = each("5 5", "6 5", "-1 5", "1 9223372036854775807", "1 99999999999999999999", "1")
   expect parse_rep("REP {times} 1") is none
   expect parse_rep("REP 1 2 {each("0", "-1", "100.001", "0.1234", "NaN", "1 1")}") is none
+}
+
+test "a stay has two times, an athlete and a load" {
+  expect parse_stay("STAY 1000 2000 ann 102.5", "r1") == stay_of("ann", 1, 2, load: 102.5)
+  expect parse_stay("STAY 1000 1000 ann 0", "r1") == stay_of("ann", 1, 1, load: 0)
+  rest = each("2 1 ann 5", "1 2 Ann 5", "1 2 ann -1", "1 2 ann 5.001", "1 2 ann 10001", "1 2 ann")
+  expect parse_stay("STAY {rest}", "r1") is none
+}
+
+test "a coach has to say what they want" {
+  expect parse_request("FOLLOW ann reps") == :follow("ann", Interest { reps: true })
+  expect parse_request("UNFOLLOW ann") == :unfollow("ann")
+  expect parse_request("UNASSIGNED off") == :want_unassigned(false)
+  expect parse_request(each("FOLLOW ann", "FOLLOW ann all", "UNFOLLOW", "UNASSIGNED")) is none
 }

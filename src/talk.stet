@@ -2,25 +2,26 @@
 import net
 import server/listener { Connection }
 import ./broker
+import ./coaches
 import ./lifting { Name, Refusal }
+import ./lines
 import ./requests
 
 const max_line_size = 512
 
-// Sent for a line that isn't a command. The connection then closes, since the client may be
-// speaking some other protocol.
-const bad_line = "ERR bad_line\n"
-
 pub const options: listener.Options = listener.Options { shutdown_timeout: 4s, read_timeout: 60s }
 
 pub fn handle_connection(edit connection: Connection) {
-  caller = requests.parse_caller(next_line(edit connection)) else return connection.send(bad_line)
+  caller =
+    requests.parse_caller(next_line(edit connection)) else return connection.send(lines.bad_line)
   connection.send("OK {Clock.now().ms()}\n")
 
   // A rack may stand unused all night. TCP keepalive drops a client that's dead.
   connection.idle_timeout = forever
   match caller {
     :sensor(rack) => serve_sensor(edit connection, rack)
+    :tablet(rack) => serve_tablet(edit connection, rack)
+    :coach => serve_coach(edit connection)
   }
 }
 
@@ -34,19 +35,42 @@ fn serve_sensor(edit connection: Connection, rack: Name) {
     connection.send(reply_to(() => broker.record_rep(rack, rep)))
   }
 
-  connection.send(bad_line)
+  connection.send(lines.bad_line)
+}
+
+fn serve_tablet(edit connection: Connection, rack: Name) {
+  while requests.parse_stay(next_line(edit connection), rack) is some(stay) {
+    connection.send(reply_to(() => broker.record_stay(stay)))
+  }
+
+  connection.send(lines.bad_line)
+}
+
+fn serve_coach(edit connection: Connection) {
+  coach = broker.join()
+  signal = coaches.output_signal(coach.id)
+  loop {
+    while coach.has_output() {
+      connection.send(coach.take_output() else return connection.send(lines.too_slow))
+    }
+
+    connection.mark_idle()
+    line = connection.read_line_or(max_line_size, signal, () => coach.has_output()) else continue
+    request = requests.parse_request(line.utf8_lossy()) else return connection.send(lines.bad_line)
+    coach.apply(request)
+  }
 }
 
 fn reply_to(command: fn() fails Refusal) -> Text {
-  command() catch refusal { return "ERR {refusal.name}\n" }
-  "OK\n"
+  command() catch refusal { return lines.refused(refusal) }
+  lines.ok
 }
 
 pub fn send_goodbye(socket: net.Conn, reason: listener.EndReason) {
   match reason {
     :full => _ = Net.write(socket, "BYE full\n")
     :draining => _ = Net.write(socket, "BYE shutdown\n")
-    :too_long => _ = Net.write(socket, bad_line)
+    :too_long => _ = Net.write(socket, lines.bad_line)
     :idle | :stopped(_) | :closed | :aborted => {}
   }
 }
