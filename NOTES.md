@@ -19,3 +19,5 @@
 ## Other rules
 - If two stays that agree on the athlete and the load both cover a repetition, it belongs to the later one.
 - An athlete who steps in to two racks in the same millisecond is credited on neither.
+- A set's mean speed is rounded to the nearest 0.001 m/s, with halves going up.
+- An unassigned repetition in the middle of a set isn't counted, and doesn't keep the set open.

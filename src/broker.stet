@@ -19,8 +19,8 @@ fn Broker.visit_tables(edit self, edit visitor: Visitor) {
   @coaches.visit_tables(edit visitor)
 }
 
-pub fn new() -> SharedState<Broker> {
-  shared_state.new(Broker { gym: Gym(), coaches: Coaches() }, Broker.visit_tables)
+pub fn new(rest: Duration) -> SharedState<Broker> {
+  shared_state.new(Broker { gym: Gym(rest), coaches: Coaches() }, Broker.visit_tables)
 }
 
 // ## The gym
@@ -43,7 +43,7 @@ fn change_gym<E>(step: pure fn(edit Gym, Moment) -> List<Event> fails E) fails E
 
 pub fn record_rep(rack: Name, rep: Rep) { change_gym((gym, now) => gym.record_rep(rack, rep, now)) }
 
-pub fn record_stay(stay: Stay) { change_gym((gym, _) => gym.record_stay(stay)) }
+pub fn record_stay(stay: Stay) { change_gym((gym, now) => gym.record_stay(stay, now)) }
 
 // Reports what falls due without any input, until it's canceled.
 pub fn keep_time() {

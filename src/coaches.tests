@@ -8,7 +8,7 @@ fn Coaches.tell(edit self, news: [Event]) {
 }
 
 fn lift_by(athlete: Str) -> Event {
-  :credited(Credit { turn: stay_of(athlete, 0, 9).turn, rep: rep_at(1, 2) })
+  :credited(Credit { turn: stay_of(athlete, 0, 9).turn, rep: rep_at(1, 2), number: 1 })
 }
 
 test "a coach hears of an athlete between following and unfollowing" {
@@ -22,7 +22,7 @@ test "a coach hears of an athlete between following and unfollowing" {
   coaches.apply(id, :unfollow("ann"))
   coaches.tell([lift_by("ann")])
   expect coaches.take_output(id)
-    == "OK\nREP athlete=ann rack=r1 load=100.00 start=1000 end=2000 speed=1.000\nOK\n"
+    == "OK\nREP athlete=ann rack=r1 load=100.00 start=1000 end=2000 speed=1.000 number=1\nOK\n"
 }
 
 test "only the coaches who ask hear of unassigned repetitions" {

@@ -5,9 +5,10 @@ import ./lifting { Name, Rep, Stay }
 import ./ownership { TurnsByAthlete }
 import ./rack { Rack }
 
-pub type Gym { racks: Table<Name, Rack> = Table(), turns: TurnsByAthlete = Table() }
+pub type Gym { rest: Duration, racks: Table<Name, Rack> = Table(), turns: TurnsByAthlete = Table() }
 
-pub fn Gym.new() -> Gym { Gym {} }
+// `rest` is the pause that ends a set.
+pub fn Gym.new(rest: Duration) -> Gym { Gym { rest } }
 
 pub fn Gym.visit_tables(edit self, edit visitor: Visitor) {
   @racks.visit(edit visitor)
@@ -15,13 +16,13 @@ pub fn Gym.visit_tables(edit self, edit visitor: Visitor) {
 }
 
 pub fn Gym.record_rep(edit self, rack: Name, rep: Rep, now: Moment) -> List<Event> {
-  @racks.get_or_insert(rack, Rack(rack)).record_rep(rep, @turns, now)
+  @racks.get_or_insert(rack, Rack(rack, @rest)).record_rep(rep, @turns, now)
 }
 
-pub fn Gym.record_stay(edit self, stay: Stay) -> List<Event> {
+pub fn Gym.record_stay(edit self, stay: Stay, now: Moment) -> List<Event> {
   turn = stay.turn
   @turns.get_or_insert(turn.athlete, []).push_unique(turn)
-  @racks.get_or_insert(turn.rack, Rack(turn.rack)).record_stay(stay, @turns)
+  @racks.get_or_insert(turn.rack, Rack(turn.rack, @rest)).record_stay(stay, @turns, now)
 }
 
 pub fn Gym.pass_time(edit self, now: Moment) -> List<Event> {

@@ -4,6 +4,10 @@ import ./samples { at, rep_at, stay_of }
 fn brief(news: [Event]) -> List<Text> {
   news.map(event => match event {
     :credited(credit) => "{credit.turn.athlete} {credit.rep.start.seconds()}"
+    :finished(set) => {
+      kind = if set.is_revised { "revised" } else { "set" }
+      "{kind} {set.turn.athlete} {set.turn.load.units / 100}x{set.count} {set.start.seconds()}"
+    }
     :unassigned(_, rep, doubt) => "{doubt.name} {rep.start.seconds()}"
   })
 }
@@ -12,12 +16,12 @@ fn Gym.lift(edit self, start: Int, now: Int) -> List<Text> {
   brief(@record_rep("r1", rep_at(start, start + 2), at(now)))
 }
 
-fn Gym.report(edit self, stay: Stay) -> List<Text> { brief(@record_stay(stay)) }
+fn Gym.report(edit self, stay: Stay) -> List<Text> { brief(@record_stay(stay, stay.until)) }
 
 fn Gym.tick(edit self, now: Int) -> List<Text> { brief(@pass_time(at(now))) }
 
 test "a repetition waits until the tablet has vouched for all of it" {
-  var gym = Gym()
+  var gym = Gym(15s)
   expect gym.report(stay_of("ann", 0, 10)) == []
   expect gym.lift(10, now: 12) == []
   expect gym.report(stay_of("ann", 0, 11)) == []
@@ -26,7 +30,7 @@ test "a repetition waits until the tablet has vouched for all of it" {
 }
 
 test "a late reading goes to the earlier athlete" {
-  var gym = Gym()
+  var gym = Gym(15s)
   _ = gym.report(stay_of("ann", 0, 20))
   _ = gym.report(stay_of("bob", 20, 600))
   expect gym.lift(590, now: 600) == ["bob 590"]
@@ -34,7 +38,7 @@ test "a late reading goes to the earlier athlete" {
 }
 
 test "a silent tablet leaves repetitions unassigned, until it says who was there" {
-  var gym = Gym()
+  var gym = Gym(15s)
   _ = gym.report(stay_of("ann", 0, 10))
   expect gym.lift(24, now: 26) + gym.lift(20, now: 26) == []
   expect gym.tick(27) == []
@@ -44,25 +48,55 @@ test "a silent tablet leaves repetitions unassigned, until it says who was there
 }
 
 test "a repetition across a handover is unassigned" {
-  var gym = Gym()
+  var gym = Gym(15s)
   expect gym.lift(9, now: 11) == []
   expect gym.report(stay_of("ann", 0, 10)) + gym.report(stay_of("bob", 10, 12)) == []
   expect gym.tick(13) == ["partial 9"]
 }
 
 test "an athlete who has gone to another rack isn't credited on the old one" {
-  var gym = Gym()
+  var gym = Gym(15s)
   _ = gym.report(stay_of("ann", 5, 6, rack: "r2"))
   _ = gym.report(stay_of("ann", 0, 20))
   expect gym.lift(10, now: 20) + gym.tick(22) == ["elsewhere 10"]
 }
 
 test "reports that are sent again change nothing" {
-  var gym = Gym()
+  var gym = Gym(15s)
   _ = gym.report(stay_of("ann", 0, 20))
   expect gym.report(stay_of("ann", 0, 5)) == []
   expect gym.lift(10, now: 20) + gym.lift(10, now: 20) == ["ann 10"]
   expect gym.lift(30, now: 32) + gym.lift(30, now: 33) + gym.tick(34) == ["nobody 30"]
-  expect gym.lift(30, now: 35) + gym.tick(40) == []
+  expect gym.lift(30, now: 35) + gym.tick(40) == ["set ann 100x1 10"]
   expect gym.lift(each(11, 31), now: 40) fails :overlap
+}
+
+test "a pause of more than the rest begins a new set" {
+  var gym = Gym(15s)
+  _ = gym.report(stay_of("ann", 0, 50))
+  for start in [0, 15, 31] { _ = gym.lift(start, now: 50) }
+  expect gym.tick(66) == []
+  expect gym.tick(67) == ["set ann 100x2 0", "set ann 100x1 31"]
+  expect gym.tick(99) == []
+}
+
+test "a new athlete, a new load or a new step-in ends a set without a rest" {
+  var gym = Gym(15s)
+  next = each(stay_of("bob", 5, 10), stay_of("ann", 5, 10, load: 80), stay_of("ann", 5, 10))
+  _ = gym.report(stay_of("ann", 0, 5)) + gym.report(next)
+  for start in [0, 3, 5] { _ = gym.lift(start, now: 10) }
+  expect gym.tick(11) == []
+  expect gym.tick(12) == ["set ann 100x2 0"]
+  expect gym.tick(27) == ["set {next.turn.athlete} {next.turn.load.units / 100}x1 5"]
+}
+
+test "a late repetition revises a finished set, and can join two" {
+  var gym = Gym(15s)
+  _ = gym.report(stay_of("ann", 0, 50))
+  for start in [10, 30] { _ = gym.lift(start, now: 50) }
+  expect gym.tick(67) == ["set ann 100x1 10", "set ann 100x1 30"]
+  _ = gym.lift(5, now: 70)
+  expect gym.tick(87) == ["revised ann 100x2 5"]
+  _ = gym.lift(20, now: 90)
+  expect gym.tick(107) == ["revised ann 100x4 5"]
 }

@@ -2,9 +2,10 @@
 import ./events { Credit, Event }
 import ./lifting { Name, Rep }
 import ./ownership { Doubt }
+import ./sets { Summary }
 
 // What a coach wants to hear about one athlete.
-pub data Interest { reps: Bool = false }
+pub data Interest { reps: Bool = false, sets: Bool = false }
 
 pub data Interests { athletes: Map<Name, Interest> = Map(), unassigned: Bool = false }
 
@@ -19,13 +20,17 @@ pub fn Interests.apply(edit self, request: Request) {
 }
 
 // One line for one coach.
-pub type Notice = rep(Credit) | unassigned(rack: Name, rep: Rep, doubt: Doubt)
+pub type Notice = rep(Credit) | set(Summary) | unassigned(rack: Name, rep: Rep, doubt: Doubt)
 
 pub fn Interests.notices(self, event: Event) -> List<Notice> {
   match event {
     :credited(credit) => {
       interest = @athletes.get(credit.turn.athlete) else return []
       if interest.reps { [:rep(credit)] } else { [] }
+    }
+    :finished(set) => {
+      interest = @athletes.get(set.turn.athlete) else return []
+      if interest.sets { [:set(set)] } else { [] }
     }
     :unassigned(rack, rep, doubt) => if @unassigned { [:unassigned(rack, rep, doubt)] } else { [] }
   }

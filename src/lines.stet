@@ -1,6 +1,7 @@
 // Writes the lines that the broker sends.
 import ./interests { Notice }
 import ./lifting { Refusal, Rep, Turn }
+import ./sets { Summary }
 
 pub const ok = "OK\n"
 
@@ -14,7 +15,9 @@ pub fn refused(refusal: Refusal) -> Text { "ERR {refusal.name}\n" }
 
 pub fn notice(notice: Notice) -> Text {
   match notice {
-    :rep(credit) => "REP {turn_fields(credit.turn)} {rep_fields(credit.rep)}\n"
+    :rep(credit) =>
+      "REP {turn_fields(credit.turn)} {rep_fields(credit.rep)} number={credit.number}\n"
+    :set(set) => "SET {turn_fields(set.turn)} {set_fields(set)}\n"
     :unassigned(rack, rep, doubt) =>
       "UNASSIGNED rack={rack} {rep_fields(rep)} reason={doubt.name}\n"
   }
@@ -24,4 +27,9 @@ fn turn_fields(turn: Turn) -> Text { "athlete={turn.athlete} rack={turn.rack} lo
 
 fn rep_fields(rep: Rep) -> Text {
   "start={rep.start.ms()} end={rep.end.ms()} speed={rep.speed}"
+}
+
+fn set_fields(set: Summary) -> Text {
+  "start={set.start.ms()} end={set.end.ms()} reps={set.count} "
+    + "best={set.best} mean={set.mean} last={set.last} revised={set.is_revised}"
 }

@@ -1,4 +1,4 @@
-// follow-the-lifter --listen HOST:PORT
+// follow-the-lifter --listen HOST:PORT [--rest 15s]
 //
 // A broker between rack sensors, rack tablets and coaches. README.md describes the protocol.
 import cli
@@ -8,14 +8,17 @@ import server/listener
 import ./broker { Shared }
 import ./talk
 
+type Rest = Duration where 1s <= it <= 10m
+
 data Options is cli.Cli {
   listen: net.Address,  // where sensors, tablets and coaches connect
+  rest: Rest = 15s,     // the pause that ends a set
 }
 
 // The exit code is 2 for a bad setting, and 1 for any other failure.
 fn main() {
-  Options { listen: address } = cli.read<Options>("follow-the-lifter")
-  with Shared = broker.new() {
+  Options { listen: address, rest } = cli.read<Options>("follow-the-lifter")
+  with Shared = broker.new(rest) {
     has_listened = listener.serve(
       address.host,
       address.port,

@@ -55,11 +55,26 @@ test "each coach follows their own athlete from rack to rack" {
     lift("r2", t + 15_000, "0.9")
     lift("r1", t + 5000, "0.7")
     expect receive("kim").lines() == [
-      "REP athlete=ann rack=r2 load=62.50 {timing(t + 15_000)} speed=0.900",
-      "REP athlete=ann rack=r1 load=100.00 {timing(t + 5000)} speed=0.700",
+      "REP athlete=ann rack=r2 load=62.50 {timing(t + 15_000)} speed=0.900 number=1",
+      "REP athlete=ann rack=r1 load=100.00 {timing(t + 5000)} speed=0.700 number=1",
     ]
     expect receive("lee")
-      == "REP athlete=bob rack=r1 load=140.00 {timing(t + 15_000)} speed=0.500\n"
+      == "REP athlete=bob rack=r1 load=140.00 {timing(t + 15_000)} speed=0.500 number=1\n"
+  })
+}
+
+test "a coach who wants only sets gets one line when the athlete rests" {
+  with_server(() => {
+    t = open_rack("r1")
+    open_coach("kim", ["FOLLOW ann reps", "FOLLOW ann sets"])
+    report("r1", t, t + 20_000, "ann 100")
+    for i, speed in ["0.7", "0.8", "0.65"] { lift("r1", t + 3000 * i, speed) }
+    wait(16s)
+    expect receive("kim") == ""
+    wait(1500ms)
+    expect receive("kim")
+      == "SET athlete=ann rack=r1 load=100.00 start={t} end={t + 7000} "
+        + "reps=3 best=0.800 mean=0.717 last=0.650 revised=false\n"
   })
 }
 
@@ -91,7 +106,8 @@ test "a repetition is credited once, however two sensors, a tablet and a leaving
       )
     })
 
-    expect receive("kim") == "REP athlete=ann rack=r1 load=100.00 {timing(t)} speed=0.500\n"
+    expect receive("kim")
+      == "REP athlete=ann rack=r1 load=100.00 {timing(t)} speed=0.500 number=1\n"
   })
 }
 

@@ -1,8 +1,9 @@
 // Joins one rack's two streams by time: the sensor's repetitions and the tablet's stays. Either may
 // be late or out of order.
 import ./events { Credit, Event }
-import ./lifting { Name, Refusal, Rep, Stay }
+import ./lifting { Name, Refusal, Rep, Stay, Turn }
 import ./ownership { Doubt, TurnsByAthlete }
+import ./sets { LiftSet }
 
 // How long a repetition waits for the tablet before it's reported as unassigned.
 const tablet_wait = 2s
@@ -13,12 +14,13 @@ data Unowned { rep: Rep, doubt: Doubt, report_at: Moment? }
 
 pub type Rack {
   name: Name,
+  rest: Duration,  // the pause that ends a set
   stays: List<Stay> = [],
   unowned: List<Unowned> = [],  // in the order they were measured
-  credited: List<Rep> = [],
+  sets: List<LiftSet> = [],
 }
 
-pub fn Rack.new(name: Name) -> Rack { Rack { name } }
+pub fn Rack.new(name: Name, rest: Duration) -> Rack { Rack { name, rest } }
 
 // A sensor that reconnects may send a repetition again, which changes nothing.
 pub fn Rack.record_rep(edit self, rep: Rep, turns: TurnsByAthlete, now: Moment) -> List<Event> {
@@ -26,7 +28,7 @@ pub fn Rack.record_rep(edit self, rep: Rep, turns: TurnsByAthlete, now: Moment) 
   if @any_rep(known => known.overlaps(rep)) { fail Refusal.overlap }
 
   match ownership.judge(rep, @stays, turns) {
-    :owned(turn) => [@credit(Credit { turn, rep })]
+    :owned(turn) => [@credit(turn, rep, now)]
     :unclear(doubt) => {
       position = @unowned.partition_point(waiting => waiting.rep.end < rep.end)
       @unowned.insert(position, Unowned { rep, doubt, report_at: now + tablet_wait })
@@ -36,17 +38,18 @@ pub fn Rack.record_rep(edit self, rep: Rep, turns: TurnsByAthlete, now: Moment) 
 }
 
 fn Rack.any_rep(self, matches: fn(Rep) -> Bool) -> Bool {
-  @unowned.any(waiting => matches(waiting.rep)) or @credited.any(rep => matches(rep))
+  @unowned.any(waiting => matches(waiting.rep))
+    or @sets.any(set => set.reps.any(rep => matches(rep)))
 }
 
-fn Rack.credit(edit self, credit: Credit) -> Event {
-  @credited.push(credit.rep)
-  :credited(credit)
+fn Rack.credit(edit self, turn: Turn, rep: Rep, now: Moment) -> Event {
+  number = sets.add(edit @sets, turn, rep, @rest, now)
+  :credited(Credit { turn, rep, number })
 }
 
 // Records a new stay or lengthens a known one, and credits the repetitions that were waiting for
 // it.
-pub fn Rack.record_stay(edit self, stay: Stay, turns: TurnsByAthlete) -> List<Event> {
+pub fn Rack.record_stay(edit self, stay: Stay, turns: TurnsByAthlete, now: Moment) -> List<Event> {
   var news_from = stay.turn.from
   if edit @stays.first_where(known => known.turn == stay.turn) is some(known) {
     if stay.until <= known.until { return [] }
@@ -55,11 +58,17 @@ pub fn Rack.record_stay(edit self, stay: Stay, turns: TurnsByAthlete) -> List<Ev
     @stays.push(stay)
   }
 
-  @judge_again(news_from, stay.until, turns)
+  @judge_again(news_from, stay.until, turns, now)
 }
 
 // Looks again at the unowned repetitions that touch a span of time.
-fn Rack.judge_again(edit self, from: Moment, until: Moment, turns: TurnsByAthlete) -> List<Event> {
+fn Rack.judge_again(
+  edit self,
+  from: Moment,
+  until: Moment,
+  turns: TurnsByAthlete,
+  now: Moment,
+) -> List<Event> {
   var news = List<Event>()
   for waiting in replace(edit @unowned, []) {
     rep = waiting.rep
@@ -69,7 +78,7 @@ fn Rack.judge_again(edit self, from: Moment, until: Moment, turns: TurnsByAthlet
     }
 
     match ownership.judge(rep, @stays, turns) {
-      :owned(turn) => news.push(@credit(Credit { turn, rep }))
+      :owned(turn) => news.push(@credit(turn, rep, now))
       :unclear(doubt) => @unowned.push(Unowned { ..waiting, doubt })
     }
   }
@@ -79,16 +88,27 @@ fn Rack.judge_again(edit self, from: Moment, until: Moment, turns: TurnsByAthlet
 
 fn Unowned.is_due(self, now: Moment) -> Bool { @report_at is some(due) and due <= now }
 
-// Whether `pass_time` would report anything.
-pub fn Rack.has_news(self, now: Moment) -> Bool { @unowned.any(waiting => waiting.is_due(now)) }
+fn Rack.latest_step_in(self) -> Moment? { @stays.max_by(stay => stay.turn.from)?.turn.from }
 
-// Reports the repetitions that have waited long enough for an owner.
+// Whether `pass_time` would report anything.
+pub fn Rack.has_news(self, now: Moment) -> Bool {
+  step_in = @latest_step_in()
+  @unowned.any(waiting => waiting.is_due(now)) or @sets.any(set => set.is_due(step_in, @rest, now))
+}
+
+// Reports the repetitions that have waited long enough for an owner, and the sets that are
+// finished.
 pub fn Rack.pass_time(edit self, now: Moment) -> List<Event> {
   var news = List<Event>()
   for edit waiting in @unowned {
     if not waiting.is_due(now) { continue }
     waiting.report_at = none
     news.push(:unassigned(@name, waiting.rep, waiting.doubt))
+  }
+
+  step_in = @latest_step_in()
+  for edit set in @sets {
+    if set.is_due(step_in, @rest, now) { news.push(:finished(set.finish())) }
   }
 
   news

@@ -52,6 +52,7 @@ fn parse_interest(words: [Str]) -> Interest? {
   for word in words {
     match word {
       "reps" => interest.reps = true
+      "sets" => interest.sets = true
       else => return none
     }
   }

@@ -27,6 +27,8 @@ test "a stay has two times, an athlete and a load" {
 
 test "a coach has to say what they want" {
   expect parse_request("FOLLOW ann reps") == :follow("ann", Interest { reps: true })
+  expect parse_request("FOLLOW ann sets reps")
+    == :follow("ann", Interest { reps: true, sets: true })
   expect parse_request("UNFOLLOW ann") == :unfollow("ann")
   expect parse_request("UNASSIGNED off") == :want_unassigned(false)
   expect parse_request(each("FOLLOW ann", "FOLLOW ann all", "UNFOLLOW", "UNASSIGNED")) is none
