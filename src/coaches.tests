@@ -1,6 +1,7 @@
-import ./events { Credit }
+import ./drops { Slowdown }
 import ./interests { Interest }
 import ./samples { rep_at, stay_of }
+import ./sets { Credit }
 
 fn Coaches.tell(edit self, news: [Event]) {
   var tx = Tx.for_test()
@@ -8,7 +9,8 @@ fn Coaches.tell(edit self, news: [Event]) {
 }
 
 fn lift_by(athlete: Str) -> Event {
-  :credited(Credit { turn: stay_of(athlete, 0, 9).turn, rep: rep_at(1, 2), number: 1 })
+  turn = stay_of(athlete, 0, 9).turn
+  :credited(Credit { turn, rep: rep_at(1, 2), number: 1, slowdown: Slowdown {} })
 }
 
 test "a coach hears of an athlete between following and unfollowing" {

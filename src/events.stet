@@ -1,10 +1,7 @@
 // What the gym has to tell coaches.
-import ./lifting { Name, Rep, Turn }
+import ./lifting { Name, Rep }
 import ./ownership { Doubt }
-import ./sets { Summary }
-
-// `number` is the repetition's place in its set, among those that have arrived.
-pub data Credit { turn: Turn, rep: Rep, number: Int }
+import ./sets { Credit, Summary }
 
 pub type Event =
   | credited(Credit)

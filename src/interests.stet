@@ -1,11 +1,12 @@
 // What one coach has asked for, and so which events they're told about.
-import ./events { Credit, Event }
-import ./lifting { Name, Rep }
+import ./drops { Fall, Threshold }
+import ./events { Event }
+import ./lifting { Name, Rep, Turn }
 import ./ownership { Doubt }
-import ./sets { Summary }
+import ./sets { Credit, Summary }
 
 // What a coach wants to hear about one athlete.
-pub data Interest { reps: Bool = false, sets: Bool = false }
+pub data Interest { reps: Bool = false, sets: Bool = false, drop: Threshold? = none }
 
 pub data Interests { athletes: Map<Name, Interest> = Map(), unassigned: Bool = false }
 
@@ -20,13 +21,23 @@ pub fn Interests.apply(edit self, request: Request) {
 }
 
 // One line for one coach.
-pub type Notice = rep(Credit) | set(Summary) | unassigned(rack: Name, rep: Rep, doubt: Doubt)
+pub type Notice =
+  | rep(Credit)
+  | drop(Turn, Fall)
+  | set(Summary)
+  | unassigned(rack: Name, rep: Rep, doubt: Doubt)
 
 pub fn Interests.notices(self, event: Event) -> List<Notice> {
   match event {
     :credited(credit) => {
       interest = @athletes.get(credit.turn.athlete) else return []
-      if interest.reps { [:rep(credit)] } else { [] }
+      var notices = List<Notice>()
+      if interest.reps { notices.push(:rep(credit)) }
+      if interest.drop is some(threshold) and credit.slowdown.crossing(threshold) is some(fall) {
+        notices.push(:drop(credit.turn, fall))
+      }
+
+      notices
     }
     :finished(set) => {
       interest = @athletes.get(set.turn.athlete) else return []

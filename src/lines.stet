@@ -1,4 +1,5 @@
 // Writes the lines that the broker sends.
+import ./drops { Fall }
 import ./interests { Notice }
 import ./lifting { Refusal, Rep, Turn }
 import ./sets { Summary }
@@ -17,6 +18,7 @@ pub fn notice(notice: Notice) -> Text {
   match notice {
     :rep(credit) =>
       "REP {turn_fields(credit.turn)} {rep_fields(credit.rep)} number={credit.number}\n"
+    :drop(turn, fall) => "DROP {turn_fields(turn)} {fall_fields(fall)}\n"
     :set(set) => "SET {turn_fields(set.turn)} {set_fields(set)}\n"
     :unassigned(rack, rep, doubt) =>
       "UNASSIGNED rack={rack} {rep_fields(rep)} reason={doubt.name}\n"
@@ -27,6 +29,10 @@ fn turn_fields(turn: Turn) -> Text { "athlete={turn.athlete} rack={turn.rack} lo
 
 fn rep_fields(rep: Rep) -> Text {
   "start={rep.start.ms()} end={rep.end.ms()} speed={rep.speed}"
+}
+
+fn fall_fields(fall: Fall) -> Text {
+  "{rep_fields(fall.rep)} best={fall.best} percent={fall.percent_lost()}"
 }
 
 fn set_fields(set: Summary) -> Text {

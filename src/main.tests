@@ -78,6 +78,33 @@ test "a coach who wants only sets gets one line when the athlete rests" {
   })
 }
 
+test "each coach is warned at their own threshold, and a new load starts afresh" {
+  with_server(() => {
+    t = open_rack("r1")
+    open_coach("kim", ["FOLLOW ann drop=10%"])
+    open_coach("lee", ["FOLLOW ann drop=0.2"])
+    report("r1", t, t + 10_000, "ann 100")
+    report("r1", t + 10_000, t + 20_000, "ann 120")
+    for i, speed in ["0.8", "0.7", "0.6", "0.5", "0.4"] { lift("r1", t + 3000 * i, speed) }
+
+    ann = "DROP athlete=ann rack=r1 load=100.00"
+    expect receive("kim") == "{ann} {timing(t + 3000)} speed=0.700 best=0.800 percent=12\n"
+    expect receive("lee") == "{ann} {timing(t + 6000)} speed=0.600 best=0.800 percent=25\n"
+  })
+}
+
+test "a late best repetition reveals a drop that came after it" {
+  with_server(() => {
+    t = open_rack("r1")
+    open_coach("kim", ["FOLLOW ann drop=20%"])
+    report("r1", t, t + 10_000, "ann 100")
+    lift("r1", t + 3000, "0.6")
+    lift("r1", t, "0.8")
+    expect receive("kim")
+      == "DROP athlete=ann rack=r1 load=100.00 {timing(t + 3000)} speed=0.600 best=0.800 percent=25\n"
+  })
+}
+
 test "a repetition after a tablet goes silent is unassigned, and not given to the last athlete" {
   with_server(() => {
     t = open_rack("r1")

@@ -1,6 +1,6 @@
 // Joins one rack's two streams by time: the sensor's repetitions and the tablet's stays. Either may
 // be late or out of order.
-import ./events { Credit, Event }
+import ./events { Event }
 import ./lifting { Name, Refusal, Rep, Stay, Turn }
 import ./ownership { Doubt, TurnsByAthlete }
 import ./sets { LiftSet }
@@ -43,8 +43,7 @@ fn Rack.any_rep(self, matches: fn(Rep) -> Bool) -> Bool {
 }
 
 fn Rack.credit(edit self, turn: Turn, rep: Rep, now: Moment) -> Event {
-  number = sets.add(edit @sets, turn, rep, @rest, now)
-  :credited(Credit { turn, rep, number })
+  :credited(sets.add(edit @sets, turn, rep, @rest, now))
 }
 
 // Records a new stay or lengthens a known one, and credits the repetitions that were waiting for

@@ -1,4 +1,5 @@
 // Parses the lines that clients send. Each parser returns none for a line that isn't valid.
+import ./drops { Percent, Threshold }
 import ./interests { Interest, Request }
 import ./lifting { Kilograms, Load, MetersPerSecond, Name, Rep, Speed, Stay, Turn }
 
@@ -53,11 +54,21 @@ fn parse_interest(words: [Str]) -> Interest? {
     match word {
       "reps" => interest.reps = true
       "sets" => interest.sets = true
-      else => return none
+      else => {
+        // A coach who gave two thresholds would expect two warnings.
+        if interest.drop is not none { return none }
+        interest.drop = try parse_threshold(try word.strip_prefix("drop="))
+      }
     }
   }
 
   interest
+}
+
+// Reads "20%", or a speed such as "0.15".
+fn parse_threshold(word: Str) -> Threshold? {
+  digits = word.strip_suffix("%") else return :speed(try parse_speed(word))
+  :percent(try Percent.of(try digits.parse_digits(10)))
 }
 
 fn parse_time(word: Str) -> Moment? { Moment.checked_from_ms(try Int.of(try word.to_u64())) }

@@ -33,3 +33,10 @@ test "a coach has to say what they want" {
   expect parse_request("UNASSIGNED off") == :want_unassigned(false)
   expect parse_request(each("FOLLOW ann", "FOLLOW ann all", "UNFOLLOW", "UNASSIGNED")) is none
 }
+
+test "a drop is a whole percentage or a speed" {
+  expect parse_request("FOLLOW ann drop=20%") == :follow("ann", Interest { drop: :percent(20) })
+  expect parse_request("FOLLOW ann drop=0.15") == :follow("ann", Interest { drop: :speed(0.15) })
+  amount = each("", "0%", "100%", "2.5%", "0", "-0.1", "10% drop=20%")
+  expect parse_request("FOLLOW ann drop={amount}") is none
+}

@@ -1,5 +1,6 @@
 // Groups credited repetitions into sets. The grouping depends only on when they were measured, so a
 // late one can lengthen a set, or fill the gap between two and join them.
+import ./drops { Slowdown }
 import ./lifting { MetersPerSecond, Rep, Speed, Turn }
 
 // All of a set's repetitions are from one turn, which has one athlete and one load.
@@ -30,8 +31,11 @@ fn LiftSet.reaches(self, turn: Turn, rep: Rep, rest: Duration) -> Bool {
   @turn == turn and @reps[0].end - rest <= rep.end <= @last_rep().end + rest
 }
 
-// Adds a repetition to a rack's sets, and returns its number in its set, counting from 1.
-pub fn add(edit sets: List<LiftSet>, turn: Turn, rep: Rep, rest: Duration, now: Moment) -> Int {
+// A repetition that has joined a set. `number` is its place among those that have arrived.
+pub data Credit { turn: Turn, rep: Rep, number: Int, slowdown: Slowdown }
+
+// Adds a repetition to a rack's sets.
+pub fn add(edit sets: List<LiftSet>, turn: Turn, rep: Rep, rest: Duration, now: Moment) -> Credit {
   joined = sets.filter(set => set.reaches(turn, rep, rest))
   sets.retain(set => not set.reaches(turn, rep, rest))
 
@@ -39,8 +43,13 @@ pub fn add(edit sets: List<LiftSet>, turn: Turn, rep: Rep, rest: Duration, now: 
   reps.push(rep)
   reps.sort_by(each => each.end)
   number = reps.count(each => each.end <= rep.end)
+  slowdown = Slowdown {
+    before: joined.flat_map(set => drops.deepest_falls(set.reps)),
+    after: drops.deepest_falls(reps),
+  }
+
   sets.push(LiftSet { turn, reps, grew_at: now, was_reported: joined.any(set => set.was_reported) })
-  number
+  Credit { turn, rep, number, slowdown }
 }
 
 // How long a set is held open for a repetition that's on its way.

@@ -1,0 +1,32 @@
+import ./samples { rep_at }
+
+// Lifts a set in order, and returns the number of each repetition that brings a warning.
+fn warnings(speeds: [Speed], threshold: Threshold) -> List<Int> {
+  var reps = List<Rep>(), numbers = List<Int>()
+  for index, speed in speeds {
+    before = deepest_falls(reps)
+    reps.push(rep_at(index, index + 1, speed))
+    if Slowdown { before, after: deepest_falls(reps) }.crossing(threshold) is some(fall) {
+      expect fall.rep == reps[index]
+      numbers.push(index + 1)
+    }
+  }
+
+  numbers
+}
+
+test "the warning comes at exactly the chosen amount, and only once" {
+  threshold = each(Threshold.percent(20), Threshold.speed(0.2))
+  expect warnings([1, 0.801, 0.8, 0.7, 1, 0.5], threshold) == [3]
+}
+
+test "a drop is measured from the best so far, and not from the first or a later one" {
+  expect warnings([0.5, 1, 0.75], :percent(20)) == [3]
+  expect warnings([0.5, 0.6, 1], :percent(20)) == []
+  expect warnings([0.5], :speed(0.001)) == []
+}
+
+test "the deepest fall in percent needn't be the deepest in speed" {
+  expect warnings([0.5, 0.35, 2, 1.7], :percent(30)) == [2]
+  expect warnings([0.5, 0.35, 2, 1.7], :speed(0.3)) == [4]
+}
