@@ -9,6 +9,7 @@ import ./interests { Request }
 import ./lifting { Name, Refusal, Rep, Stay }
 
 const tick_interval = 250ms
+const forget_interval = 1m
 
 pub shared port Shared = SharedState<Broker>
 
@@ -45,13 +46,24 @@ pub fn record_rep(rack: Name, rep: Rep) { change_gym((gym, now) => gym.record_re
 
 pub fn record_stay(stay: Stay) { change_gym((gym, now) => gym.record_stay(stay, now)) }
 
-// Reports what falls due without any input, until it's canceled.
+// Does the work that falls due without any input, until it's canceled.
 pub fn keep_time() {
-  while tasks.sleep(tick_interval) is :woke {
-    tasks.isolated(() => change_gym((gym, now) => gym.pass_time(now))) catch why {
-      Log.line("the timer's work failed: {why}")
-    }
+  _ = tasks.all(
+    () => every_interval(tick_interval, pass_time),
+    () => every_interval(forget_interval, forget),
+  )
+}
+
+fn every_interval(interval: Duration, work: concurrent fn()) {
+  while tasks.sleep(interval) is :woke {
+    tasks.isolated(() => work()) catch why { Log.line("the timer's work failed: {why}") }
   }
+}
+
+fn pass_time() { change_gym((gym, now) => gym.pass_time(now)) }
+
+fn forget() {
+  shared_state.change(Shared, (broker, _) => broker.gym.forget(Clock.now()))
 }
 
 // ## Coaches

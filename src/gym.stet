@@ -4,6 +4,7 @@ import ./events { Event }
 import ./lifting { Name, Rep, Stay }
 import ./ownership { TurnsByAthlete }
 import ./rack { Rack }
+import ./window
 
 pub type Gym { rest: Duration, racks: Table<Name, Rack> = Table(), turns: TurnsByAthlete = Table() }
 
@@ -16,10 +17,12 @@ pub fn Gym.visit_tables(edit self, edit visitor: Visitor) {
 }
 
 pub fn Gym.record_rep(edit self, rack: Name, rep: Rep, now: Moment) -> List<Event> {
+  window.check_rep(rep, now)
   @racks.get_or_insert(rack, Rack(rack, @rest)).record_rep(rep, @turns, now)
 }
 
 pub fn Gym.record_stay(edit self, stay: Stay, now: Moment) -> List<Event> {
+  window.check_stay(stay, now)
   turn = stay.turn
   @turns.get_or_insert(turn.athlete, []).push_unique(turn)
   @racks.get_or_insert(turn.rack, Rack(turn.rack, @rest)).record_stay(stay, @turns, now)
@@ -32,4 +35,15 @@ pub fn Gym.pass_time(edit self, now: Moment) -> List<Event> {
   }
 
   news
+}
+
+pub fn Gym.forget(edit self, now: Moment) {
+  for name in @racks.keys() { @racks.at_to_edit(name).forget(now) }
+  @racks.retain((_, rack) => not rack.is_empty())
+
+  for athlete in @turns.keys() {
+    @turns.at_to_edit(athlete).retain(turn => window.keeps_turn(turn, now))
+  }
+
+  @turns.retain((_, turns) => not turns.is_empty())
 }

@@ -100,3 +100,40 @@ test "a late repetition revises a finished set, and can join two" {
   _ = gym.lift(20, now: 90)
   expect gym.tick(107) == ["revised ann 100x4 5"]
 }
+
+test "a reading may be an hour late, or two seconds early" {
+  var gym = Gym(15s)
+  _ = gym.report(stay_of("ann", 0, 3600))
+  gym.forget(at(7198))
+  expect gym.lift(3598, now: 7198) == ["ann 3598"]
+  expect gym.lift(3590, now: 7191) fails :too_old
+  expect gym.lift(7200, now: 7200) == []
+  expect gym.lift(7203, now: 7202) fails :future
+}
+
+test "a stay that's too early, too late or too long is refused" {
+  var gym = Gym(15s)
+  expect gym.record_stay(stay_of("ann", 0, 13), at(10)) fails :future
+  expect gym.record_stay(stay_of("ann", 0, 10), at(7201)) fails :too_old
+  expect gym.record_stay(stay_of("ann", 0, 3601), at(3601)) fails :too_long
+  expect gym.racks.is_empty() and gym.turns.is_empty()
+}
+
+test "forgetting a rival's stay doesn't hand an old repetition to someone else" {
+  var gym = Gym(15s)
+  _ = gym.report(stay_of("bob", 0, 3600))
+  _ = gym.report(stay_of("ann", 0, 3600))
+  expect gym.lift(3599, now: 3601) + gym.tick(3603) == ["partial 3599"]
+  gym.forget(at(7201))
+  expect gym.record_stay(stay_of("ann", 3000, 3700), at(7201)) == []
+}
+
+test "everything is forgotten in the end, but not before it's reported" {
+  var gym = Gym(15s)
+  _ = gym.report(stay_of("ann", 0, 10))
+  _ = gym.lift(0, now: 30) + gym.lift(20, now: 30)
+  gym.forget(at(9000))
+  expect gym.tick(9000) == ["nobody 20", "set ann 100x1 0"]
+  gym.forget(at(9000))
+  expect gym.racks.is_empty() and gym.turns.is_empty()
+}

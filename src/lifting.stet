@@ -23,4 +23,7 @@ pub data Stay { turn: Turn, until: Moment } where turn.from <= until
 
 // Why a command wasn't carried out. The client is sent the case's name.
 pub type Refusal =
-  | overlap  // The rack already has a different repetition at that time.
+  | overlap   // The rack already has a different repetition at that time.
+  | future    // The time is ahead of the broker's clock.
+  | too_old   // The broker has forgotten that time.
+  | too_long  // The turn has gone on too long to be believed, and the athlete has to step in again.

@@ -152,6 +152,14 @@ test "a sensor may repeat a repetition, but not contradict it" {
   })
 }
 
+test "a device with a wrong clock is told so" {
+  with_server(() => {
+    t = open_rack("r1")
+    expect send("r1 sensor", "REP 1000 2000 0.8\n") == "ERR too_old\n"
+    expect send("r1 tablet", "STAY {t} {t + 600_000} ann 100\n") == "ERR future\n"
+  })
+}
+
 test "a line that isn't a command closes the connection" {
   with_server(() => {
     _ = sign_in("sensor", "SENSOR r1")

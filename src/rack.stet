@@ -4,6 +4,7 @@ import ./events { Event }
 import ./lifting { Name, Refusal, Rep, Stay, Turn }
 import ./ownership { Doubt, TurnsByAthlete }
 import ./sets { LiftSet }
+import ./window
 
 // How long a repetition waits for the tablet before it's reported as unassigned.
 const tablet_wait = 2s
@@ -71,7 +72,7 @@ fn Rack.judge_again(
   var news = List<Event>()
   for waiting in replace(edit @unowned, []) {
     rep = waiting.rep
-    if rep.end <= from or until <= rep.start {
+    if rep.end <= from or until <= rep.start or not window.can_judge(rep, now) {
       @unowned.push(waiting)
       continue
     }
@@ -111,4 +112,15 @@ pub fn Rack.pass_time(edit self, now: Moment) -> List<Event> {
   }
 
   news
+}
+
+// Drops what can no longer matter. Anything that's still to be reported is kept.
+pub fn Rack.forget(edit self, now: Moment) {
+  @stays.retain(stay => window.keeps_turn(stay.turn, now))
+  @unowned.retain(waiting => waiting.report_at is not none or window.keeps_rep(waiting.rep, now))
+  @sets.retain(set => set.grew_at is not none or window.keeps_turn(set.turn, now))
+}
+
+pub fn Rack.is_empty(self) -> Bool {
+  @stays.is_empty() and @unowned.is_empty() and @sets.is_empty()
 }

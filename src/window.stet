@@ -1,0 +1,30 @@
+// The span of time that the broker deals with. It forgets what's older, and so it has to refuse
+// anything that it would need the forgotten part to judge.
+import ./lifting { Refusal, Rep, Stay, Turn }
+
+const max_lateness = 1h
+const max_turn_length = 1h
+
+// A device whose clock is further ahead than this would vouch for what hasn't happened yet.
+const max_clock_lead = 2s
+
+pub fn can_judge(rep: Rep, now: Moment) -> Bool { rep.start >= now - max_lateness }
+
+// Whether a repetition could overlap one that can still be judged.
+pub fn keeps_rep(rep: Rep, now: Moment) -> Bool { rep.end >= now - max_lateness }
+
+// Whether a turn could bear on a repetition that can still be judged.
+pub fn keeps_turn(turn: Turn, now: Moment) -> Bool {
+  turn.from >= now - (max_lateness + max_turn_length)
+}
+
+pub fn check_rep(rep: Rep, now: Moment) {
+  if rep.end > now + max_clock_lead { fail Refusal.future }
+  if not can_judge(rep, now) { fail Refusal.too_old }
+}
+
+pub fn check_stay(stay: Stay, now: Moment) {
+  if stay.until > now + max_clock_lead { fail Refusal.future }
+  if not keeps_turn(stay.turn, now) { fail Refusal.too_old }
+  if stay.until - stay.turn.from > max_turn_length { fail Refusal.too_long }
+}
