@@ -2,6 +2,7 @@
 // panics leaves the state as it was.
 import shared_state { SharedState, Visitor }
 import tasks
+import server/config
 import ./coaches { CoachId, Coaches }
 import ./events { Event }
 import ./gym { Gym }
@@ -42,9 +43,19 @@ fn change_gym<E>(step: pure fn(edit Gym, Moment) -> List<Event> fails E) fails E
   })
 }
 
-pub fn record_rep(rack: Name, rep: Rep) { change_gym((gym, now) => gym.record_rep(rack, rep, now)) }
+pub fn record_rep(rack: Name, rep: Rep) {
+  check_memory()
+  change_gym((gym, now) => gym.record_rep(rack, rep, now))
+}
 
-pub fn record_stay(stay: Stay) { change_gym((gym, now) => gym.record_stay(stay, now)) }
+pub fn record_stay(stay: Stay) {
+  check_memory()
+  change_gym((gym, now) => gym.record_stay(stay, now))
+}
+
+fn check_memory() {
+  if not config.has_memory_for_growth() { fail Refusal.full }
+}
 
 // Does the work that falls due without any input, until it's canceled.
 pub fn keep_time() {
@@ -71,8 +82,8 @@ fn forget() {
 // However a coach's connection ends, dropping this removes their subscriptions and outbox.
 pub unique type Coach { pub readonly id: CoachId } cleanup leave(id)
 
-pub fn join() -> Coach {
-  Coach { id: shared_state.change(Shared, (broker, _) => broker.coaches.join()) }
+pub fn join() -> Coach? {
+  Coach { id: try shared_state.change(Shared, (broker, _) => broker.coaches.join()) }
 }
 
 fn leave(id: CoachId) {

@@ -5,9 +5,8 @@ import tasks
 import ./events { Event }
 import ./interests { Interests, Request }
 import ./lines
+import ./quotas { max_coaches, max_outbox_lines }
 
-// A coach who is this many lines behind is disconnected, and so never misses one unawares.
-const max_outbox_lines = 20_000
 const lines_per_write = 100
 const output_added = tasks.Notify.new()
 
@@ -31,7 +30,8 @@ pub fn Coaches.visit_tables(edit self, edit visitor: Visitor) {
 // Woken when the coach's outbox gains a line.
 pub fn output_signal(id: CoachId) -> tasks.Notify { output_added.derive(Int(id)) }
 
-pub fn Coaches.join(edit self) -> CoachId {
+pub fn Coaches.join(edit self) -> CoachId? {
+  if @interests.size() >= max_coaches { return none }
   @joined_count += 1
   id = CoachId(@joined_count)
   @interests.put(id, Interests {})
@@ -46,8 +46,7 @@ pub fn Coaches.leave(edit self, id: CoachId) {
 
 // The reply goes through the outbox too, so it marks the place where the request took effect.
 pub fn Coaches.apply(edit self, id: CoachId, request: Request) {
-  @interests.at_to_edit(id).apply(request)
-  @outboxes.at_to_edit(id).add(lines.ok)
+  @outboxes.at_to_edit(id).add(lines.reply_to(() => @interests.at_to_edit(id).apply(request)))
 }
 
 pub fn Coaches.publish(edit self, edit tx: Tx, news: [Event]) {

@@ -8,6 +8,8 @@ fn Coaches.tell(edit self, news: [Event]) {
   @publish(edit tx, news)
 }
 
+fn Coaches.admit(edit self) -> CoachId { @join() else panic("there's room") }
+
 fn lift_by(athlete: Str) -> Event {
   turn = stay_of(athlete, 0, 9).turn
   :credited(Credit { turn, rep: rep_at(1, 2), number: 1, slowdown: Slowdown {} })
@@ -15,7 +17,7 @@ fn lift_by(athlete: Str) -> Event {
 
 test "a coach hears of an athlete between following and unfollowing" {
   var coaches = Coaches()
-  id = coaches.join()
+  id = coaches.admit()
   coaches.tell([lift_by("ann")])
   expect not coaches.has_output(id)
 
@@ -29,8 +31,8 @@ test "a coach hears of an athlete between following and unfollowing" {
 
 test "only the coaches who ask hear of unassigned repetitions" {
   var coaches = Coaches()
-  asker = coaches.join()
-  other = coaches.join()
+  asker = coaches.admit()
+  other = coaches.admit()
   coaches.apply(asker, :want_unassigned(true))
   coaches.tell([:unassigned("r1", rep_at(1, 2), :nobody)])
   expect coaches.take_output(asker)
@@ -40,7 +42,7 @@ test "only the coaches who ask hear of unassigned repetitions" {
 
 test "a coach who falls too far behind gets an unbroken run of lines, and then no more" {
   var coaches = Coaches()
-  id = coaches.join()
+  id = coaches.admit()
   coaches.apply(id, :follow("ann", Interest { reps: true }))
   coaches.tell(List.filled(max_outbox_lines, lift_by("ann")))
 
@@ -51,4 +53,21 @@ test "a coach who falls too far behind gets an unbroken run of lines, and then n
   }
 
   expect count == max_outbox_lines
+}
+
+test "a coach who leaves makes room for another" {
+  var coaches = Coaches()
+  ids = List.filled_by(500, _ => coaches.admit())
+  expect coaches.join() is none
+  coaches.leave(ids[0])
+  expect coaches.join() is some(id) and not ids.has(id)
+}
+
+test "a coach at the limit can't follow another athlete, but can change what they get" {
+  var coaches = Coaches()
+  id = coaches.admit()
+  for n in 0..1000 { coaches.apply(id, :follow("a{n}", Interest { reps: true })) }
+  while coaches.has_output(id) { expect coaches.take_output(id) == "OK\n".repeat(100) }
+  for athlete in ["ann", "a0"] { coaches.apply(id, :follow(athlete, Interest { sets: true })) }
+  expect coaches.take_output(id) == "ERR full\nOK\n"
 }

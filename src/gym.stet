@@ -1,8 +1,9 @@
 // All of the racks. Each method takes the broker's time, and returns what coaches should be told.
 import shared_state { Table, Visitor }
 import ./events { Event }
-import ./lifting { Name, Rep, Stay }
+import ./lifting { Name, Refusal, Rep, Stay, Turn }
 import ./ownership { TurnsByAthlete }
+import ./quotas
 import ./rack { Rack }
 import ./window
 
@@ -18,14 +19,29 @@ pub fn Gym.visit_tables(edit self, edit visitor: Visitor) {
 
 pub fn Gym.record_rep(edit self, rack: Name, rep: Rep, now: Moment) -> List<Event> {
   window.check_rep(rep, now)
-  @racks.get_or_insert(rack, Rack(rack, @rest)).record_rep(rep, @turns, now)
+  @ensure_rack(rack)
+  @racks.at_to_edit(rack).record_rep(rep, @turns, now)
 }
 
+// If this fails, discard the gym, since the turn may have been noted for the athlete.
 pub fn Gym.record_stay(edit self, stay: Stay, now: Moment) -> List<Event> {
   window.check_stay(stay, now)
-  turn = stay.turn
-  @turns.get_or_insert(turn.athlete, []).push_unique(turn)
-  @racks.get_or_insert(turn.rack, Rack(turn.rack, @rest)).record_stay(stay, @turns, now)
+  @ensure_rack(stay.turn.rack)
+  @note_turn(stay.turn)
+  @racks.at_to_edit(stay.turn.rack).record_stay(stay, @turns, now)
+}
+
+fn Gym.ensure_rack(edit self, name: Name) {
+  if @racks.has(name) { return }
+  if @racks.size() >= quotas.max_racks { fail Refusal.full }
+  @racks.put(name, Rack(name, @rest))
+}
+
+fn Gym.note_turn(edit self, turn: Turn) {
+  edit turns = @turns.get_or_insert(turn.athlete, [])
+  if turns.has(turn) { return }
+  if turns.size >= quotas.max_turns_per_athlete { fail Refusal.full }
+  turns.push(turn)
 }
 
 pub fn Gym.pass_time(edit self, now: Moment) -> List<Event> {

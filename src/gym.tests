@@ -137,3 +137,20 @@ test "everything is forgotten in the end, but not before it's reported" {
   gym.forget(at(9000))
   expect gym.racks.is_empty() and gym.turns.is_empty()
 }
+
+test "a full gym refuses another rack, and carries on with those it has" {
+  var gym = Gym(15s)
+  for n in 1..=500 { _ = gym.record_rep("r{n}", rep_at(0, 1), at(9)) }
+  expect gym.record_rep("r501", rep_at(0, 1), at(9)) fails :full
+  expect gym.report(stay_of("ann", 0, 9, rack: "r501")) fails :full
+  expect gym.report(stay_of("ann", 0, 9)) == ["ann 0"]
+}
+
+test "a rack or an athlete with too many turns is refused another, but can finish one" {
+  var gym = Gym(15s)
+  for n in 0..2000 { _ = gym.report(stay_of("ann", n, n)) }
+  expect gym.report(stay_of("ann", 1999, 2005)) == []
+  expect gym.report(
+    each(stay_of("bob", 2005, 2006), stay_of("ann", 2005, 2006, rack: "r2"))
+  ) fails :full
+}

@@ -1,8 +1,9 @@
 // What one coach has asked for, and so which events they're told about.
 import ./drops { Fall, Threshold }
 import ./events { Event }
-import ./lifting { Name, Rep, Turn }
+import ./lifting { Name, Refusal, Rep, Turn }
 import ./ownership { Doubt }
+import ./quotas
 import ./sets { Credit, Summary }
 
 // What a coach wants to hear about one athlete.
@@ -14,7 +15,11 @@ pub type Request = follow(Name, Interest) | unfollow(Name) | want_unassigned(Boo
 
 pub fn Interests.apply(edit self, request: Request) {
   match request {
-    :follow(athlete, interest) => @athletes[athlete] = interest
+    :follow(athlete, interest) => {
+      is_full = @athletes.size >= quotas.max_athletes_per_coach
+      if is_full and not @athletes.has(athlete) { fail Refusal.full }
+      @athletes[athlete] = interest
+    }
     :unfollow(athlete) => _ = @athletes.swap_remove(athlete)
     :want_unassigned(is_wanted) => @unassigned = is_wanted
   }

@@ -27,3 +27,4 @@ pub type Refusal =
   | future    // The time is ahead of the broker's clock.
   | too_old   // The broker has forgotten that time.
   | too_long  // The turn has gone on too long to be believed, and the athlete has to step in again.
+  | full      // A quota or the broker's memory is used up.

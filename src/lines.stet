@@ -4,15 +4,17 @@ import ./interests { Notice }
 import ./lifting { Refusal, Rep, Turn }
 import ./sets { Summary }
 
-pub const ok = "OK\n"
-
 // Sent for a line that isn't a command. The connection then closes, since the client may be
 // speaking some other protocol.
 pub const bad_line = "ERR bad_line\n"
 
 pub const too_slow = "BYE too_slow\n"
 
-pub fn refused(refusal: Refusal) -> Text { "ERR {refusal.name}\n" }
+// Runs a command, and returns the reply.
+pub fn reply_to(command: fn() fails Refusal) -> Text {
+  command() catch refusal { return "ERR {refusal.name}\n" }
+  "OK\n"
+}
 
 pub fn notice(notice: Notice) -> Text {
   match notice {

@@ -3,6 +3,7 @@
 import ./events { Event }
 import ./lifting { Name, Refusal, Rep, Stay, Turn }
 import ./ownership { Doubt, TurnsByAthlete }
+import ./quotas
 import ./sets { LiftSet }
 import ./window
 
@@ -27,6 +28,7 @@ pub fn Rack.new(name: Name, rest: Duration) -> Rack { Rack { name, rest } }
 pub fn Rack.record_rep(edit self, rep: Rep, turns: TurnsByAthlete, now: Moment) -> List<Event> {
   if @any_rep(known => known == rep) { return [] }
   if @any_rep(known => known.overlaps(rep)) { fail Refusal.overlap }
+  if @rep_count() >= quotas.max_reps_per_rack { fail Refusal.full }
 
   match ownership.judge(rep, @stays, turns) {
     :owned(turn) => [@credit(turn, rep, now)]
@@ -37,6 +39,8 @@ pub fn Rack.record_rep(edit self, rep: Rep, turns: TurnsByAthlete, now: Moment) 
     }
   }
 }
+
+fn Rack.rep_count(self) -> Int { @unowned.size + @sets.sum(set => set.reps.size) }
 
 fn Rack.any_rep(self, matches: fn(Rep) -> Bool) -> Bool {
   @unowned.any(waiting => matches(waiting.rep))
@@ -55,6 +59,7 @@ pub fn Rack.record_stay(edit self, stay: Stay, turns: TurnsByAthlete, now: Momen
     if stay.until <= known.until { return [] }
     news_from = replace(edit known, stay).until
   } else {
+    if @stays.size >= quotas.max_turns_per_rack { fail Refusal.full }
     @stays.push(stay)
   }
 

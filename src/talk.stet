@@ -3,7 +3,7 @@ import net
 import server/listener { Connection }
 import ./broker
 import ./coaches
-import ./lifting { Name, Refusal }
+import ./lifting { Name }
 import ./lines
 import ./requests
 
@@ -32,7 +32,7 @@ fn next_line(edit connection: Connection) -> Text {
 
 fn serve_sensor(edit connection: Connection, rack: Name) {
   while requests.parse_rep(next_line(edit connection)) is some(rep) {
-    connection.send(reply_to(() => broker.record_rep(rack, rep)))
+    connection.send(lines.reply_to(() => broker.record_rep(rack, rep)))
   }
 
   connection.send(lines.bad_line)
@@ -40,14 +40,14 @@ fn serve_sensor(edit connection: Connection, rack: Name) {
 
 fn serve_tablet(edit connection: Connection, rack: Name) {
   while requests.parse_stay(next_line(edit connection), rack) is some(stay) {
-    connection.send(reply_to(() => broker.record_stay(stay)))
+    connection.send(lines.reply_to(() => broker.record_stay(stay)))
   }
 
   connection.send(lines.bad_line)
 }
 
 fn serve_coach(edit connection: Connection) {
-  coach = broker.join()
+  coach = broker.join() else fail listener.EndReason.full
   signal = coaches.output_signal(coach.id)
   loop {
     while coach.has_output() {
@@ -59,11 +59,6 @@ fn serve_coach(edit connection: Connection) {
     request = requests.parse_request(line.utf8_lossy()) else return connection.send(lines.bad_line)
     coach.apply(request)
   }
-}
-
-fn reply_to(command: fn() fails Refusal) -> Text {
-  command() catch refusal { return lines.refused(refusal) }
-  lines.ok
 }
 
 pub fn send_goodbye(socket: net.Conn, reason: listener.EndReason) {
