@@ -4,8 +4,11 @@ import server/scenarios { checkpoint, close, send_sigterm, wait, write_bytes }
 
 with scenarios
 
+fn token(role: Str) -> Text { "the-token-of-a-{role}" }
+
 fn with_server(scenario: fn()) {
-  scenarios.run(main, settings: ["--listen", "127.0.0.1:8090"], scenario)
+  tokens = ["sensor", "tablet", "coach"].map(role => "{role}:{token(role)}").join(",")
+  scenarios.run(main, settings: ["TOKENS={tokens}", "--listen", "127.0.0.1:8090"], scenario)
 }
 
 // Sends text on the named connection, which stays open, and returns what arrives straight away.
@@ -17,7 +20,9 @@ fn receive(connection: Str) -> Text { send(connection, "") }
 
 // Opens a connection, and returns the broker's time in milliseconds.
 fn sign_in(connection: Str, line: Str) -> Int {
-  send(connection, "{line}\n").trim().strip_prefix("OK ")?.to_int() else panic("not signed in")
+  role = line.cut(' ').0.lower_ascii()
+  send(connection, "{line} {token(role)}\n").trim().strip_prefix("OK ")?.to_int()
+    else panic("not signed in")
 }
 
 // Signs in "r1 sensor", "r1 tablet" and so on, and returns a time that's a minute ago.
@@ -149,6 +154,28 @@ test "a sensor may repeat a repetition, but not contradict it" {
 
     _ = sign_in("other", "SENSOR r2")
     expect send("other", "REP {t} {t + 1000} 0.7\n") == "OK\n"
+  })
+}
+
+test "a wrong token, or another role's, closes the connection" {
+  with_server(() => {
+    for line in [
+      "COACH guess",
+      "COACH {token("tablet")}",
+      "TABLET r1 {token("sensor")}",
+      "SENSOR r1 {token("coach")}",
+    ] {
+      reply = write_bytes(line, "{line}\nFOLLOW ann reps\n", 1s)
+      expect reply.bytes() == "ERR denied\n"
+      expect reply.is_closed()
+    }
+  })
+}
+
+test "a sensor can't say who is lifting" {
+  with_server(() => {
+    t = open_rack("r1")
+    expect send("r1 sensor", "STAY {t} {t} ann 100\n") == "ERR bad_line\n"
   })
 }
 

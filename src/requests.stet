@@ -3,14 +3,21 @@ import ./drops { Percent, Threshold }
 import ./interests { Interest, Request }
 import ./lifting { Kilograms, Load, MetersPerSecond, Name, Rep, Speed, Stay, Turn }
 
-// A connection's first line says who is calling.
 pub type Caller = sensor(rack: Name) | tablet(rack: Name) | coach
 
-pub fn parse_caller(line: Str) -> Caller? {
+// The name that this kind of caller's tokens have in the TOKENS setting.
+pub table role(caller: Caller) -> Str {
+  :sensor(_) => "sensor"
+  :tablet(_) => "tablet"
+  :coach     => "coach"
+}
+
+// A connection's first line says who is calling, and gives their token.
+pub fn parse_greeting(line: Str) -> (Caller, Str)? {
   match line.words().list() {
-    ["SENSOR", rack] => :sensor(try Name.of(rack))
-    ["TABLET", rack] => :tablet(try Name.of(rack))
-    ["COACH"] => :coach
+    ["SENSOR", rack, token] => (:sensor(try Name.of(rack)), token)
+    ["TABLET", rack, token] => (:tablet(try Name.of(rack)), token)
+    ["COACH", token] => (:coach, token)
     else => none
   }
 }

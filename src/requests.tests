@@ -1,10 +1,12 @@
 import ./samples { stay_of }
 
-test "a first line names a role and a rack" {
-  expect parse_caller("SENSOR rack-1") == :sensor("rack-1")
-  expect parse_caller(each("", "SENSOR", "SENSOR Rack", "SENSOR a=b", "SENSOR a b c")) is none
-  expect parse_caller("SENSOR {"a".repeat(64)}") is not none
-  expect parse_caller("SENSOR {"a".repeat(65)}") is none
+test "a first line has a role, a rack if it needs one, and a token" {
+  expect parse_greeting("SENSOR rack-1 key") == (:sensor("rack-1"), "key")
+  expect parse_greeting("COACH key") == (:coach, "key")
+  expect parse_greeting(each("", "COACH", "SENSOR", "SENSOR a", "SENSOR a b c")) is none
+  expect parse_greeting("SENSOR {each("Rack", "a=b")} key") is none
+  expect parse_greeting("SENSOR {"a".repeat(64)} key") is not none
+  expect parse_greeting("SENSOR {"a".repeat(65)} key") is none
 }
 
 test "a repetition has a start, an end and a speed" {

@@ -1,5 +1,7 @@
 // Handles one connection: it reads each line, has the broker act on it, and replies.
 import net
+import server/auth_throttle
+import server/config
 import server/listener { Connection }
 import ./broker
 import ./coaches
@@ -11,9 +13,15 @@ const max_line_size = 512
 
 pub const options: listener.Options = listener.Options { shutdown_timeout: 4s, read_timeout: 60s }
 
-pub fn handle_connection(edit connection: Connection) {
-  caller =
-    requests.parse_caller(next_line(edit connection)) else return connection.send(lines.bad_line)
+pub fn handle_connection(edit connection: Connection, tokens: config.Tokens) {
+  greeting = next_line(edit connection)
+  (caller, token) = requests.parse_greeting(greeting) else return connection.send(lines.bad_line)
+  match auth_throttle.verify_token_text(connection.socket, token, tokens) {
+    :valid(role) if role == requests.role(caller) => {}
+    :valid(_) | :invalid => return connection.send("ERR denied\n")
+    :try_later => return connection.send("ERR try_later\n")
+  }
+
   connection.send("OK {Clock.now().ms()}\n")
 
   // A rack may stand unused all night. TCP keepalive drops a client that's dead.
