@@ -8,7 +8,10 @@ import ./sets { Summary }
 // speaking some other protocol.
 pub const bad_line = "ERR bad_line\n"
 
+// These say why the broker is closing a connection.
 pub const too_slow = "BYE too_slow\n"
+pub const no_room = "BYE full\n"
+pub const shutdown = "BYE shutdown\n"
 
 // Runs a command, and returns the reply.
 pub fn reply_to(command: fn() fails Refusal) -> Text {

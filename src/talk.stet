@@ -55,7 +55,7 @@ fn serve_tablet(edit connection: Connection, rack: Name) {
 }
 
 fn serve_coach(edit connection: Connection) {
-  coach = broker.join() else fail listener.EndReason.full
+  coach = broker.join() else return connection.send(lines.no_room)
   signal = coaches.output_signal(coach.id)
   loop {
     while coach.has_output() {
@@ -71,8 +71,8 @@ fn serve_coach(edit connection: Connection) {
 
 pub fn send_goodbye(socket: net.Conn, reason: listener.EndReason) {
   match reason {
-    :full => _ = Net.write(socket, "BYE full\n")
-    :draining => _ = Net.write(socket, "BYE shutdown\n")
+    :full => _ = Net.write(socket, lines.no_room)
+    :draining => _ = Net.write(socket, lines.shutdown)
     :too_long => _ = Net.write(socket, lines.bad_line)
     :idle | :stopped(_) | :closed | :aborted => {}
   }

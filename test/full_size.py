@@ -1,0 +1,132 @@
+#!/usr/bin/env python3
+"""Runs the built broker over real sockets, at the sizes that its quotas allow."""
+import contextlib
+import os
+import resource
+import socket
+import subprocess
+import threading
+import time
+
+PORT = int(os.environ["PORT"])
+TOKENS = {role: os.urandom(16).hex() for role in ("sensor", "tablet", "coach")}
+
+
+class Client:
+    def __init__(self, role, rack=""):
+        self.socket = socket.create_connection(("127.0.0.1", PORT), timeout=60)
+        self.input = self.socket.makefile()
+        self.socket.sendall(f"{role.upper()} {rack} {TOKENS[role]}\n".encode())
+        self.time = int(self.read(1)[0].removeprefix("OK "))
+
+    def read(self, count):
+        return [self.input.readline().rstrip("\n") for _ in range(count)]
+
+    def send(self, *lines, reply="OK"):
+        for first in range(0, len(lines), 1000):
+            batch = lines[first : first + 1000]
+            self.socket.sendall("".join(line + "\n" for line in batch).encode())
+            assert set(self.read(len(batch))) == {reply}, batch[0]
+        return self
+
+
+@contextlib.contextmanager
+def broker(title):
+    tokens = ",".join(f"{role}:{token}" for role, token in TOKENS.items())
+    command = [os.environ["PROGRAM"], "--listen", f"127.0.0.1:{PORT}", "--rest", "1s"]
+    with open("broker.log", "a") as log:
+        process = subprocess.Popen(
+            command, env={**os.environ, "TOKENS": tokens}, stdout=subprocess.PIPE, stderr=log
+        )
+    try:
+        assert process.stdout.readline().startswith(b"listening on")
+        started = time.monotonic()
+        yield
+        print(f"{title}: {time.monotonic() - started:.1f} s")
+        process.terminate()
+        assert process.wait(10) == 0
+    finally:
+        process.kill()
+
+
+def reps(start, count, gap=600):
+    """Each is half a second long, and every tenth is slow."""
+    return [
+        f"REP {start + gap * n} {start + gap * n + 500} {0.5 if n % 10 == 9 else 0.8}"
+        for n in range(count)
+    ]
+
+
+def every_rack_at_once():
+    racks = [(Client("sensor", f"r{n}"), Client("tablet", f"r{n}")) for n in range(500)]
+    coaches = [Client("coach").send(f"FOLLOW a{n} sets drop=20%") for n in range(500)]
+    assert Client("coach").read(1) == ["BYE full"]
+    start = coaches[0].time - 60_000
+
+    def use_rack(n):
+        sensor, tablet = racks[n]
+        sensor.send(*reps(start, 10))
+        tablet.send(f"STAY {start} {start + 6000} a{n} 100")
+
+    threads = [threading.Thread(target=use_rack, args=(n,)) for n in range(500)]
+    for thread in threads:
+        thread.start()
+    for thread in threads:
+        thread.join()
+
+    for n, coach in enumerate(coaches):
+        drop, finished = coach.read(2)
+        assert drop.startswith(f"DROP athlete=a{n} rack=r{n} "), drop
+        assert finished == (
+            f"SET athlete=a{n} rack=r{n} load=100.00 start={start} end={start + 5900} "
+            "reps=10 best=0.800 mean=0.770 last=0.500 revised=false"
+        ), finished
+    Client("sensor", "r500").send(*reps(start, 1), reply="ERR full")
+
+
+def largest_backlog():
+    coach = Client("coach").send("FOLLOW ann reps sets drop=0.3")
+    start = coach.time - 3_100_000
+    sensor = Client("sensor", "r1").send(*reversed(reps(start, 5000)))
+    sensor.send(*reps(start - 1000, 1), reply="ERR full")
+    Client("tablet", "r1").send(f"STAY {start} {coach.time} ann 100")
+
+    lines = coach.read(5002)
+    assert lines.pop(10).startswith("DROP ")
+    assert " reps=5000 " in lines.pop()
+    assert [line.split()[-1] for line in lines] == [f"number={n + 1}" for n in range(5000)]
+
+
+def most_turns():
+    coach = Client("coach").send("FOLLOW ann reps")
+    start = coach.time - 3_100_000
+    Client("sensor", "r1").send(*reps(start, 4000, gap=750))
+    stays = [f"STAY {start + 1500 * n} {start + 1500 * (n + 1)} ann {n}" for n in range(2001)]
+    Client("tablet", "r1").send(*stays[:2000]).send(stays[2000], reply="ERR full")
+    loads = [line.split()[3] for line in coach.read(4000)]
+    assert loads == [f"load={n // 2}.00" for n in range(4000)]
+
+
+def stalled_coach():
+    """The lines have to fill the system's buffers before they fill the outbox."""
+    athlete = "a" * 64
+    stalled, reader = (Client("coach").send(f"FOLLOW {athlete} reps") for _ in range(2))
+    rack_count, rep_count = 250, 400
+    for n in range(rack_count):
+        # The athlete is on one rack at a time, so the repetitions are only 2 ms long.
+        start, rack = reader.time - 600_000 + 1000 * n, f"{n:064}"
+        Client("tablet", rack).send(f"STAY {start} {start + 1000} {athlete} 100")
+        times = range(start, start + 2 * rep_count, 2)
+        Client("sensor", rack).send(*(f"REP {t} {t + 2} 1" for t in times))
+        assert reader.read(rep_count)[-1].endswith(f"number={rep_count}")
+
+    *lines, goodbye = stalled.input.read().splitlines()
+    assert goodbye == "BYE too_slow", goodbye
+    assert all(line.endswith(f"number={n % rep_count + 1}") for n, line in enumerate(lines))
+
+
+_, most_files = resource.getrlimit(resource.RLIMIT_NOFILE)
+resource.setrlimit(resource.RLIMIT_NOFILE, (min(most_files, 8192), most_files))
+for scenario in (every_rack_at_once, largest_backlog, most_turns, stalled_coach):
+    with broker(scenario.__name__):
+        scenario()
