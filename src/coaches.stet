@@ -3,7 +3,7 @@
 import shared_state { Queue, Table, Tx, Visitor }
 import tasks
 import ./events { Event }
-import ./interests { Interests, Request }
+import ./interests { Interests, Notice, Request }
 import ./lines
 import ./quotas { max_coaches, max_outbox_lines }
 
@@ -12,7 +12,7 @@ const output_added = tasks.Notify.new()
 
 pub type CoachId = distinct Int
 
-type Outbox { lines: Queue<Text> = Queue(), has_overflowed: Bool = false }
+type Outbox { lines: Queue<Frozen<Text>> = Queue(), has_overflowed: Bool = false }
 
 pub type Coaches {
   interests: Table<CoachId, Interests> = Table(),
@@ -46,23 +46,28 @@ pub fn Coaches.leave(edit self, id: CoachId) {
 
 // The reply goes through the outbox too, so it marks the place where the request took effect.
 pub fn Coaches.apply(edit self, id: CoachId, request: Request) {
-  @outboxes.at_to_edit(id).add(lines.reply_to(() => @interests.at_to_edit(id).apply(request)))
+  reply = lines.reply_to(() => @interests.at_to_edit(id).apply(request))
+  @outboxes.at_to_edit(id).add(Frozen.of(reply))
 }
 
 pub fn Coaches.publish(edit self, edit tx: Tx, news: [Event]) {
-  if news.is_empty() { return }
-  for id in @interests.keys() {
-    interests = @interests.at(id)
-    notices = news.flat_map(event => interests.notices(event))
-    if notices.is_empty() { continue }
-
-    edit outbox = @outboxes.at_to_edit(id)
-    for notice in notices { outbox.add(lines.notice(notice)) }
-    tx.wake_all(output_signal(id))
+  var told = Set<CoachId>()
+  for event in news {
+    // Coaches share each line, or a backlog would take its memory once for each follower.
+    var written = Map<Notice, Frozen<Text>>()
+    @interests.each((id, interests) => {
+      for notice in interests.notices(event) {
+        @outboxes.at_to_edit(id)
+          .add(written.get_or_insert_by(notice, () => Frozen.of(lines.notice(notice))))
+        told.add(id)
+      }
+    })
   }
+
+  for id in told { tx.wake_all(output_signal(id)) }
 }
 
-fn Outbox.add(edit self, take line: Text) {
+fn Outbox.add(edit self, take line: Frozen<Text>) {
   if @lines.size() >= max_outbox_lines { @has_overflowed = true }
   if not @has_overflowed { @lines.push_back(line) }
 }
