@@ -14,24 +14,94 @@ fn Fall.speed_lost(self) -> Int { @best.units - @rep.speed.units }
 pub fn Fall.percent_lost(self) -> Int { 100 * @speed_lost() / @best.units }
 
 fn Fall.reaches(self, threshold: Threshold) -> Bool {
+  claim result == is_drop(@best, @rep.speed, threshold)
+
   match threshold {
     :percent(percent) => @percent_lost() >= percent
     :speed(speed) => @speed_lost() >= speed.units
   }
 }
 
+// The rule, for the claims: going from one speed to the other loses at least the threshold.
+pub spec fn is_drop(from: Speed, to: Speed, threshold: Threshold) -> Bool {
+  match threshold {
+    :percent(percent) => 100 * to.units <= (100 - percent) * from.units
+    :speed(speed) => to.units + speed.units <= from.units
+  }
+}
+
+pub spec fn has_drop(reps: [Rep], threshold: Threshold) -> Bool {
+  any later in 0..reps.size {
+    any earlier in 0..later { is_drop(reps[earlier].speed, reps[later].speed, threshold) }
+  }
+}
+
+spec fn is_fall_in(reps: [Rep], fall: Fall) -> Bool {
+  fall.best == fall.rep.speed or any later in 0..reps.size {
+    any earlier in 0..later { fall.best == reps[earlier].speed and fall.rep == reps[later] }
+  }
+}
+
+spec fn percent_between(from: Speed, to: Speed) -> Int {
+  100 * max(from.units - to.units, 0) / from.units
+}
+
+spec fn is_as_deep(by_speed: Fall, by_percent: Fall, from: Speed, to: Speed) -> Bool {
+  from.units - to.units <= by_speed.speed_lost()
+    and percent_between(from, to) <= by_percent.percent_lost()
+}
+
+proof fn best_falls_furthest(fall: Fall) {
+  claim every from: Speed {
+    if from <= fall.best { percent_between(from, fall.rep.speed) <= fall.percent_lost() }
+  }
+}
+
+proof fn deepest_reach_any_threshold(by_speed: Fall, by_percent: Fall) {
+  claim every from: Speed {
+    every to: Speed {
+      every threshold: Threshold {
+        if is_as_deep(by_speed, by_percent, from, to) and is_drop(from, to, threshold) {
+          is_drop(by_speed.best, by_speed.rep.speed, threshold)
+            or is_drop(by_percent.best, by_percent.rep.speed, threshold)
+        }
+      }
+    }
+  }
+}
+
 // Returns the deepest fall in speed and the deepest in percent. `reps` are a set's, in order.
 pub fn deepest_falls(reps: [Rep]) -> List<Fall> {
+  claim every fall in result { is_fall_in(reps, fall) }
+
+  // For any threshold, one of these falls reaches it exactly if the set has such a drop.
+  claim every threshold: Threshold {
+    has_drop(reps, threshold)
+      == any fall in result { is_drop(fall.best, fall.rep.speed, threshold) }
+  }
+
   first = reps.first() else return []
   var best = first.speed
   var by_speed = Fall { rep: first, best }, by_percent = by_speed
-  for rep in reps {
+  for index, rep in reps {
+    invariant every earlier in 0..index { reps[earlier].speed <= best }
+    invariant any earlier in 0..max(index, 1) { reps[earlier].speed == best }
+    invariant is_fall_in(reps, by_speed) and is_fall_in(reps, by_percent)
+    invariant every later in 0..index {
+      every earlier in 0..later {
+        is_as_deep(by_speed, by_percent, reps[earlier].speed, reps[later].speed)
+      }
+    }
+
     best = max(best, rep.speed)
     fall = Fall { rep, best }
+    prove is_fall_in(reps, fall)
+    proof best_falls_furthest(fall)
     if fall.speed_lost() > by_speed.speed_lost() { by_speed = fall }
     if fall.percent_lost() > by_percent.percent_lost() { by_percent = fall }
   }
 
+  proof deepest_reach_any_threshold(by_speed, by_percent)
   [by_speed, by_percent]
 }
 
@@ -40,6 +110,13 @@ pub data Slowdown { before: List<Fall> = [], after: List<Fall> = [] }
 
 // Returns the fall to warn of, if the new repetition is what took the set past the threshold.
 pub fn Slowdown.crossing(self, threshold: Threshold) -> Fall? {
+  spec had_dropped = any fall in @before { is_drop(fall.best, fall.rep.speed, threshold) }
+  spec has_dropped = any fall in @after { is_drop(fall.best, fall.rep.speed, threshold) }
+  claim (result is not none) == (has_dropped and not had_dropped)
+  claim if result is some(fall) {
+    @after.has(fall) and is_drop(fall.best, fall.rep.speed, threshold)
+  }
+
   if @before.any(fall => fall.reaches(threshold)) { return none }
   @after.first_where(fall => fall.reaches(threshold))
 }

@@ -32,7 +32,32 @@ pub type Notice =
   | set(Summary)
   | unassigned(rack: Name, rep: Rep, doubt: Doubt)
 
+spec fn Interests.asks_for(self, notice: Notice) -> Bool {
+  match notice {
+    :rep(credit) => @athletes.get(credit.turn.athlete) is some(interest) and interest.reps
+    :set(set) => @athletes.get(set.turn.athlete) is some(interest) and interest.sets
+    :drop(turn, fall) => @athletes.get(turn.athlete) is some(interest)
+      and interest.drop is some(threshold)
+      and drops.is_drop(fall.best, fall.rep.speed, threshold)
+    :unassigned(_, _, _) => @unassigned
+  }
+}
+
 pub fn Interests.notices(self, event: Event) -> List<Notice> {
+  // A coach is sent nothing that they didn't ask for, and misses nothing that they did.
+  claim every notice in result { @asks_for(notice) }
+  claim match event {
+    :credited(credit) => result.has(:rep(credit)) == @asks_for(:rep(credit))
+    :finished(set) => result.has(:set(set)) == @asks_for(:set(set))
+    :unassigned(rack, rep, doubt) => result.has(:unassigned(rack, rep, doubt)) == @unassigned
+  }
+
+  claim if event is :credited(credit)
+      and @athletes.get(credit.turn.athlete)?.drop is some(threshold)
+      and credit.slowdown.crossing(threshold) is some(fall) {
+    result.has(:drop(credit.turn, fall))
+  }
+
   match event {
     :credited(credit) => {
       interest = @athletes.get(credit.turn.athlete) else return []

@@ -15,8 +15,49 @@ pub type Doubt =
 
 pub type Verdict = owned(Turn) | unclear(Doubt)
 
+// The rule, for the claims: a tablet has vouched for the turn throughout the repetition, and
+// nothing that began before the repetition ended speaks against it.
+pub spec fn is_clear_owner(turn: Turn, rep: Rep, stays: [Stay], turns: TurnsByAthlete) -> Bool {
+  is_vouched_for = any stay in stays {
+    stay.turn == turn and turn.from <= rep.start and stay.until >= rep.end
+  }
+
+  has_no_rival = every stay in stays {
+    if stay.turn.from < rep.end and (stay.until > rep.start or stay.turn.from >= turn.from) {
+      stay.turn.athlete == turn.athlete and stay.turn.load == turn.load
+    }
+  }
+
+  has_stayed = if turns.get(turn.athlete) is some(own_turns) {
+    every other in own_turns {
+      other.rack == turn.rack or other.from < turn.from or other.from >= rep.end
+    }
+  } else {
+    true
+  }
+
+  is_vouched_for and has_no_rival and has_stayed
+}
+
 // `stays` are those of the rack that the repetition was measured on.
 pub fn judge(rep: Rep, stays: [Stay], turns: TurnsByAthlete) -> Verdict {
+  // Only a clear owner is credited, and a clear owner always is.
+  claim if result is :owned(turn) { is_clear_owner(turn, rep, stays, turns) }
+  claim every stay in stays {
+    if stays.all(other => other.turn.rack == stay.turn.rack)
+        and is_clear_owner(stay.turn, rep, stays, turns) {
+      result is :owned(turn) and turn.athlete == stay.turn.athlete and turn.load == stay.turn.load
+    }
+  }
+
+  // Nobody is given a repetition that was lifted, even in part, in someone else's reported time.
+  claim if result is :owned(turn) {
+    every stay in stays {
+      stay.turn.athlete == turn.athlete
+        or min(stay.until, rep.end) <= max(stay.turn.from, rep.start)
+    }
+  }
+
   latest = stays.filter(stay => covers(stay, rep)).max_by(stay => stay.turn.from)
     else return :unclear(if stays.any(stay => touches(stay, rep)) { :partial } else { :nobody })
 

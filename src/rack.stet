@@ -24,8 +24,33 @@ pub type Rack {
 
 pub fn Rack.new(name: Name, rest: Duration) -> Rack { Rack { name, rest } }
 
+// Every credit among the events goes to the clear owner, going by this rack's stays.
+spec fn Rack.justifies(self, news: [Event], turns: TurnsByAthlete) -> Bool {
+  every event in news {
+    if event is :credited(credit) {
+      ownership.is_clear_owner(credit.turn, credit.rep, @stays, turns)
+    }
+  }
+}
+
+spec fn Rack.rep_total(self) -> Int { @unowned.size + sets.rep_total(@sets) }
+
+spec fn Rack.knows(self, rep: Rep) -> Bool {
+  (any waiting in @unowned { waiting.rep == rep }) or any set in @sets { set.reps.has(rep) }
+}
+
 // A sensor that reconnects may send a repetition again, which changes nothing.
 pub fn Rack.record_rep(edit self, rep: Rep, turns: TurnsByAthlete, now: Moment) -> List<Event> {
+  claim if succeeds { @justifies(result, turns) }
+
+  // An accepted repetition is kept, and counted once however often it's sent.
+  claim if succeeds { @knows(rep) }
+  claim if succeeds and not (old self).knows(rep) {
+    @rep_total() == (old self).rep_total() + 1
+  } else {
+    identical(self, old self)
+  }
+
   if @any_rep(known => known == rep) { return [] }
   if @any_rep(known => known.overlaps(rep)) { fail Refusal.overlap }
   if @rep_count() >= quotas.max_reps_per_rack { fail Refusal.full }
@@ -54,6 +79,9 @@ fn Rack.credit(edit self, turn: Turn, rep: Rep, now: Moment) -> Event {
 // Records a new stay or lengthens a known one, and credits the repetitions that were waiting for
 // it.
 pub fn Rack.record_stay(edit self, stay: Stay, turns: TurnsByAthlete, now: Moment) -> List<Event> {
+  claim if succeeds { @justifies(result, turns) }
+  claim @rep_total() == (old self).rep_total()
+
   var news_from = stay.turn.from
   if edit @stays.first_where(known => known.turn == stay.turn) is some(known) {
     if stay.until <= known.until { return [] }
@@ -74,8 +102,14 @@ fn Rack.judge_again(
   turns: TurnsByAthlete,
   now: Moment,
 ) -> List<Event> {
+  claim @justifies(result, turns)
+  claim @rep_total() == (old self).rep_total()
+
   var news = List<Event>()
-  for waiting in replace(edit @unowned, []) {
+  for index, waiting in replace(edit @unowned, []) {
+    invariant @justifies(news, turns)
+    invariant @rep_total() == sets.rep_total(old @sets) + index
+
     rep = waiting.rep
     if rep.end <= from or until <= rep.start or not window.can_judge(rep, now) {
       @unowned.push(waiting)

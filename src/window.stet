@@ -18,6 +18,14 @@ pub fn keeps_turn(turn: Turn, now: Moment) -> Bool {
   turn.from >= now - (max_lateness + max_turn_length)
 }
 
+// A stay that has been forgotten, or refused as too old, ended before any repetition that can still
+// be judged, and began before any turn that could own one.
+pub proof fn forgotten_stays_do_not_matter(forgotten: Stay, kept: Turn, rep: Rep, now: Moment) {
+  require forgotten.until - forgotten.turn.from <= max_turn_length
+  require not keeps_turn(forgotten.turn, now), keeps_turn(kept, now), can_judge(rep, now)
+  claim forgotten.until < rep.start and forgotten.turn.from < kept.from
+}
+
 pub fn check_rep(rep: Rep, now: Moment) {
   if rep.end > now + max_clock_lead { fail Refusal.future }
   if not can_judge(rep, now) { fail Refusal.too_old }
