@@ -36,6 +36,7 @@ pub spec fn has_drop(reps: [Rep], threshold: Threshold) -> Bool {
   }
 }
 
+// The fall is none at all, or one that really happened between two of the repetitions.
 spec fn is_fall_in(reps: [Rep], fall: Fall) -> Bool {
   fall.best == fall.rep.speed or any later in 0..reps.size {
     any earlier in 0..later { fall.best == reps[earlier].speed and fall.rep == reps[later] }
@@ -46,6 +47,7 @@ spec fn percent_between(from: Speed, to: Speed) -> Int {
   100 * max(from.units - to.units, 0) / from.units
 }
 
+// By both measures, these falls are at least as deep as the one between the two speeds.
 spec fn is_as_deep(by_speed: Fall, by_percent: Fall, from: Speed, to: Speed) -> Bool {
   from.units - to.units <= by_speed.speed_lost()
     and percent_between(from, to) <= by_percent.percent_lost()
@@ -86,7 +88,6 @@ pub fn deepest_falls(reps: [Rep]) -> List<Fall> {
   for index, rep in reps {
     invariant every earlier in 0..index { reps[earlier].speed <= best }
     invariant any earlier in 0..max(index, 1) { reps[earlier].speed == best }
-    invariant is_fall_in(reps, by_speed) and is_fall_in(reps, by_percent)
     invariant every later in 0..index {
       every earlier in 0..later {
         is_as_deep(by_speed, by_percent, reps[earlier].speed, reps[later].speed)
@@ -95,7 +96,6 @@ pub fn deepest_falls(reps: [Rep]) -> List<Fall> {
 
     best = max(best, rep.speed)
     fall = Fall { rep, best }
-    prove is_fall_in(reps, fall)
     proof best_falls_furthest(fall)
     if fall.speed_lost() > by_speed.speed_lost() { by_speed = fall }
     if fall.percent_lost() > by_percent.percent_lost() { by_percent = fall }

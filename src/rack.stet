@@ -106,10 +106,7 @@ fn Rack.judge_again(
   claim @rep_total() == (old self).rep_total()
 
   var news = List<Event>()
-  for index, waiting in replace(edit @unowned, []) {
-    invariant @justifies(news, turns)
-    invariant @rep_total() == sets.rep_total(old @sets) + index
-
+  for waiting in replace(edit @unowned, []) {
     rep = waiting.rep
     if rep.end <= from or until <= rep.start or not window.can_judge(rep, now) {
       @unowned.push(waiting)

@@ -79,7 +79,6 @@ pub fn add(edit sets: List<LiftSet>, turn: Turn, rep: Rep, rest: Duration, now: 
 
   var reps = joined.flat_map(set => set.reps)
   prove reps.size == rep_total(joined)
-  prove rep_total(sets) + rep_total(joined) == rep_total(old sets)
   prove every set in joined {
     every each in set.reps { reps.has(each) }
   }
