@@ -21,3 +21,7 @@
 - An athlete who steps in to two racks in the same millisecond is credited on neither.
 - A set's mean speed is rounded to the nearest 0.001 m/s, with halves going up.
 - An unassigned repetition in the middle of a set isn't counted, and doesn't keep the set open.
+- A `DROP` that a late repetition brings about names the set's deepest fall, which may be a different repetition. Its percentage is rounded down.
+- A refused `STAY` is ignored altogether, so it can't contest another.
+- A rack may have several sensors or tablets connected at once. Their reports are pooled.
+- A `DROP` can come twice for what ends up as one set, if each part had its own before a late repetition joined them.

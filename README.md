@@ -1,2 +1,92 @@
 # Follow The Lifter
-A broker that lets strength coaches subscribe to athletes, while the sensors that publish each lift know only which rack they're on. SPEC.md describes it.
+A TCP broker that lets strength coaches subscribe to athletes, while the sensors that publish each lift know only which rack they're on. Tablets report who is on each rack. The broker joins the two by time, groups repetitions into sets, and tells each coach what they asked for.
+
+## Running it
+Build it with `stet build`. Give each role a token, which should be 16 or more random bytes outside a demo:
+
+    TOKENS=sensor:demo-sensor-token,tablet:demo-tablet-token,coach:demo-coach-token \
+      tmp/main --listen 127.0.0.1:9000
+
+`--rest 20s` changes the pause that ends a set, which is 15 s by default and can be from 1 s to 10 minutes. Nothing is saved, and there's no TLS, so keep it on a network that you trust.
+
+In another bash shell, play a coach, a tablet and a sensor. Ann's readings arrive after Bob has taken the rack:
+
+    exec 3<>/dev/tcp/127.0.0.1/9000 4<>/dev/tcp/127.0.0.1/9000 5<>/dev/tcp/127.0.0.1/9000
+    t=$(( $(date +%s) * 1000 - 60000 ))
+    printf '%s\n' "COACH demo-coach-token" "FOLLOW ann sets drop=20%" "UNASSIGNED on" >&3
+    printf '%s\n' "TABLET r1 demo-tablet-token" \
+      "STAY $t $((t + 20000)) ann 100" "STAY $((t + 20000)) $((t + 30000)) bob 140" >&4
+    sleep 1
+    printf '%s\n' "SENSOR r1 demo-sensor-token" \
+      "REP $((t + 5000)) $((t + 6000)) 0.8" "REP $((t + 8000)) $((t + 9000)) 0.6" \
+      "REP $((t + 19500)) $((t + 20500)) 0.7" >&5
+    head -6 <&3
+
+After three `OK` lines, the coach gets:
+
+    DROP athlete=ann rack=r1 load=100.00 start=… end=… speed=0.600 best=0.800 percent=25
+    UNASSIGNED rack=r1 start=… end=… speed=0.700 reason=partial
+    SET athlete=ann rack=r1 load=100.00 start=… end=… reps=2 best=0.800 mean=0.700 last=0.600 revised=false
+
+## The protocol
+Each message is a line of up to 512 bytes. Times are Unix milliseconds by the device's clock, so keep the clocks in step. Speeds are in m/s, above 0 and up to 100, with up to three decimals. Loads are in kg, from 0 to 10,000, with up to two. A name is 1 to 64 of `a-z 0-9 - _ .`.
+
+The first line is `SENSOR rack token`, `TABLET rack token` or `COACH token`. The reply is `OK` and the broker's time. Each later command gets `OK` or `ERR reason`, in order.
+
+| From | Command | Meaning |
+|-|-|-|
+| Sensor | `REP start end speed` | One repetition, with its mean bar speed. |
+| Tablet | `STAY from until athlete load` | The athlete stepped in at `from` with this load, and was still there at `until`. |
+| Coach | `FOLLOW athlete option…` | Any of `reps`, `sets`, and one of `drop=20%` (1 to 99) or `drop=0.15` (m/s). It replaces any earlier choice for that athlete. |
+| Coach | `UNFOLLOW athlete` | |
+| Coach | `UNASSIGNED on`, `UNASSIGNED off` | Whether to hear of unassigned repetitions, on any rack. It starts off, and the broker logs them either way. |
+
+**A tablet repeats its `STAY` several times a second,** with the same `from` and a later `until`, and stops when the athlete steps out. The broker never assumes that someone is still there, so a repetition is sent on once a `STAY` reaches its end. A new athlete or a new load begins a new *turn*, with a new `from`.
+
+`REP` and `STAY` may arrive late and in any order. Sending one again is harmless, so after a lost connection, send whatever had no reply.
+
+### What coaches are sent
+| Line | When |
+|-|-|
+| `REP athlete= rack= load= start= end= speed= number=` | A repetition is credited. `number` is its place in the set, among those that have arrived. |
+| `DROP athlete= rack= load= start= end= speed= best= percent=` | A set first has a repetition that's at least the chosen amount slower than an earlier one. It's sent once for a set, to those who are following at that moment. |
+| `SET athlete= rack= load= start= end= reps= best= mean= last= revised=` | A set has gained nothing for the rest time plus 2 s, or for just 2 s if the rack has a newer turn. |
+| `UNASSIGNED rack= start= end= speed= reason=` | A repetition still has no clear owner 2 s after it arrived. |
+
+**Owners.** A repetition belongs to the turn whose `STAY` covers it from start to end. The reasons for leaving one unassigned are:
+- `nobody`: no stay covers any of it.
+- `partial`: no one stay covers all of it, as at a handover.
+- `contested`: another athlete or load was reported on the rack during it, or has stepped in since the turn began.
+- `elsewhere`: the athlete has stepped in to another rack since the turn began. They have to step in again to come back.
+
+If a late `STAY` settles the owner within the hour, the repetition is credited then. That `REP` replaces the `UNASSIGNED` with the same rack and start.
+
+**Sets.** A set is a run of repetitions in one turn, each ending no more than the rest time after the one before. A late repetition can lengthen a finished set or join two. The set is then sent again with `revised=true`, and replaces that athlete's earlier sets on that rack that lie between its start and end.
+
+### Errors
+| Reply | Why |
+|-|-|
+| `ERR overlap` | The rack already has a different repetition at that time. |
+| `ERR future` | A time is more than 2 s ahead of the broker's clock. |
+| `ERR too_old` | The repetition began over an hour ago, or the turn over two hours ago. |
+| `ERR too_long` | The turn has lasted over an hour. The athlete has to step in again. |
+| `ERR full` | Memory or a quota is used up: 500 racks, 1,000 athletes for a coach, and in two hours, 5,000 repetitions on a rack or 2,000 turns for a rack or an athlete. |
+| `ERR bad_line` | The line isn't a valid command for this role. The connection closes. |
+| `ERR denied`, `ERR try_later` | The token isn't this role's, or the address has tried too many wrong ones. The connection closes. |
+
+The broker may also close a connection with `BYE shutdown`, `BYE full` (it takes 500 coaches) or `BYE too_slow` (a coach is 20,000 lines behind). A client that leaves its output stuck for a minute is dropped without a word.
+
+## What's proved
+- A rack credits a repetition only to a clear owner, as defined above, going by the reports that it's given. It never credits one that overlaps another athlete's reported time on that rack. When a repetition is judged, a clear owner is always found if there is one.
+- Adding a repetition puts it in a set of its own turn, and so of one athlete and one load. No other repetition is lost or moved to another turn's set.
+- A rack keeps each repetition that it accepts, and sending it again changes nothing while it's remembered. A tablet's report never changes how many the rack has.
+- For any threshold, adding a repetition signals a drop exactly when the set now has one and didn't before.
+- Of each event, a coach is picked to hear exactly what they asked for, and only about athletes that they follow.
+
+## What's only tested
+- Keeping the tablets' reports, judging a repetition again when a late one arrives, reporting it as unassigned, where sets split, and forgetting old history. These are compared with a plain model on random late and contradictory reports.
+- When sets finish, their figures, reading and writing lines, tokens, quotas, delivery, races and shutdown.
+- Real sockets at full size: 500 racks with 500 coaches, the largest backlog, and a coach who stops reading. Crediting the largest backlog, 5,000 repetitions in one set, pauses the broker for about 0.3 s, or 1.3 s if all 500 coaches follow that athlete.
+
+## The source
+The rules never wait or touch the network. `ownership` judges a repetition, `sets` and `drops` group and watch them, `rack` joins one rack's streams, and `gym` holds the racks within the limits of `window` and `quotas`. `interests` and `coaches` route the `events`. `broker` shares all of that among connections, which `talk` serves with `requests` and `lines`.
