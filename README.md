@@ -77,15 +77,15 @@ If a late `STAY` settles the owner within the hour, the repetition is credited t
 The broker may also close a connection with `BYE shutdown`, `BYE full` (it takes 500 coaches) or `BYE too_slow` (a coach is 20,000 lines behind). A client that leaves its output stuck for a minute is dropped without a word.
 
 ## What's proved
-- A rack credits a repetition only to a clear owner, as defined above, going by the reports that it's given. It never credits one that overlaps another athlete's reported time on that rack. When a repetition is judged, a clear owner is always found if there is one.
+- A rack credits a repetition only to a clear owner, as defined above, going by the reports that it holds. It never credits one that overlaps another athlete's reported time on that rack. When a repetition is judged, a clear owner is always found if there is one.
 - Adding a repetition puts it in a set of its own turn, and so of one athlete and one load. No other repetition is lost or moved to another turn's set.
-- A rack keeps each repetition that it accepts, and sending it again changes nothing while it's remembered. A tablet's report never changes how many the rack has.
+- Accepting a repetition adds it to its rack once, and sending one that the rack already has changes nothing. A tablet's report never changes how many the rack has.
 - For any threshold, adding a repetition signals a drop exactly when the set now has one and didn't before.
-- Of each event, a coach is picked to hear exactly what they asked for, and only about athletes that they follow.
+- The notices picked for a coach are those that their subscription asks for, once each, and are about no athlete that they don't follow.
 
 ## What's only tested
 - Keeping the tablets' reports, judging a repetition again when a late one arrives, reporting it as unassigned, where sets split, and forgetting old history. These are compared with a plain model on random late and contradictory reports.
-- When sets finish, their figures, reading and writing lines, tokens, quotas, delivery, races and shutdown.
+- When sets finish, their figures, changing a subscription, reading and writing lines, tokens, quotas, delivery, races and shutdown.
 - Real sockets at full size: 500 racks with 500 coaches, the largest backlog, and a coach who stops reading. Crediting the largest backlog, 5,000 repetitions in one set, pauses the broker for about 0.3 s, or 1.3 s if all 500 coaches follow that athlete.
 
 ## The source

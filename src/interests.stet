@@ -58,6 +58,17 @@ pub fn Interests.notices(self, event: Event) -> List<Notice> {
     result.has(:drop(credit.turn, fall))
   }
 
+  // Each notice is sent once, and a warning only at the moment that the threshold is crossed.
+  claim every notice in result { result.count(each => each == notice) == 1 }
+  claim every notice in result {
+    if notice is :drop(turn, fall) {
+      event is :credited(credit)
+        and credit.turn == turn
+        and @athletes.get(turn.athlete)?.drop is some(threshold)
+        and credit.slowdown.crossing(threshold) == fall
+    }
+  }
+
   match event {
     :credited(credit) => {
       interest = @athletes.get(credit.turn.athlete) else return []
