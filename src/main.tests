@@ -1,51 +1,12 @@
 // These tests run the real main on a simulated network and clock.
 import tasks
-import server/scenarios { checkpoint, close, send_sigterm, wait, write_bytes }
+import server/scenarios { checkpoint, close, run_command, send_sigterm, start, wait, write_bytes }
+import ./scenes {
+  lift, open_coach, open_rack, receive, report, send, sign_in, timing, token, tokens_setting,
+  with_server,
+}
 
 with scenarios
-
-fn token(role: Str) -> Text { "the-token-of-a-{role}" }
-
-fn with_server(scenario: fn()) {
-  tokens = ["sensor", "tablet", "coach"].map(role => "{role}:{token(role)}").join(",")
-  scenarios.run(main, settings: ["TOKENS={tokens}", "--listen", "127.0.0.1:8090"], scenario)
-}
-
-// Sends text on the named connection, which stays open, and returns what arrives straight away.
-fn send(connection: Str, text: Str) -> Text {
-  write_bytes(connection, text, 100ms).bytes().utf8_lossy()
-}
-
-fn receive(connection: Str) -> Text { send(connection, "") }
-
-// Opens a connection, and returns the broker's time in milliseconds.
-fn sign_in(connection: Str, line: Str) -> Int {
-  role = line.cut(' ').0.lower_ascii()
-  send(connection, "{line} {token(role)}\n").trim().strip_prefix("OK ")?.to_int()
-    else panic("not signed in")
-}
-
-// Signs in "r1 sensor", "r1 tablet" and so on, and returns a time that's a minute ago.
-fn open_rack(rack: Str) -> Int {
-  _ = sign_in("{rack} sensor", "SENSOR {rack}")
-  sign_in("{rack} tablet", "TABLET {rack}") - 60_000
-}
-
-fn open_coach(name: Str, requests: [Str]) {
-  _ = sign_in(name, "COACH")
-  for request in requests { expect send(name, "{request}\n") == "OK\n" }
-}
-
-fn report(rack: Str, from: Int, until: Int, athlete_and_load: Str) {
-  expect send("{rack} tablet", "STAY {from} {until} {athlete_and_load}\n") == "OK\n"
-}
-
-// Publishes a repetition that lasts a second.
-fn lift(rack: Str, start: Int, speed: Str) {
-  expect send("{rack} sensor", "REP {start} {start + 1000} {speed}\n") == "OK\n"
-}
-
-fn timing(start: Int) -> Text { "start={start} end={start + 1000}" }
 
 test "each coach follows their own athlete from rack to rack" {
   with_server(() => {
@@ -208,5 +169,50 @@ test "a quiet client stays connected, and doesn't delay a shutdown" {
     expect since.exit_codes() == [0]
     expect checkpoint().at - since.at < 1000
     expect receive("sensor") == "BYE shutdown\n"
+  })
+}
+
+test "a set ends after the rest that was set, from the shortest to the longest" {
+  rest = each(1s, 10m)
+  with_server(() => {
+    start(["--listen", "127.0.0.1:8090", "--rest", "{rest}"])
+    t = open_rack("r1")
+    open_coach("kim", ["FOLLOW ann sets"])
+    report("r1", t, t + 1000, "ann 100")
+    lift("r1", t, "0.5")
+    wait(rest + 1500ms)
+    expect receive("kim") == ""
+    wait(500ms)
+    expect receive("kim").starts_with("SET athlete=ann ")
+  })
+}
+
+test "a rest that's out of range stops the broker from starting" {
+  rest = each("0s", "999ms", "600001ms", "-1s", "soon")
+  scenarios.run(main, autostart: false, settings: [tokens_setting()], () => {
+    outcome = run_command("--listen 127.0.0.1:8090 --rest={rest}")
+    expect outcome.exit_code == 2
+    expect outcome.stderr.contains("--rest") and outcome.stdout == ""
+  })
+}
+
+test "an unassigned repetition is logged once, even if no coach is listening" {
+  with_server(() => {
+    t = open_rack("r1")
+    since = checkpoint()
+    lift("r1", t, "0.5")
+    wait(10s)
+    expect since.log_lines().count(line => line.contains("unassigned on")) == 1
+    expect since.was_logged("at {Moment.from_ms(t)}: nobody")
+  })
+}
+
+test "no token is logged, whether it's right or wrong" {
+  with_server(() => {
+    since = checkpoint()
+    _ = open_rack("r1")
+    expect send("wrong role", "COACH {token("tablet")}\n") == "ERR denied\n"
+    expect send("bad line", "COACH kim {token("coach")}\n") == "ERR bad_line\n"
+    for role in ["sensor", "tablet", "coach"] { expect since.places_reached(token(role)) == [] }
   })
 }

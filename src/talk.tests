@@ -1,0 +1,142 @@
+// Scenes in which one client is slow or broken, and the rest of the gym has to carry on.
+import fake_net
+import server/scenarios { close, wait, write_bytes }
+import ./scenes {
+  lift, open_coach, open_rack, receive, report, send, sign_in, timing, token, with_server,
+}
+
+with scenarios
+
+// Checks that a new athlete's repetition, on a rack of that name, reaches a coach straight away.
+fn expect_service(athlete: Str) {
+  open_coach(athlete, ["FOLLOW {athlete} reps"])
+  t = open_rack(athlete)
+  report(athlete, t, t + 1000, "{athlete} 100")
+  lift(athlete, t, "0.5")
+  expect receive(athlete)
+    == "REP athlete={athlete} rack={athlete} load=100.00 {timing(t)} speed=0.500 number=1\n"
+}
+
+table Client | greeting: Str | command: Str       | reply: Str {
+  sensor     | "SENSOR r1"   | "REP 1 2 1\n"      | "ERR too_old\n"
+  tablet     | "TABLET r1"   | "STAY 1 2 ann 1\n" | "ERR too_old\n"
+  coach      | "COACH"       | "UNFOLLOW a\n"     | "OK\n"
+}
+
+// Sends commands and reads nothing. Their replies are more than the 64 KB that a scene buffers.
+fn Client.flood(self) -> Int {
+  _ = sign_in("stuck", @greeting)
+  count = 70_000 / @reply.size
+  expect write_bytes("stuck", @command.repeat(count), 0s).bytes().is_empty()
+  count
+}
+
+test "a client that stops reading delays nobody, and misses nothing if it reads within a minute" {
+  client = each(Client.all)
+  with_server(() => {
+    count = client.flood()
+    expect_service("bob")
+    wait(55s)
+    expect_service("cal")
+    expect receive("stuck") == client.reply.repeat(count)
+    expect send("stuck", client.command) == client.reply
+  })
+}
+
+test "a client whose output is stuck for a minute is dropped without a word" {
+  client = each(Client.all)
+  with_server(() => {
+    _ = client.flood()
+    wait(65s)
+    last = write_bytes("stuck", "", 1s)
+    expect last.is_closed()
+    expect not last.bytes().contains("BYE")
+    expect_service("bob")
+  })
+}
+
+test "a client that stops in mid-line delays nobody, and can finish the line within a minute" {
+  client = each(Client.all)
+  with_server(() => {
+    _ = sign_in("stuck", client.greeting)
+    expect send("stuck", client.command.first_bytes(5)) == ""
+    expect_service("bob")
+    wait(55s)
+    expect send("stuck", client.command[5..]) == client.reply
+  })
+}
+
+test "a client that stops in mid-line for a minute is dropped" {
+  client = each(Client.all)
+  with_server(() => {
+    _ = sign_in("stuck", client.greeting)
+    expect send("stuck", client.command.first_bytes(5)) == ""
+    wait(65s)
+    last = write_bytes("stuck", "", 1s)
+    expect last.is_closed() and last.bytes().is_empty()
+    expect_service("bob")
+  })
+}
+
+test "a coach who stops in mid-line still hears of their athletes" {
+  with_server(() => {
+    t = open_rack("r1")
+    open_coach("kim", ["FOLLOW ann reps"])
+    expect send("kim", "UNFOLLOW an") == ""
+    report("r1", t, t + 1000, "ann 100")
+    lift("r1", t, "0.5")
+    expect receive("kim")
+      == "REP athlete=ann rack=r1 load=100.00 {timing(t)} speed=0.500 number=1\n"
+    expect send("kim", "n\n") == "OK\n"
+  })
+}
+
+// Each of these would be a valid command, but with the wrong speed or the wrong load.
+test "a line that's cut off by a lost connection isn't carried out" {
+  with_server(() => {
+    t = open_rack("r1")
+    open_coach("kim", ["FOLLOW ann reps"])
+    expect send("r1 sensor", "REP {t} {t + 1000} 0.5") == ""
+    expect send("r1 tablet", "STAY {t} {t + 1000} ann 10") == ""
+    close("r1 sensor")
+    close("r1 tablet")
+
+    _ = open_rack("r1")
+    lift("r1", t, "0.55")
+    report("r1", t, t + 1000, "ann 100")
+    expect receive("kim")
+      == "REP athlete=ann rack=r1 load=100.00 {timing(t)} speed=0.550 number=1\n"
+  })
+}
+
+test "a bad line closes its connection, whatever the role, and what follows it is ignored" {
+  client = each(Client.all)
+  with_server(() => {
+    _ = sign_in("broken", client.greeting)
+    reply = write_bytes("broken", "{client.command}HELLO\n{client.command}", 1s)
+    expect reply.bytes() == "{client.reply}ERR bad_line\n"
+    expect reply.is_closed()
+    expect_service("bob")
+  })
+}
+
+// A scene's own connections are local, and so aren't limited. This one is from a public address.
+fn greet_from_outside(line: Str) -> Text {
+  fake_net.at("8.8.8.8")
+  :ok(socket) = Net.connect("127.0.0.1", scenarios.port) else panic("the broker is listening")
+  expect Net.write(socket, "{line}\n") is :sent
+  var reply = List<u8>()
+  _ = Net.read(socket, edit reply, 100)
+  reply.utf8_lossy()
+}
+
+test "an address that keeps guessing is told to try later, but a right token still gets in" {
+  with_server(() => {
+    for _ in 0..30 { expect greet_from_outside("COACH guess") == "ERR denied\n" }
+    expect greet_from_outside("COACH guess") == "ERR try_later\n"
+    expect greet_from_outside("COACH {token("coach")}").starts_with("OK ")
+    expect send("local", "COACH guess\n") == "ERR denied\n"
+    wait(2s)
+    expect greet_from_outside("COACH guess") == "ERR denied\n"
+  })
+}
