@@ -4,56 +4,88 @@ import random
 import ./drops { Threshold }
 import ./events { Event }
 import ./gym { Gym }
-import ./lifting { Load, Rep, Speed, Stay, Turn }
+import ./lifting { Load, MetersPerSecond, Refusal, Rep, Speed, Stay, Turn }
+import ./ownership { Doubt }
+import ./sets { Summary }
+
+// `doubts` are all the reasons that apply, since README.md doesn't rank them.
+data Waiting {
+  rack: Text,
+  rep: Rep,
+  arrived: Moment,
+  doubts: List<Doubt> = [],
+  is_told: Bool = false,
+}
+
+// `is_told` is whether the repetition has been in a finished set.
+data Credited { turn: Turn, rep: Rep, at: Moment, is_told: Bool = false }
 
 type Model {
   rest: Duration,
   reports: List<Stay> = [],
-  waiting: List<(Text, Rep)> = [],  // each with its rack
-  credits: List<(Turn, Rep)> = [],
+  waiting: List<Waiting> = [],
+  credits: List<Credited> = [],
 }
 
-// Returns false if the repetition is refused.
-fn Model.add_rep(edit self, rack: Text, rep: Rep, now: Moment) -> Bool {
-  if now - rep.start > 1h or rep.end - now > 2s { return false }
-  for (known_rack, known) in @waiting + @credits.map(((turn, each)) => (copy turn.rack, each)) {
-    if known_rack == rack and max(known.start, rep.start) < min(known.end, rep.end) {
-      return known == rep
+fn Model.add_rep(edit self, rack: Text, rep: Rep, now: Moment) -> Refusal? {
+  if rep.end - now > 2s { return :future }
+  if now - rep.start > 1h { return :too_old }
+  known = @waiting.filter(each => each.rack == rack).map(each => each.rep)
+    + @credits.filter(each => each.turn.rack == rack).map(each => each.rep)
+  if known.has(rep) { return none }
+  if known.any(each => max(each.start, rep.start) < min(each.end, rep.end)) { return :overlap }
+  @waiting.push(Waiting { rack, rep, arrived: now })
+  none
+}
+
+fn Model.add_stay(edit self, stay: Stay, now: Moment) -> Refusal? {
+  from = stay.turn.from
+  if stay.until - now > 2s { return :future }
+  if now - from > 2h { return :too_old }
+  if stay.until - from > 1h { return :too_long }
+  @reports.push(stay)
+  none
+}
+
+// The turns that a tablet has vouched for throughout the repetition, the latest first.
+fn Model.candidates(self, rack: Str, rep: Rep) -> List<Turn> {
+  @reports
+    .filter(
+      stay => stay.turn.rack == rack and stay.turn.from <= rep.start and stay.until >= rep.end
+    )
+    .map(stay => stay.turn)
+    .sorted_by(turn => turn.from)
+    .reversed()
+}
+
+fn Model.objections(self, turn: Turn, rep: Rep) -> List<Doubt> {
+  var doubts = List<Doubt>()
+  for other in @reports {
+    if other.turn.from >= rep.end { continue }
+    came_since = other.turn.from >= turn.from
+    if other.turn.rack != turn.rack {
+      if came_since and other.turn.athlete == turn.athlete { doubts.push(:elsewhere) }
+    } else if (other.turn.athlete, other.turn.load) != (turn.athlete, turn.load) {
+      if came_since or other.until > rep.start { doubts.push(:contested) }
     }
   }
 
-  @waiting.push((rack, rep))
-  true
+  doubts
 }
 
-fn Model.add_stay(edit self, stay: Stay, now: Moment) -> Bool {
-  from = stay.turn.from
-  if now - from > 2h or stay.until - now > 2s or stay.until - from > 1h { return false }
-  @reports.push(stay)
-  true
-}
+fn Model.doubts(self, rack: Str, rep: Rep) -> List<Doubt> {
+  if @candidates(rack, rep).first() is some(latest) { return @objections(latest, rep) }
+  is_touched = @reports.any(
+    stay => stay.turn.rack == rack and stay.turn.from < rep.end and stay.until > rep.start
+  )
 
-fn Model.owner(self, rack: Str, rep: Rep) -> Turn? {
-  for stay in reverse @reports.sorted_by(each => each.turn.from) {
-    turn = stay.turn
-    if turn.rack != rack or turn.from > rep.start or stay.until < rep.end { continue }
-    is_spoiled = @reports.any(other => {
-      if other.turn.from >= rep.end { return false }
-      came_since = other.turn.from >= turn.from
-      if other.turn.rack != rack { return came_since and other.turn.athlete == turn.athlete }
-      (other.turn.athlete, other.turn.load) != (turn.athlete, turn.load)
-        and (came_since or other.until > rep.start)
-    })
-
-    if not is_spoiled { return turn }
-  }
-
-  none
+  if is_touched { [:partial] } else { [:nobody] }
 }
 
 fn Model.sets(self) -> List<(Turn, List<Rep>)> {
   var sets = List<(Turn, List<Rep>)>()
-  for (turn, rep) in @credits.sorted_by(credit => credit.1.end) {
+  for credit in @credits.sorted_by(each => each.rep.end) {
+    Credited { turn, rep, .. } = credit
     if edit sets.last_where(set => set.0 == turn) is some(set)
         and set.1.any(earlier => rep.end - earlier.end <= @rest) {
       set.1.push(rep)
@@ -81,12 +113,20 @@ fn has_dropped(reps: [Rep], threshold: Threshold) -> Bool {
 // Credits what it can, and describes each credit with its number and the warnings that it brings.
 fn Model.settle(edit self, now: Moment) -> List<Text> {
   var news = List<Text>()
-  for (rack, rep) in @waiting.sorted_by(each => each.1.end) {
-    if now - rep.start > 1h { continue }
-    turn = @owner(rack, rep) else continue
+  for waiting in replace(edit @waiting, []).sorted_by(each => each.rep.end) {
+    Waiting { rack, rep, .. } = waiting
+    if now - rep.start > 1h {
+      @waiting.push(waiting)
+      continue
+    }
+
+    turn = @candidates(rack, rep).filter(each => @objections(each, rep).is_empty()).first() else {
+      @waiting.push(Waiting { ..waiting, doubts: @doubts(rack, rep) })
+      continue
+    }
+
     old_sets = @sets()
-    @waiting.retain(each => each != (rack, rep))
-    @credits.push((turn, rep))
+    @credits.push(Credited { turn, rep, at: now })
 
     (_, reps) = @sets().filter(set => set.0 == turn and set.1.has(rep))[0]
     parts = old_sets.filter(set => set.0 == turn and reps.has(set.1[0]))
@@ -105,6 +145,60 @@ fn describe_credits(news: [Event]) -> List<Text> {
     warnings = thresholds.map(each => credit.slowdown.crossing(each) is not none)
     "{credit.turn} {credit.rep} {credit.number} {warnings}"
   })
+}
+
+// Returns the sets that are finished now, and haven't been reported as they stand.
+fn Model.finish_sets(edit self, now: Moment) -> List<Summary> {
+  var finished = List<Summary>()
+  for (turn, reps) in @sets() {
+    members = @credits.filter(each => each.turn == turn and reps.has(each.rep))
+    last = reps[reps.size - 1]
+    is_over = @reports.any(stay => stay.turn.rack == turn.rack and stay.turn.from >= last.end)
+    quiet = if is_over { 2s } else { @rest + 2s }
+    if members.all(each => each.is_told) or members.any(each => now - each.at < quiet) { continue }
+
+    total = reps.sum(rep => rep.speed.units)
+    finished.push(Summary {
+      turn,
+      start: reps[0].start,
+      end: last.end,
+      count: reps.size,
+      best: reps.sorted_by(rep => rep.speed)[reps.size - 1].speed,
+      mean: MetersPerSecond.units((2 * total + reps.size) / (2 * reps.size)),
+      last: last.speed,
+      is_revised: members.any(each => each.is_told),
+    })
+
+    for edit credit in @credits {
+      if members.has(credit) { credit.is_told = true }
+    }
+  }
+
+  finished
+}
+
+// Checks that the gym has reported just what falls due at this time.
+fn Model.check_reports(edit self, news: [Event], now: Moment) {
+  var unassigned = List<(Text, Rep, Doubt)>(), finished = List<Summary>()
+  for event in news {
+    match event {
+      :credited(_) => {}
+      :unassigned(rack, rep, doubt) => unassigned.push((rack, rep, doubt))
+      :finished(set) => finished.push(set)
+    }
+  }
+
+  expect finished.map(set => "{set}").sorted() == @finish_sets(now).map(set => "{set}").sorted()
+
+  var due_count = 0
+  for edit each in @waiting {
+    if each.is_told or now - each.arrived < 2s { continue }
+    expect each.doubts.any(doubt => unassigned.has((each.rack, each.rep, doubt)))
+    each.is_told = true
+    due_count += 1
+  }
+
+  expect unassigned.size == due_count
 }
 
 // Checks what a coach who heard everything would know at the end.
@@ -128,7 +222,8 @@ fn Model.check_outcome(self, heard: [Event]) {
   expected =
     @sets().map(((turn, reps)) => (turn, reps[0].start, reps[reps.size - 1].end, Int(reps.size)))
   expect sets.map(set => "{set}").sorted() == expected.map(set => "{set}").sorted()
-  expect unassigned.map(each => "{each}").sorted() == @waiting.map(each => "{each}").sorted()
+  expect unassigned.map(each => "{each}").sorted()
+    == @waiting.map(each => "{(each.rack, each.rep)}").sorted()
 }
 
 const loads: List<Load> = [100, 100, 80]
@@ -146,30 +241,19 @@ test "the gym agrees with a plain model" (seed: u64, is_long: Bool) {
       0..=6 => {
         start = now - unit * rng.below(18)
         rep = Rep { start, end: start + unit * (1 + rng.below(5) / 4), speed: speeds[rng.below(5)] }
-        is_accepted = model.add_rep(rack, rep, now)
-        expect is_accepted
-          == ({
-            news = gym.record_rep(rack, rep, now)
-            true
-          } catch _ {
-            false
-          })
+        refusal = refusal_of(() => news = gym.record_rep(rack, rep, now))
+        expect refusal == model.add_rep(rack, rep, now)
       }
       7..=10 => {
         stay = random_stay(edit rng, model.reports, rack, unit, now)
-        is_accepted = model.add_stay(stay, now)
-        expect is_accepted
-          == ({
-            news = gym.record_stay(stay, now)
-            true
-          } catch _ {
-            false
-          })
+        refusal = refusal_of(() => news = gym.record_stay(stay, now))
+        expect refusal == model.add_stay(stay, now)
       }
       else => {
         now += unit * (1 + rng.below(2))
         gym.forget(now)
         news = gym.pass_time(now)
+        model.check_reports(news, now)
       }
     }
 
@@ -178,6 +262,11 @@ test "the gym agrees with a plain model" (seed: u64, is_long: Bool) {
   }
 
   model.check_outcome(heard + gym.pass_time(now + 1h))
+}
+
+fn refusal_of(command: fn() fails Refusal) -> Refusal? {
+  command() catch refusal { return refusal }
+  none
 }
 
 // Usually lengthens the rack's newest turn, and sometimes begins another, now or in the past.
