@@ -26,7 +26,7 @@ After three `OK` lines, the coach gets:
 
     DROP athlete=ann rack=r1 load=100.00 start=… end=… speed=0.600 best=0.800 percent=25
     UNASSIGNED rack=r1 start=… end=… speed=0.700 reason=partial
-    SET athlete=ann rack=r1 load=100.00 start=… end=… reps=2 best=0.800 mean=0.700 last=0.600 revised=false
+    SET athlete=ann rack=r1 load=100.00 start=… end=… reps=2 best=0.800 mean=0.700 last=0.600 revised=false turn=…
 
 ## The protocol
 Each message is a line of up to 512 bytes. Times are Unix milliseconds by the device's clock, so keep the clocks in step. Speeds are in m/s, above 0 and up to 100, with up to three decimals. Loads are in kg, from 0 to 10,000, with up to two. A name is 1 to 64 of `a-z 0-9 - _ .`.
@@ -50,7 +50,7 @@ The first line is `SENSOR rack token`, `TABLET rack token` or `COACH token`. The
 |-|-|
 | `REP athlete= rack= load= start= end= speed= number=` | A repetition is credited. `number` is its place in the set, among those that have arrived. |
 | `DROP athlete= rack= load= start= end= speed= best= percent=` | A set first has a repetition that's at least the chosen amount slower than an earlier one. It's sent once for a set, to those who are following at that moment. |
-| `SET athlete= rack= load= start= end= reps= best= mean= last= revised=` | A set has gained nothing for the rest time plus 2 s, or for just 2 s if the rack has a newer turn. |
+| `SET athlete= rack= load= start= end= reps= best= mean= last= revised= turn=` | A set has gained nothing for the rest time plus 2 s, or for just 2 s if a turn has begun on the rack since its last repetition. `turn` is the `from` of its `STAY`. |
 | `UNASSIGNED rack= start= end= speed= reason=` | A repetition still has no clear owner 2 s after it arrived. |
 
 **Owners.** A repetition belongs to the turn whose `STAY` covers it from start to end. The reasons for leaving one unassigned are:
@@ -61,7 +61,7 @@ The first line is `SENSOR rack token`, `TABLET rack token` or `COACH token`. The
 
 If a late `STAY` settles the owner within the hour, the repetition is credited then. That `REP` replaces the `UNASSIGNED` with the same rack and start.
 
-**Sets.** A set is a run of repetitions in one turn, each ending no more than the rest time after the one before. A late repetition can lengthen a finished set or join two. The set is then sent again with `revised=true`, and replaces that athlete's earlier sets on that rack that lie between its start and end.
+**Sets.** A set is a run of repetitions in one turn, each ending no more than the rest time after the one before. A late repetition can lengthen a finished set or join two. The set is then sent again with `revised=true`, and replaces the earlier sets with the same `athlete`, `rack` and `turn` that lie between its start and end.
 
 ### Errors
 | Reply | Why |

@@ -42,5 +42,6 @@ fn fall_fields(fall: Fall) -> Text {
 
 fn set_fields(set: Summary) -> Text {
   "start={set.start.ms()} end={set.end.ms()} reps={set.count} "
-    + "best={set.best} mean={set.mean} last={set.last} revised={set.is_revised}"
+    + "best={set.best} mean={set.mean} last={set.last} revised={set.is_revised} "
+    + "turn={set.turn.from.ms()}"
 }

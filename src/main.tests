@@ -40,7 +40,29 @@ test "a coach who wants only sets gets one line when the athlete rests" {
     wait(1500ms)
     expect receive("kim")
       == "SET athlete=ann rack=r1 load=100.00 start={t} end={t + 7000} "
-        + "reps=3 best=0.800 mean=0.717 last=0.650 revised=false\n"
+        + "reps=3 best=0.800 mean=0.717 last=0.650 revised=false turn={t}\n"
+  })
+}
+
+// Two tablets disagree on when Ann stepped in, so she has one turn inside another.
+test "a revised set can be told from another turn's set that lies inside it" {
+  with_server(() => {
+    t = open_rack("r1")
+    open_coach("kim", ["FOLLOW ann sets"])
+    report("r1", t, t + 20_000, "ann 100")
+    report("r1", t + 4000, t + 8000, "ann 100")
+    for at in [0, 5000] { lift("r1", t + at, "0.5") }
+    wait(20s)
+    lift("r1", t + 10_000, "0.5")
+    wait(20s)
+
+    ann = "SET athlete=ann rack=r1 load=100.00"
+    speeds = "best=0.500 mean=0.500 last=0.500"
+    expect receive("kim").lines() == [
+      "{ann} {timing(t)} reps=1 {speeds} revised=false turn={t}",
+      "{ann} {timing(t + 5000)} reps=1 {speeds} revised=false turn={t + 4000}",
+      "{ann} start={t} end={t + 11_000} reps=2 {speeds} revised=true turn={t}",
+    ]
   })
 }
 

@@ -201,7 +201,8 @@ fn Model.check_reports(edit self, news: [Event], now: Moment) {
   expect unassigned.size == due_count
 }
 
-// Checks what a coach who heard everything would know at the end.
+// Checks what a coach who heard everything would know at the end, going by README.md's rules for
+// which lines replace which.
 fn Model.check_outcome(self, heard: [Event]) {
   var sets = List<(Turn, Moment, Moment, Int)>(), unassigned = List<(Text, Rep)>()
   for event in heard {
@@ -211,7 +212,11 @@ fn Model.check_outcome(self, heard: [Event]) {
       :finished(set) => {
         count = sets.size
         sets.retain(
-          old_set => old_set.0 != set.turn or old_set.1 < set.start or old_set.2 > set.end
+          ((turn, start, end, _)) => turn.athlete != set.turn.athlete
+            or turn.rack != set.turn.rack
+            or turn.from != set.turn.from
+            or start < set.start
+            or end > set.end
         )
         expect set.is_revised == (sets.size < count)
         sets.push((set.turn, set.start, set.end, set.count))
@@ -269,7 +274,8 @@ fn refusal_of(command: fn() fails Refusal) -> Refusal? {
   none
 }
 
-// Usually lengthens the rack's newest turn, and sometimes begins another, now or in the past.
+// Usually lengthens the rack's newest turn, and sometimes begins another, now or in the past. Some
+// of those are a second tablet's view of the same athlete and load.
 fn random_stay(
   edit rng: random.Rng,
   reports: [Stay],
@@ -277,12 +283,18 @@ fn random_stay(
   unit: Duration,
   now: Moment,
 ) -> Stay {
-  if rng.below(4) > 0 and reports.last_where(stay => stay.turn.rack == rack) is some(newest) {
+  latest = reports.last_where(stay => stay.turn.rack == rack)
+  if rng.below(4) > 0 and latest is some(newest) {
     return Stay { turn: newest.turn, until: max(newest.turn.from, now - unit * rng.below(3)) }
   }
 
   age = if rng.below(3) == 0 { rng.below(35) } else { 0 }
   from = now - unit * age
-  turn = Turn { athlete: "a{rng.below(3)}", rack, load: loads[rng.below(3)], from }
+  turn = if rng.below(4) == 0 and latest is some(newest) {
+    Turn { ..newest.turn, from }
+  } else {
+    Turn { athlete: "a{rng.below(3)}", rack, load: loads[rng.below(3)], from }
+  }
+
   Stay { turn, until: from + unit * rng.below(age + 1) }
 }

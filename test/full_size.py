@@ -79,7 +79,7 @@ def every_rack_at_once():
         assert drop.startswith(f"DROP athlete=a{n} rack=r{n} "), drop
         assert finished == (
             f"SET athlete=a{n} rack=r{n} load=100.00 start={start} end={start + 5900} "
-            "reps=10 best=0.800 mean=0.770 last=0.500 revised=false"
+            f"reps=10 best=0.800 mean=0.770 last=0.500 revised=false turn={start}"
         ), finished
     Client("sensor", "r500").send(*reps(start, 1), reply="ERR full")
 
