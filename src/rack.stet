@@ -21,6 +21,7 @@ pub type Rack {
   unowned: List<Unowned> = [],  // in the order they were measured
   sets: List<LiftSet> = [],
 }
+  claim sets.are_grouped(@sets, @rest)
 
 pub fn Rack.new(name: Name, rest: Duration) -> Rack { Rack { name, rest } }
 
@@ -142,9 +143,8 @@ pub fn Rack.pass_time(edit self, now: Moment) -> List<Event> {
     news.push(:unassigned(@name, waiting.rep, waiting.doubt))
   }
 
-  step_in = @latest_step_in()
-  for edit set in @sets {
-    if set.is_due(step_in, @rest, now) { news.push(:finished(set.finish())) }
+  for summary in sets.finish_due(edit @sets, @latest_step_in(), @rest, now) {
+    news.push(:finished(summary))
   }
 
   news

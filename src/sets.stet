@@ -1,5 +1,7 @@
 // Groups credited repetitions into sets. The grouping depends only on when they were measured, so a
 // late one can lengthen a set, or fill the gap between two and join them.
+part proofs/sets
+
 import ./drops { Fall, Slowdown, Threshold }
 import ./lifting { MetersPerSecond, Rep, Speed, Turn }
 
@@ -11,6 +13,9 @@ pub type LiftSet {
   // whether coaches have heard of any part of it as a finished set
   pub readonly was_reported: Bool,
 } where not reps.is_empty()
+  claim every later in 0..@reps.size {
+    every earlier in 0..later { @reps[earlier].end <= @reps[later].end }
+  }
 
 // What coaches are told of a finished set.
 pub data Summary {
@@ -28,7 +33,40 @@ fn LiftSet.last_rep(self) -> Rep { @reps[@reps.size - 1] }
 
 // `rest` is the longest time from the end of one repetition to the end of the next in the same set.
 fn LiftSet.reaches(self, turn: Turn, rep: Rep, rest: Duration) -> Bool {
+  claim if is_unbroken(@reps, rest) { result == @is_near(turn, rep, rest) }
+
   @turn == turn and @reps[0].end - rest <= rep.end <= @last_rep().end + rest
+}
+
+// The rule, for the claims: the set is of this turn, and has a repetition within a rest of this
+// one.
+pub spec fn LiftSet.is_near(self, turn: Turn, rep: Rep, rest: Duration) -> Bool {
+  @turn == turn and any each in @reps { ends_within(each, rep.end, rest) }
+}
+
+spec fn ends_within(rep: Rep, time: Moment, rest: Duration) -> Bool {
+  -rest.micros() <= rep.end.micros() - time.micros() <= rest.micros()
+}
+
+// From any time between the first repetition and the last, the next one is at most a rest away.
+spec fn is_unbroken(reps: [Rep], rest: Duration) -> Bool {
+  opaque
+  every time: Moment {
+    if (any rep in reps { rep.end <= time }) and any rep in reps { time < rep.end } {
+      any rep in reps { time < rep.end and ends_within(rep, time, rest) }
+    }
+  }
+}
+
+// Sets split exactly where the athlete rests: none has a longer pause in it, and no two are closer.
+pub spec fn are_grouped(sets: [LiftSet], rest: Duration) -> Bool {
+  (every set in sets { is_unbroken(set.reps, rest) }) and every set in sets {
+    every other in sets { set.reps == other.reps or are_apart(set, other, rest) }
+  }
+}
+
+spec fn are_apart(set: LiftSet, other: LiftSet, rest: Duration) -> Bool {
+  every rep in set.reps { not other.is_near(set.turn, rep, rest) }
 }
 
 // A repetition that has joined a set. `number` is its place among those that have arrived.
@@ -40,8 +78,12 @@ pub spec fn holds(sets: [LiftSet], turn: Turn, rep: Rep) -> Bool {
 
 pub spec fn rep_total(sets: [LiftSet]) -> Int { sets.sum(set => set.reps.size) }
 
+pub spec fn times_held(sets: [LiftSet], rep: Rep) -> Int { sets.sum(set => set.reps.count_of(rep)) }
+
 // Adds a repetition to a rack's sets.
 pub fn add(edit sets: List<LiftSet>, turn: Turn, rep: Rep, rest: Duration, now: Moment) -> Credit {
+  proved require are_grouped(sets, rest)
+  claim are_grouped(sets, rest)
   claim result.turn == turn and result.rep == rep
 
   // The repetition goes into a set of its own turn, and no other is lost or passes to another turn.
@@ -57,6 +99,25 @@ pub fn add(edit sets: List<LiftSet>, turn: Turn, rep: Rep, rest: Duration, now: 
   }
 
   claim rep_total(sets) == rep_total(old sets) + 1
+  claim every each: Rep {
+    times_held(sets, each) == times_held(old sets, each) + if each == rep { 1 } else { 0 }
+  }
+
+  // The sets that are near it are joined, and the others are left alone.
+  claim sets.last() is some(grown) and every each: Rep {
+    grown.reps.has(each)
+      == (each == rep
+        or any set in old sets { set.is_near(turn, rep, rest) and set.reps.has(each) })
+  }
+
+  claim every set in old sets { set.is_near(turn, rep, rest) or sets.has(set) }
+  claim every set in sets[..sets.size - 1] { (old sets).has(set) }
+
+  // The grown set has yet to be reported, and it's a revision if any part of it has been.
+  claim sets.last() is some(grown)
+    and grown.grew_at == now
+    and grown.was_reported
+      == any set in old sets { set.is_near(turn, rep, rest) and set.was_reported }
 
   // The set that grew comes last, with its repetitions in order.
   claim sets.last() is some(grown)
@@ -67,29 +128,69 @@ pub fn add(edit sets: List<LiftSet>, turn: Turn, rep: Rep, rest: Duration, now: 
   // A threshold is crossed exactly when that set has such a drop, and none of its parts had.
   claim sets.last() is some(grown) and every threshold: Threshold {
     is_new = every set in old sets {
-      not (set.reaches(turn, rep, rest) and drops.has_drop(set.reps, threshold))
+      not (set.is_near(turn, rep, rest) and drops.has_drop(set.reps, threshold))
     }
 
     (result.slowdown.crossing(threshold) is not none)
       == (is_new and drops.has_drop(grown.reps, threshold))
   }
 
-  joined = sets.filter(set => set.reaches(turn, rep, rest))
-  sets.retain(set => not set.reaches(turn, rep, rest))
-
-  var reps = joined.flat_map(set => set.reps)
-  prove reps.size == rep_total(joined)
-  prove every set in joined {
-    every each in set.reps { reps.has(each) }
-  }
-
-  prove every each in reps { holds(old sets, turn, each) }
-  reps.push(rep)
-  reps.sort_by(each => each.end)
+  joined = take_near(edit sets, turn, rep, rest)
+  reps = merge(joined, rep)
+  proof merging_leaves_no_gap(joined, turn, rep, reps, rest)
   number = reps.count(each => each.end <= rep.end)
   slowdown = slowdown_between(joined, reps)
-  sets.push(LiftSet { turn, reps, grew_at: now, was_reported: joined.any(set => set.was_reported) })
+  grown = LiftSet { turn, reps, grew_at: now, was_reported: joined.any(set => set.was_reported) }
+  prove every set in sets { are_apart(grown, set, rest) and are_apart(set, grown, rest) } by {
+    merging_keeps_apart(joined, rep, grown, set, rest)
+  }
+
+  sets.push(grown)
   Credit { turn, rep, number, slowdown }
+}
+
+// Removes the sets that a repetition joins, and returns them.
+fn take_near(edit sets: List<LiftSet>, turn: Turn, rep: Rep, rest: Duration) -> List<LiftSet> {
+  proved require every set in sets { is_unbroken(set.reps, rest) }
+  claim every set in result { (old sets).has(set) and set.is_near(turn, rep, rest) }
+  claim every set in sets { (old sets).has(set) and not set.is_near(turn, rep, rest) }
+  claim every set in old sets { result.has(set) or sets.has(set) }
+  claim rep_total(result) + rep_total(sets) == rep_total(old sets)
+  claim every each: Rep {
+    times_held(result, each) + times_held(sets, each) == times_held(old sets, each)
+  }
+
+  near = sets.filter(set => set.reaches(turn, rep, rest))
+  sets.retain(set => not set.reaches(turn, rep, rest))
+  near
+}
+
+// Returns a new repetition and those of the parts, in the order they were measured.
+fn merge(parts: [LiftSet], rep: Rep) -> List<Rep> {
+  claim is_merged(result, parts, rep)
+  claim result.size == rep_total(parts) + 1
+  claim every each: Rep {
+    result.count_of(each) == times_held(parts, each) + if each == rep { 1 } else { 0 }
+  }
+
+  claim every later in 0..result.size {
+    every earlier in 0..later { result[earlier].end <= result[later].end }
+  }
+
+  var reps = parts.flat_map(part => part.reps)
+  reps.push(rep)
+  reps.sort_by(each => each.end)
+  reps
+}
+
+spec fn is_merged(reps: [Rep], parts: [LiftSet], rep: Rep) -> Bool {
+  reps.has(rep)
+    and (every part in parts {
+      every each in part.reps { reps.has(each) }
+    })
+    and every each in reps {
+      each == rep or any part in parts { part.reps.has(each) }
+    }
 }
 
 fn slowdown_between(parts: [LiftSet], whole: [Rep]) -> Slowdown {
@@ -122,7 +223,72 @@ pub fn LiftSet.is_due(self, latest_step_in: Moment?, rest: Duration, now: Moment
   now >= grew_at + if has_turn_ended { grace } else { rest + grace }
 }
 
-pub fn LiftSet.finish(edit self) -> Summary {
+// Reports the sets that are due.
+pub fn finish_due(
+  edit sets: List<LiftSet>,
+  latest_step_in: Moment?,
+  rest: Duration,
+  now: Moment,
+) -> List<Summary> {
+  claim have_same_reps(sets, old sets)
+
+  // Each set that's due gets one summary, and the others are left alone.
+  claim result.size == (old sets).count(set => set.is_due(latest_step_in, rest, now))
+  claim every summary in result {
+    any set in old sets {
+      set.is_due(latest_step_in, rest, now) and summary.describes(set)
+    }
+  }
+
+  claim every index, set in old sets {
+    if set.is_due(latest_step_in, rest, now) {
+      sets[index].grew_at is none
+        and sets[index].was_reported
+        and any summary in result { summary.describes(set) }
+    } else {
+      sets[index] == set
+    }
+  }
+
+  var summaries = List<Summary>()
+  for edit set in sets {
+    if set.is_due(latest_step_in, rest, now) { summaries.push(set.finish()) }
+  }
+
+  summaries
+}
+
+pub spec fn have_same_reps(sets: [LiftSet], others: [LiftSet]) -> Bool {
+  sets.size == others.size and every index, set in sets {
+    set.turn == others[index].turn and set.reps == others[index].reps
+  }
+}
+
+// The summary has the set's own athlete, load and figures.
+pub spec fn Summary.describes(self, set: LiftSet) -> Bool {
+  first = set.reps[0]
+  last = set.reps[set.reps.size - 1]
+  is_best = (any rep in set.reps { rep.speed == @best })
+    and every rep in set.reps { rep.speed <= @best }
+
+  // The mean is rounded to the nearest unit, with halves going up.
+  excess = @mean.units * @count - set.reps.sum(rep => rep.speed.units)
+  is_mean = -@count < 2 * excess <= @count
+
+  @turn == set.turn
+    and @count == set.reps.size
+    and @start == first.start
+    and @end == last.end
+    and @last == last.speed
+    and @is_revised == set.was_reported
+    and is_best
+    and is_mean
+}
+
+fn LiftSet.finish(edit self) -> Summary {
+  claim result.describes(old self)
+  claim @turn == old @turn and @reps == old @reps and @grew_at is none and @was_reported
+
   speeds = @reps.map(rep => rep.speed)
   summary = Summary {
     turn: @turn,
