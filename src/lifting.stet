@@ -13,7 +13,11 @@ pub type Load = Kilograms where 0 <= it <= 10_000
 // One repetition, timed by the sensor's clock.
 pub data Rep { start: Moment, end: Moment, speed: Speed } where start < end
 
-pub fn Rep.overlaps(self, other: Rep) -> Bool { @start < other.end and other.start < @end }
+pub fn Rep.overlaps(self, other: Rep) -> Bool {
+  claim result == (max(@start, other.start) < min(@end, other.end))
+
+  @start < other.end and other.start < @end
+}
 
 // An athlete stepped in to a rack with this load on the bar. Changing the load starts a new turn.
 pub data Turn { athlete: Name, rack: Name, load: Load, from: Moment }

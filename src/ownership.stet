@@ -18,25 +18,49 @@ pub type Verdict = owned(Turn) | unclear(Doubt)
 // The rule, for the claims: a tablet has vouched for the turn throughout the repetition, and
 // nothing that began before the repetition ended speaks against it.
 pub spec fn is_clear_owner(turn: Turn, rep: Rep, stays: [Stay], turns: TurnsByAthlete) -> Bool {
-  is_vouched_for = any stay in stays {
+  is_vouched_for(turn, rep, stays)
+    and has_no_rival(turn, rep, stays)
+    and has_stayed(turn, rep, turns)
+}
+
+pub spec fn has_clear_owner(rep: Rep, stays: [Stay], turns: TurnsByAthlete) -> Bool {
+  any stay in stays { is_clear_owner(stay.turn, rep, stays, turns) }
+}
+
+spec fn is_vouched_for(turn: Turn, rep: Rep, stays: [Stay]) -> Bool {
+  any stay in stays {
     stay.turn == turn and turn.from <= rep.start and stay.until >= rep.end
   }
+}
 
-  has_no_rival = every stay in stays {
+spec fn has_no_rival(turn: Turn, rep: Rep, stays: [Stay]) -> Bool {
+  every stay in stays {
     if stay.turn.from < rep.end and (stay.until > rep.start or stay.turn.from >= turn.from) {
       stay.turn.athlete == turn.athlete and stay.turn.load == turn.load
     }
   }
+}
 
-  has_stayed = if turns.get(turn.athlete) is some(own_turns) {
-    every other in own_turns {
-      other.rack == turn.rack or other.from < turn.from or other.from >= rep.end
-    }
-  } else {
-    true
+spec fn has_stayed(turn: Turn, rep: Rep, turns: TurnsByAthlete) -> Bool {
+  own_turns = turns.get(turn.athlete) else return true
+  every other in own_turns {
+    other.rack == turn.rack or other.from < turn.from or other.from >= rep.end
   }
+}
 
-  is_vouched_for and has_no_rival and has_stayed
+// The reason is true, as README.md defines it.
+spec fn Doubt.applies(self, rep: Rep, stays: [Stay], turns: TurnsByAthlete) -> Bool {
+  is_touched = any stay in stays { stay.turn.from < rep.end and stay.until > rep.start }
+  match self {
+    :nobody => not is_touched
+    :partial => is_touched and every stay in stays { not is_vouched_for(stay.turn, rep, stays) }
+    :contested => any stay in stays {
+      is_vouched_for(stay.turn, rep, stays) and not has_no_rival(stay.turn, rep, stays)
+    }
+    :elsewhere => any stay in stays {
+      is_vouched_for(stay.turn, rep, stays) and not has_stayed(stay.turn, rep, turns)
+    }
+  }
 }
 
 // `stays` are those of the rack that the repetition was measured on.
@@ -49,6 +73,15 @@ pub fn judge(rep: Rep, stays: [Stay], turns: TurnsByAthlete) -> Verdict {
       result is :owned(turn) and turn.athlete == stay.turn.athlete and turn.load == stay.turn.load
     }
   }
+
+  // Of two turns that both cover it, it goes to the later one.
+  claim if result is :owned(turn) {
+    every stay in stays {
+      stay.turn.from <= turn.from or not is_vouched_for(stay.turn, rep, stays)
+    }
+  }
+
+  claim if result is :unclear(doubt) { doubt.applies(rep, stays, turns) }
 
   // Nobody is given a repetition that was lifted, even in part, in someone else's reported time.
   claim if result is :owned(turn) {

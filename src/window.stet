@@ -3,7 +3,7 @@
 import ./lifting { Refusal, Rep, Stay, Turn }
 
 const max_lateness = 1h
-const max_turn_length = 1h
+pub const max_turn_length = 1h
 
 // A device whose clock is further ahead than this would vouch for what hasn't happened yet.
 const max_clock_lead = 2s
@@ -26,12 +26,25 @@ pub proof fn forgotten_stays_do_not_matter(forgotten: Stay, kept: Turn, rep: Rep
   claim forgotten.until < rep.start and forgotten.turn.from < kept.from
 }
 
+// The limits as README.md gives them, for the claims.
+pub spec fn allows_rep(rep: Rep, now: Moment) -> Bool {
+  rep.end - now <= 2s and now - rep.start <= 1h
+}
+
+pub spec fn allows_stay(stay: Stay, now: Moment) -> Bool {
+  stay.until - now <= 2s and now - stay.turn.from <= 2h and stay.until - stay.turn.from <= 1h
+}
+
 pub fn check_rep(rep: Rep, now: Moment) {
+  claim succeeds == allows_rep(rep, now)
+
   if rep.end > now + max_clock_lead { fail Refusal.future }
   if not can_judge(rep, now) { fail Refusal.too_old }
 }
 
 pub fn check_stay(stay: Stay, now: Moment) {
+  claim succeeds == allows_stay(stay, now)
+
   if stay.until > now + max_clock_lead { fail Refusal.future }
   if not keeps_turn(stay.turn, now) { fail Refusal.too_old }
   if stay.until - stay.turn.from > max_turn_length { fail Refusal.too_long }
