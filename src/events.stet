@@ -7,3 +7,7 @@ pub type Event =
   | credited(Credit)
   | finished(Summary)
   | unassigned(rack: Name, rep: Rep, doubt: Doubt)
+
+pub spec fn times_credited(news: [Event], rep: Rep) -> Int {
+  news.count(event => event is :credited(credit) and credit.rep == rep)
+}

@@ -8,6 +8,9 @@ import ./rack { Rack }
 import ./window
 
 pub type Gym { rest: Duration, racks: Table<Name, Rack> = Table(), turns: TurnsByAthlete = Table() }
+  claim every name: Name {
+    if @racks.get(name) is some(rack) { rack.name == name }
+  }
 
 // `rest` is the pause that ends a set.
 pub fn Gym.new(rest: Duration) -> Gym { Gym { rest } }
@@ -54,12 +57,13 @@ pub fn Gym.pass_time(edit self, now: Moment) -> List<Event> {
 }
 
 pub fn Gym.forget(edit self, now: Moment) {
-  for name in @racks.keys() { @racks.at_to_edit(name).forget(now) }
-  @racks.retain((_, rack) => not rack.is_empty())
+  for name in @racks.keys() {
+    @racks.at_to_edit(name).forget(now)
+    if @racks.at(name).is_empty() { @racks.remove(name) }
+  }
 
   for athlete in @turns.keys() {
     @turns.at_to_edit(athlete).retain(turn => window.keeps_turn(turn, now))
+    if @turns.at(athlete).is_empty() { @turns.remove(athlete) }
   }
-
-  @turns.retain((_, turns) => not turns.is_empty())
 }

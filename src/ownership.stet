@@ -27,6 +27,11 @@ pub spec fn has_clear_owner(rep: Rep, stays: [Stay], turns: TurnsByAthlete) -> B
   any stay in stays { is_clear_owner(stay.turn, rep, stays, turns) }
 }
 
+// The stays say all that this report does.
+pub spec fn includes(stays: [Stay], report: Stay) -> Bool {
+  any stay in stays { stay.turn == report.turn and stay.until >= report.until }
+}
+
 spec fn is_vouched_for(turn: Turn, rep: Rep, stays: [Stay]) -> Bool {
   any stay in stays {
     stay.turn == turn and turn.from <= rep.start and stay.until >= rep.end

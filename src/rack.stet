@@ -15,15 +15,61 @@ const tablet_wait = 2s
 data Unowned { rep: Rep, doubt: Doubt, report_at: Moment? }
 
 pub type Rack {
-  name: Name,
+  pub readonly name: Name,
   rest: Duration,  // the pause that ends a set
-  stays: List<Stay> = [],
+  pub readonly stays: List<Stay> = [],
   unowned: List<Unowned> = [],  // in the order they were measured
   sets: List<LiftSet> = [],
 }
   claim sets.are_grouped(@sets, @rest)
 
+  // No repetition is kept twice, whether in one set, in two, or in a set and among the unowned.
+  claim every rep: Rep {
+    times_waiting(@unowned, rep) + sets.times_held(@sets, rep) <= 1
+  }
+
+  // No turn lasts over an hour, which is what makes it safe to forget one.
+  claim every stay in @stays {
+    stay.turn.rack == @name and stay.until - stay.turn.from <= 1h
+  }
+  claim every set in @sets {
+    set.turn.rack == @name and every rep in set.reps { rep.end - set.turn.from <= 1h }
+  }
+
 pub fn Rack.new(name: Name, rest: Duration) -> Rack { Rack { name, rest } }
+
+// ## Terms for the claims
+
+spec fn times_waiting(unowned: [Unowned], rep: Rep) -> Int {
+  unowned.count(waiting => waiting.rep == rep)
+}
+
+pub spec fn Rack.rep_total(self) -> Int { @unowned.size + sets.rep_total(@sets) }
+
+pub spec fn Rack.is_waiting(self, rep: Rep) -> Bool {
+  any waiting in @unowned { waiting.rep == rep }
+}
+
+pub spec fn Rack.has_credited(self, turn: Turn, rep: Rep) -> Bool { sets.holds(@sets, turn, rep) }
+
+pub spec fn Rack.knows(self, rep: Rep) -> Bool {
+  @is_waiting(rep) or any set in @sets { set.reps.has(rep) }
+}
+
+// Coaches have still to be told of the repetition, as unassigned or as part of a finished set.
+pub spec fn Rack.owes(self, rep: Rep) -> Bool {
+  (any waiting in @unowned { waiting.rep == rep and waiting.report_at is not none })
+    or sets.is_open(@sets, rep)
+}
+
+// The repetition isn't new, or else it overlaps no other and there's room for it.
+pub spec fn Rack.has_place_for(self, rep: Rep) -> Bool {
+  is_free = (every waiting in @unowned { not waiting.rep.overlaps(rep) }) and every set in @sets {
+    every each in set.reps { not each.overlaps(rep) }
+  }
+
+  @knows(rep) or (is_free and @rep_total() < 5000)
+}
 
 // Every credit among the events goes to the clear owner, going by this rack's stays.
 spec fn Rack.justifies(self, news: [Event], turns: TurnsByAthlete) -> Bool {
@@ -34,15 +80,31 @@ spec fn Rack.justifies(self, news: [Event], turns: TurnsByAthlete) -> Bool {
   }
 }
 
-spec fn Rack.rep_total(self) -> Int { @unowned.size + sets.rep_total(@sets) }
-
-spec fn Rack.knows(self, rep: Rep) -> Bool {
-  (any waiting in @unowned { waiting.rep == rep }) or any set in @sets { set.reps.has(rep) }
+// The events are just the credits that were made since `before`, once each. No earlier credit has
+// been withdrawn or moved, and nothing that coaches were owed has been dropped.
+pub spec fn Rack.announces(self, before: Rack, news: [Event]) -> Bool {
+  (every event in news {
+    event is :credited(credit) and @has_credited(credit.turn, credit.rep) and @owes(credit.rep)
+  })
+    and (every rep: Rep {
+      sets.times_held(@sets, rep)
+        == sets.times_held(before.sets, rep) + events.times_credited(news, rep)
+    })
+    and (every set in before.sets {
+      every rep in set.reps { @has_credited(set.turn, rep) }
+    })
+    and every rep: Rep {
+      if before.owes(rep) { @owes(rep) }
+    }
 }
+
+// ## Recording
 
 // A sensor that reconnects may send a repetition again, which changes nothing.
 pub fn Rack.record_rep(edit self, rep: Rep, turns: TurnsByAthlete, now: Moment) -> List<Event> {
-  claim if succeeds { @justifies(result, turns) }
+  claim succeeds == (old self).has_place_for(rep)
+  claim if succeeds { @justifies(result, turns) and @announces(old self, result) }
+  claim @name == old @name and @stays == old @stays
 
   // An accepted repetition is kept, and counted once however often it's sent.
   claim if succeeds { @knows(rep) }
@@ -52,12 +114,23 @@ pub fn Rack.record_rep(edit self, rep: Rep, turns: TurnsByAthlete, now: Moment) 
     identical(self, old self)
   }
 
+  // A new one is left waiting only if it has no clear owner, and the others stay as they were.
+  claim if succeeds and not (old self).knows(rep) {
+    @owes(rep) and @is_waiting(rep) == not ownership.has_clear_owner(rep, @stays, turns)
+  }
+
+  claim every other: Rep {
+    other == rep
+      or (@knows(other) == (old self).knows(other)
+        and @is_waiting(other) == (old self).is_waiting(other))
+  }
+
   if @any_rep(known => known == rep) { return [] }
   if @any_rep(known => known.overlaps(rep)) { fail Refusal.overlap }
   if @rep_count() >= quotas.max_reps_per_rack { fail Refusal.full }
 
   match ownership.judge(rep, @stays, turns) {
-    :owned(turn) => [@credit(turn, rep, now)]
+    :owned(turn) => [:credited(sets.add(edit @sets, turn, rep, @rest, now))]
     :unclear(doubt) => {
       position = @unowned.partition_point(waiting => waiting.rep.end < rep.end)
       @unowned.insert(position, Unowned { rep, doubt, report_at: now + tablet_wait })
@@ -73,15 +146,36 @@ fn Rack.any_rep(self, matches: fn(Rep) -> Bool) -> Bool {
     or @sets.any(set => set.reps.any(rep => matches(rep)))
 }
 
-fn Rack.credit(edit self, turn: Turn, rep: Rep, now: Moment) -> Event {
-  :credited(sets.add(edit @sets, turn, rep, @rest, now))
-}
-
 // Records a new stay or lengthens a known one, and credits the repetitions that were waiting for
 // it.
 pub fn Rack.record_stay(edit self, stay: Stay, turns: TurnsByAthlete, now: Moment) -> List<Event> {
-  claim if succeeds { @justifies(result, turns) }
+  proved require stay.turn.rack == @name and stay.until - stay.turn.from <= 1h
+  claim succeeds
+    == ((old @stays).size < 2000 or any known in old @stays { known.turn == stay.turn })
+  claim if fails { identical(self, old self) }
+  claim if succeeds { @justifies(result, turns) and @announces(old self, result) }
+  claim @name == old @name
+
+  // The stay is kept, along with all that was reported before, and nothing is made up.
+  claim if succeeds { ownership.includes(@stays, stay) }
+  claim every known in old @stays { ownership.includes(@stays, known) }
+  claim every known in @stays { known == stay or (old @stays).has(known) }
+
+  // The rack has the same repetitions.
   claim @rep_total() == (old self).rep_total()
+  claim every rep: Rep { @knows(rep) == (old self).knows(rep) }
+  claim every rep: Rep {
+    if @is_waiting(rep) { (old self).is_waiting(rep) }
+  }
+
+  // None that this stay gives a clear owner is left waiting, unless it's over an hour old.
+  claim every rep: Rep {
+    if @is_waiting(rep)
+        and now - rep.start <= 1h
+        and ownership.has_clear_owner(rep, @stays, turns) {
+      ownership.has_clear_owner(rep, old @stays, turns)
+    }
+  }
 
   var news_from = stay.turn.from
   if edit @stays.first_where(known => known.turn == stay.turn) is some(known) {
@@ -103,11 +197,62 @@ fn Rack.judge_again(
   turns: TurnsByAthlete,
   now: Moment,
 ) -> List<Event> {
-  claim @justifies(result, turns)
+  claim @justifies(result, turns) and @announces(old self, result)
+  claim @name == old @name and @stays == old @stays
   claim @rep_total() == (old self).rep_total()
+  claim every rep: Rep { @knows(rep) == (old self).knows(rep) }
+  claim every rep: Rep {
+    if @is_waiting(rep) { (old self).is_waiting(rep) }
+  }
+
+  claim every waiting in @unowned {
+    rep = waiting.rep
+    if from < rep.end and rep.start < until and now - rep.start <= 1h {
+      not ownership.has_clear_owner(rep, @stays, turns)
+    }
+  }
 
   var news = List<Event>()
-  for waiting in replace(edit @unowned, []) {
+  spec before = self
+  all_waiting = replace(edit @unowned, [])
+  for index, waiting in all_waiting {
+    invariant every rep: Rep {
+      times_waiting(@unowned, rep) + events.times_credited(news, rep)
+        == times_waiting(all_waiting[..index], rep)
+    }
+
+    invariant every rep: Rep {
+      sets.times_held(@sets, rep)
+        == sets.times_held(before.sets, rep) + events.times_credited(news, rep)
+    }
+
+    invariant every event in news {
+      event is :credited(credit)
+        and @has_credited(credit.turn, credit.rep)
+        and sets.is_open(@sets, credit.rep)
+    }
+
+    invariant every set in before.sets {
+      every rep in set.reps { @has_credited(set.turn, rep) }
+    }
+
+    invariant every rep: Rep {
+      if sets.is_open(before.sets, rep) { sets.is_open(@sets, rep) }
+    }
+
+    invariant every done in all_waiting[..index] {
+      sets.is_open(@sets, done.rep)
+        or any kept in @unowned { kept.rep == done.rep and kept.report_at == done.report_at }
+    }
+
+    invariant every kept in @unowned {
+      any done in all_waiting { done.rep == kept.rep }
+    }
+
+    invariant every set in @sets {
+      every rep in set.reps { before.knows(rep) }
+    }
+
     rep = waiting.rep
     if rep.end <= from or until <= rep.start or not window.can_judge(rep, now) {
       @unowned.push(waiting)
@@ -115,7 +260,7 @@ fn Rack.judge_again(
     }
 
     match ownership.judge(rep, @stays, turns) {
-      :owned(turn) => news.push(@credit(turn, rep, now))
+      :owned(turn) => news.push(:credited(sets.add(edit @sets, turn, rep, @rest, now)))
       :unclear(doubt) => @unowned.push(Unowned { ..waiting, doubt })
     }
   }

@@ -76,6 +76,11 @@ pub spec fn holds(sets: [LiftSet], turn: Turn, rep: Rep) -> Bool {
   any set in sets { set.turn == turn and set.reps.has(rep) }
 }
 
+// The repetition is in a set that has yet to be reported as it stands.
+pub spec fn is_open(sets: [LiftSet], rep: Rep) -> Bool {
+  any set in sets { set.reps.has(rep) and set.grew_at is not none }
+}
+
 pub spec fn rep_total(sets: [LiftSet]) -> Int { sets.sum(set => set.reps.size) }
 
 pub spec fn times_held(sets: [LiftSet], rep: Rep) -> Int { sets.sum(set => set.reps.count_of(rep)) }
@@ -114,6 +119,10 @@ pub fn add(edit sets: List<LiftSet>, turn: Turn, rep: Rep, rest: Duration, now: 
   claim every set in sets[..sets.size - 1] { (old sets).has(set) }
 
   // The grown set has yet to be reported, and it's a revision if any part of it has been.
+  claim is_open(sets, rep) and every each: Rep {
+    if is_open(old sets, each) { is_open(sets, each) }
+  }
+
   claim sets.last() is some(grown)
     and grown.grew_at == now
     and grown.was_reported

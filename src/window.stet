@@ -3,7 +3,7 @@
 import ./lifting { Refusal, Rep, Stay, Turn }
 
 const max_lateness = 1h
-pub const max_turn_length = 1h
+const max_turn_length = 1h
 
 // A device whose clock is further ahead than this would vouch for what hasn't happened yet.
 const max_clock_lead = 2s
