@@ -1,5 +1,7 @@
 // Joins one rack's two streams by time: the sensor's repetitions and the tablet's stays. Either may
 // be late or out of order.
+part proofs/rack
+
 import ./events { Event }
 import ./lifting { Name, Refusal, Rep, Stay, Turn }
 import ./ownership { Doubt, TurnsByAthlete }
@@ -20,7 +22,7 @@ pub type Rack {
   pub readonly stays: List<Stay> = [],
   unowned: List<Unowned> = [],  // in the order they were measured
   sets: List<LiftSet> = [],
-}
+} where rest > 0s
   claim sets.are_grouped(@sets, @rest)
 
   // No repetition is kept twice, whether in one set, in two, or in a set and among the unowned.
@@ -268,12 +270,38 @@ fn Rack.judge_again(
   news
 }
 
+// ## Passing time
+
 fn Unowned.is_due(self, now: Moment) -> Bool { @report_at is some(due) and due <= now }
 
 fn Rack.latest_step_in(self) -> Moment? { @stays.max_by(stay => stay.turn.from)?.turn.from }
 
+// Something has waited its full time, and still hasn't been reported.
+pub spec fn Rack.is_overdue(self, now: Moment) -> Bool {
+  (any waiting in @unowned { waiting.report_at is some(due) and due <= now })
+    or any set in @sets { set.grew_at is some(grew_at) and now - grew_at >= @rest + 2s }
+}
+
+// The event is a true report of the repetition: as unassigned, or in the summary of its own set.
+pub spec fn Rack.is_told_by(self, rep: Rep, event: Event) -> Bool {
+  match event {
+    :credited(_) => false
+    :unassigned(rack, told, _) => rack == @name and told == rep and @is_waiting(rep)
+    :finished(summary) => any set in @sets { set.reps.has(rep) and summary.describes(set) }
+  }
+}
+
+// The two racks have the repetition with the same owner, or both waiting, or neither has it.
+pub spec fn Rack.agrees_on(self, rep: Rep, other: Rack) -> Bool {
+  @knows(rep) == other.knows(rep)
+    and @is_waiting(rep) == other.is_waiting(rep)
+    and every turn: Turn { @has_credited(turn, rep) == other.has_credited(turn, rep) }
+}
+
 // Whether `pass_time` would report anything.
 pub fn Rack.has_news(self, now: Moment) -> Bool {
+  claim if @is_overdue(now) { result }
+
   step_in = @latest_step_in()
   @unowned.any(waiting => waiting.is_due(now)) or @sets.any(set => set.is_due(step_in, @rest, now))
 }
@@ -281,13 +309,33 @@ pub fn Rack.has_news(self, now: Moment) -> Bool {
 // Reports the repetitions that have waited long enough for an owner, and the sets that are
 // finished.
 pub fn Rack.pass_time(edit self, now: Moment) -> List<Event> {
-  var news = List<Event>()
-  for edit waiting in @unowned {
-    if not waiting.is_due(now) { continue }
-    waiting.report_at = none
-    news.push(:unassigned(@name, waiting.rep, waiting.doubt))
+  claim @name == old @name and @stays == old @stays
+  claim every rep: Rep { @agrees_on(rep, old self) }
+  claim not @is_overdue(now)
+
+  // A repetition stops being owed only by being reported, and only what was owed is reported.
+  claim every rep: Rep {
+    if (old self).owes(rep) {
+      @owes(rep) or any event in result { (old self).is_told_by(rep, event) }
+    } else {
+      not @owes(rep)
+    }
   }
 
+  claim every event in result {
+    any rep: Rep { (old self).owes(rep) and (old self).is_told_by(rep, event) }
+  }
+
+  // What has been reported is no longer owed, and so isn't reported again.
+  claim every event in result {
+    every rep: Rep {
+      if (old self).is_told_by(rep, event) { not @owes(rep) }
+    }
+  }
+
+  proof keeps_each_in_one_place(self)
+  proof summaries_differ(self)
+  var news = report_due(edit @unowned, @name, now)
   for summary in sets.finish_due(edit @sets, @latest_step_in(), @rest, now) {
     news.push(:finished(summary))
   }
@@ -295,8 +343,50 @@ pub fn Rack.pass_time(edit self, now: Moment) -> List<Event> {
   news
 }
 
+fn report_due(edit unowned: List<Unowned>, rack: Name, now: Moment) -> List<Event> {
+  claim unowned.size == (old unowned).size
+  claim result.size == (old unowned).count(waiting => waiting.is_due(now))
+  claim every index, waiting in old unowned {
+    if waiting.is_due(now) {
+      unowned[index] == Unowned { ..waiting, report_at: none }
+        and result.has(:unassigned(rack, waiting.rep, waiting.doubt))
+    } else {
+      unowned[index] == waiting
+    }
+  }
+
+  claim every event in result {
+    any waiting in old unowned {
+      waiting.is_due(now) and event == :unassigned(rack, waiting.rep, waiting.doubt)
+    }
+  }
+
+  var news = List<Event>()
+  for edit waiting in unowned {
+    if not waiting.is_due(now) { continue }
+    waiting.report_at = none
+    news.push(:unassigned(rack, waiting.rep, waiting.doubt))
+  }
+
+  news
+}
+
 // Drops what can no longer matter. Anything that's still to be reported is kept.
 pub fn Rack.forget(edit self, now: Moment) {
+  claim @name == old @name
+  claim every stay: Stay {
+    @stays.has(stay) == ((old @stays).has(stay) and now - stay.turn.from <= 2h)
+  }
+
+  claim every rep: Rep { @owes(rep) == (old self).owes(rep) }
+
+  // A repetition is forgotten only once it's too old to be accepted again, or to overlap one that
+  // is.
+  claim every rep: Rep {
+    @agrees_on(rep, old self) or (not @knows(rep) and now - rep.end > 1h)
+  }
+
+  proof keeps_each_in_one_place(self)
   @stays.retain(stay => window.keeps_turn(stay.turn, now))
   @unowned.retain(waiting => waiting.report_at is not none or window.keeps_rep(waiting.rep, now))
   @sets.retain(set => set.grew_at is not none or window.keeps_turn(set.turn, now))
