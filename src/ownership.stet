@@ -53,6 +53,31 @@ spec fn has_stayed(turn: Turn, rep: Rep, turns: TurnsByAthlete) -> Bool {
   }
 }
 
+// The same rule, going by nothing but the tablets' reports, from every rack and of any age.
+pub spec fn is_rightful_owner(turn: Turn, rep: Rep, reports: [Stay]) -> Bool {
+  is_vouched_for(turn, rep, reports) and every report in reports {
+    other = report.turn
+    if other.from < rep.end {
+      if other.rack == turn.rack {
+        (other.athlete == turn.athlete and other.load == turn.load)
+          or (report.until <= rep.start and other.from < turn.from)
+      } else {
+        other.athlete != turn.athlete or other.from < turn.from
+      }
+    }
+  }
+}
+
+pub spec fn has_rightful_owner(rack: Name, rep: Rep, reports: [Stay]) -> Bool {
+  any report in reports {
+    report.turn.rack == rack and is_rightful_owner(report.turn, rep, reports)
+  }
+}
+
+pub spec fn is_listed(turn: Turn, turns: TurnsByAthlete) -> Bool {
+  turns.get(turn.athlete) is some(own_turns) and own_turns.has(turn)
+}
+
 // The reason is true, as README.md defines it.
 spec fn Doubt.applies(self, rep: Rep, stays: [Stay], turns: TurnsByAthlete) -> Bool {
   is_touched = any stay in stays { stay.turn.from < rep.end and stay.until > rep.start }

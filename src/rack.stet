@@ -42,6 +42,8 @@ pub fn Rack.new(name: Name, rest: Duration) -> Rack { Rack { name, rest } }
 
 // ## Terms for the claims
 
+pub spec fn empty(name: Name) -> Rack { Rack { name, rest: 1s } }
+
 spec fn times_waiting(unowned: [Unowned], rep: Rep) -> Int {
   unowned.count(waiting => waiting.rep == rep)
 }
@@ -371,20 +373,22 @@ fn report_due(edit unowned: List<Unowned>, rack: Name, now: Moment) -> List<Even
   news
 }
 
+// Only stays over two hours old are gone. A repetition is gone only if it has been reported, and is
+// too old to be accepted again or to overlap one that is.
+pub spec fn Rack.has_forgotten(self, before: Rack, now: Moment) -> Bool {
+  @name == before.name
+    and (every stay: Stay {
+      @stays.has(stay) == (before.stays.has(stay) and now - stay.turn.from <= 2h)
+    })
+    and (every rep: Rep { @owes(rep) == before.owes(rep) })
+    and every rep: Rep {
+      @agrees_on(rep, before) or (not @knows(rep) and now - rep.end > 1h)
+    }
+}
+
 // Drops what can no longer matter. Anything that's still to be reported is kept.
 pub fn Rack.forget(edit self, now: Moment) {
-  claim @name == old @name
-  claim every stay: Stay {
-    @stays.has(stay) == ((old @stays).has(stay) and now - stay.turn.from <= 2h)
-  }
-
-  claim every rep: Rep { @owes(rep) == (old self).owes(rep) }
-
-  // A repetition is forgotten only once it's too old to be accepted again, or to overlap one that
-  // is.
-  claim every rep: Rep {
-    @agrees_on(rep, old self) or (not @knows(rep) and now - rep.end > 1h)
-  }
+  claim @has_forgotten(old self, now)
 
   proof keeps_each_in_one_place(self)
   @stays.retain(stay => window.keeps_turn(stay.turn, now))

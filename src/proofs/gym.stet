@@ -1,0 +1,55 @@
+part of gym
+
+// One rack's stays, and the other racks' turns, are all that was reported in the last two hours.
+spec fn remembers(
+  name: Name,
+  stays: [Stay],
+  turns: TurnsByAthlete,
+  reports: [Stay],
+  now: Moment,
+) -> Bool {
+  (every stay in stays { stay.turn.rack == name and reports.has(stay) })
+    and (every athlete: Name {
+      if turns.get(athlete) is some(own_turns) {
+        every turn in own_turns {
+          turn.athlete == athlete and any report in reports { report.turn == turn }
+        }
+      }
+    })
+    and every report in reports {
+      report.until - report.turn.from <= 1h
+        and if now - report.turn.from <= 2h {
+          if report.turn.rack == name {
+            ownership.includes(stays, report)
+          } else {
+            ownership.is_listed(report.turn, turns)
+          }
+        }
+    }
+}
+
+// Forgetting makes no difference to who owns a repetition from the last hour.
+proof fn judges_as_reports_do(
+  name: Name,
+  stays: [Stay],
+  turns: TurnsByAthlete,
+  reports: [Stay],
+  now: Moment,
+) {
+  require remembers(name, stays, turns, reports, now)
+  claim every rep: Rep {
+    every turn: Turn {
+      if now - rep.start <= 1h {
+        ownership.is_clear_owner(turn, rep, stays, turns)
+          == (turn.rack == name and ownership.is_rightful_owner(turn, rep, reports))
+      }
+    }
+  }
+
+  claim every rep: Rep {
+    if now - rep.start <= 1h {
+      ownership.has_clear_owner(rep, stays, turns)
+        == ownership.has_rightful_owner(name, rep, reports)
+    }
+  }
+}
