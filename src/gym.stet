@@ -54,11 +54,48 @@ pub type Gym {
     }
   }
 
+  // No credit is withdrawn or moved, and no repetition is dropped, until it's over an hour old.
+  claim every method {
+    every name: Name {
+      before = rack_in((old self).racks, name)
+      after = rack_in(@racks, name)
+      every rep: Rep { @latest - rep.end > 1h or after.still_has(rep, before) }
+    }
+  }
+
+  // What coaches are owed stays owed, until `pass_time` reports it.
+  claim every method except [pass_time] {
+    every name: Name {
+      every rep: Rep {
+        if rack_in((old self).racks, name).owes(rep) { rack_in(@racks, name).owes(rep) }
+      }
+    }
+  }
+
+// `rest` is the pause that ends a set.
+pub fn Gym.new(rest: Duration) -> Gym { Gym { rest } }
+
+pub fn Gym.visit_tables(edit self, edit visitor: Visitor) {
+  @racks.visit(edit visitor)
+  @turns.visit(edit visitor)
+}
+
+// ## Terms for the claims
+
 // A rack that the gym doesn't have counts as an empty one.
-spec fn rack_in(racks: Racks, name: Name) -> Rack { racks.get(name) else rack.empty(name) }
+spec fn rack_in(racks: Racks, name: Name) -> Rack { racks.get(name) else rack.empty(name, 1s) }
 
 spec fn turns_of(athlete: Name, turns: TurnsByAthlete) -> [Turn] {
   if turns.get(athlete) is some(own_turns) { own_turns } else { [] }
+}
+
+spec fn has_room_for_rack(racks: Racks, name: Name) -> Bool {
+  racks.has(name) or racks.size() < 500
+}
+
+spec fn Gym.has_room_for_turn(self, turn: Turn) -> Bool {
+  ownership.is_listed(turn, @turns)
+    or (turns_of(turn.athlete, @turns).size < 2000 and rack_in(@racks, turn.rack).stays.size < 2000)
 }
 
 // Every event credits a repetition on this rack to its clear owner, going by all that tablets have
@@ -72,20 +109,40 @@ spec fn Gym.justifies(self, rack: Name, news: [Event]) -> Bool {
   }
 }
 
-// `rest` is the pause that ends a set.
-pub fn Gym.new(rest: Duration) -> Gym { Gym { rest } }
-
-pub fn Gym.visit_tables(edit self, edit visitor: Visitor) {
-  @racks.visit(edit visitor)
-  @turns.visit(edit visitor)
+spec fn Gym.differs_only_on(self, rack: Name, before: Gym) -> Bool {
+  every name: Name { name == rack or @racks.get(name) == before.racks.get(name) }
 }
+
+// ## Recording
 
 pub fn Gym.record_rep(edit self, rack: Name, rep: Rep, now: Moment) -> List<Event> {
   claim @reports == old @reports and @latest == old @latest
   claim if succeeds { @justifies(rack, result) }
 
+  // A repetition is refused only for a reason that README.md gives.
+  spec before = rack_in(old @racks, rack)
+  claim succeeds
+    == (window.allows_rep(rep, now)
+      and has_room_for_rack(old @racks, rack)
+      and before.has_place_for(rep))
+
+  // An accepted one is kept, and no other is made up. If it's new, coaches are owed word of it.
+  claim if succeeds {
+    rack_in(@racks, rack).announces(before, result)
+      and (before.knows(rep) or rack_in(@racks, rack).owes(rep))
+  }
+
+  claim every name: Name {
+    every each: Rep {
+      rack_in(@racks, name).knows(each)
+        == (rack_in(old @racks, name).knows(each) or (succeeds and name == rack and each == rep))
+    }
+  }
+
+  claim @differs_only_on(rack, old self)
+
   window.check_rep(rep, now)
-  @ensure_rack(rack)
+  ensure_rack(edit @racks, rack, @rest)
   proof judges_as_reports_do(rack, rack_in(@racks, rack).stays, @turns, @reports, @latest)
   @racks.at_to_edit(rack).record_rep(rep, @turns, now)
 }
@@ -95,42 +152,146 @@ pub fn Gym.record_stay(edit self, stay: Stay, now: Moment) -> List<Event> {
   claim @latest == if succeeds { max(old @latest, now) } else { old @latest }
   claim if succeeds { @justifies(stay.turn.rack, result) }
 
+  // A stay is refused only for a reason that README.md gives.
+  claim succeeds
+    == (window.allows_stay(stay, now)
+      and has_room_for_rack(old @racks, stay.turn.rack)
+      and (old self).has_room_for_turn(stay.turn))
+
+  // The gym has the same repetitions, and announces each credit that it makes.
+  claim if succeeds {
+    rack_in(@racks, stay.turn.rack).announces(rack_in(old @racks, stay.turn.rack), result)
+  }
+
+  claim every name: Name {
+    every rep: Rep {
+      rack_in(@racks, name).knows(rep) == rack_in(old @racks, name).knows(rep)
+    }
+  }
+
+  claim @differs_only_on(stay.turn.rack, old self)
+
   turn = stay.turn
   window.check_stay(stay, now)
-  @ensure_rack(turn.rack)
-  is_new = @is_new_turn(turn)
-  proof judges_as_reports_do(turn.rack, rack_in(@racks, turn.rack).stays, @turns, @reports, @latest)
+  ensure_rack(edit @racks, turn.rack, @rest)
+  is_new = is_new_turn(@turns, turn)
 
   // The rack doesn't need this turn in the table, which only tells it about other racks.
+  spec before = @racks
   news = @racks.at_to_edit(turn.rack).record_stay(stay, @turns, now)
+  prove every name: Name { name == turn.rack or @racks.get(name) == before.get(name) }
+  if is_new { list_turn(edit @turns, turn) }
   @reports = proof_only(@reports + [stay])
   @latest = proof_only(max(@latest, now))
-  proof judges_as_reports_do(turn.rack, rack_in(@racks, turn.rack).stays, @turns, @reports, @latest)
-  if is_new { @turns.get_or_insert(turn.athlete, []).push(turn) }
+
+  // Before this stay and after it, the rack judges just as all of the reports would.
+  proof judges_as_reports_do(
+    turn.rack,
+    rack_in(old @racks, turn.rack).stays,
+    old @turns,
+    old @reports,
+    old @latest,
+  )
+  proof judges_as_reports_do(
+    turn.rack,
+    rack_in(@racks, turn.rack).stays,
+    old @turns,
+    @reports,
+    @latest,
+  )
   news
 }
 
-fn Gym.ensure_rack(edit self, name: Name) {
-  if @racks.has(name) { return }
-  if @racks.size() >= quotas.max_racks { fail Refusal.full }
-  @racks.put(name, Rack(name, @rest))
+fn ensure_rack(edit racks: Racks, name: Name, rest: Duration) {
+  require rest > 0s
+  claim succeeds == has_room_for_rack(old racks, name)
+  claim every other: Name {
+    (succeeds and other == name) or racks.get(other) == (old racks).get(other)
+  }
+
+  claim if succeeds {
+    racks.get(name) == ((old racks).get(name) else rack.empty(name, rest))
+  }
+
+  if racks.has(name) { return }
+  if racks.size() >= quotas.max_racks { fail Refusal.full }
+  racks.put(name, Rack(name, rest))
 }
 
 // Fails if the turn is new and its athlete has no room for another.
-fn Gym.is_new_turn(self, turn: Turn) -> Bool {
-  own_turns = @turns.get(turn.athlete) else return true
+fn is_new_turn(turns: TurnsByAthlete, turn: Turn) -> Bool {
+  claim succeeds == (ownership.is_listed(turn, turns) or turns_of(turn.athlete, turns).size < 2000)
+  claim if succeeds { result == not ownership.is_listed(turn, turns) }
+
+  own_turns = turns.get(turn.athlete) else return true
   if own_turns.has(turn) { return false }
   if own_turns.size >= quotas.max_turns_per_athlete { fail Refusal.full }
   true
 }
 
+fn list_turn(edit turns: TurnsByAthlete, turn: Turn) {
+  claim turns.get(turn.athlete) is some(own_turns)
+    and own_turns == turns_of(turn.athlete, old turns) + [turn]
+  claim every other: Name {
+    other == turn.athlete or turns.get(other) == (old turns).get(other)
+  }
+
+  turns.get_or_insert(turn.athlete, []).push(turn)
+}
+
+// ## Passing time
+
 pub fn Gym.pass_time(edit self, now: Moment) -> List<Event> {
+  claim @reports == old @reports and @latest == old @latest
+  claim every name: Name {
+    rack_in(@racks, name).has_caught_up(rack_in(old @racks, name), result, now)
+  }
+
+  // Only what was owed is reported, and it's then no longer owed.
+  claim every event in result {
+    any name: Name {
+      rack_in(@racks, name).has_settled(rack_in(old @racks, name), event)
+    }
+  }
+
   var news = List<Event>()
-  for name in @racks.keys_where((_, rack) => rack.has_news(now)).sorted() {
+  names = racks_with_news(@racks, now)
+  for index, name in names {
+    invariant every each: Name {
+      if names[..index].has(each) {
+        rack_in(@racks, each).has_caught_up(rack_in(old @racks, each), news, now)
+      } else {
+        @racks.get(each) == (old @racks).get(each)
+      }
+    }
+
+    invariant every event in news {
+      any each in names[..index] {
+        rack_in(@racks, each).has_settled(rack_in(old @racks, each), event)
+      }
+    }
+
     news.append(@racks.at_to_edit(name).pass_time(now))
   }
 
   news
+}
+
+fn racks_with_news(racks: Racks, now: Moment) -> List<Name> {
+  claim every name: Name {
+    if rack_in(racks, name).is_overdue(now) { result.has(name) }
+  }
+
+  claim every later in 0..result.size { not result[..later].has(result[later]) }
+
+  names = racks.keys_where((_, rack) => rack.has_news(now))
+  prove every name: Name {
+    if racks.get(name) is some(rack) and rack.has_news(now) { names.has(name) }
+  }
+
+  prove every later in 0..names.size { not names[..later].has(names[later]) }
+  prove every name: Name { names.count_of(name) <= 1 }
+  names.sorted()
 }
 
 pub fn Gym.forget(edit self, now: Moment) {

@@ -42,7 +42,11 @@ pub fn Rack.new(name: Name, rest: Duration) -> Rack { Rack { name, rest } }
 
 // ## Terms for the claims
 
-pub spec fn empty(name: Name) -> Rack { Rack { name, rest: 1s } }
+pub spec fn empty(name: Name, rest: Duration) -> Rack {
+  require rest > 0s
+
+  Rack { name, rest }
+}
 
 spec fn times_waiting(unowned: [Unowned], rep: Rep) -> Int {
   unowned.count(waiting => waiting.rep == rep)
@@ -100,6 +104,13 @@ pub spec fn Rack.announces(self, before: Rack, news: [Event]) -> Bool {
     and every rep: Rep {
       if before.owes(rep) { @owes(rep) }
     }
+}
+
+// If `before` had the repetition, so has this rack, and any credit for it stands.
+pub spec fn Rack.still_has(self, rep: Rep, before: Rack) -> Bool {
+  (@knows(rep) or not before.knows(rep)) and every turn: Turn {
+    if before.has_credited(turn, rep) { @has_credited(turn, rep) }
+  }
 }
 
 // ## Recording
@@ -308,32 +319,34 @@ pub fn Rack.has_news(self, now: Moment) -> Bool {
   @unowned.any(waiting => waiting.is_due(now)) or @sets.any(set => set.is_due(step_in, @rest, now))
 }
 
+// Nothing is overdue, and a repetition has stopped being owed only if an event reports it. The rack
+// is otherwise as it was.
+pub spec fn Rack.has_caught_up(self, before: Rack, news: [Event], now: Moment) -> Bool {
+  @name == before.name
+    and @stays == before.stays
+    and not @is_overdue(now)
+    and (every rep: Rep { @agrees_on(rep, before) })
+    and every rep: Rep {
+      if before.owes(rep) {
+        @owes(rep) or any event in news { before.is_told_by(rep, event) }
+      } else {
+        not @owes(rep)
+      }
+    }
+}
+
+// The event reports something that was owed and no longer is, and so won't be reported again.
+pub spec fn Rack.has_settled(self, before: Rack, event: Event) -> Bool {
+  (any rep: Rep { before.owes(rep) and before.is_told_by(rep, event) }) and every rep: Rep {
+    if before.is_told_by(rep, event) { not @owes(rep) }
+  }
+}
+
 // Reports the repetitions that have waited long enough for an owner, and the sets that are
 // finished.
 pub fn Rack.pass_time(edit self, now: Moment) -> List<Event> {
-  claim @name == old @name and @stays == old @stays
-  claim every rep: Rep { @agrees_on(rep, old self) }
-  claim not @is_overdue(now)
-
-  // A repetition stops being owed only by being reported, and only what was owed is reported.
-  claim every rep: Rep {
-    if (old self).owes(rep) {
-      @owes(rep) or any event in result { (old self).is_told_by(rep, event) }
-    } else {
-      not @owes(rep)
-    }
-  }
-
-  claim every event in result {
-    any rep: Rep { (old self).owes(rep) and (old self).is_told_by(rep, event) }
-  }
-
-  // What has been reported is no longer owed, and so isn't reported again.
-  claim every event in result {
-    every rep: Rep {
-      if (old self).is_told_by(rep, event) { not @owes(rep) }
-    }
-  }
+  claim @has_caught_up(old self, result, now)
+  claim every event in result { @has_settled(old self, event) }
 
   proof keeps_each_in_one_place(self)
   proof summaries_differ(self)
