@@ -50,13 +50,50 @@ pub fn Coaches.apply(edit self, id: CoachId, request: Request) {
   @outboxes.at_to_edit(id).add(Frozen.of(reply))
 }
 
+// The coach has asked for nothing about the event's athlete, or not for unassigned repetitions.
+spec fn Coaches.ignores(self, id: CoachId, event: Event) -> Bool {
+  interests = @interests.get(id) else return true
+  match event {
+    :credited(credit) => not interests.athletes.has(credit.turn.athlete)
+    :finished(set) => not interests.athletes.has(set.turn.athlete)
+    :unassigned(_, _, _) => not interests.unassigned
+  }
+}
+
 pub fn Coaches.publish(edit self, edit tx: Tx, news: [Event]) {
+  // A coach is sent nothing about athletes that they don't follow.
+  claim every id: CoachId {
+    if every event in news { (old self).ignores(id, event) } {
+      identical(@outboxes.get(id), (old @outboxes).get(id))
+    }
+  }
+
+  spec before = self
   var told = Set<CoachId>()
   for event in news {
+    invariant every id: CoachId {
+      if every each in news { before.ignores(id, each) } {
+        identical(@outboxes.get(id), before.outboxes.get(id))
+      }
+    }
+
     // Coaches share each line, or a backlog would take its memory once for each follower.
     var written = Map<Notice, Frozen<Text>>()
     @interests.each((id, interests) => {
+      invariant every other: CoachId {
+        if every each in news { before.ignores(other, each) } {
+          identical(@outboxes.get(other), before.outboxes.get(other))
+        }
+      }
+
+      prove identical(before.interests.get(id), some(interests))
       for notice in interests.notices(event) {
+        invariant every other: CoachId {
+          if every each in news { before.ignores(other, each) } {
+            identical(@outboxes.get(other), before.outboxes.get(other))
+          }
+        }
+
         @outboxes.at_to_edit(id)
           .add(written.get_or_insert_by(notice, () => Frozen.of(lines.notice(notice))))
         told.add(id)

@@ -1,7 +1,7 @@
-import ./drops { Slowdown }
+import ./drops { Fall, Slowdown }
 import ./interests { Interest }
-import ./samples { rep_at, stay_of }
-import ./sets { Credit }
+import ./samples { at, rep_at, stay_of }
+import ./sets { Credit, Summary }
 
 fn Coaches.tell(edit self, news: [Event]) {
   var tx = Tx.for_test()
@@ -70,4 +70,141 @@ test "a coach at the limit can't follow another athlete, but can change what the
   while coaches.has_output(id) { expect coaches.take_output(id) == "OK\n".repeat(100) }
   for athlete in ["ann", "a0"] { coaches.apply(id, :follow(athlete, Interest { sets: true })) }
   expect coaches.take_output(id) == "ERR full\nOK\n"
+}
+
+// ## Several coaches, against a plain model
+
+type Seat = kim | lee | max
+type Athlete = ann | bob
+
+// Every slow repetition here is 25% below its set's best.
+type Wish { reps: Bool, sets: Bool, drop: Warning }
+type Warning = not_wanted | at_25 | at_26
+
+type Happening = fast_rep(Athlete) | slow_rep(Athlete) | set(Athlete) | unassigned
+
+type Step =
+  | follow(Seat, Athlete, Wish)
+  | unfollow(Seat, Athlete)
+  | want_unassigned(Seat, Bool)
+  | reconnect(Seat)
+  | publish(List<Happening>)
+  | read(Seat)
+
+type ModelCoach {
+  id: CoachId,
+  wishes: Map<Athlete, Wish> = Map(),
+  unassigned: Bool = false,
+  unread: Text = "",
+}
+
+fn Wish.interest(self) -> Interest {
+  Interest {
+    reps: @reps,
+    sets: @sets,
+    drop: match @drop {
+      :not_wanted => none
+      :at_25 => :percent(25)
+      :at_26 => :percent(26)
+    },
+  }
+}
+
+fn Happening.event(self) -> Event {
+  slow = rep_at(1, 2, 0.75)
+  match self {
+    :fast_rep(athlete) => lift_by(athlete.name)
+    :slow_rep(athlete) => :credited(Credit {
+      turn: stay_of(athlete.name, 0, 9).turn,
+      rep: slow,
+      number: 2,
+      slowdown: Slowdown { after: [Fall { rep: slow, best: 1 }] },
+    })
+    :set(athlete) => :finished(Summary {
+      turn: stay_of(athlete.name, 0, 9).turn,
+      start: at(1),
+      end: at(5),
+      count: 2,
+      best: 1,
+      mean: 0.875,
+      last: 0.75,
+      is_revised: false,
+    })
+    :unassigned => :unassigned("r1", slow, :partial)
+  }
+}
+
+fn ModelCoach.hear(edit self, happening: Happening) {
+  slow = "start=1000 end=2000 speed=0.750"
+  athlete = match happening {
+    :fast_rep(lifter) | :slow_rep(lifter) | :set(lifter) => lifter
+    :unassigned => {
+      if @unassigned { @unread += "UNASSIGNED rack=r1 {slow} reason=partial\n" }
+      return
+    }
+  }
+
+  wish = @wishes.get(athlete) else return
+  who = "athlete={athlete.name} rack=r1 load=100.00"
+  if wish.reps and happening is :fast_rep(_) {
+    @unread += "REP {who} start=1000 end=2000 speed=1.000 number=1\n"
+  }
+
+  if wish.reps and happening is :slow_rep(_) { @unread += "REP {who} {slow} number=2\n" }
+  if wish.drop is :at_25 and happening is :slow_rep(_) {
+    @unread += "DROP {who} {slow} best=1.000 percent=25\n"
+  }
+
+  if wish.sets and happening is :set(_) {
+    @unread += "SET {who} start=1000 end=5000 reps=2 best=1.000 mean=0.875 last=0.750 revised=false turn=0\n"
+  }
+}
+
+fn ModelCoach.check_output(edit self, edit coaches: Coaches) {
+  var output = ""
+  while coaches.has_output(@id) {
+    output += coaches.take_output(@id) else panic("it isn't full")
+  }
+
+  expect output == replace(edit @unread, "")
+}
+
+test "each coach gets just the lines that they asked for, in order" (steps: List<Step>) {
+  var coaches = Coaches()
+  var models = List.filled_by(Seat.all.size, _ => ModelCoach { id: coaches.admit() })
+  for step in steps {
+    match step {
+      :follow(seat, athlete, wish) => {
+        edit model = models[Int(seat)]
+        coaches.apply(model.id, :follow(athlete.name, wish.interest()))
+        model.wishes[athlete] = wish
+        model.unread += "OK\n"
+      }
+      :unfollow(seat, athlete) => {
+        edit model = models[Int(seat)]
+        coaches.apply(model.id, :unfollow(athlete.name))
+        _ = model.wishes.swap_remove(athlete)
+        model.unread += "OK\n"
+      }
+      :want_unassigned(seat, is_wanted) => {
+        edit model = models[Int(seat)]
+        coaches.apply(model.id, :want_unassigned(is_wanted))
+        model.unassigned = is_wanted
+        model.unread += "OK\n"
+      }
+      :reconnect(seat) => {
+        coaches.leave(models[Int(seat)].id)
+        models[Int(seat)] = ModelCoach { id: coaches.admit() }
+      }
+      :publish(happenings) => {
+        coaches.tell(happenings.map(happening => happening.event()))
+        for edit model in models {
+          for happening in happenings { model.hear(happening) }
+        }
+      }
+      :read(seat) => models[Int(seat)].check_output(edit coaches)
+    }
+  }
+
+  for edit model in models { model.check_output(edit coaches) }
 }

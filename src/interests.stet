@@ -14,6 +14,26 @@ pub data Interests { athletes: Map<Name, Interest> = Map(), unassigned: Bool = f
 pub type Request = follow(Name, Interest) | unfollow(Name) | want_unassigned(Bool)
 
 pub fn Interests.apply(edit self, request: Request) {
+  // A request changes just what it names, and one that's refused changes nothing.
+  spec before = old self
+  claim fails
+    == (request is :follow(athlete, _)
+      and before.athletes.size >= 1000
+      and not before.athletes.has(athlete))
+  claim if fails { identical(self, before) }
+  claim if succeeds {
+    every name: Name {
+      @athletes.get(name) == match request {
+        :follow(athlete, interest) if athlete == name => some(interest)
+        :unfollow(athlete) if athlete == name => none
+        else => before.athletes.get(name)
+      }
+    }
+  }
+
+  claim @unassigned
+    == if request is :want_unassigned(is_wanted) { is_wanted } else { before.unassigned }
+
   match request {
     :follow(athlete, interest) => {
       is_full = @athletes.size >= quotas.max_athletes_per_coach
@@ -56,6 +76,16 @@ pub fn Interests.notices(self, event: Event) -> List<Notice> {
       and @athletes.get(credit.turn.athlete)?.drop is some(threshold)
       and credit.slowdown.crossing(threshold) is some(fall) {
     result.has(:drop(credit.turn, fall))
+  }
+
+  // No notice is made up.
+  claim every notice in result {
+    match notice {
+      :rep(credit) => event == :credited(credit)
+      :drop(_, _) => event is :credited(_)
+      :set(set) => event == :finished(set)
+      :unassigned(rack, rep, doubt) => event == :unassigned(rack, rep, doubt)
+    }
   }
 
   // Each notice is sent once, and a warning only at the moment that the threshold is crossed.
