@@ -1,6 +1,8 @@
 // These tests run the real main on a simulated network and clock.
 import tasks
-import server/scenarios { checkpoint, close, run_command, send_sigterm, start, wait, write_bytes }
+import server/scenarios {
+  checkpoint, close, move_clock, run_command, send_sigterm, start, wait, write_bytes,
+}
 import ./scenes {
   lift, open_coach, open_rack, receive, report, send, sign_in, timing, token, tokens_setting,
   with_server,
@@ -236,5 +238,19 @@ test "no token is logged, whether it's right or wrong" {
     expect send("wrong role", "COACH {token("tablet")}\n") == "ERR denied\n"
     expect send("bad line", "COACH kim {token("coach")}\n") == "ERR bad_line\n"
     for role in ["sensor", "tablet", "coach"] { expect since.places_reached(token(role)) == [] }
+  })
+}
+
+test "a rack that has used up its quota has room again two hours later" {
+  with_server(() => {
+    t = open_rack("r1")
+    stays = List.filled_by(2000, n => "STAY {t + n} {t + n} ann 100\n")
+    expect send("r1 tablet", stays.join("")) == "OK\n".repeat(2000)
+    expect send("r1 tablet", "STAY {t} {t} bob 100\n") == "ERR full\n"
+
+    move_clock(2h)
+    wait(61s)
+    later = t + 7_200_000
+    report("r1", later, later, "bob 100")
   })
 }

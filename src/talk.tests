@@ -91,6 +91,38 @@ test "a coach who stops in mid-line still hears of their athletes" {
   })
 }
 
+test "a coach who stops reading doesn't keep the lines from another who follows the same athlete" {
+  with_server(() => {
+    t = open_rack("r1")
+    for coach in ["stuck", "kim"] { open_coach(coach, ["FOLLOW ann reps"]) }
+    report("r1", t, t + 10_000, "ann 100")
+
+    // These make more lines than a scene's connection buffers.
+    reps = List.filled_by(800, n => "REP {t + 10 * n} {t + 10 * n + 5} 1\n")
+    expect send("r1 sensor", reps.join("")) == "OK\n".repeat(800)
+    heard = receive("kim")
+    expect heard.lines().size == 800 and heard.size > 70_000
+    expect receive("stuck") == heard
+  })
+}
+
+test "a coach who hangs up, sends a bad line or gets stuck gives up their place" {
+  ending = each("hangs up", "bad line", "stuck")
+  with_server(() => {
+    for n in 0..499 { _ = sign_in("coach {n}", "COACH") }
+    if ending == "stuck" { _ = Client.coach.flood() } else { _ = sign_in("last", "COACH") }
+    expect send("extra", "COACH {token("coach")}\n").ends_with("\nBYE full\n")
+    match ending {
+      "hangs up" => close("last")
+      "bad line" => expect send("last", "HELLO\n") == "ERR bad_line\n"
+      else => {}
+    }
+
+    wait(if ending == "stuck" { 65s } else { 1s })
+    expect_service("bob")
+  })
+}
+
 // Each of these would be a valid command, but with the wrong speed or the wrong load.
 test "a line that's cut off by a lost connection isn't carried out" {
   with_server(() => {

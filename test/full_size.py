@@ -125,8 +125,26 @@ def stalled_coach():
     assert all(line.endswith(f"number={n % rep_count + 1}") for n, line in enumerate(lines))
 
 
+def broken_rack():
+    """Each of its stays has 5,000 repetitions judged against 1,900 rivals, the most work there is."""
+    broken, other = Client("tablet", "r1"), Client("tablet", "r2")
+    start, now = broken.time - 3_100_000, broken.time
+    broken.send(*(f"STAY {start} {now} a{n} 100" for n in range(1900)))
+    Client("sensor", "r1").send(*reps(start, 5000))
+
+    flood = threading.Thread(
+        target=broken.send, args=[f"STAY {start} {now} b{n} 100" for n in range(20)]
+    )
+    flood.start()
+    time.sleep(0.1)
+    for n in range(3):
+        other.send(f"STAY {start} {start + n} ann 100")
+    assert flood.is_alive(), "the other rack had to wait for all of the broken one's lines"
+    flood.join()
+
+
 _, most_files = resource.getrlimit(resource.RLIMIT_NOFILE)
 resource.setrlimit(resource.RLIMIT_NOFILE, (min(most_files, 8192), most_files))
-for scenario in (every_rack_at_once, largest_backlog, most_turns, stalled_coach):
+for scenario in (every_rack_at_once, largest_backlog, most_turns, stalled_coach, broken_rack):
     with broker(scenario.__name__):
         scenario()
