@@ -241,18 +241,8 @@ fn Rack.judge_again(
         == sets.times_held(before.sets, rep) + events.times_credited(news, rep)
     }
 
-    invariant every event in news {
-      event is :credited(credit)
-        and @has_credited(credit.turn, credit.rep)
-        and sets.is_open(@sets, credit.rep)
-    }
-
     invariant every set in before.sets {
       every rep in set.reps { @has_credited(set.turn, rep) }
-    }
-
-    invariant every rep: Rep {
-      if sets.is_open(before.sets, rep) { sets.is_open(@sets, rep) }
     }
 
     invariant every done in all_waiting[..index] {
@@ -350,12 +340,24 @@ pub fn Rack.pass_time(edit self, now: Moment) -> List<Event> {
 
   proof keeps_each_in_one_place(self)
   proof summaries_differ(self)
-  var news = report_due(edit @unowned, @name, now)
-  for summary in sets.finish_due(edit @sets, @latest_step_in(), @rest, now) {
-    news.push(:finished(summary))
+  unassigned = report_due(edit @unowned, @name, now)
+  summaries = sets.finish_due(edit @sets, @latest_step_in(), @rest, now)
+
+  // Taking one kind of event at a time keeps the proof quick.
+  prove every event in unassigned { @has_settled(old self, event) }
+
+  // A summary reports its set's first repetition, among others.
+  prove every summary in summaries {
+    any set in old @sets {
+      set.grew_at is not none
+        and (old self).owes(set.reps[0])
+        and (old self).is_told_by(set.reps[0], :finished(summary))
+    }
   }
 
-  news
+  // No other set has the same summary, or any of the same repetitions.
+  prove every summary in summaries { @has_settled(old self, :finished(summary)) }
+  unassigned + summaries.map(summary => Event.finished(summary))
 }
 
 fn report_due(edit unowned: List<Unowned>, rack: Name, now: Moment) -> List<Event> {
