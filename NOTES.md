@@ -6,6 +6,10 @@
 - **Should anything be saved?** The spec asks for a broker, so nothing is. A coach gets only what happens while they're connected, and a restart forgets everything, including unfinished sets.
 - **May any coach follow any athlete?** For now, yes. The broker has no roster of squads.
 - **Do the devices' clocks agree?** The join assumes so, and leaves no margin around a handover.
+- **Is an hour late enough?** The spec sets no limit on a late reading. The broker refuses one that's over an hour old, so that it can forget.
+- **Can the broker's own clock be set back?** It's assumed not. If it is, a repetition that was already forgotten could be accepted again, as after a restart, and sets that are open wait that much longer.
+- **Should two tablets' views of one step-in be merged?** If they give different `from` times, the athlete has two turns. Their repetitions can then be split between two sets, and a drop from one set to the other isn't noticed.
+- **How far is a client with a valid token trusted?** Quotas are shared, so a broken tablet can use up an athlete's turns on every rack, and broken devices can take all 500 racks. Nothing limits a client's pace either, so a rack that floods the broker slows the others.
 
 ## Rules that must always hold
 1. A repetition goes to whoever held the rack when it was measured, however late it arrives.
@@ -22,6 +26,8 @@
 - A set's mean speed is rounded to the nearest 0.001 m/s, with halves going up.
 - An unassigned repetition in the middle of a set isn't counted, and doesn't keep the set open.
 - A `DROP` that a late repetition brings about names the set's deepest fall, which may be a different repetition. Its percentage is rounded down.
+- If a repetition is both `contested` and `elsewhere`, either reason may be given.
+- A line that's cut off by a lost connection is ignored.
 - A refused `STAY` is ignored altogether, so it can't contest another.
 - A rack may have several sensors or tablets connected at once. Their reports are pooled.
 - A `DROP` can come twice for what ends up as one set, if each part had its own before a late repetition joined them.

@@ -72,21 +72,45 @@ If a late `STAY` settles the owner within the hour, the repetition is credited t
 | `ERR too_long` | The turn has lasted over an hour. The athlete has to step in again. |
 | `ERR full` | Memory or a quota is used up: 500 racks, 1,000 athletes for a coach, and in two hours, 5,000 repetitions on a rack or 2,000 turns for a rack or an athlete. |
 | `ERR bad_line` | The line isn't a valid command for this role. The connection closes. |
-| `ERR denied`, `ERR try_later` | The token isn't this role's, or the address has tried too many wrong ones. The connection closes. |
+| `ERR denied`, `ERR try_later` | The token isn't this role's, or a public address has tried too many wrong ones. A token of 16 bytes or more is always checked. The connection closes. |
 
-The broker may also close a connection with `BYE shutdown`, `BYE full` (it takes 500 coaches) or `BYE too_slow` (a coach is 20,000 lines behind). A client that leaves its output stuck for a minute is dropped without a word.
+The broker may also close a connection with `BYE shutdown`, `BYE full` (it takes 500 coaches) or `BYE too_slow` (a coach is 20,000 lines behind). A client that leaves its output stuck for a minute, or stops that long in mid-line, is dropped without a word.
 
 ## What's proved
-- A rack credits a repetition only to a clear owner, as defined above, going by the reports that it holds. It never credits one that overlaps another athlete's reported time on that rack. When a repetition is judged, a clear owner is always found if there is one.
-- Adding a repetition puts it in a set of its own turn, and so of one athlete and one load. No other repetition is lost or moved to another turn's set.
-- Accepting a repetition adds it to its rack once, and sending one that the rack already has changes nothing. A tablet's report never changes how many the rack has.
-- For any threshold, adding a repetition signals a drop exactly when the set now has one and didn't before.
-- The notices picked for a coach are those that their subscription asks for, once each, and are about no athlete that they don't follow.
+These hold for the gym, which is all of the racks together, whatever it's sent and in whatever order.
+
+**Owners**
+- A repetition is credited only to a clear owner, as defined above, going by every `STAY` that has been accepted so far, on any rack. Forgetting old ones makes no difference. It's never credited if it overlaps another athlete's reported time on that rack.
+- No repetition from the last hour is left waiting once it has a clear owner.
+- A credit is announced once, and is never withdrawn or moved.
+- When a repetition is judged unclear, the reason is true. That it's still true 2 s later, when it's reported, is only tested.
+
+**Nothing lost or doubled**
+- A `REP` or a `STAY` is accepted unless it meets one of the limits under Errors. Which error it then gets is only tested.
+- A rack keeps each accepted repetition just once, however often it's sent, and makes none up.
+- Each one stays due until it has been reported, as unassigned or in a finished set, and what has been reported isn't due again unless it's credited or its set grows. No timer tick leaves anything overdue. The exact times are only tested.
+- A repetition is forgotten only after it has been reported, and once it's too old to be accepted again.
+
+**Sets and drops**
+- A repetition goes into a set of the turn that it's credited to, and so of one athlete and one load. A turn's sets split exactly where the pause is longer than the rest time.
+- A finished set is reported with its own athlete, load, start, end, count, best, mean and last.
+- For any threshold, adding a repetition to a set signals a drop exactly when the set now has one and none of its parts had. That the rack passes the signal on, and which repetition it names, are only tested.
+
+**Coaches**
+- A request changes just the subscription that it names.
+- The notices picked for a coach are those that their subscription asks for, once each, and none is made up.
+- A coach's outbox is untouched by news that's all about athletes they don't follow.
+
+**Where the proofs stop.** They begin with a parsed command and the time, and end with events and notices. They don't cover the code that reads and writes lines, hands the gym's events to the coaches, or runs the timer. They say nothing of a call that panics, whose change is dropped, or of a restart. If the broker's clock is set back, they cover only repetitions that are within an hour of the latest time that it showed.
 
 ## What's only tested
-- Keeping the tablets' reports, judging a repetition again when a late one arrives, reporting it as unassigned, where sets split, and forgetting old history. These are compared with a plain model on random late and contradictory reports.
-- When sets finish, their figures, changing a subscription, reading and writing lines, tokens, quotas, delivery, races and shutdown.
-- Real sockets at full size: 500 racks with 500 coaches, the largest backlog, and a coach who stops reading. Crediting the largest backlog, 5,000 repetitions in one set, pauses the broker for about 0.3 s, or 1.3 s if all 500 coaches follow that athlete.
+- When sets finish and unassigned repetitions are reported, their reasons, the errors, each repetition's `number`, and what a coach knows after revisions. These are compared with a plain model, on random late and contradictory reports.
+- That each notice reaches its coach's outbox, in order and rightly written. This is compared with a plain model of three coaches.
+- Reading lines, tokens and the limit on guessing them, `--rest`, the timer, races and shutdown, on a simulated network.
+- That a slow or broken client holds up nobody else: each role that stops reading, stops in mid-line or sends a bad line.
+- Real sockets at full size: 500 racks with 500 coaches, the largest backlog, a coach who stops reading, and a rack that floods the broker with contradictory stays. Crediting the largest backlog, 5,000 repetitions in one set, pauses the broker for about 0.3 s, or 1.3 s if all 500 coaches follow that athlete. Each line of the worst flood pauses it for about 0.3 s, and others are served in between.
+
+`ERR full` for lack of memory is neither proved nor tested.
 
 ## The source
-The rules never wait or touch the network. `ownership` judges a repetition, `sets` and `drops` group and watch them, `rack` joins one rack's streams, and `gym` holds the racks within the limits of `window` and `quotas`. `interests` and `coaches` route the `events`. `broker` shares all of that among connections, which `talk` serves with `requests` and `lines`.
+The rules never wait or touch the network. `ownership` judges a repetition, `sets` and `drops` group and watch them, `rack` joins one rack's streams, and `gym` holds the racks within the limits of `window` and `quotas`. `interests` and `coaches` route the `events`. `broker` shares all of that among connections, which `talk` serves with `requests` and `lines`. The lemmas are in src/proofs/, and `stet doc src/gym.stet --code` shows a file without its claims.
