@@ -77,18 +77,18 @@ If a late `STAY` settles the owner within the hour, the repetition is credited t
 The broker may also close a connection with `BYE shutdown`, `BYE full` (it takes 500 coaches) or `BYE too_slow` (a coach is 20,000 lines behind). A client that leaves its output stuck for a minute, or stops that long in mid-line, is dropped without a word.
 
 ## What's proved
-These hold for the gym, which is all of the racks together, whatever it's sent and in whatever order.
+These hold whatever the broker is sent, and in whatever order.
 
 **Owners**
 - A repetition is credited only to a clear owner, as defined above, going by every `STAY` that has been accepted so far, on any rack. Forgetting old ones makes no difference. It's never credited if it overlaps another athlete's reported time on that rack.
 - No repetition from the last hour is left waiting once it has a clear owner.
-- A credit is announced once, and is never withdrawn or moved.
+- A credit is announced once, and stands until the repetition is forgotten.
 - When a repetition is judged unclear, the reason is true. That it's still true 2 s later, when it's reported, is only tested.
 
 **Nothing lost or doubled**
 - A `REP` or a `STAY` is accepted unless it meets one of the limits under Errors. Which error it then gets is only tested.
 - A rack keeps each accepted repetition just once, however often it's sent, and makes none up.
-- Each one stays due until it has been reported, as unassigned or in a finished set, and what has been reported isn't due again unless it's credited or its set grows. No timer tick leaves anything overdue. The exact times are only tested.
+- Each one stays due until it has been reported, as unassigned or in a finished set. A tick of the timer reports only what's due, and leaves nothing overdue. The exact times are only tested, and so is that nothing falls due again without cause.
 - A repetition is forgotten only after it has been reported, and once it's too old to be accepted again.
 
 **Sets and drops**
