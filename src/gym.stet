@@ -63,6 +63,12 @@ pub type Gym {
     }
   }
 
+  // A change holds a copy of each row that it edits until it ends. One that edited many could need
+  // more memory than is left, and would then fail every time that it was tried.
+  claim every method {
+    differ_in_one_row(@racks, (old self).racks) and differ_in_one_row(@turns, (old self).turns)
+  }
+
   // What coaches are owed stays owed, until `pass_time` reports it.
   claim every method except [pass_time] {
     every name: Name {
@@ -87,6 +93,16 @@ spec fn rack_in(racks: Racks, name: Name) -> Rack { racks.get(name) else rack.em
 
 spec fn turns_of(athlete: Name, turns: TurnsByAthlete) -> [Turn] {
   if turns.get(athlete) is some(own_turns) { own_turns } else { [] }
+}
+
+spec fn differ_in_one_row<V: Copy + Owned>(rows: Table<Name, V>, before: Table<Name, V>) -> Bool {
+  every name: Name {
+    every other: Name {
+      name == other
+        or identical(rows.get(name), before.get(name))
+        or identical(rows.get(other), before.get(other))
+    }
+  }
 }
 
 spec fn has_room_for_rack(racks: Racks, name: Name) -> Bool {
