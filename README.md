@@ -88,7 +88,7 @@ These hold whatever the broker is sent, and in whatever order.
 **Nothing lost or doubled**
 - A `REP` or a `STAY` is accepted unless it meets one of the limits under Errors. Which error it then gets is only tested.
 - A rack keeps each accepted repetition just once, however often it's sent, and makes none up.
-- Each one stays due until it has been reported, as unassigned or in a finished set. A tick of the timer reports only what's due, and leaves nothing overdue. The exact times are only tested, and so is that nothing falls due again without cause.
+- Each one stays due until it has been reported, as unassigned or in a finished set. The timer's step for a rack reports only what's due, and leaves nothing overdue there, and no rack that's overdue is left off its list. The exact times are only tested, and so is that nothing falls due again without cause.
 - A repetition is forgotten only after it has been reported, and once it's too old to be accepted again.
 
 **Sets and drops**
@@ -109,8 +109,7 @@ These hold whatever the broker is sent, and in whatever order.
 - Reading lines, tokens and the limit on guessing them, `--rest`, the timer, races and shutdown, on a simulated network.
 - That a slow or broken client holds up nobody else: each role that stops reading, stops in mid-line or sends a bad line.
 - Real sockets at full size: 500 racks with 500 coaches, the largest backlog, a coach who stops reading, and a rack that floods the broker with contradictory stays. Crediting the largest backlog, 5,000 repetitions in one set, pauses the broker for about 0.3 s, or 1.3 s if all 500 coaches follow that athlete. Each line of the worst flood pauses it for about 0.3 s, and others are served in between.
-
-`ERR full` for lack of memory is neither proved nor tested.
+- That sets are still reported once memory is full, by slow/full_memory.py, which is run by hand. That close to the limit, a device may lose its connection in place of getting `ERR full`.
 
 ## The source
 The rules never wait or touch the network. `ownership` judges a repetition, `sets` and `drops` group and watch them, `rack` joins one rack's streams, and `gym` holds the racks within the limits of `window` and `quotas`. `interests` and `coaches` route the `events`. `broker` shares all of that among connections, which `talk` serves with `requests` and `lines`. The lemmas are in src/proofs/, and `stet doc src/gym.stet --code` shows a file without its claims.

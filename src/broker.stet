@@ -66,15 +66,37 @@ pub fn keep_time() {
 }
 
 fn every_interval(interval: Duration, work: concurrent fn()) {
-  while tasks.sleep(interval) is :woke {
-    tasks.isolated(() => work()) catch why { Log.line("the timer's work failed: {why}") }
+  while tasks.sleep(interval) is :woke { isolate(work) }
+}
+
+fn isolate(work: concurrent fn()) {
+  tasks.isolated(() => work()) catch why { Log.line("the timer's work failed: {why}") }
+}
+
+// Each rack or athlete gets a change of its own, so that the timer needs little memory, and a
+// change that fails doesn't hold back the others.
+fn pass_time() {
+  for rack in pick(Gym.racks_with_news) {
+    isolate(() => change_gym((gym, now) => gym.pass_time(rack, now)))
   }
 }
 
-fn pass_time() { change_gym((gym, now) => gym.pass_time(now)) }
-
 fn forget() {
-  shared_state.change(Shared, (broker, _) => broker.gym.forget(Clock.now()))
+  forget_each(pick((gym, _) => gym.rack_names()), Gym.forget_in_rack)
+  forget_each(pick(Gym.athletes_with_old_turns), Gym.forget_turns)
+}
+
+fn forget_each(names: [Name], step: pure fn(edit Gym, Name, Moment)) {
+  for name in names {
+    isolate(
+      () => shared_state.change(Shared, (broker, _) => step(edit broker.gym, name, Clock.now()))
+    )
+  }
+}
+
+fn pick(names: pure fn(Gym, Moment) -> List<Name>) -> List<Name> {
+  now = Clock.now()
+  shared_state.read(Shared, broker => names(broker.gym, now))
 }
 
 // ## Coaches

@@ -24,25 +24,21 @@ pub type Gym {
     if @racks.get(name) is some(rack) { rack.name == name }
   }
 
-  // The table of turns agrees with the racks' stays.
-  claim every athlete: Name {
-    if @turns.get(athlete) is some(own_turns) {
-      every turn in own_turns { turn.athlete == athlete }
-    }
-  }
-  claim every turn: Turn {
-    ownership.is_listed(turn, @turns)
-      == any stay in rack_in(@racks, turn.rack).stays { stay.turn == turn }
-  }
-
-  // The racks hold nothing that wasn't reported, and all that was in the last two hours.
+  // The racks and the table of turns hold nothing that wasn't reported, and all that was in the
+  // last two hours.
   claim every name: Name {
     every stay in rack_in(@racks, name).stays { @reports.has(stay) }
+  }
+  claim every athlete: Name {
+    every turn in turns_of(athlete, @turns) {
+      turn.athlete == athlete and any report in @reports { report.turn == turn }
+    }
   }
   claim every report in @reports {
     report.until - report.turn.from <= 1h
       and (@latest - report.turn.from > 2h
-        or ownership.includes(rack_in(@racks, report.turn.rack).stays, report))
+        or (ownership.includes(rack_in(@racks, report.turn.rack).stays, report)
+          and ownership.is_listed(report.turn, @turns)))
   }
 
   // No repetition from the last hour is left waiting once it has a clear owner.
@@ -110,8 +106,9 @@ spec fn has_room_for_rack(racks: Racks, name: Name) -> Bool {
 }
 
 spec fn Gym.has_room_for_turn(self, turn: Turn) -> Bool {
-  ownership.is_listed(turn, @turns)
-    or (turns_of(turn.athlete, @turns).size < 2000 and rack_in(@racks, turn.rack).stays.size < 2000)
+  stays = rack_in(@racks, turn.rack).stays
+  (stays.size < 2000 or any stay in stays { stay.turn == turn })
+    and (turns_of(turn.athlete, @turns).size < 2000 or ownership.is_listed(turn, @turns))
 }
 
 // Every event credits a repetition on this rack to its clear owner, going by all that tablets have
@@ -257,116 +254,57 @@ fn list_turn(edit turns: TurnsByAthlete, turn: Turn) {
 
 // ## Passing time
 
-pub fn Gym.pass_time(edit self, now: Moment) -> List<Event> {
-  claim @reports == old @reports and @latest == old @latest
+// The racks for which `pass_time` has something to report.
+pub fn Gym.racks_with_news(self, now: Moment) -> List<Name> {
   claim every name: Name {
-    rack_in(@racks, name).has_caught_up(rack_in(old @racks, name), result, now)
+    if rack_in(@racks, name).is_overdue(now) { result.has(name) }
   }
+
+  @racks.keys_where((_, rack) => rack.has_news(now))
+}
+
+pub fn Gym.pass_time(edit self, rack: Name, now: Moment) -> List<Event> {
+  claim @reports == old @reports and @latest == old @latest
+  claim @differs_only_on(rack, old self)
+  spec before = rack_in(old @racks, rack)
+  claim rack_in(@racks, rack).has_caught_up(before, result, now)
 
   // Only what was owed is reported, and it's then no longer owed.
-  claim every event in result {
-    any name: Name {
-      rack_in(@racks, name).has_settled(rack_in(old @racks, name), event)
-    }
-  }
+  claim every event in result { rack_in(@racks, rack).has_settled(before, event) }
 
-  var news = List<Event>()
-  names = racks_with_news(@racks, now)
-  for index, name in names {
-    invariant every each: Name {
-      if names[..index].has(each) {
-        rack_in(@racks, each).has_caught_up(rack_in(old @racks, each), news, now)
-      } else {
-        @racks.get(each) == (old @racks).get(each)
-      }
-    }
-
-    invariant every event in news {
-      any each in names[..index] {
-        rack_in(@racks, each).has_settled(rack_in(old @racks, each), event)
-      }
-    }
-
-    news.append(@racks.at_to_edit(name).pass_time(now))
-  }
-
-  news
+  if not @racks.has(rack) { return [] }
+  @racks.at_to_edit(rack).pass_time(now)
 }
 
-fn racks_with_news(racks: Racks, now: Moment) -> List<Name> {
-  claim every name: Name {
-    if rack_in(racks, name).is_overdue(now) { result.has(name) }
-  }
+// ## Forgetting
 
-  claim every later in 0..result.size { not result[..later].has(result[later]) }
+pub fn Gym.rack_names(self) -> List<Name> { @racks.keys() }
 
-  names = racks.keys_where((_, rack) => rack.has_news(now))
-  prove every name: Name {
-    if racks.get(name) is some(rack) and rack.has_news(now) { names.has(name) }
-  }
-
-  prove every later in 0..names.size { not names[..later].has(names[later]) }
-  prove every name: Name { names.count_of(name) <= 1 }
-  names.sorted()
-}
-
-pub fn Gym.forget(edit self, now: Moment) {
+pub fn Gym.forget_in_rack(edit self, rack: Name, now: Moment) {
   claim @reports == old @reports and @latest == max(old @latest, now)
+  claim @differs_only_on(rack, old self)
+  claim rack_in(@racks, rack).has_forgotten(rack_in(old @racks, rack), now)
 
-  forget_in_racks(edit @racks, now)
-  forget_turns(edit @turns, now)
   @latest = proof_only(max(@latest, now))
+  if not @racks.has(rack) { return }
+  @racks.at_to_edit(rack).forget(now)
+  if @racks.at(rack).is_empty() { @racks.remove(rack) }
 }
 
-fn forget_in_racks(edit racks: Racks, now: Moment) {
-  proved require every name: Name { rack_in(racks, name).name == name }
-  claim every name: Name { has_forgotten(name, racks, old racks, now) }
-
-  names = all_keys(racks)
-  for index, name in names {
-    invariant every each: Name {
-      if names[..index].has(each) {
-        has_forgotten(each, racks, old racks, now)
-      } else {
-        racks.get(each) == (old racks).get(each)
-      }
-    }
-
-    racks.at_to_edit(name).forget(now)
-    if racks.at(name).is_empty() { racks.remove(name) }
-  }
+// The athletes for whom `forget_turns` has something to drop.
+pub fn Gym.athletes_with_old_turns(self, now: Moment) -> List<Name> {
+  @turns.keys_where((_, own_turns) => own_turns.any(turn => not window.keeps_turn(turn, now)))
 }
 
-spec fn has_forgotten(name: Name, racks: Racks, before: Racks, now: Moment) -> Bool {
-  rack_in(racks, name).has_forgotten(rack_in(before, name), now)
-}
-
-fn forget_turns(edit turns: TurnsByAthlete, now: Moment) {
-  claim every athlete: Name {
-    every turn: Turn {
-      turns_of(athlete, turns).has(turn)
-        == (turns_of(athlete, old turns).has(turn) and now - turn.from <= 2h)
-    }
+pub fn Gym.forget_turns(edit self, athlete: Name, now: Moment) {
+  claim @reports == old @reports and @latest == max(old @latest, now)
+  claim every turn: Turn {
+    turns_of(athlete, @turns).has(turn)
+      == (turns_of(athlete, old @turns).has(turn) and now - turn.from <= 2h)
   }
 
-  athletes = all_keys(turns)
-  for index, athlete in athletes {
-    invariant every each: Name {
-      every turn: Turn {
-        turns_of(each, turns).has(turn)
-          == (turns_of(each, old turns).has(turn)
-            and (now - turn.from <= 2h or not athletes[..index].has(each)))
-      }
-    }
-
-    turns.at_to_edit(athlete).retain(turn => window.keeps_turn(turn, now))
-    if turns.at(athlete).is_empty() { turns.remove(athlete) }
-  }
-}
-
-fn all_keys<V: Copy + Owned>(rows: Table<Name, V>) -> List<Name> {
-  claim every name: Name { result.has(name) == rows.has(name) }
-  claim every later in 0..result.size { not result[..later].has(result[later]) }
-
-  rows.keys()
+  @latest = proof_only(max(@latest, now))
+  if not @turns.has(athlete) { return }
+  @turns.at_to_edit(athlete).retain(turn => window.keeps_turn(turn, now))
+  if @turns.at(athlete).is_empty() { @turns.remove(athlete) }
 }

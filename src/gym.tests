@@ -1,4 +1,5 @@
 import ./samples { at, rep_at, stay_of }
+import ./timer
 
 // Describes each event in a few words, with the second at which its repetition began.
 fn brief(news: [Event]) -> List<Text> {
@@ -18,7 +19,7 @@ fn Gym.lift(edit self, start: Int, now: Int) -> List<Text> {
 
 fn Gym.report(edit self, stay: Stay) -> List<Text> { brief(@record_stay(stay, stay.until)) }
 
-fn Gym.tick(edit self, now: Int) -> List<Text> { brief(@pass_time(at(now))) }
+fn Gym.tick(edit self, now: Int) -> List<Text> { brief(timer.tick(edit self, at(now))) }
 
 test "a repetition waits until the tablet has vouched for all of it" {
   var gym = Gym(15s)
@@ -104,7 +105,7 @@ test "a late repetition revises a finished set, and can join two" {
 test "a reading may be an hour late, or two seconds early" {
   var gym = Gym(15s)
   _ = gym.report(stay_of("ann", 0, 3600))
-  gym.forget(at(7198))
+  timer.forget(edit gym, at(7198))
   expect gym.lift(3598, now: 7198) == ["ann 3598"]
   expect gym.lift(3590, now: 7191) fails :too_old
   expect gym.lift(7200, now: 7200) == []
@@ -124,7 +125,7 @@ test "forgetting a rival's stay doesn't hand an old repetition to someone else" 
   _ = gym.report(stay_of("bob", 0, 3600))
   _ = gym.report(stay_of("ann", 0, 3600))
   expect gym.lift(3599, now: 3601) + gym.tick(3603) == ["partial 3599"]
-  gym.forget(at(7201))
+  timer.forget(edit gym, at(7201))
   expect gym.record_stay(stay_of("ann", 3000, 3700), at(7201)) == []
 }
 
@@ -132,9 +133,9 @@ test "everything is forgotten in the end, but not before it's reported" {
   var gym = Gym(15s)
   _ = gym.report(stay_of("ann", 0, 10))
   _ = gym.lift(0, now: 30) + gym.lift(20, now: 30)
-  gym.forget(at(9000))
+  timer.forget(edit gym, at(9000))
   expect gym.tick(9000) == ["nobody 20", "set ann 100x1 0"]
-  gym.forget(at(9000))
+  timer.forget(edit gym, at(9000))
   expect gym.racks.is_empty() and gym.turns.is_empty()
 }
 

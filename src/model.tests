@@ -7,6 +7,7 @@ import ./gym { Gym }
 import ./lifting { Load, MetersPerSecond, Refusal, Rep, Speed, Stay, Turn }
 import ./ownership { Doubt }
 import ./sets { Summary }
+import ./timer
 
 // `doubts` are all the reasons that apply, since README.md doesn't rank them.
 data Waiting {
@@ -256,8 +257,8 @@ test "the gym agrees with a plain model" (seed: u64, is_long: Bool) {
       }
       else => {
         now += unit * (1 + rng.below(2))
-        gym.forget(now)
-        news = gym.pass_time(now)
+        timer.forget(edit gym, now)
+        news = timer.tick(edit gym, now)
         model.check_reports(news, now)
       }
     }
@@ -266,7 +267,7 @@ test "the gym agrees with a plain model" (seed: u64, is_long: Bool) {
     heard.append(news)
   }
 
-  model.check_outcome(heard + gym.pass_time(now + 1h))
+  model.check_outcome(heard + timer.tick(edit gym, now + 1h))
 }
 
 fn refusal_of(command: fn() fails Refusal) -> Refusal? {

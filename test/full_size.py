@@ -3,7 +3,6 @@
 import contextlib
 import os
 import resource
-import signal
 import socket
 import subprocess
 import threading
@@ -146,39 +145,9 @@ def broken_rack():
     flood.join()
 
 
-def full_memory(process):
-    """Racks take turns to send until memory is full, and then their sets all fall due together."""
-    rack_count = 200
-    coach = Client("coach").send(*(f"FOLLOW a{n} sets" for n in range(rack_count)))
-    start = coach.time - 3_100_000
-    sensors = [Client("sensor", f"r{n}") for n in range(rack_count)]
-    for n in range(rack_count):
-        Client("tablet", f"r{n}").send(f"STAY {start} {coach.time} a{n} 100")
-
-    accepted, lines, replies = [0] * rack_count, reps(start, 5000), []
-    while "ERR full" not in replies:
-        assert accepted[0] < 5000, "the quotas were reached before memory was full"
-        for n, sensor in enumerate(sensors):
-            replies = sensor.replies(lines[accepted[n] : accepted[n] + 20])
-            accepted[n] += replies.count("OK")
-            if "ERR full" in replies:
-                break
-
-    process.send_signal(signal.SIGSTOP)
-    time.sleep(3)
-    process.send_signal(signal.SIGCONT)
-
-    # A set that finished early is sent again once it's whole.
-    reported = [0] * rack_count
-    while reported != accepted:
-        fields = dict(word.split("=") for word in coach.read(1)[0].split()[1:])
-        reported[int(fields["athlete"][1:])] = int(fields["reps"])
-
-
 _, most_files = resource.getrlimit(resource.RLIMIT_NOFILE)
 resource.setrlimit(resource.RLIMIT_NOFILE, (min(most_files, 8192), most_files))
-for scenario in (every_rack_at_once, largest_backlog, most_turns, stalled_coach, broken_rack):
-    with broker(scenario.__name__):
-        scenario()
-with broker("full_memory", STET_MEMORY="24M") as small_broker:
-    full_memory(small_broker)
+if __name__ == "__main__":
+    for scenario in (every_rack_at_once, largest_backlog, most_turns, stalled_coach, broken_rack):
+        with broker(scenario.__name__):
+            scenario()
