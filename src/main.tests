@@ -46,6 +46,32 @@ test "a coach who wants only sets gets one line when the athlete rests" {
   })
 }
 
+test "two tablets that show the same athlete don't split her set, or hide its drop" {
+  with_server(() => {
+    t = open_rack("r1")
+    _ = sign_in("spare tablet", "TABLET r1")
+    open_coach("kim", ["FOLLOW ann sets drop=20%"])
+
+    // They saw her step in 40 ms apart, and take turns to be the first to report a repetition.
+    for i, speed in ["0.8", "0.75", "0.7", "0.64"] {
+      start = t + 1000 + 3000 * i
+      lift("r1", start, speed)
+      tablets = [("r1", t), ("spare", t + 40)]
+      for (tablet, from) in [tablets[i % 2], tablets[1 - i % 2]] {
+        report(tablet, from, start + 1100, "ann 100")
+      }
+    }
+
+    wait(20s)
+    ann = "athlete=ann rack=r1 load=100.00"
+    expect receive("kim").lines() == [
+      "DROP {ann} {timing(t + 10_000)} speed=0.640 best=0.800 percent=20",
+      "SET {ann} start={t + 1000} end={t + 11_000} "
+        + "reps=4 best=0.800 mean=0.723 last=0.640 revised=false turn={t}",
+    ]
+  })
+}
+
 // Two tablets disagree on when Ann stepped in, so she has one turn inside another.
 test "a revised set can be told from another turn's set that lies inside it" {
   with_server(() => {
