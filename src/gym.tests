@@ -1,3 +1,5 @@
+import random
+import ./lifting { Speed }
 import ./samples { at, rep_at, stay_of }
 import ./timer
 
@@ -154,4 +156,40 @@ test "a rack or an athlete with too many turns is refused another, but can finis
   expect gym.report(
     each(stay_of("bob", 2005, 2006), stay_of("ann", 2005, 2006, rack: "r2"))
   ) fails :full
+}
+
+// Ann lifts one set. The rack's own tablet sees her step in, and reports at least every 0.75 s. Up
+// to three more notice her at any time, and may be much slower. Readings come late, in any order.
+test "a set is reported whole, with one warning, however many tablets watch it" (seed: u64) {
+  var rng = random.new(seed), gym = Gym(15s), news = List<Event>()
+  step = 250ms
+  var tablets: List<(Int, Int)> = [(0, 1 + rng.below(3))]
+  for _ in 0..rng.below(4) { tablets.push((rng.below(12_000), 1 + rng.below(20))) }
+
+  var speeds: List<Speed> = [0.79, 0.78, 0.77, 0.6]
+  rng.shuffle(edit speeds)
+  speeds.insert(0, 0.8)
+  reps = List.filled_by(5, n => rep_at(1 + 3 * n, 2 + 3 * n, speeds[n]))
+  most_delay = 1 + 40 * rng.below(2)
+  arrivals = reps.map(rep => rep.end + step * rng.below(most_delay))
+
+  for n in 0..100 {
+    now = at(0) + step * n
+    for index, rep in reps {
+      if arrivals[index] == now { news.append(gym.record_rep("r1", rep, now)) }
+    }
+
+    rng.shuffle(edit tablets)
+    for (from_ms, period) in tablets {
+      turn = Turn { athlete: "ann", rack: "r1", load: 100, from: Moment.from_ms(from_ms) }
+      if turn.from <= now and n % period == 0 {
+        news.append(gym.record_stay(Stay { turn, until: now }, now))
+      }
+    }
+  }
+
+  expect gym.tick(60) == ["set ann 100x5 1"]
+  expect news.count(
+    event => event is :credited(credit) and credit.slowdown.crossing(:percent(25)) is not none
+  ) == 1
 }
