@@ -8,7 +8,7 @@
 - **Do the devices' clocks agree?** The join assumes so, and leaves no margin around a handover.
 - **Is an hour late enough?** The spec sets no limit on a late reading. The broker refuses one that's over an hour old, so that it can forget.
 - **Can the broker's own clock be set back?** It's assumed not. If it is, a repetition that was already forgotten could be accepted again, as after a restart, and sets that are open wait that much longer.
-- **Should two tablets' views of one step-in be merged?** If they give different `from` times, the athlete has two turns. Their repetitions can then be split between two sets, and a drop from one set to the other isn't noticed.
+- **Should stepping in again with the same load end a set?** It does, unless another tablet shows that the athlete stayed. So a set is split, and a drop across the split isn't noticed, if its tablet restarts with a new `from`, or goes quiet while a second one begins a turn.
 - **How far is a client with a valid token trusted?** Quotas are shared, so a broken tablet can use up an athlete's turns on every rack, and broken devices can take all 500 racks. Nothing limits a client's pace either, so a rack that floods the broker slows the others.
 
 ## Rules that must always hold
@@ -21,7 +21,7 @@
 7. A slow or broken client doesn't hold up the rest of the gym.
 
 ## Other rules
-- If two stays that agree on the athlete and the load both cover a repetition, it belongs to the later one.
+- If a repetition could count as part of several turns of one athlete and load, it takes the nearest set's turn, unless that would then last over an hour. If there's no such set, it takes the latest turn that covers it.
 - An athlete who steps in to two racks in the same millisecond is credited on neither.
 - A set's mean speed is rounded to the nearest 0.001 m/s, with halves going up.
 - An unassigned repetition in the middle of a set isn't counted, and doesn't keep the set open.

@@ -50,7 +50,7 @@ The first line is `SENSOR rack token`, `TABLET rack token` or `COACH token`. The
 |-|-|
 | `REP athlete= rack= load= start= end= speed= number=` | A repetition is credited. `number` is its place in the set, among those that have arrived. |
 | `DROP athlete= rack= load= start= end= speed= best= percent=` | A set first has a repetition that's at least the chosen amount slower than an earlier one. It's sent once for a set, to those who are following at that moment. |
-| `SET athlete= rack= load= start= end= reps= best= mean= last= revised= turn=` | A set has gained nothing for the rest time plus 2 s, or for just 2 s if a turn has begun on the rack since its last repetition. `turn` is the `from` of its `STAY`. |
+| `SET athlete= rack= load= start= end= reps= best= mean= last= revised= turn=` | A set has gained nothing for the rest time plus 2 s, or for just 2 s if a turn has begun on the rack since its last repetition. `turn` is the `from` of its turn. |
 | `UNASSIGNED rack= start= end= speed= reason=` | A repetition still has no clear owner 2 s after it arrived. |
 
 **Owners.** A repetition belongs to the turn whose `STAY` covers it from start to end. The reasons for leaving one unassigned are:
@@ -62,6 +62,8 @@ The first line is `SENSOR rack token`, `TABLET rack token` or `COACH token`. The
 If a late `STAY` settles the owner within the hour, the repetition is credited then. That `REP` replaces the `UNASSIGNED` with the same rack and start.
 
 **Sets.** A set is a run of repetitions in one turn, each ending no more than the rest time after the one before. A late repetition can lengthen a finished set or join two. The set is then sent again with `revised=true`, and replaces the earlier sets with the same `athlete`, `rack` and `turn` that lie between its start and end.
+
+**Several tablets.** They may give different `from` times for one step-in. If one `STAY` touches both a repetition and a set of the same athlete and load, the repetition counts as part of that set's turn, so the set isn't split. That doesn't reach across a different athlete or load, or a step-in to another rack.
 
 ### Errors
 | Reply | Why |
@@ -80,7 +82,7 @@ The broker may also close a connection with `BYE shutdown`, `BYE full` (it takes
 These hold whatever the broker is sent, and in whatever order.
 
 **Owners**
-- A repetition is credited only to a clear owner, as defined above, going by every `STAY` that has been accepted so far, on any rack. Forgetting old ones makes no difference. It's never credited if it overlaps another athlete's reported time on that rack.
+- A repetition is credited only with the athlete and load of a clear owner, as defined above, going by every `STAY` that has been accepted so far, on any rack. Forgetting old ones makes no difference. It's never credited if it overlaps another athlete's reported time on that rack.
 - No repetition from the last hour is left waiting once it has a clear owner.
 - A credit is announced once, and stands until the repetition is forgotten.
 - When a repetition is judged unclear, the reason is true. That it's still true 2 s later, when it's reported, is only tested.
@@ -92,7 +94,7 @@ These hold whatever the broker is sent, and in whatever order.
 - A repetition is forgotten only after it has been reported, and once it's too old to be accepted again.
 
 **Sets and drops**
-- A repetition goes into a set of the turn that it's credited to, and so of one athlete and one load. A turn's sets split exactly where the pause is longer than the rest time.
+- A repetition goes into a set of the turn that it's credited to, and so of one athlete and one load. A turn's sets split exactly where the pause is longer than the rest time. Which of the athlete's turns it's credited to is only tested.
 - A finished set is reported with its own athlete, load, start, end, count, best, mean and last.
 - For any threshold, adding a repetition to a set signals a drop exactly when the set now has one and none of its parts had. That the rack passes the signal on, and which repetition it names, are only tested.
 
@@ -105,6 +107,7 @@ These hold whatever the broker is sent, and in whatever order.
 
 ## What's only tested
 - When sets finish and unassigned repetitions are reported, their reasons, the errors, each repetition's `number`, and what a coach knows after revisions. These are compared with a plain model, on random late and contradictory reports.
+- That a set stays whole, with one warning, when several tablets watch it.
 - That each notice reaches its coach's outbox, in order and rightly written. This is compared with a plain model of three coaches.
 - Reading lines, tokens and the limit on guessing them, `--rest`, the timer, races and shutdown, on a simulated network.
 - That a slow or broken client holds up nobody else: each role that stops reading, stops in mid-line or sends a bad line.

@@ -111,14 +111,16 @@ spec fn Gym.has_room_for_turn(self, turn: Turn) -> Bool {
     and (turns_of(turn.athlete, @turns).size < 2000 or ownership.is_listed(turn, @turns))
 }
 
-// Every event credits a repetition on this rack to its clear owner, going by all that tablets have
-// ever reported.
+// Every event credits a repetition on this rack to its clear owner's athlete and load, going by all
+// that tablets have ever reported.
 spec fn Gym.justifies(self, rack: Name, news: [Event]) -> Bool {
   every event in news {
     event is :credited(credit)
       and credit.turn.rack == rack
-      and (@latest - credit.rep.start > 1h
-        or ownership.is_rightful_owner(credit.turn, credit.rep, @reports))
+      and (@latest - credit.rep.start > 1h or any report in @reports {
+        credit.turn.is_like(report.turn)
+          and ownership.is_rightful_owner(report.turn, credit.rep, @reports)
+      })
   }
 }
 

@@ -93,6 +93,24 @@ test "a new athlete, a new load or a new step-in ends a set without a rest" {
   expect gym.tick(27) == ["set {next.turn.athlete} {next.turn.load.units / 100}x1 5"]
 }
 
+test "a tablet that still shows Ann doesn't join her sets across a break" {
+  var gym = Gym(15s)
+  between =
+    each(stay_of("bob", 4, 5), stay_of("ann", 4, 5, load: 80), stay_of("ann", 4, 5, rack: "r2"))
+  for stay in [stay_of("ann", 0, 20), between, stay_of("ann", 6, 20)] { _ = gym.report(stay) }
+  for start in each([1, 7], [7, 1]) { _ = gym.lift(start, now: 20) }
+  expect gym.tick(37).sorted() == ["set ann 100x1 1", "set ann 100x1 7"]
+}
+
+// Until the first tablet is heard from again, this looks just like stepping out and in.
+test "a set is split if its tablet goes quiet and another begins a turn" {
+  var gym = Gym(15s)
+  for stay in [stay_of("ann", 0, 3), stay_of("ann", 4, 7)] { _ = gym.report(stay) }
+  for start in [1, 5] { _ = gym.lift(start, now: 7) }
+  _ = gym.report(stay_of("ann", 0, 11)) + gym.lift(9, now: 11)
+  expect gym.tick(28) == ["set ann 100x1 1", "set ann 100x2 5"]
+}
+
 test "a late repetition revises a finished set, and can join two" {
   var gym = Gym(15s)
   _ = gym.report(stay_of("ann", 0, 50))

@@ -22,6 +22,13 @@ pub fn Rep.overlaps(self, other: Rep) -> Bool {
 // An athlete stepped in to a rack with this load on the bar. Changing the load starts a new turn.
 pub data Turn { athlete: Name, rack: Name, load: Load, from: Moment }
 
+pub fn Turn.differs_from(self, other: Turn) -> Bool {
+  @athlete != other.athlete or @load != other.load
+}
+
+// For the claims: the turns have the same athlete, rack and load, and differ at most in their time.
+pub spec fn Turn.is_like(self, other: Turn) -> Bool { self == Turn { ..other, from: @from } }
+
 // A tablet's word that a turn went on at least until then. It says nothing about any later time.
 pub data Stay { turn: Turn, until: Moment } where turn.from <= until
 

@@ -73,7 +73,7 @@ test "two tablets that show the same athlete don't split her set, or hide its dr
 }
 
 // Two tablets disagree on when Ann stepped in, so she has one turn inside another.
-test "a revised set can be told from another turn's set that lies inside it" {
+test "a revised set keeps its turn, and takes in a repetition from a turn that lies inside it" {
   with_server(() => {
     t = open_rack("r1")
     open_coach("kim", ["FOLLOW ann sets"])
@@ -87,9 +87,8 @@ test "a revised set can be told from another turn's set that lies inside it" {
     ann = "SET athlete=ann rack=r1 load=100.00"
     speeds = "best=0.500 mean=0.500 last=0.500"
     expect receive("kim").lines() == [
-      "{ann} {timing(t)} reps=1 {speeds} revised=false turn={t}",
-      "{ann} {timing(t + 5000)} reps=1 {speeds} revised=false turn={t + 4000}",
-      "{ann} start={t} end={t + 11_000} reps=2 {speeds} revised=true turn={t}",
+      "{ann} start={t} end={t + 6000} reps=2 {speeds} revised=false turn={t}",
+      "{ann} start={t} end={t + 11_000} reps=3 {speeds} revised=true turn={t}",
     ]
   })
 }

@@ -98,6 +98,49 @@ fn Model.sets(self) -> List<(Turn, List<Rep>)> {
   sets
 }
 
+// Whether one report touches both the repetition and the span, with no step-in between them.
+fn Model.is_same_visit(self, owner: Turn, rep: Rep, from: Moment, until: Moment) -> Bool {
+  is_linked = @reports.any(
+    stay => stay.turn.rack == owner.rack
+      and stay.turn.from < min(rep.end, until)
+      and stay.until > max(rep.start, from)
+  )
+
+  is_broken = @reports.any(stay => {
+    other = stay.turn
+    is_rival = if other.rack == owner.rack {
+      (other.athlete, other.load) != (owner.athlete, owner.load)
+    } else {
+      other.athlete == owner.athlete
+    }
+
+    is_rival and (until <= other.from < rep.end or rep.end <= other.from <= from)
+  })
+
+  is_linked and not is_broken
+}
+
+// The turn of the nearest set in the same visit, or the earlier turn if two are as near.
+fn Model.turn_for(self, owner: Turn, rep: Rep) -> Turn {
+  var choices = List<(Duration, Moment)>()
+  for (turn, reps) in @sets() {
+    (first, last) = (reps[0], reps[reps.size - 1])
+    if turn != Turn { ..owner, from: turn.from } or rep.end - turn.from > 1h { continue }
+    if not @is_same_visit(owner, rep, first.start, last.end) { continue }
+    distance = if rep.end < first.end {
+      first.end - rep.end
+    } else if rep.end > last.end {
+      rep.end - last.end
+    } else {
+      0s
+    }
+
+    choices.push((distance, turn.from))
+  }
+
+  Turn { ..owner, from: choices.min()?.1 else owner.from }
+}
+
 const thresholds: List<Threshold> = [:percent(20), :percent(50), :speed(0.2), :speed(0.5)]
 
 fn has_dropped(reps: [Rep], threshold: Threshold) -> Bool {
@@ -121,11 +164,12 @@ fn Model.settle(edit self, now: Moment) -> List<Text> {
       continue
     }
 
-    turn = @candidates(rack, rep).filter(each => @objections(each, rep).is_empty()).first() else {
+    owner = @candidates(rack, rep).filter(each => @objections(each, rep).is_empty()).first() else {
       @waiting.push(Waiting { ..waiting, doubts: @doubts(rack, rep) })
       continue
     }
 
+    turn = @turn_for(owner, rep)
     old_sets = @sets()
     @credits.push(Credited { turn, rep, at: now })
 

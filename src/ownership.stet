@@ -137,8 +137,7 @@ fn touches(stay: Stay, rep: Rep) -> Bool { stay.turn.from < rep.end and rep.star
 // A different athlete or load spoils a turn by being reported during the repetition, or by stepping
 // in at any time since the turn began.
 fn contests(other: Stay, turn: Turn, rep: Rep) -> Bool {
-  differs = other.turn.athlete != turn.athlete or other.turn.load != turn.load
-  differs and (touches(other, rep) or turn.from <= other.turn.from < rep.end)
+  other.turn.differs_from(turn) and (touches(other, rep) or turn.from <= other.turn.from < rep.end)
 }
 
 // An athlete who walks off without stepping out is still shown on the old rack's tablet, while
@@ -146,4 +145,35 @@ fn contests(other: Stay, turn: Turn, rep: Rep) -> Bool {
 fn has_moved_on(turn: Turn, rep: Rep, turns: TurnsByAthlete) -> Bool {
   own_turns = turns.get(turn.athlete) else return false
   own_turns.any(other => other.rack != turn.rack and turn.from <= other.from < rep.end)
+}
+
+// An athlete's unbroken time on a rack with one load. It has a turn for each tablet, if they give
+// different times for the step-in.
+pub data Visit { from: Moment, until: Moment }
+
+// The visit that a repetition with a clear owner is part of. It reaches as far as the stays that
+// touch the repetition, but not past anyone else's step-in, or the owner's on another rack.
+pub fn visit_around(rep: Rep, owner: Turn, stays: [Stay], turns: TurnsByAthlete) -> Visit {
+  var visit = Visit { from: rep.start, until: rep.end }
+  for stay in stays {
+    if touches(stay, rep) {
+      visit = Visit { from: min(visit.from, stay.turn.from), until: max(visit.until, stay.until) }
+    }
+  }
+
+  for stay in stays {
+    if stay.turn.differs_from(owner) { visit.cut_at(stay.turn.from, rep) }
+  }
+
+  own_turns = turns.get(owner.athlete) else return visit
+  for turn in own_turns {
+    if turn.rack != owner.rack { visit.cut_at(turn.from, rep) }
+  }
+
+  visit
+}
+
+// Keeps the side that has the repetition.
+fn Visit.cut_at(edit self, time: Moment, rep: Rep) {
+  if time < rep.end { @from = max(@from, time) } else { @until = min(@until, time) }
 }

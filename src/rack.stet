@@ -79,11 +79,14 @@ pub spec fn Rack.has_place_for(self, rep: Rep) -> Bool {
   @knows(rep) or (is_free and @rep_total() < 5000)
 }
 
-// Every credit among the events goes to the clear owner, going by this rack's stays.
+// Every credit among the events has a clear owner's athlete and load, going by this rack's stays.
 spec fn Rack.justifies(self, news: [Event], turns: TurnsByAthlete) -> Bool {
   every event in news {
     if event is :credited(credit) {
-      ownership.is_clear_owner(credit.turn, credit.rep, @stays, turns)
+      any stay in @stays {
+        credit.turn.is_like(stay.turn)
+          and ownership.is_clear_owner(stay.turn, credit.rep, @stays, turns)
+      }
     }
   }
 }
@@ -145,7 +148,10 @@ pub fn Rack.record_rep(edit self, rep: Rep, turns: TurnsByAthlete, now: Moment) 
   if @rep_count() >= quotas.max_reps_per_rack { fail Refusal.full }
 
   match ownership.judge(rep, @stays, turns) {
-    :owned(turn) => [:credited(sets.add(edit @sets, turn, rep, @rest, now))]
+    :owned(owner) => {
+      turn = sets.turn_for(@sets, owner, rep, ownership.visit_around(rep, owner, @stays, turns))
+      [:credited(sets.add(edit @sets, turn, rep, @rest, now))]
+    }
     :unclear(doubt) => {
       position = @unowned.partition_point(waiting => waiting.rep.end < rep.end)
       @unowned.insert(position, Unowned { rep, doubt, report_at: now + tablet_wait })
@@ -265,7 +271,10 @@ fn Rack.judge_again(
     }
 
     match ownership.judge(rep, @stays, turns) {
-      :owned(turn) => news.push(:credited(sets.add(edit @sets, turn, rep, @rest, now)))
+      :owned(owner) => {
+        turn = sets.turn_for(@sets, owner, rep, ownership.visit_around(rep, owner, @stays, turns))
+        news.push(:credited(sets.add(edit @sets, turn, rep, @rest, now)))
+      }
       :unclear(doubt) => @unowned.push(Unowned { ..waiting, doubt })
     }
   }

@@ -4,8 +4,10 @@ part proofs/sets
 
 import ./drops { Fall, Slowdown, Threshold }
 import ./lifting { MetersPerSecond, Rep, Speed, Turn }
+import ./ownership { Visit }
+import ./window
 
-// All of a set's repetitions are from one turn, which has one athlete and one load.
+// All of a set's repetitions are credited to one turn, which has one athlete and one load.
 pub type LiftSet {
   pub readonly turn: Turn,
   pub readonly reps: List<Rep>,   // in the order they were measured
@@ -84,6 +86,31 @@ pub spec fn is_open(sets: [LiftSet], rep: Rep) -> Bool {
 pub spec fn rep_total(sets: [LiftSet]) -> Int { sets.sum(set => set.reps.size) }
 
 pub spec fn times_held(sets: [LiftSet], rep: Rep) -> Int { sets.sum(set => set.reps.count_of(rep)) }
+
+// Chooses the turn to credit a repetition to. A visit keeps the turn that its nearest set has, or
+// its sets would be split by which tablet happened to report each repetition first.
+pub fn turn_for(sets: [LiftSet], owner: Turn, rep: Rep, visit: Visit) -> Turn {
+  claim result.athlete == owner.athlete and result.load == owner.load
+  claim result == owner or (rep.end - result.from <= 1h and any set in sets { set.turn == result })
+
+  choices = sets.filter_map(set => if set.can_continue(owner, rep, visit) {
+    (set.distance_to(rep), copy set.turn)
+  } else {
+    none
+  })
+
+  (_, turn) = choices.min_by(((distance, each)) => (distance, each.from)) else return owner
+  turn
+}
+
+fn LiftSet.can_continue(self, owner: Turn, rep: Rep, visit: Visit) -> Bool {
+  is_in_visit = @reps[0].start < visit.until and visit.from < @last_rep().end
+  is_in_visit and not @turn.differs_from(owner) and window.can_last(@turn, rep.end)
+}
+
+fn LiftSet.distance_to(self, rep: Rep) -> Duration {
+  max(0s, max(@reps[0].end - rep.end, rep.end - @last_rep().end))
+}
 
 // Adds a repetition to a rack's sets.
 pub fn add(edit sets: List<LiftSet>, turn: Turn, rep: Rep, rest: Duration, now: Moment) -> Credit {

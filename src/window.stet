@@ -18,6 +18,8 @@ pub fn keeps_turn(turn: Turn, now: Moment) -> Bool {
   turn.from >= now - (max_lateness + max_turn_length)
 }
 
+pub fn can_last(turn: Turn, until: Moment) -> Bool { until - turn.from <= max_turn_length }
+
 // A stay that has been forgotten, or refused as too old, ended before any repetition that can still
 // be judged, and began before any turn that could own one.
 pub proof fn forgotten_stays_do_not_matter(forgotten: Stay, kept: Turn, rep: Rep, now: Moment) {
@@ -47,5 +49,5 @@ pub fn check_stay(stay: Stay, now: Moment) {
 
   if stay.until > now + max_clock_lead { fail Refusal.future }
   if not keeps_turn(stay.turn, now) { fail Refusal.too_old }
-  if stay.until - stay.turn.from > max_turn_length { fail Refusal.too_long }
+  if not can_last(stay.turn, stay.until) { fail Refusal.too_long }
 }
