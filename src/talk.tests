@@ -152,6 +152,15 @@ test "a bad line closes its connection, whatever the role, and what follows it i
   })
 }
 
+test "a tablet that begins a turn with every report doesn't lock its athlete out of other racks" {
+  with_server(() => {
+    t = open_rack("r1") - 500_000
+    stays = List.filled_by(2001, n => "STAY {t + 200 * n} {t + 200 * n} ann 100\n")
+    expect send("r1 tablet", stays.join("")) == "OK\n".repeat(2000) + "ERR full\n"
+    expect_service("ann")
+  })
+}
+
 // A scene's own connections are local, and so aren't limited. This one is from a public address.
 fn greet_from_outside(line: Str) -> Text {
   fake_net.at("8.8.8.8")
