@@ -1,5 +1,5 @@
 import random
-import ./lifting { Speed }
+import ./lifting { Load, Speed }
 import ./samples { at, rep_at, stay_of }
 import ./timer
 
@@ -210,4 +210,23 @@ test "a set is reported whole, with one warning, however many tablets watch it" 
   expect news.count(
     event => event is :credited(credit) and credit.slowdown.crossing(:percent(25)) is not none
   ) == 1
+}
+
+// The broken tablet mixes athletes, loads and times until it has sent twice what a rack may keep.
+test "whatever one rack's tablet sends, its athletes can still lift on another" (seed: u64) {
+  var rng = random.new(seed), gym = Gym(15s)
+  athlete_count = 1 + rng.below(3)
+  load_count = 1 + rng.below(3)
+  for _ in 0..4000 {
+    from = 3000 + rng.below(3000)
+    stay =
+      stay_of("a{rng.below(athlete_count)}", from, from + rng.below(9), Load(rng.below(load_count)))
+    _ = gym.record_stay(stay, at(6010)) catch :full { [] }
+  }
+
+  for n in 0..athlete_count {
+    start = 6010 + 10 * n
+    _ = gym.report(stay_of("a{n}", start, start + 2, rack: "r2"))
+    expect brief(gym.record_rep("r2", rep_at(start, start + 2), at(start))) == ["a{n} {start}"]
+  }
 }
