@@ -9,7 +9,7 @@
 - **Is an hour late enough?** The spec sets no limit on a late reading. The broker refuses one that's over an hour old, so that it can forget.
 - **Can the broker's own clock be set back?** It's assumed not. If it is, a repetition that was already forgotten could be accepted again, as after a restart, and sets that are open wait that much longer.
 - **Should stepping in again with the same load end a set?** It does, unless another tablet shows that the athlete stayed. So a set is split, and a drop across the split isn't noticed, if its tablet restarts with a new `from`, or goes quiet while a second one begins a turn.
-- **How far is a client with a valid token trusted?** Quotas are shared, so a broken tablet can use up an athlete's turns on every rack, and broken devices can take all 500 racks. Nothing limits a client's pace either, so a rack that floods the broker slows the others.
+- **How far is a client with a valid token trusted?** Quotas are shared, so broken tablets on two racks can use up an athlete's turns on every rack, and broken devices can take all 500 racks. Nothing limits a client's pace either, so a rack that floods the broker slows the others.
 
 ## Rules that must always hold
 1. A repetition goes to whoever held the rack when it was measured, however late it arrives.

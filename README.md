@@ -72,7 +72,7 @@ If a late `STAY` settles the owner within the hour, the repetition is credited t
 | `ERR future` | A time is more than 2 s ahead of the broker's clock. |
 | `ERR too_old` | The repetition began over an hour ago, or the turn over two hours ago. |
 | `ERR too_long` | The turn has lasted over an hour. The athlete has to step in again. |
-| `ERR full` | Memory or a quota is used up: 500 racks, 1,000 athletes for a coach, and in two hours, 5,000 repetitions on a rack or 2,000 turns for a rack or an athlete. |
+| `ERR full` | Memory or a quota is used up: 500 racks, 1,000 athletes for a coach, and in two hours, 5,000 repetitions or 2,000 turns on a rack, or 4,000 turns for an athlete. |
 | `ERR bad_line` | The line isn't a valid command for this role. The connection closes. |
 | `ERR denied`, `ERR try_later` | The token isn't this role's, or a public address has tried too many wrong ones. A token of 16 bytes or more is always checked. The connection closes. |
 
@@ -110,7 +110,7 @@ These hold whatever the broker is sent, and in whatever order.
 - That a set stays whole, with one warning, when several tablets watch it.
 - That each notice reaches its coach's outbox, in order and rightly written. This is compared with a plain model of three coaches.
 - Reading lines, tokens and the limit on guessing them, `--rest`, the timer, races and shutdown, on a simulated network.
-- That a slow or broken client holds up nobody else: each role that stops reading, stops in mid-line or sends a bad line.
+- That a slow or broken client holds up nobody else: each role that stops reading, stops in mid-line or sends a bad line, and a tablet that uses up its rack's turns.
 - Real sockets at full size: 500 racks with 500 coaches, the largest backlog, a coach who stops reading, and a rack that floods the broker with contradictory stays. Crediting the largest backlog, 5,000 repetitions in one set, pauses the broker for about 0.3 s, or 1.3 s if all 500 coaches follow that athlete. Each line of the worst flood pauses it for about 0.3 s, and others are served in between.
 - That sets are still reported once memory is full, by slow/full_memory.py, which is run by hand. That close to the limit, a device may lose its connection in place of getting `ERR full`.
 

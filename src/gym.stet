@@ -108,7 +108,7 @@ spec fn has_room_for_rack(racks: Racks, name: Name) -> Bool {
 spec fn Gym.has_room_for_turn(self, turn: Turn) -> Bool {
   stays = rack_in(@racks, turn.rack).stays
   (stays.size < 2000 or any stay in stays { stay.turn == turn })
-    and (turns_of(turn.athlete, @turns).size < 2000 or ownership.is_listed(turn, @turns))
+    and (turns_of(turn.athlete, @turns).size < 4000 or ownership.is_listed(turn, @turns))
 }
 
 // Every event credits a repetition on this rack to its clear owner's athlete and load, going by all
@@ -235,7 +235,7 @@ fn ensure_rack(edit racks: Racks, name: Name, rest: Duration) {
 
 // Fails if the turn is new and its athlete has no room for another.
 fn is_new_turn(turns: TurnsByAthlete, turn: Turn) -> Bool {
-  claim succeeds == (ownership.is_listed(turn, turns) or turns_of(turn.athlete, turns).size < 2000)
+  claim succeeds == (ownership.is_listed(turn, turns) or turns_of(turn.athlete, turns).size < 4000)
   claim if succeeds { result == not ownership.is_listed(turn, turns) }
 
   own_turns = turns.get(turn.athlete) else return true

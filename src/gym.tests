@@ -171,9 +171,11 @@ test "a rack or an athlete with too many turns is refused another, but can finis
   var gym = Gym(15s)
   for n in 0..2000 { _ = gym.report(stay_of("ann", n, n)) }
   expect gym.report(stay_of("ann", 1999, 2005)) == []
-  expect gym.report(
-    each(stay_of("bob", 2005, 2006), stay_of("ann", 2005, 2006, rack: "r2"))
-  ) fails :full
+  expect gym.report(stay_of("bob", 2005, 2006)) fails :full
+
+  for n in 2005..4005 { _ = gym.report(stay_of("ann", n, n, rack: "r2")) }
+  expect gym.report(stay_of("ann", 4004, 4010, rack: "r2")) == []
+  expect gym.report(stay_of("ann", 4010, 4011, rack: "r3")) fails :full
 }
 
 // Ann lifts one set. The rack's own tablet sees her step in, and reports at least every 0.75 s. Up

@@ -7,7 +7,7 @@ pub const max_athletes_per_coach = 1000
 // These count what hasn't been forgotten yet, which is up to two hours' worth.
 pub const max_reps_per_rack = 5000
 pub const max_turns_per_rack = 2000
-pub const max_turns_per_athlete = 2000
+pub const max_turns_per_athlete = 2 * max_turns_per_rack  // so that one rack can't use them all
 
 // A coach who is this many lines behind is disconnected, and so never misses one unawares. It has
 // room for all the lines that one rack's backlog can cause.
