@@ -132,6 +132,13 @@ test "a reading may be an hour late, or two seconds early" {
   expect gym.lift(7203, now: 7202) fails :future
 }
 
+test "a repetition whose stay came just too late isn't reported as having had none" {
+  var gym = Gym(15s)
+  expect gym.lift(10, now: 3610) == []
+  expect gym.record_stay(stay_of("ann", 0, 20), at(3611)) == []
+  expect gym.tick(3612) == ["too_old 10"]
+}
+
 test "a stay that's too early, too late or too long is refused" {
   var gym = Gym(15s)
   expect gym.record_stay(stay_of("ann", 0, 13), at(10)) fails :future
