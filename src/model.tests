@@ -9,14 +9,7 @@ import ./ownership { Doubt }
 import ./sets { Summary }
 import ./timer
 
-// `doubts` are all the reasons that apply, since README.md doesn't rank them.
-data Waiting {
-  rack: Text,
-  rep: Rep,
-  arrived: Moment,
-  doubts: List<Doubt> = [],
-  is_told: Bool = false,
-}
+data Waiting { rack: Text, rep: Rep, arrived: Moment, is_told: Bool = false }
 
 // `is_told` is whether the repetition has been in a finished set.
 data Credited { turn: Turn, rep: Rep, at: Moment, is_told: Bool = false }
@@ -74,6 +67,7 @@ fn Model.objections(self, turn: Turn, rep: Rep) -> List<Doubt> {
   doubts
 }
 
+// All the reasons that apply, since README.md doesn't rank them.
 fn Model.doubts(self, rack: Str, rep: Rep) -> List<Doubt> {
   if @candidates(rack, rep).first() is some(latest) { return @objections(latest, rep) }
   is_touched = @reports.any(
@@ -165,7 +159,7 @@ fn Model.settle(edit self, now: Moment) -> List<Text> {
     }
 
     owner = @candidates(rack, rep).filter(each => @objections(each, rep).is_empty()).first() else {
-      @waiting.push(Waiting { ..waiting, doubts: @doubts(rack, rep) })
+      @waiting.push(waiting)
       continue
     }
 
@@ -236,10 +230,10 @@ fn Model.check_reports(edit self, news: [Event], now: Moment) {
   expect finished.map(set => "{set}").sorted() == @finish_sets(now).map(set => "{set}").sorted()
 
   var due_count = 0
-  for edit each in @waiting {
+  for index, each in copy @waiting {
     if each.is_told or now - each.arrived < 2s { continue }
-    expect each.doubts.any(doubt => unassigned.has((each.rack, each.rep, doubt)))
-    each.is_told = true
+    expect @doubts(each.rack, each.rep).any(doubt => unassigned.has((each.rack, each.rep, doubt)))
+    @waiting[index].is_told = true
     due_count += 1
   }
 
@@ -279,9 +273,16 @@ fn Model.check_outcome(self, heard: [Event]) {
 const loads: List<Load> = [100, 100, 80]
 const speeds: List<Speed> = [0.4, 0.5, 0.8, 0.801, 1]
 
-// With the longer unit, a run lasts for hours, so the gym has to forget and to refuse.
-test "the gym agrees with a plain model" (seed: u64, is_long: Bool) {
-  unit = if is_long { 4m } else { 1s }
+// A long run lasts for hours, so the gym has to forget and to refuse. In a late one, repetitions
+// pass the hour while they wait for their stays.
+table Run | unit: Duration | lag: Duration {
+  short   | 1s             | 0s
+  long    | 4m             | 0s
+  late    | 1s             | 3595s
+}
+
+test "the gym agrees with a plain model" (seed: u64, run: Run) {
+  unit = run.unit
   var rng = random.new(seed), now = Moment.from_seconds(1_000_000)
   var gym = Gym(unit * 3), model = Model { rest: unit * 3 }, heard = List<Event>()
   for _ in 0..150 {
@@ -289,13 +290,13 @@ test "the gym agrees with a plain model" (seed: u64, is_long: Bool) {
     var news = List<Event>()
     match rng.below(16) {
       0..=6 => {
-        start = now - unit * rng.below(18)
+        start = now - run.lag - unit * rng.below(18)
         rep = Rep { start, end: start + unit * (1 + rng.below(5) / 4), speed: speeds[rng.below(5)] }
         refusal = refusal_of(() => news = gym.record_rep(rack, rep, now))
         expect refusal == model.add_rep(rack, rep, now)
       }
       7..=10 => {
-        stay = random_stay(edit rng, model.reports, rack, unit, now)
+        stay = random_stay(edit rng, model.reports, rack, unit, now - run.lag)
         refusal = refusal_of(() => news = gym.record_stay(stay, now))
         expect refusal == model.add_stay(stay, now)
       }
