@@ -58,6 +58,7 @@ The first line is `SENSOR rack token`, `TABLET rack token` or `COACH token`. The
 - `partial`: no one stay covers all of it, as at a handover.
 - `contested`: another athlete or load was reported on the rack during it, or has stepped in since the turn began.
 - `elsewhere`: the athlete has stepped in to another rack since the turn began. They have to step in again to come back.
+- `too_old`: a stay that touches it came when it was already over an hour old.
 
 If a late `STAY` settles the owner within the hour, the repetition is credited then. That `REP` replaces the `UNASSIGNED` with the same rack and start.
 

@@ -9,7 +9,14 @@ import ./ownership { Doubt }
 import ./sets { Summary }
 import ./timer
 
-data Waiting { rack: Text, rep: Rep, arrived: Moment, is_told: Bool = false }
+// `was_missed` is whether a stay touched the repetition once it was over an hour old.
+data Waiting {
+  rack: Text,
+  rep: Rep,
+  arrived: Moment,
+  was_missed: Bool = false,
+  is_told: Bool = false,
+}
 
 // `is_told` is whether the repetition has been in a finished set.
 data Credited { turn: Turn, rep: Rep, at: Moment, is_told: Bool = false }
@@ -38,6 +45,11 @@ fn Model.add_stay(edit self, stay: Stay, now: Moment) -> Refusal? {
   if now - from > 2h { return :too_old }
   if stay.until - from > 1h { return :too_long }
   @reports.push(stay)
+  for edit each in @waiting {
+    is_touched = each.rack == stay.turn.rack and from < each.rep.end and stay.until > each.rep.start
+    if is_touched and now - each.rep.start > 1h { each.was_missed = true }
+  }
+
   none
 }
 
@@ -232,7 +244,9 @@ fn Model.check_reports(edit self, news: [Event], now: Moment) {
   var due_count = 0
   for index, each in copy @waiting {
     if each.is_told or now - each.arrived < 2s { continue }
-    expect @doubts(each.rack, each.rep).any(doubt => unassigned.has((each.rack, each.rep, doubt)))
+    var doubts = @doubts(each.rack, each.rep)
+    if each.was_missed { doubts.push(:too_old) }
+    expect doubts.any(doubt => unassigned.has((each.rack, each.rep, doubt)))
     @waiting[index].is_told = true
     due_count += 1
   }

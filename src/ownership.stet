@@ -12,6 +12,7 @@ pub type Doubt =
   | partial    // Reports touch it, but none covers all of it.
   | contested  // Another athlete or load was reported on the rack.
   | elsewhere  // The athlete had stepped in to another rack.
+  | too_old    // A report of it came when it was too old to be judged.
 
 pub type Verdict = owned(Turn) | unclear(Doubt)
 
@@ -90,6 +91,7 @@ spec fn Doubt.applies(self, rep: Rep, stays: [Stay], turns: TurnsByAthlete) -> B
     :elsewhere => any stay in stays {
       is_vouched_for(stay.turn, rep, stays) and not has_stayed(stay.turn, rep, turns)
     }
+    :too_old => false  // It takes the place of a verdict, so `judge` never gives it.
   }
 }
 

@@ -265,8 +265,13 @@ fn Rack.judge_again(
     }
 
     rep = waiting.rep
-    if rep.end <= from or until <= rep.start or not window.can_judge(rep, now) {
+    if rep.end <= from or until <= rep.start {
       @unowned.push(waiting)
+      continue
+    }
+
+    if not window.can_judge(rep, now) {
+      @unowned.push(Unowned { ..waiting, doubt: :too_old })
       continue
     }
 
