@@ -7,7 +7,7 @@ Build it with `stet build`. Give each role a token, which should be 16 or more r
     TOKENS=sensor:demo-sensor-token,tablet:demo-tablet-token,coach:demo-coach-token \
       tmp/main --listen 127.0.0.1:9000
 
-`--rest 20s` changes the pause that ends a set, which is 15 s by default and can be from 1 s to 10 minutes. Nothing is saved, and there's no TLS, so keep it on a network that you trust.
+`--rest 20s` changes the longest time from the end of one repetition to the end of the next in a set, so it has to allow for the lift itself. It's 15 s by default and can be from 1 s to 10 minutes. Nothing is saved, and there's no TLS, so keep it on a network that you trust.
 
 In another bash shell, play a coach, a tablet and a sensor. Ann's readings arrive after Bob has taken the rack:
 
@@ -91,11 +91,12 @@ These hold whatever the broker is sent, and in whatever order.
 **Nothing lost or doubled**
 - A `REP` or a `STAY` is accepted unless it meets one of the limits under Errors. Which error it then gets is only tested.
 - A rack keeps each accepted repetition just once, however often it's sent, and makes none up.
-- Each one stays due until it has been reported, as unassigned or in a finished set. The timer's step for a rack reports only what's due, and leaves nothing overdue there, and no rack that's overdue is left off its list. The exact times are only tested, and so is that nothing falls due again without cause.
+- Each one stays due until it has been reported, as unassigned or in a finished set. The timer's list of racks has every one that's overdue. Its step for a rack reports only what's due, and leaves nothing overdue there. The exact times are only tested, and so is that nothing falls due again without cause.
 - A repetition is forgotten only after it has been reported, and once it's too old to be accepted again.
+- No change to the gym alters more than one rack and one athlete's turns, which is what keeps the timer going when memory is short.
 
 **Sets and drops**
-- A repetition goes into a set of the turn that it's credited to, and so of one athlete and one load. A turn's sets split exactly where the pause is longer than the rest time. Which of the athlete's turns it's credited to is only tested.
+- A repetition goes into a set of the turn that it's credited to, and so of one athlete and one load. A turn's sets split exactly where one repetition ends more than the rest time after the one before. Which of the athlete's turns it's credited to is only tested.
 - A finished set is reported with its own athlete, load, start, end, count, best, mean and last.
 - For any threshold, adding a repetition to a set signals a drop exactly when the set now has one and none of its parts had. That the rack passes the signal on, and which repetition it names, are only tested.
 
