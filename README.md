@@ -79,6 +79,18 @@ If a late `STAY` settles the owner within the hour, the repetition is credited t
 
 The broker may also close a connection with `BYE shutdown`, `BYE full` (it takes 500 coaches) or `BYE too_slow` (a coach is 20,000 lines behind). A client that leaves its output stuck for a minute, or stops that long in mid-line, is dropped without a word.
 
+## Limits
+- **A reading is a whole repetition.** The broker doesn't look for repetitions in raw samples.
+- **A credit is never taken back.** A repetition is judged on the stays that have been accepted. A later one that contradicts them counts only against the repetitions that aren't credited yet.
+- **A refused `STAY` casts no doubt.** If an athlete moves to a rack whose tablet's clock is too far ahead, and the old rack's tablet still shows them, they're credited with what's lifted on the old rack.
+- **A reading may be an hour late at most,** so that the broker can forget.
+- **Nothing is saved.** A coach isn't sent what was reported before they connected, and a restart forgets everything.
+- **A coach's backlog is 20,000 lines.** When 100 tablets come back at once with 300 repetitions waiting for each, a coach who wants them all can get `BYE too_slow` even while reading promptly, and misses the rest.
+- **Any coach may follow any athlete.** The broker has no roster of squads.
+- **The devices' clocks have to agree.** The join leaves no margin around a handover.
+- **The broker's clock mustn't be set back.** If it is, a repetition that was already forgotten can be accepted again, as after a restart, and sets that are open wait that much longer.
+- **A client with a valid token is trusted with the shared quotas.** Broken tablets on two racks can use up an athlete's turns on every rack, and broken devices can take all 500 racks. Nothing limits a client's pace, so a rack that floods the broker slows the others.
+
 ## What's proved
 These hold whatever the broker is sent, and in whatever order.
 
