@@ -82,16 +82,24 @@ fn pass_time() {
 }
 
 fn forget() {
+  // Both lists, of racks and of athletes, are gone through to the end.
+  claim pick.calls.size == 2
+  claim after pick() returned names { forget_each(names) called }
+
   forget_each(pick((gym, _) => gym.rack_names()), Gym.forget_in_rack)
   forget_each(pick(Gym.athletes_with_old_turns), Gym.forget_turns)
 }
 
 fn forget_each(names: [Name], step: pure fn(edit Gym, Name, Moment)) {
-  for name in names {
-    isolate(
-      () => shared_state.change(Shared, (broker, _) => step(edit broker.gym, name, Clock.now()))
-    )
-  }
+  claim every name in names { forget_one(name) called }
+
+  for name in names { forget_one(name, step) }
+}
+
+fn forget_one(name: Name, step: pure fn(edit Gym, Name, Moment)) {
+  isolate(
+    () => shared_state.change(Shared, (broker, _) => step(edit broker.gym, name, Clock.now()))
+  )
 }
 
 fn pick(names: pure fn(Gym, Moment) -> List<Name>) -> List<Name> {

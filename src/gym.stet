@@ -280,7 +280,11 @@ pub fn Gym.pass_time(edit self, rack: Name, now: Moment) -> List<Event> {
 
 // ## Forgetting
 
-pub fn Gym.rack_names(self) -> List<Name> { @racks.keys() }
+pub fn Gym.rack_names(self) -> List<Name> {
+  claim every name: Name { result.has(name) == @racks.has(name) }
+
+  @racks.keys()
+}
 
 pub fn Gym.forget_in_rack(edit self, rack: Name, now: Moment) {
   claim @reports == old @reports and @latest == max(old @latest, now)
@@ -295,7 +299,20 @@ pub fn Gym.forget_in_rack(edit self, rack: Name, now: Moment) {
 
 // The athletes for whom `forget_turns` has something to drop.
 pub fn Gym.athletes_with_old_turns(self, now: Moment) -> List<Name> {
-  @turns.keys_where((_, own_turns) => own_turns.any(turn => not window.keeps_turn(turn, now)))
+  claim every athlete: Name {
+    every turn in turns_of(athlete, @turns) { now - turn.from <= 2h or result.has(athlete) }
+  }
+
+  athletes =
+    @turns.keys_where((_, own_turns) => own_turns.any(turn => not window.keeps_turn(turn, now)))
+  prove every athlete: Name {
+    if @turns.get(athlete) is some(own_turns)
+        and own_turns.any(turn => not window.keeps_turn(turn, now)) {
+      athletes.has(athlete)
+    }
+  }
+
+  athletes
 }
 
 pub fn Gym.forget_turns(edit self, athlete: Name, now: Moment) {
