@@ -94,7 +94,7 @@ fn Model.sets(self) -> List<(Turn, List<Rep>)> {
   for credit in @credits.sorted_by(each => each.rep.end) {
     Credited { turn, rep, .. } = credit
     if edit sets.last_where(set => set.0 == turn) is some(set)
-        and set.1.any(earlier => rep.end - earlier.end <= @rest) {
+        and set.1.any(earlier => rep.start - earlier.end <= @rest) {
       set.1.push(rep)
     } else {
       sets.push((turn, [rep]))
@@ -305,7 +305,8 @@ test "the gym agrees with a plain model" (seed: u64, run: Run) {
     match rng.below(16) {
       0..=6 => {
         start = now - run.lag - unit * rng.below(18)
-        rep = Rep { start, end: start + unit * (1 + rng.below(5) / 4), speed: speeds[rng.below(5)] }
+        length = if rng.below(5) > 0 { 1 } else { 2 + rng.below(3) }
+        rep = Rep { start, end: start + unit * length, speed: speeds[rng.below(5)] }
         refusal = refusal_of(() => news = gym.record_rep(rack, rep, now))
         expect refusal == model.add_rep(rack, rep, now)
       }
