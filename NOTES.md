@@ -2,7 +2,6 @@
 
 ## Open questions
 - **Should stepping in again with the same load end a set?** It does, unless another tablet shows that the athlete stayed. So a set is split, and a drop across the split isn't noticed, if its tablet restarts with a new `from`, or goes quiet while a second one begins a turn.
-- **Should the rest be measured to the start of the next repetition?** It's measured to its end, so a slow one counts against it. By default, a 4 s repetition after a 12 s pause begins a new set, and its drop isn't noticed.
 - **Should a coach be warned of a drop that's already past?** One who connects in mid-set, or lowers their threshold to less than the set has lost, gets no warning for that set, however much further it drops.
 - **Should a shutdown report what's unfinished?** It doesn't report open sets, or the repetitions that are still waiting for an owner.
 

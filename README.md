@@ -7,7 +7,7 @@ Build it with `stet build`. Give each role a token, which should be 16 or more r
     TOKENS=sensor:demo-sensor-token,tablet:demo-tablet-token,coach:demo-coach-token \
       tmp/main --listen 127.0.0.1:9000
 
-`--rest 20s` changes the longest time from the end of one repetition to the end of the next in a set, so it has to allow for the lift itself. It's 15 s by default and can be from 1 s to 10 minutes. Nothing is saved, and there's no TLS, so keep it on a network that you trust.
+`--rest 20s` changes the longest pause in a set, from the end of one repetition to the start of the next. It's 15 s by default and can be from 1 s to 10 minutes. Nothing is saved, and there's no TLS, so keep it on a network that you trust.
 
 In another bash shell, play a coach, a tablet and a sensor. Ann's readings arrive after Bob has taken the rack:
 
@@ -62,7 +62,7 @@ The first line is `SENSOR rack token`, `TABLET rack token` or `COACH token`. The
 
 If a late `STAY` settles the owner within the hour, the repetition is credited then. That `REP` replaces the `UNASSIGNED` with the same rack and start.
 
-**Sets.** A set is a run of repetitions in one turn, each ending no more than the rest time after the one before. A late repetition can lengthen a finished set or join two. The set is then sent again with `revised=true`, and replaces the earlier sets with the same `athlete`, `rack` and `turn` that lie between its start and end.
+**Sets.** A set is a run of repetitions in one turn, each starting no more than the rest time after the one before ends. A late repetition can lengthen a finished set or join two. The set is then sent again with `revised=true`, and replaces the earlier sets with the same `athlete`, `rack` and `turn` that lie between its start and end.
 
 **Several tablets.** They may give different `from` times for one step-in. If one `STAY` touches both a repetition and a set of the same athlete and load, the repetition counts as part of that set's turn, so the set isn't split. That doesn't reach across a different athlete or load, or a step-in to another rack.
 
@@ -108,7 +108,7 @@ These hold whatever the broker is sent, and in whatever order.
 - No change to the gym alters more than one rack and one athlete's turns, which is what keeps the timer going when memory is short.
 
 **Sets and drops**
-- A repetition goes into a set of the turn that it's credited to, and so of one athlete and one load. A turn's sets split exactly where one repetition ends more than the rest time after the one before. Which of the athlete's turns it's credited to is only tested.
+- A repetition goes into a set of the turn that it's credited to, and so of one athlete and one load. A turn's sets split exactly where the pause between two repetitions is longer than the rest time. Which of the athlete's turns it's credited to is only tested.
 - A finished set is reported with its own athlete, load, start, end, count, best, mean and last.
 - For any threshold, adding a repetition to a set signals a drop exactly when the set now has one and none of its parts had. That the rack passes the signal on, and which repetition it names, are only tested.
 

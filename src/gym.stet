@@ -74,7 +74,7 @@ pub type Gym {
     }
   }
 
-// `rest` is the longest time between the ends of two repetitions in a set.
+// `rest` is the longest pause between two repetitions in a set.
 pub fn Gym.new(rest: Duration) -> Gym { Gym { rest } }
 
 pub fn Gym.visit_tables(edit self, edit visitor: Visitor) {

@@ -77,9 +77,9 @@ test "reports that are sent again change nothing" {
 test "a pause of more than the rest begins a new set" {
   var gym = Gym(15s)
   _ = gym.report(stay_of("ann", 0, 50))
-  for start in [0, 15, 31] { _ = gym.lift(start, now: 50) }
+  for start in [0, 17, 35] { _ = gym.lift(start, now: 50) }
   expect gym.tick(66) == []
-  expect gym.tick(67) == ["set ann 100x2 0", "set ann 100x1 31"]
+  expect gym.tick(67) == ["set ann 100x2 0", "set ann 100x1 35"]
   expect gym.tick(99) == []
 }
 

@@ -14,7 +14,7 @@ type Rest = Duration where 1s <= it <= 10m
 
 data Options is cli.Cli {
   listen: net.Address,  // where sensors, tablets and coaches connect
-  rest: Rest = 15s,     // the longest time between the ends of two repetitions in a set
+  rest: Rest = 15s,     // the longest pause between two repetitions in a set
 }
 
 // The exit code is 2 for a bad setting, and 1 for any other failure.

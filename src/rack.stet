@@ -18,7 +18,7 @@ data Unowned { rep: Rep, doubt: Doubt, report_at: Moment? }
 
 pub type Rack {
   pub readonly name: Name,
-  rest: Duration,  // the longest time between the ends of two repetitions in a set
+  rest: Duration,  // the longest pause between two repetitions in a set
   pub readonly stays: List<Stay> = [],
   unowned: List<Unowned> = [],  // in the order they were measured
   sets: List<LiftSet> = [],

@@ -33,29 +33,33 @@ pub data Summary {
 
 fn LiftSet.last_rep(self) -> Rep { @reps[@reps.size - 1] }
 
-// `rest` is the longest time from the end of one repetition to the end of the next in the same set.
+// `rest` is the longest pause in a set, from the end of one repetition to the start of the next.
 fn LiftSet.reaches(self, turn: Turn, rep: Rep, rest: Duration) -> Bool {
   claim if is_unbroken(@reps, rest) { result == @is_near(turn, rep, rest) }
 
-  @turn == turn and @reps[0].end - rest <= rep.end <= @last_rep().end + rest
+  @turn == turn and @reps[0].start - rep.end <= rest and rep.start - @last_rep().end <= rest
 }
 
 // The rule, for the claims: the set is of this turn, and has a repetition within a rest of this
 // one.
 pub spec fn LiftSet.is_near(self, turn: Turn, rep: Rep, rest: Duration) -> Bool {
-  @turn == turn and any each in @reps { ends_within(each, rep.end, rest) }
+  @turn == turn and any each in @reps { are_within(each, rep, rest) }
 }
 
-spec fn ends_within(rep: Rep, time: Moment, rest: Duration) -> Bool {
-  -rest.micros() <= rep.end.micros() - time.micros() <= rest.micros()
+spec fn are_within(rep: Rep, other: Rep, rest: Duration) -> Bool {
+  starts_within(rep, other.end, rest) and starts_within(other, rep.end, rest)
 }
 
-// From any time between the first repetition and the last, the next one is at most a rest away.
+spec fn starts_within(rep: Rep, time: Moment, rest: Duration) -> Bool {
+  rep.start.micros() - time.micros() <= rest.micros()
+}
+
+// From any time between the first repetition and the last, the next one starts within a rest.
 spec fn is_unbroken(reps: [Rep], rest: Duration) -> Bool {
   opaque
   every time: Moment {
     if (any rep in reps { rep.end <= time }) and any rep in reps { time < rep.end } {
-      any rep in reps { time < rep.end and ends_within(rep, time, rest) }
+      any rep in reps { time < rep.end and starts_within(rep, time, rest) }
     }
   }
 }
