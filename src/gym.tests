@@ -1,4 +1,5 @@
 import random
+import ./drops { Threshold }
 import ./lifting { Load, Speed }
 import ./samples { at, rep_at, stay_of }
 import ./timer
@@ -185,6 +186,12 @@ test "a rack or an athlete with too many turns is refused another, but can finis
   expect gym.report(stay_of("ann", 4010, 4011, rack: "r3")) fails :full
 }
 
+fn warning_count(news: [Event], threshold: Threshold) -> Int {
+  news.count(
+    event => event is :credited(credit) and credit.slowdown.crossing(threshold) is not none
+  )
+}
+
 // Ann lifts one set. The rack's own tablet sees her step in, and reports at least every 0.75 s. Up
 // to three more notice her at any time, and may be much slower. Readings come late, in any order.
 test "a set is reported whole, with one warning, however many tablets watch it" (seed: u64) {
@@ -216,9 +223,37 @@ test "a set is reported whole, with one warning, however many tablets watch it" 
   }
 
   expect gym.tick(60) == ["set ann 100x5 1"]
-  expect news.count(
-    event => event is :credited(credit) and credit.slowdown.crossing(:percent(25)) is not none
-  ) == 1
+  expect warning_count(news, :percent(25)) == 1
+}
+
+// Ann's tablet restarts between some of her repetitions. All the reports come in any order, and up
+// to 1.5 s apart, so that the set never has to wait for a whole rest.
+test "a set is reported whole, with one warning, however often its athlete steps in" (seed: u64) {
+  var rng = random.new(seed), gym = Gym(15s), news = List<Event>()
+  var stays: List<Stay> = [stay_of("ann", 0, 2)]
+  for n in 1..5 {
+    from = if rng.below(2) == 0 { 3 * n } else { stays[n - 1].turn.from.seconds() }
+    stays.push(stay_of("ann", from, 3 * n + 2))
+  }
+
+  speeds: List<Speed> = [0.8, 0.79, 0.78, 0.77, 0.6]
+  var order = List.filled_by(10, n => n), now = at(20)
+  rng.shuffle(edit order)
+  for n in order {
+    news.append(
+      if n < 5 {
+        gym.record_rep("r1", rep_at(3 * n + 1, 3 * n + 2, speeds[n]), now)
+      } else {
+        gym.record_stay(stays[n - 5], now)
+      }
+    )
+    now += 500ms * rng.below(4)
+    news.append(timer.tick(edit gym, now))
+  }
+
+  news.append(timer.tick(edit gym, at(60)))
+  expect brief(news.filter(event => event is :finished(_))) == ["set ann 100x5 1"]
+  expect warning_count(news, :percent(25)) == 1
 }
 
 // The broken tablet mixes athletes, loads and times until it has sent twice what a rack may keep.

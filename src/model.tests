@@ -18,8 +18,9 @@ data Waiting {
   is_told: Bool = false,
 }
 
-// `is_told` is whether the repetition has been in a finished set.
-data Credited { turn: Turn, rep: Rep, at: Moment, is_told: Bool = false }
+// Credits with the same `set_id` make up a set. `is_told` is whether the repetition has been in a
+// finished one.
+data Credited { turn: Turn, rep: Rep, at: Moment, set_id: Int, is_told: Bool = false }
 
 type Model {
   rest: Duration,
@@ -89,62 +90,52 @@ fn Model.doubts(self, rack: Str, rep: Rep) -> List<Doubt> {
   if is_touched { [:partial] } else { [:nobody] }
 }
 
+// Each set has the earliest turn that any of its repetitions was credited to.
 fn Model.sets(self) -> List<(Turn, List<Rep>)> {
-  var sets = List<(Turn, List<Rep>)>()
+  var sets = Map<Int, (Turn, List<Rep>)>()
   for credit in @credits.sorted_by(each => each.rep.end) {
-    Credited { turn, rep, .. } = credit
-    if edit sets.last_where(set => set.0 == turn) is some(set)
-        and set.1.any(earlier => rep.start - earlier.end <= @rest) {
-      set.1.push(rep)
-    } else {
-      sets.push((turn, [rep]))
-    }
+    edit set = sets.get_or_insert(credit.set_id, (credit.turn, []))
+    if credit.turn.from < set.0.from { set.0 = credit.turn }
+    set.1.push(credit.rep)
   }
 
-  sets
+  sets.values()
 }
 
-// Whether one report touches both the repetition and the span, with no step-in between them.
-fn Model.is_same_visit(self, owner: Turn, rep: Rep, from: Moment, until: Moment) -> Bool {
-  is_linked = @reports.any(
-    stay => stay.turn.rack == owner.rack
-      and stay.turn.from < min(rep.end, until)
-      and stay.until > max(rep.start, from)
-  )
-
-  is_broken = @reports.any(stay => {
-    other = stay.turn
-    is_rival = if other.rack == owner.rack {
-      (other.athlete, other.load) != (owner.athlete, owner.load)
-    } else {
-      other.athlete == owner.athlete
-    }
-
-    is_rival and (until <= other.from < rep.end or rep.end <= other.from <= from)
-  })
-
-  is_linked and not is_broken
+fn are_alike(turn: Turn, other: Turn) -> Bool {
+  (turn.athlete, turn.rack, turn.load) == (other.athlete, other.rack, other.load)
 }
 
-// The turn of the nearest set in the same visit, or the earlier turn if two are as near.
-fn Model.turn_for(self, owner: Turn, rep: Rep) -> Turn {
-  var choices = List<(Duration, Moment)>()
-  for (turn, reps) in @sets() {
-    (first, last) = (reps[0], reps[reps.size - 1])
-    if turn != Turn { ..owner, from: turn.from } or rep.end - turn.from > 1h { continue }
-    if not @is_same_visit(owner, rep, first.start, last.end) { continue }
-    distance = if rep.end < first.end {
-      first.end - rep.end
-    } else if rep.end > last.end {
-      rep.end - last.end
-    } else {
-      0s
-    }
+// Whether a set goes on from one of a turn's repetitions to a later one.
+fn Model.goes_on(self, turn: Turn, earlier: Rep, later: Rep) -> Bool {
+  later.start - earlier.end <= @rest
+    and not @reports.any(
+      stay => (stay.turn.rack == turn.rack or stay.turn.athlete == turn.athlete)
+        and not are_alike(stay.turn, turn)
+        and earlier.start < stay.turn.from <= later.start
+    )
+}
 
-    choices.push((distance, turn.from))
+// Puts a repetition in a set with the one before it and the one after it, where the set goes on. If
+// those two already share a set, it does.
+fn Model.credit(edit self, turn: Turn, rep: Rep, now: Moment) {
+  alike = @credits.filter(each => are_alike(each.turn, turn)).sorted_by(each => each.rep.end)
+  previous = alike.last_where(each => each.rep.end < rep.end)
+  next = alike.first_where(each => each.rep.end > rep.end)
+  is_inside = previous?.set_id == next?.set_id
+
+  var joined = List<Int>()
+  if previous is some(each) and (is_inside or @goes_on(turn, each.rep, rep)) {
+    joined.push(each.set_id)
   }
 
-  Turn { ..owner, from: choices.min()?.1 else owner.from }
+  if next is some(each) and @goes_on(turn, rep, each.rep) { joined.push(each.set_id) }
+  set_id = @credits.size
+  for edit each in @credits {
+    if joined.has(each.set_id) { each.set_id = set_id }
+  }
+
+  @credits.push(Credited { turn, rep, at: now, set_id })
 }
 
 const thresholds: List<Threshold> = [:percent(20), :percent(50), :speed(0.2), :speed(0.5)]
@@ -170,17 +161,16 @@ fn Model.settle(edit self, now: Moment) -> List<Text> {
       continue
     }
 
-    owner = @candidates(rack, rep).filter(each => @objections(each, rep).is_empty()).first() else {
+    turn = @candidates(rack, rep).filter(each => @objections(each, rep).is_empty()).first() else {
       @waiting.push(waiting)
       continue
     }
 
-    turn = @turn_for(owner, rep)
     old_sets = @sets()
-    @credits.push(Credited { turn, rep, at: now })
+    @credit(turn, rep, now)
 
-    (_, reps) = @sets().filter(set => set.0 == turn and set.1.has(rep))[0]
-    parts = old_sets.filter(set => set.0 == turn and reps.has(set.1[0]))
+    (_, reps) = @sets().filter(set => set.0.rack == rack and set.1.has(rep))[0]
+    parts = old_sets.filter(set => set.0.rack == rack and reps.has(set.1[0]))
     warnings = thresholds.map(
       each => has_dropped(reps, each) and not parts.any(part => has_dropped(part.1, each))
     )
@@ -202,9 +192,13 @@ fn describe_credits(news: [Event]) -> List<Text> {
 fn Model.finish_sets(edit self, now: Moment) -> List<Summary> {
   var finished = List<Summary>()
   for (turn, reps) in @sets() {
-    members = @credits.filter(each => each.turn == turn and reps.has(each.rep))
+    members = @credits.filter(each => each.turn.rack == turn.rack and reps.has(each.rep))
     last = reps[reps.size - 1]
-    is_over = @reports.any(stay => stay.turn.rack == turn.rack and stay.turn.from >= last.end)
+    is_over = @reports.any(
+      stay => stay.turn.rack == turn.rack
+        and not are_alike(stay.turn, turn)
+        and stay.turn.from >= last.end
+    )
     quiet = if is_over { 2s } else { @rest + 2s }
     if members.all(each => each.is_told) or members.any(each => now - each.at < quiet) { continue }
 
@@ -265,9 +259,7 @@ fn Model.check_outcome(self, heard: [Event]) {
       :finished(set) => {
         count = sets.size
         sets.retain(
-          ((turn, start, end, _)) => turn.athlete != set.turn.athlete
-            or turn.rack != set.turn.rack
-            or turn.from != set.turn.from
+          ((turn, start, end, _)) => not are_alike(turn, set.turn)
             or start < set.start
             or end > set.end
         )
@@ -336,7 +328,7 @@ fn refusal_of(command: fn() fails Refusal) -> Refusal? {
 }
 
 // Usually lengthens the rack's newest turn, and sometimes begins another, now or in the past. Some
-// of those are a second tablet's view of the same athlete and load.
+// of those are the same athlete and load again, as from a second tablet or one that has restarted.
 fn random_stay(
   edit rng: random.Rng,
   reports: [Stay],
