@@ -1,7 +1,6 @@
 # Notes
 
 ## Open questions
-- **Should stepping in again with the same load end a set?** It does, unless another tablet shows that the athlete stayed. So a set is split, and a drop across the split isn't noticed, if its tablet restarts with a new `from`, or goes quiet while a second one begins a turn.
 - **Should a coach be warned of a drop that's already past?** One who connects in mid-set, or lowers their threshold to less than the set has lost, gets no warning for that set, however much further it drops.
 - **Should a shutdown report what's unfinished?** It doesn't report open sets, or the repetitions that are still waiting for an owner.
 
@@ -13,9 +12,10 @@
 5. A coach gets what they asked for about the athletes they follow, and nothing about anyone else.
 6. A coach is warned when speed first drops their chosen amount below the set's best, and never for less.
 7. A slow or broken client doesn't hold up the rest of the gym.
+8. A coach who applies revisions as README.md says has each credited repetition in exactly one set, of one athlete and load.
 
 ## Other rules
-- If a repetition could count as part of several turns of one athlete and load, it takes the nearest set's turn, unless that would then last over an hour. If there's no such set, it takes the latest turn that covers it.
+- A step-in that's reported late, and came during a credited repetition, ends the set after that repetition.
 - An athlete who steps in to two racks in the same millisecond is credited on neither.
 - A set's mean speed is rounded to the nearest 0.001 m/s, with halves going up.
 - An unassigned repetition in the middle of a set isn't counted, and doesn't keep the set open.

@@ -50,10 +50,10 @@ The first line is `SENSOR rack token`, `TABLET rack token` or `COACH token`. The
 |-|-|
 | `REP athlete= rack= load= start= end= speed= number=` | A repetition is credited. `number` is its place in the set, among those that have arrived. |
 | `DROP athlete= rack= load= start= end= speed= best= percent=` | A set first has a repetition that's at least the chosen amount slower than an earlier one. It's sent once for a set, to those who are following at that moment. |
-| `SET athlete= rack= load= start= end= reps= best= mean= last= revised= turn=` | A set has gained nothing for the rest time plus 2 s, or for just 2 s if a turn has begun on the rack since its last repetition. `turn` is the `from` of its turn. |
+| `SET athlete= rack= load= start= end= reps= best= mean= last= revised= turn=` | A set has gained nothing for the rest time plus 2 s, or for just 2 s if another athlete or load has stepped in on the rack since its last repetition. `turn` is the `from` of the earliest turn that any of its repetitions was credited to. |
 | `UNASSIGNED rack= start= end= speed= reason=` | A repetition still has no clear owner 2 s after it arrived. |
 
-**Owners.** A repetition belongs to the turn whose `STAY` covers it from start to end. The reasons for leaving one unassigned are:
+**Owners.** A repetition belongs to the turn whose `STAY` covers it from start to end, or to the latest if there are several with the same athlete and load. The reasons for leaving one unassigned are:
 - `nobody`: no stay covers any of it.
 - `partial`: no one stay covers all of it, as at a handover.
 - `contested`: another athlete or load was reported on the rack during it, or has stepped in since the turn began.
@@ -62,9 +62,9 @@ The first line is `SENSOR rack token`, `TABLET rack token` or `COACH token`. The
 
 If a late `STAY` settles the owner within the hour, the repetition is credited then. That `REP` replaces the `UNASSIGNED` with the same rack and start.
 
-**Sets.** A set is a run of repetitions in one turn, each starting no more than the rest time after the one before ends. A late repetition can lengthen a finished set or join two. The set is then sent again with `revised=true`, and replaces the earlier sets with the same `athlete`, `rack` and `turn` that lie between its start and end.
+**Sets.** A set is a run of repetitions by one athlete, on one rack and with one load, each starting no more than the rest time after the one before ends. It goes on across that athlete's own step-ins, so a tablet may restart with a new `from`, and several tablets may give different ones. It ends where, by the stays accepted so far, another athlete or load stepped in on the rack, or the athlete stepped in on another. A later `STAY` never splits a set, and a late repetition that falls inside one joins it.
 
-**Several tablets.** They may give different `from` times for one step-in. If one `STAY` touches both a repetition and a set of the same athlete and load, the repetition counts as part of that set's turn, so the set isn't split. That doesn't reach across a different athlete or load, or a step-in to another rack.
+**Revisions.** A late repetition can lengthen a finished set or join two. The set is then sent again with `revised=true`. It replaces every earlier set with the same `athlete`, `rack` and `load` that lies between its `start` and `end`, inclusive, whatever that set's `turn` was.
 
 ### Errors
 | Reply | Why |
@@ -84,6 +84,7 @@ The broker may also close a connection with `BYE shutdown`, `BYE full` (it takes
 - **A credit is never taken back.** A repetition is judged on the stays that have been accepted. A later one that contradicts them counts only against the repetitions that aren't credited yet.
 - **A refused `STAY` casts no doubt.** If an athlete moves to a rack whose tablet's clock is too far ahead, and the old rack's tablet still shows them, they're credited with what's lifted on the old rack.
 - **A reading may be an hour late at most,** so that the broker can forget.
+- **A set is forgotten whole,** once its turn is two hours old and no late repetition could join it. Until then all of it counts toward its rack's 5,000 repetitions, even if it has gone on for over two hours.
 - **Nothing is saved.** A coach isn't sent what was reported before they connected, and a restart forgets everything.
 - **A coach's backlog is 20,000 lines.** When 100 tablets come back at once with 300 repetitions waiting for each, a coach who wants them all can get `BYE too_slow` even while reading promptly, and misses the rest.
 - **Any coach may follow any athlete.** The broker has no roster of squads.

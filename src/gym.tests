@@ -84,9 +84,9 @@ test "a pause of more than the rest begins a new set" {
   expect gym.tick(99) == []
 }
 
-test "a new athlete, a new load or a new step-in ends a set without a rest" {
+test "a new athlete or a new load ends a set without a rest" {
   var gym = Gym(15s)
-  next = each(stay_of("bob", 5, 10), stay_of("ann", 5, 10, load: 80), stay_of("ann", 5, 10))
+  next = each(stay_of("bob", 5, 10), stay_of("ann", 5, 10, load: 80))
   _ = gym.report(stay_of("ann", 0, 5)) + gym.report(next)
   for start in [0, 3, 5] { _ = gym.lift(start, now: 10) }
   expect gym.tick(11) == []
@@ -103,13 +103,51 @@ test "a tablet that still shows Ann doesn't join her sets across a break" {
   expect gym.tick(37).sorted() == ["set ann 100x1 1", "set ann 100x1 7"]
 }
 
-// Until the first tablet is heard from again, this looks just like stepping out and in.
-test "a set is split if its tablet goes quiet and another begins a turn" {
+test "a set goes on if its tablet goes quiet and another begins a turn" {
   var gym = Gym(15s)
   for stay in [stay_of("ann", 0, 3), stay_of("ann", 4, 7)] { _ = gym.report(stay) }
   for start in [1, 5] { _ = gym.lift(start, now: 7) }
   _ = gym.report(stay_of("ann", 0, 11)) + gym.lift(9, now: 11)
-  expect gym.tick(28) == ["set ann 100x1 1", "set ann 100x2 5"]
+  expect gym.tick(28) == ["set ann 100x3 1"]
+}
+
+test "a set is finished early by someone else's step-in, even if its athlete has come back" {
+  var gym = Gym(15s)
+  for stay in [stay_of("ann", 0, 5), stay_of("bob", 5, 6), stay_of("ann", 6, 9)] {
+    _ = gym.report(stay)
+  }
+
+  expect gym.lift(1, now: 9) + gym.tick(11) == ["ann 1", "set ann 100x1 1"]
+}
+
+test "a later report doesn't split a set, even for a repetition that then falls inside it" {
+  var gym = Gym(15s)
+  _ = gym.report(stay_of("ann", 0, 20)) + gym.lift(1, now: 20) + gym.lift(12, now: 20)
+  _ = gym.report(stay_of("bob", 4, 6)) + gym.report(stay_of("ann", 7, 20))
+  for start in [4, 8, 15] { _ = gym.lift(start, now: 20) }
+  expect gym.tick(37).sorted() == ["contested 4", "set ann 100x4 1"]
+}
+
+test "a set ends at a step-in that's reported late, and came during its last repetition" {
+  var gym = Gym(15s)
+  _ = gym.report(stay_of("ann", 0, 3)) + gym.lift(1, now: 3)
+  _ = gym.report(stay_of("bob", 2, 9)) + gym.report(stay_of("ann", 9, 12)) + gym.lift(10, now: 12)
+  expect gym.tick(29) == ["set ann 100x1 1", "set ann 100x1 10"]
+}
+
+test "a set can outlast its turn, and is kept for as long as a late repetition could join it" {
+  var gym = Gym(10m)
+  for n in 0..20 {
+    start = 600 * n
+    _ = gym.report(stay_of("ann", start, start + 2)) + gym.lift(start, now: start + 2)
+  }
+
+  expect gym.tick(12_004) == ["set ann 100x20 0"]
+  timer.forget(edit gym, at(15_602))
+  _ = gym.record_stay(stay_of("ann", 12_000, 12_010), at(15_602))
+  expect gym.lift(12_002, now: 15_602) + gym.tick(16_204) == ["ann 12002", "revised ann 100x21 0"]
+  timer.forget(edit gym, at(19_201))
+  expect gym.racks.is_empty()
 }
 
 test "a late repetition revises a finished set, and can join two" {

@@ -26,8 +26,12 @@ pub fn Turn.differs_from(self, other: Turn) -> Bool {
   @athlete != other.athlete or @load != other.load
 }
 
-// For the claims: the turns have the same athlete, rack and load, and differ at most in their time.
-pub spec fn Turn.is_like(self, other: Turn) -> Bool { self == Turn { ..other, from: @from } }
+// The turns have the same athlete, rack and load, and differ at most in their time.
+pub fn Turn.is_like(self, other: Turn) -> Bool {
+  claim result == (self == Turn { ..other, from: @from })
+
+  not @differs_from(other) and @rack == other.rack
+}
 
 // A tablet's word that a turn went on at least until then. It says nothing about any later time.
 pub data Stay { turn: Turn, until: Moment } where turn.from <= until

@@ -149,20 +149,18 @@ fn has_moved_on(turn: Turn, rep: Rep, turns: TurnsByAthlete) -> Bool {
   own_turns.any(other => other.rack != turn.rack and turn.from <= other.from < rep.end)
 }
 
-// An athlete's unbroken time on a rack with one load. It has a turn for each tablet, if they give
-// different times for the step-in.
-pub data Visit { from: Moment, until: Moment }
+// An athlete's time on a rack with one load, however often they stepped in. It lies between two
+// step-ins that end a set, and is open at an end where none has been reported.
+pub data Visit { from: Moment? = none, until: Moment? = none }
 
-// The visit that a repetition with a clear owner is part of. It reaches as far as the stays that
-// touch the repetition, but not past anyone else's step-in, or the owner's on another rack.
+pub fn Visit.has(self, rep: Rep) -> Bool {
+  is_too_early = @from is some(from) and rep.start < from
+  is_too_late = @until is some(until) and until <= rep.start
+  not is_too_early and not is_too_late
+}
+
 pub fn visit_around(rep: Rep, owner: Turn, stays: [Stay], turns: TurnsByAthlete) -> Visit {
-  var visit = Visit { from: rep.start, until: rep.end }
-  for stay in stays {
-    if touches(stay, rep) {
-      visit = Visit { from: min(visit.from, stay.turn.from), until: max(visit.until, stay.until) }
-    }
-  }
-
+  var visit = Visit {}
   for stay in stays {
     if stay.turn.differs_from(owner) { visit.cut_at(stay.turn.from, rep) }
   }
@@ -175,7 +173,11 @@ pub fn visit_around(rep: Rep, owner: Turn, stays: [Stay], turns: TurnsByAthlete)
   visit
 }
 
-// Keeps the side that has the repetition.
+// Keeps the side on which the repetition begins.
 fn Visit.cut_at(edit self, time: Moment, rep: Rep) {
-  if time < rep.end { @from = max(@from, time) } else { @until = min(@until, time) }
+  if time <= rep.start {
+    @from = max(@from else time, time)
+  } else {
+    @until = min(@until else time, time)
+  }
 }

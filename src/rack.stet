@@ -34,9 +34,7 @@ pub type Rack {
   claim every stay in @stays {
     stay.turn.rack == @name and stay.until - stay.turn.from <= 1h
   }
-  claim every set in @sets {
-    set.turn.rack == @name and every rep in set.reps { rep.end - set.turn.from <= 1h }
-  }
+  claim every set in @sets { set.turn.rack == @name }
 
 pub fn Rack.new(name: Name, rest: Duration) -> Rack { Rack { name, rest } }
 
@@ -148,9 +146,9 @@ pub fn Rack.record_rep(edit self, rep: Rep, turns: TurnsByAthlete, now: Moment) 
   if @rep_count() >= quotas.max_reps_per_rack { fail Refusal.full }
 
   match ownership.judge(rep, @stays, turns) {
-    :owned(owner) => {
-      turn = sets.turn_for(@sets, owner, rep, ownership.visit_around(rep, owner, @stays, turns))
-      [:credited(sets.add(edit @sets, turn, rep, @rest, now))]
+    :owned(turn) => {
+      visit = ownership.visit_around(rep, turn, @stays, turns)
+      [:credited(sets.add(edit @sets, turn, rep, visit, @rest, now))]
     }
     :unclear(doubt) => {
       position = @unowned.partition_point(waiting => waiting.rep.end < rep.end)
@@ -276,9 +274,9 @@ fn Rack.judge_again(
     }
 
     match ownership.judge(rep, @stays, turns) {
-      :owned(owner) => {
-        turn = sets.turn_for(@sets, owner, rep, ownership.visit_around(rep, owner, @stays, turns))
-        news.push(:credited(sets.add(edit @sets, turn, rep, @rest, now)))
+      :owned(turn) => {
+        visit = ownership.visit_around(rep, turn, @stays, turns)
+        news.push(:credited(sets.add(edit @sets, turn, rep, visit, @rest, now)))
       }
       :unclear(doubt) => @unowned.push(Unowned { ..waiting, doubt })
     }
@@ -291,7 +289,13 @@ fn Rack.judge_again(
 
 fn Unowned.is_due(self, now: Moment) -> Bool { @report_at is some(due) and due <= now }
 
-fn Rack.latest_step_in(self) -> Moment? { @stays.max_by(stay => stay.turn.from)?.turn.from }
+// The latest turn, and the latest with another athlete or load. If a set has been followed by a
+// turn that differs from its own, it has been followed by one of these that does.
+fn Rack.latest_turns(self) -> List<Turn> {
+  latest = @stays.max_by(stay => stay.turn.from)?.turn else return []
+  other = @stays.max_by(stay => (stay.turn.differs_from(latest), stay.turn.from))?.turn else latest
+  [latest, other]
+}
 
 // Something has waited its full time, and still hasn't been reported.
 pub spec fn Rack.is_overdue(self, now: Moment) -> Bool {
@@ -319,8 +323,8 @@ pub spec fn Rack.agrees_on(self, rep: Rep, other: Rack) -> Bool {
 pub fn Rack.has_news(self, now: Moment) -> Bool {
   claim if @is_overdue(now) { result }
 
-  step_in = @latest_step_in()
-  @unowned.any(waiting => waiting.is_due(now)) or @sets.any(set => set.is_due(step_in, @rest, now))
+  latest = @latest_turns()
+  @unowned.any(waiting => waiting.is_due(now)) or @sets.any(set => set.is_due(latest, @rest, now))
 }
 
 // Nothing is overdue, and a repetition has stopped being owed only if an event reports it. The rack
@@ -355,7 +359,7 @@ pub fn Rack.pass_time(edit self, now: Moment) -> List<Event> {
   proof keeps_each_in_one_place(self)
   proof summaries_differ(self)
   unassigned = report_due(edit @unowned, @name, now)
-  summaries = sets.finish_due(edit @sets, @latest_step_in(), @rest, now)
+  summaries = sets.finish_due(edit @sets, @latest_turns(), @rest, now)
 
   // Taking one kind of event at a time keeps the proof quick.
   prove every event in unassigned { @has_settled(old self, event) }
@@ -422,7 +426,9 @@ pub fn Rack.forget(edit self, now: Moment) {
   proof keeps_each_in_one_place(self)
   @stays.retain(stay => window.keeps_turn(stay.turn, now))
   @unowned.retain(waiting => waiting.report_at is not none or window.keeps_rep(waiting.rep, now))
-  @sets.retain(set => set.grew_at is not none or window.keeps_turn(set.turn, now))
+  @sets.retain(
+    set => set.grew_at is not none or window.keeps_turn(set.turn, now) or set.can_grow(@rest, now)
+  )
 }
 
 pub fn Rack.is_empty(self) -> Bool {

@@ -1,4 +1,4 @@
-// Groups credited repetitions into sets. The grouping depends only on when they were measured, so a
+// Groups credited repetitions into sets. The grouping goes by when they were measured, so a
 // late one can lengthen a set, or fill the gap between two and join them.
 part proofs/sets
 
@@ -7,9 +7,9 @@ import ./lifting { MetersPerSecond, Rep, Speed, Turn }
 import ./ownership { Visit }
 import ./window
 
-// All of a set's repetitions are credited to one turn, which has one athlete and one load.
+// A set's repetitions are credited to turns of one athlete, rack and load.
 pub type LiftSet {
-  pub readonly turn: Turn,
+  pub readonly turn: Turn,        // the earliest of those
   pub readonly reps: List<Rep>,   // in the order they were measured
   pub readonly grew_at: Moment?,  // when its newest repetition arrived, or none once it's reported
   // whether coaches have heard of any part of it as a finished set
@@ -34,16 +34,27 @@ pub data Summary {
 fn LiftSet.last_rep(self) -> Rep { @reps[@reps.size - 1] }
 
 // `rest` is the longest pause in a set, from the end of one repetition to the start of the next.
-fn LiftSet.reaches(self, turn: Turn, rep: Rep, rest: Duration) -> Bool {
-  claim if is_unbroken(@reps, rest) { result == @is_near(turn, rep, rest) }
+fn LiftSet.reaches(self, turn: Turn, rep: Rep, visit: Visit, rest: Duration) -> Bool {
+  first = @reps[0]
+  last = @last_rep()
+  is_close = if rep.end < first.end {
+    first.start - rep.end <= rest and visit.has(first)
+  } else if last.end < rep.end {
+    rep.start - last.end <= rest and visit.has(last)
+  } else {
+    true  // Whoever has been reported to step in since, the set isn't split.
+  }
 
-  @turn == turn and @reps[0].start - rep.end <= rest and rep.start - @last_rep().end <= rest
+  is_close and @turn.is_like(turn)
 }
 
-// The rule, for the claims: the set is of this turn, and has a repetition within a rest of this
-// one.
-pub spec fn LiftSet.is_near(self, turn: Turn, rep: Rep, rest: Duration) -> Bool {
-  @turn == turn and any each in @reps { are_within(each, rep, rest) }
+// The rule, for the claims: the set has this turn's athlete, rack and load, and either surrounds
+// the repetition or has one that's within a rest of it, in the same visit.
+pub spec fn LiftSet.is_near(self, turn: Turn, rep: Rep, visit: Visit, rest: Duration) -> Bool {
+  surrounds = (any each in @reps { each.end <= rep.end })
+    and any each in @reps { rep.end <= each.end }
+  @turn.is_like(turn)
+    and (surrounds or any each in @reps { are_within(each, rep, rest) and visit.has(each) })
 }
 
 spec fn are_within(rep: Rep, other: Rep, rest: Duration) -> Bool {
@@ -64,22 +75,32 @@ spec fn is_unbroken(reps: [Rep], rest: Duration) -> Bool {
   }
 }
 
-// Sets split exactly where the athlete rests: none has a longer pause in it, and no two are closer.
+// No set has a pause of more than the rest in it. Two with the same athlete, rack and load never
+// interleave, so a set has all of their repetitions between its start and end.
 pub spec fn are_grouped(sets: [LiftSet], rest: Duration) -> Bool {
   (every set in sets { is_unbroken(set.reps, rest) }) and every set in sets {
-    every other in sets { set.reps == other.reps or are_apart(set, other, rest) }
+    every other in sets { set.reps == other.reps or are_apart(set, other) }
   }
 }
 
-spec fn are_apart(set: LiftSet, other: LiftSet, rest: Duration) -> Bool {
-  every rep in set.reps { not other.is_near(set.turn, rep, rest) }
+spec fn are_apart(set: LiftSet, other: LiftSet) -> Bool {
+  not set.turn.is_like(other.turn) or precedes(set, other) or precedes(other, set)
+}
+
+spec fn precedes(set: LiftSet, other: LiftSet) -> Bool {
+  every rep in set.reps {
+    every each in other.reps { rep.end <= each.start }
+  }
 }
 
 // A repetition that has joined a set. `number` is its place among those that have arrived.
 pub data Credit { turn: Turn, rep: Rep, number: Int, slowdown: Slowdown }
 
+// The repetition is in a set that goes by this turn, or by an earlier one that's like it.
 pub spec fn holds(sets: [LiftSet], turn: Turn, rep: Rep) -> Bool {
-  any set in sets { set.turn == turn and set.reps.has(rep) }
+  any set in sets {
+    set.turn.is_like(turn) and set.turn.from <= turn.from and set.reps.has(rep)
+  }
 }
 
 // The repetition is in a set that has yet to be reported as it stands.
@@ -91,38 +112,21 @@ pub spec fn rep_total(sets: [LiftSet]) -> Int { sets.sum(set => set.reps.size) }
 
 pub spec fn times_held(sets: [LiftSet], rep: Rep) -> Int { sets.sum(set => set.reps.count_of(rep)) }
 
-// Chooses the turn to credit a repetition to. A visit keeps the turn that its nearest set has, or
-// its sets would be split by which tablet happened to report each repetition first.
-pub fn turn_for(sets: [LiftSet], owner: Turn, rep: Rep, visit: Visit) -> Turn {
-  claim result.athlete == owner.athlete and result.load == owner.load
-  claim result == owner or (rep.end - result.from <= 1h and any set in sets { set.turn == result })
-
-  choices = sets.filter_map(set => if set.can_continue(owner, rep, visit) {
-    (set.distance_to(rep), copy set.turn)
-  } else {
-    none
-  })
-
-  (_, turn) = choices.min_by(((distance, each)) => (distance, each.from)) else return owner
-  turn
-}
-
-fn LiftSet.can_continue(self, owner: Turn, rep: Rep, visit: Visit) -> Bool {
-  is_in_visit = @reps[0].start < visit.until and visit.from < @last_rep().end
-  is_in_visit and not @turn.differs_from(owner) and window.can_last(@turn, rep.end)
-}
-
-fn LiftSet.distance_to(self, rep: Rep) -> Duration {
-  max(0s, max(@reps[0].end - rep.end, rep.end - @last_rep().end))
-}
-
 // Adds a repetition to a rack's sets.
-pub fn add(edit sets: List<LiftSet>, turn: Turn, rep: Rep, rest: Duration, now: Moment) -> Credit {
+pub fn add(
+  edit sets: List<LiftSet>,
+  turn: Turn,
+  rep: Rep,
+  visit: Visit,
+  rest: Duration,
+  now: Moment,
+) -> Credit {
   proved require are_grouped(sets, rest)
   claim are_grouped(sets, rest)
   claim result.turn == turn and result.rep == rep
 
-  // The repetition goes into a set of its own turn, and no other is lost or passes to another turn.
+  // The repetition goes into a set of its own athlete and load, and no other is lost or passes to
+  // another athlete or load.
   claim holds(sets, turn, rep)
   claim every set in old sets {
     every each in set.reps { holds(sets, set.turn, each) }
@@ -130,7 +134,8 @@ pub fn add(edit sets: List<LiftSet>, turn: Turn, rep: Rep, rest: Duration, now: 
 
   claim every set in sets {
     every each in set.reps {
-      (set.turn == turn and each == rep) or holds(old sets, set.turn, each)
+      (set.turn.is_like(turn) and each == rep)
+        or any was in old sets { was.turn.is_like(set.turn) and was.reps.has(each) }
     }
   }
 
@@ -143,10 +148,10 @@ pub fn add(edit sets: List<LiftSet>, turn: Turn, rep: Rep, rest: Duration, now: 
   claim sets.last() is some(grown) and every each: Rep {
     grown.reps.has(each)
       == (each == rep
-        or any set in old sets { set.is_near(turn, rep, rest) and set.reps.has(each) })
+        or any set in old sets { set.is_near(turn, rep, visit, rest) and set.reps.has(each) })
   }
 
-  claim every set in old sets { set.is_near(turn, rep, rest) or sets.has(set) }
+  claim every set in old sets { set.is_near(turn, rep, visit, rest) or sets.has(set) }
   claim every set in sets[..sets.size - 1] { (old sets).has(set) }
 
   // The grown set has yet to be reported, and it's a revision if any part of it has been.
@@ -157,51 +162,77 @@ pub fn add(edit sets: List<LiftSet>, turn: Turn, rep: Rep, rest: Duration, now: 
   claim sets.last() is some(grown)
     and grown.grew_at == now
     and grown.was_reported
-      == any set in old sets { set.is_near(turn, rep, rest) and set.was_reported }
+      == any set in old sets { set.is_near(turn, rep, visit, rest) and set.was_reported }
 
   // The set that grew comes last, with its repetitions in order.
   claim sets.last() is some(grown)
-    and grown.turn == turn
     and grown.reps.has(rep)
     and every index in 1..grown.reps.size { grown.reps[index - 1].end <= grown.reps[index].end }
+
+  // Its turn is the earliest of the repetition's and its parts'.
+  claim sets.last() is some(grown)
+    and grown.turn.from <= turn.from
+    and (every set in old sets {
+      if set.is_near(turn, rep, visit, rest) { grown.turn.from <= set.turn.from }
+    })
+    and (grown.turn == turn or any set in old sets {
+      set.is_near(turn, rep, visit, rest) and set.turn == grown.turn
+    })
 
   // A threshold is crossed exactly when that set has such a drop, and none of its parts had.
   claim sets.last() is some(grown) and every threshold: Threshold {
     is_new = every set in old sets {
-      not (set.is_near(turn, rep, rest) and drops.has_drop(set.reps, threshold))
+      not (set.is_near(turn, rep, visit, rest) and drops.has_drop(set.reps, threshold))
     }
 
     (result.slowdown.crossing(threshold) is not none)
       == (is_new and drops.has_drop(grown.reps, threshold))
   }
 
-  joined = take_near(edit sets, turn, rep, rest)
+  joined = take_near(edit sets, turn, rep, visit, rest)
   reps = merge(joined, rep)
-  proof merging_leaves_no_gap(joined, turn, rep, reps, rest)
+  proof merging_leaves_no_gap(joined, turn, rep, visit, reps, rest)
   number = reps.count(each => each.end <= rep.end)
   slowdown = slowdown_between(joined, reps)
-  grown = LiftSet { turn, reps, grew_at: now, was_reported: joined.any(set => set.was_reported) }
-  prove every set in sets { are_apart(grown, set, rest) and are_apart(set, grown, rest) } by {
-    merging_keeps_apart(joined, rep, grown, set, rest)
+  grown = LiftSet {
+    turn: Turn { ..turn, from: earliest_step_in(joined, turn) },
+    reps,
+    grew_at: now,
+    was_reported: joined.any(set => set.was_reported),
   }
 
   sets.push(grown)
   Credit { turn, rep, number, slowdown }
 }
 
+fn earliest_step_in(parts: [LiftSet], turn: Turn) -> Moment {
+  var from = turn.from
+  for part in parts { from = min(from, part.turn.from) }
+  from
+}
+
 // Removes the sets that a repetition joins, and returns them.
-fn take_near(edit sets: List<LiftSet>, turn: Turn, rep: Rep, rest: Duration) -> List<LiftSet> {
+fn take_near(
+  edit sets: List<LiftSet>,
+  turn: Turn,
+  rep: Rep,
+  visit: Visit,
+  rest: Duration,
+) -> List<LiftSet> {
   proved require every set in sets { is_unbroken(set.reps, rest) }
-  claim every set in result { (old sets).has(set) and set.is_near(turn, rep, rest) }
-  claim every set in sets { (old sets).has(set) and not set.is_near(turn, rep, rest) }
+  claim every set in result { (old sets).has(set) and set.is_near(turn, rep, visit, rest) }
+  claim every set in sets {
+    (old sets).has(set) and not set.is_near(turn, rep, visit, rest)
+  }
+
   claim every set in old sets { result.has(set) or sets.has(set) }
   claim rep_total(result) + rep_total(sets) == rep_total(old sets)
   claim every each: Rep {
     times_held(result, each) + times_held(sets, each) == times_held(old sets, each)
   }
 
-  near = sets.filter(set => set.reaches(turn, rep, rest))
-  sets.retain(set => not set.reaches(turn, rep, rest))
+  near = sets.filter(set => set.reaches(turn, rep, visit, rest))
+  sets.retain(set => not set.reaches(turn, rep, visit, rest))
   near
 }
 
@@ -256,32 +287,38 @@ fn slowdown_between(parts: [LiftSet], whole: [Rep]) -> Slowdown {
 const grace = 2s
 
 // A set is finished when nothing has been added for a whole rest, or sooner if the rack has gone on
-// to another turn. Going by arrival keeps a slow sensor's set from being reported piece by piece.
-pub fn LiftSet.is_due(self, latest_step_in: Moment?, rest: Duration, now: Moment) -> Bool {
+// to another athlete or load. Going by arrival keeps a slow sensor's set from being reported piece
+// by piece.
+pub fn LiftSet.is_due(self, latest_turns: [Turn], rest: Duration, now: Moment) -> Bool {
   grew_at = @grew_at else return false
-  has_turn_ended = latest_step_in is some(step_in) and step_in >= @last_rep().end
-  now >= grew_at + if has_turn_ended { grace } else { rest + grace }
+  is_over = latest_turns.any(turn => turn.from >= @last_rep().end and turn.differs_from(@turn))
+  now >= grew_at + if is_over { grace } else { rest + grace }
+}
+
+// Whether a repetition that can still be judged could join the set.
+pub fn LiftSet.can_grow(self, rest: Duration, now: Moment) -> Bool {
+  window.keeps_rep(@last_rep(), now - rest)
 }
 
 // Reports the sets that are due.
 pub fn finish_due(
   edit sets: List<LiftSet>,
-  latest_step_in: Moment?,
+  latest_turns: [Turn],
   rest: Duration,
   now: Moment,
 ) -> List<Summary> {
   claim have_same_reps(sets, old sets)
 
   // Each set that's due gets one summary, and the others are left alone.
-  claim result.size == (old sets).count(set => set.is_due(latest_step_in, rest, now))
+  claim result.size == (old sets).count(set => set.is_due(latest_turns, rest, now))
   claim every summary in result {
     any set in old sets {
-      set.is_due(latest_step_in, rest, now) and summary.describes(set)
+      set.is_due(latest_turns, rest, now) and summary.describes(set)
     }
   }
 
   claim every index, set in old sets {
-    if set.is_due(latest_step_in, rest, now) {
+    if set.is_due(latest_turns, rest, now) {
       sets[index].grew_at is none
         and sets[index].was_reported
         and any summary in result { summary.describes(set) }
@@ -292,7 +329,7 @@ pub fn finish_due(
 
   var summaries = List<Summary>()
   for edit set in sets {
-    if set.is_due(latest_step_in, rest, now) { summaries.push(set.finish()) }
+    if set.is_due(latest_turns, rest, now) { summaries.push(set.finish()) }
   }
 
   summaries
