@@ -26,8 +26,14 @@ fn Session.lift(self, start: Int, end: Int, speed: Str) {
 }
 
 // Returns the lines that a coach has been sent since they last looked.
-fn Session.heard(self, coach: Str) -> List<Text> {
-  send(coach, "").lines().map(line => line.words().map(word => @relative(word)).join(" "))
+fn Session.heard(self, coach: Str) -> List<Text> { @lines_of(send(coach, "")) }
+
+fn Session.ask(self, coach: Str, request: Str) -> List<Text> {
+  @lines_of(send(coach, "{request}\n"))
+}
+
+fn Session.lines_of(self, text: Str) -> List<Text> {
+  text.lines().map(line => line.words().map(word => @relative(word)).join(" "))
 }
 
 fn Session.relative(self, word: Str) -> Text {
@@ -137,5 +143,77 @@ test "a set still ends where someone else stepped in, or its athlete stepped in 
       "SET {ann} start=1000 end=4000 reps=2 best=0.800 mean=0.790 last=0.780 revised=false turn=0",
       "SET {ann} start=7000 end=11000 reps=2 best=0.700 mean=0.650 last=0.600 revised=false turn=5500",
     ]
+  })
+}
+
+test "a coach who follows in mid-set is warned once, and one who follows after it isn't" {
+  with_session(session => {
+    session.stay(0, 60_000)
+    session.lift(1000, 2000, "0.8")
+    session.lift(4000, 5000, "0.6")
+    session.lift(7000, 8000, "0.62")
+    open_coach("kim", [])
+    expect session.ask("kim", "FOLLOW ann drop=20%")
+      == ["OK", "DROP {ann} start=4000 end=5000 speed=0.600 best=0.800 percent=25"]
+    expect session.ask("kim", "FOLLOW ann sets drop=20%") == ["OK"]
+
+    session.lift(10_000, 11_000, "0.4")
+    wait(18s)
+    expect session.heard("kim") == [
+      "SET {ann} start=1000 end=11000 reps=4 best=0.800 mean=0.605 last=0.400 revised=false turn=0",
+    ]
+    open_coach("lee", [])
+    expect session.ask("lee", "FOLLOW ann drop=20%") == ["OK"]
+  })
+}
+
+test "a coach who lowers their threshold is warned, and nobody else is" {
+  with_session(session => {
+    for coach in ["kim", "lee"] { open_coach(coach, ["FOLLOW ann drop=40%"]) }
+    session.stay(0, 60_000)
+    session.lift(1000, 2000, "0.8")
+    session.lift(4000, 5000, "0.6")
+    expect session.ask("kim", "FOLLOW ann drop=0.15")
+      == ["OK", "DROP {ann} start=4000 end=5000 speed=0.600 best=0.800 percent=25"]
+    expect session.heard("lee") == []
+
+    session.lift(7000, 8000, "0.4")
+    expect session.heard("lee")
+      == ["DROP {ann} start=7000 end=8000 speed=0.400 best=0.800 percent=50"]
+    expect session.heard("kim") == []
+  })
+}
+
+// Two of the falls are 30% once they're rounded down.
+test "a warning in mid-set names the deepest fall in the threshold's own measure" {
+  with_session(session => {
+    session.stay(0, 60_000)
+    for n, speed in ["0.5", "0.35", "0.346", "2", "1.5"] {
+      session.lift(2000 * n, 2000 * n + 1000, speed)
+    }
+
+    open_coach("kim", [])
+    expect session.ask("kim", "FOLLOW ann drop=20%")
+      == ["OK", "DROP {ann} start=4000 end=5000 speed=0.346 best=0.500 percent=30"]
+    expect session.ask("kim", "FOLLOW ann drop=0.1")
+      == ["OK", "DROP {ann} start=8000 end=9000 speed=1.500 best=2.000 percent=25"]
+    expect session.ask("kim", "FOLLOW ann drop=31%") == ["OK"]
+  })
+}
+
+// The last repetition is so slow that its set is reported while it's being lifted.
+test "a coach who came after a set was reported is warned if the set goes on" {
+  with_session(session => {
+    open_coach("kim", ["FOLLOW ann drop=20%"])
+    session.stay(0, 60_000)
+    session.lift(1000, 2000, "0.8")
+    session.lift(4000, 5000, "0.6")
+    expect session.heard("kim").size == 1
+    wait(18s)
+    open_coach("lee", ["FOLLOW ann drop=20%"])
+    session.lift(20_000, 24_000, "0.2")
+    expect session.heard("lee")
+      == ["DROP {ann} start=20000 end=24000 speed=0.200 best=0.800 percent=75"]
+    expect session.heard("kim") == []
   })
 }
