@@ -1,4 +1,7 @@
-import ./lifting { Turn }
+import random
+import ./drops { Threshold }
+import ./interests { Interest }
+import ./lifting { Speed, Turn }
 
 fn step_in(athlete: Name, rack: Name, from: Moment) -> Stay {
   Stay { turn: Turn { athlete, rack, load: 100, from }, until: from }
@@ -25,6 +28,120 @@ test "every rack and athlete has room again the first time that their turns can 
     tasks.cancel_when(() => _ = tasks.sleep(61s), keep_time)
     for (athlete, racks) in squad {
       for rack in racks { record_stay(step_in(athlete, rack, Clock.now())) }
+    }
+  }
+}
+
+// ## Warnings, against a plain model
+
+// A set of repetitions in consecutive slots. `warned` has the coaches who have been warned of it at
+// their present threshold.
+data Run { athlete: Name, first: Int, speeds: List<Speed>, grew_at: Moment, warned: Set<Int> }
+
+fn Run.reaches(self, threshold: Threshold) -> Bool {
+  var best = @speeds[0]
+  for speed in @speeds {
+    best = max(best, speed)
+    is_reached = match threshold {
+      :percent(percent) => speed * 100 <= best * (100 - percent)
+      :speed(amount) => speed + amount <= best
+    }
+
+    if is_reached { return true }
+  }
+
+  false
+}
+
+// Joins a new run to those on either side of it.
+fn add_run(edit runs: List<Run>, take run: Run) {
+  for other in replace(edit runs, []) {
+    if other.athlete == run.athlete and other.first + other.speeds.size == run.first {
+      run.first = other.first
+      run.speeds = other.speeds + run.speeds
+    } else if other.athlete == run.athlete and other.first == run.first + run.speeds.size {
+      run.speeds += other.speeds
+    } else {
+      runs.push(other)
+      continue
+    }
+
+    run.warned.add_all(other.warned)
+  }
+
+  runs.push(run)
+}
+
+// Returns the athlete of each warning that the coach has been sent since they last looked.
+fn Coach.warnings(self) -> List<Text> {
+  text = @take_output() else panic("the outbox isn't full")
+  text.lines().filter_map(line => copy (try line.strip_prefix("DROP athlete=")).cut(' ').0)
+}
+
+const choices: List<Threshold?> = [none, :percent(20), :percent(50), :speed(0.3)]
+const speeds: List<Speed> = [0.4, 0.7, 0.8, 0.9]
+
+// Two coaches change their minds while two athletes' repetitions come in any order. A slot is 2 s,
+// so with a rest of 2 s, an empty one ends a set.
+test "whenever a coach follows, they're warned once of each unfinished set that drops" (seed: u64) {
+  with Shared = new(2s) {
+    var rng = random.new(seed), runs = List<Run>(), chosen = Map<(Int, Name), Threshold?>()
+    zero = Clock.now() - 1m
+    squad: List<Name> = ["ann", "bob"]
+    for name in squad {
+      record_stay(Stay { ..step_in(name, name, zero), until: zero + 1m })
+    }
+
+    seats = List.filled_by(2, _ => join() else panic("there's room"))
+
+    for _ in 0..50 {
+      _ = tasks.sleep(1ms)
+      athlete = squad[rng.below(2)]
+      match rng.below(5) {
+        0 | 1 => {
+          slot = rng.below(10)
+          if runs.any(run => run.athlete == athlete and 0 <= slot - run.first < run.speeds.size) {
+            continue
+          }
+
+          (start, speed) = (zero + 2s * slot, speeds[rng.below(4)])
+          record_rep(athlete, Rep { start, end: start + 1s, speed })
+          add_run(edit runs, Run {
+            athlete,
+            first: slot,
+            speeds: [speed],
+            grew_at: Clock.now(),
+            warned: Set(),
+          })
+        }
+        2 | 3 => {
+          (seat, drop) = (rng.below(2), choices[rng.below(4)])
+          seats[seat].apply(:follow(athlete, Interest { reps: rng.below(2) == 0, drop }))
+          for edit run in runs {
+            is_changed = drop != (chosen.get((seat, athlete)) else none)
+            if run.athlete == athlete and is_changed { run.warned.swap_remove(seat) }
+          }
+
+          chosen[(seat, athlete)] = drop
+        }
+        else => {
+          _ = tasks.sleep(3s)
+          pass_time()
+        }
+      }
+
+      for seat, coach in seats {
+        var expected = List<Text>()
+        for edit run in runs {
+          some(some(threshold)) = chosen.get((seat, run.athlete)) else continue
+          is_unfinished = Clock.now() - run.grew_at < 4s
+          if is_unfinished and run.reaches(threshold) and run.warned.add(seat) {
+            expected.push(run.athlete)
+          }
+        }
+
+        expect coach.warnings() == expected
+      }
     }
   }
 }
