@@ -1,7 +1,6 @@
 # Notes
 
 ## Open questions
-- **Should a coach be warned of a drop that's already past?** One who connects in mid-set, or lowers their threshold to less than the set has lost, gets no warning for that set, however much further it drops.
 - **Should a shutdown report what's unfinished?** It doesn't report open sets, or the repetitions that are still waiting for an owner.
 
 ## Rules that must always hold
@@ -10,7 +9,7 @@
 3. A set never mixes athletes or loads.
 4. No repetition that the broker accepted is lost, and none is counted twice.
 5. A coach gets what they asked for about the athletes they follow, and nothing about anyone else.
-6. A coach is warned when speed first drops their chosen amount below the set's best, and never for less.
+6. A coach who follows before a set is finished is warned if it reaches their threshold, and never for less.
 7. A slow or broken client doesn't hold up the rest of the gym.
 8. A coach who applies revisions as README.md says has each credited repetition in exactly one set, of one athlete and load.
 
@@ -19,7 +18,9 @@
 - An athlete who steps in to two racks in the same millisecond is credited on neither.
 - A set's mean speed is rounded to the nearest 0.001 m/s, with halves going up.
 - An unassigned repetition in the middle of a set isn't counted, and doesn't keep the set open.
-- A `DROP` that a late repetition brings about names the set's deepest fall, which may be a different repetition. Its percentage is rounded down.
+- A `DROP` that a late repetition brings about names the set's deepest fall in m/s if that reaches the threshold, and otherwise its deepest in percent. That may be a different repetition. So does a `DROP` for a finished set that grows after the coach followed.
+- A `DROP`'s percentage is rounded down.
+- The `DROP`s after a `FOLLOW` come in the order they were measured. Each names the first of its set's falls if several are exactly as deep.
 - If a repetition is both `contested` and `elsewhere`, either reason may be given.
 - `drop=20`, with no `%`, means 20 m/s.
 - A line that's cut off by a lost connection is ignored.

@@ -37,7 +37,7 @@ The first line is `SENSOR rack token`, `TABLET rack token` or `COACH token`. The
 |-|-|-|
 | Sensor | `REP start end speed` | One repetition, with its mean bar speed. |
 | Tablet | `STAY from until athlete load` | The athlete stepped in at `from` with this load, and was still there at `until`. |
-| Coach | `FOLLOW athlete option…` | Any of `reps`, `sets`, and one of `drop=20%` (1 to 99) or `drop=0.15` (m/s). It replaces any earlier choice for that athlete. |
+| Coach | `FOLLOW athlete option…` | Any of `reps`, `sets`, and one of `drop=20%` (1 to 99) or `drop=0.15` (m/s). It replaces any earlier choice for that athlete. A new threshold may bring warnings at once, as below. |
 | Coach | `UNFOLLOW athlete` | |
 | Coach | `UNASSIGNED on`, `UNASSIGNED off` | Whether to hear of unassigned repetitions, on any rack. It starts off, and the broker logs them either way. |
 
@@ -49,7 +49,7 @@ The first line is `SENSOR rack token`, `TABLET rack token` or `COACH token`. The
 | Line | When |
 |-|-|
 | `REP athlete= rack= load= start= end= speed= number=` | A repetition is credited. `number` is its place in the set, among those that have arrived. |
-| `DROP athlete= rack= load= start= end= speed= best= percent=` | A set first has a repetition that's at least the chosen amount slower than an earlier one. It's sent once for a set, to those who are following at that moment. |
+| `DROP athlete= rack= load= start= end= speed= best= percent=` | A set first has a repetition that's at least the chosen amount slower than an earlier one. A coach gets it once for a set, unless they change their threshold. |
 | `SET athlete= rack= load= start= end= reps= best= mean= last= revised= turn=` | A set has gained nothing for the rest time plus 2 s, or for just 2 s if another athlete or load has stepped in on the rack since its last repetition. `turn` is the `from` of the earliest turn that any of its repetitions was credited to. |
 | `UNASSIGNED rack= start= end= speed= reason=` | A repetition still has no clear owner 2 s after it arrived. |
 
@@ -65,6 +65,8 @@ If a late `STAY` settles the owner within the hour, the repetition is credited t
 **Sets.** A set is a run of repetitions by one athlete, on one rack and with one load, each starting no more than the rest time after the one before ends. It goes on across that athlete's own step-ins, so a tablet may restart with a new `from`, and several tablets may give different ones. It ends where, by the stays accepted so far, another athlete or load stepped in on the rack, or the athlete stepped in on another. A later `STAY` never splits a set, and a late repetition that falls inside one joins it.
 
 **Revisions.** A late repetition can lengthen a finished set or join two. The set is then sent again with `revised=true`. It replaces every earlier set with the same `athlete`, `rack` and `load` that lies between its `start` and `end`, inclusive, whatever that set's `turn` was.
+
+**Following in mid-set.** If a `FOLLOW` gives a threshold that the connection doesn't already have for that athlete, its `OK` is followed by a `DROP` for each of the athlete's unfinished sets that has reached it. That names the set's deepest fall so far, in percent or in m/s as the threshold is. A finished set gives none, unless it has grown since. If it grows later, the coach is warned then.
 
 ### Errors
 | Reply | Why |

@@ -121,7 +121,10 @@ fn leave(id: CoachId) {
 }
 
 pub fn Coach.apply(self, request: Request) {
-  shared_state.change(Shared, (broker, _) => broker.coaches.apply(@id, request))
+  shared_state.change(
+    Shared,
+    (broker, _) => broker.coaches.apply(@id, request, broker.gym, Clock.now()),
+  )
 }
 
 pub fn Coach.has_output(self) -> Bool {

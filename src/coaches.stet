@@ -3,6 +3,7 @@
 import shared_state { Queue, Table, Tx, Visitor }
 import tasks
 import ./events { Event }
+import ./gym { Gym }
 import ./interests { Interests, Notice, Request }
 import ./lines
 import ./quotas { max_coaches, max_outbox_lines }
@@ -44,10 +45,20 @@ pub fn Coaches.leave(edit self, id: CoachId) {
   @outboxes.remove(id)
 }
 
-// The reply goes through the outbox too, so it marks the place where the request took effect.
-pub fn Coaches.apply(edit self, id: CoachId, request: Request) {
-  reply = lines.reply_to(() => @interests.at_to_edit(id).apply(request))
-  @outboxes.at_to_edit(id).add(Frozen.of(reply))
+// The reply goes through the outbox too, so it marks the place where the request took effect. A new
+// threshold's warnings for the sets that have already reached it come straight after.
+pub fn Coaches.apply(edit self, id: CoachId, request: Request, gym: Gym, now: Moment) {
+  new_threshold = @interests.at(id).new_threshold(request)
+  edit outbox = @outboxes.at_to_edit(id)
+  @interests.at_to_edit(id).apply(request, now) catch refusal {
+    return outbox.add(Frozen.of(lines.refused(refusal)))
+  }
+
+  outbox.add(Frozen.of(lines.ok))
+  (athlete, threshold) = new_threshold else return
+  for (turn, fall) in gym.drops_so_far(athlete, threshold) {
+    outbox.add(Frozen.of(lines.notice(:drop(turn, fall))))
+  }
 }
 
 // The coach has asked for nothing about the event's athlete, or not for unassigned repetitions.

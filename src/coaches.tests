@@ -8,6 +8,8 @@ fn Coaches.tell(edit self, news: [Event]) {
   @publish(edit tx, news)
 }
 
+fn Coaches.ask(edit self, id: CoachId, request: Request) { @apply(id, request, Gym(15s), at(0)) }
+
 fn Coaches.admit(edit self) -> CoachId { @join() else panic("there's room") }
 
 fn lift_by(athlete: Str) -> Event {
@@ -21,9 +23,9 @@ test "a coach hears of an athlete between following and unfollowing" {
   coaches.tell([lift_by("ann")])
   expect not coaches.has_output(id)
 
-  coaches.apply(id, :follow("ann", Interest { reps: true }))
+  coaches.ask(id, :follow("ann", Interest { reps: true }))
   coaches.tell([lift_by("ann"), lift_by("bob")])
-  coaches.apply(id, :unfollow("ann"))
+  coaches.ask(id, :unfollow("ann"))
   coaches.tell([lift_by("ann")])
   expect coaches.take_output(id)
     == "OK\nREP athlete=ann rack=r1 load=100.00 start=1000 end=2000 speed=1.000 number=1\nOK\n"
@@ -33,7 +35,7 @@ test "only the coaches who ask hear of unassigned repetitions" {
   var coaches = Coaches()
   asker = coaches.admit()
   other = coaches.admit()
-  coaches.apply(asker, :want_unassigned(true))
+  coaches.ask(asker, :want_unassigned(true))
   coaches.tell([:unassigned("r1", rep_at(1, 2), :nobody)])
   expect coaches.take_output(asker)
     == "OK\nUNASSIGNED rack=r1 start=1000 end=2000 speed=1.000 reason=nobody\n"
@@ -43,7 +45,7 @@ test "only the coaches who ask hear of unassigned repetitions" {
 test "a coach who falls too far behind gets an unbroken run of lines, and then no more" {
   var coaches = Coaches()
   id = coaches.admit()
-  coaches.apply(id, :follow("ann", Interest { reps: true }))
+  coaches.ask(id, :follow("ann", Interest { reps: true }))
   coaches.tell(List.filled(max_outbox_lines, lift_by("ann")))
 
   var count = 0
@@ -66,9 +68,9 @@ test "a coach who leaves makes room for another" {
 test "a coach at the limit can't follow another athlete, but can change what they get" {
   var coaches = Coaches()
   id = coaches.admit()
-  for n in 0..1000 { coaches.apply(id, :follow("a{n}", Interest { reps: true })) }
+  for n in 0..1000 { coaches.ask(id, :follow("a{n}", Interest { reps: true })) }
   while coaches.has_output(id) { expect coaches.take_output(id) == "OK\n".repeat(100) }
-  for athlete in ["ann", "a0"] { coaches.apply(id, :follow(athlete, Interest { sets: true })) }
+  for athlete in ["ann", "a0"] { coaches.ask(id, :follow(athlete, Interest { sets: true })) }
   expect coaches.take_output(id) == "ERR full\nOK\n"
 }
 
@@ -176,19 +178,19 @@ test "each coach gets just the lines that they asked for, in order" (steps: List
     match step {
       :follow(seat, athlete, wish) => {
         edit model = models[Int(seat)]
-        coaches.apply(model.id, :follow(athlete.name, wish.interest()))
+        coaches.ask(model.id, :follow(athlete.name, wish.interest()))
         model.wishes[athlete] = wish
         model.unread += "OK\n"
       }
       :unfollow(seat, athlete) => {
         edit model = models[Int(seat)]
-        coaches.apply(model.id, :unfollow(athlete.name))
+        coaches.ask(model.id, :unfollow(athlete.name))
         _ = model.wishes.swap_remove(athlete)
         model.unread += "OK\n"
       }
       :want_unassigned(seat, is_wanted) => {
         edit model = models[Int(seat)]
-        coaches.apply(model.id, :want_unassigned(is_wanted))
+        coaches.ask(model.id, :want_unassigned(is_wanted))
         model.unassigned = is_wanted
         model.unread += "OK\n"
       }

@@ -105,18 +105,62 @@ pub fn deepest_falls(reps: [Rep]) -> List<Fall> {
   [by_speed, by_percent]
 }
 
-// A set's deepest falls before and after it gained a repetition.
-pub data Slowdown { before: List<Fall> = [], after: List<Fall> = [] }
+// Whether one fall is deeper than another in the threshold's own measure, with no rounding.
+fn Fall.is_deeper_than(self, other: Fall, threshold: Threshold) -> Bool {
+  match threshold {
+    :percent(_) => @speed_lost() * other.best.units > other.speed_lost() * @best.units
+    :speed(_) => @speed_lost() > other.speed_lost()
+  }
+}
 
-// Returns the fall to warn of, if the new repetition is what took the set past the threshold.
-pub fn Slowdown.crossing(self, threshold: Threshold) -> Fall? {
-  spec had_dropped = any fall in @before { is_drop(fall.best, fall.rep.speed, threshold) }
+// Returns the deepest of a set's falls that reach the threshold, or the first if several are as
+// deep.
+pub fn deepest_drop(reps: [Rep], threshold: Threshold) -> Fall? {
+  claim (result is not none) == has_drop(reps, threshold)
+  claim if result is some(fall) {
+    is_fall_in(reps, fall) and is_drop(fall.best, fall.rep.speed, threshold)
+  }
+
+  var best = (try reps.first()).speed, deepest: Fall? = none
+  for rep in reps {
+    best = max(best, rep.speed)
+    fall = Fall { rep, best }
+    if not fall.reaches(threshold) { continue }
+    if deepest is some(other) and not fall.is_deeper_than(other, threshold) { continue }
+    deepest = fall
+  }
+
+  deepest
+}
+
+// A fall in a set that a repetition has joined, and when that set was finished, if it was.
+pub data PastFall { fall: Fall, finished_at: Moment? = none }
+
+// A coach who chose their threshold after a set was finished has had no warning of it.
+pub fn was_watched(finished_at: Moment?, since: Moment) -> Bool {
+  time = finished_at else return true
+  since < time
+}
+
+// A set's deepest falls before and after it gained a repetition.
+pub data Slowdown { before: List<PastFall> = [], after: List<Fall> = [] }
+
+// Returns the fall to warn of, if the set is past the threshold and a coach who has had that
+// threshold since then hasn't been warned of any part of it.
+pub fn Slowdown.crossing(self, threshold: Threshold, since: Moment) -> Fall? {
+  spec was_warned = any past in @before {
+    was_watched(past.finished_at, since) and is_drop(past.fall.best, past.fall.rep.speed, threshold)
+  }
+
   spec has_dropped = any fall in @after { is_drop(fall.best, fall.rep.speed, threshold) }
-  claim (result is not none) == (has_dropped and not had_dropped)
+  claim (result is not none) == (has_dropped and not was_warned)
   claim if result is some(fall) {
     @after.has(fall) and is_drop(fall.best, fall.rep.speed, threshold)
   }
 
-  if @before.any(fall => fall.reaches(threshold)) { return none }
+  if @before.any(past => was_watched(past.finished_at, since) and past.fall.reaches(threshold)) {
+    return none
+  }
+
   @after.first_where(fall => fall.reaches(threshold))
 }

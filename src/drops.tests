@@ -1,12 +1,12 @@
-import ./samples { rep_at }
+import ./samples { at, rep_at }
 
 // Lifts a set in order, and returns the number of each repetition that brings a warning.
 fn warnings(speeds: [Speed], threshold: Threshold) -> List<Int> {
   var reps = List<Rep>(), numbers = List<Int>()
   for index, speed in speeds {
-    before = deepest_falls(reps)
+    before = deepest_falls(reps).map(fall => PastFall { fall })
     reps.push(rep_at(index, index + 1, speed))
-    if Slowdown { before, after: deepest_falls(reps) }.crossing(threshold) is some(fall) {
+    if Slowdown { before, after: deepest_falls(reps) }.crossing(threshold, at(0)) is some(fall) {
       expect fall.rep == reps[index]
       numbers.push(index + 1)
     }

@@ -2,6 +2,7 @@
 part proofs/gym
 
 import shared_state { Table, Visitor }
+import ./drops { Fall, Threshold }
 import ./events { Event }
 import ./lifting { Name, Refusal, Rep, Stay, Turn }
 import ./ownership { TurnsByAthlete }
@@ -252,6 +253,17 @@ fn list_turn(edit turns: TurnsByAthlete, turn: Turn) {
   }
 
   turns.get_or_insert(turn.athlete, []).push(turn)
+}
+
+// ## Catching a coach up
+
+// The deepest drop in each of the athlete's unfinished sets that has reached the threshold, in the
+// order they were measured.
+pub fn Gym.drops_so_far(self, athlete: Name, threshold: Threshold) -> List<(Turn, Fall)> {
+  var found = List<(Turn, Fall)>()
+  @racks.each((_, rack) => found.append(rack.drops_so_far(athlete, threshold)))
+  found.sort_by(((_, fall)) => fall.rep.start)
+  found
 }
 
 // ## Passing time

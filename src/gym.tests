@@ -226,7 +226,7 @@ test "a rack or an athlete with too many turns is refused another, but can finis
 
 fn warning_count(news: [Event], threshold: Threshold) -> Int {
   news.count(
-    event => event is :credited(credit) and credit.slowdown.crossing(threshold) is not none
+    event => event is :credited(credit) and credit.slowdown.crossing(threshold, at(0)) is not none
   )
 }
 
@@ -311,4 +311,30 @@ test "whatever one rack's tablet sends, its athletes can still lift on another" 
     _ = gym.report(stay_of("a{n}", start, start + 2, rack: "r2"))
     expect brief(gym.record_rep("r2", rep_at(start, start + 2), at(start))) == ["a{n} {start}"]
   }
+}
+
+test "a drop is found in each of an athlete's unfinished sets, on any rack, and in no other" {
+  var gym = Gym(15s)
+  sets: [(Name, Name, Int, Speed); 5] = [
+    ("ann", "r1", 0, 0.5),
+    ("ann", "r2", 100, 0.5),
+    ("ann", "r3", 60, 0.5),
+    ("ann", "r3", 80, 0.9),
+    ("bob", "r1", 60, 0.5),
+  ]
+  for (athlete, rack, start, speed) in sets {
+    _ = gym.report(stay_of(athlete, start, start + 3, rack: rack))
+    for rep in [rep_at(start, start + 1), rep_at(start + 2, start + 3, speed)] {
+      _ = gym.record_rep(rack, rep, at(if start == 0 { 3 } else { 103 }))
+    }
+  }
+
+  expect gym.tick(103) == ["set ann 100x2 0"]
+  found = gym.drops_so_far("ann", :percent(20))
+  expect found.map(((turn, fall)) => "{turn.rack} {fall.rep.start.seconds()}")
+    == ["r3 62", "r2 102"]
+
+  // The finished set counts again once it has grown.
+  _ = gym.report(stay_of("ann", 0, 9)) + gym.lift(4, now: 104)
+  expect gym.drops_so_far("ann", :percent(20)).size == 3
 }

@@ -9,11 +9,21 @@ import ./sets { Credit, Summary }
 // What a coach wants to hear about one athlete.
 pub data Interest { reps: Bool = false, sets: Bool = false, drop: Threshold? = none }
 
-pub data Interests { athletes: Map<Name, Interest> = Map(), unassigned: Bool = false }
+// `since` is when the coach last chose a different threshold for the athlete.
+pub data Following { interest: Interest, since: Moment }
+
+pub data Interests { athletes: Map<Name, Following> = Map(), unassigned: Bool = false }
 
 pub type Request = follow(Name, Interest) | unfollow(Name) | want_unassigned(Bool)
 
-pub fn Interests.apply(edit self, request: Request) {
+// Returns the threshold that a request gives, unless the coach already has it for that athlete.
+pub fn Interests.new_threshold(self, request: Request) -> (Name, Threshold)? {
+  :follow(athlete, interest) = request else return none
+  if interest.drop == @athletes.get(athlete)?.interest.drop { return none }
+  (athlete, try interest.drop)
+}
+
+pub fn Interests.apply(edit self, request: Request, now: Moment) {
   // A request changes just what it names, and one that's refused changes nothing.
   spec before = old self
   claim fails
@@ -24,7 +34,10 @@ pub fn Interests.apply(edit self, request: Request) {
   claim if succeeds {
     every name: Name {
       @athletes.get(name) == match request {
-        :follow(athlete, interest) if athlete == name => some(interest)
+        :follow(athlete, interest) if athlete == name => match before.athletes.get(name) {
+          some(was) if was.interest.drop == interest.drop => some(Following { ..was, interest })
+          else => some(Following { interest, since: now })
+        }
         :unfollow(athlete) if athlete == name => none
         else => before.athletes.get(name)
       }
@@ -38,7 +51,9 @@ pub fn Interests.apply(edit self, request: Request) {
     :follow(athlete, interest) => {
       is_full = @athletes.size >= quotas.max_athletes_per_coach
       if is_full and not @athletes.has(athlete) { fail Refusal.full }
-      @athletes[athlete] = interest
+      edit following = @athletes.get_or_insert(athlete, Following { interest, since: now })
+      if following.interest.drop != interest.drop { following.since = now }
+      following.interest = interest
     }
     :unfollow(athlete) => _ = @athletes.swap_remove(athlete)
     :want_unassigned(is_wanted) => @unassigned = is_wanted
@@ -54,10 +69,11 @@ pub type Notice =
 
 spec fn Interests.asks_for(self, notice: Notice) -> Bool {
   match notice {
-    :rep(credit) => @athletes.get(credit.turn.athlete) is some(interest) and interest.reps
-    :set(set) => @athletes.get(set.turn.athlete) is some(interest) and interest.sets
-    :drop(turn, fall) => @athletes.get(turn.athlete) is some(interest)
-      and interest.drop is some(threshold)
+    :rep(credit) =>
+      @athletes.get(credit.turn.athlete) is some(following) and following.interest.reps
+    :set(set) => @athletes.get(set.turn.athlete) is some(following) and following.interest.sets
+    :drop(turn, fall) => @athletes.get(turn.athlete) is some(following)
+      and following.interest.drop is some(threshold)
       and drops.is_drop(fall.best, fall.rep.speed, threshold)
     :unassigned(_, _, _) => @unassigned
   }
@@ -73,8 +89,9 @@ pub fn Interests.notices(self, event: Event) -> List<Notice> {
   }
 
   claim if event is :credited(credit)
-      and @athletes.get(credit.turn.athlete)?.drop is some(threshold)
-      and credit.slowdown.crossing(threshold) is some(fall) {
+      and @athletes.get(credit.turn.athlete) is some(following)
+      and following.interest.drop is some(threshold)
+      and credit.slowdown.crossing(threshold, following.since) is some(fall) {
     result.has(:drop(credit.turn, fall))
   }
 
@@ -88,31 +105,33 @@ pub fn Interests.notices(self, event: Event) -> List<Notice> {
     }
   }
 
-  // Each notice is sent once, and a warning only at the moment that the threshold is crossed.
+  // Each notice is sent once, and a warning only if the coach has had none for that set.
   claim every notice in result { result.count(each => each == notice) == 1 }
   claim every notice in result {
     if notice is :drop(turn, fall) {
       event is :credited(credit)
         and credit.turn == turn
-        and @athletes.get(turn.athlete)?.drop is some(threshold)
-        and credit.slowdown.crossing(threshold) == fall
+        and @athletes.get(turn.athlete) is some(following)
+        and following.interest.drop is some(threshold)
+        and credit.slowdown.crossing(threshold, following.since) == fall
     }
   }
 
   match event {
     :credited(credit) => {
-      interest = @athletes.get(credit.turn.athlete) else return []
+      Following { interest, since } = @athletes.get(credit.turn.athlete) else return []
       var notices = List<Notice>()
       if interest.reps { notices.push(:rep(credit)) }
-      if interest.drop is some(threshold) and credit.slowdown.crossing(threshold) is some(fall) {
+      if interest.drop is some(threshold)
+          and credit.slowdown.crossing(threshold, since) is some(fall) {
         notices.push(:drop(credit.turn, fall))
       }
 
       notices
     }
     :finished(set) => {
-      interest = @athletes.get(set.turn.athlete) else return []
-      if interest.sets { [:set(set)] } else { [] }
+      following = @athletes.get(set.turn.athlete) else return []
+      if following.interest.sets { [:set(set)] } else { [] }
     }
     :unassigned(rack, rep, doubt) => if @unassigned { [:unassigned(rack, rep, doubt)] } else { [] }
   }

@@ -13,10 +13,14 @@ pub const too_slow = "BYE too_slow\n"
 pub const no_room = "BYE full\n"
 pub const shutdown = "BYE shutdown\n"
 
+pub const ok = "OK\n"
+
+pub fn refused(refusal: Refusal) -> Text { "ERR {refusal.name}\n" }
+
 // Runs a command, and returns the reply.
 pub fn reply_to(command: fn() fails Refusal) -> Text {
-  command() catch refusal { return "ERR {refusal.name}\n" }
-  "OK\n"
+  command() catch refusal { return refused(refusal) }
+  ok
 }
 
 pub fn notice(notice: Notice) -> Text {

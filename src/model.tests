@@ -183,7 +183,7 @@ fn Model.settle(edit self, now: Moment) -> List<Text> {
 fn describe_credits(news: [Event]) -> List<Text> {
   news.filter_map(event => {
     :credited(credit) = event else return none
-    warnings = thresholds.map(each => credit.slowdown.crossing(each) is not none)
+    warnings = thresholds.map(each => credit.slowdown.crossing(each, Moment.epoch()) is not none)
     "{credit.turn} {credit.rep} {credit.number} {warnings}"
   })
 }

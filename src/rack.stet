@@ -2,6 +2,7 @@
 // be late or out of order.
 part proofs/rack
 
+import ./drops { Fall, Threshold }
 import ./events { Event }
 import ./lifting { Name, Refusal, Rep, Stay, Turn }
 import ./ownership { Doubt, TurnsByAthlete }
@@ -283,6 +284,10 @@ fn Rack.judge_again(
   }
 
   news
+}
+
+pub fn Rack.drops_so_far(self, athlete: Name, threshold: Threshold) -> List<(Turn, Fall)> {
+  sets.drops_so_far(@sets, athlete, threshold)
 }
 
 // ## Passing time

@@ -2,8 +2,8 @@
 // late one can lengthen a set, or fill the gap between two and join them.
 part proofs/sets
 
-import ./drops { Fall, Slowdown, Threshold }
-import ./lifting { MetersPerSecond, Rep, Speed, Turn }
+import ./drops { Fall, PastFall, Slowdown, Threshold }
+import ./lifting { MetersPerSecond, Name, Rep, Speed, Turn }
 import ./ownership { Visit }
 import ./window
 
@@ -12,8 +12,8 @@ pub type LiftSet {
   pub readonly turn: Turn,        // the earliest of those
   pub readonly reps: List<Rep>,   // in the order they were measured
   pub readonly grew_at: Moment?,  // when its newest repetition arrived, or none once it's reported
-  // whether coaches have heard of any part of it as a finished set
-  pub readonly was_reported: Bool,
+  // when coaches last heard of any part of it as a finished set
+  pub readonly reported_at: Moment?,
 } where not reps.is_empty()
   claim every later in 0..@reps.size {
     every earlier in 0..later { @reps[earlier].end <= @reps[later].end }
@@ -32,6 +32,16 @@ pub data Summary {
 }
 
 fn LiftSet.last_rep(self) -> Rep { @reps[@reps.size - 1] }
+
+fn LiftSet.finished_at(self) -> Moment? {
+  if @grew_at is none { @reported_at } else { none }
+}
+
+// A coach who has had this threshold since then has been warned of the set.
+spec fn LiftSet.has_warned(self, threshold: Threshold, since: Moment) -> Bool {
+  drops.has_drop(@reps, threshold)
+    and not (@grew_at is none and @reported_at is some(time) and time <= since)
+}
 
 // `rest` is the longest pause in a set, from the end of one repetition to the start of the next.
 fn LiftSet.reaches(self, turn: Turn, rep: Rep, visit: Visit, rest: Duration) -> Bool {
@@ -161,8 +171,9 @@ pub fn add(
 
   claim sets.last() is some(grown)
     and grown.grew_at == now
-    and grown.was_reported
-      == any set in old sets { set.is_near(turn, rep, visit, rest) and set.was_reported }
+    and (grown.reported_at is not none) == any set in old sets {
+      set.is_near(turn, rep, visit, rest) and set.reported_at is not none
+    }
 
   // The set that grew comes last, with its repetitions in order.
   claim sets.last() is some(grown)
@@ -179,14 +190,17 @@ pub fn add(
       set.is_near(turn, rep, visit, rest) and set.turn == grown.turn
     })
 
-  // A threshold is crossed exactly when that set has such a drop, and none of its parts had.
+  // A coach is warned exactly when that set has their drop, and they were warned of none of its
+  // parts.
   claim sets.last() is some(grown) and every threshold: Threshold {
-    is_new = every set in old sets {
-      not (set.is_near(turn, rep, visit, rest) and drops.has_drop(set.reps, threshold))
-    }
+    every since: Moment {
+      is_new = every set in old sets {
+        not (set.is_near(turn, rep, visit, rest) and set.has_warned(threshold, since))
+      }
 
-    (result.slowdown.crossing(threshold) is not none)
-      == (is_new and drops.has_drop(grown.reps, threshold))
+      (result.slowdown.crossing(threshold, since) is not none)
+        == (is_new and drops.has_drop(grown.reps, threshold))
+    }
   }
 
   joined = take_near(edit sets, turn, rep, visit, rest)
@@ -198,7 +212,7 @@ pub fn add(
     turn: Turn { ..turn, from: earliest_step_in(joined, turn) },
     reps,
     grew_at: now,
-    was_reported: joined.any(set => set.was_reported),
+    reported_at: joined.filter_map(set => set.reported_at).max(),
   }
 
   sets.push(grown)
@@ -266,21 +280,37 @@ spec fn is_merged(reps: [Rep], parts: [LiftSet], rep: Rep) -> Bool {
 
 fn slowdown_between(parts: [LiftSet], whole: [Rep]) -> Slowdown {
   claim every threshold: Threshold {
-    is_new = every part in parts { not drops.has_drop(part.reps, threshold) }
-    (result.crossing(threshold) is not none) == (is_new and drops.has_drop(whole, threshold))
+    every since: Moment {
+      is_new = every part in parts { not part.has_warned(threshold, since) }
+      (result.crossing(threshold, since) is not none)
+        == (is_new and drops.has_drop(whole, threshold))
+    }
   }
 
-  var before = List<Fall>()
+  var before = List<PastFall>()
   for index, part in parts {
     invariant every threshold: Threshold {
-      (any done in parts[..index] { drops.has_drop(done.reps, threshold) })
-        == any fall in before { drops.is_drop(fall.best, fall.rep.speed, threshold) }
+      every since: Moment {
+        (any done in parts[..index] { done.has_warned(threshold, since) }) == any past in before {
+          drops.was_watched(past.finished_at, since)
+            and drops.is_drop(past.fall.best, past.fall.rep.speed, threshold)
+        }
+      }
     }
 
-    before.append(drops.deepest_falls(part.reps))
+    finished_at = part.finished_at()
+    before.append(drops.deepest_falls(part.reps).map(fall => PastFall { fall, finished_at }))
   }
 
   Slowdown { before, after: drops.deepest_falls(whole) }
+}
+
+// Returns the deepest drop in each of an athlete's unfinished sets that has reached the threshold.
+pub fn drops_so_far(sets: [LiftSet], athlete: Name, threshold: Threshold) -> List<(Turn, Fall)> {
+  sets.filter_map(set => {
+    if set.grew_at is none or set.turn.athlete != athlete { return none }
+    (copy set.turn, try drops.deepest_drop(set.reps, threshold))
+  })
 }
 
 // How long a set is held open for a repetition that's on its way.
@@ -320,7 +350,7 @@ pub fn finish_due(
   claim every index, set in old sets {
     if set.is_due(latest_turns, rest, now) {
       sets[index].grew_at is none
-        and sets[index].was_reported
+        and sets[index].reported_at == now
         and any summary in result { summary.describes(set) }
     } else {
       sets[index] == set
@@ -329,7 +359,7 @@ pub fn finish_due(
 
   var summaries = List<Summary>()
   for edit set in sets {
-    if set.is_due(latest_turns, rest, now) { summaries.push(set.finish()) }
+    if set.is_due(latest_turns, rest, now) { summaries.push(set.finish(now)) }
   }
 
   summaries
@@ -357,14 +387,14 @@ pub spec fn Summary.describes(self, set: LiftSet) -> Bool {
     and @start == first.start
     and @end == last.end
     and @last == last.speed
-    and @is_revised == set.was_reported
+    and @is_revised == (set.reported_at is not none)
     and is_best
     and is_mean
 }
 
-fn LiftSet.finish(edit self) -> Summary {
+fn LiftSet.finish(edit self, now: Moment) -> Summary {
   claim result.describes(old self)
-  claim @turn == old @turn and @reps == old @reps and @grew_at is none and @was_reported
+  claim @turn == old @turn and @reps == old @reps and @grew_at is none and @reported_at == now
 
   speeds = @reps.map(rep => rep.speed)
   summary = Summary {
@@ -375,10 +405,10 @@ fn LiftSet.finish(edit self) -> Summary {
     best: speeds.max() else panic("a set is never empty"),
     mean: speeds.sum(speed => speed).div(speeds.size, :half_up),
     last: @last_rep().speed,
-    is_revised: @was_reported,
+    is_revised: @reported_at is not none,
   }
 
   @grew_at = none
-  @was_reported = true
+  @reported_at = now
   summary
 }
