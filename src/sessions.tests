@@ -1,6 +1,6 @@
 // Scenes of one athlete's session, as her coach sees it. Times are in milliseconds after a moment
 // ten minutes ago, both in the steps and in the lines that are heard.
-import server/scenarios { wait }
+import server/scenarios { send_sigterm, wait }
 import ./scenes { open_coach, open_rack, report, send, with_server }
 
 with scenarios
@@ -215,5 +215,23 @@ test "a coach who came after a set was reported is warned if the set goes on" {
     expect session.heard("lee")
       == ["DROP {ann} start=20000 end=24000 speed=0.200 best=0.800 percent=75"]
     expect session.heard("kim") == []
+  })
+}
+
+test "a shutdown first reports the unfinished set, and the repetition that's waiting" {
+  with_session(session => {
+    follow_everything("kim")
+    session.stay(0, 10_000)
+    session.lift(1000, 2000, "0.8")
+    session.lift(4000, 5000, "0.7")
+    session.lift(11_000, 12_000, "0.6")
+    send_sigterm()
+    expect session.heard("kim") == [
+      "REP {ann} start=1000 end=2000 speed=0.800 number=1",
+      "REP {ann} start=4000 end=5000 speed=0.700 number=2",
+      "UNASSIGNED rack=r1 start=11000 end=12000 speed=0.600 reason=nobody",
+      "SET {ann} start=1000 end=5000 reps=2 best=0.800 mean=0.750 last=0.700 revised=false turn=0",
+      "BYE shutdown",
+    ]
   })
 }
