@@ -1,8 +1,5 @@
 # Notes
 
-## Open questions
-- **Should a shutdown report what's unfinished?** It doesn't report open sets, or the repetitions that are still waiting for an owner.
-
 ## Rules that must always hold
 1. A repetition goes to whoever held the rack when it was measured, however late it arrives.
 2. Nobody is credited by guesswork. A repetition with no clear owner is reported as unassigned.
@@ -12,6 +9,7 @@
 6. A coach who follows before a set is finished is warned if it reaches their threshold, and never for less.
 7. A slow or broken client doesn't hold up the rest of the gym.
 8. A coach who applies revisions as README.md says has each credited repetition in exactly one set, of one athlete and load.
+9. An orderly shutdown leaves no accepted repetition unreported.
 
 ## Other rules
 - A step-in that's reported late, and came during a credited repetition, ends the set after that repetition.

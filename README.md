@@ -81,6 +81,9 @@ If a late `STAY` settles the owner within the hour, the repetition is credited t
 
 The broker may also close a connection with `BYE shutdown`, `BYE full` (it takes 500 coaches) or `BYE too_slow` (a coach is 20,000 lines behind). A client that leaves its output stuck for a minute, or stops that long in mid-line, is dropped without a word.
 
+### Shutting down
+On SIGTERM or SIGINT, the broker answers devices for about another 0.3 s, and then gives them `BYE shutdown` in place of a reply. It reports every unfinished set and every waiting repetition to the coaches who asked for them, and then sends each `BYE shutdown`. It exits within 4 s, so a coach who hasn't read their lines by then misses them. 500 coaches who each want 5,000 last reports take about 3 s.
+
 ## Limits
 - **A reading is a whole repetition.** The broker doesn't look for repetitions in raw samples.
 - **A credit is never taken back.** A repetition is judged on the stays that have been accepted. A later one that contradicts them counts only against the repetitions that aren't credited yet.

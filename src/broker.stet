@@ -8,13 +8,17 @@ import ./events { Event }
 import ./gym { Gym }
 import ./interests { Request }
 import ./lifting { Name, Refusal, Rep, Stay }
+import ./sets { Scope }
 
 const tick_interval = 250ms
 const forget_interval = 1m
 
 pub shared port Shared = SharedState<Broker>
 
-pub type Broker { gym: Gym, coaches: Coaches }
+// While the broker is closing, it takes no more from devices, and reports all that's unfinished.
+type Phase = open | closing | closed
+
+pub type Broker { gym: Gym, coaches: Coaches, phase: Phase = :open }
 
 fn Broker.visit_tables(edit self, edit visitor: Visitor) {
   @gym.visit_tables(edit visitor)
@@ -76,9 +80,11 @@ fn isolate(work: concurrent fn()) {
 // Each rack or athlete gets a change of its own, so that the timer needs little memory, and a
 // change that fails doesn't hold back the others.
 fn pass_time() {
-  for rack in pick(Gym.racks_with_news) {
-    isolate(() => change_gym((gym, now) => gym.pass_time(rack, now)))
-  }
+  for rack in pick((gym, now) => gym.racks_with_news(now, :due)) { report(rack, :due) }
+}
+
+fn report(rack: Name, scope: Scope) {
+  isolate(() => change_gym((gym, now) => gym.pass_time(rack, now, scope)))
 }
 
 fn forget() {
@@ -107,6 +113,32 @@ fn pick(names: pure fn(Gym, Moment) -> List<Name>) -> List<Name> {
   shared_state.read(Shared, broker => names(broker.gym, now))
 }
 
+// ## Closing
+
+// Reports every unfinished set and waiting repetition, and then lets the coaches go.
+pub fn close() {
+  enter(:closing)
+  for rack in pick((gym, now) => gym.racks_with_news(now, :everything)) {
+    report(rack, :everything)
+
+    // Coaches are sent each rack's lines before the next, or their outboxes could overflow.
+    if not tasks.yield_now() { break }
+  }
+
+  enter(:closed)
+}
+
+fn enter(phase: Phase) {
+  isolate(() => shared_state.change(Shared, (broker, tx) => {
+    broker.phase = phase
+    broker.coaches.wake_all(edit tx)
+  }))
+}
+
+pub fn is_open() -> Bool { shared_state.read(Shared, broker => broker.phase is :open) }
+
+pub fn is_closed() -> Bool { shared_state.read(Shared, broker => broker.phase is :closed) }
+
 // ## Coaches
 
 // However a coach's connection ends, dropping this removes their subscriptions and outbox.
@@ -130,6 +162,9 @@ pub fn Coach.apply(self, request: Request) {
 pub fn Coach.has_output(self) -> Bool {
   shared_state.read(Shared, broker => broker.coaches.has_output(@id))
 }
+
+// Whether the coach's connection has anything to send, if only its goodbye.
+pub fn Coach.has_news(self) -> Bool { @has_output() or is_closed() }
 
 pub fn Coach.take_output(self) -> Text? {
   shared_state.change(Shared, (broker, _) => broker.coaches.take_output(@id))

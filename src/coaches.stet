@@ -31,6 +31,10 @@ pub fn Coaches.visit_tables(edit self, edit visitor: Visitor) {
 // Woken when the coach's outbox gains a line.
 pub fn output_signal(id: CoachId) -> tasks.Notify { output_added.derive(Int(id)) }
 
+pub fn Coaches.wake_all(self, edit tx: Tx) {
+  for id in @outboxes.keys() { tx.wake_all(output_signal(id)) }
+}
+
 pub fn Coaches.join(edit self) -> CoachId? {
   if @interests.size() >= max_coaches { return none }
   @joined_count += 1

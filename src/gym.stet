@@ -8,6 +8,7 @@ import ./lifting { Name, Refusal, Rep, Stay, Turn }
 import ./ownership { TurnsByAthlete }
 import ./quotas
 import ./rack { Rack }
+import ./sets { Scope }
 import ./window
 
 type Racks = Table<Name, Rack>
@@ -269,25 +270,30 @@ pub fn Gym.drops_so_far(self, athlete: Name, threshold: Threshold) -> List<(Turn
 // ## Passing time
 
 // The racks for which `pass_time` has something to report.
-pub fn Gym.racks_with_news(self, now: Moment) -> List<Name> {
+pub fn Gym.racks_with_news(self, now: Moment, scope: Scope) -> List<Name> {
   claim every name: Name {
     if rack_in(@racks, name).is_overdue(now) { result.has(name) }
   }
 
-  @racks.keys_where((_, rack) => rack.has_news(now))
+  claim every name: Name {
+    if scope is :everything and not rack_in(@racks, name).owes_nothing() { result.has(name) }
+  }
+
+  @racks.keys_where((_, rack) => rack.has_news(now, scope))
 }
 
-pub fn Gym.pass_time(edit self, rack: Name, now: Moment) -> List<Event> {
+pub fn Gym.pass_time(edit self, rack: Name, now: Moment, scope: Scope) -> List<Event> {
   claim @reports == old @reports and @latest == old @latest
   claim @differs_only_on(rack, old self)
   spec before = rack_in(old @racks, rack)
   claim rack_in(@racks, rack).has_caught_up(before, result, now)
+  claim if scope is :everything { rack_in(@racks, rack).owes_nothing() }
 
   // Only what was owed is reported, and it's then no longer owed.
   claim every event in result { rack_in(@racks, rack).has_settled(before, event) }
 
   if not @racks.has(rack) { return [] }
-  @racks.at_to_edit(rack).pass_time(now)
+  @racks.at_to_edit(rack).pass_time(now, scope)
 }
 
 // ## Forgetting

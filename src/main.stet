@@ -29,7 +29,7 @@ fn main() {
       port => Console.line("listening on {address.line_with_port(port)}"),
       connection => talk.handle_connection(edit connection, tokens),
       talk.send_goodbye,
-      background: broker.keep_time,
+      background: () => _ = tasks.all(broker.keep_time, talk.close_on_shutdown),
     )
     if not has_listened { tasks.quit(1) }
   }

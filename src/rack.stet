@@ -7,7 +7,7 @@ import ./events { Event }
 import ./lifting { Name, Refusal, Rep, Stay, Turn }
 import ./ownership { Doubt, TurnsByAthlete }
 import ./quotas
-import ./sets { LiftSet }
+import ./sets { LiftSet, Scope }
 import ./window
 
 // How long a repetition waits for the tablet before it's reported as unassigned.
@@ -67,6 +67,10 @@ pub spec fn Rack.knows(self, rep: Rep) -> Bool {
 pub spec fn Rack.owes(self, rep: Rep) -> Bool {
   (any waiting in @unowned { waiting.rep == rep and waiting.report_at is not none })
     or sets.is_open(@sets, rep)
+}
+
+pub spec fn Rack.owes_nothing(self) -> Bool {
+  every rep: Rep { not @owes(rep) }
 }
 
 // The repetition isn't new, or else it overlaps no other and there's room for it.
@@ -292,7 +296,9 @@ pub fn Rack.drops_so_far(self, athlete: Name, threshold: Threshold) -> List<(Tur
 
 // ## Passing time
 
-fn Unowned.is_due(self, now: Moment) -> Bool { @report_at is some(due) and due <= now }
+fn Unowned.is_due(self, now: Moment, scope: Scope) -> Bool {
+  @report_at is some(due) and (scope is :everything or due <= now)
+}
 
 // The latest turn, and the latest with another athlete or load. If a set has been followed by a
 // turn that differs from its own, it has been followed by one of these that does.
@@ -325,11 +331,13 @@ pub spec fn Rack.agrees_on(self, rep: Rep, other: Rack) -> Bool {
 }
 
 // Whether `pass_time` would report anything.
-pub fn Rack.has_news(self, now: Moment) -> Bool {
+pub fn Rack.has_news(self, now: Moment, scope: Scope) -> Bool {
   claim if @is_overdue(now) { result }
+  claim if scope is :everything and not @owes_nothing() { result }
 
   latest = @latest_turns()
-  @unowned.any(waiting => waiting.is_due(now)) or @sets.any(set => set.is_due(latest, @rest, now))
+  @unowned.any(waiting => waiting.is_due(now, scope))
+    or @sets.any(set => set.is_due(latest, @rest, now, scope))
 }
 
 // Nothing is overdue, and a repetition has stopped being owed only if an event reports it. The rack
@@ -356,15 +364,16 @@ pub spec fn Rack.has_settled(self, before: Rack, event: Event) -> Bool {
 }
 
 // Reports the repetitions that have waited long enough for an owner, and the sets that are
-// finished.
-pub fn Rack.pass_time(edit self, now: Moment) -> List<Event> {
+// finished. For a shutdown, the scope is everything, and nothing waits any longer.
+pub fn Rack.pass_time(edit self, now: Moment, scope: Scope) -> List<Event> {
   claim @has_caught_up(old self, result, now)
+  claim if scope is :everything { @owes_nothing() }
   claim every event in result { @has_settled(old self, event) }
 
   proof keeps_each_in_one_place(self)
   proof summaries_differ(self)
-  unassigned = report_due(edit @unowned, @name, now)
-  summaries = sets.finish_due(edit @sets, @latest_turns(), @rest, now)
+  unassigned = report_due(edit @unowned, @name, now, scope)
+  summaries = sets.finish_due(edit @sets, @latest_turns(), @rest, now, scope)
 
   // Taking one kind of event at a time keeps the proof quick.
   prove every event in unassigned { @has_settled(old self, event) }
@@ -383,11 +392,11 @@ pub fn Rack.pass_time(edit self, now: Moment) -> List<Event> {
   unassigned + summaries.map(summary => Event.finished(summary))
 }
 
-fn report_due(edit unowned: List<Unowned>, rack: Name, now: Moment) -> List<Event> {
+fn report_due(edit unowned: List<Unowned>, rack: Name, now: Moment, scope: Scope) -> List<Event> {
   claim unowned.size == (old unowned).size
-  claim result.size == (old unowned).count(waiting => waiting.is_due(now))
+  claim result.size == (old unowned).count(waiting => waiting.is_due(now, scope))
   claim every index, waiting in old unowned {
-    if waiting.is_due(now) {
+    if waiting.is_due(now, scope) {
       unowned[index] == Unowned { ..waiting, report_at: none }
         and result.has(:unassigned(rack, waiting.rep, waiting.doubt))
     } else {
@@ -397,13 +406,13 @@ fn report_due(edit unowned: List<Unowned>, rack: Name, now: Moment) -> List<Even
 
   claim every event in result {
     any waiting in old unowned {
-      waiting.is_due(now) and event == :unassigned(rack, waiting.rep, waiting.doubt)
+      waiting.is_due(now, scope) and event == :unassigned(rack, waiting.rep, waiting.doubt)
     }
   }
 
   var news = List<Event>()
   for edit waiting in unowned {
-    if not waiting.is_due(now) { continue }
+    if not waiting.is_due(now, scope) { continue }
     waiting.report_at = none
     news.push(:unassigned(rack, waiting.rep, waiting.doubt))
   }

@@ -316,13 +316,22 @@ pub fn drops_so_far(sets: [LiftSet], athlete: Name, threshold: Threshold) -> Lis
 // How long a set is held open for a repetition that's on its way.
 const grace = 2s
 
+// Which of the things that coaches are owed should be reported.
+pub type Scope = due | everything
+
 // A set is finished when nothing has been added for a whole rest, or sooner if the rack has gone on
 // to another athlete or load. Going by arrival keeps a slow sensor's set from being reported piece
 // by piece.
-pub fn LiftSet.is_due(self, latest_turns: [Turn], rest: Duration, now: Moment) -> Bool {
+pub fn LiftSet.is_due(
+  self,
+  latest_turns: [Turn],
+  rest: Duration,
+  now: Moment,
+  scope: Scope,
+) -> Bool {
   grew_at = @grew_at else return false
   is_over = latest_turns.any(turn => turn.from >= @last_rep().end and turn.differs_from(@turn))
-  now >= grew_at + if is_over { grace } else { rest + grace }
+  scope is :everything or now >= grew_at + if is_over { grace } else { rest + grace }
 }
 
 // Whether a repetition that can still be judged could join the set.
@@ -336,19 +345,20 @@ pub fn finish_due(
   latest_turns: [Turn],
   rest: Duration,
   now: Moment,
+  scope: Scope,
 ) -> List<Summary> {
   claim have_same_reps(sets, old sets)
 
   // Each set that's due gets one summary, and the others are left alone.
-  claim result.size == (old sets).count(set => set.is_due(latest_turns, rest, now))
+  claim result.size == (old sets).count(set => set.is_due(latest_turns, rest, now, scope))
   claim every summary in result {
     any set in old sets {
-      set.is_due(latest_turns, rest, now) and summary.describes(set)
+      set.is_due(latest_turns, rest, now, scope) and summary.describes(set)
     }
   }
 
   claim every index, set in old sets {
-    if set.is_due(latest_turns, rest, now) {
+    if set.is_due(latest_turns, rest, now, scope) {
       sets[index].grew_at is none
         and sets[index].reported_at == now
         and any summary in result { summary.describes(set) }
@@ -359,7 +369,7 @@ pub fn finish_due(
 
   var summaries = List<Summary>()
   for edit set in sets {
-    if set.is_due(latest_turns, rest, now) { summaries.push(set.finish(now)) }
+    if set.is_due(latest_turns, rest, now, scope) { summaries.push(set.finish(now)) }
   }
 
   summaries

@@ -1,7 +1,7 @@
 // Scenes in which the broker is stopped while it still has something to report.
 import random
 import tasks
-import server/scenarios { checkpoint, send_sigterm, wait, write_bytes }
+import server/scenarios { checkpoint, close, send_sigterm, wait, write_bytes }
 import ./scenes { lift, open_coach, open_rack, receive, report, send, with_server }
 
 with scenarios
@@ -58,4 +58,71 @@ fn lift_until_stopped(rack: Str, t: Int, pause: Duration) -> Int {
   }
 
   6
+}
+
+test "a coach who is stuck or in mid-line holds up neither the other coaches nor the exit" {
+  with_server(() => {
+    t = open_rack("r1")
+    for coach in ["stuck", "halfway", "kim"] { open_coach(coach, ["FOLLOW ann sets"]) }
+    open_coach("lee", ["FOLLOW bob sets"])
+    expect write_bytes("stuck", "UNFOLLOW a\n".repeat(24_000), 0s).bytes().is_empty()
+    expect send("halfway", "UNFOLLOW an") == ""
+    report("r1", t, t + 1000, "ann 100")
+    lift("r1", t, "0.5")
+
+    since = checkpoint()
+    _ = tasks.all(send_sigterm, () => {
+      _ = tasks.sleep(500ms)
+      for coach in ["kim", "halfway"] {
+        [set, "BYE shutdown"] = receive(coach).lines() else panic("{coach} missed the set")
+        expect set.starts_with("SET athlete=ann ")
+      }
+
+      expect receive("lee") == "BYE shutdown\n"
+    })
+
+    expect since.exit_codes() == [0]
+    expect checkpoint().at - since.at <= 4000
+  })
+}
+
+test "a line that's finished early in a shutdown is accepted, and a later one gets no reply" {
+  with_server(() => {
+    t = open_rack("r1")
+    expect send("r1 sensor", "REP {t} {t + 1000}") == ""
+    since = checkpoint()
+    _ = tasks.all(send_sigterm, () => {
+      _ = tasks.sleep(100ms)
+      expect send("r1 sensor", " 0.5\nREP {t + 2000} {t + 3000}") == "OK\n"
+      _ = tasks.sleep(500ms)
+      expect send("r1 sensor", " 0.5\n") == "BYE shutdown\n"
+    })
+
+    expect since.log_lines().count(line => line.contains("unassigned on")) == 1
+  })
+}
+
+test "a shutdown logs a waiting repetition, even if nobody is connected" {
+  with_server(() => {
+    t = open_rack("r1")
+    lift("r1", t, "0.5")
+    for device in ["r1 sensor", "r1 tablet"] { close(device) }
+    since = checkpoint()
+    send_sigterm()
+    expect since.was_logged("unassigned on r1 at {Moment.from_ms(t)}: nobody")
+  })
+}
+
+test "a coach who has been quiet for long stays connected, and doesn't delay a shutdown" {
+  with_server(() => {
+    open_coach("kim", ["FOLLOW ann sets"])
+    wait(3m)
+    expect send("kim", "UNFOLLOW an") == ""
+    wait(55s)
+    expect send("kim", "n\n") == "OK\n"
+    since = checkpoint()
+    send_sigterm()
+    expect checkpoint().at - since.at < 1000
+    expect receive("kim") == "BYE shutdown\n"
+  })
 }

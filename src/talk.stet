@@ -1,8 +1,10 @@
 // Handles one connection: it reads each line, has the broker act on it, and replies.
 import net
+import tasks
 import server/auth_throttle
 import server/config
-import server/listener { Connection }
+import server/http
+import server/listener { Connection, EndReason }
 import ./broker
 import ./coaches
 import ./lifting { Name }
@@ -12,6 +14,9 @@ import ./requests
 const max_line_size = 512
 
 pub const options: listener.Options = listener.Options { shutdown_timeout: 4s, read_timeout: 60s }
+
+// How long a shutdown goes on answering what devices have already sent.
+const last_call = 250ms
 
 pub fn handle_connection(edit connection: Connection, tokens: config.Tokens) {
   greeting = next_line(edit connection)
@@ -38,8 +43,22 @@ fn next_line(edit connection: Connection) -> Text {
   connection.read_line(max_line_size).utf8_lossy()
 }
 
+// Once the broker is closing, nobody would hear of what a device sends. So it gets no reply, which
+// tells it to send that again.
+fn next_report(edit connection: Connection) -> Text {
+  line = next_line(edit connection)
+  if not broker.is_open() { end_for_shutdown(edit connection) }
+  line
+}
+
+fn end_for_shutdown(edit connection: Connection) {
+  connection.flush()
+  connection.mark_idle()
+  fail EndReason.draining
+}
+
 fn serve_sensor(edit connection: Connection, rack: Name) {
-  while requests.parse_rep(next_line(edit connection)) is some(rep) {
+  while requests.parse_rep(next_report(edit connection)) is some(rep) {
     connection.send(lines.reply_to(() => broker.record_rep(rack, rep)))
   }
 
@@ -47,7 +66,7 @@ fn serve_sensor(edit connection: Connection, rack: Name) {
 }
 
 fn serve_tablet(edit connection: Connection, rack: Name) {
-  while requests.parse_stay(next_line(edit connection), rack) is some(stay) {
+  while requests.parse_stay(next_report(edit connection), rack) is some(stay) {
     connection.send(lines.reply_to(() => broker.record_stay(stay)))
   }
 
@@ -62,14 +81,29 @@ fn serve_coach(edit connection: Connection) {
       connection.send(coach.take_output() else return connection.send(lines.too_slow))
     }
 
-    connection.mark_idle()
-    line = connection.read_line_or(max_line_size, signal, () => coach.has_output()) else continue
+    if broker.is_closed() { end_for_shutdown(edit connection) }
+
+    // A coach is never marked idle, or a shutdown would close them before the last reports.
+    if connection.wait_for_input_or(signal, forever, () => coach.has_news()) is not :input {
+      continue
+    }
+
+    line = connection.read_line_or(max_line_size, signal, () => coach.has_news()) else continue
     request = requests.parse_request(line.utf8_lossy()) else return connection.send(lines.bad_line)
     coach.apply(request)
   }
 }
 
-pub fn send_goodbye(socket: net.Conn, reason: listener.EndReason) {
+// The shutdown waits for this even if no client is left, since unassigned repetitions are logged.
+pub fn close_on_shutdown() {
+  http.finish_before_shutdown(() => {
+    while not listener.is_draining() and tasks.sleep(100ms) is :woke {}
+    _ = tasks.sleep(last_call)
+    broker.close()
+  })
+}
+
+pub fn send_goodbye(socket: net.Conn, reason: EndReason) {
   match reason {
     :full => _ = Net.write(socket, lines.no_room)
     :draining => _ = Net.write(socket, lines.shutdown)

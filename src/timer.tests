@@ -4,7 +4,7 @@ import ./gym { Gym }
 
 pub fn tick(edit gym: Gym, now: Moment) -> List<Event> {
   var news = List<Event>()
-  for rack in gym.racks_with_news(now) { news.append(gym.pass_time(rack, now)) }
+  for rack in gym.racks_with_news(now, :due) { news.append(gym.pass_time(rack, now, :due)) }
   news
 }
 

@@ -145,9 +145,28 @@ def broken_rack():
     flood.join()
 
 
+def largest_shutdown(process):
+    """There are more last reports than an outbox holds, and one coach reads none of them."""
+    stalled, reader = (Client("coach").send("UNASSIGNED on") for _ in range(2))
+    sensors = [Client("sensor", f"{n:064}") for n in range(500)]
+    lines = []
+    listener = threading.Thread(target=lambda: lines.extend(reader.input))
+    listener.start()
+    for sensor in sensors:
+        sensor.send(*reps(reader.time - 600_000, 100))
+
+    process.terminate()
+    assert process.wait(5) == 0
+    listener.join()
+    assert lines.pop() == "BYE shutdown\n"
+    assert len(lines) == len(set(lines)) == 500 * 100
+
+
 _, most_files = resource.getrlimit(resource.RLIMIT_NOFILE)
 resource.setrlimit(resource.RLIMIT_NOFILE, (min(most_files, 8192), most_files))
 if __name__ == "__main__":
     for scenario in (every_rack_at_once, largest_backlog, most_turns, stalled_coach, broken_rack):
         with broker(scenario.__name__):
             scenario()
+    with broker("largest_shutdown") as running:
+        largest_shutdown(running)
