@@ -113,16 +113,15 @@ spec fn Gym.has_room_for_turn(self, turn: Turn) -> Bool {
     and (turns_of(turn.athlete, @turns).size < 4000 or ownership.is_listed(turn, @turns))
 }
 
-// Every event credits a repetition on this rack to its clear owner's athlete and load, going by all
-// that tablets have ever reported.
+// Every event credits a repetition on this rack to its clear owner's latest turn, going by all that
+// tablets have ever reported.
 spec fn Gym.justifies(self, rack: Name, news: [Event]) -> Bool {
   every event in news {
     event is :credited(credit)
       and credit.turn.rack == rack
-      and (@latest - credit.rep.start > 1h or any report in @reports {
-        credit.turn.is_like(report.turn)
-          and ownership.is_rightful_owner(report.turn, credit.rep, @reports)
-      })
+      and (@latest - credit.rep.start > 1h
+        or (ownership.is_rightful_owner(credit.turn, credit.rep, @reports)
+          and ownership.is_latest(credit.turn, credit.rep, @reports)))
   }
 }
 
@@ -261,8 +260,29 @@ fn list_turn(edit turns: TurnsByAthlete, turn: Turn) {
 // The deepest drop in each of the athlete's unfinished sets that has reached the threshold, in the
 // order they were measured.
 pub fn Gym.drops_so_far(self, athlete: Name, threshold: Threshold) -> List<(Turn, Fall)> {
+  // No such set is missed, and there's no warning for any other.
+  claim every name: Name {
+    rack_in(@racks, name).is_covered_by(result, athlete, threshold)
+  }
+
+  claim every warning in result {
+    any name: Name { rack_in(@racks, name).calls_for(warning, athlete, threshold) }
+  }
+
   var found = List<(Turn, Fall)>()
-  @racks.each((_, rack) => found.append(rack.drops_so_far(athlete, threshold)))
+  names = @rack_names()
+  for index, name in names {
+    invariant every done in names[..index] {
+      rack_in(@racks, done).is_covered_by(found, athlete, threshold)
+    }
+
+    invariant every warning in found {
+      any done in names { rack_in(@racks, done).calls_for(warning, athlete, threshold) }
+    }
+
+    found.append(@racks.at(name).drops_so_far(athlete, threshold))
+  }
+
   found.sort_by(((_, fall)) => fall.rep.start)
   found
 }

@@ -19,6 +19,11 @@ pub fn Rep.overlaps(self, other: Rep) -> Bool {
   @start < other.end and other.start < @end
 }
 
+// For the claims: they're the same repetition, or one is over before the other begins.
+pub spec fn Rep.is_clear_of(self, other: Rep) -> Bool {
+  self == other or @end <= other.start or other.end <= @start
+}
+
 // An athlete stepped in to a rack with this load on the bar. Changing the load starts a new turn.
 pub data Turn { athlete: Name, rack: Name, load: Load, from: Moment }
 

@@ -39,6 +39,15 @@ spec fn is_vouched_for(turn: Turn, rep: Rep, stays: [Stay]) -> Bool {
   }
 }
 
+// No later turn on its rack is vouched for throughout the repetition.
+pub spec fn is_latest(turn: Turn, rep: Rep, stays: [Stay]) -> Bool {
+  every stay in stays {
+    if stay.turn.rack == turn.rack and stay.turn.from <= rep.start and stay.until >= rep.end {
+      stay.turn.from <= turn.from
+    }
+  }
+}
+
 spec fn has_no_rival(turn: Turn, rep: Rep, stays: [Stay]) -> Bool {
   every stay in stays {
     if stay.turn.from < rep.end and (stay.until > rep.start or stay.turn.from >= turn.from) {
@@ -107,11 +116,7 @@ pub fn judge(rep: Rep, stays: [Stay], turns: TurnsByAthlete) -> Verdict {
   }
 
   // Of two turns that both cover it, it goes to the later one.
-  claim if result is :owned(turn) {
-    every stay in stays {
-      stay.turn.from <= turn.from or not is_vouched_for(stay.turn, rep, stays)
-    }
-  }
+  claim if result is :owned(turn) { is_latest(turn, rep, stays) }
 
   claim if result is :unclear(doubt) { doubt.applies(rep, stays, turns) }
 
@@ -159,7 +164,32 @@ pub fn Visit.has(self, rep: Rep) -> Bool {
   not is_too_early and not is_too_late
 }
 
+// The rule, for the claims: between the starts of the two repetitions, another athlete or load
+// stepped in on the rack, or the athlete stepped in on another.
+pub spec fn is_interrupted(
+  turn: Turn,
+  rep: Rep,
+  other: Rep,
+  stays: [Stay],
+  turns: TurnsByAthlete,
+) -> Bool {
+  (any stay in stays {
+    (stay.turn.athlete != turn.athlete or stay.turn.load != turn.load)
+      and lies_between(stay.turn.from, rep, other)
+  })
+    or (turns.get(turn.athlete) is some(own_turns)
+      and any own in own_turns { own.rack != turn.rack and lies_between(own.from, rep, other) })
+}
+
+pub spec fn lies_between(time: Moment, rep: Rep, other: Rep) -> Bool {
+  (rep.start < time) != (other.start < time)
+}
+
 pub fn visit_around(rep: Rep, owner: Turn, stays: [Stay], turns: TurnsByAthlete) -> Visit {
+  claim every other: Rep {
+    result.has(other) == not is_interrupted(owner, rep, other, stays, turns)
+  }
+
   var visit = Visit {}
   for stay in stays {
     if stay.turn.differs_from(owner) { visit.cut_at(stay.turn.from, rep) }

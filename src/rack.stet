@@ -31,6 +31,13 @@ pub type Rack {
     times_waiting(@unowned, rep) + sets.times_held(@sets, rep) <= 1
   }
 
+  // No two of them overlap.
+  claim every rep: Rep {
+    every other: Rep {
+      if @knows(rep) and @knows(other) { rep.is_clear_of(other) }
+    }
+  }
+
   // No turn lasts over an hour, which is what makes it safe to forget one.
   claim every stay in @stays {
     stay.turn.rack == @name and stay.until - stay.turn.from <= 1h
@@ -82,14 +89,13 @@ pub spec fn Rack.has_place_for(self, rep: Rep) -> Bool {
   @knows(rep) or (is_free and @rep_total() < 5000)
 }
 
-// Every credit among the events has a clear owner's athlete and load, going by this rack's stays.
+// Every credit among the events goes to the clear owner, going by this rack's stays. Of two turns
+// that both cover the repetition, that's the later one.
 spec fn Rack.justifies(self, news: [Event], turns: TurnsByAthlete) -> Bool {
   every event in news {
     if event is :credited(credit) {
-      any stay in @stays {
-        credit.turn.is_like(stay.turn)
-          and ownership.is_clear_owner(stay.turn, credit.rep, @stays, turns)
-      }
+      ownership.is_clear_owner(credit.turn, credit.rep, @stays, turns)
+        and ownership.is_latest(credit.turn, credit.rep, @stays)
     }
   }
 }
@@ -290,7 +296,37 @@ fn Rack.judge_again(
   news
 }
 
+// ## Catching a coach up
+
+// Each of the athlete's unfinished sets that has reached the threshold has a warning.
+pub spec fn Rack.is_covered_by(
+  self,
+  warnings: [(Turn, Fall)],
+  athlete: Name,
+  threshold: Threshold,
+) -> Bool {
+  every set in @sets {
+    if set.calls_for_warning(athlete, threshold) {
+      any warning in warnings { set.is_named_by(warning, threshold) }
+    }
+  }
+}
+
+pub spec fn Rack.calls_for(
+  self,
+  warning: (Turn, Fall),
+  athlete: Name,
+  threshold: Threshold,
+) -> Bool {
+  any set in @sets {
+    set.calls_for_warning(athlete, threshold) and set.is_named_by(warning, threshold)
+  }
+}
+
 pub fn Rack.drops_so_far(self, athlete: Name, threshold: Threshold) -> List<(Turn, Fall)> {
+  claim @is_covered_by(result, athlete, threshold)
+  claim every warning in result { @calls_for(warning, athlete, threshold) }
+
   sets.drops_so_far(@sets, athlete, threshold)
 }
 

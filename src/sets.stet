@@ -18,6 +18,9 @@ pub type LiftSet {
   claim every later in 0..@reps.size {
     every earlier in 0..later { @reps[earlier].end <= @reps[later].end }
   }
+  claim every rep in @reps {
+    every other in @reps { rep.is_clear_of(other) }
+  }
 
 // What coaches are told of a finished set.
 pub data Summary {
@@ -45,6 +48,10 @@ spec fn LiftSet.has_warned(self, threshold: Threshold, since: Moment) -> Bool {
 
 // `rest` is the longest pause in a set, from the end of one repetition to the start of the next.
 fn LiftSet.reaches(self, turn: Turn, rep: Rep, visit: Visit, rest: Duration) -> Bool {
+  claim if visit.has(rep) and every each in @reps { each.is_clear_of(rep) } {
+    result == @is_near(turn, rep, visit, rest)
+  }
+
   first = @reps[0]
   last = @last_rep()
   is_close = if rep.end < first.end {
@@ -131,7 +138,11 @@ pub fn add(
   rest: Duration,
   now: Moment,
 ) -> Credit {
-  proved require are_grouped(sets, rest)
+  proved require are_grouped(sets, rest) and visit.has(rep)
+  proved require every each: Rep {
+    if any set in sets { set.reps.has(each) } { each != rep and each.is_clear_of(rep) }
+  }
+
   claim are_grouped(sets, rest)
   claim result.turn == turn and result.rep == rep
 
@@ -209,20 +220,32 @@ pub fn add(
   number = reps.count(each => each.end <= rep.end)
   slowdown = slowdown_between(joined, reps)
   grown = LiftSet {
-    turn: Turn { ..turn, from: earliest_step_in(joined, turn) },
+    turn: earliest_turn(joined, turn),
     reps,
     grew_at: now,
-    reported_at: joined.filter_map(set => set.reported_at).max(),
+    reported_at: last_report(joined),
+  }
+
+  prove every set in sets { are_apart(grown, set) and are_apart(set, grown) } by {
+    merging_keeps_apart(joined, turn, rep, visit, grown, set, rest)
   }
 
   sets.push(grown)
   Credit { turn, rep, number, slowdown }
 }
 
-fn earliest_step_in(parts: [LiftSet], turn: Turn) -> Moment {
-  var from = turn.from
-  for part in parts { from = min(from, part.turn.from) }
-  from
+fn earliest_turn(parts: [LiftSet], turn: Turn) -> Turn {
+  claim result == turn or any part in parts { part.turn == result }
+  claim result.from <= turn.from and every part in parts { result.from <= part.turn.from }
+
+  earliest = parts.min_by(part => part.turn.from)?.turn else return turn
+  if earliest.from < turn.from { earliest } else { turn }
+}
+
+fn last_report(parts: [LiftSet]) -> Moment? {
+  claim (result is not none) == any part in parts { part.reported_at is not none }
+
+  parts.filter_map(part => part.reported_at).max()
 }
 
 // Removes the sets that a repetition joins, and returns them.
@@ -233,7 +256,10 @@ fn take_near(
   visit: Visit,
   rest: Duration,
 ) -> List<LiftSet> {
-  proved require every set in sets { is_unbroken(set.reps, rest) }
+  proved require visit.has(rep) and every set in sets {
+    every each in set.reps { each.is_clear_of(rep) }
+  }
+
   claim every set in result { (old sets).has(set) and set.is_near(turn, rep, visit, rest) }
   claim every set in sets {
     (old sets).has(set) and not set.is_near(turn, rep, visit, rest)
@@ -305,8 +331,30 @@ fn slowdown_between(parts: [LiftSet], whole: [Rep]) -> Slowdown {
   Slowdown { before, after: drops.deepest_falls(whole) }
 }
 
+// The set is the athlete's, is unfinished, and has reached the threshold.
+pub spec fn LiftSet.calls_for_warning(self, athlete: Name, threshold: Threshold) -> Bool {
+  @turn.athlete == athlete and @grew_at is not none and drops.has_drop(@reps, threshold)
+}
+
+pub spec fn LiftSet.is_named_by(self, warning: (Turn, Fall), threshold: Threshold) -> Bool {
+  (turn, fall) = warning
+  turn == @turn and @reps.has(fall.rep) and drops.is_drop(fall.best, fall.rep.speed, threshold)
+}
+
 // Returns the deepest drop in each of an athlete's unfinished sets that has reached the threshold.
 pub fn drops_so_far(sets: [LiftSet], athlete: Name, threshold: Threshold) -> List<(Turn, Fall)> {
+  claim every set in sets {
+    if set.calls_for_warning(athlete, threshold) {
+      any found in result { set.is_named_by(found, threshold) }
+    }
+  }
+
+  claim every found in result {
+    any set in sets {
+      set.calls_for_warning(athlete, threshold) and set.is_named_by(found, threshold)
+    }
+  }
+
   sets.filter_map(set => {
     if set.grew_at is none or set.turn.athlete != athlete { return none }
     (copy set.turn, try drops.deepest_drop(set.reps, threshold))
