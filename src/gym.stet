@@ -52,6 +52,9 @@ pub type Gym {
     }
   }
 
+  // Two sets of an athlete, rack and load are within a rest only where a step-in came between them.
+  claim every name: Name { parts_only_at_step_ins(rack_in(@racks, name), @reports) }
+
   // No credit is withdrawn or moved, and no repetition is dropped, until it's over an hour old.
   claim every method {
     every name: Name {
@@ -91,6 +94,21 @@ spec fn rack_in(racks: Racks, name: Name) -> Rack { racks.get(name) else rack.em
 
 spec fn turns_of(athlete: Name, turns: TurnsByAthlete) -> [Turn] {
   if turns.get(athlete) is some(own_turns) { own_turns } else { [] }
+}
+
+spec fn parts_only_at_step_ins(rack: Rack, reports: [Stay]) -> Bool {
+  every turn: Turn {
+    every rep: Rep {
+      every other: Rep {
+        if rack.has_parted(turn, rep, other) {
+          any report in reports {
+            ownership.interrupts(report.turn, turn)
+              and ownership.lies_between(report.turn.from, rep, other)
+          }
+        }
+      }
+    }
+  }
 }
 
 spec fn differ_in_one_row<V: Copy + Owned>(rows: Table<Name, V>, before: Table<Name, V>) -> Bool {
@@ -215,6 +233,16 @@ pub fn Gym.record_stay(edit self, stay: Stay, now: Moment) -> List<Event> {
     @reports,
     @latest,
   )
+  prove every name: Name { parts_only_at_step_ins(rack_in(@racks, name), @reports) } by {
+    step_ins_were_reported(
+      rack_in(@racks, name),
+      rack_in(before, name),
+      old @turns,
+      old @reports,
+      stay,
+    )
+  }
+
   news
 }
 

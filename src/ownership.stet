@@ -181,6 +181,11 @@ pub spec fn is_interrupted(
       and any own in own_turns { own.rack != turn.rack and lies_between(own.from, rep, other) })
 }
 
+// Of a step-in on any rack: it has the turn's rack or its athlete, but isn't like it.
+pub spec fn interrupts(step_in: Turn, turn: Turn) -> Bool {
+  (step_in.rack == turn.rack or step_in.athlete == turn.athlete) and not step_in.is_like(turn)
+}
+
 pub spec fn lies_between(time: Moment, rep: Rep, other: Rep) -> Bool {
   (rep.start < time) != (other.start < time)
 }

@@ -118,6 +118,36 @@ pub spec fn Rack.announces(self, before: Rack, news: [Event]) -> Bool {
     }
 }
 
+pub spec fn Rack.has_parted(self, turn: Turn, rep: Rep, other: Rep) -> Bool {
+  sets.are_parted(@sets, turn, rep, other, @rest)
+}
+
+// No set has been split since `before`. A new one has been begun within a rest of another that's
+// like it only where a step-in came between them.
+pub spec fn Rack.keeps_sets_whole(self, before: Rack, turns: TurnsByAthlete) -> Bool {
+  every rep: Rep {
+    every other: Rep {
+      (sets.are_together(@sets, rep, other) or not sets.are_together(before.sets, rep, other))
+        and every turn: Turn {
+          if @has_parted(turn, rep, other) {
+            before.has_parted(turn, rep, other)
+              or ownership.is_interrupted(turn, rep, other, @stays, turns)
+          }
+        }
+    }
+  }
+}
+
+pub spec fn Rack.parts_no_more_than(self, before: Rack) -> Bool {
+  every turn: Turn {
+    every rep: Rep {
+      every other: Rep {
+        if @has_parted(turn, rep, other) { before.has_parted(turn, rep, other) }
+      }
+    }
+  }
+}
+
 // If `before` had the repetition, so has this rack, and any credit for it stands.
 pub spec fn Rack.still_has(self, rep: Rep, before: Rack) -> Bool {
   (@knows(rep) or not before.knows(rep)) and every turn: Turn {
@@ -131,6 +161,7 @@ pub spec fn Rack.still_has(self, rep: Rep, before: Rack) -> Bool {
 pub fn Rack.record_rep(edit self, rep: Rep, turns: TurnsByAthlete, now: Moment) -> List<Event> {
   claim succeeds == (old self).has_place_for(rep)
   claim if succeeds { @justifies(result, turns) and @announces(old self, result) }
+  claim @keeps_sets_whole(old self, turns)
   claim @name == old @name and @stays == old @stays
 
   // An accepted repetition is kept, and counted once however often it's sent.
@@ -184,6 +215,7 @@ pub fn Rack.record_stay(edit self, stay: Stay, turns: TurnsByAthlete, now: Momen
     == ((old @stays).size < 2000 or any known in old @stays { known.turn == stay.turn })
   claim if fails { identical(self, old self) }
   claim if succeeds { @justifies(result, turns) and @announces(old self, result) }
+  claim @keeps_sets_whole(old self, turns)
   claim @name == old @name
 
   // The stay is kept, along with all that was reported before, and nothing is made up.
@@ -228,6 +260,7 @@ fn Rack.judge_again(
   now: Moment,
 ) -> List<Event> {
   claim @justifies(result, turns) and @announces(old self, result)
+  claim @keeps_sets_whole(old self, turns)
   claim @name == old @name and @stays == old @stays
   claim @rep_total() == (old self).rep_total()
   claim every rep: Rep { @knows(rep) == (old self).knows(rep) }
@@ -260,6 +293,7 @@ fn Rack.judge_again(
       every rep in set.reps { @has_credited(set.turn, rep) }
     }
 
+    invariant @keeps_sets_whole(before, turns)
     invariant every done in all_waiting[..index] {
       sets.is_open(@sets, done.rep)
         or any kept in @unowned { kept.rep == done.rep and kept.report_at == done.report_at }
@@ -403,6 +437,7 @@ pub spec fn Rack.has_settled(self, before: Rack, event: Event) -> Bool {
 // finished. For a shutdown, the scope is everything, and nothing waits any longer.
 pub fn Rack.pass_time(edit self, now: Moment, scope: Scope) -> List<Event> {
   claim @has_caught_up(old self, result, now)
+  claim @parts_no_more_than(old self)
   claim if scope is :everything { @owes_nothing() }
   claim every event in result { @has_settled(old self, event) }
 
@@ -472,6 +507,7 @@ pub spec fn Rack.has_forgotten(self, before: Rack, now: Moment) -> Bool {
 // Drops what can no longer matter. Anything that's still to be reported is kept.
 pub fn Rack.forget(edit self, now: Moment) {
   claim @has_forgotten(old self, now)
+  claim @parts_no_more_than(old self)
 
   proof keeps_each_in_one_place(self)
   @stays.retain(stay => window.keeps_turn(stay.turn, now))

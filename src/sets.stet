@@ -120,6 +120,21 @@ pub spec fn holds(sets: [LiftSet], turn: Turn, rep: Rep) -> Bool {
   }
 }
 
+pub spec fn are_together(sets: [LiftSet], rep: Rep, other: Rep) -> Bool {
+  any set in sets { set.reps.has(rep) and set.reps.has(other) }
+}
+
+// Two repetitions with this turn's athlete, rack and load are within a rest, but in different sets.
+pub spec fn are_parted(sets: [LiftSet], turn: Turn, rep: Rep, other: Rep, rest: Duration) -> Bool {
+  are_within(rep, other, rest)
+    and (any set in sets {
+      set.turn.is_like(turn) and set.reps.has(rep) and not set.reps.has(other)
+    })
+    and any set in sets {
+      set.turn.is_like(turn) and set.reps.has(other) and not set.reps.has(rep)
+    }
+}
+
 // The repetition is in a set that has yet to be reported as it stands.
 pub spec fn is_open(sets: [LiftSet], rep: Rep) -> Bool {
   any set in sets { set.reps.has(rep) and set.grew_at is not none }
@@ -174,6 +189,25 @@ pub fn add(
 
   claim every set in old sets { set.is_near(turn, rep, visit, rest) or sets.has(set) }
   claim every set in sets[..sets.size - 1] { (old sets).has(set) }
+
+  // No set is split, and the repetition is parted only from those that are outside its visit.
+  claim every one: Rep {
+    every other: Rep {
+      if are_together(old sets, one, other) { are_together(sets, one, other) }
+    }
+  }
+
+  claim every owner: Turn {
+    every one: Rep {
+      every other: Rep {
+        if are_parted(sets, owner, one, other, rest) {
+          are_parted(old sets, owner, one, other, rest)
+            or (owner.is_like(turn)
+              and ((one == rep and not visit.has(other)) or (other == rep and not visit.has(one))))
+        }
+      }
+    }
+  }
 
   // The grown set has yet to be reported, and it's a revision if any part of it has been.
   claim is_open(sets, rep) and every each: Rep {

@@ -53,3 +53,23 @@ proof fn judges_as_reports_do(
     }
   }
 }
+
+// A step-in that a rack goes by is one that a tablet reported.
+proof fn step_ins_were_reported(
+  rack: Rack,
+  before: Rack,
+  turns: TurnsByAthlete,
+  reports: [Stay],
+  stay: Stay,
+) {
+  require parts_only_at_step_ins(before, reports)
+  require rack == before or rack.keeps_sets_whole(before, turns)
+  require every each in rack.stays { each == stay or reports.has(each) }
+  require every athlete: Name {
+    every turn in turns_of(athlete, turns) {
+      turn.athlete == athlete and any report in reports { report.turn == turn }
+    }
+  }
+
+  claim parts_only_at_step_ins(rack, reports + [stay])
+}
