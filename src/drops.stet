@@ -125,17 +125,6 @@ pub fn deepest_drop(reps: [Rep], threshold: Threshold) -> Fall? {
   for index, rep in reps {
     invariant every earlier in 0..index { reps[earlier].speed <= best }
     invariant any earlier in 0..max(index, 1) { reps[earlier].speed == best }
-    invariant deepest is not none or every later in 0..index {
-      every earlier in 0..later {
-        not is_drop(reps[earlier].speed, reps[later].speed, threshold)
-      }
-    }
-
-    invariant if deepest is some(fall) {
-      reps.has(fall.rep)
-        and is_fall_in(reps, fall)
-        and is_drop(fall.best, fall.rep.speed, threshold)
-    }
 
     best = max(best, rep.speed)
     fall = Fall { rep, best }

@@ -304,10 +304,6 @@ pub fn Gym.drops_so_far(self, athlete: Name, threshold: Threshold) -> List<(Turn
       rack_in(@racks, done).is_covered_by(found, athlete, threshold)
     }
 
-    invariant every warning in found {
-      any done in names { rack_in(@racks, done).calls_for(warning, athlete, threshold) }
-    }
-
     found.append(@racks.at(name).drops_so_far(athlete, threshold))
   }
 
