@@ -101,7 +101,7 @@ On SIGTERM or SIGINT, the broker answers devices for about another 0.3 s, and th
 These hold whatever the broker is sent, and in whatever order.
 
 **Owners**
-- A repetition is credited only with the athlete and load of a clear owner, as defined above, going by every `STAY` that has been accepted so far, on any rack. Forgetting old ones makes no difference. It's never credited if it overlaps another athlete's reported time on that rack.
+- A repetition is credited only to the turn of a clear owner, and to the latest if several cover it, going by every `STAY` that has been accepted so far, on any rack. Forgetting old ones makes no difference. It's never credited if it overlaps another athlete's reported time on that rack.
 - No repetition from the last hour is left waiting once it has a clear owner.
 - A credit is announced once, and stands until the repetition is forgotten.
 - When a repetition is judged unclear, the reason is true. That it's still true 2 s later, when it's reported, is only tested.
@@ -110,28 +110,35 @@ These hold whatever the broker is sent, and in whatever order.
 - A `REP` or a `STAY` is accepted unless it meets one of the limits under Errors. Which error it then gets is only tested.
 - A rack keeps each accepted repetition just once, however often it's sent, and makes none up.
 - Each one stays due until it has been reported, as unassigned or in a finished set. The timer's list of racks has every one that's overdue. Its step for a rack reports only what's due, and leaves nothing overdue there. The exact times are only tested, and so is that nothing falls due again without cause.
+- A shutdown's list of racks has every one with anything unreported, and its step for a rack leaves nothing unreported there.
 - A repetition is forgotten only after it has been reported, and once it's too old to be accepted again.
+- The lists for forgetting have every rack, and every athlete with a turn that's over two hours old. The loop takes a step for each name on a list, and the steps drop just those turns. That the broker pairs each list with its step, every minute, is only tested.
 - No change to the gym alters more than one rack and one athlete's turns, which is what keeps the timer going when memory is short.
 
 **Sets and drops**
-- A repetition goes into a set of the turn that it's credited to, and so of one athlete and one load. A turn's sets split exactly where the pause between two repetitions is longer than the rest time. Which of the athlete's turns it's credited to is only tested.
+- A repetition goes into a set of its own athlete, rack and load, whose turn is then the earliest of the repetition's and those of the sets that it joined.
+- No set has a pause of more than the rest time, and no `REP` or `STAY` splits one.
+- Two sets of one athlete, rack and load never interleave, so a revision's start and end take in no other. They're within a rest of each other only where a step-in that ends a set was reported between them. That a set does end at each such step-in is only tested.
 - A finished set is reported with its own athlete, load, start, end, count, best, mean and last.
-- For any threshold, adding a repetition to a set signals a drop exactly when the set now has one and none of its parts had. That the rack passes the signal on, and which repetition it names, are only tested.
+- For any threshold, adding a repetition to a set signals a drop exactly when the set now has one and none of its parts had. A part that was finished before the coach chose that threshold doesn't count. That the rack passes the signal on, and which repetition it names, are only tested.
+- For a new threshold, the gym finds a drop in each of the athlete's unfinished sets that has reached it, and in no other. That it's the deepest, and is sent once and only for a new threshold, is only tested.
 
 **Coaches**
 - A request changes just the subscription that it names.
 - The notices picked for a coach are those that their subscription asks for, once each, and none is made up.
 - A coach's outbox is untouched by news that's all about athletes they don't follow.
 
-**Where the proofs stop.** They begin with a parsed command and the time, and end with events and notices. They don't cover the code that reads and writes lines, hands the gym's events to the coaches, or runs the timer. They say nothing of a call that panics, whose change is dropped, or of a restart. If the broker's clock is set back, they cover only repetitions that are within an hour of the latest time that it showed.
+**Where the proofs stop.** They begin with a parsed command and the time, and end with events and notices. They don't cover the code that reads and writes lines, hands the gym's events to the coaches, or runs the timer and the shutdown, except as said above. They say nothing of a call that panics, whose change is dropped, or of a restart. If the broker's clock is set back, they cover only repetitions that are within an hour of the latest time that it showed.
 
 ## What's only tested
 - When sets finish and unassigned repetitions are reported, their reasons, the errors, each repetition's `number`, and what a coach knows after revisions. These are compared with a plain model, on random late and contradictory reports.
-- That a set stays whole, with one warning, when several tablets watch it.
+- That a set stays whole, with one warning, when several tablets watch it or its athlete steps in again, and that it's kept for as long as a late repetition could join it.
+- That a coach is warned once of each set, whenever they follow or change their threshold. This is compared with a plain model of two coaches.
+- That a shutdown reports every accepted repetition, whenever it comes, and that a stuck coach holds up neither the others nor the exit.
 - That each notice reaches its coach's outbox, in order and rightly written. This is compared with a plain model of three coaches.
 - Reading lines, tokens and the limit on guessing them, `--rest`, the timer, races and shutdown, on a simulated network.
 - That a slow or broken client holds up nobody else: each role that stops reading, stops in mid-line or sends a bad line, and a tablet that uses up its rack's turns.
-- Real sockets at full size: 500 racks with 500 coaches, the largest backlog, a coach who stops reading, and a rack that floods the broker with contradictory stays. Crediting the largest backlog, 5,000 repetitions in one set, pauses the broker for about 0.3 s, or 1.3 s if all 500 coaches follow that athlete. Each line of the worst flood pauses it for about 0.3 s, and others are served in between.
+- Real sockets at full size: 500 racks with 500 coaches, the largest backlog, a coach who stops reading, a rack that floods the broker with contradictory stays, and a shutdown with up to 50,000 last reports. Crediting the largest backlog, 5,000 repetitions in one set, pauses the broker for about 0.3 s, or 1.3 s if all 500 coaches follow that athlete. Each line of the worst flood pauses it for about 0.3 s, and others are served in between. A new threshold looks through every set, which takes about 1 ms for 200,000.
 - That sets are still reported once memory is full, by slow/full_memory.py, which is run by hand. That close to the limit, a device may lose its connection in place of getting `ERR full`.
 
 ## The source

@@ -398,7 +398,7 @@ pub fn drops_so_far(sets: [LiftSet], athlete: Name, threshold: Threshold) -> Lis
 // How long a set is held open for a repetition that's on its way.
 const grace = 2s
 
-// Which of the things that coaches are owed should be reported.
+// How much of what coaches are owed is to be reported. A shutdown reports everything.
 pub type Scope = due | everything
 
 // A set is finished when nothing has been added for a whole rest, or sooner if the rack has gone on
