@@ -1,21 +1,23 @@
 # Notes
 
 ## Rules that must always hold
-1. A repetition goes to whoever held the rack when it was measured, however late it arrives.
+1. A repetition that no correction covers goes to whoever held the rack when it was measured, however late it arrives.
 2. Nobody is credited by guesswork. A repetition with no clear owner is reported as unassigned.
 3. A set never mixes athletes or loads.
 4. No repetition that the broker accepted is lost, and none is counted twice.
 5. A coach gets what they asked for about the athletes they follow, and nothing about anyone else.
 6. A coach who follows before a set is finished is warned if it reaches their threshold, and never for less.
 7. A slow or broken client doesn't hold up the rest of the gym.
-8. A coach who applies revisions as README.md says has each credited repetition in exactly one set, of one athlete and load.
+8. A coach who applies `VOID` lines and revisions as README.md says has each credited repetition once, in one set of its present athlete and load, and no discarded one.
 9. An orderly shutdown leaves no accepted repetition unreported.
+10. A repetition has the owner that the last correction covering it gave, in whatever order the reports arrive. A correction changes no other repetition's owner.
+11. Only a correction takes a credit back, and only an `ASSIGN` brings back a discarded repetition.
 
 ## Other rules
 - A step-in that's reported late, and came during a credited repetition, ends the set after that repetition.
 - An athlete who steps in to two racks in the same millisecond is credited on neither.
 - A set's mean speed is rounded to the nearest 0.001 m/s, with halves going up.
-- An unassigned repetition in the middle of a set isn't counted, and doesn't keep the set open.
+- An unassigned or discarded repetition in the middle of a set isn't counted, and doesn't keep the set open.
 - A `DROP` that a late repetition brings about names the set's deepest fall in m/s if that reaches the threshold, and otherwise its deepest in percent. That may be a different repetition. So does a `DROP` for a finished set that grows after the coach followed.
 - A `DROP`'s percentage is rounded down.
 - The `DROP`s after a `FOLLOW` come in the order they were measured. Each names the first of its set's falls if several are exactly as deep.
@@ -24,3 +26,8 @@
 - A line that's cut off by a lost connection is ignored.
 - A rack may have several sensors or tablets connected at once. Their reports are pooled.
 - A `DROP` can come twice for what ends up as one set, if each part had its own before a late repetition joined them.
+- Repeating a rack's last correction doesn't count toward its 1,000, and is accepted even when they're used up.
+- A rack that has only had corrections counts toward the 500 for two hours.
+- A correction that takes repetitions from a set can join what's left to another set, if that leaves an assigned repetition next to it.
+- After a correction's `VOID` lines come the `REP` and `DROP` lines, a set at a time in the order the sets began. Its `UNASSIGNED` lines and any `SET`s that are due come last.
+- The wait for a corrected set's `SET` runs from the correction.
