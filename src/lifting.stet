@@ -41,10 +41,16 @@ pub fn Turn.is_like(self, other: Turn) -> Bool {
 // A tablet's word that a turn went on at least until then. It says nothing about any later time.
 pub data Stay { turn: Turn, until: Moment } where turn.from <= until
 
+// A coach's word on the repetitions in a span of one rack's time. It outranks every stay.
+pub data Correction { from: Moment, until: Moment, ruling: Ruling } where from <= until
+pub type Ruling = assign(athlete: Name, load: Load) | discard
+
+pub fn Correction.covers(self, rep: Rep) -> Bool { @from <= rep.start and rep.end <= @until }
+
 // Why a command wasn't carried out. The client is sent the case's name.
 pub type Refusal =
   | overlap   // The rack already has a different repetition at that time.
   | future    // The time is ahead of the broker's clock.
   | too_old   // The broker has forgotten that time.
-  | too_long  // The turn has gone on too long to be believed, and the athlete has to step in again.
+  | too_long  // The turn has gone on too long to be believed, or the correction spans too much.
   | full      // A quota or the broker's memory is used up.

@@ -10,6 +10,8 @@ pub const max_reps_per_rack = 5000
 pub const max_turns_per_rack = 2000
 pub const max_turns_per_athlete = 2 * max_turns_per_rack  // so that one rack can't use them all
 
+pub const max_corrections_per_rack = 1000  // in any two hours
+
 // A coach who is this many lines behind is disconnected, and so never misses one unawares. It has
 // room for all the lines that one rack's backlog can cause.
 pub const max_outbox_lines = 20_000

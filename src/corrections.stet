@@ -1,0 +1,33 @@
+// The corrections that coaches have made on one rack. They're kept, since a repetition that they
+// cover may be yet to arrive.
+import ./lifting { Correction, Refusal, Rep }
+import ./quotas
+import ./window
+
+data Accepted { correction: Correction, at: Moment }
+
+pub type Corrections { accepted: List<Accepted> = [] }  // in the order they were accepted
+
+pub fn Corrections.new() -> Corrections { Corrections {} }
+
+pub fn Corrections.is_empty(self) -> Bool { @accepted.is_empty() }
+
+// Returns the last correction that covers the repetition.
+pub fn Corrections.deciding(self, rep: Rep) -> Correction? {
+  @accepted.last_where(each => each.correction.covers(rep))?.correction
+}
+
+// A coach who reconnects may send their last correction again, which changes nothing.
+pub fn Corrections.add(edit self, correction: Correction, now: Moment) {
+  if @accepted.last()?.correction == correction { return }
+  recent_count = @accepted.count(each => window.keeps_correction(each.at, now))
+  if recent_count >= quotas.max_corrections_per_rack { fail Refusal.full }
+  @accepted.push(Accepted { correction, at: now })
+}
+
+// Only the first few go, so that none outlasts one that overruled it, even if the clock is set
+// back.
+pub fn Corrections.forget(edit self, now: Moment) {
+  first_kept = @accepted.find_where(each => window.keeps_correction(each.at, now))
+  @accepted.remove_range(0, first_kept else @accepted.size)
+}
