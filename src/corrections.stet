@@ -17,6 +17,11 @@ pub fn Corrections.deciding(self, rep: Rep) -> Correction? {
   @accepted.last_where(each => each.correction.covers(rep))?.correction
 }
 
+pub fn Corrections.assigns(self, rep: Rep) -> Bool { @deciding(rep)?.ruling is some(:assign(_, _)) }
+
+// Whether no step-in parts two repetitions that are next to each other among their owner's.
+pub fn Corrections.links(self, rep: Rep, other: Rep) -> Bool { @assigns(rep) or @assigns(other) }
+
 // A coach who reconnects may send their last correction again, which changes nothing.
 pub fn Corrections.add(edit self, correction: Correction, now: Moment) {
   if @accepted.last()?.correction == correction { return }

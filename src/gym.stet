@@ -4,7 +4,7 @@ part proofs/gym
 import shared_state { Table, Visitor }
 import ./drops { Fall, Threshold }
 import ./events { Event }
-import ./lifting { Name, Refusal, Rep, Stay, Turn }
+import ./lifting { Correction, Name, Refusal, Rep, Stay, Turn }
 import ./ownership { TurnsByAthlete }
 import ./quotas
 import ./rack { Rack }
@@ -244,6 +244,12 @@ pub fn Gym.record_stay(edit self, stay: Stay, now: Moment) -> List<Event> {
   }
 
   news
+}
+
+pub fn Gym.correct(edit self, rack: Name, correction: Correction, now: Moment) {
+  window.check_correction(correction, now)
+  ensure_rack(edit @racks, rack, @rest)
+  @racks.at_to_edit(rack).correct(correction, now)
 }
 
 fn ensure_rack(edit racks: Racks, name: Name, rest: Duration) {

@@ -1,7 +1,7 @@
 import random
 import ./drops { Threshold }
 import ./lifting { Load, Speed }
-import ./samples { at, rep_at, stay_of }
+import ./samples { assignment, at, discard, rep_at, stay_of }
 import ./timer
 
 // Describes each event in a few words, with the second at which its repetition began.
@@ -337,4 +337,51 @@ test "a drop is found in each of an athlete's unfinished sets, on any rack, and 
   // The finished set counts again once it has grown.
   _ = gym.report(stay_of("ann", 0, 9)) + gym.lift(4, now: 104)
   expect gym.drops_so_far("ann", :percent(20)).size == 3
+}
+
+// ## Corrections
+
+test "a correction decides the repetitions that arrive after it, whatever the stays say" {
+  var gym = Gym(15s)
+  for correction in [assignment("ann", 0, 20), assignment("bob", 10, 20), discard(15, 17)] {
+    gym.correct("r1", correction, at(30))
+  }
+
+  _ = gym.report(stay_of("cy", 0, 30))
+  expect [1, 9, 12, 15, 19].flat_map(start => gym.lift(start, now: 30))
+    == ["ann 1", "ann 9", "bob 12", "cy 19"]
+  expect gym.tick(30) == ["discarded 15"]
+  expect gym.report(stay_of("cy", 14, 30)) + gym.lift(15, now: 30) == []
+  expect gym.tick(47) == ["set ann 100x2 1", "set bob 100x1 12", "set cy 100x1 19"]
+}
+
+test "a step-in doesn't part an assigned repetition from its neighbors, in any order" {
+  var gym = Gym(15s)
+  gym.correct("r1", assignment("ann", 5, 7), at(20))
+  for stay in [stay_of("ann", 0, 3), stay_of("bob", 3, 9), stay_of("ann", 9, 20)] {
+    _ = gym.report(stay)
+  }
+
+  for start in each([1, 5, 10], [10, 5, 1], [1, 10, 5], [5, 10, 1]) { _ = gym.lift(start, now: 20) }
+  expect gym.tick(37) == ["set ann 100x3 1"]
+}
+
+test "an assigned repetition joins only the set next to it, though another is within a rest" {
+  var gym = Gym(15s)
+  gym.correct("r1", assignment("ann", 9, 11), at(20))
+  for stay in [stay_of("ann", 0, 3), stay_of("bob", 3, 4), stay_of("ann", 4, 8)] {
+    _ = gym.report(stay)
+  }
+
+  for start in [1, 5, 9] { _ = gym.lift(start, now: 20) }
+  expect gym.tick(37) == ["set ann 100x1 1", "set ann 100x2 5"]
+}
+
+test "a rack that has only had a correction takes a place in the gym, until it's forgotten" {
+  var gym = Gym(15s)
+  for n in 1..=500 { gym.correct("r{n}", discard(0, 1), at(9)) }
+  timer.forget(edit gym, at(7209))
+  expect gym.correct("r501", discard(7000, 7001), at(7209)) fails :full
+  timer.forget(edit gym, at(7210))
+  expect gym.racks.is_empty()
 }

@@ -1,7 +1,7 @@
 // Decides whose a repetition is. Only the times at which things were measured count, and never the
 // times at which they were reported.
 import shared_state { Table }
-import ./lifting { Name, Rep, Stay, Turn }
+import ./lifting { Correction, Name, Rep, Stay, Turn }
 
 // Each athlete's recent turns, on every rack.
 pub type TurnsByAthlete = Table<Name, List<Turn>>
@@ -13,8 +13,18 @@ pub type Doubt =
   | contested  // Another athlete or load was reported on the rack.
   | elsewhere  // The athlete had stepped in to another rack.
   | too_old    // A report of it came when it was too old to be judged.
+  | discarded  // A coach has said that it's nobody's.
 
 pub type Verdict = owned(Turn) | unclear(Doubt)
+
+// The verdict on a repetition that the correction decides. The turn only names the owner, and isn't
+// a step-in.
+pub fn verdict_of(correction: Correction, rack: Name) -> Verdict {
+  match correction.ruling {
+    :assign(athlete, load) => :owned(Turn { athlete, rack, load, from: correction.from })
+    :discard => :unclear(:discarded)
+  }
+}
 
 // The rule, for the claims: a tablet has vouched for the turn throughout the repetition, and
 // nothing that began before the repetition ended speaks against it.
@@ -100,7 +110,7 @@ spec fn Doubt.applies(self, rep: Rep, stays: [Stay], turns: TurnsByAthlete) -> B
     :elsewhere => any stay in stays {
       is_vouched_for(stay.turn, rep, stays) and not has_stayed(stay.turn, rep, turns)
     }
-    :too_old => false  // It takes the place of a verdict, so `judge` never gives it.
+    :too_old | :discarded => false  // These take the place of `judge`, which never gives them.
   }
 }
 
@@ -206,6 +216,12 @@ pub fn visit_around(rep: Rep, owner: Turn, stays: [Stay], turns: TurnsByAthlete)
   }
 
   visit
+}
+
+// Stretches the visit just far enough to have the repetition.
+pub fn Visit.take_in(edit self, rep: Rep) {
+  if @from is some(from) and rep.start < from { @from = rep.start }
+  if @until is some(until) and until <= rep.start { @until = rep.end }
 }
 
 // Keeps the side on which the repetition begins.

@@ -2,10 +2,11 @@
 // be late or out of order.
 part proofs/rack
 
+import ./corrections { Corrections }
 import ./drops { Fall, Threshold }
 import ./events { Event }
-import ./lifting { Name, Refusal, Rep, Stay, Turn }
-import ./ownership { Doubt, TurnsByAthlete }
+import ./lifting { Correction, Name, Refusal, Rep, Stay, Turn }
+import ./ownership { Doubt, TurnsByAthlete, Verdict }
 import ./quotas
 import ./sets { LiftSet, Scope }
 import ./window
@@ -13,8 +14,8 @@ import ./window
 // How long a repetition waits for the tablet before it's reported as unassigned.
 const tablet_wait = 2s
 
-// A repetition with no owner yet. `report_at` is none once it has been reported as unassigned, and
-// it can still be credited after that.
+// A repetition with no owner yet, or one that was discarded. `report_at` is none once it has been
+// reported as unassigned, and it can still be credited after that.
 data Unowned { rep: Rep, doubt: Doubt, report_at: Moment? }
 
 pub type Rack {
@@ -23,6 +24,7 @@ pub type Rack {
   pub readonly stays: List<Stay> = [],
   unowned: List<Unowned> = [],  // in the order they were measured
   sets: List<LiftSet> = [],
+  pub readonly corrections: Corrections = Corrections(),
 } where rest > 0s
   claim sets.are_grouped(@sets, @rest)
 
@@ -187,17 +189,24 @@ pub fn Rack.record_rep(edit self, rep: Rep, turns: TurnsByAthlete, now: Moment) 
   if @any_rep(known => known.overlaps(rep)) { fail Refusal.overlap }
   if @rep_count() >= quotas.max_reps_per_rack { fail Refusal.full }
 
-  match ownership.judge(rep, @stays, turns) {
+  match @judge(rep, turns) {
     :owned(turn) => {
-      visit = ownership.visit_around(rep, turn, @stays, turns)
+      var visit = ownership.visit_around(rep, turn, @stays, turns)
+      sets.stretch(edit visit, @sets, turn, rep, @corrections)
       [:credited(sets.add(edit @sets, turn, rep, visit, @rest, now))]
     }
     :unclear(doubt) => {
+      report_at = if doubt is :discarded { now } else { now + tablet_wait }
       position = @unowned.partition_point(waiting => waiting.rep.end < rep.end)
-      @unowned.insert(position, Unowned { rep, doubt, report_at: now + tablet_wait })
+      @unowned.insert(position, Unowned { rep, doubt, report_at })
       []
     }
   }
+}
+
+fn Rack.judge(self, rep: Rep, turns: TurnsByAthlete) -> Verdict {
+  correction = @corrections.deciding(rep) else return ownership.judge(rep, @stays, turns)
+  ownership.verdict_of(correction, @name)
 }
 
 fn Rack.rep_count(self) -> Int { @unowned.size + @sets.sum(set => set.reps.size) }
@@ -308,7 +317,7 @@ fn Rack.judge_again(
     }
 
     rep = waiting.rep
-    if rep.end <= from or until <= rep.start {
+    if rep.end <= from or until <= rep.start or waiting.doubt is :discarded {
       @unowned.push(waiting)
       continue
     }
@@ -320,7 +329,8 @@ fn Rack.judge_again(
 
     match ownership.judge(rep, @stays, turns) {
       :owned(turn) => {
-        visit = ownership.visit_around(rep, turn, @stays, turns)
+        var visit = ownership.visit_around(rep, turn, @stays, turns)
+        sets.stretch(edit visit, @sets, turn, rep, @corrections)
         news.push(:credited(sets.add(edit @sets, turn, rep, visit, @rest, now)))
       }
       :unclear(doubt) => @unowned.push(Unowned { ..waiting, doubt })
@@ -328,6 +338,12 @@ fn Rack.judge_again(
   }
 
   news
+}
+
+// ## Correcting
+
+pub fn Rack.correct(edit self, correction: Correction, now: Moment) {
+  @corrections.add(correction, now)
 }
 
 // ## Catching a coach up
@@ -510,6 +526,7 @@ pub fn Rack.forget(edit self, now: Moment) {
   claim @parts_no_more_than(old self)
 
   proof keeps_each_in_one_place(self)
+  @corrections.forget(now)
   @stays.retain(stay => window.keeps_turn(stay.turn, now))
   @unowned.retain(waiting => waiting.report_at is not none or window.keeps_rep(waiting.rep, now))
   @sets.retain(
@@ -518,5 +535,5 @@ pub fn Rack.forget(edit self, now: Moment) {
 }
 
 pub fn Rack.is_empty(self) -> Bool {
-  @stays.is_empty() and @unowned.is_empty() and @sets.is_empty()
+  @stays.is_empty() and @unowned.is_empty() and @sets.is_empty() and @corrections.is_empty()
 }

@@ -2,6 +2,7 @@
 // late one can lengthen a set, or fill the gap between two and join them.
 part proofs/sets
 
+import ./corrections { Corrections }
 import ./drops { Fall, PastFall, Slowdown, Threshold }
 import ./lifting { MetersPerSecond, Name, Rep, Speed, Turn }
 import ./ownership { Visit }
@@ -143,6 +144,18 @@ pub spec fn is_open(sets: [LiftSet], rep: Rep) -> Bool {
 pub spec fn rep_total(sets: [LiftSet]) -> Int { sets.sum(set => set.reps.size) }
 
 pub spec fn times_held(sets: [LiftSet], rep: Rep) -> Int { sets.sum(set => set.reps.count_of(rep)) }
+
+// Stretches a new repetition's visit to the previous or next one with the same athlete, rack and
+// load, where a correction links the two.
+pub fn stretch(edit visit: Visit, sets: [LiftSet], turn: Turn, rep: Rep, corrections: Corrections) {
+  if corrections.is_empty() { return }
+  alike = sets.flat_map(set => if set.turn.is_like(turn) { set.reps } else { [] })
+  previous = alike.filter(each => each.end < rep.end).max_by(each => each.end)
+  next = alike.filter(each => each.end > rep.end).min_by(each => each.end)
+  for neighbor in [previous, next] {
+    if neighbor is some(other) and corrections.links(rep, other) { visit.take_in(other) }
+  }
+}
 
 // Adds a repetition to a rack's sets.
 pub fn add(
