@@ -72,6 +72,40 @@ proof fn deepest_reach_any_threshold(by_speed: Fall, by_percent: Fall) {
   }
 }
 
+// A set's best speed and deepest falls so far, as its repetitions are gone through in order.
+data Deepest { best: Speed, by_speed: Fall, by_percent: Fall }
+
+fn Deepest.new(first: Rep) -> Deepest {
+  fall = Fall { rep: first, best: first.speed }
+  Deepest { best: first.speed, by_speed: fall, by_percent: fall }
+}
+
+spec fn Deepest.sums_up(self, reps: [Rep], count: Int) -> Bool {
+  0 <= count <= reps.size
+    and not reps.is_empty()
+    and (every earlier in 0..count { reps[earlier].speed <= @best })
+    and (any earlier in 0..max(count, 1) { reps[earlier].speed == @best })
+    and is_fall_in(reps[..count], @by_speed)
+    and is_fall_in(reps[..count], @by_percent)
+    and every later in 0..count {
+      every earlier in 0..later {
+        is_as_deep(@by_speed, @by_percent, reps[earlier].speed, reps[later].speed)
+      }
+    }
+}
+
+// Returns the repetition's own fall.
+fn Deepest.add(edit self, rep: Rep) -> Fall {
+  @best = max(@best, rep.speed)
+  fall = Fall { rep, best: @best }
+  proof best_falls_furthest(fall)
+  if fall.speed_lost() > @by_speed.speed_lost() { @by_speed = fall }
+  if fall.percent_lost() > @by_percent.percent_lost() { @by_percent = fall }
+  fall
+}
+
+fn Deepest.falls(self) -> List<Fall> { [@by_speed, @by_percent] }
+
 // Returns the deepest fall in speed and the deepest in percent. `reps` are a set's, in order.
 pub fn deepest_falls(reps: [Rep]) -> List<Fall> {
   claim every fall in result { is_fall_in(reps, fall) }
@@ -82,27 +116,15 @@ pub fn deepest_falls(reps: [Rep]) -> List<Fall> {
       == any fall in result { is_drop(fall.best, fall.rep.speed, threshold) }
   }
 
-  first = reps.first() else return []
-  var best = first.speed
-  var by_speed = Fall { rep: first, best }, by_percent = by_speed
+  var deepest = Deepest(reps.first() else return [])
   for index, rep in reps {
-    invariant every earlier in 0..index { reps[earlier].speed <= best }
-    invariant any earlier in 0..max(index, 1) { reps[earlier].speed == best }
-    invariant every later in 0..index {
-      every earlier in 0..later {
-        is_as_deep(by_speed, by_percent, reps[earlier].speed, reps[later].speed)
-      }
-    }
+    invariant deepest.sums_up(reps, index)
 
-    best = max(best, rep.speed)
-    fall = Fall { rep, best }
-    proof best_falls_furthest(fall)
-    if fall.speed_lost() > by_speed.speed_lost() { by_speed = fall }
-    if fall.percent_lost() > by_percent.percent_lost() { by_percent = fall }
+    _ = deepest.add(rep)
   }
 
-  proof deepest_reach_any_threshold(by_speed, by_percent)
-  [by_speed, by_percent]
+  proof deepest_reach_any_threshold(deepest.by_speed, deepest.by_percent)
+  deepest.falls()
 }
 
 // Whether one fall is deeper than another in the threshold's own measure, with no rounding.
@@ -166,4 +188,16 @@ pub fn Slowdown.crossing(self, threshold: Threshold, since: Moment) -> Fall? {
   }
 
   @after.first_where(fall => fall.reaches(threshold))
+}
+
+// Returns the slowdown that each of a set's repetitions would bring if they arrived in order. Only
+// its own fall can then be the first to reach a threshold.
+pub fn replay(reps: [Rep]) -> List<Slowdown> {
+  var deepest = Deepest(reps.first() else return []), slowdowns = List<Slowdown>()
+  for rep in reps {
+    before = deepest.falls().map(fall => PastFall { fall })
+    slowdowns.push(Slowdown { before, after: [deepest.add(rep)] })
+  }
+
+  slowdowns
 }

@@ -30,3 +30,13 @@ test "the deepest fall in percent needn't be the deepest in speed" {
   expect warnings([0.5, 0.35, 2, 1.7], :percent(30)) == [2]
   expect warnings([0.5, 0.35, 2, 1.7], :speed(0.3)) == [4]
 }
+
+test "a replayed set warns at the first repetition that reaches a threshold, and at no other" {
+  speeds: List<Speed> = [0.5, 0.4, 2, 1.7, 1.9, 1, 0.5]
+  slowdowns = replay(List.filled_by(7, n => rep_at(n, n + 1, speeds[n])))
+  cases: List<(Threshold, Int)> = [(:percent(20), 1), (:speed(0.3), 3), (:percent(21), 5)]
+  for (threshold, first) in cases {
+    warned = slowdowns.map(each => each.crossing(threshold, Moment.epoch())?.rep.start.seconds())
+    expect warned == List.filled_by(7, n => if n == first { some(first) } else { none })
+  }
+}
