@@ -71,6 +71,7 @@ spec fn Coaches.ignores(self, id: CoachId, event: Event) -> Bool {
   match event {
     :credited(credit) => not interests.athletes.has(credit.turn.athlete)
     :finished(set) => not interests.athletes.has(set.turn.athlete)
+    :voided(set) => not interests.athletes.has(set.turn.athlete)
     :unassigned(_, _, _) => not interests.unassigned
   }
 }

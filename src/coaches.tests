@@ -1,7 +1,7 @@
 import ./drops { Fall, Slowdown }
 import ./interests { Interest }
 import ./samples { at, rep_at, stay_of }
-import ./sets { Credit, Summary }
+import ./sets { Credit, Extent, Summary }
 
 fn Coaches.tell(edit self, news: [Event]) {
   var tx = Tx.for_test()
@@ -83,7 +83,7 @@ type Athlete = ann | bob
 type Wish { reps: Bool, sets: Bool, drop: Warning }
 type Warning = not_wanted | at_25 | at_26
 
-type Happening = fast_rep(Athlete) | slow_rep(Athlete) | set(Athlete) | unassigned
+type Happening = fast_rep(Athlete) | slow_rep(Athlete) | set(Athlete) | void(Athlete) | unassigned
 
 type Step =
   | follow(Seat, Athlete, Wish)
@@ -132,6 +132,8 @@ fn Happening.event(self) -> Event {
       last: 0.75,
       is_revised: false,
     })
+    :void(athlete) =>
+      :voided(Extent { turn: stay_of(athlete.name, 0, 9).turn, start: at(1), end: at(5) })
     :unassigned => :unassigned("r1", slow, :partial)
   }
 }
@@ -139,7 +141,7 @@ fn Happening.event(self) -> Event {
 fn ModelCoach.hear(edit self, happening: Happening) {
   slow = "start=1000 end=2000 speed=0.750"
   athlete = match happening {
-    :fast_rep(lifter) | :slow_rep(lifter) | :set(lifter) => lifter
+    :fast_rep(lifter) | :slow_rep(lifter) | :set(lifter) | :void(lifter) => lifter
     :unassigned => {
       if @unassigned { @unread += "UNASSIGNED rack=r1 {slow} reason=partial\n" }
       return
@@ -157,6 +159,7 @@ fn ModelCoach.hear(edit self, happening: Happening) {
     @unread += "DROP {who} {slow} best=1.000 percent=25\n"
   }
 
+  if happening is :void(_) { @unread += "VOID {who} start=1000 end=5000\n" }
   if wish.sets and happening is :set(_) {
     @unread += "SET {who} start=1000 end=5000 reps=2 best=1.000 mean=0.875 last=0.750 revised=false turn=0\n"
   }

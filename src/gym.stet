@@ -246,7 +246,7 @@ pub fn Gym.record_stay(edit self, stay: Stay, now: Moment) -> List<Event> {
   news
 }
 
-pub fn Gym.correct(edit self, rack: Name, correction: Correction, now: Moment) {
+pub fn Gym.correct(edit self, rack: Name, correction: Correction, now: Moment) -> List<Event> {
   window.check_correction(correction, now)
   ensure_rack(edit @racks, rack, @rest)
   @racks.at_to_edit(rack).correct(correction, now)

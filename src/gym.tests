@@ -12,6 +12,7 @@ fn brief(news: [Event]) -> List<Text> {
       kind = if set.is_revised { "revised" } else { "set" }
       "{kind} {set.turn.athlete} {set.turn.load.units / 100}x{set.count} {set.start.seconds()}"
     }
+    :voided(set) => "void {set.turn.athlete} {set.start.seconds()}-{set.end.seconds()}"
     :unassigned(_, rep, doubt) => "{doubt.name} {rep.start.seconds()}"
   })
 }
@@ -341,10 +342,14 @@ test "a drop is found in each of an athlete's unfinished sets, on any rack, and 
 
 // ## Corrections
 
+fn Gym.amend(edit self, correction: Correction, now: Int) -> List<Text> {
+  brief(@correct("r1", correction, at(now)))
+}
+
 test "a correction decides the repetitions that arrive after it, whatever the stays say" {
   var gym = Gym(15s)
   for correction in [assignment("ann", 0, 20), assignment("bob", 10, 20), discard(15, 17)] {
-    gym.correct("r1", correction, at(30))
+    _ = gym.correct("r1", correction, at(30))
   }
 
   _ = gym.report(stay_of("cy", 0, 30))
@@ -357,7 +362,7 @@ test "a correction decides the repetitions that arrive after it, whatever the st
 
 test "a step-in doesn't part an assigned repetition from its neighbors, in any order" {
   var gym = Gym(15s)
-  gym.correct("r1", assignment("ann", 5, 7), at(20))
+  _ = gym.correct("r1", assignment("ann", 5, 7), at(20))
   for stay in [stay_of("ann", 0, 3), stay_of("bob", 3, 9), stay_of("ann", 9, 20)] {
     _ = gym.report(stay)
   }
@@ -368,7 +373,7 @@ test "a step-in doesn't part an assigned repetition from its neighbors, in any o
 
 test "an assigned repetition joins only the set next to it, though another is within a rest" {
   var gym = Gym(15s)
-  gym.correct("r1", assignment("ann", 9, 11), at(20))
+  _ = gym.correct("r1", assignment("ann", 9, 11), at(20))
   for stay in [stay_of("ann", 0, 3), stay_of("bob", 3, 4), stay_of("ann", 4, 8)] {
     _ = gym.report(stay)
   }
@@ -379,9 +384,59 @@ test "an assigned repetition joins only the set next to it, though another is wi
 
 test "a rack that has only had a correction takes a place in the gym, until it's forgotten" {
   var gym = Gym(15s)
-  for n in 1..=500 { gym.correct("r{n}", discard(0, 1), at(9)) }
+  for n in 1..=500 { _ = gym.correct("r{n}", discard(0, 1), at(9)) }
   timer.forget(edit gym, at(7209))
   expect gym.correct("r501", discard(7000, 7001), at(7209)) fails :full
   timer.forget(edit gym, at(7210))
   expect gym.racks.is_empty()
+}
+
+test "a correction withdraws the sets that it changes, and sends their successors afresh" {
+  var gym = Gym(15s)
+  _ = gym.report(stay_of("ann", 0, 90))
+  for start in [1, 12, 23, 60] { _ = gym.lift(start, now: 90) }
+  expect gym.tick(107) == ["set ann 100x3 1", "set ann 100x1 60"]
+  expect gym.amend(assignment("bob", 12, 14), now: 110)
+    == ["void ann 1-25", "ann 1", "bob 12", "ann 23"]
+  expect gym.tick(110) == ["set ann 100x1 1", "set bob 100x1 12", "set ann 100x1 23"]
+  for same in [assignment("bob", 12, 14), assignment("ann", 20, 90), discard(2, 13)] {
+    expect gym.amend(same, now: 110) + gym.tick(200) == []
+  }
+}
+
+test "a discard replaces any other reason, is reported once, and is undone only by an assignment" {
+  var gym = Gym(15s)
+  expect gym.lift(1, now: 30) + gym.tick(32) + gym.lift(5, now: 32) == ["nobody 1"]
+  expect gym.amend(discard(0, 9), now: 32) + gym.tick(32) == ["discarded 1", "discarded 5"]
+  expect gym.amend(discard(0, 8), now: 32) + gym.report(stay_of("ann", 0, 32)) + gym.tick(40) == []
+  expect gym.amend(assignment("bob", 0, 4), now: 40) + gym.tick(40) == ["bob 1", "set bob 100x1 1"]
+}
+
+test "a set that loses repetitions isn't split by a step-in that was reported late" {
+  var gym = Gym(15s)
+  _ = gym.report(stay_of("ann", 0, 20))
+  for start in [1, 5, 10] { _ = gym.lift(start, now: 20) }
+  _ = gym.report(stay_of("bob", 4, 8))
+  expect gym.amend(discard(5, 7), now: 30) == ["void ann 1-12", "ann 1", "ann 10"]
+  expect gym.tick(30) == ["discarded 5", "set ann 100x2 1"]
+}
+
+test "a discard joins two sets, if it leaves an assigned repetition next to a step-in" {
+  var gym = Gym(15s)
+  for stay in [stay_of("ann", 0, 7), stay_of("bob", 7, 8), stay_of("ann", 8, 20)] {
+    _ = gym.report(stay)
+  }
+
+  for start in [1, 5, 10] { _ = gym.lift(start, now: 20) }
+  expect gym.amend(assignment("ann", 1, 3), now: 30) == []
+  expect gym.amend(discard(5, 7), now: 30) == ["void ann 1-7", "void ann 10-12", "ann 1", "ann 10"]
+  expect gym.tick(30) == ["discarded 5", "set ann 100x2 1"]
+}
+
+test "a corrected set waits as usual, unless it ended over a rest and two seconds ago" {
+  (now, due) = each((20, 37), (21, 21))
+  var gym = Gym(15s)
+  _ = gym.lift(1, now: 3) + gym.amend(assignment("ann", 0, 3), now)
+  if now < due { expect gym.tick(due - 1) == [] }
+  expect gym.tick(due) == ["set ann 100x1 1"]
 }

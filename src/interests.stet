@@ -4,7 +4,7 @@ import ./events { Event }
 import ./lifting { Name, Refusal, Rep, Turn }
 import ./ownership { Doubt }
 import ./quotas
-import ./sets { Credit, Summary }
+import ./sets { Credit, Extent, Summary }
 
 // What a coach wants to hear about one athlete.
 pub data Interest { reps: Bool = false, sets: Bool = false, drop: Threshold? = none }
@@ -65,6 +65,7 @@ pub type Notice =
   | rep(Credit)
   | drop(Turn, Fall)
   | set(Summary)
+  | void(Extent)
   | unassigned(rack: Name, rep: Rep, doubt: Doubt)
 
 spec fn Interests.asks_for(self, notice: Notice) -> Bool {
@@ -72,6 +73,7 @@ spec fn Interests.asks_for(self, notice: Notice) -> Bool {
     :rep(credit) =>
       @athletes.get(credit.turn.athlete) is some(following) and following.interest.reps
     :set(set) => @athletes.get(set.turn.athlete) is some(following) and following.interest.sets
+    :void(set) => @athletes.has(set.turn.athlete)
     :drop(turn, fall) => @athletes.get(turn.athlete) is some(following)
       and following.interest.drop is some(threshold)
       and drops.is_drop(fall.best, fall.rep.speed, threshold)
@@ -85,6 +87,7 @@ pub fn Interests.notices(self, event: Event) -> List<Notice> {
   claim match event {
     :credited(credit) => result.has(:rep(credit)) == @asks_for(:rep(credit))
     :finished(set) => result.has(:set(set)) == @asks_for(:set(set))
+    :voided(set) => result.has(:void(set)) == @asks_for(:void(set))
     :unassigned(rack, rep, doubt) => result.has(:unassigned(rack, rep, doubt)) == @unassigned
   }
 
@@ -101,6 +104,7 @@ pub fn Interests.notices(self, event: Event) -> List<Notice> {
       :rep(credit) => event == :credited(credit)
       :drop(_, _) => event is :credited(_)
       :set(set) => event == :finished(set)
+      :void(set) => event == :voided(set)
       :unassigned(rack, rep, doubt) => event == :unassigned(rack, rep, doubt)
     }
   }
@@ -133,6 +137,7 @@ pub fn Interests.notices(self, event: Event) -> List<Notice> {
       following = @athletes.get(set.turn.athlete) else return []
       if following.interest.sets { [:set(set)] } else { [] }
     }
+    :voided(set) => if @athletes.has(set.turn.athlete) { [:void(set)] } else { [] }
     :unassigned(rack, rep, doubt) => if @unassigned { [:unassigned(rack, rep, doubt)] } else { [] }
   }
 }

@@ -29,6 +29,7 @@ pub fn notice(notice: Notice) -> Text {
       "REP {turn_fields(credit.turn)} {rep_fields(credit.rep)} number={credit.number}\n"
     :drop(turn, fall) => "DROP {turn_fields(turn)} {fall_fields(fall)}\n"
     :set(set) => "SET {turn_fields(set.turn)} {set_fields(set)}\n"
+    :void(set) => "VOID {turn_fields(set.turn)} start={set.start.ms()} end={set.end.ms()}\n"
     :unassigned(rack, rep, doubt) =>
       "UNASSIGNED rack={rack} {rep_fields(rep)} reason={doubt.name}\n"
   }

@@ -227,7 +227,7 @@ fn Model.check_reports(edit self, news: [Event], now: Moment) {
   var unassigned = List<(Text, Rep, Doubt)>(), finished = List<Summary>()
   for event in news {
     match event {
-      :credited(_) => {}
+      :credited(_) | :voided(_) => {}
       :unassigned(rack, rep, doubt) => unassigned.push((rack, rep, doubt))
       :finished(set) => finished.push(set)
     }
@@ -255,6 +255,7 @@ fn Model.check_outcome(self, heard: [Event]) {
   for event in heard {
     match event {
       :credited(credit) => unassigned.retain(each => each != (copy credit.turn.rack, credit.rep))
+      :voided(_) => panic("there were no corrections")
       :unassigned(rack, rep, _) => unassigned.push((rack, rep))
       :finished(set) => {
         count = sets.size

@@ -8,7 +8,7 @@ import ./events { Event }
 import ./lifting { Correction, Name, Refusal, Rep, Stay, Turn }
 import ./ownership { Doubt, TurnsByAthlete, Verdict }
 import ./quotas
-import ./sets { LiftSet, Scope }
+import ./sets { LiftSet, Member, Scope }
 import ./window
 
 // How long a repetition waits for the tablet before it's reported as unassigned.
@@ -342,8 +342,56 @@ fn Rack.judge_again(
 
 // ## Correcting
 
-pub fn Rack.correct(edit self, correction: Correction, now: Moment) {
+// Withdraws the sets that the correction changes, and credits the repetitions of those that take
+// their place. `pass_time` reports the new sets, and what was discarded.
+pub fn Rack.correct(edit self, correction: Correction, now: Moment) -> List<Event> {
   @corrections.add(correction, now)
+  var members = sets.members_of(@sets)
+  match ownership.verdict_of(correction, @name) {
+    :owned(turn) => assign(edit members, edit @unowned, correction, turn)
+    :unclear(_) => discard(edit members, edit @unowned, correction, now)
+  }
+
+  changes = sets.regroup(edit @sets, members, @corrections, @rest, now)
+  changes.voided.map(set => Event.voided(set))
+    + changes.credits.map(credit => Event.credited(credit))
+}
+
+fn assign(
+  edit members: List<Member>,
+  edit unowned: List<Unowned>,
+  correction: Correction,
+  turn: Turn,
+) {
+  for edit member in members {
+    if correction.covers(member.rep) { member = Member(turn, member.rep) }
+  }
+
+  covered = unowned.filter(waiting => correction.covers(waiting.rep))
+  unowned.retain(waiting => not correction.covers(waiting.rep))
+  members.append(covered.map(waiting => Member(turn, waiting.rep)))
+}
+
+fn discard(
+  edit members: List<Member>,
+  edit unowned: List<Unowned>,
+  correction: Correction,
+  now: Moment,
+) {
+  for edit waiting in unowned {
+    if correction.covers(waiting.rep) and waiting.doubt is not :discarded {
+      waiting = discarded(waiting.rep, now)
+    }
+  }
+
+  covered = members.filter(member => correction.covers(member.rep))
+  members.retain(member => not correction.covers(member.rep))
+  unowned.append(covered.map(member => discarded(member.rep, now)))
+  unowned.sort_by(waiting => waiting.rep.end)
+}
+
+fn discarded(rep: Rep, now: Moment) -> Unowned {
+  Unowned { rep, doubt: :discarded, report_at: now }
 }
 
 // ## Catching a coach up
@@ -403,7 +451,7 @@ pub spec fn Rack.is_overdue(self, now: Moment) -> Bool {
 // The event is a true report of the repetition: as unassigned, or in the summary of its own set.
 pub spec fn Rack.is_told_by(self, rep: Rep, event: Event) -> Bool {
   match event {
-    :credited(_) => false
+    :credited(_) | :voided(_) => false
     :unassigned(rack, told, _) => rack == @name and told == rep and @is_waiting(rep)
     :finished(summary) => any set in @sets { set.reps.has(rep) and summary.describes(set) }
   }

@@ -1,6 +1,6 @@
 // Groups credited repetitions into sets. The grouping goes by when they were measured, so a
 // late one can lengthen a set, or fill the gap between two and join them.
-part proofs/sets
+part regrouping, proofs/sets
 
 import ./corrections { Corrections }
 import ./drops { Fall, PastFall, Slowdown, Threshold }
@@ -12,7 +12,7 @@ import ./window
 pub type LiftSet {
   pub readonly turn: Turn,        // the earliest of those
   pub readonly reps: List<Rep>,   // in the order they were measured
-  pub readonly grew_at: Moment?,  // when its newest repetition arrived, or none once it's reported
+  pub readonly grew_at: Moment?,  // when its wait for more began, or none once it's reported
   // when coaches last heard of any part of it as a finished set
   pub readonly reported_at: Moment?,
 } where not reps.is_empty()
