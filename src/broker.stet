@@ -1,14 +1,16 @@
 // The state that all connections share. A change runs on a draft, so one that's refused or that
 // panics leaves the state as it was.
-import shared_state { SharedState, Visitor }
+import shared_state { SharedState, Tx, Visitor }
 import tasks
 import server/config
 import ./coaches { CoachId, Coaches }
 import ./events { Event }
 import ./gym { Gym }
 import ./interests { Request }
-import ./lifting { Name, Refusal, Rep, Stay }
+import ./lifting { Correction, Name, Refusal, Rep, Stay }
+import ./lines
 import ./sets { Scope }
+import ./window
 
 const tick_interval = 250ms
 const forget_interval = 1m
@@ -36,15 +38,19 @@ fn change_gym<E>(step: pure fn(edit Gym, Moment) -> List<Event> fails E) fails E
   now = Clock.now()
   shared_state.change(Shared, (broker, tx) => {
     news = step(edit broker.gym, now)
-    broker.coaches.publish(edit tx, news)
-
-    // These are logged as well, since there may be no coach who has asked for them.
-    for event in news {
-      if event is :unassigned(rack, rep, doubt) {
-        tx.log_after_commit("unassigned on {rack} at {rep.start}: {doubt.name}")
-      }
-    }
+    broker.publish(edit tx, news)
   })
+}
+
+fn Broker.publish(edit self, edit tx: Tx, news: [Event]) {
+  @coaches.publish(edit tx, news)
+
+  // These are logged as well, since there may be no coach who has asked for them.
+  for event in news {
+    if event is :unassigned(rack, rep, doubt) {
+      tx.log_after_commit("unassigned on {rack} at {rep.start}: {doubt.name}")
+    }
+  }
 }
 
 pub fn record_rep(rack: Name, rep: Rep) {
@@ -157,6 +163,39 @@ pub fn Coach.apply(self, request: Request) {
     Shared,
     (broker, _) => broker.coaches.apply(@id, request, broker.gym, Clock.now()),
   )
+}
+
+pub fn Coach.correct(self, rack: Name, correction: Correction) {
+  now = Clock.now()
+  {
+    window.check_correction(correction, now)  // Its refusals come before the one for memory.
+    check_memory()
+    shared_state.change(Shared, (broker, tx) => broker.correct(edit tx, @id, rack, correction, now))
+  } catch refusal {
+    shared_state.change(Shared, (broker, _) => broker.coaches.reply(@id, lines.refused(refusal)))
+  }
+}
+
+fn Broker.correct(
+  edit self,
+  edit tx: Tx,
+  id: CoachId,
+  rack: Name,
+  correction: Correction,
+  now: Moment,
+) {
+  var news = @gym.correct(rack, correction, now)
+  news.append(@gym.pass_time(rack, now, :due))
+  @coaches.reply(id, lines.corrected(@gym.count_covered(rack, correction)))
+
+  Correction { from, until, ruling } = correction
+  tx.log_after_commit(match ruling {
+    :assign(athlete, load) =>
+      "correction on {rack} from {from} until {until}: assigned to {athlete} at {load}"
+    :discard => "correction on {rack} from {from} until {until}: discarded"
+  })
+
+  @publish(edit tx, news)
 }
 
 pub fn Coach.has_output(self) -> Bool {

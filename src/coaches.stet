@@ -65,6 +65,11 @@ pub fn Coaches.apply(edit self, id: CoachId, request: Request, gym: Gym, now: Mo
   }
 }
 
+// For a command that's carried out elsewhere.
+pub fn Coaches.reply(edit self, id: CoachId, take line: Text) {
+  @outboxes.at_to_edit(id).add(Frozen.of(line))
+}
+
 // The coach has asked for nothing about the event's athlete, or not for unassigned repetitions.
 spec fn Coaches.ignores(self, id: CoachId, event: Event) -> Bool {
   interests = @interests.get(id) else return true

@@ -252,6 +252,10 @@ pub fn Gym.correct(edit self, rack: Name, correction: Correction, now: Moment) -
   @racks.at_to_edit(rack).correct(correction, now)
 }
 
+pub fn Gym.count_covered(self, rack: Name, correction: Correction) -> Int {
+  @racks.get(rack)?.count_covered(correction) else 0
+}
+
 fn ensure_rack(edit racks: Racks, name: Name, rest: Duration) {
   require rest > 0s
   claim succeeds == has_room_for_rack(old racks, name)

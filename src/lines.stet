@@ -15,6 +15,8 @@ pub const shutdown = "BYE shutdown\n"
 
 pub const ok = "OK\n"
 
+pub fn corrected(rep_count: Int) -> Text { "OK {rep_count}\n" }
+
 pub fn refused(refusal: Refusal) -> Text { "ERR {refusal.name}\n" }
 
 // Runs a command, and returns the reply.

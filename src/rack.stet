@@ -342,6 +342,11 @@ fn Rack.judge_again(
 
 // ## Correcting
 
+pub fn Rack.count_covered(self, correction: Correction) -> Int {
+  @unowned.count(waiting => correction.covers(waiting.rep))
+    + @sets.sum(set => set.reps.count(rep => correction.covers(rep)))
+}
+
 // Withdraws the sets that the correction changes, and credits the repetitions of those that take
 // their place. `pass_time` reports the new sets, and what was discarded.
 pub fn Rack.correct(edit self, correction: Correction, now: Moment) -> List<Event> {

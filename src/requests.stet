@@ -1,7 +1,9 @@
 // Parses the lines that clients send. Each parser returns none for a line that isn't valid.
 import ./drops { Percent, Threshold }
 import ./interests { Interest, Request }
-import ./lifting { Kilograms, Load, MetersPerSecond, Name, Rep, Speed, Stay, Turn }
+import ./lifting {
+  Correction, Kilograms, Load, MetersPerSecond, Name, Rep, Ruling, Speed, Stay, Turn,
+}
 
 pub type Caller = sensor(rack: Name) | tablet(rack: Name) | coach
 
@@ -53,6 +55,21 @@ pub fn parse_request(line: Str) -> Request? {
     ["UNASSIGNED", "off"] => :want_unassigned(false)
     else => none
   }
+}
+
+// Returns a correction and its rack.
+pub fn parse_correction(line: Str) -> (Name, Correction)? {
+  words = line.words().list()
+  ruling: Ruling = match words {
+    ["ASSIGN", _, _, _, athlete, load] => :assign(try Name.of(athlete), try parse_load(load))
+    ["DISCARD", _, _, _] => :discard
+    else => return none
+  }
+
+  from = try parse_time(words[2])
+  until = try parse_time(words[3])
+  if until < from { return none }
+  (try Name.of(words[1]), Correction { from, until, ruling })
 }
 
 fn parse_interest(words: [Str]) -> Interest? {

@@ -1,4 +1,4 @@
-import ./samples { stay_of }
+import ./samples { assignment, discard, stay_of }
 
 test "a first line has a role, a rack if it needs one, and a token" {
   expect parse_greeting("SENSOR rack-1 key") == (:sensor("rack-1"), "key")
@@ -41,4 +41,17 @@ test "a drop is a whole percentage or a speed" {
   expect parse_request("FOLLOW ann drop=0.15") == :follow("ann", Interest { drop: :speed(0.15) })
   amount = each("", "0%", "100%", "2.5%", "0", "-0.1", "10% drop=20%")
   expect parse_request("FOLLOW ann drop={amount}") is none
+}
+
+test "a correction has a rack and two times, and an assignment also has an athlete and a load" {
+  expect parse_correction("ASSIGN r1 1000 2000 ann 102.5") == ("r1", assignment("ann", 1, 2, 102.5))
+  expect parse_correction("DISCARD r1 1000 1000") == ("r1", discard(1, 1))
+  span = each("r1 2 1", "R1 1 2", "r1 -1 2", "r1 1 9223372036854775807", "r1 1", "1 2", "")
+  expect parse_correction(each("DISCARD {span}", "ASSIGN {span} ann 5")) is none
+}
+
+test "a correction with a bad athlete or load, or with words to spare, isn't read" {
+  owner = each("", "ann", "Ann 5", "ann -1", "ann 5.001", "ann 10001", "ann 5 5")
+  expect parse_correction("ASSIGN r1 1 2 {owner}") is none
+  expect parse_correction("DISCARD r1 1 2 ann 5") is none
 }

@@ -1,6 +1,6 @@
 // Scenes of one athlete's session, as her coach sees it. Times are in milliseconds after a moment
 // ten minutes ago, both in the steps and in the lines that are heard.
-import server/scenarios { send_sigterm, wait }
+import server/scenarios { checkpoint, send_sigterm, wait }
 import ./scenes { open_coach, open_rack, report, send, with_server }
 
 with scenarios
@@ -233,5 +233,255 @@ test "a shutdown first reports the unfinished set, and the repetition that's wai
       "SET {ann} start=1000 end=5000 reps=2 best=0.800 mean=0.750 last=0.700 revised=false turn=0",
       "BYE shutdown",
     ]
+  })
+}
+
+// ## Corrections
+
+const bob = "athlete=bob rack=r1 load=140.00"
+
+// Coach A follows Ann, and B follows Bob. C hears of what's unassigned, and makes the corrections.
+fn with_coaches(scenario: fn(Session)) {
+  with_session(session => {
+    open_coach("a", ["FOLLOW ann reps sets drop=20%"])
+    open_coach("b", ["FOLLOW bob reps sets drop=20%"])
+    open_coach("c", ["UNASSIGNED on"])
+    scenario(session)
+  })
+}
+
+// Waits until everything has been reported, and returns what A heard.
+fn Session.settle(self) -> List<Text> {
+  wait(18s)
+  for coach in ["b", "c"] { _ = @heard(coach) }
+  @heard("a")
+}
+
+fn Session.assign(self, from: Int, until: Int, who: Str, coach: Str = "c") -> List<Text> {
+  @ask(coach, "ASSIGN r1 {@zero + from} {@zero + until} {who}")
+}
+
+fn Session.discard(self, from: Int, until: Int, rack: Str = "r1") -> List<Text> {
+  @ask("c", "DISCARD {rack} {@zero + from} {@zero + until}")
+}
+
+test "a coach credits unassigned repetitions, and doing so again sends nothing" {
+  with_coaches(session => {
+    session.lift(1000, 2000, "0.8")
+    session.lift(4000, 5000, "0.7")
+    session.lift(7000, 8000, "0.6")
+    expect session.settle() == []
+    expect session.assign(1000, 8000, "ann 100") == ["OK 3"]
+    expect session.heard("a") == [
+      "REP {ann} start=1000 end=2000 speed=0.800 number=1",
+      "REP {ann} start=4000 end=5000 speed=0.700 number=2",
+      "REP {ann} start=7000 end=8000 speed=0.600 number=3",
+      "DROP {ann} start=7000 end=8000 speed=0.600 best=0.800 percent=25",
+      "SET {ann} start=1000 end=8000 reps=3 best=0.800 mean=0.700 last=0.600 revised=false turn=1000",
+    ]
+    expect session.assign(1000, 8000, "ann 100") == ["OK 3"]
+    wait(18s)
+    for coach in ["a", "b", "c"] { expect session.heard(coach) == [] }
+  })
+}
+
+fn Session.lift_two_pairs(self) {
+  @stay(0, 30_000)
+  @lift(1000, 2000, "0.8")
+  @lift(4000, 5000, "0.78")
+  @lift(12_000, 13_000, "0.5")
+  @lift(15_000, 16_000, "0.48")
+  expect @settle().count(line => line.starts_with("DROP ")) == 1
+}
+
+test "a coach gives the end of a set to another athlete" {
+  with_coaches(session => {
+    session.lift_two_pairs()
+    expect session.assign(10_000, 16_000, "bob 140") == ["OK 2"]
+    expect session.heard("a") == [
+      "VOID {ann} start=1000 end=16000",
+      "REP {ann} start=1000 end=2000 speed=0.800 number=1",
+      "REP {ann} start=4000 end=5000 speed=0.780 number=2",
+      "SET {ann} start=1000 end=5000 reps=2 best=0.800 mean=0.790 last=0.780 revised=false turn=0",
+    ]
+    expect session.heard("b") == [
+      "REP {bob} start=12000 end=13000 speed=0.500 number=1",
+      "REP {bob} start=15000 end=16000 speed=0.480 number=2",
+      "SET {bob} start=12000 end=16000 reps=2 best=0.500 mean=0.490 last=0.480 revised=false turn=10000",
+    ]
+  })
+}
+
+test "a correction leaves a repetition that it doesn't wholly cover, and its reply comes first" {
+  with_coaches(session => {
+    session.lift_two_pairs()
+    expect session.assign(10_000, 15_999, "bob 140", coach: "a") == [
+      "OK 1",
+      "VOID {ann} start=1000 end=16000",
+      "REP {ann} start=1000 end=2000 speed=0.800 number=1",
+      "REP {ann} start=4000 end=5000 speed=0.780 number=2",
+      "REP {ann} start=15000 end=16000 speed=0.480 number=3",
+      "DROP {ann} start=15000 end=16000 speed=0.480 best=0.800 percent=40",
+      "SET {ann} start=1000 end=16000 reps=3 best=0.800 mean=0.687 last=0.480 revised=false turn=0",
+    ]
+  })
+}
+
+test "a discarded repetition stops being the set's best, until it's assigned again" {
+  with_coaches(session => {
+    session.stay(0, 30_000)
+    session.lift(1000, 1500, "1.2")
+    session.lift(4000, 5000, "0.8")
+    session.lift(7000, 8000, "0.75")
+    _ = session.settle()
+    expect session.discard(1000, 1500)
+      == ["OK 1", "UNASSIGNED rack=r1 start=1000 end=1500 speed=1.200 reason=discarded"]
+    expect session.heard("a") == [
+      "VOID {ann} start=1000 end=8000",
+      "REP {ann} start=4000 end=5000 speed=0.800 number=1",
+      "REP {ann} start=7000 end=8000 speed=0.750 number=2",
+      "SET {ann} start=4000 end=8000 reps=2 best=0.800 mean=0.775 last=0.750 revised=false turn=0",
+    ]
+
+    session.lift(1000, 1500, "1.2")
+    session.stay(0, 40_000)
+    wait(18s)
+    expect session.assign(1000, 1500, "ann 100") == ["OK 1"]
+    expect session.heard("a") == [
+      "VOID {ann} start=4000 end=8000",
+      "REP {ann} start=1000 end=1500 speed=1.200 number=1",
+      "REP {ann} start=4000 end=5000 speed=0.800 number=2",
+      "DROP {ann} start=4000 end=5000 speed=0.800 best=1.200 percent=33",
+      "REP {ann} start=7000 end=8000 speed=0.750 number=3",
+      "SET {ann} start=1000 end=8000 reps=3 best=1.200 mean=0.917 last=0.750 revised=false turn=0",
+    ]
+  })
+}
+
+test "correcting the load of a middle repetition leaves three sets" {
+  with_coaches(session => {
+    session.stay(0, 60_000)
+    session.lift(1000, 2000, "0.8")
+    session.lift(12_000, 13_000, "0.7")
+    session.lift(23_000, 24_000, "0.6")
+    _ = session.settle()
+    expect session.assign(12_000, 13_000, "ann 102.5") == ["OK 1"]
+    heavier = "athlete=ann rack=r1 load=102.50"
+    expect session.heard("a") == [
+      "VOID {ann} start=1000 end=24000",
+      "REP {ann} start=1000 end=2000 speed=0.800 number=1",
+      "REP {heavier} start=12000 end=13000 speed=0.700 number=1",
+      "REP {ann} start=23000 end=24000 speed=0.600 number=1",
+      "SET {ann} start=1000 end=2000 reps=1 best=0.800 mean=0.800 last=0.800 revised=false turn=0",
+      "SET {heavier} start=12000 end=13000 reps=1 best=0.700 mean=0.700 last=0.700 revised=false turn=12000",
+      "SET {ann} start=23000 end=24000 reps=1 best=0.600 mean=0.600 last=0.600 revised=false turn=0",
+    ]
+  })
+}
+
+test "an assignment joins two sets that a wrong step-in had parted" {
+  with_coaches(session => {
+    session.stay(0, 5000)
+    session.stay(5500, 20_000)
+    session.stay(5000, 5500, "bob 100")
+    session.lift(1000, 2000, "0.8")
+    session.lift(3000, 4000, "0.78")
+    session.lift(7000, 8000, "0.7")
+    session.lift(10_000, 11_000, "0.6")
+    _ = session.settle()
+    expect session.assign(7000, 11_000, "ann 100") == ["OK 2"]
+    expect session.heard("a") == [
+      "VOID {ann} start=1000 end=4000",
+      "VOID {ann} start=7000 end=11000",
+      "REP {ann} start=1000 end=2000 speed=0.800 number=1",
+      "REP {ann} start=3000 end=4000 speed=0.780 number=2",
+      "REP {ann} start=7000 end=8000 speed=0.700 number=3",
+      "REP {ann} start=10000 end=11000 speed=0.600 number=4",
+      "DROP {ann} start=10000 end=11000 speed=0.600 best=0.800 percent=25",
+      "SET {ann} start=1000 end=11000 reps=4 best=0.800 mean=0.720 last=0.600 revised=false turn=0",
+    ]
+    expect session.heard("b") == []
+  })
+}
+
+test "corrections that come before any report decide the repetitions, with nothing to void" {
+  with_coaches(session => {
+    open_coach("d", ["FOLLOW cy reps"])
+    expect session.assign(0, 20_000, "ann 100") == ["OK 0"]
+    expect session.assign(10_000, 20_000, "bob 140") == ["OK 0"]
+    expect session.discard(15_000, 17_000) == ["OK 0"]
+    session.stay(0, 30_000, "cy 100")
+    for start in [1000, 9500, 12_000, 19_500, 15_000] { session.lift(start, start + 1000, "0.8") }
+    wait(500ms)
+    expect session.heard("c")
+      == ["UNASSIGNED rack=r1 start=15000 end=16000 speed=0.800 reason=discarded"]
+
+    wait(18s)
+    figures = "best=0.800 mean=0.800 last=0.800 revised=false"
+    expect session.heard("a") == [
+      "REP {ann} start=1000 end=2000 speed=0.800 number=1",
+      "REP {ann} start=9500 end=10500 speed=0.800 number=2",
+      "SET {ann} start=1000 end=10500 reps=2 {figures} turn=0",
+    ]
+    expect session.heard("b") == [
+      "REP {bob} start=12000 end=13000 speed=0.800 number=1",
+      "SET {bob} start=12000 end=13000 reps=1 {figures} turn=10000",
+    ]
+    expect session.heard("d")
+      == ["REP athlete=cy rack=r1 load=100.00 start=19500 end=20500 speed=0.800 number=1"]
+  })
+}
+
+test "a correction that's out of bounds is refused, and only one that's accepted is logged" {
+  with_coaches(session => {
+    since = checkpoint()
+    expect session.discard(600_000, 660_000) == ["ERR future"]
+    expect session.discard(-3_060_000, -3_000_000) == ["ERR too_old"]
+    expect session.discard(0, 600_001) == ["ERR too_long"]
+    expect session.discard(0, 600_000) == ["OK 0"]
+    expect session.assign(0, 1000, "ann 102.5", coach: "a") == ["OK 0"]
+    expect session.discard(2000, 1000) == ["ERR bad_line"]
+    for device in ["r1 tablet", "r1 sensor"] {
+      expect session.assign(0, 1000, "ann 100", coach: device) == ["ERR bad_line"]
+    }
+
+    zero = Moment.from_ms(session.zero)
+    expect since.log_lines().count(line => line.contains("correction on")) == 2
+    expect since.was_logged("from {zero} until {zero + 10m}: discarded")
+    expect since.was_logged("from {zero} until {zero + 1s}: assigned to ann at 102.50")
+  })
+}
+
+test "a rack that has had 1,000 corrections refuses a new one, which changes nothing" {
+  with_coaches(session => {
+    discards = List.filled_by(1000, n => "DISCARD r1 {session.zero} {session.zero + 600_000 - n}")
+    expect session.ask("c", discards.join("\n")) == List.filled(1000, "OK 0")
+    expect session.assign(0, 2000, "ann 100") == ["ERR full"]
+    expect session.discard(0, 600_001) == ["ERR too_long"]
+    expect session.discard(0, 2000, "r2") == ["OK 0"]
+    session.lift(1000, 2000, "0.8")
+    expect session.settle() == []
+  })
+}
+
+test "an unfinished set that's corrected is never reported, and its successor waits its turn" {
+  with_coaches(session => {
+    session.stay(590_000, 600_000, "bob 140")
+    session.lift(596_000, 597_000, "0.8")
+    session.lift(599_000, 600_000, "0.7")
+    expect session.heard("b").size == 2
+    expect session.assign(596_000, 600_000, "ann 100") == ["OK 2"]
+    wait(5s)
+    expect session.heard("a") == [
+      "REP {ann} start=596000 end=597000 speed=0.800 number=1",
+      "REP {ann} start=599000 end=600000 speed=0.700 number=2",
+    ]
+
+    send_sigterm()
+    expect session.heard("a") == [
+      "SET {ann} start=596000 end=600000 reps=2 best=0.800 mean=0.750 last=0.700 revised=false turn=596000",
+      "BYE shutdown",
+    ]
+    expect session.heard("b") == ["VOID {bob} start=596000 end=600000", "BYE shutdown"]
   })
 }

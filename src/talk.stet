@@ -89,8 +89,12 @@ fn serve_coach(edit connection: Connection) {
     }
 
     line = connection.read_line_or(max_line_size, signal, () => coach.has_news()) else continue
-    request = requests.parse_request(line.utf8_lossy()) else return connection.send(lines.bad_line)
-    coach.apply(request)
+    text = line.utf8_lossy()
+    if requests.parse_correction(text) is some((rack, correction)) {
+      coach.correct(rack, correction)
+    } else {
+      coach.apply(requests.parse_request(text) else return connection.send(lines.bad_line))
+    }
   }
 }
 
