@@ -184,8 +184,14 @@ fn Broker.correct(
   correction: Correction,
   now: Moment,
 ) {
+  scope: Scope = match @phase {
+    :open => :due
+    :closing => :everything  // The shutdown may have been through this rack already.
+    :closed => return        // Other coaches may have gone, so the goodbye is the only reply.
+  }
+
   var news = @gym.correct(rack, correction, now)
-  news.append(@gym.pass_time(rack, now, :due))
+  news.append(@gym.pass_time(rack, now, scope))
   @coaches.reply(id, lines.corrected(@gym.count_covered(rack, correction)))
 
   Correction { from, until, ruling } = correction

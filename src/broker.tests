@@ -32,6 +32,22 @@ test "every rack and athlete has room again the first time that their turns can 
   }
 }
 
+// A scene can't stop between a shutdown's steps.
+test "a correction during a shutdown is reported in full, or else isn't accepted" {
+  (phase, expected) = each((Phase.closing, "OK OK REP SET"), (Phase.closed, "OK"))
+  with Shared = new(15s) {
+    coach = join() else panic("there's room")
+    coach.apply(:follow("ann", Interest { reps: true, sets: true }))
+    (from, until) = (Clock.now() - 1s, Clock.now())
+    record_rep("r1", Rep { start: from, end: until, speed: 1 })
+    close()
+    enter(phase)
+    coach.correct("r1", Correction { from, until, ruling: :assign("ann", 100) })
+    text = coach.take_output() else panic("the outbox isn't full")
+    expect text.lines().map(line => line.cut(' ').0).join(" ") == expected
+  }
+}
+
 // ## Warnings, against a plain model
 
 // A set of repetitions in consecutive slots. `warned` has the coaches who have been warned of it at

@@ -153,6 +153,32 @@ test "a repetition is credited once, however two sensors, a tablet and a leaving
   })
 }
 
+test "however two corrections, a sensor and a tablet race, one athlete ends up with a repetition" {
+  with_server(() => {
+    t = open_rack("r1")
+    open_coach("kim", ["FOLLOW ann reps", "FOLLOW bob reps", "FOLLOW cy reps"])
+    for coach in ["bob", "cy"] { open_coach(coach, []) }
+    since = checkpoint()
+    simulate(only: [], () => {
+      _ = tasks.all(
+        () => lift("r1", t, "0.5"),
+        () => report("r1", t, t + 5000, "ann 100"),
+        () => expect send("bob", "ASSIGN r1 {t} {t + 1000} bob 100\n").starts_with("OK "),
+        () => expect send("cy", "ASSIGN r1 {t} {t + 1000} cy 100\n").starts_with("OK "),
+      )
+    })
+
+    var owners = List<Text>()
+    for line in receive("kim").lines() {
+      [kind, athlete, ..] = line.words().list() else panic("not a notice")
+      if kind == "VOID" { expect owners.pop() == athlete } else { owners.push(athlete) }
+    }
+
+    last = since.log_lines().filter(line => line.contains("correction on"))[1]
+    expect owners == [if last.contains("bob") { "athlete=bob" } else { "athlete=cy" }]
+  })
+}
+
 test "a sensor may repeat a repetition, but not contradict it" {
   with_server(() => {
     t = sign_in("sensor", "SENSOR r1") - 60_000
