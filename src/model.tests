@@ -4,7 +4,7 @@ import random
 import ./drops { Threshold }
 import ./events { Event }
 import ./gym { Gym }
-import ./lifting { Load, MetersPerSecond, Refusal, Rep, Speed, Stay, Turn }
+import ./lifting { Correction, Load, MetersPerSecond, Refusal, Rep, Ruling, Speed, Stay, Turn }
 import ./ownership { Doubt }
 import ./sets { Summary }
 import ./timer
@@ -27,6 +27,31 @@ type Model {
   reports: List<Stay> = [],
   waiting: List<Waiting> = [],
   credits: List<Credited> = [],
+  corrections: List<(Text, Correction)> = [],
+  set_count: Int = 0,
+}
+
+fn is_within(start: Moment, end: Moment, from: Moment, until: Moment) -> Bool {
+  start >= from and end <= until
+}
+
+fn Model.last_correction(self, rack: Str, rep: Rep) -> Correction? {
+  @corrections
+    .filter(((name, each)) => name == rack and is_within(rep.start, rep.end, each.from, each.until))
+    .last()?.1
+}
+
+fn Model.is_assigned(self, rack: Str, rep: Rep) -> Bool {
+  @last_correction(rack, rep) is some(correction) and correction.ruling is not :discard
+}
+
+fn Model.is_discarded(self, rack: Str, rep: Rep) -> Bool {
+  @last_correction(rack, rep) is some(correction) and correction.ruling is :discard
+}
+
+fn Model.new_set_id(edit self) -> Int {
+  @set_count += 1
+  @set_count
 }
 
 fn Model.add_rep(edit self, rack: Text, rep: Rep, now: Moment) -> Refusal? {
@@ -82,6 +107,7 @@ fn Model.objections(self, turn: Turn, rep: Rep) -> List<Doubt> {
 
 // All the reasons that apply, since README.md doesn't rank them.
 fn Model.doubts(self, rack: Str, rep: Rep) -> List<Doubt> {
+  if @is_discarded(rack, rep) { return [:discarded] }
   if @candidates(rack, rep).first() is some(latest) { return @objections(latest, rep) }
   is_touched = @reports.any(
     stay => stay.turn.rack == rack and stay.turn.from < rep.end and stay.until > rep.start
@@ -108,12 +134,13 @@ fn are_alike(turn: Turn, other: Turn) -> Bool {
 
 // Whether a set goes on from one of a turn's repetitions to a later one.
 fn Model.goes_on(self, turn: Turn, earlier: Rep, later: Rep) -> Bool {
-  later.start - earlier.end <= @rest
-    and not @reports.any(
-      stay => (stay.turn.rack == turn.rack or stay.turn.athlete == turn.athlete)
-        and not are_alike(stay.turn, turn)
-        and earlier.start < stay.turn.from <= later.start
-    )
+  if later.start - earlier.end > @rest { return false }
+  if @is_assigned(turn.rack, earlier) or @is_assigned(turn.rack, later) { return true }
+  not @reports.any(
+    stay => (stay.turn.rack == turn.rack or stay.turn.athlete == turn.athlete)
+      and not are_alike(stay.turn, turn)
+      and earlier.start < stay.turn.from <= later.start
+  )
 }
 
 // Puts a repetition in a set with the one before it and the one after it, where the set goes on. If
@@ -130,7 +157,7 @@ fn Model.credit(edit self, turn: Turn, rep: Rep, now: Moment) {
   }
 
   if next is some(each) and @goes_on(turn, rep, each.rep) { joined.push(each.set_id) }
-  set_id = @credits.size
+  set_id = @new_set_id()
   for edit each in @credits {
     if joined.has(each.set_id) { each.set_id = set_id }
   }
@@ -151,6 +178,15 @@ fn has_dropped(reps: [Rep], threshold: Threshold) -> Bool {
   )
 }
 
+fn Model.owner(self, rack: Text, rep: Rep) -> Turn? {
+  if @last_correction(rack, rep) is some(correction) {
+    :assign(athlete, load) = correction.ruling else return none
+    return Turn { athlete, rack, load, from: correction.from }
+  }
+
+  @candidates(rack, rep).filter(each => @objections(each, rep).is_empty()).first()
+}
+
 // Credits what it can, and describes each credit with its number and the warnings that it brings.
 fn Model.settle(edit self, now: Moment) -> List<Text> {
   var news = List<Text>()
@@ -161,7 +197,7 @@ fn Model.settle(edit self, now: Moment) -> List<Text> {
       continue
     }
 
-    turn = @candidates(rack, rep).filter(each => @objections(each, rep).is_empty()).first() else {
+    turn = @owner(rack, rep) else {
       @waiting.push(waiting)
       continue
     }
@@ -180,8 +216,114 @@ fn Model.settle(edit self, now: Moment) -> List<Text> {
   news
 }
 
+fn refusal_for(correction: Correction, now: Moment) -> Refusal? {
+  if correction.until - now > 2s { return :future }
+  if now - correction.from > 1h { return :too_old }
+  if correction.until - correction.from > 10m { return :too_long }
+  none
+}
+
+// Gives the covered repetitions their new owner, or none, and returns how many there are.
+fn Model.change_owners(edit self, rack: Text, correction: Correction, now: Moment) -> Int {
+  Correction { from, until, .. } = correction
+  var count = 0, covered = List<(Rep, Int)>()
+  for each in replace(edit @waiting, []) {
+    if each.rack != rack or not is_within(each.rep.start, each.rep.end, from, until) {
+      @waiting.push(each)
+    } else if correction.ruling is :discard and @is_discarded(rack, each.rep) {
+      @waiting.push(each)
+      count += 1
+    } else {
+      covered.push((each.rep, @new_set_id()))
+    }
+  }
+
+  for each in replace(edit @credits, []) {
+    if each.turn.rack == rack and is_within(each.rep.start, each.rep.end, from, until) {
+      covered.push((each.rep, @new_set_id()))
+    } else {
+      @credits.push(each)
+    }
+  }
+
+  @corrections.push((rack, correction))
+  for (rep, set_id) in covered {
+    match @owner(rack, rep) {
+      some(turn) => @credits.push(Credited { turn, rep, at: now, set_id })
+      none => @waiting.push(Waiting { rack, rep, arrived: now })
+    }
+  }
+
+  count + covered.size
+}
+
+// Parts two neighbors at a long pause, joins them if either is assigned, and else leaves them be.
+fn Model.regroup(edit self) {
+  before = @credits.sorted_by(each => each.rep.end)
+  @credits = copy before
+  for index, each in before {
+    var set_id = @new_set_id()
+    if before[..index].find_last_where(other => are_alike(other.turn, each.turn)) is some(at) {
+      previous = before[at]
+      is_assigned = [previous.rep, each.rep].any(rep => @is_assigned(each.turn.rack, rep))
+      if each.rep.start - previous.rep.end <= @rest
+          and (is_assigned or previous.set_id == each.set_id) {
+        set_id = @credits[at].set_id
+      }
+    }
+
+    @credits[index].set_id = set_id
+  }
+}
+
+// Returns how many repetitions the correction covers, and describes what it voids and credits.
+fn Model.correct(edit self, rack: Text, correction: Correction, now: Moment) -> (Int, List<Text>) {
+  old_sets = @sets().filter(set => set.0.rack == rack)
+  old_credits = copy @credits
+  for (turn, reps) in old_sets {
+    for edit each in @credits {
+      if each.turn.rack == rack and reps.has(each.rep) { each.turn = turn }
+    }
+  }
+
+  count = @change_owners(rack, correction, now)
+  @regroup()
+  new_sets = @sets().filter(set => set.0.rack == rack)
+
+  var news = List<Text>()
+  for (turn, reps) in old_sets {
+    if new_sets.any(set => are_alike(set.0, turn) and set.1 == reps) { continue }
+    news.push("void {turn} {reps[0].start} {reps[reps.size - 1].end}")
+  }
+
+  for (turn, reps) in new_sets {
+    is_same = old_sets.any(set => are_alike(set.0, turn) and set.1 == reps)
+    is_long_over = now - reps[reps.size - 1].end > @rest + 2s
+    for edit each in @credits {
+      if each.turn.rack != rack or not reps.has(each.rep) { continue }
+      each = if is_same {
+        was = old_credits.filter(other => other.turn.rack == rack and other.rep == each.rep)[0]
+        Credited { ..was, set_id: each.set_id }
+      } else {
+        Credited { ..each, at: if is_long_over { Moment.epoch() } else { now }, is_told: false }
+      }
+    }
+
+    if is_same { continue }
+    for index, rep in reps {
+      warnings = thresholds.map(
+        each => has_dropped(reps[..index + 1], each) and not has_dropped(reps[..index], each)
+      )
+      news.push("{turn} {rep} {index + 1} {warnings}")
+    }
+  }
+
+  (count, news)
+}
+
 fn describe_credits(news: [Event]) -> List<Text> {
   news.filter_map(event => {
+    if event is :voided(set) { return "void {set.turn} {set.start} {set.end}" }
     :credited(credit) = event else return none
     warnings = thresholds.map(each => credit.slowdown.crossing(each, Moment.epoch()) is not none)
     "{credit.turn} {credit.rep} {credit.number} {warnings}"
@@ -237,9 +379,10 @@ fn Model.check_reports(edit self, news: [Event], now: Moment) {
 
   var due_count = 0
   for index, each in copy @waiting {
-    if each.is_told or now - each.arrived < 2s { continue }
+    is_discarded = @is_discarded(each.rack, each.rep)
+    if each.is_told or (now - each.arrived < 2s and not is_discarded) { continue }
     var doubts = @doubts(each.rack, each.rep)
-    if each.was_missed { doubts.push(:too_old) }
+    if each.was_missed and not is_discarded { doubts.push(:too_old) }
     expect doubts.any(doubt => unassigned.has((each.rack, each.rep, doubt)))
     @waiting[index].is_told = true
     due_count += 1
@@ -252,11 +395,27 @@ fn Model.check_reports(edit self, news: [Event], now: Moment) {
 // which lines replace which.
 fn Model.check_outcome(self, heard: [Event]) {
   var sets = List<(Turn, Moment, Moment, Int)>(), unassigned = List<(Text, Rep)>()
+  var credits = List<(Turn, Rep)>()
   for event in heard {
     match event {
-      :credited(credit) => unassigned.retain(each => each != (copy credit.turn.rack, credit.rep))
-      :voided(_) => panic("there were no corrections")
-      :unassigned(rack, rep, _) => unassigned.push((rack, rep))
+      :credited(credit) => {
+        unassigned.retain(each => each != (copy credit.turn.rack, credit.rep))
+        credits.push((credit.turn, credit.rep))
+      }
+      :voided(set) => {
+        credits.retain(
+          ((turn, rep)) => not (are_alike(turn, set.turn)
+            and is_within(rep.start, rep.end, set.start, set.end))
+        )
+        sets.retain(
+          ((turn, start, end, _)) => not (are_alike(turn, set.turn)
+            and is_within(start, end, set.start, set.end))
+        )
+      }
+      :unassigned(rack, rep, doubt) => {
+        if doubt is :discarded { unassigned.retain(each => each != (copy rack, rep)) }
+        unassigned.push((rack, rep))
+      }
       :finished(set) => {
         count = sets.size
         sets.retain(
@@ -275,7 +434,11 @@ fn Model.check_outcome(self, heard: [Event]) {
   expect sets.map(set => "{set}").sorted() == expected.map(set => "{set}").sorted()
   expect unassigned.map(each => "{each}").sorted()
     == @waiting.map(each => "{(each.rack, each.rep)}").sorted()
+  expect credits.map(((turn, rep)) => describe_owner(turn, rep)).sorted()
+    == @credits.map(each => describe_owner(each.turn, each.rep)).sorted()
 }
+
+fn describe_owner(turn: Turn, rep: Rep) -> Text { "{turn.athlete} {turn.rack} {turn.load} {rep}" }
 
 const loads: List<Load> = [100, 100, 80]
 const speeds: List<Speed> = [0.4, 0.5, 0.8, 0.801, 1]
@@ -288,14 +451,20 @@ table Run | unit: Duration | lag: Duration {
   late    | 1s             | 3595s
 }
 
-test "the gym agrees with a plain model" (seed: u64, run: Run) {
+test "the gym agrees with a plain model" (seed: u64, run: Run) { compare(seed, run, false) }
+
+test "the gym agrees with a plain model while coaches correct it" (seed: u64, run: Run) {
+  compare(seed, run, true)
+}
+
+fn compare(seed: u64, run: Run, has_corrections: Bool) {
   unit = run.unit
   var rng = random.new(seed), now = Moment.from_seconds(1_000_000)
   var gym = Gym(unit * 3), model = Model { rest: unit * 3 }, heard = List<Event>()
   for _ in 0..150 {
     rack = "r{rng.below(2)}"
     var news = List<Event>()
-    match rng.below(16) {
+    match rng.below(if has_corrections { 19 } else { 16 }) {
       0..=6 => {
         start = now - run.lag - unit * rng.below(18)
         length = if rng.below(5) > 0 { 1 } else { 2 + rng.below(3) }
@@ -307,6 +476,17 @@ test "the gym agrees with a plain model" (seed: u64, run: Run) {
         stay = random_stay(edit rng, model.reports, rack, unit, now - run.lag)
         refusal = refusal_of(() => news = gym.record_stay(stay, now))
         expect refusal == model.add_stay(stay, now)
+      }
+      16..=18 => {
+        correction = random_correction(edit rng, unit, now - run.lag)
+        refusal = refusal_of(() => news = gym.correct(rack, correction, now))
+        expect refusal == refusal_for(correction, now)
+        if refusal is not none { continue }
+        expect (gym.count_covered(rack, correction), describe_credits(news))
+          == model.correct(rack, correction, now)
+        heard.append(news)
+        news = timer.tick(edit gym, now)
+        model.check_reports(news, now)
       }
       else => {
         now += unit * (1 + rng.below(2))
@@ -351,4 +531,17 @@ fn random_stay(
   }
 
   Stay { turn, until: from + unit * rng.below(age + 1) }
+}
+
+// Spans are mostly short, so that corrections leave most of what the stays decided.
+fn random_correction(edit rng: random.Rng, unit: Duration, now: Moment) -> Correction {
+  from = now - unit * rng.below(20)
+  length = if rng.below(4) > 0 { 1 + rng.below(2) } else { rng.below(10) }
+  ruling: Ruling = if rng.below(3) == 0 {
+    :discard
+  } else {
+    :assign("a{rng.below(3)}", loads[rng.below(3)])
+  }
+
+  Correction { from, until: from + unit * length, ruling }
 }
