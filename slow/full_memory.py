@@ -31,6 +31,14 @@ def full_memory(process):
             if "ERR full" in replies:
                 break
 
+    # A correction's other refusals come first.
+    corrector = Client("coach").send(f"DISCARD r0 {start} {start + 600_001}", reply="ERR too_long")
+    for n in range(rack_count):
+        replies = corrector.replies([f"DISCARD r{n} {start - k} {start}" for k in range(1000)])
+        if "ERR full" in replies:
+            break
+    assert set(replies) <= {"OK 0", "ERR full"} and "ERR full" in replies
+
     process.send_signal(signal.SIGSTOP)
     time.sleep(3)
     process.send_signal(signal.SIGCONT)

@@ -109,6 +109,52 @@ def most_turns():
     assert loads == [f"load={n // 2}.00" for n in range(4000)]
 
 
+def largest_correction():
+    coach = Client("coach").send("FOLLOW ann sets", "FOLLOW bob reps sets drop=0.3", "UNASSIGNED on")
+    start = coach.time - 3_100_000
+    span = f"r1 {start} {start + 600_000}"
+    Client("tablet", "r1").send(f"STAY {start} {start + 600_000} ann 100")
+    times = range(start, start + 600_000, 120)
+    Client("sensor", "r1").send(*(f"REP {t} {t + 120} {1 if t == start else 0.5}" for t in times))
+    assert " reps=5000 " in coach.read(1)[0]
+
+    void, *lines, finished = coach.send(f"ASSIGN {span} bob 140", reply="OK 5000").read(5003)
+    assert void == f"VOID athlete=ann rack=r1 load=100.00 start={start} end={start + 600_000}"
+    assert lines.pop(2).startswith("DROP athlete=bob ")
+    assert [line.split()[-1] for line in lines] == [f"number={n + 1}" for n in range(5000)]
+    assert finished.startswith("SET athlete=bob ") and " reps=5000 " in finished
+
+    void, *lines = coach.send(f"DISCARD {span}", reply="OK 5000").read(5001)
+    assert void.startswith("VOID athlete=bob ")
+    assert lines == [
+        f"UNASSIGNED rack=r1 start={t} end={t + 120} speed={1 if t == start else 0.5:.3f} "
+        "reason=discarded"
+        for t in times
+    ]
+
+    more = [f"ASSIGN r1 {t} {t + 120} cy 100" for t in times[:999]]
+    coach.send(*more[:998], reply="OK 1").send(more[998], reply="ERR full")
+
+
+def broken_coach():
+    """Each of its corrections has 4,000 sets grouped again."""
+    broken, other = Client("coach"), Client("tablet", "r2")
+    start = broken.time - 3_100_000
+    turns = range(start, start + 3_000_000, 1500)
+    Client("sensor", "r1").send(*(f"REP {t + k} {t + k + 50} 1" for t in turns for k in (0, 1200)))
+    Client("tablet", "r1").send(*(f"STAY {t} {t + 1500} ann {n}" for n, t in enumerate(turns)))
+
+    corrections = [f"ASSIGN r1 {start} {start + 600_000} b{n} 100" for n in range(40)]
+    flood = threading.Thread(target=broken.send, args=corrections, kwargs={"reply": "OK 800"})
+    flood.start()
+    time.sleep(0.1)
+    for n in range(3):
+        other.send(f"STAY {start} {start + n} cy 100")
+    assert flood.is_alive(), "the other rack had to wait for all of the broken coach's lines"
+    flood.join()
+    broken.send(corrections[-1], reply="OK 800")
+
+
 def stalled_coach():
     """The lines have to fill the system's buffers before they fill the outbox."""
     athlete = "a" * 64
@@ -165,7 +211,15 @@ def largest_shutdown(process):
 _, most_files = resource.getrlimit(resource.RLIMIT_NOFILE)
 resource.setrlimit(resource.RLIMIT_NOFILE, (min(most_files, 8192), most_files))
 if __name__ == "__main__":
-    for scenario in (every_rack_at_once, largest_backlog, most_turns, stalled_coach, broken_rack):
+    for scenario in (
+        every_rack_at_once,
+        largest_backlog,
+        most_turns,
+        largest_correction,
+        broken_coach,
+        stalled_coach,
+        broken_rack,
+    ):
         with broker(scenario.__name__):
             scenario()
     with broker("largest_shutdown") as running:
