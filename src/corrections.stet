@@ -7,6 +7,7 @@ import ./window
 data Accepted { correction: Correction, at: Moment }
 
 pub type Corrections { accepted: List<Accepted> = [] }  // in the order they were accepted
+  claim every each in @accepted { each.correction.until - each.at <= 2s }
 
 pub fn Corrections.new() -> Corrections { Corrections {} }
 
@@ -22,8 +23,24 @@ pub fn Corrections.assigns(self, rep: Rep) -> Bool { @deciding(rep)?.ruling is s
 // Whether no step-in parts two repetitions that are next to each other among their owner's.
 pub fn Corrections.links(self, rep: Rep, other: Rep) -> Bool { @assigns(rep) or @assigns(other) }
 
+pub spec fn Corrections.has_room_for(self, correction: Correction, now: Moment) -> Bool {
+  @accepted.count(each => now - each.at <= 2h) < 1000
+    or (@accepted.last() is some(last) and last.correction == correction)
+}
+
+// The correction decides all that it covers, and the others decide the rest as they did `before`.
+pub spec fn Corrections.end_with(self, correction: Correction, before: Corrections) -> Bool {
+  every rep: Rep {
+    @deciding(rep) == if correction.covers(rep) { some(correction) } else { before.deciding(rep) }
+  }
+}
+
 // A coach who reconnects may send their last correction again, which changes nothing.
 pub fn Corrections.add(edit self, correction: Correction, now: Moment) {
+  proved require correction.until - now <= 2s
+  claim succeeds == (old self).has_room_for(correction, now)
+  claim if succeeds { @end_with(correction, old self) } else { identical(self, old self) }
+
   if @accepted.last()?.correction == correction { return }
   recent_count = @accepted.count(each => window.keeps_correction(each.at, now))
   if recent_count >= quotas.max_corrections_per_rack { fail Refusal.full }
@@ -33,6 +50,10 @@ pub fn Corrections.add(edit self, correction: Correction, now: Moment) {
 // Only the first few go, so that none outlasts one that overruled it, even if the clock is set
 // back.
 pub fn Corrections.forget(edit self, now: Moment) {
+  claim every rep: Rep {
+    @deciding(rep) == (old self).deciding(rep) or (@deciding(rep) is none and now - rep.end > 1h)
+  }
+
   first_kept = @accepted.find_where(each => window.keeps_correction(each.at, now))
   @accepted.remove_range(0, first_kept else @accepted.size)
 }

@@ -190,11 +190,31 @@ pub fn Slowdown.crossing(self, threshold: Threshold, since: Moment) -> Fall? {
   @after.first_where(fall => fall.reaches(threshold))
 }
 
+// It warns of the repetition at this index, exactly if that's the first to reach the threshold.
+pub spec fn Slowdown.warns_in_order(self, reps: [Rep], index: Int) -> Bool {
+  0 <= index < reps.size and every threshold: Threshold {
+    every since: Moment {
+      is_first = has_drop(reps[..index + 1], threshold) and not has_drop(reps[..index], threshold)
+      match @crossing(threshold, since) {
+        some(fall) => is_first and fall.rep == reps[index]
+        none => not is_first
+      }
+    }
+  }
+}
+
 // Returns the slowdown that each of a set's repetitions would bring if they arrived in order. Only
 // its own fall can then be the first to reach a threshold.
 pub fn replay(reps: [Rep]) -> List<Slowdown> {
+  claim result.size == reps.size
+  claim every index, slowdown in result { slowdown.warns_in_order(reps, index) }
+
   var deepest = Deepest(reps.first() else return []), slowdowns = List<Slowdown>()
-  for rep in reps {
+  for index, rep in reps {
+    invariant deepest.sums_up(reps, index) and slowdowns.size == index
+    invariant every done, slowdown in slowdowns { slowdown.warns_in_order(reps, done) }
+
+    proof deepest_reach_any_threshold(deepest.by_speed, deepest.by_percent)
     before = deepest.falls().map(fall => PastFall { fall })
     slowdowns.push(Slowdown { before, after: [deepest.add(rep)] })
   }

@@ -8,7 +8,7 @@ import ./lifting { Correction, Name, Refusal, Rep, Stay, Turn }
 import ./ownership { TurnsByAthlete }
 import ./quotas
 import ./rack { Rack }
-import ./sets { Scope }
+import ./sets { Changes, Scope }
 import ./window
 
 type Racks = Table<Name, Rack>
@@ -43,11 +43,12 @@ pub type Gym {
           and ownership.is_listed(report.turn, @turns)))
   }
 
-  // No repetition from the last hour is left waiting once it has a clear owner.
+  // No repetition from the last hour is left waiting once it has a clear owner, unless it was
+  // discarded.
   claim every name: Name {
     every rep: Rep {
       if @racks.get(name) is some(rack) and rack.is_waiting(rep) and @latest - rep.start <= 1h {
-        not ownership.has_rightful_owner(name, rep, @reports)
+        rack.has_discarded(rep) or not ownership.has_rightful_owner(name, rep, @reports)
       }
     }
   }
@@ -55,8 +56,9 @@ pub type Gym {
   // Two sets of an athlete, rack and load are within a rest only where a step-in came between them.
   claim every name: Name { parts_only_at_step_ins(rack_in(@racks, name), @reports) }
 
-  // No credit is withdrawn or moved, and no repetition is dropped, until it's over an hour old.
-  claim every method {
+  // Only a correction withdraws or moves a credit, or overrules another. No repetition is dropped
+  // until it's over an hour old.
+  claim every method except [correct] {
     every name: Name {
       before = rack_in((old self).racks, name)
       after = rack_in(@racks, name)
@@ -131,15 +133,18 @@ spec fn Gym.has_room_for_turn(self, turn: Turn) -> Bool {
     and (turns_of(turn.athlete, @turns).size < 4000 or ownership.is_listed(turn, @turns))
 }
 
-// Every event credits a repetition on this rack to its clear owner's latest turn, going by all that
-// tablets have ever reported.
+// Every event credits a repetition on this rack as the last correction that covers it says, or else
+// to its clear owner's latest turn, going by all that tablets have ever reported.
 spec fn Gym.justifies(self, rack: Name, news: [Event]) -> Bool {
   every event in news {
     event is :credited(credit)
       and credit.turn.rack == rack
-      and (@latest - credit.rep.start > 1h
-        or (ownership.is_rightful_owner(credit.turn, credit.rep, @reports)
-          and ownership.is_latest(credit.turn, credit.rep, @reports)))
+      and match rack_in(@racks, rack).corrections.deciding(credit.rep) {
+        some(correction) => correction.names(credit.turn)
+        none => @latest - credit.rep.start > 1h
+          or (ownership.is_rightful_owner(credit.turn, credit.rep, @reports)
+            and ownership.is_latest(credit.turn, credit.rep, @reports))
+      }
   }
 }
 
@@ -246,10 +251,35 @@ pub fn Gym.record_stay(edit self, stay: Stay, now: Moment) -> List<Event> {
   news
 }
 
-pub fn Gym.correct(edit self, rack: Name, correction: Correction, now: Moment) -> List<Event> {
+pub fn Gym.correct(edit self, rack: Name, correction: Correction, now: Moment) -> Changes {
+  claim @reports == old @reports and @latest == old @latest
+  claim @differs_only_on(rack, old self)
+
+  // A correction is refused only for a reason that README.md gives.
+  spec before = rack_in(old @racks, rack)
+  claim succeeds
+    == (window.allows_correction(correction, now)
+      and has_room_for_rack(old @racks, rack)
+      and before.corrections.has_room_for(correction, now))
+  claim if fails { @racks.get(rack) == (old @racks).get(rack) }
+
+  claim if succeeds {
+    after = rack_in(@racks, rack)
+    after.has_taken(correction, before)
+      and after.has_regrouped(before)
+      and after.is_reached_by(result, before)
+  }
+
   window.check_correction(correction, now)
   ensure_rack(edit @racks, rack, @rest)
-  @racks.at_to_edit(rack).correct(correction, now)
+  spec ensured = @racks
+  changes = @racks.at_to_edit(rack).correct(correction, now)
+  prove every name: Name { name == rack or @racks.get(name) == ensured.get(name) }
+  prove every name: Name { parts_only_at_step_ins(rack_in(@racks, name), @reports) } by {
+    step_ins_still_part(rack_in(@racks, name), rack_in(ensured, name), @reports)
+  }
+
+  changes
 }
 
 pub fn Gym.count_covered(self, rack: Name, correction: Correction) -> Int {

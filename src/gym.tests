@@ -343,7 +343,7 @@ test "a drop is found in each of an athlete's unfinished sets, on any rack, and 
 // ## Corrections
 
 fn Gym.amend(edit self, correction: Correction, now: Int) -> List<Text> {
-  brief(@correct("r1", correction, at(now)))
+  brief(events.of(@correct("r1", correction, at(now))))
 }
 
 test "a correction decides the repetitions that arrive after it, whatever the stays say" {

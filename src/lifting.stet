@@ -45,7 +45,16 @@ pub data Stay { turn: Turn, until: Moment } where turn.from <= until
 pub data Correction { from: Moment, until: Moment, ruling: Ruling } where from <= until
 pub type Ruling = assign(athlete: Name, load: Load) | discard
 
-pub fn Correction.covers(self, rep: Rep) -> Bool { @from <= rep.start and rep.end <= @until }
+pub fn Correction.covers(self, rep: Rep) -> Bool {
+  claim result == (@from <= rep.start < rep.end <= @until)
+
+  @from <= rep.start and rep.end <= @until
+}
+
+// For the claims: it's an assignment to this turn's athlete and load.
+pub spec fn Correction.names(self, turn: Turn) -> Bool {
+  @ruling is :assign(athlete, load) and athlete == turn.athlete and load == turn.load
+}
 
 // Why a command wasn't carried out. The client is sent the case's name.
 pub type Refusal =

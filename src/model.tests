@@ -479,7 +479,7 @@ fn compare(seed: u64, run: Run, has_corrections: Bool) {
       }
       16..=18 => {
         correction = random_correction(edit rng, unit, now - run.lag)
-        refusal = refusal_of(() => news = gym.correct(rack, correction, now))
+        refusal = refusal_of(() => news = events.of(gym.correct(rack, correction, now)))
         expect refusal == refusal_for(correction, now)
         if refusal is not none { continue }
         expect (gym.count_covered(rack, correction), describe_credits(news))

@@ -220,6 +220,10 @@ pub fn visit_around(rep: Rep, owner: Turn, stays: [Stay], turns: TurnsByAthlete)
 
 // Stretches the visit just far enough to have the repetition.
 pub fn Visit.take_in(edit self, rep: Rep) {
+  claim @has(rep) and every other: Rep {
+    if (old self).has(other) { @has(other) }
+  }
+
   if @from is some(from) and rep.start < from { @from = rep.start }
   if @until is some(until) and until <= rep.start { @until = rep.end }
 }

@@ -8,7 +8,7 @@ import ./events { Event }
 import ./lifting { Correction, Name, Refusal, Rep, Stay, Turn }
 import ./ownership { Doubt, TurnsByAthlete, Verdict }
 import ./quotas
-import ./sets { LiftSet, Member, Scope }
+import ./sets { Changes, LiftSet, Member, Scope }
 import ./window
 
 // How long a repetition waits for the tablet before it's reported as unassigned.
@@ -46,6 +46,18 @@ pub type Rack {
   }
   claim every set in @sets { set.turn.rack == @name }
 
+  // Each repetition has the owner that the last correction covering it gave.
+  claim every set in @sets {
+    every rep in set.reps {
+      if @corrections.deciding(rep) is some(correction) { correction.names(set.turn) }
+    }
+  }
+  claim every waiting in @unowned {
+    if @corrections.deciding(waiting.rep) is some(correction) {
+      correction.ruling is :discard and waiting.doubt is :discarded
+    }
+  }
+
 pub fn Rack.new(name: Name, rest: Duration) -> Rack { Rack { name, rest } }
 
 // ## Terms for the claims
@@ -64,6 +76,10 @@ pub spec fn Rack.rep_total(self) -> Int { @unowned.size + sets.rep_total(@sets) 
 
 pub spec fn Rack.is_waiting(self, rep: Rep) -> Bool {
   any waiting in @unowned { waiting.rep == rep }
+}
+
+pub spec fn Rack.has_discarded(self, rep: Rep) -> Bool {
+  any waiting in @unowned { waiting.rep == rep and waiting.doubt is :discarded }
 }
 
 pub spec fn Rack.has_credited(self, turn: Turn, rep: Rep) -> Bool { sets.holds(@sets, turn, rep) }
@@ -91,13 +107,17 @@ pub spec fn Rack.has_place_for(self, rep: Rep) -> Bool {
   @knows(rep) or (is_free and @rep_total() < 5000)
 }
 
-// Every credit among the events goes to the clear owner, going by this rack's stays. Of two turns
-// that both cover the repetition, that's the later one.
+// Every credit among the events goes to the owner that a correction gave, or else to the clear
+// owner, going by this rack's stays. Of two turns that both cover the repetition, that's the later
+// one.
 spec fn Rack.justifies(self, news: [Event], turns: TurnsByAthlete) -> Bool {
   every event in news {
     if event is :credited(credit) {
-      ownership.is_clear_owner(credit.turn, credit.rep, @stays, turns)
-        and ownership.is_latest(credit.turn, credit.rep, @stays)
+      match @corrections.deciding(credit.rep) {
+        some(correction) => correction.names(credit.turn) and credit.turn.rack == @name
+        none => ownership.is_clear_owner(credit.turn, credit.rep, @stays, turns)
+          and ownership.is_latest(credit.turn, credit.rep, @stays)
+      }
     }
   }
 }
@@ -150,11 +170,15 @@ pub spec fn Rack.parts_no_more_than(self, before: Rack) -> Bool {
   }
 }
 
-// If `before` had the repetition, so has this rack, and any credit for it stands.
+// If `before` had the repetition, so has this rack, and any credit or correction for it stands.
 pub spec fn Rack.still_has(self, rep: Rep, before: Rack) -> Bool {
-  (@knows(rep) or not before.knows(rep)) and every turn: Turn {
-    if before.has_credited(turn, rep) { @has_credited(turn, rep) }
-  }
+  (if before.knows(rep) {
+    @knows(rep) and @has_discarded(rep) == before.has_discarded(rep)
+  })
+    and @corrections.deciding(rep) == before.corrections.deciding(rep)
+    and every turn: Turn {
+      if before.has_credited(turn, rep) { @has_credited(turn, rep) }
+    }
 }
 
 // ## Recording
@@ -164,7 +188,7 @@ pub fn Rack.record_rep(edit self, rep: Rep, turns: TurnsByAthlete, now: Moment) 
   claim succeeds == (old self).has_place_for(rep)
   claim if succeeds { @justifies(result, turns) and @announces(old self, result) }
   claim @keeps_sets_whole(old self, turns)
-  claim @name == old @name and @stays == old @stays
+  claim @name == old @name and @stays == old @stays and @corrections == old @corrections
 
   // An accepted repetition is kept, and counted once however often it's sent.
   claim if succeeds { @knows(rep) }
@@ -174,15 +198,21 @@ pub fn Rack.record_rep(edit self, rep: Rep, turns: TurnsByAthlete, now: Moment) 
     identical(self, old self)
   }
 
-  // A new one is left waiting only if it has no clear owner, and the others stay as they were.
+  // A new one that no correction covers is left waiting only if it has no clear owner, and the
+  // others stay as they were.
   claim if succeeds and not (old self).knows(rep) {
-    @owes(rep) and @is_waiting(rep) == not ownership.has_clear_owner(rep, @stays, turns)
+    @owes(rep)
+      and if @corrections.deciding(rep) is none {
+        @is_waiting(rep) == not ownership.has_clear_owner(rep, @stays, turns)
+          and not @has_discarded(rep)
+      }
   }
 
   claim every other: Rep {
     other == rep
       or (@knows(other) == (old self).knows(other)
-        and @is_waiting(other) == (old self).is_waiting(other))
+        and @is_waiting(other) == (old self).is_waiting(other)
+        and @has_discarded(other) == (old self).has_discarded(other))
   }
 
   if @any_rep(known => known == rep) { return [] }
@@ -225,7 +255,7 @@ pub fn Rack.record_stay(edit self, stay: Stay, turns: TurnsByAthlete, now: Momen
   claim if fails { identical(self, old self) }
   claim if succeeds { @justifies(result, turns) and @announces(old self, result) }
   claim @keeps_sets_whole(old self, turns)
-  claim @name == old @name
+  claim @name == old @name and @corrections == old @corrections
 
   // The stay is kept, along with all that was reported before, and nothing is made up.
   claim if succeeds { ownership.includes(@stays, stay) }
@@ -233,15 +263,18 @@ pub fn Rack.record_stay(edit self, stay: Stay, turns: TurnsByAthlete, now: Momen
   claim every known in @stays { known == stay or (old @stays).has(known) }
 
   // The rack has the same repetitions.
+  claim every rep: Rep { @has_discarded(rep) == (old self).has_discarded(rep) }
   claim @rep_total() == (old self).rep_total()
   claim every rep: Rep { @knows(rep) == (old self).knows(rep) }
   claim every rep: Rep {
     if @is_waiting(rep) { (old self).is_waiting(rep) }
   }
 
-  // None that this stay gives a clear owner is left waiting, unless it's over an hour old.
+  // None that this stay gives a clear owner is left waiting, unless it's over an hour old or was
+  // discarded.
   claim every rep: Rep {
     if @is_waiting(rep)
+        and not @has_discarded(rep)
         and now - rep.start <= 1h
         and ownership.has_clear_owner(rep, @stays, turns) {
       ownership.has_clear_owner(rep, old @stays, turns)
@@ -270,7 +303,8 @@ fn Rack.judge_again(
 ) -> List<Event> {
   claim @justifies(result, turns) and @announces(old self, result)
   claim @keeps_sets_whole(old self, turns)
-  claim @name == old @name and @stays == old @stays
+  claim @name == old @name and @stays == old @stays and @corrections == old @corrections
+  claim every rep: Rep { @has_discarded(rep) == (old self).has_discarded(rep) }
   claim @rep_total() == (old self).rep_total()
   claim every rep: Rep { @knows(rep) == (old self).knows(rep) }
   claim every rep: Rep {
@@ -279,7 +313,10 @@ fn Rack.judge_again(
 
   claim every waiting in @unowned {
     rep = waiting.rep
-    if from < rep.end and rep.start < until and now - rep.start <= 1h {
+    if from < rep.end
+        and rep.start < until
+        and now - rep.start <= 1h
+        and waiting.doubt is not :discarded {
       not ownership.has_clear_owner(rep, @stays, turns)
     }
   }
@@ -309,7 +346,19 @@ fn Rack.judge_again(
     }
 
     invariant every kept in @unowned {
-      any done in all_waiting { done.rep == kept.rep }
+      any done in all_waiting {
+        done.rep == kept.rep and (done.doubt is :discarded) == (kept.doubt is :discarded)
+      }
+    }
+
+    invariant every done in all_waiting[..index] {
+      if done.doubt is :discarded { @unowned.has(done) }
+    }
+
+    invariant every set in @sets {
+      every rep in set.reps {
+        if @corrections.deciding(rep) is some(correction) { correction.names(set.turn) }
+      }
     }
 
     invariant every set in @sets {
@@ -347,19 +396,137 @@ pub fn Rack.count_covered(self, correction: Correction) -> Int {
     + @sets.sum(set => set.reps.count(rep => correction.covers(rep)))
 }
 
+// The rack has the same repetitions as `before`, and those that the correction doesn't cover have
+// the same owners. Coaches are owed word of any that it has newly discarded.
+pub spec fn Rack.has_taken(self, correction: Correction, before: Rack) -> Bool {
+  @name == before.name
+    and @stays == before.stays
+    and @corrections.end_with(correction, before.corrections)
+    and (every rep: Rep { @knows(rep) == before.knows(rep) })
+    and (every rep: Rep {
+      if before.owes(rep) or (@has_discarded(rep) and not before.has_discarded(rep)) { @owes(rep) }
+    })
+    and every rep: Rep {
+      correction.covers(rep)
+        or (@is_waiting(rep) == before.is_waiting(rep)
+          and @has_discarded(rep) == before.has_discarded(rep)
+          and every turn: Turn {
+            sets.owns(@sets, turn, rep) == sets.owns(before.sets, turn, rep)
+          })
+    }
+}
+
+// Two neighbors share a set exactly if they're within a rest, and either is assigned or they shared
+// one `before`.
+pub spec fn Rack.has_regrouped(self, before: Rack) -> Bool {
+  every turn: Turn {
+    every rep: Rep {
+      every later: Rep {
+        if sets.are_neighbors(@sets, turn, rep, later) {
+          is_assigned =
+            @corrections.deciding(rep) is not none or @corrections.deciding(later) is not none
+          sets.are_together(@sets, rep, later)
+            == (later.start - rep.end <= @rest
+              and (is_assigned or sets.are_together(before.sets, rep, later)))
+        }
+      }
+    }
+  }
+}
+
+// Between any two repetitions that are parted, there were two that were parted `before`.
+pub spec fn Rack.parts_only_where(self, before: Rack) -> Bool {
+  every turn: Turn {
+    every rep: Rep {
+      every later: Rep {
+        if @has_parted(turn, rep, later) and rep.start < later.start {
+          any one: Rep {
+            any other: Rep {
+              before.has_parted(turn, one, other)
+                and rep.start <= one.start < other.start <= later.start
+            }
+          }
+        }
+      }
+    }
+  }
+}
+
+pub spec fn Rack.is_reached_by(self, changes: Changes, before: Rack) -> Bool {
+  changes.lead_to(@sets, before.sets)
+}
+
 // Withdraws the sets that the correction changes, and credits the repetitions of those that take
 // their place. `pass_time` reports the new sets, and what was discarded.
-pub fn Rack.correct(edit self, correction: Correction, now: Moment) -> List<Event> {
+pub fn Rack.correct(edit self, correction: Correction, now: Moment) -> Changes {
+  proved require correction.until - now <= 2s
+  claim succeeds == (old @corrections).has_room_for(correction, now)
+  claim if fails { identical(self, old self) }
+  claim if succeeds {
+    @has_taken(correction, old self) and @is_reached_by(result, old self)
+  }
+
+  claim if succeeds { @has_regrouped(old self) and @parts_only_where(old self) }
+
+  proof keeps_each_in_one_place(self)
   @corrections.add(correction, now)
   var members = sets.members_of(@sets)
+  spec listed = members
   match ownership.verdict_of(correction, @name) {
     :owned(turn) => assign(edit members, edit @unowned, correction, turn)
     :unclear(_) => discard(edit members, edit @unowned, correction, now)
   }
 
+  prove every member in members { (old self).knows(member.rep) }
+  prove every rep: Rep {
+    sets.times_listed(members, rep) + times_waiting(@unowned, rep) <= 1
+  }
+
+  spec corrected = members
   changes = sets.regroup(edit @sets, members, @corrections, @rest, now)
-  changes.voided.map(set => Event.voided(set))
-    + changes.credits.map(credit => Event.credited(credit))
+  proof takes_correction(self, old self, correction, corrected, listed, changes)
+  proof regroups_by_the_rule(self, old self, corrected)
+  proof parts_nothing_new(self, old self, correction)
+  changes
+}
+
+// No repetition is lost or doubled, and only those that the correction covers have changed hands.
+spec fn are_corrected(
+  members: [Member],
+  unowned: [Unowned],
+  old_members: [Member],
+  old_unowned: [Unowned],
+  correction: Correction,
+) -> Bool {
+  (every rep: Rep {
+    sets.times_listed(members, rep) + times_waiting(unowned, rep)
+      == sets.times_listed(old_members, rep) + times_waiting(old_unowned, rep)
+  })
+    and (every rep: Rep {
+      is_in(members, unowned, rep) == is_in(old_members, old_unowned, rep)
+    })
+    and (every member in old_members { correction.covers(member.rep) or members.has(member) })
+    and (every waiting in old_unowned { correction.covers(waiting.rep) or unowned.has(waiting) })
+    and (every member in members {
+      if correction.covers(member.rep) {
+        correction.names(member.turn)
+      } else {
+        old_members.has(member)
+      }
+    })
+    and every waiting in unowned {
+      if correction.covers(waiting.rep) {
+        correction.ruling is :discard
+          and waiting.doubt is :discarded
+          and (waiting.report_at is not none or old_unowned.has(waiting))
+      } else {
+        old_unowned.has(waiting)
+      }
+    }
+}
+
+spec fn is_in(members: [Member], unowned: [Unowned], rep: Rep) -> Bool {
+  (any member in members { member.rep == rep }) or any waiting in unowned { waiting.rep == rep }
 }
 
 fn assign(
@@ -368,6 +535,10 @@ fn assign(
   correction: Correction,
   turn: Turn,
 ) {
+  proved require correction.names(turn)
+  claim are_corrected(members, unowned, old members, old unowned, correction)
+  claim every member in members { member.turn == turn or (old members).has(member) }
+
   for edit member in members {
     if correction.covers(member.rep) { member = Member(turn, member.rep) }
   }
@@ -383,6 +554,9 @@ fn discard(
   correction: Correction,
   now: Moment,
 ) {
+  proved require correction.ruling is :discard
+  claim are_corrected(members, unowned, old members, old unowned, correction)
+
   for edit waiting in unowned {
     if correction.covers(waiting.rep) and waiting.doubt is not :discarded {
       waiting = discarded(waiting.rep, now)
@@ -466,6 +640,7 @@ pub spec fn Rack.is_told_by(self, rep: Rep, event: Event) -> Bool {
 pub spec fn Rack.agrees_on(self, rep: Rep, other: Rack) -> Bool {
   @knows(rep) == other.knows(rep)
     and @is_waiting(rep) == other.is_waiting(rep)
+    and @has_discarded(rep) == other.has_discarded(rep)
     and every turn: Turn { @has_credited(turn, rep) == other.has_credited(turn, rep) }
 }
 
@@ -484,6 +659,7 @@ pub fn Rack.has_news(self, now: Moment, scope: Scope) -> Bool {
 pub spec fn Rack.has_caught_up(self, before: Rack, news: [Event], now: Moment) -> Bool {
   @name == before.name
     and @stays == before.stays
+    and @corrections == before.corrections
     and not @is_overdue(now)
     and (every rep: Rep { @agrees_on(rep, before) })
     and every rep: Rep {
@@ -561,13 +737,17 @@ fn report_due(edit unowned: List<Unowned>, rack: Name, now: Moment, scope: Scope
 }
 
 // Only stays over two hours old are gone. A repetition is gone only if it has been reported, and is
-// too old to be accepted again or to overlap one that is.
+// too old to be accepted again or to overlap one that is. Corrections still decide all that's
+// newer.
 pub spec fn Rack.has_forgotten(self, before: Rack, now: Moment) -> Bool {
   @name == before.name
     and (every stay: Stay {
       @stays.has(stay) == (before.stays.has(stay) and now - stay.turn.from <= 2h)
     })
     and (every rep: Rep { @owes(rep) == before.owes(rep) })
+    and (every rep: Rep {
+      @corrections.deciding(rep) == before.corrections.deciding(rep) or now - rep.end > 1h
+    })
     and every rep: Rep {
       @agrees_on(rep, before) or (not @knows(rep) and now - rep.end > 1h)
     }

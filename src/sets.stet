@@ -121,6 +121,18 @@ pub spec fn holds(sets: [LiftSet], turn: Turn, rep: Rep) -> Bool {
   }
 }
 
+// The repetition is in a set with this turn's athlete, rack and load.
+pub spec fn owns(sets: [LiftSet], turn: Turn, rep: Rep) -> Bool {
+  any set in sets { set.turn.is_like(turn) and set.reps.has(rep) }
+}
+
+// Of the repetitions with this turn's athlete, rack and load, `later` is the next after `rep`.
+pub spec fn are_neighbors(sets: [LiftSet], turn: Turn, rep: Rep, later: Rep) -> Bool {
+  owns(sets, turn, rep) and owns(sets, turn, later) and rep.end < later.end and every each: Rep {
+    not (owns(sets, turn, each) and rep.end < each.end < later.end)
+  }
+}
+
 pub spec fn are_together(sets: [LiftSet], rep: Rep, other: Rep) -> Bool {
   any set in sets { set.reps.has(rep) and set.reps.has(other) }
 }
@@ -148,6 +160,10 @@ pub spec fn times_held(sets: [LiftSet], rep: Rep) -> Int { sets.sum(set => set.r
 // Stretches a new repetition's visit to the previous or next one with the same athlete, rack and
 // load, where a correction links the two.
 pub fn stretch(edit visit: Visit, sets: [LiftSet], turn: Turn, rep: Rep, corrections: Corrections) {
+  claim every other: Rep {
+    if (old visit).has(other) { visit.has(other) }
+  }
+
   if corrections.is_empty() { return }
   alike = sets.flat_map(set => if set.turn.is_like(turn) { set.reps } else { [] })
   previous = alike.filter(each => each.end < rep.end).max_by(each => each.end)

@@ -73,3 +73,20 @@ proof fn step_ins_were_reported(
 
   claim parts_only_at_step_ins(rack, reports + [stay])
 }
+
+// A step-in that lay between two repetitions also lies between any two that are further out.
+proof fn step_ins_still_part(rack: Rack, before: Rack, reports: [Stay]) {
+  require parts_only_at_step_ins(before, reports)
+  require rack == before or rack.parts_only_where(before)
+  claim parts_only_at_step_ins(rack, reports)
+
+  prove every turn: Turn {
+    every rep: Rep {
+      every other: Rep {
+        if rack.has_parted(turn, rep, other) {
+          rack.has_parted(turn, other, rep) and rep.start != other.start
+        }
+      }
+    }
+  }
+}
