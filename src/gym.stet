@@ -363,7 +363,12 @@ pub fn Gym.racks_with_news(self, now: Moment, scope: Scope) -> List<Name> {
     if scope is :everything and not rack_in(@racks, name).owes_nothing() { result.has(name) }
   }
 
-  @racks.keys_where((_, rack) => rack.has_news(now, scope))
+  names = @racks.keys_where((_, rack) => rack.has_news(now, scope))
+  prove every name: Name {
+    if @racks.get(name) is some(rack) and rack.has_news(now, scope) { names.has(name) }
+  }
+
+  names
 }
 
 pub fn Gym.pass_time(edit self, rack: Name, now: Moment, scope: Scope) -> List<Event> {
