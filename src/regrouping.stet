@@ -125,7 +125,6 @@ pub fn regroup(
   sets = groups.map(set => sets.first_where(was => was.is_same_as(set)) else set)
   proof keeping_old_sets_changes_nothing(sets, groups, before, changes)
   proof same_sets_are_grouped_alike(sets, groups, members, corrections, rest)
-  prove every rep: Rep { times_listed(members, rep) == times_listed(old members, rep) }
   changes
 }
 
@@ -141,9 +140,7 @@ fn credits_not_in(sets: [LiftSet], others: [LiftSet]) -> List<Credit> {
   claim are_credits_not_in(result, sets, others)
 
   var credits = List<Credit>()
-  for index, set in sets {
-    invariant are_credits_not_in(credits, sets[..index], others)
-
+  for set in sets {
     if not set.is_among(others) { credits.append(set.credits()) }
   }
 
@@ -168,8 +165,10 @@ fn group(
   var sets = List<LiftSet>()
   for index, member in members {
     invariant are_in_order(sets, rest) and are_made_of(sets, members[..index])
-    invariant are_linked(sets, members[..index], corrections, rest)
     invariant every set in sets { set.is_fresh() }
+
+    // A later member can't come between two neighbors, so a link that's made is final.
+    invariant are_linked(sets, members[..index], corrections, rest)
 
     place(edit sets, member, corrections, rest, now)
   }

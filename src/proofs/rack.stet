@@ -42,13 +42,8 @@ proof fn takes_correction(
   claim rack.has_taken(correction, before)
 
   keeps_each_in_one_place(before)
-  prove every rep: Rep { rack.knows(rep) == is_in(members, rack.unowned, rep) }
   prove every rep: Rep { before.knows(rep) == is_in(old_members, before.unowned, rep) }
   prove every rep: Rep { rack.knows(rep) == before.knows(rep) }
-  prove every set in rack.sets { set.grew_at is not none or before.sets.has(set) }
-  prove every set in rack.sets {
-    every rep in set.reps { set.grew_at is not none or not before.owes(rep) }
-  }
 
   prove every waiting in rack.unowned {
     waiting.report_at is not none or before.unowned.has(waiting)

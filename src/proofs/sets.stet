@@ -55,9 +55,6 @@ proof fn keeping_old_sets_changes_nothing(
   }
 
   claim changes.lead_to(sets, before)
-
-  prove every index, set in sets { set.is_among(before) == groups[index].is_among(before) }
-  prove every set in before { set.is_among(sets) == set.is_among(groups) }
 }
 
 proof fn same_sets_are_grouped_alike(
