@@ -165,7 +165,8 @@ pub fn Coach.apply(self, request: Request) {
   )
 }
 
-pub fn Coach.correct(self, rack: Name, correction: Correction) {
+// Returns how many events the correction caused.
+pub fn Coach.correct(self, rack: Name, correction: Correction) -> Int {
   now = Clock.now()
   {
     window.check_correction(correction, now)  // Its refusals come before the one for memory.
@@ -173,6 +174,7 @@ pub fn Coach.correct(self, rack: Name, correction: Correction) {
     shared_state.change(Shared, (broker, tx) => broker.correct(edit tx, @id, rack, correction, now))
   } catch refusal {
     shared_state.change(Shared, (broker, _) => broker.coaches.reply(@id, lines.refused(refusal)))
+    0
   }
 }
 
@@ -183,11 +185,11 @@ fn Broker.correct(
   rack: Name,
   correction: Correction,
   now: Moment,
-) {
+) -> Int {
   scope: Scope = match @phase {
     :open => :due
     :closing => :everything  // The shutdown may have been through this rack already.
-    :closed => return        // Other coaches may have gone, so the goodbye is the only reply.
+    :closed => return 0      // Other coaches may have gone, so the goodbye is the only reply.
   }
 
   var news = events.of(@gym.correct(rack, correction, now))
@@ -202,6 +204,7 @@ fn Broker.correct(
   })
 
   @publish(edit tx, news)
+  news.size
 }
 
 pub fn Coach.has_output(self) -> Bool {

@@ -42,7 +42,7 @@ test "a correction during a shutdown is reported in full, or else isn't accepted
     record_rep("r1", Rep { start: from, end: until, speed: 1 })
     close()
     enter(phase)
-    coach.correct("r1", Correction { from, until, ruling: :assign("ann", 100) })
+    _ = coach.correct("r1", Correction { from, until, ruling: :assign("ann", 100) })
     text = coach.take_output() else panic("the outbox isn't full")
     expect text.lines().map(line => line.cut(' ').0).join(" ") == expected
   }

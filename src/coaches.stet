@@ -8,7 +8,7 @@ import ./interests { Interests, Notice, Request }
 import ./lines
 import ./quotas { max_coaches, max_outbox_lines }
 
-const lines_per_write = 100
+pub const lines_per_write = 100
 const output_added = tasks.Notify.new()
 
 pub type CoachId = distinct Int

@@ -76,6 +76,7 @@ fn serve_tablet(edit connection: Connection, rack: Name) {
 fn serve_coach(edit connection: Connection) {
   coach = broker.join() else return connection.send(lines.no_room)
   signal = coaches.output_signal(coach.id)
+  var event_count = 0  // from this coach's last correction
   loop {
     while coach.has_output() {
       connection.send(coach.take_output() else return connection.send(lines.too_slow))
@@ -91,10 +92,20 @@ fn serve_coach(edit connection: Connection) {
     line = connection.read_line_or(max_line_size, signal, () => coach.has_news()) else continue
     text = line.utf8_lossy()
     if requests.parse_correction(text) is some((rack, correction)) {
-      coach.correct(rack, correction)
+      make_way(edit connection, event_count)
+      event_count = coach.correct(rack, correction)
     } else {
       coach.apply(requests.parse_request(text) else return connection.send(lines.bad_line))
     }
+  }
+}
+
+// Gives other connections the turns that they need to send that many lines. Otherwise a burst of
+// large corrections could overflow the outbox of a coach who reads promptly.
+fn make_way(edit connection: Connection, line_count: Int) {
+  for _ in 0..line_count / coaches.lines_per_write {
+    connection.flush()
+    _ = tasks.sleep(0s)
   }
 }
 

@@ -136,6 +136,18 @@ def largest_correction():
     coach.send(*more[:998], reply="OK 1").send(more[998], reply="ERR full")
 
 
+def burst_of_corrections():
+    """Together they make more lines than an outbox holds."""
+    corrector, follower = Client("coach"), Client("coach").send("FOLLOW ann reps")
+    start = corrector.time - 3_100_000
+    Client("sensor", "r1").send(*(f"REP {start + 2 * n} {start + 2 * n + 1} 1" for n in range(5000)))
+    corrections = [f"ASSIGN r1 {start} {start + 10_000} ann {load}" for load in range(6)]
+    burst = threading.Thread(target=corrector.send, args=corrections, kwargs={"reply": "OK 5000"})
+    burst.start()
+    assert follower.read(6 * 5001 - 1)[-1].endswith("number=5000")
+    burst.join()
+
+
 def broken_coach():
     """Each of its corrections has 4,000 sets grouped again."""
     broken, other = Client("coach"), Client("tablet", "r2")
@@ -216,6 +228,7 @@ if __name__ == "__main__":
         largest_backlog,
         most_turns,
         largest_correction,
+        burst_of_corrections,
         broken_coach,
         stalled_coach,
         broken_rack,
