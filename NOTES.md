@@ -31,3 +31,4 @@
 - A correction that takes repetitions from a set can join what's left to another set, if that leaves an assigned repetition next to it.
 - After a correction's `VOID` lines come the `REP` and `DROP` lines, a set at a time in the order the sets began. Its `UNASSIGNED` lines and any `SET`s that are due come last.
 - The wait for a corrected set's `SET` runs from the correction.
+- A correction that comes after a shutdown's last reports isn't carried out, and gets `BYE shutdown` in place of `OK`.

@@ -1,5 +1,5 @@
 # Follow The Lifter
-A TCP broker that lets strength coaches subscribe to athletes, while the sensors that publish each lift know only which rack they're on. Tablets report who is on each rack. The broker joins the two by time, groups repetitions into sets, and tells each coach what they asked for.
+A TCP broker that lets strength coaches subscribe to athletes, while the sensors that publish each lift know only which rack they're on. Tablets report who is on each rack. The broker joins the two by time, groups repetitions into sets, and tells each coach what they asked for. Coaches can correct who lifted what.
 
 ## Running it
 Build it with `stet build`. Give each role a token, which should be 16 or more random bytes outside a demo:
@@ -40,6 +40,8 @@ The first line is `SENSOR rack token`, `TABLET rack token` or `COACH token`. The
 | Coach | `FOLLOW athlete option…` | Any of `reps`, `sets`, and one of `drop=20%` (1 to 99) or `drop=0.15` (m/s). It replaces any earlier choice for that athlete. A new threshold may bring warnings at once, as below. |
 | Coach | `UNFOLLOW athlete` | |
 | Coach | `UNASSIGNED on`, `UNASSIGNED off` | Whether to hear of unassigned repetitions, on any rack. It starts off, and the broker logs them either way. |
+| Coach | `ASSIGN rack from until athlete load` | Credits the rack's repetitions in that time to the athlete, at that load. See Corrections. |
+| Coach | `DISCARD rack from until` | Makes them nobody's. |
 
 **A tablet repeats its `STAY` several times a second,** with the same `from` and a later `until`, and stops when the athlete steps out. The broker never assumes that someone is still there, so a repetition is sent on once a `STAY` reaches its end. A new athlete or a new load begins a new *turn*, with a new `from`.
 
@@ -50,17 +52,19 @@ The first line is `SENSOR rack token`, `TABLET rack token` or `COACH token`. The
 |-|-|
 | `REP athlete= rack= load= start= end= speed= number=` | A repetition is credited. `number` is its place in the set, among those that have arrived. |
 | `DROP athlete= rack= load= start= end= speed= best= percent=` | A set first has a repetition that's at least the chosen amount slower than an earlier one. A coach gets it once for a set, unless they change their threshold. |
-| `SET athlete= rack= load= start= end= reps= best= mean= last= revised= turn=` | A set has gained nothing for the rest time plus 2 s, or for just 2 s if another athlete or load has stepped in on the rack since its last repetition. `turn` is the `from` of the earliest turn that any of its repetitions was credited to. |
-| `UNASSIGNED rack= start= end= speed= reason=` | A repetition still has no clear owner 2 s after it arrived. |
+| `SET athlete= rack= load= start= end= reps= best= mean= last= revised= turn=` | A set has gained nothing for the rest time plus 2 s, or for just 2 s if another athlete or load has stepped in on the rack since its last repetition. `turn` is the `from` of the earliest turn that any of its repetitions was credited to, or as under Corrections. |
+| `UNASSIGNED rack= start= end= speed= reason=` | A repetition still has no clear owner 2 s after it arrived, or has been discarded. |
+| `VOID athlete= rack= load= start= end=` | A correction has changed this set. It goes to every coach who follows the athlete, with any option. |
 
-**Owners.** A repetition belongs to the turn whose `STAY` covers it from start to end, or to the latest if there are several with the same athlete and load. The reasons for leaving one unassigned are:
+**Owners.** Unless a correction covers it, a repetition belongs to the turn whose `STAY` covers it from start to end, or to the latest if there are several with the same athlete and load. The reasons for leaving one unassigned are:
 - `nobody`: no stay covers any of it.
 - `partial`: no one stay covers all of it, as at a handover.
 - `contested`: another athlete or load was reported on the rack during it, or has stepped in since the turn began.
 - `elsewhere`: the athlete has stepped in to another rack since the turn began. They have to step in again to come back.
 - `too_old`: a stay that touches it came when it was already over an hour old.
+- `discarded`: a coach has discarded it. This replaces any earlier `UNASSIGNED` with the same rack and start.
 
-If a late `STAY` settles the owner within the hour, the repetition is credited then. That `REP` replaces the `UNASSIGNED` with the same rack and start.
+If a late `STAY` settles the owner within the hour, or an `ASSIGN` does, the repetition is credited then. That `REP` replaces the `UNASSIGNED` with the same rack and start.
 
 **Sets.** A set is a run of repetitions by one athlete, on one rack and with one load, each starting no more than the rest time after the one before ends. It goes on across that athlete's own step-ins, so a tablet may restart with a new `from`, and several tablets may give different ones. It ends where, by the stays accepted so far, another athlete or load stepped in on the rack, or the athlete stepped in on another. A later `STAY` never splits a set, and a late repetition that falls inside one joins it.
 
@@ -68,46 +72,68 @@ If a late `STAY` settles the owner within the hour, the repetition is credited t
 
 **Following in mid-set.** If a `FOLLOW` gives a threshold that the connection doesn't already have for that athlete, its `OK` is followed by a `DROP` for each of the athlete's unfinished sets that has reached it. That names the set's deepest fall so far, in percent or in m/s as the threshold is. A finished set gives none, unless it has grown since. If it grows later, the coach is warned then.
 
+### Corrections
+`ASSIGN` and `DISCARD` are *corrections*. One covers each repetition on its rack that lies wholly between `from` and `until`, inclusive, whether it's credited, unassigned or yet to arrive. It outranks every `STAY`, earlier or later, and where several cover a repetition, the last one accepted decides. The reply is `OK` and the number of repetitions covered so far, as in `OK 3`, and comes before any line that the correction causes. The broker logs each one that it accepts.
+
+An `ASSIGN` isn't a step-in, and may put an athlete on two racks at once. Each repetition that a `DISCARD` newly discards is reported as `UNASSIGNED` within a second, and only an `ASSIGN` brings it back.
+
+**Sets.** Only a pause longer than the rest parts an assigned repetition from the previous or next one with the same athlete, rack and load, so an `ASSIGN` can join two sets. A set that loses repetitions splits only where a pause is now longer than the rest.
+
+**Voids.** Each set whose repetitions, athlete or load change is withdrawn whole, finished or not, by a `VOID` that gives it as it was. Remove every `REP`, `DROP` and `SET` with that `athlete`, `rack` and `load` that lies between its `start` and `end`, inclusive. The `VOID` lines come first, in the order the sets were measured.
+
+Each new or changed set is then sent afresh, as if its repetitions had just arrived in order: `REP` lines numbered from 1, a `DROP` at the first that reaches the threshold, and a `SET` with `revised=false`. That `SET` comes at once if the last repetition ended more than the rest plus 2 s ago, and otherwise after the usual wait. A set that doesn't change sends nothing, so repeating the last correction is harmless. A covered repetition that arrives later is sent on like any late one, with no `VOID`.
+
+**The `turn` of a corrected set** is the earliest of its repetitions' turns. One that the `ASSIGN` covers, then or when it arrives, has the `ASSIGN`'s `from` as its turn. Any other that was already in a set has that set's `turn`. A set that doesn't change keeps its own.
+
 ### Errors
+A correction that's refused changes nothing. It gets the first that applies of `bad_line`, `future`, `too_old`, `too_long` and `full`.
+
 | Reply | Why |
 |-|-|
 | `ERR overlap` | The rack already has a different repetition at that time. |
 | `ERR future` | A time is more than 2 s ahead of the broker's clock. |
-| `ERR too_old` | The repetition began over an hour ago, or the turn over two hours ago. |
-| `ERR too_long` | The turn has lasted over an hour. The athlete has to step in again. |
-| `ERR full` | Memory or a quota is used up: 500 racks, 1,000 athletes for a coach, and in two hours, 5,000 repetitions or 2,000 turns on a rack, or 4,000 turns for an athlete. |
+| `ERR too_old` | The repetition or the correction's span began over an hour ago, or the turn over two hours ago. |
+| `ERR too_long` | The turn has lasted over an hour, and the athlete has to step in again. Or the correction spans over 10 minutes. |
+| `ERR full` | Memory or a quota is used up: 500 racks, 1,000 athletes for a coach, and in two hours, 5,000 repetitions, 2,000 turns or 1,000 corrections on a rack, or 4,000 turns for an athlete. |
 | `ERR bad_line` | The line isn't a valid command for this role. The connection closes. |
 | `ERR denied`, `ERR try_later` | The token isn't this role's, or a public address has tried too many wrong ones. A token of 16 bytes or more is always checked. The connection closes. |
 
 The broker may also close a connection with `BYE shutdown`, `BYE full` (it takes 500 coaches) or `BYE too_slow` (a coach is 20,000 lines behind). A client that leaves its output stuck for a minute, or stops that long in mid-line, is dropped without a word.
 
 ### Shutting down
-On SIGTERM or SIGINT, the broker answers devices for about another 0.3 s, and then gives them `BYE shutdown` in place of a reply. It reports every unfinished set and every waiting repetition to the coaches who asked for them, and then sends each `BYE shutdown`. It exits within 4 s, so a coach who hasn't read their lines by then misses them. 500 coaches who each want 5,000 last reports take about 3 s.
+On SIGTERM or SIGINT, the broker answers devices for about another 0.3 s, and then gives them `BYE shutdown` in place of a reply. It reports every unfinished set and every waiting repetition to the coaches who asked for them, and then sends each `BYE shutdown`. A correction that gets its `OK` meanwhile is reported in full. It exits within 4 s, so a coach who hasn't read their lines by then misses them. 500 coaches who each want 5,000 last reports take about 3 s.
 
 ## Limits
 - **A reading is a whole repetition.** The broker doesn't look for repetitions in raw samples.
-- **A credit is never taken back.** A repetition is judged on the stays that have been accepted. A later one that contradicts them counts only against the repetitions that aren't credited yet.
+- **Only a correction takes a credit back.** A repetition is judged on the stays that have been accepted. A later one that contradicts them counts only against the repetitions that aren't credited yet.
 - **A refused `STAY` casts no doubt.** If an athlete moves to a rack whose tablet's clock is too far ahead, and the old rack's tablet still shows them, they're credited with what's lifted on the old rack.
 - **A reading may be an hour late at most,** so that the broker can forget.
 - **A set is forgotten whole,** once its turn is two hours old and no late repetition could join it. Until then all of it counts toward its rack's 5,000 repetitions, even if it has gone on for over two hours.
 - **Nothing is saved.** A coach isn't sent what was reported before they connected, and a restart forgets everything.
 - **A coach's backlog is 20,000 lines.** When 100 tablets come back at once with 300 repetitions waiting for each, a coach who wants them all can get `BYE too_slow` even while reading promptly, and misses the rest.
-- **Any coach may follow any athlete.** The broker has no roster of squads.
+- **Any coach may follow any athlete, and correct any rack.** The broker has no roster of squads.
+- **A correction can be overruled, but not withdrawn.** What it covers never goes back to the stays.
 - **The devices' clocks have to agree.** The join leaves no margin around a handover.
 - **The broker's clock mustn't be set back.** If it is, a repetition that was already forgotten can be accepted again, as after a restart, and sets that are open wait that much longer.
-- **A client with a valid token is trusted with the shared quotas.** Broken tablets on two racks can use up an athlete's turns on every rack, and broken devices can take all 500 racks. Nothing limits a client's pace, so a rack that floods the broker slows the others.
+- **A client with a valid token is trusted with the shared quotas.** Broken tablets on two racks can use up an athlete's turns on every rack, and broken devices or coaches can take all 500 racks. Nothing limits a client's pace, so a rack that floods the broker slows the others.
 
 ## What's proved
 These hold whatever the broker is sent, and in whatever order.
 
 **Owners**
-- A repetition is credited only to the turn of a clear owner, and to the latest if several cover it, going by every `STAY` that has been accepted so far, on any rack. Forgetting old ones makes no difference. It's never credited if it overlaps another athlete's reported time on that rack.
-- No repetition from the last hour is left waiting once it has a clear owner.
-- A credit is announced once, and stands until the repetition is forgotten.
+- A repetition that no correction covers is credited only to the turn of a clear owner, and to the latest if several cover it, going by every `STAY` that has been accepted so far, on any rack. Forgetting old ones makes no difference. It's never credited if it overlaps another athlete's reported time on that rack.
+- No repetition from the last hour is left waiting once it has a clear owner, unless it was discarded.
+- A credit is announced once, and stands until a correction changes its set or the repetition is forgotten.
 - When a repetition is judged unclear, the reason is true. That it's still true 2 s later, when it's reported, is only tested.
 
+**Corrections**
+- A repetition has the owner that the last correction covering it gave, or none if that was a `DISCARD`, whichever arrived first. Forgetting old corrections changes no owner, and makes no difference to a repetition that can still arrive.
+- A correction loses no repetition, makes none up, and changes no other's owner. One that it newly discards falls due to be reported.
+- After a correction, two consecutive repetitions of one athlete, rack and load share a set exactly if they're within a rest, and either is assigned or they shared one before. That an assigned repetition is joined to a neighbor that arrives later, or that it arrives next to, is only tested.
+- A correction voids just the sets that it changes, and leaves the others as they were. It credits each repetition of a new or changed set once, with its place in the set, and signals a drop at just the first that reaches a threshold. That set falls due to be reported, and not as a revision. The order of those lines, the set's `turn` and wait, and the number in the reply are only tested.
+
 **Nothing lost or doubled**
-- A `REP` or a `STAY` is accepted unless it meets one of the limits under Errors. Which error it then gets is only tested.
+- A `REP`, a `STAY` or a correction is accepted unless it meets one of the limits under Errors. Which error it then gets is only tested.
 - A rack keeps each accepted repetition just once, however often it's sent, and makes none up.
 - Each one stays due until it has been reported, as unassigned or in a finished set. The timer's list of racks has every one that's overdue. Its step for a rack reports only what's due, and leaves nothing overdue there. The exact times are only tested, and so is that nothing falls due again without cause.
 - A shutdown's list of racks has every one with anything unreported, and its step for a rack leaves nothing unreported there.
@@ -116,9 +142,9 @@ These hold whatever the broker is sent, and in whatever order.
 - No change to the gym alters more than one rack and one athlete's turns, which is what keeps the timer going when memory is short.
 
 **Sets and drops**
-- A repetition goes into a set of its own athlete, rack and load, whose turn is then the earliest of the repetition's and those of the sets that it joined.
+- A repetition goes into a set of its own athlete, rack and load. As it arrives or a `STAY` settles it, that set's turn becomes the earliest of the repetition's and those of the sets that it joined.
 - No set has a pause of more than the rest time, and no `REP` or `STAY` splits one.
-- Two sets of one athlete, rack and load never interleave, so a revision's start and end take in no other. They're within a rest of each other only where a step-in that ends a set was reported between them. That a set does end at each such step-in is only tested.
+- Two sets of one athlete, rack and load never interleave, so a revision's start and end take in no other. They're within a rest of each other only where a step-in that ends a set was reported between them. That a set does end at each such step-in, unless an `ASSIGN` bridges it, is only tested.
 - A finished set is reported with its own athlete, load, start, end, count, best, mean and last.
 - For any threshold, adding a repetition to a set signals a drop exactly when the set now has one and none of its parts had. A part that was finished before the coach chose that threshold doesn't count. That the rack passes the signal on, and which repetition it names, are only tested.
 - For a new threshold, the gym finds a drop in each of the athlete's unfinished sets that has reached it, and in no other. That it's the deepest, and is sent once and only for a new threshold, is only tested.
@@ -131,15 +157,16 @@ These hold whatever the broker is sent, and in whatever order.
 **Where the proofs stop.** They begin with a parsed command and the time, and end with events and notices. They don't cover the code that reads and writes lines, hands the gym's events to the coaches, or runs the timer and the shutdown, except as said above. They say nothing of a call that panics, whose change is dropped, or of a restart. If the broker's clock is set back, they cover only repetitions that are within an hour of the latest time that it showed.
 
 ## What's only tested
-- When sets finish and unassigned repetitions are reported, their reasons, the errors, each repetition's `number`, and what a coach knows after revisions. These are compared with a plain model, on random late and contradictory reports.
+- When sets finish and unassigned repetitions are reported, their reasons, the errors, each repetition's `number`, and what a coach knows after revisions and `VOID` lines. These are compared with a plain model, on random late and contradictory reports and corrections.
 - That a set stays whole, with one warning, when several tablets watch it or its athlete steps in again, and that it's kept for as long as a late repetition could join it.
 - That a coach is warned once of each set, whenever they follow or change their threshold. This is compared with a plain model of two coaches.
+- That a correction's reply comes first, that it's logged, and what happens when it races with other clients or a shutdown.
 - That a shutdown reports every accepted repetition, whenever it comes, and that a stuck coach holds up neither the others nor the exit.
 - That each notice reaches its coach's outbox, in order and rightly written. This is compared with a plain model of three coaches.
 - Reading lines, tokens and the limit on guessing them, `--rest`, the timer, races and shutdown, on a simulated network.
 - That a slow or broken client holds up nobody else: each role that stops reading, stops in mid-line or sends a bad line, and a tablet that uses up its rack's turns.
-- Real sockets at full size: 500 racks with 500 coaches, the largest backlog, a coach who stops reading, a rack that floods the broker with contradictory stays, and a shutdown with up to 50,000 last reports. Crediting the largest backlog, 5,000 repetitions in one set, pauses the broker for about 0.3 s, or 1.3 s if all 500 coaches follow that athlete. Each line of the worst flood pauses it for about 0.3 s, and others are served in between. A new threshold looks through every set, which takes about 1 ms for 200,000.
-- That sets are still reported once memory is full, by slow/full_memory.py, which is run by hand. That close to the limit, a device may lose its connection in place of getting `ERR full`.
+- Real sockets at full size: 500 racks with 500 coaches, the largest backlog, a coach who stops reading, a rack that floods the broker with contradictory stays, the largest correction, a coach who floods it with corrections, and a shutdown with up to 50,000 last reports. Crediting the largest backlog, 5,000 repetitions in one set, pauses the broker for about 0.3 s, or 1.3 s if all 500 coaches follow that athlete. Each line of the worst flood pauses it for about 0.3 s, and others are served in between. A correction groups all of its rack's sets again, which takes about 2 ms for one set of 5,000, and 50 ms for 4,000 sets. A new threshold looks through every set, which takes about 1 ms for 200,000.
+- That sets are still reported once memory is full, by slow/full_memory.py, which is run by hand. That close to the limit, a device, or a coach who sends a correction, may lose its connection in place of getting `ERR full`.
 
 ## The source
-The rules never wait or touch the network. `ownership` judges a repetition, `sets` and `drops` group and watch them, `rack` joins one rack's streams, and `gym` holds the racks within the limits of `window` and `quotas`. `interests` and `coaches` route the `events`. `broker` shares all of that among connections, which `talk` serves with `requests` and `lines`. The lemmas are in src/proofs/, and `stet doc src/gym.stet --code` shows a file without its claims.
+The rules never wait or touch the network. `ownership` judges a repetition, `sets` and `drops` group and watch them, `rack` joins one rack's streams and keeps its `corrections`, which `correcting` and `regrouping` apply to what has already arrived, and `gym` holds the racks within the limits of `window` and `quotas`. `interests` and `coaches` route the `events`. `broker` shares all of that among connections, which `talk` serves with `requests` and `lines`. The lemmas are in src/proofs/, and `stet doc src/gym.stet --code` shows a file without its claims.
