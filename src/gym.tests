@@ -440,3 +440,17 @@ test "a corrected set waits as usual, unless it ended over a rest and two second
   if now < due { expect gym.tick(due - 1) == [] }
   expect gym.tick(due) == ["set ann 100x1 1"]
 }
+
+test "a repetition that a late stay settles joins an assigned neighbor across a step-in" {
+  var gym = Gym(15s)
+  _ = gym.lift(1, now: 12) + gym.lift(10, now: 12) + gym.amend(assignment("ann", 1, 3), now: 12)
+  expect gym.report(stay_of("bob", 4, 8)) + gym.report(stay_of("ann", 8, 12)) == ["ann 10"]
+  expect gym.tick(29) == ["set ann 100x2 1"]
+}
+
+test "discarded repetitions are reported in the order they were measured, credited or not" {
+  var gym = Gym(15s)
+  _ = gym.report(stay_of("ann", 0, 4)) + gym.lift(1, now: 9) + gym.lift(5, now: 9)
+  expect gym.amend(discard(0, 9), now: 9) + gym.tick(9)
+    == ["void ann 1-3", "discarded 1", "discarded 5"]
+}
