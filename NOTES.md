@@ -1,5 +1,8 @@
 # Notes
 
+## Open question
+- Should a coach get a hint that names an athlete they don't follow? The ticket for hints makes no exception for that, but rule 5 forbids it, and the ticket doesn't lift rule 5. So that coach gets the `UNASSIGNED` line with no hint. If every coach should get it, rule 5 needs an exception.
+
 ## Rules that must always hold
 1. A repetition that no correction covers goes to whoever held the rack when it was measured, however late it arrives.
 2. Nobody is credited by guesswork. A repetition with no clear owner is reported as unassigned.
@@ -12,6 +15,8 @@
 9. An orderly shutdown leaves no accepted repetition unreported.
 10. A repetition has the owner that the last correction covering it gave, in whatever order the reports arrive. A correction changes no other repetition's owner.
 11. Only a correction takes a credit back, and only an `ASSIGN` brings back a discarded repetition.
+12. A hint changes no repetition's owner and no set.
+13. A hint gives only an athlete and a load that a tablet reported together on that rack.
 
 ## Other rules
 - A step-in that's reported late, and came during a credited repetition, ends the set after that repetition.
@@ -32,3 +37,4 @@
 - After a correction's `VOID` lines come the `REP` and `DROP` lines, a set at a time in the order the sets began. Its `UNASSIGNED` lines and any `SET`s that are due come last.
 - The wait for a corrected set's `SET` runs from the correction.
 - A correction that comes after a shutdown's last reports isn't carried out, and gets `BYE shutdown` in place of `OK`.
+- A hint goes by the stays, and by whom the coach follows, when its line is queued for that coach. One who is behind in reading doesn't get a newer hint.
