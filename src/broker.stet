@@ -47,7 +47,7 @@ fn Broker.publish(edit self, edit tx: Tx, news: [Event]) {
 
   // These are logged as well, since there may be no coach who has asked for them.
   for event in news {
-    if event is :unassigned(rack, rep, doubt) {
+    if event is :unassigned(rack, rep, doubt, _) {
       tx.log_after_commit("unassigned on {rack} at {rep.start}: {doubt.name}")
     }
   }

@@ -77,7 +77,7 @@ spec fn Coaches.ignores(self, id: CoachId, event: Event) -> Bool {
     :credited(credit) => not interests.athletes.has(credit.turn.athlete)
     :finished(set) => not interests.athletes.has(set.turn.athlete)
     :voided(set) => not interests.athletes.has(set.turn.athlete)
-    :unassigned(_, _, _) => not interests.unassigned
+    :unassigned(_, _, _, _) => not interests.unassigned
   }
 }
 

@@ -36,7 +36,7 @@ test "only the coaches who ask hear of unassigned repetitions" {
   asker = coaches.admit()
   other = coaches.admit()
   coaches.ask(asker, :want_unassigned(true))
-  coaches.tell([:unassigned("r1", rep_at(1, 2), :nobody)])
+  coaches.tell([:unassigned("r1", rep_at(1, 2), :nobody, none)])
   expect coaches.take_output(asker)
     == "OK\nUNASSIGNED rack=r1 start=1000 end=2000 speed=1.000 reason=nobody\n"
   expect not coaches.has_output(other)
@@ -134,7 +134,7 @@ fn Happening.event(self) -> Event {
     })
     :void(athlete) =>
       :voided(Extent { turn: stay_of(athlete.name, 0, 9).turn, start: at(1), end: at(5) })
-    :unassigned => :unassigned("r1", slow, :partial)
+    :unassigned => :unassigned("r1", slow, :partial, none)
   }
 }
 

@@ -1,4 +1,5 @@
 // What the gym has to tell coaches.
+import ./hints { Hint }
 import ./lifting { Name, Rep }
 import ./ownership { Doubt }
 import ./sets { Changes, Credit, Extent, Summary }
@@ -7,7 +8,7 @@ pub type Event =
   | credited(Credit)
   | finished(Summary)
   | voided(Extent)
-  | unassigned(rack: Name, rep: Rep, doubt: Doubt)
+  | unassigned(rack: Name, rep: Rep, doubt: Doubt, hint: Hint?)
 
 // A coach has to remove the old sets' lines before they get the new ones'.
 pub fn of(changes: Changes) -> List<Event> {

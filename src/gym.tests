@@ -13,7 +13,7 @@ fn brief(news: [Event]) -> List<Text> {
       "{kind} {set.turn.athlete} {set.turn.load.units / 100}x{set.count} {set.start.seconds()}"
     }
     :voided(set) => "void {set.turn.athlete} {set.start.seconds()}-{set.end.seconds()}"
-    :unassigned(_, rep, doubt) => "{doubt.name} {rep.start.seconds()}"
+    :unassigned(_, rep, doubt, _) => "{doubt.name} {rep.start.seconds()}"
   })
 }
 

@@ -88,7 +88,7 @@ pub fn Interests.notices(self, event: Event) -> List<Notice> {
     :credited(credit) => result.has(:rep(credit)) == @asks_for(:rep(credit))
     :finished(set) => result.has(:set(set)) == @asks_for(:set(set))
     :voided(set) => result.has(:void(set)) == @asks_for(:void(set))
-    :unassigned(rack, rep, doubt) => result.has(:unassigned(rack, rep, doubt)) == @unassigned
+    :unassigned(rack, rep, doubt, _) => result.has(:unassigned(rack, rep, doubt)) == @unassigned
   }
 
   claim if event is :credited(credit)
@@ -105,7 +105,8 @@ pub fn Interests.notices(self, event: Event) -> List<Notice> {
       :drop(_, _) => event is :credited(_)
       :set(set) => event == :finished(set)
       :void(set) => event == :voided(set)
-      :unassigned(rack, rep, doubt) => event == :unassigned(rack, rep, doubt)
+      :unassigned(rack, rep, doubt) =>
+        event is :unassigned(_, _, _, hint) and event == :unassigned(rack, rep, doubt, hint)
     }
   }
 
@@ -138,6 +139,10 @@ pub fn Interests.notices(self, event: Event) -> List<Notice> {
       if following.interest.sets { [:set(set)] } else { [] }
     }
     :voided(set) => if @athletes.has(set.turn.athlete) { [:void(set)] } else { [] }
-    :unassigned(rack, rep, doubt) => if @unassigned { [:unassigned(rack, rep, doubt)] } else { [] }
+    :unassigned(rack, rep, doubt, _) => if @unassigned {
+      [:unassigned(rack, rep, doubt)]
+    } else {
+      []
+    }
   }
 }

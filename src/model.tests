@@ -4,6 +4,7 @@ import random
 import ./drops { Threshold }
 import ./events { Event }
 import ./gym { Gym }
+import ./hints { Hint }
 import ./lifting { Correction, Load, MetersPerSecond, Refusal, Rep, Ruling, Speed, Stay, Turn }
 import ./ownership { Doubt }
 import ./sets { Summary }
@@ -114,6 +115,17 @@ fn Model.doubts(self, rack: Str, rep: Rep) -> List<Doubt> {
   )
 
   if is_touched { [:partial] } else { [:nobody] }
+}
+
+// Who stepped in last by the repetition's start, unless that was long before or is in doubt.
+fn Model.hint(self, rack: Str, rep: Rep) -> Hint? {
+  step_ins =
+    @reports.map(stay => stay.turn).filter(turn => turn.rack == rack and turn.from <= rep.start)
+  latest = step_ins.filter(turn => step_ins.all(other => other.from <= turn.from))
+  turn = try latest.first()
+  if @is_discarded(rack, rep) or turn.from + 600s < rep.start { return none }
+  if not latest.all(other => are_alike(other, turn)) { return none }
+  Hint { athlete: turn.athlete, load: turn.load }
 }
 
 // Each set has the earliest turn that any of its repetitions was credited to.
@@ -366,11 +378,11 @@ fn Model.finish_sets(edit self, now: Moment) -> List<Summary> {
 
 // Checks that the gym has reported just what falls due at this time.
 fn Model.check_reports(edit self, news: [Event], now: Moment) {
-  var unassigned = List<(Text, Rep, Doubt)>(), finished = List<Summary>()
+  var unassigned = List<(Text, Rep, Doubt, Hint?)>(), finished = List<Summary>()
   for event in news {
     match event {
       :credited(_) | :voided(_) => {}
-      :unassigned(rack, rep, doubt) => unassigned.push((rack, rep, doubt))
+      :unassigned(rack, rep, doubt, hint) => unassigned.push((rack, rep, doubt, hint))
       :finished(set) => finished.push(set)
     }
   }
@@ -383,7 +395,8 @@ fn Model.check_reports(edit self, news: [Event], now: Moment) {
     if each.is_told or (now - each.arrived < 2s and not is_discarded) { continue }
     var doubts = @doubts(each.rack, each.rep)
     if each.was_missed and not is_discarded { doubts.push(:too_old) }
-    expect doubts.any(doubt => unassigned.has((each.rack, each.rep, doubt)))
+    hint = @hint(each.rack, each.rep)
+    expect doubts.any(doubt => unassigned.has((each.rack, each.rep, doubt, hint)))
     @waiting[index].is_told = true
     due_count += 1
   }
@@ -412,7 +425,7 @@ fn Model.check_outcome(self, heard: [Event]) {
             and is_within(start, end, set.start, set.end))
         )
       }
-      :unassigned(rack, rep, doubt) => {
+      :unassigned(rack, rep, doubt, _) => {
         if doubt is :discarded { unassigned.retain(each => each != (copy rack, rep)) }
         unassigned.push((rack, rep))
       }

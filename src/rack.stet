@@ -5,6 +5,7 @@ part correcting, proofs/rack
 import ./corrections { Corrections }
 import ./drops { Fall, Threshold }
 import ./events { Event }
+import ./hints
 import ./lifting { Correction, Name, Refusal, Rep, Stay, Turn }
 import ./ownership { Doubt, TurnsByAthlete, Verdict }
 import ./quotas
@@ -429,6 +430,11 @@ fn Unowned.is_due(self, now: Moment, scope: Scope) -> Bool {
   @report_at is some(due) and (scope is :everything or due <= now)
 }
 
+// The hint is found only now, so that it goes by the stays that came while the repetition waited.
+fn Unowned.report(self, rack: Name, stays: [Stay]) -> Event {
+  :unassigned(rack, @rep, @doubt, hints.for_rep(@rep, @doubt, stays))
+}
+
 // The latest turn, and the latest with another athlete or load. If a set has been followed by a
 // turn that differs from its own, it has been followed by one of these that does.
 fn Rack.latest_turns(self) -> List<Turn> {
@@ -447,7 +453,7 @@ pub spec fn Rack.is_overdue(self, now: Moment) -> Bool {
 pub spec fn Rack.is_told_by(self, rep: Rep, event: Event) -> Bool {
   match event {
     :credited(_) | :voided(_) => false
-    :unassigned(rack, told, _) => rack == @name and told == rep and @is_waiting(rep)
+    :unassigned(rack, told, _, _) => rack == @name and told == rep and @is_waiting(rep)
     :finished(summary) => any set in @sets { set.reps.has(rep) and summary.describes(set) }
   }
 }
@@ -504,7 +510,7 @@ pub fn Rack.pass_time(edit self, now: Moment, scope: Scope) -> List<Event> {
 
   proof keeps_each_in_one_place(self)
   proof summaries_differ(self)
-  unassigned = report_due(edit @unowned, @name, now, scope)
+  unassigned = report_due(edit @unowned, @name, @stays, now, scope)
   summaries = sets.finish_due(edit @sets, @latest_turns(), @rest, now, scope)
 
   // Taking one kind of event at a time keeps the proof quick.
@@ -524,13 +530,19 @@ pub fn Rack.pass_time(edit self, now: Moment, scope: Scope) -> List<Event> {
   unassigned + summaries.map(summary => Event.finished(summary))
 }
 
-fn report_due(edit unowned: List<Unowned>, rack: Name, now: Moment, scope: Scope) -> List<Event> {
+fn report_due(
+  edit unowned: List<Unowned>,
+  rack: Name,
+  stays: [Stay],
+  now: Moment,
+  scope: Scope,
+) -> List<Event> {
   claim unowned.size == (old unowned).size
   claim result.size == (old unowned).count(waiting => waiting.is_due(now, scope))
   claim every index, waiting in old unowned {
     if waiting.is_due(now, scope) {
       unowned[index] == Unowned { ..waiting, report_at: none }
-        and result.has(:unassigned(rack, waiting.rep, waiting.doubt))
+        and result.has(waiting.report(rack, stays))
     } else {
       unowned[index] == waiting
     }
@@ -538,7 +550,7 @@ fn report_due(edit unowned: List<Unowned>, rack: Name, now: Moment, scope: Scope
 
   claim every event in result {
     any waiting in old unowned {
-      waiting.is_due(now, scope) and event == :unassigned(rack, waiting.rep, waiting.doubt)
+      waiting.is_due(now, scope) and event == waiting.report(rack, stays)
     }
   }
 
@@ -546,7 +558,7 @@ fn report_due(edit unowned: List<Unowned>, rack: Name, now: Moment, scope: Scope
   for edit waiting in unowned {
     if not waiting.is_due(now, scope) { continue }
     waiting.report_at = none
-    news.push(:unassigned(rack, waiting.rep, waiting.doubt))
+    news.push(waiting.report(rack, stays))
   }
 
   news
