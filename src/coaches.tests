@@ -1,4 +1,5 @@
 import ./drops { Fall, Slowdown }
+import ./hints { Hint }
 import ./interests { Interest }
 import ./samples { at, rep_at, stay_of }
 import ./sets { Credit, Extent, Summary }
@@ -83,7 +84,12 @@ type Athlete = ann | bob
 type Wish { reps: Bool, sets: Bool, drop: Warning }
 type Warning = not_wanted | at_25 | at_26
 
-type Happening = fast_rep(Athlete) | slow_rep(Athlete) | set(Athlete) | void(Athlete) | unassigned
+type Happening =
+  | fast_rep(Athlete)
+  | slow_rep(Athlete)
+  | set(Athlete)
+  | void(Athlete)
+  | unassigned(seen: Athlete?)
 
 type Step =
   | follow(Seat, Athlete, Wish)
@@ -134,7 +140,10 @@ fn Happening.event(self) -> Event {
     })
     :void(athlete) =>
       :voided(Extent { turn: stay_of(athlete.name, 0, 9).turn, start: at(1), end: at(5) })
-    :unassigned => :unassigned("r1", slow, :partial, none)
+    :unassigned(seen) => :unassigned("r1", slow, :partial, seen.map(athlete => Hint {
+      athlete: athlete.name,
+      load: 142.5,
+    }))
   }
 }
 
@@ -142,8 +151,14 @@ fn ModelCoach.hear(edit self, happening: Happening) {
   slow = "start=1000 end=2000 speed=0.750"
   athlete = match happening {
     :fast_rep(lifter) | :slow_rep(lifter) | :set(lifter) | :void(lifter) => lifter
-    :unassigned => {
-      if @unassigned { @unread += "UNASSIGNED rack=r1 {slow} reason=partial\n" }
+    :unassigned(seen) => {
+      if not @unassigned { return }
+      @unread += "UNASSIGNED rack=r1 {slow} reason=partial"
+      if seen is some(lifter) and @wishes.has(lifter) {
+        @unread += " seen={lifter.name} seen_load=142.50"
+      }
+
+      @unread += "\n"
       return
     }
   }

@@ -1,6 +1,7 @@
 // What one coach has asked for, and so which events they're told about.
 import ./drops { Fall, Threshold }
 import ./events { Event }
+import ./hints { Hint }
 import ./lifting { Name, Refusal, Rep, Turn }
 import ./ownership { Doubt }
 import ./quotas
@@ -66,7 +67,7 @@ pub type Notice =
   | drop(Turn, Fall)
   | set(Summary)
   | void(Extent)
-  | unassigned(rack: Name, rep: Rep, doubt: Doubt)
+  | unassigned(rack: Name, rep: Rep, doubt: Doubt, hint: Hint?)
 
 spec fn Interests.asks_for(self, notice: Notice) -> Bool {
   match notice {
@@ -77,8 +78,16 @@ spec fn Interests.asks_for(self, notice: Notice) -> Bool {
     :drop(turn, fall) => @athletes.get(turn.athlete) is some(following)
       and following.interest.drop is some(threshold)
       and drops.is_drop(fall.best, fall.rep.speed, threshold)
-    :unassigned(_, _, _) => @unassigned
+    :unassigned(_, _, _, hint) => @unassigned
+      and if hint is some(seen) { @athletes.has(seen.athlete) }
   }
+}
+
+// Any coach may hear of an unassigned repetition, but of no athlete that they don't follow.
+fn Interests.visible(self, hint: Hint?) -> Hint? {
+  claim result == if hint is some(seen) and @athletes.has(seen.athlete) { hint } else { none }
+
+  if @athletes.has((try hint).athlete) { hint } else { none }
 }
 
 pub fn Interests.notices(self, event: Event) -> List<Notice> {
@@ -88,7 +97,8 @@ pub fn Interests.notices(self, event: Event) -> List<Notice> {
     :credited(credit) => result.has(:rep(credit)) == @asks_for(:rep(credit))
     :finished(set) => result.has(:set(set)) == @asks_for(:set(set))
     :voided(set) => result.has(:void(set)) == @asks_for(:void(set))
-    :unassigned(rack, rep, doubt, _) => result.has(:unassigned(rack, rep, doubt)) == @unassigned
+    :unassigned(rack, rep, doubt, hint) =>
+      result.has(:unassigned(rack, rep, doubt, @visible(hint))) == @unassigned
   }
 
   claim if event is :credited(credit)
@@ -105,8 +115,8 @@ pub fn Interests.notices(self, event: Event) -> List<Notice> {
       :drop(_, _) => event is :credited(_)
       :set(set) => event == :finished(set)
       :void(set) => event == :voided(set)
-      :unassigned(rack, rep, doubt) =>
-        event is :unassigned(_, _, _, hint) and event == :unassigned(rack, rep, doubt, hint)
+      :unassigned(_, _, _, _) => event is :unassigned(rack, rep, doubt, hint)
+        and notice == :unassigned(rack, rep, doubt, @visible(hint))
     }
   }
 
@@ -139,8 +149,8 @@ pub fn Interests.notices(self, event: Event) -> List<Notice> {
       if following.interest.sets { [:set(set)] } else { [] }
     }
     :voided(set) => if @athletes.has(set.turn.athlete) { [:void(set)] } else { [] }
-    :unassigned(rack, rep, doubt, _) => if @unassigned {
-      [:unassigned(rack, rep, doubt)]
+    :unassigned(rack, rep, doubt, hint) => if @unassigned {
+      [:unassigned(rack, rep, doubt, @visible(hint))]
     } else {
       []
     }

@@ -1,5 +1,6 @@
 // Writes the lines that the broker sends.
 import ./drops { Fall }
+import ./hints { Hint }
 import ./interests { Notice }
 import ./lifting { Refusal, Rep, Turn }
 import ./sets { Summary }
@@ -32,8 +33,8 @@ pub fn notice(notice: Notice) -> Text {
     :drop(turn, fall) => "DROP {turn_fields(turn)} {fall_fields(fall)}\n"
     :set(set) => "SET {turn_fields(set.turn)} {set_fields(set)}\n"
     :void(set) => "VOID {turn_fields(set.turn)} start={set.start.ms()} end={set.end.ms()}\n"
-    :unassigned(rack, rep, doubt) =>
-      "UNASSIGNED rack={rack} {rep_fields(rep)} reason={doubt.name}\n"
+    :unassigned(rack, rep, doubt, hint) =>
+      "UNASSIGNED rack={rack} {rep_fields(rep)} reason={doubt.name}{hint_fields(hint)}\n"
   }
 }
 
@@ -41,6 +42,11 @@ fn turn_fields(turn: Turn) -> Text { "athlete={turn.athlete} rack={turn.rack} lo
 
 fn rep_fields(rep: Rep) -> Text {
   "start={rep.start.ms()} end={rep.end.ms()} speed={rep.speed}"
+}
+
+fn hint_fields(hint: Hint?) -> Text {
+  seen = hint else return ""
+  " seen={seen.athlete} seen_load={seen.load}"
 }
 
 fn fall_fields(fall: Fall) -> Text {

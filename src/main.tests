@@ -129,7 +129,8 @@ test "a repetition after a tablet goes silent is unassigned, and not given to th
     lift("r1", t + 11_000, "0.5")
     expect receive("kim") == ""
     wait(2500ms)
-    expect receive("kim") == "UNASSIGNED rack=r1 {timing(t + 11_000)} speed=0.500 reason=nobody\n"
+    expect receive("kim")
+      == "UNASSIGNED rack=r1 {timing(t + 11_000)} speed=0.500 reason=nobody seen=ann seen_load=100.00\n"
   })
 }
 

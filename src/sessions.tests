@@ -78,7 +78,7 @@ test "a set goes on across a second step-in, and its drop is noticed" {
       "REP {ann} start=7000 end=8000 speed=0.700 number=3",
       "REP {ann} start=10000 end=11000 speed=0.600 number=4",
       "DROP {ann} start=10000 end=11000 speed=0.600 best=0.800 percent=25",
-      "UNASSIGNED rack=r1 start=4500 end=6000 speed=0.750 reason=partial",
+      "UNASSIGNED rack=r1 start=4500 end=6000 speed=0.750 reason=partial seen=ann seen_load=100.00",
       "SET {ann} start=1000 end=11000 reps=4 best=0.800 mean=0.720 last=0.600 revised=false turn=0",
     ]
   })
@@ -229,7 +229,7 @@ test "a shutdown first reports the unfinished set, and the repetition that's wai
     expect session.heard("kim") == [
       "REP {ann} start=1000 end=2000 speed=0.800 number=1",
       "REP {ann} start=4000 end=5000 speed=0.700 number=2",
-      "UNASSIGNED rack=r1 start=11000 end=12000 speed=0.600 reason=nobody",
+      "UNASSIGNED rack=r1 start=11000 end=12000 speed=0.600 reason=nobody seen=ann seen_load=100.00",
       "SET {ann} start=1000 end=5000 reps=2 best=0.800 mean=0.750 last=0.700 revised=false turn=0",
       "BYE shutdown",
     ]
@@ -483,5 +483,63 @@ test "an unfinished set that's corrected is never reported, and its successor wa
       "BYE shutdown",
     ]
     expect session.heard("b") == ["VOID {bob} start=596000 end=600000", "BYE shutdown"]
+  })
+}
+
+// ## Hints
+
+const seen_ann = "seen=ann seen_load=100.00"
+
+// These times are after a moment half an hour ago. Coach C follows Ann and Bob, and hears of what's
+// unassigned.
+fn with_hints(scenario: fn(Session)) {
+  with_session(session => {
+    open_coach("c", ["FOLLOW ann reps sets", "FOLLOW bob reps sets", "UNASSIGNED on"])
+    scenario(Session { zero: session.zero - 1_200_000 })
+  })
+}
+
+fn unassigned(start: Int, ending: Str) -> Text {
+  "UNASSIGNED rack=r1 start={start} end={start + 1000} speed=0.800 reason={ending}"
+}
+
+test "a hint says who was last seen, and credits nobody until a coach assigns the repetition" {
+  with_hints(session => {
+    session.stay(0, 10_000)
+    session.lift(12_000, 13_000, "0.8")
+    wait(20s)
+    expect session.heard("c") == [
+      "UNASSIGNED rack=r1 start=12000 end=13000 speed=0.800 reason=nobody seen=ann seen_load=100.00",
+    ]
+    expect session.assign(12_000, 13_000, "ann 100") == [
+      "OK 1",
+      "REP {ann} start=12000 end=13000 speed=0.800 number=1",
+      "SET {ann} start=12000 end=13000 reps=1 best=0.800 mean=0.800 last=0.800 revised=false turn=12000",
+    ]
+  })
+}
+
+test "a hint names an athlete only to the coaches who follow them when it's sent" {
+  with_hints(session => {
+    open_coach("stranger", ["UNASSIGNED on"])
+    open_coach("bob's", ["FOLLOW bob reps", "UNASSIGNED on"])
+    for coach in ["joining", "leaving"] { open_coach(coach, ["UNASSIGNED on"]) }
+    open_coach("uninterested", ["FOLLOW ann reps sets"])
+    expect session.ask("leaving", "FOLLOW ann sets") == ["OK"]
+    session.stay(0, 4000, "bob 140")
+    session.stay(5000, 10_000)
+    session.lift(12_000, 13_000, "0.8")
+    expect session.ask("joining", "FOLLOW ann drop=20%") == ["OK"]
+    expect session.ask("leaving", "UNFOLLOW ann") == ["OK"]
+    wait(2500ms)
+    for coach in ["c", "joining"] {
+      expect session.heard(coach) == [unassigned(12_000, "nobody {seen_ann}")]
+    }
+
+    for coach in ["stranger", "bob's", "leaving"] {
+      expect session.heard(coach) == [unassigned(12_000, "nobody")]
+    }
+
+    expect session.heard("uninterested") == []
   })
 }
