@@ -499,6 +499,13 @@ fn with_hints(scenario: fn(Session)) {
   })
 }
 
+// Lifts for a second, and returns what C has heard once the wait for a tablet is over.
+fn Session.lift_and_listen(self, start: Int) -> List<Text> {
+  @lift(start, start + 1000, "0.8")
+  wait(2500ms)
+  @heard("c")
+}
+
 fn unassigned(start: Int, ending: Str) -> Text {
   "UNASSIGNED rack=r1 start={start} end={start + 1000} speed=0.800 reason={ending}"
 }
@@ -541,5 +548,82 @@ test "a hint names an athlete only to the coaches who follow them when it's sent
     }
 
     expect session.heard("uninterested") == []
+  })
+}
+
+test "a repetition that outlasts a stay has the hint of whoever was there as it began" {
+  with_hints(session => {
+    session.stay(0, 20_000)
+    session.stay(20_000, 30_000, "bob 142.5")
+    expect session.lift_and_listen(19_500) == [unassigned(19_500, "partial {seen_ann}")]
+    expect session.lift_and_listen(29_500)
+      == [unassigned(29_500, "partial seen=bob seen_load=142.50")]
+  })
+}
+
+test "a step-in on another rack, or after the repetition began, gives no hint" {
+  with_hints(session => {
+    _ = open_rack("r2")
+    session.stay(0, 10_000, rack: "r2")
+    session.stay(1500, 9000, "bob 100")
+    expect session.lift_and_listen(1000) == [unassigned(1000, "partial")]
+  })
+}
+
+test "a step-in gives a hint for exactly ten minutes" {
+  with_hints(session => {
+    session.stay(0, 10_000)
+    expect session.lift_and_listen(600_000) == [unassigned(600_000, "nobody {seen_ann}")]
+  })
+
+  with_hints(session => {
+    session.stay(0, 10_000)
+    session.lift(600_001, 601_000, "0.8")
+    wait(2500ms)
+    expect session.heard("c")
+      == ["UNASSIGNED rack=r1 start=600001 end=601000 speed=0.800 reason=nobody"]
+  })
+}
+
+test "a contested repetition has a hint only if one athlete stepped in last" {
+  (from, ending) = each((0, "contested"), (5000, "contested seen=bob seen_load=100.00"))
+  with_hints(session => {
+    session.stay(0, 30_000)
+    session.stay(from, 30_000, "bob 100")
+    expect session.lift_and_listen(5000) == [unassigned(5000, ending)]
+  })
+}
+
+test "a hint goes by the stays that came before its line, and a later one sends nothing" {
+  with_hints(session => {
+    session.lift(12_000, 13_000, "0.8")
+    wait(500ms)
+    session.stay(0, 10_000)
+    wait(2s)
+    expect session.heard("c") == [unassigned(12_000, "nobody {seen_ann}")]
+    session.stay(11_000, 11_500, "bob 100")
+    wait(20s)
+    expect session.heard("c") == []
+  })
+}
+
+test "an assignment isn't a step-in, and a discarded repetition has no hint" {
+  with_hints(session => {
+    session.stay(0, 10_000)
+    expect session.assign(11_000, 11_500, "bob 140") == ["OK 0"]
+    expect session.lift_and_listen(12_000) == [unassigned(12_000, "nobody {seen_ann}")]
+    expect session.discard(12_000, 13_000) == ["OK 1", unassigned(12_000, "discarded")]
+  })
+}
+
+test "a shutdown's last reports have hints, and the log has none" {
+  with_hints(session => {
+    since = checkpoint()
+    session.stay(0, 10_000)
+    session.lift(12_000, 13_000, "0.8")
+    send_sigterm()
+    expect session.heard("c") == [unassigned(12_000, "nobody {seen_ann}"), "BYE shutdown"]
+    logged = "unassigned on r1 at {Moment.from_ms(session.zero + 12_000)}: nobody"
+    expect since.log_lines().count(line => line.ends_with(logged)) == 1
   })
 }
