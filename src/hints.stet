@@ -10,8 +10,10 @@ pub data Hint { athlete: Name, load: Load }
 // `stays` are those of the rack that the repetition was measured on.
 pub fn for_rep(rep: Rep, doubt: Doubt, stays: [Stay]) -> Hint? {
   if doubt is :discarded { return none }
-  last = try stays.filter(stay => stay.turn.from <= rep.start).max_by(stay => stay.turn.from)?.turn
-  if rep.start - last.from > max_age { return none }
+
+  // A filter would copy the stays for each repetition, and a shutdown has no time for that.
+  last = try stays.max_by(stay => (stay.turn.from <= rep.start, stay.turn.from))?.turn
+  if not (rep.start - max_age <= last.from <= rep.start) { return none }
   if stays.any(stay => stay.turn.from == last.from and stay.turn.differs_from(last)) { return none }
   Hint { athlete: last.athlete, load: last.load }
 }

@@ -109,6 +109,23 @@ def most_turns():
     assert loads == [f"load={n // 2}.00" for n in range(4000)]
 
 
+def most_hints():
+    """Each of a rack's 5,000 repetitions has its hint found among 2,000 step-ins."""
+    follower = Client("coach").send("FOLLOW ann reps", "UNASSIGNED on")
+    stranger = Client("coach").send("UNASSIGNED on")
+    start = follower.time - 3_100_000
+    turns = range(start, start + 3_000_000, 1500)
+    Client("tablet", "r1").send(*(f"STAY {t} {t} ann {n}" for n, t in enumerate(turns)))
+    times = range(start, start + 3_000_000, 600)
+    Client("sensor", "r1").send(*(f"REP {t} {t + 1} 1" for t in times))
+
+    lines = [f"UNASSIGNED rack=r1 start={t} end={t + 1} speed=1.000 reason=nobody" for t in times]
+    assert stranger.read(5000) == lines
+    assert follower.read(5000) == [
+        f"{line} seen=ann seen_load={(t - start) // 1500}.00" for line, t in zip(lines, times)
+    ]
+
+
 def largest_correction():
     coach = Client("coach").send("FOLLOW ann sets", "FOLLOW bob reps sets drop=0.3", "UNASSIGNED on")
     start = coach.time - 3_100_000
@@ -227,6 +244,7 @@ if __name__ == "__main__":
         every_rack_at_once,
         largest_backlog,
         most_turns,
+        most_hints,
         largest_correction,
         burst_of_corrections,
         broken_coach,
