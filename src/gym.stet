@@ -4,6 +4,7 @@ part proofs/gym
 import shared_state { Table, Visitor }
 import ./drops { Fall, Threshold }
 import ./events { Event }
+import ./hints
 import ./lifting { Correction, Name, Refusal, Rep, Stay, Turn }
 import ./ownership { TurnsByAthlete }
 import ./quotas
@@ -380,6 +381,20 @@ pub fn Gym.pass_time(edit self, rack: Name, now: Moment, scope: Scope) -> List<E
 
   // Only what was owed is reported, and it's then no longer owed.
   claim every event in result { rack_in(@racks, rack).has_settled(before, event) }
+
+  // Forgetting makes no difference to a hint, unless the report is about 50 minutes overdue.
+  claim every event in result {
+    if event is :unassigned(_, rep, doubt, hint) and @latest - rep.start <= 110m {
+      hints.is_right(hint, rack, rep, doubt, @reports)
+    }
+  }
+
+  // Even then, a hint gives only an athlete and a load that were reported together on the rack.
+  claim every event in result {
+    if event is :unassigned(_, _, _, some(seen)) {
+      any report in @reports { seen.is_from(report.turn, rack) }
+    }
+  }
 
   if not @racks.has(rack) { return [] }
   @racks.at_to_edit(rack).pass_time(now, scope)

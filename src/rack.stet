@@ -507,6 +507,9 @@ pub fn Rack.pass_time(edit self, now: Moment, scope: Scope) -> List<Event> {
   claim @parts_no_more_than(old self)
   claim if scope is :everything { @owes_nothing() }
   claim every event in result { @has_settled(old self, event) }
+  claim every event in result {
+    if event is :unassigned(_, rep, doubt, hint) { hints.is_right(hint, @name, rep, doubt, @stays) }
+  }
 
   proof keeps_each_in_one_place(self)
   proof summaries_differ(self)
