@@ -25,7 +25,7 @@ In another bash shell, play a coach, a tablet and a sensor. Ann's readings arriv
 After three `OK` lines, the coach gets:
 
     DROP athlete=ann rack=r1 load=100.00 start=… end=… speed=0.600 best=0.800 percent=25
-    UNASSIGNED rack=r1 start=… end=… speed=0.700 reason=partial
+    UNASSIGNED rack=r1 start=… end=… speed=0.700 reason=partial seen=ann seen_load=100.00
     SET athlete=ann rack=r1 load=100.00 start=… end=… reps=2 best=0.800 mean=0.700 last=0.600 revised=false turn=…
 
 ## The protocol
@@ -53,7 +53,7 @@ The first line is `SENSOR rack token`, `TABLET rack token` or `COACH token`. The
 | `REP athlete= rack= load= start= end= speed= number=` | A repetition is credited. `number` is its place in the set, among those that have arrived. |
 | `DROP athlete= rack= load= start= end= speed= best= percent=` | A set first has a repetition that's at least the chosen amount slower than an earlier one. A coach gets it once for a set, unless they change their threshold. |
 | `SET athlete= rack= load= start= end= reps= best= mean= last= revised= turn=` | A set has gained nothing for the rest time plus 2 s, or for just 2 s if another athlete or load has stepped in on the rack since its last repetition. `turn` is the `from` of the earliest turn that any of its repetitions was credited to, or as under Corrections. |
-| `UNASSIGNED rack= start= end= speed= reason=` | A repetition still has no clear owner 2 s after it arrived, or has been discarded. |
+| `UNASSIGNED rack= start= end= speed= reason= seen= seen_load=` | A repetition still has no clear owner 2 s after it arrived, or has been discarded. The last two fields are a hint, and may be left out. |
 | `VOID athlete= rack= load= start= end=` | A correction has changed this set. It goes to every coach who follows the athlete, with any option. |
 
 **Owners.** Unless a correction covers it, a repetition belongs to the turn whose `STAY` covers it from start to end, or to the latest if there are several with the same athlete and load. The reasons for leaving one unassigned are:
@@ -65,6 +65,14 @@ The first line is `SENSOR rack token`, `TABLET rack token` or `COACH token`. The
 - `discarded`: a coach has discarded it. This replaces any earlier `UNASSIGNED` with the same rack and start.
 
 If a late `STAY` settles the owner within the hour, or an `ASSIGN` does, the repetition is credited then. That `REP` replaces the `UNASSIGNED` with the same rack and start.
+
+**Hints.** `seen` and `seen_load` are the athlete and load of the last step-in on the rack at or before the repetition's start, however soon that stay ended. **A hint isn't a credit.** It's there to help a coach write an `ASSIGN`, and changes no owner and no set. It goes by the stays that have been accepted when the line is sent, and a later `STAY` doesn't send the line again. An `ASSIGN` isn't a step-in. A shutdown's last reports have hints too.
+
+A coach's app has to take the line with or without a hint. Both fields are left out where:
+- there's no such step-in, or it was more than 10 minutes before the repetition's start;
+- several share that latest `from`, and differ in athlete or load;
+- the reason is `discarded`;
+- the coach doesn't follow that athlete, with any option. A coach is told nothing about anyone else.
 
 **Sets.** A set is a run of repetitions by one athlete, on one rack and with one load, each starting no more than the rest time after the one before ends. It goes on across that athlete's own step-ins, so a tablet may restart with a new `from`, and several tablets may give different ones. It ends where, by the stays accepted so far, another athlete or load stepped in on the rack, or the athlete stepped in on another. A later `STAY` never splits a set, and a late repetition that falls inside one joins it.
 
@@ -126,6 +134,11 @@ These hold whatever the broker is sent, and in whatever order.
 - A credit is announced once, and stands until a correction changes its set or the repetition is forgotten.
 - When a repetition is judged unclear, the reason is true. That it's still true 2 s later, when it's reported, is only tested.
 
+**Hints**
+- An unassigned repetition has a hint exactly when the rule gives one, and it's that of the last step-in, going by every `STAY` that has been accepted so far. Forgetting old ones makes no difference to a report that's made within 110 minutes of the repetition's start, as any is unless the broker stalls for about 50 minutes.
+- A hint gives only an athlete and a load that a tablet reported together on that rack.
+- Reporting a repetition, with or without a hint, changes no repetition's owner. That it changes no set is only tested.
+
 **Corrections**
 - A repetition has the owner that the last correction covering it gave, or none if that was a `DISCARD`, whichever arrived first. Forgetting old corrections changes no owner, and makes no difference to a repetition that can still arrive.
 - A correction loses no repetition, makes none up, and changes no other's owner. One that it newly discards falls due to be reported.
@@ -151,8 +164,8 @@ These hold whatever the broker is sent, and in whatever order.
 
 **Coaches**
 - A request changes just the subscription that it names.
-- The notices picked for a coach are those that their subscription asks for, once each, and none is made up.
-- A coach's outbox is untouched by news that's all about athletes they don't follow.
+- The notices picked for a coach are those that their subscription asks for, once each, and none is made up. A notice keeps its hint exactly if the coach follows the athlete that it names.
+- A coach's outbox is untouched by news that's all about athletes they don't follow, or about unassigned repetitions that they haven't asked for.
 
 **Where the proofs stop.** They begin with a parsed command and the time, and end with events and notices. They don't cover the code that reads and writes lines, hands the gym's events to the coaches, or runs the timer and the shutdown, except as said above. They say nothing of a call that panics, whose change is dropped, or of a restart. If the broker's clock is set back, they cover only repetitions that are within an hour of the latest time that it showed.
 
@@ -165,8 +178,8 @@ These hold whatever the broker is sent, and in whatever order.
 - That each notice reaches its coach's outbox, in order and rightly written. This is compared with a plain model of three coaches.
 - Reading lines, tokens and the limit on guessing them, `--rest`, the timer, races and shutdown, on a simulated network.
 - That a slow or broken client holds up nobody else: each role that stops reading, stops in mid-line or sends a bad line, and a tablet that uses up its rack's turns.
-- Real sockets at full size: 500 racks with 500 coaches, the largest backlog, a coach who stops reading, a rack that floods the broker with contradictory stays, the largest correction, a coach who floods it with corrections, and a shutdown with up to 50,000 last reports. Crediting the largest backlog, 5,000 repetitions in one set, pauses the broker for about 0.3 s, or 1.3 s if all 500 coaches follow that athlete. Each line of the worst flood pauses it for about 0.3 s, and others are served in between. A correction groups all of its rack's sets again, which takes about 2 ms for one set of 5,000, and 50 ms for 4,000 sets. A new threshold looks through every set, which takes about 1 ms for 200,000.
+- Real sockets at full size: 500 racks with 500 coaches, the largest backlog, 5,000 hints on a rack with 2,000 turns, a coach who stops reading, a rack that floods the broker with contradictory stays, the largest correction, a coach who floods it with corrections, and a shutdown with up to 50,000 last reports. Crediting the largest backlog, 5,000 repetitions in one set, pauses the broker for about 0.3 s, or 1.3 s if all 500 coaches follow that athlete. Each line of the worst flood pauses it for about 0.3 s, and others are served in between. A correction groups all of its rack's sets again, which takes about 2 ms for one set of 5,000, and 50 ms for 4,000 sets. A hint looks through its rack's turns, which takes about 10 µs for 2,000. A new threshold looks through every set, which takes about 1 ms for 200,000.
 - That sets are still reported once memory is full, by slow/full_memory.py, which is run by hand. That close to the limit, a device, or a coach who sends a correction, may lose its connection in place of getting `ERR full`.
 
 ## The source
-The rules never wait or touch the network. `ownership` judges a repetition, `sets` and `drops` group and watch them, `rack` joins one rack's streams and keeps its `corrections`, which `correcting` and `regrouping` apply to what has already arrived, and `gym` holds the racks within the limits of `window` and `quotas`. `interests` and `coaches` route the `events`. `broker` shares all of that among connections, which `talk` serves with `requests` and `lines`. The lemmas are in src/proofs/, and `stet doc src/gym.stet --code` shows a file without its claims.
+The rules never wait or touch the network. `ownership` judges a repetition, `hints` finds who was last seen before one with no owner, `sets` and `drops` group and watch them, `rack` joins one rack's streams and keeps its `corrections`, which `correcting` and `regrouping` apply to what has already arrived, and `gym` holds the racks within the limits of `window` and `quotas`. `interests` and `coaches` route the `events`. `broker` shares all of that among connections, which `talk` serves with `requests` and `lines`. The lemmas are in src/proofs/, and `stet doc src/gym.stet --code` shows a file without its claims.
