@@ -129,45 +129,46 @@ On SIGTERM or SIGINT, the broker answers devices for about another 0.3 s, and th
 These hold whatever the broker is sent, and in whatever order.
 
 **Owners**
-- A repetition that no correction covers is credited only to the turn of a clear owner, and to the latest if several cover it, going by every `STAY` that has been accepted so far, on any rack. Forgetting old ones makes no difference. It's never credited if it overlaps another athlete's reported time on that rack.
+- A repetition that no correction covers is credited only to a clear owner, and to their latest turn if several cover it. It's never credited if it overlaps another athlete's reported time on that rack. Both go by every `STAY` accepted up to that moment, on any rack, even those since forgotten. A `STAY` that comes afterwards may still contradict the credit.
 - No repetition from the last hour is left waiting once it has a clear owner, unless it was discarded.
 - A credit is announced once, and stands until a correction changes its set or the repetition is forgotten.
-- When a repetition is judged unclear, the reason is true. That it's still true 2 s later, when it's reported, is only tested.
+- When a repetition is judged `nobody`, `partial`, `contested` or `elsewhere`, that reason is true. That it's still the true one when it's reported, and when `too_old` is given, are only tested.
 
 **Hints**
-- An unassigned repetition has a hint exactly when the rule gives one, and it's that of the last step-in, going by every `STAY` that has been accepted so far. Forgetting old ones makes no difference to a report that's made within 110 minutes of the repetition's start, as any is unless the broker stalls for about 50 minutes.
+- An unassigned repetition has a hint exactly when the protocol gives it one, and the hint names the last step-in, going by every `STAY` accepted so far. This holds unless the broker stalls for about 50 minutes before reporting it.
 - A hint gives only an athlete and a load that a tablet reported together on that rack.
 - Reporting a repetition, with or without a hint, changes no repetition's owner. That it changes no set is only tested.
 
 **Corrections**
 - A repetition has the owner that the last correction covering it gave, or none if that was a `DISCARD`, whichever arrived first. Forgetting old corrections changes no owner, and makes no difference to a repetition that can still arrive.
-- A correction loses no repetition, makes none up, and changes no other's owner. One that it newly discards falls due to be reported.
+- A correction loses no repetition, makes none up, and changes no other's owner. Coaches are owed a report of each one that it newly discards.
 - After a correction, two consecutive repetitions of one athlete, rack and load share a set exactly if they're within a rest, and either is assigned or they shared one before. That an assigned repetition is joined to a neighbor that arrives later, or that it arrives next to, is only tested.
-- A correction voids just the sets that it changes, and leaves the others as they were. It credits each repetition of a new or changed set once, with its place in the set, and signals a drop at just the first that reaches a threshold. That set falls due to be reported, and not as a revision. The order of those lines, the set's `turn` and wait, and the number in the reply are only tested.
+- A correction voids each set that it changes, and leaves each set that it doesn't void as it was. That it voids no others, and that a `VOID` has the set's own start and end, are only tested.
+- Each repetition of a new or changed set is credited once, with its place in the set, and only the first that reaches a threshold signals a drop. Coaches are owed a report of that set, and not as a revision. The order of those lines, the set's `turn` and wait, and the number in the reply are only tested.
 
 **Nothing lost or doubled**
-- A `REP`, a `STAY` or a correction is accepted unless it meets one of the limits under Errors. Which error it then gets is only tested.
+- A `REP`, a `STAY` or a correction is accepted unless it meets one of the limits under Errors. Which error it then gets is only tested. The quotas for racks, repetitions and turns count whatever hasn't been forgotten yet.
 - A rack keeps each accepted repetition just once, however often it's sent, and makes none up.
-- Each one stays due until it has been reported, as unassigned or in a finished set. The timer's list of racks has every one that's overdue. Its step for a rack reports only what's due, and leaves nothing overdue there. The exact times are only tested, and so is that nothing falls due again without cause.
-- A shutdown's list of racks has every one with anything unreported, and its step for a rack leaves nothing unreported there.
+- Coaches are owed a report of each repetition until one is made, as unassigned or in a finished set. The timer finds every rack with an overdue report, and leaves none overdue on a rack that it visits. It makes only reports that are owed. That they come neither early nor late, and aren't repeated without cause, is only tested.
+- A shutdown finds every rack with anything unreported, and leaves nothing unreported on a rack that it visits.
 - A repetition is forgotten only after it has been reported, and once it's too old to be accepted again.
-- The lists for forgetting have every rack, and every athlete with a turn that's over two hours old. The loop takes a step for each name on a list, and the steps drop just those turns. That the broker pairs each list with its step, every minute, is only tested.
-- No change to the gym alters more than one rack and one athlete's turns, which is what keeps the timer going when memory is short.
+- Forgetting finds every rack, and every athlete with a turn that's over two hours old. On each that it visits, it drops those turns and no others. That it does so for both every minute is only tested. So is that old repetitions and unused racks are forgotten at all, which is what frees their quotas.
+- Each change alters at most one rack and one athlete's turns. That this keeps the timer going when memory is short is only tested.
 
 **Sets and drops**
-- A repetition goes into a set of its own athlete, rack and load. As it arrives or a `STAY` settles it, that set's turn becomes the earliest of the repetition's and those of the sets that it joined.
+- A repetition goes into a set of its own athlete, rack and load. When it's credited on arrival or by a `STAY`, the set takes the earliest turn among the repetition and the sets that it joined.
 - No set has a pause of more than the rest time, and no `REP` or `STAY` splits one.
 - Two sets of one athlete, rack and load never interleave, so a revision's start and end take in no other. They're within a rest of each other only where a step-in that ends a set was reported between them. That a set does end at each such step-in, unless an `ASSIGN` bridges it, is only tested.
 - A finished set is reported with its own athlete, load, start, end, count, best, mean and last.
-- For any threshold, adding a repetition to a set signals a drop exactly when the set now has one and none of its parts had. A part that was finished before the coach chose that threshold doesn't count. That the rack passes the signal on, and which repetition it names, are only tested.
-- For a new threshold, the gym finds a drop in each of the athlete's unfinished sets that has reached it, and in no other. That it's the deepest, and is sent once and only for a new threshold, is only tested.
+- For any threshold, a repetition signals a drop exactly when its set now has one, and no set that it lengthened or joined had one already. A set that was finished before the coach chose that threshold doesn't count as having had one. That the signal is passed on to coaches, and which repetition it names, are only tested.
+- For a new threshold, the broker finds a drop in each of the athlete's unfinished sets that has reached it, and in no other. That it's the deepest, and is sent once and only for a new threshold, is only tested.
 
 **Coaches**
 - A request changes just the subscription that it names.
-- The notices picked for a coach are those that their subscription asks for, once each, and none is made up. A notice keeps its hint exactly if the coach follows the athlete that it names.
-- A coach's outbox is untouched by news that's all about athletes they don't follow, or about unassigned repetitions that they haven't asked for.
+- The lines picked for a coach are those that their subscription asks for, once each, and none is made up. A line keeps its hint exactly if the coach follows the athlete that it names.
+- Nothing is queued for a coach from news that's all about athletes they don't follow, or about unassigned repetitions that they haven't asked for.
 
-**Where the proofs stop.** They begin with a parsed command and the time, and end with events and notices. They don't cover the code that reads and writes lines, hands the gym's events to the coaches, or runs the timer and the shutdown, except as said above. They say nothing of a call that panics, whose change is dropped, or of a restart. If the broker's clock is set back, they cover only repetitions that are within an hour of the latest time that it showed.
+**Where the proofs stop.** They cover what the broker decides, given a command and the time, and not that a coach receives it. Except as said above, they leave out the code that reads and writes lines, passes each decision on to the coaches (a `VOID` included), or runs the timer and the shutdown. They say nothing of a call that panics, whose change is dropped, or of a restart. If the broker's clock is set back, they cover only repetitions that are within an hour of the latest time that it showed.
 
 ## What's only tested
 - When sets finish and unassigned repetitions are reported, their reasons, the errors, each repetition's `number`, and what a coach knows after revisions and `VOID` lines. These are compared with a plain model, on random late and contradictory reports and corrections.
