@@ -32,3 +32,28 @@ These limits also happen as README.md says, and the owner has already settled th
 - A later `STAY` takes no credit back, and a refused one casts no doubt, so Ann can keep a repetition that Bob lifted until a coach corrects it.
 - A coach who reconnects isn't sent what they missed.
 - When 100 tablets came back with 300 repetitions each, a coach who read promptly got about 23,600 of the 30,000 lines, and then `BYE too_slow`.
+
+## 2027-01-07, second review, at f60a861
+I found no new bug. The code is the same as in the review above, so its bug and its questions are still open.
+
+### What I tried
+I looked where that review didn't, on the built broker and over real sockets.
+- **Forgetting.** A million turns on 499 racks were forgotten together. Every rack had room again, and a live tablet's slowest reply took 11 ms.
+- **Changing a threshold among corrections.** In 1,950 random sessions a coach followed late and changed or removed their threshold, among late reports, corrections and finished sets. No warning was missed or false. I checked 780 of them for a second `DROP`, which came only where two warned parts were then joined, as NOTES.md allows.
+- **The waits, at the default rest.** `SET` and `UNASSIGNED` came within 0.3 s of when they were due, after a new load, a second step-in, a move to another rack and an `ASSIGN`.
+- **Shutdowns with broken clients.** Up to 6 tablets or 30 coaches flooded the broker with their costliest lines, 1,500 strangers stopped in mid-greeting, or a slow coach kept sending. Every unfinished set or waiting repetition was reported. So it was after two SIGINTs.
+- **The log and the settings.** A log that nobody reads, or that's closed, held up no client. All of 100,000 last reports were logged. I also tried odd `TOKENS` and `--rest`, and a restart on the same port.
+
+I didn't try setting the broker's clock back.
+
+### For the owner to decide
+Each of these follows README.md, but could hurt a user. I saw each one happen. Times are milliseconds after a moment half an hour ago.
+
+1. **A correction that's sent again undoes another coach's later one.** There are repetitions at 1000–2000 at 1.2 and 4000–5000 at 0.8. One coach sends `ASSIGN r1 0 9000 ann 100`, and another `DISCARD r1 1000 2000`. If the first lost their connection before the `OK` and sends theirs again, the false repetition is back as Ann's best, with a `DROP` of 33%. README.md's "repeating the last correction is harmless" is true of the rack's last, and an app's author may read it as the coach's own.
+2. **A wrong tap on another rack ends an athlete's turn.** Ann's stay on r1 is 0–60000. Bob taps her name on r2 at 3000, and his own at 3200. Her repetition at 4000–5000, at 0.5 after a best of 0.8, is `elsewhere`, and brings no `DROP`. So it goes on until she steps in again, and her tablet gets only `OK`.
+3. **A clock that's behind credits the wrong athlete, with no sign of it.** Bob took the rack from Ann 20 s ago, and the sensor's clock is 30 s slow. His repetition gets `OK`, and is sent as Ann's, at her load. The broker can't tell that from a late reading, since a device never says what its clock shows now.
+
+These also happen, under limits that the owner has already settled:
+- A restart forgets corrections, but a tablet goes on repeating its stay. After `ASSIGN r1 0 20000 ann 100` and a restart, a late repetition at 7000–8000 went to Bob, whom the tablet wrongly showed.
+- Sensors can overflow the backlog too, even at a shutdown. Five that had each just sent 5,000 repetitions with no owner left a prompt coach with 23,300 lines and `BYE too_slow`. With six and no shutdown, that coach also missed 40 ordinary sets from other racks. A hundred with 300 each were all reported.
+- SIGHUP, as from closing its terminal, ends the broker with no last reports.
