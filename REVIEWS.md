@@ -43,8 +43,11 @@ I looked where that review didn't, on the built broker and over real sockets.
 - **The waits, at the default rest.** `SET` and `UNASSIGNED` came within 0.3 s of when they were due, after a new load, a second step-in, a move to another rack and an `ASSIGN`.
 - **Shutdowns with broken clients.** Up to 6 tablets or 30 coaches flooded the broker with their costliest lines, 1,500 strangers stopped in mid-greeting, or a slow coach kept sending. Every unfinished set or waiting repetition was reported. So it was after two SIGINTs.
 - **The log and the settings.** A log that nobody reads, or that's closed, held up no client. All of 100,000 last reports were logged. I also tried odd `TOKENS` and `--rest`, and a restart on the same port.
+- **The edge of the hour.** A rack with 5,000 old repetitions, credited or not, had room again a minute later, and refused a forgotten one as `too_old`. With `--rest 10m`, an `ASSIGN` joined a repetition to a set that was over an hour old, and a `DISCARD` parted them, each with the right lines.
+- **Every quota at once.** One `STAY` credited 5,000 repetitions on a rack with 2,000 turns and 1,000 corrections, to an athlete with 4,000 turns. It took 0.4 s, or 1 s with 499 followers.
+- **Odd timing on a connection.** A `FOLLOW` and an `ASSIGN` in one packet, and then a late repetition, brought just one `DROP`. A coach who stopped in mid-line was dropped after a minute even while being sent lines, and idle clients were kept.
 
-I didn't try setting the broker's clock back.
+I tried setting the clock back only in a scratch test of `gym`, and not on the built broker.
 
 ### For the owner to decide
 Each of these follows README.md, but could hurt a user. I saw each one happen. Times are milliseconds after a moment half an hour ago.
@@ -52,8 +55,13 @@ Each of these follows README.md, but could hurt a user. I saw each one happen. T
 1. **A correction that's sent again undoes another coach's later one.** There are repetitions at 1000–2000 at 1.2 and 4000–5000 at 0.8. One coach sends `ASSIGN r1 0 9000 ann 100`, and another `DISCARD r1 1000 2000`. If the first lost their connection before the `OK` and sends theirs again, the false repetition is back as Ann's best, with a `DROP` of 33%. README.md's "repeating the last correction is harmless" is true of the rack's last, and an app's author may read it as the coach's own.
 2. **A wrong tap on another rack ends an athlete's turn.** Ann's stay on r1 is 0–60000. Bob taps her name on r2 at 3000, and his own at 3200. Her repetition at 4000–5000, at 0.5 after a best of 0.8, is `elsewhere`, and brings no `DROP`. So it goes on until she steps in again, and her tablet gets only `OK`.
 3. **A clock that's behind credits the wrong athlete, with no sign of it.** Bob took the rack from Ann 20 s ago, and the sensor's clock is 30 s slow. His repetition gets `OK`, and is sent as Ann's, at her load. The broker can't tell that from a late reading, since a device never says what its clock shows now.
+4. **A set can be reported as finished during one of its repetitions, with nothing late.** In real time, at the default rest, Bob lifted three times with pauses of 14 s, the last two taking 3.5 s each. A coach with only `sets` got three `SET` lines, with `reps=1`, 2 and 3, the last two as revisions. The wait is the rest plus 2 s, and a repetition isn't sent until it ends. A coach who acts on the first line acts on part of a set.
+5. **A repetition across an athlete's own step-in is unassigned, which can hide a drop.** Ann's stays are 0–1600 and 1400–9000, both at 100, so only she is shown throughout. Her best repetition, 1000–2000 at 0.8, is still `partial`. The next, 4000–5000 at 0.6, brings no `DROP` at 20%, and her set has `reps=1 best=0.600`. A coach without `UNASSIGNED on` sees no sign of it. A tablet that restarts with a new `from` could cause that.
 
 These also happen, under limits that the owner has already settled:
 - A restart forgets corrections, but a tablet goes on repeating its stay. After `ASSIGN r1 0 20000 ann 100` and a restart, a late repetition at 7000–8000 went to Bob, whom the tablet wrongly showed.
 - Sensors can overflow the backlog too, even at a shutdown. Five that had each just sent 5,000 repetitions with no owner left a prompt coach with 23,300 lines and `BYE too_slow`. With six and no shutdown, that coach also missed 40 ordinary sets from other racks. A hundred with 300 each were all reported.
 - SIGHUP, as from closing its terminal, ends the broker with no last reports.
+- When the broker's clock was set back a minute in that test, an open set waited a minute longer, and a sensor whose clock hadn't changed was refused as `future`. When the sensor's went back too, Bob's repetition went to Ann, as in 3.
+
+README.md gives only the 500 coaches as a cause of `BYE full`. With a hard limit of 1,024 open files, the broker took 448 connections, gave the next sensor `BYE full`, and had said nothing of that at its start. With 4,096, it took all 1,400 that I tried. That's the server library's way of holding off callers, so I don't count it as a bug.
