@@ -1,8 +1,5 @@
 # Notes
 
-## Open question
-- Should a coach get a hint that names an athlete they don't follow? The ticket for hints makes no exception for that, but rule 5 forbids it, and the ticket doesn't lift rule 5. So that coach gets the `UNASSIGNED` line with no hint. If every coach should get it, rule 5 needs an exception.
-
 ## Rules that must always hold
 1. A repetition that no correction covers goes to whoever held the rack when it was measured, however late it arrives.
 2. Nobody is credited by guesswork. A repetition with no clear owner is reported as unassigned.
