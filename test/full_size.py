@@ -34,9 +34,9 @@ class Client:
 
 
 @contextlib.contextmanager
-def broker(title, **settings):
+def broker(title, rest="1s", **settings):
     tokens = ",".join(f"{role}:{token}" for role, token in TOKENS.items())
-    command = [os.environ["PROGRAM"], "--listen", f"127.0.0.1:{PORT}", "--rest", "1s"]
+    command = [os.environ["PROGRAM"], "--listen", f"127.0.0.1:{PORT}", "--rest", rest]
     with open("broker.log", "a") as log:
         env = {**os.environ, "TOKENS": tokens, **settings}
         process = subprocess.Popen(command, env=env, stdout=subprocess.PIPE, stderr=log)
