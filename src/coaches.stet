@@ -20,6 +20,16 @@ pub type Coaches {
   outboxes: Table<CoachId, Outbox> = Table(),
   joined_count: Int = 0,
 }
+  // Nobody is cut off just because lines were queued for them, however many there are.
+  claim every method except [visit_tables] {
+    every id: CoachId {
+      if is_cut_off(@outboxes, id) { is_cut_off((old self).outboxes, id) }
+    }
+  }
+
+spec fn is_cut_off(outboxes: Table<CoachId, Outbox>, id: CoachId) -> Bool {
+  outboxes.get(id) is some(outbox) and outbox.has_overflowed
+}
 
 pub fn Coaches.new() -> Coaches { Coaches {} }
 

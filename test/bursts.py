@@ -1,6 +1,10 @@
 #!/usr/bin/env python3
 """Has the built broker make more lines at once than a coach may be behind, over real sockets."""
+import random
+import re
+import signal
 import sys
+import time
 from concurrent.futures import ThreadPoolExecutor
 
 sys.dont_write_bytecode = True
@@ -98,6 +102,59 @@ def coaches_correcting_with_one_stalled(process):
     coaches_correcting(process, has_stalled_follower=True)
 
 
+def any_mix(process, seed):
+    """Each rack draws a way to report its repetitions, and the broker finds all of it due at once.
+
+    Every coach hears of every repetition, even the ones who are waiting to make a correction.
+    """
+    rng, rack_count, rep_count = random.Random(seed), 40, 2000
+    causes = rng.sample(["STAY", "ASSIGN", "DISCARD", "timer"], rng.randint(1, 4))
+    is_stopped = rng.random() < 0.5
+    print(f"seed {seed}: {causes}{', and a shutdown' * is_stopped}")
+    coaches = [Listener(*(f"FOLLOW a{n} reps" for n in range(rack_count))) for _ in range(3)]
+    zero, commands = coaches[0].zero, []
+    for n in range(rack_count):
+        cause, seat, span = rng.choice(causes), rng.randrange(3), f"{zero} {zero + 590_000}"
+        if cause == "STAY":
+            commands.append((Client("tablet", f"r{n}"), f"STAY {span} a{n} 100"))
+        elif cause != "timer":
+            owner = f"a{n} 100" if cause == "ASSIGN" else ""
+            commands.append((coaches[seat].client, f"{cause} r{n} {span} {owner}"))
+
+    for coach in coaches:
+        coach.client.send("UNASSIGNED on")
+        coach.expect(float("inf"))
+    at_once(lambda n: lift(f"r{n}", zero, rep_count), range(rack_count))
+    process.send_signal(signal.SIGSTOP)
+    for client, line in commands:
+        client.socket.sendall(f"{line}\n".encode())
+    time.sleep(0 if is_stopped else 2)
+    process.send_signal(signal.SIGCONT)
+    time.sleep(0 if is_stopped else 2)
+    process.terminate()
+    assert process.wait(4) == 0
+
+    for coach in coaches:
+        *lines, goodbye = coach.lines()
+        assert goodbye == "BYE shutdown", (len(lines), goodbye)
+        reported = set(re.findall(r"rack=(\w+) (?:load=\S+ )?start=(\d+)", "\n".join(lines)))
+        assert len(reported) == rack_count * rep_count
+
+
+def one_request(_):
+    """A new threshold brings a warning for each of 24,000 unfinished sets."""
+    coach = Listener()
+    zero = coach.client.time - 3_300_000
+    for n in range(120):
+        spans = range(zero, zero + 3_200_000, 400_000)
+        coach.client.send(*(f"ASSIGN r{n} {t} {t + 400_000} ann 1" for t in spans), reply="OK 0")
+    times = range(zero, zero + 3_200_000, 16_000)
+    pairs = [f"REP {t + k} {t + k + 1} {2 - k}" for t in times for k in (0, 1)]
+    at_once(lambda n: Client("sensor", f"r{n}").send(*pairs), range(120))
+    coach.client.socket.sendall(b"FOLLOW ann drop=20%\n")
+    coach.expect(24_001).check(OK=1, DROP=24_000)
+
+
 if __name__ == "__main__":
     for scenario in (
         sensors_with_no_stays,
@@ -105,6 +162,10 @@ if __name__ == "__main__":
         tablets_coming_back,
         coaches_correcting,
         coaches_correcting_with_one_stalled,
+        one_request,
     ):
         with broker(scenario.__name__, rest="15s") as running:
             scenario(running)
+    for seed in range(6):
+        with broker("any_mix", rest="15s") as running:
+            any_mix(running, seed)
