@@ -1,5 +1,8 @@
 # Notes
 
+## Open question
+- Is it all right that a coach gets a moment to catch up? The ticket cuts off one who doesn't keep up at 20,000 lines behind, but a burst outruns any connection for a moment, so doing that at once would cut off prompt coaches too. They're given 0.1 s if their connection takes nothing, and 2 s if it keeps taking lines. Longer times would suit a slow network, and cost memory.
+
 ## Rules that must always hold
 1. A repetition that no correction covers goes to whoever held the rack when it was measured, however late it arrives.
 2. Nobody is credited by guesswork. A repetition with no clear owner is reported as unassigned.
@@ -14,6 +17,7 @@
 11. Only a correction takes a credit back, and only an `ASSIGN` brings back a discarded repetition.
 12. A hint changes no repetition's owner and no set.
 13. A hint gives only an athlete and a load that a tablet reported together on that rack.
+14. A coach who reads promptly isn't cut off by a burst of lines that others cause.
 
 ## Other rules
 - A step-in that's reported late, and came during a credited repetition, ends the set after that repetition.
@@ -34,4 +38,6 @@
 - After a correction's `VOID` lines come the `REP` and `DROP` lines, a set at a time in the order the sets began. Its `UNASSIGNED` lines and any `SET`s that are due come last.
 - The wait for a corrected set's `SET` runs from the correction.
 - A correction that comes after a shutdown's last reports isn't carried out, and gets `BYE shutdown` in place of `OK`.
+- A coach who is cut off as too slow is first sent the 20,000 lines that have waited longest.
+- During a burst, a command may wait while the broker writes to coaches. A device's line that's still waiting when a shutdown stops answering gets `BYE shutdown`.
 - A hint goes by the stays, and by whom the coach follows, when its line is queued for that coach. One who is behind in reading doesn't get a newer hint.

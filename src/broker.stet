@@ -14,6 +14,7 @@ import ./window
 
 const tick_interval = 250ms
 const forget_interval = 1m
+const pause_ended = tasks.Notify.new()
 
 pub shared port Shared = SharedState<Broker>
 
@@ -72,6 +73,7 @@ pub fn keep_time() {
   _ = tasks.all(
     () => every_interval(tick_interval, pass_time),
     () => every_interval(forget_interval, forget),
+    watch_coaches,
   )
 }
 
@@ -90,7 +92,10 @@ fn pass_time() {
 }
 
 fn report(rack: Name, scope: Scope) {
-  isolate(() => change_gym((gym, now) => gym.pass_time(rack, now, scope)))
+  isolate(() => {
+    make_way(() => {})
+    change_gym((gym, now) => gym.pass_time(rack, now, scope))
+  })
 }
 
 fn forget() {
@@ -119,6 +124,44 @@ fn pick(names: pure fn(Gym, Moment) -> List<Name>) -> List<Name> {
   shared_state.read(Shared, broker => names(broker.gym, now))
 }
 
+// ## Bursts
+
+// Call this just before anything that may queue lines, with no wait in between. In a burst, it
+// waits for the coaches' connections to have had a turn, but never for a coach to read.
+// `meanwhile` sends what the caller's own connection has waiting.
+pub fn make_way<E>(meanwhile: fn() fails E) fails E {
+  if not is_paused() { return }
+
+  // Those who were already waiting go back in line first, or a flood could keep the front.
+  _ = tasks.sleep(0s)
+  loop {
+    meanwhile()
+    if not is_paused() or pause_ended.wait() is not :woke { return }
+  }
+}
+
+fn is_paused() -> Bool {
+  shared_state.read(Shared, broker => broker.coaches.is_paused())
+}
+
+// While any coach is behind, this lets their connection send what it can, and then judges them.
+fn watch_coaches() {
+  while coaches.fell_behind.wait_until(
+    forever,
+    () => shared_state.read(Shared, broker => broker.coaches.need_watching()),
+  ) {
+    time = Clock.monotonic()
+
+    // The first sleep has the sockets looked at, and the second lets those with room go first.
+    if tasks.sleep(1ms) is not :woke or tasks.sleep(0s) is not :woke { return }
+    has_memory = config.has_memory_for_growth()
+    isolate(() => shared_state.change(Shared, (broker, tx) => {
+      broker.coaches.cut_off_slow(time, has_memory)
+      tx.wake_all(pause_ended)
+    }))
+  }
+}
+
 // ## Closing
 
 // Reports every unfinished set and waiting repetition, and then lets the coaches go.
@@ -127,7 +170,7 @@ pub fn close() {
   for rack in pick((gym, now) => gym.racks_with_news(now, :everything)) {
     report(rack, :everything)
 
-    // Coaches are sent each rack's lines before the next, or their outboxes could overflow.
+    // Coaches are sent each rack's lines before the next, in case time runs out.
     if not tasks.yield_now() { break }
   }
 
@@ -161,12 +204,11 @@ fn leave(id: CoachId) {
 pub fn Coach.apply(self, request: Request) {
   shared_state.change(
     Shared,
-    (broker, _) => broker.coaches.apply(@id, request, broker.gym, Clock.now()),
+    (broker, tx) => broker.coaches.apply(edit tx, @id, request, broker.gym, Clock.now()),
   )
 }
 
-// Returns how many events the correction caused.
-pub fn Coach.correct(self, rack: Name, correction: Correction) -> Int {
+pub fn Coach.correct(self, rack: Name, correction: Correction) {
   now = Clock.now()
   {
     window.check_correction(correction, now)  // Its refusals come before the one for memory.
@@ -174,7 +216,6 @@ pub fn Coach.correct(self, rack: Name, correction: Correction) -> Int {
     shared_state.change(Shared, (broker, tx) => broker.correct(edit tx, @id, rack, correction, now))
   } catch refusal {
     shared_state.change(Shared, (broker, _) => broker.coaches.reply(@id, lines.refused(refusal)))
-    0
   }
 }
 
@@ -185,11 +226,11 @@ fn Broker.correct(
   rack: Name,
   correction: Correction,
   now: Moment,
-) -> Int {
+) {
   scope: Scope = match @phase {
     :open => :due
     :closing => :everything  // The shutdown may have been through this rack already.
-    :closed => return 0      // Other coaches may have gone, so the goodbye is the only reply.
+    :closed => return        // Other coaches may have gone, so the goodbye is the only reply.
   }
 
   var news = events.of(@gym.correct(rack, correction, now))
@@ -204,7 +245,6 @@ fn Broker.correct(
   })
 
   @publish(edit tx, news)
-  news.size
 }
 
 pub fn Coach.has_output(self) -> Bool {
@@ -216,4 +256,8 @@ pub fn Coach.has_news(self) -> Bool { @has_output() or is_closed() }
 
 pub fn Coach.take_output(self) -> Text? {
   shared_state.change(Shared, (broker, _) => broker.coaches.take_output(@id))
+}
+
+pub fn Coach.set_full_since(self, time: MonotonicTime?) {
+  shared_state.change(Shared, (broker, _) => broker.coaches.set_full_since(@id, time))
 }

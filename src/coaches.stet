@@ -6,22 +6,32 @@ import ./events { Event }
 import ./gym { Gym }
 import ./interests { Interests, Notice, Request }
 import ./lines
-import ./quotas { max_coaches, max_outbox_lines }
+import ./quotas { max_coaches, max_lag, max_outbox_lines, max_stall }
 
-pub const lines_per_write = 100
+const lines_per_write = 100
 const output_added = tasks.Notify.new()
+pub const fell_behind = tasks.Notify.new()
+
+// The surplus at which the broker pauses, so that the coaches' connections get a turn.
+const max_surplus = 1000
 
 pub type CoachId = distinct Int
 
-type Outbox { lines: Queue<Frozen<Text>> = Queue(), has_overflowed: Bool = false }
+type Outbox {
+  lines: Queue<Frozen<Text>> = Queue(),
+  full_since: MonotonicTime? = none,    // while the connection has no room for a write
+  behind_since: MonotonicTime? = none,  // when it was first found full with too many lines waiting
+  has_overflowed: Bool = false,
+}
 
 pub type Coaches {
   interests: Table<CoachId, Interests> = Table(),
   outboxes: Table<CoachId, Outbox> = Table(),
   joined_count: Int = 0,
+  surplus: Int = 0,  // the events that have left a coach behind, since the last `cut_off_slow`
 }
   // Nobody is cut off just because lines were queued for them, however many there are.
-  claim every method except [visit_tables] {
+  claim every method except [visit_tables, cut_off_slow] {
     every id: CoachId {
       if is_cut_off(@outboxes, id) { is_cut_off((old self).outboxes, id) }
     }
@@ -61,7 +71,7 @@ pub fn Coaches.leave(edit self, id: CoachId) {
 
 // The reply goes through the outbox too, so it marks the place where the request took effect. A new
 // threshold's warnings for the sets that have already reached it come straight after.
-pub fn Coaches.apply(edit self, id: CoachId, request: Request, gym: Gym, now: Moment) {
+pub fn Coaches.apply(edit self, edit tx: Tx, id: CoachId, request: Request, gym: Gym, now: Moment) {
   new_threshold = @interests.at(id).new_threshold(request)
   edit outbox = @outboxes.at_to_edit(id)
   @interests.at_to_edit(id).apply(request, now) catch refusal {
@@ -70,9 +80,9 @@ pub fn Coaches.apply(edit self, id: CoachId, request: Request, gym: Gym, now: Mo
 
   outbox.add(Frozen.of(lines.ok))
   (athlete, threshold) = new_threshold else return
-  for (turn, fall) in gym.drops_so_far(athlete, threshold) {
-    outbox.add(Frozen.of(lines.notice(:drop(turn, fall))))
-  }
+  warnings = gym.drops_so_far(athlete, threshold)
+  for (turn, fall) in warnings { outbox.add(Frozen.of(lines.notice(:drop(turn, fall)))) }
+  if outbox.is_behind() { @add_surplus(edit tx, warnings.size) }
 }
 
 // For a command that's carried out elsewhere.
@@ -133,10 +143,10 @@ pub fn Coaches.publish(edit self, edit tx: Tx, news: [Event]) {
   }
 
   for id in told { tx.wake_all(output_signal(id)) }
+  if told.any(id => @outboxes.at(id).is_behind()) { @add_surplus(edit tx, news.size) }
 }
 
 fn Outbox.add(edit self, take line: Frozen<Text>) {
-  if @lines.size() >= max_outbox_lines { @has_overflowed = true }
   if not @has_overflowed { @lines.push_back(line) }
 }
 
@@ -153,5 +163,68 @@ pub fn Coaches.take_output(edit self, id: CoachId) -> Text? {
 
   var text = ""
   for _ in 0..lines_per_write { text.add(outbox.lines.pop_front() else break) }
+  if not outbox.is_behind() { outbox.behind_since = none }
   text
+}
+
+// ## Falling behind
+// Lines may be waiting only because the broker hasn't got to them, so their number alone says
+// nothing of the coach. It's the connection's being full that does.
+
+fn Outbox.is_behind(self) -> Bool { @lines.size() > max_outbox_lines }
+
+fn Coaches.add_surplus(edit self, edit tx: Tx, count: Int) {
+  @surplus += count
+  tx.wake_all(fell_behind)
+}
+
+// Whether whatever would queue more lines should wait for the next `cut_off_slow`.
+pub fn Coaches.is_paused(self) -> Bool { @surplus >= max_surplus }
+
+pub fn Coaches.need_watching(self) -> Bool {
+  @surplus > 0 or @outboxes.any((_, outbox) => outbox.is_behind())
+}
+
+// Records when the coach's connection became full, or with none, that it has room again.
+pub fn Coaches.set_full_since(edit self, id: CoachId, time: MonotonicTime?) {
+  @outboxes.at_to_edit(id).full_since = time
+}
+
+spec fn is_at_risk(outboxes: Table<CoachId, Outbox>, id: CoachId) -> Bool {
+  outboxes.get(id) is some(outbox)
+    and outbox.lines.size() > 20_000
+    and outbox.full_since is not none
+}
+
+// Every connection that had room at `time` must have had its turn since. Without memory to spare,
+// a coach gets no time to catch up.
+pub fn Coaches.cut_off_slow(edit self, time: MonotonicTime, has_memory: Bool) {
+  // A coach is left alone unless over 20,000 lines are waiting, and their connection is full.
+  claim every id: CoachId {
+    is_at_risk(old @outboxes, id) or identical(@outboxes.get(id), (old @outboxes).get(id))
+  }
+
+  @surplus = 0
+  spec before = @outboxes
+  for id in @outboxes.keys() {
+    invariant every other: CoachId {
+      is_at_risk(before, other) or identical(@outboxes.get(other), before.get(other))
+    }
+
+    full_since = @outboxes.at(id).full_since else continue
+    if not @outboxes.at(id).is_behind() { continue }
+    edit outbox = @outboxes.at_to_edit(id)
+    behind_since = outbox.behind_since else time
+    outbox.behind_since = behind_since
+    if time - full_since >= max_stall or time - behind_since >= max_lag or not has_memory {
+      outbox.cut_off()
+    }
+  }
+}
+
+fn Outbox.cut_off(edit self) {
+  var kept = Queue<Frozen<Text>>()
+  for _ in 0..max_outbox_lines { kept.push_back(@lines.pop_front() else break) }
+  @lines = kept
+  @has_overflowed = true
 }

@@ -9,7 +9,10 @@ fn Coaches.tell(edit self, news: [Event]) {
   @publish(edit tx, news)
 }
 
-fn Coaches.ask(edit self, id: CoachId, request: Request) { @apply(id, request, Gym(15s), at(0)) }
+fn Coaches.ask(edit self, id: CoachId, request: Request) {
+  var tx = Tx.for_test()
+  @apply(edit tx, id, request, Gym(15s), at(0))
+}
 
 fn Coaches.admit(edit self) -> CoachId { @join() else panic("there's room") }
 
@@ -43,11 +46,20 @@ test "only the coaches who ask hear of unassigned repetitions" {
   expect not coaches.has_output(other)
 }
 
+// Admits a coach, and leaves them with that many lines waiting.
+fn Coaches.admit_behind(edit self, line_count: Int) -> CoachId {
+  id = @admit()
+  @ask(id, :follow("ann", Interest { reps: true }))
+  @tell(List.filled(line_count - 1, lift_by("ann")))
+  id
+}
+
 test "a coach who falls too far behind gets an unbroken run of lines, and then no more" {
   var coaches = Coaches()
-  id = coaches.admit()
-  coaches.ask(id, :follow("ann", Interest { reps: true }))
-  coaches.tell(List.filled(max_outbox_lines, lift_by("ann")))
+  id = coaches.admit_behind(each(20_001, 25_000))
+  start = Clock.monotonic()
+  coaches.set_full_since(id, start)
+  coaches.cut_off_slow(start + 100ms, true)
 
   var count = 0
   while coaches.take_output(id) is some(text) {
@@ -56,6 +68,55 @@ test "a coach who falls too far behind gets an unbroken run of lines, and then n
   }
 
   expect count == max_outbox_lines
+}
+
+test "a coach is cut off only if they're too far behind and their connection stays full" {
+  cases: List<(Int, Duration?, Bool, Bool)> = [
+    (20_001, 100ms, true, true),
+    (20_001, 99ms, true, false),
+    (20_001, 0ms, false, true),
+    (20_001, none, false, false),
+    (20_000, 50s, false, false),
+  ]
+  for (line_count, full_for, has_memory, is_cut) in cases {
+    var coaches = Coaches()
+    id = coaches.admit_behind(line_count)
+    now = Clock.monotonic()
+    coaches.set_full_since(id, full_for.map(duration => now - duration))
+    coaches.cut_off_slow(now, has_memory)
+    expect coaches.outboxes.at(id).has_overflowed == is_cut
+  }
+}
+
+// Each of the coach's writes has to wait, but not for long.
+test "a coach who keeps reading has two seconds to catch up, each time that they fall behind" {
+  var coaches = Coaches()
+  id = coaches.admit_behind(20_200)
+  start = Clock.monotonic()
+  for (elapsed, line_count) in [(0ms, 0), (1999ms, 0), (2s, 300), (3999ms, 0), (4s, 0)] {
+    expect not coaches.outboxes.at(id).has_overflowed
+    coaches.tell(List.filled(line_count, lift_by("ann")))
+    coaches.set_full_since(id, start + elapsed)
+    coaches.cut_off_slow(start + elapsed, true)
+    _ = coaches.take_output(id)
+  }
+
+  expect coaches.outboxes.at(id).has_overflowed
+}
+
+test "a burst pauses the broker until the next look at the coaches, whether or not they've read" {
+  var coaches = Coaches()
+  _ = coaches.admit_behind(20_000)
+  expect not coaches.is_paused() and not coaches.need_watching()
+  for _ in 0..2 {
+    coaches.tell(List.filled(999, lift_by("ann")))
+    coaches.tell([lift_by("bob")])
+    expect not coaches.is_paused()
+    coaches.tell([lift_by("ann")])
+    expect coaches.is_paused()
+    coaches.cut_off_slow(Clock.monotonic(), true)
+    expect not coaches.is_paused() and coaches.need_watching()
+  }
 }
 
 test "a coach who leaves makes room for another" {

@@ -47,6 +47,7 @@ fn next_line(edit connection: Connection) -> Text {
 // tells it to send that again.
 fn next_report(edit connection: Connection) -> Text {
   line = next_line(edit connection)
+  broker.make_way(() => connection.flush())
   if not broker.is_open() { end_for_shutdown(edit connection) }
   line
 }
@@ -76,12 +77,8 @@ fn serve_tablet(edit connection: Connection, rack: Name) {
 fn serve_coach(edit connection: Connection) {
   coach = broker.join() else return connection.send(lines.no_room)
   signal = coaches.output_signal(coach.id)
-  var event_count = 0  // from this coach's last correction
   loop {
-    while coach.has_output() {
-      connection.send(coach.take_output() else return connection.send(lines.too_slow))
-    }
-
+    if not send_output(edit connection, coach) { return connection.send(lines.too_slow) }
     if broker.is_closed() { end_for_shutdown(edit connection) }
 
     // A coach is never marked idle, or a shutdown would close them before the last reports.
@@ -91,22 +88,31 @@ fn serve_coach(edit connection: Connection) {
 
     line = connection.read_line_or(max_line_size, signal, () => coach.has_news()) else continue
     text = line.utf8_lossy()
+    broker.make_way(() => _ = send_output(edit connection, coach))
     if requests.parse_correction(text) is some((rack, correction)) {
-      make_way(edit connection, event_count)
-      event_count = coach.correct(rack, correction)
+      coach.correct(rack, correction)
     } else {
       coach.apply(requests.parse_request(text) else return connection.send(lines.bad_line))
     }
   }
 }
 
-// Gives other connections the turns that they need to send that many lines. Otherwise a burst of
-// large corrections could overflow the outbox of a coach who reads promptly.
-fn make_way(edit connection: Connection, line_count: Int) {
-  for _ in 0..line_count / coaches.lines_per_write {
+// Returns false once a coach who was cut off has had all the lines that were kept. It lets no other
+// task run for as long as the connection has room, so one turn is enough for any backlog.
+fn send_output(edit connection: Connection, coach: broker.Coach) -> Bool {
+  connection.flush()
+  while coach.has_output() {
+    text = coach.take_output() else return false
+    :sent(count) = Net.write_some(connection.socket, text) else fail EndReason.aborted
+    if count == text.size { continue }
+
+    coach.set_full_since(Clock.monotonic())
+    connection.send(text.bytes[count..])
     connection.flush()
-    _ = tasks.sleep(0s)
+    coach.set_full_since(none)
   }
+
+  true
 }
 
 // The shutdown waits for this even if no client is left, since unassigned repetitions are logged.

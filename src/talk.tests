@@ -1,6 +1,7 @@
 // Scenes in which one client is slow or broken, and the rest of the gym has to carry on.
 import fake_net
-import server/scenarios { close, wait, write_bytes }
+import tasks
+import server/scenarios { close, wait, write_bytes, write_bytes_until }
 import ./scenes {
   lift, open_coach, open_rack, receive, report, send, sign_in, timing, token, with_server,
 }
@@ -103,6 +104,30 @@ test "a coach who stops reading doesn't keep the lines from another who follows 
     heard = receive("kim")
     expect heard.lines().size == 800 and heard.size > 70_000
     expect receive("stuck") == heard
+  })
+}
+
+// Each coach has to go on sending while their own corrections wait for the others' lines.
+test "coaches who correct at once each get the whole burst, while one who is stuck is cut off" {
+  set_time_limit(120s)
+  with_server(() => {
+    t = open_rack("r1")
+    reps = List.filled_by(1000, n => "REP {t + 10 * n} {t + 10 * n + 5} 1\n")
+    expect send("r1 sensor", reps.join("")) == "OK\n".repeat(1000)
+    for coach in ["0", "1", "2", "stuck"] { open_coach(coach, ["FOLLOW ann reps"]) }
+
+    heard = tasks.map_index(3, seat => {
+      corrections = List.filled_by(10, n => "ASSIGN r1 {t} {t + 10_000} ann {10 * seat + n}\n")
+      reply = write_bytes_until("{seat}", corrections.join(""), 5s, _ => false)
+      lines = reply.bytes().utf8_lossy().lines().map(line => copy line)
+      expect lines.count(line => line == "OK 1000") == 10 and not reply.is_closed()
+      lines.filter(line => line != "OK 1000")
+    })
+
+    expect heard[0].size == 30 * 1001 - 1 and heard.all(lines => lines == heard[0])
+    last = write_bytes_until("stuck", "", 5s, _ => false).bytes().utf8_lossy()
+    kept = last.lines().size - 1
+    expect kept >= 20_000 and last == heard[0][..kept].join("\n") + "\nBYE too_slow\n"
   })
 }
 

@@ -99,7 +99,35 @@ def coaches_correcting(_, has_stalled_follower=False):
 
 
 def coaches_correcting_with_one_stalled(process):
-    coaches_correcting(process, has_stalled_follower=True)
+    follower, stalled = coaches_correcting(process, has_stalled_follower=True)
+    time.sleep(0.5)
+    *lines, goodbye = stalled.input.read().splitlines()
+    assert goodbye == "BYE too_slow" and len(lines) >= 20_000, (len(lines), goodbye)
+    assert lines == follower.lines()[: len(lines)]
+
+
+def one_who_reads_slowly(_):
+    """They never stop for long, and neither a corrector nor another rack waits for them."""
+    corrector, tablet = Client("coach"), Client("tablet", "r2")
+    zero = corrector.time - 1_800_000
+    lift("r1", zero)
+    slow = Client("coach").send("FOLLOW ann reps")
+
+    def read_slowly():
+        for count, line in enumerate(slow.input):
+            if count % 500 == 0:
+                time.sleep(0.01)
+        return line
+
+    last_line = threads.submit(read_slowly)
+    lines = [f"ASSIGN r1 {zero} {zero + 590_000} ann {load}" for load in range(200)]
+    flood = threads.submit(corrector.send, *lines, reply="OK 5000")
+    time.sleep(0.1)
+    for n in range(3):
+        tablet.send(f"STAY {zero} {zero + n} cy 100")
+    assert not flood.done(), "the other rack had to wait for the whole burst"
+    flood.result()
+    assert last_line.result() == "BYE too_slow\n"
 
 
 def any_mix(process, seed):
@@ -162,6 +190,7 @@ if __name__ == "__main__":
         tablets_coming_back,
         coaches_correcting,
         coaches_correcting_with_one_stalled,
+        one_who_reads_slowly,
         one_request,
     ):
         with broker(scenario.__name__, rest="15s") as running:
