@@ -109,7 +109,7 @@ A correction that's refused changes nothing. It gets the first that applies of `
 The broker may also close a connection with `BYE shutdown`, `BYE full` (it takes 500 coaches) or `BYE too_slow` (a coach is 20,000 lines behind, as under Limits). A client that leaves its output stuck for a minute, or stops that long in mid-line, is dropped without a word.
 
 ### Shutting down
-On SIGTERM or SIGINT, the broker answers devices for about another 0.3 s, and then gives them `BYE shutdown` in place of a reply. It reports every unfinished set and every waiting repetition to the coaches who asked for them, and then sends each `BYE shutdown`. A correction that gets its `OK` meanwhile is reported in full. It exits within 4 s, so a coach who hasn't read their lines by then misses them. 500 coaches who each want 5,000 last reports take about 3 s.
+On SIGTERM or SIGINT, the broker answers devices for about another 0.3 s, and then gives them `BYE shutdown` in place of a reply. It reports every unfinished set and every waiting repetition to the coaches who asked for them, and then sends each `BYE shutdown`. A correction that gets its `OK` meanwhile is reported in full. It exits within 4 s, so a coach who hasn't read their lines by then misses them. That's time for some 15 million lines among all coaches: 500 who each want 25,000 last reports take about 3 s. Any more are missed, even by a coach who gets `BYE shutdown`, and finishing the rack in hand can then put off the exit by about half a second.
 
 ## Limits
 - **A reading is a whole repetition.** The broker doesn't look for repetitions in raw samples.
@@ -118,7 +118,7 @@ On SIGTERM or SIGINT, the broker answers devices for about another 0.3 s, and th
 - **A reading may be an hour late at most,** so that the broker can forget.
 - **A set is forgotten whole,** once its turn is two hours old and no late repetition could join it. Until then all of it counts toward its rack's 5,000 repetitions, even if it has gone on for over two hours.
 - **Nothing is saved.** A coach isn't sent what was reported before they connected, and a restart forgets everything.
-- **A coach has to keep up, and so does their network.** One who reads lines as fast as they're sent gets a burst of any size, since the broker writes what it can before it makes more. It never waits for a coach to read, though, and can send nearly a million lines a second. A coach with over 20,000 lines waiting gets `BYE too_slow` once their connection has had no room for 0.1 s, or if it's still running out of room after 2 s. If the broker's memory is full, they get it as soon as there's no room.
+- **A coach has to keep up, and so does their network.** One who reads lines as fast as they're sent gets a burst of any size, since the broker writes what it can before it makes more. It never waits for a coach to read, though, and can send about a million lines a second. A coach with over 20,000 lines waiting gets `BYE too_slow` once their connection has had no room for 0.1 s, or if it's still running out of room after 2 s. If the broker's memory is full, they get it as soon as there's no room.
 - **Any coach may follow any athlete, and correct any rack.** The broker has no roster of squads.
 - **A correction can be overruled, but not withdrawn.** What it covers never goes back to the stays.
 - **The devices' clocks have to agree.** The join leaves no margin around a handover.

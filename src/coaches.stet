@@ -17,8 +17,10 @@ const max_surplus = 1000
 
 pub type CoachId = distinct Int
 
+// A Queue's items are costly, so each is a whole write's lines.
 type Outbox {
-  lines: Queue<Frozen<Text>> = Queue(),
+  batches: Queue<List<Frozen<Text>>> = Queue(),
+  newest: List<Frozen<Text>> = [],      // the lines that don't fill a batch yet
   full_since: MonotonicTime? = none,    // while the connection has no room for a write
   behind_since: MonotonicTime? = none,  // when it was first found full with too many lines waiting
   has_overflowed: Bool = false,
@@ -45,7 +47,7 @@ pub fn Coaches.new() -> Coaches { Coaches {} }
 
 pub fn Coaches.visit_tables(edit self, edit visitor: Visitor) {
   @interests.visit(edit visitor)
-  @outboxes.visit_with_rows(edit visitor, (outbox, inner) => outbox.lines.visit(edit inner))
+  @outboxes.visit_with_rows(edit visitor, (outbox, inner) => outbox.batches.visit(edit inner))
 }
 
 // Woken when the coach's outbox gains a line.
@@ -147,22 +149,27 @@ pub fn Coaches.publish(edit self, edit tx: Tx, news: [Event]) {
 }
 
 fn Outbox.add(edit self, take line: Frozen<Text>) {
-  if not @has_overflowed { @lines.push_back(line) }
+  if @has_overflowed { return }
+  @newest.push(line)
+  if @newest.size == lines_per_write { @batches.push_back(replace(edit @newest, [])) }
 }
+
+fn Outbox.line_count(self) -> Int { @batches.size() * lines_per_write + @newest.size }
 
 pub fn Coaches.has_output(self, id: CoachId) -> Bool {
   outbox = @outboxes.at(id)
-  outbox.has_overflowed or not outbox.lines.is_empty()
+  outbox.has_overflowed or outbox.line_count() > 0
 }
 
 // Removes the next few lines from an outbox. Returns none once a coach who fell too far behind has
 // had all the lines that were kept.
 pub fn Coaches.take_output(edit self, id: CoachId) -> Text? {
   edit outbox = @outboxes.at_to_edit(id)
-  if outbox.has_overflowed and outbox.lines.is_empty() { return none }
+  if outbox.has_overflowed and outbox.line_count() == 0 { return none }
 
   var text = ""
-  for _ in 0..lines_per_write { text.add(outbox.lines.pop_front() else break) }
+  batch = outbox.batches.pop_front() else replace(edit outbox.newest, [])
+  for line in batch { text.add(line) }
   if not outbox.is_behind() { outbox.behind_since = none }
   text
 }
@@ -171,7 +178,7 @@ pub fn Coaches.take_output(edit self, id: CoachId) -> Text? {
 // Lines may be waiting only because the broker hasn't got to them, so their number alone says
 // nothing of the coach. It's the connection's being full that does.
 
-fn Outbox.is_behind(self) -> Bool { @lines.size() > max_outbox_lines }
+fn Outbox.is_behind(self) -> Bool { @line_count() > max_outbox_lines }
 
 fn Coaches.add_surplus(edit self, edit tx: Tx, count: Int) {
   @surplus += count
@@ -192,7 +199,7 @@ pub fn Coaches.set_full_since(edit self, id: CoachId, time: MonotonicTime?) {
 
 spec fn is_at_risk(outboxes: Table<CoachId, Outbox>, id: CoachId) -> Bool {
   outboxes.get(id) is some(outbox)
-    and outbox.lines.size() > 20_000
+    and outbox.line_count() > 20_000
     and outbox.full_since is not none
 }
 
@@ -223,8 +230,9 @@ pub fn Coaches.cut_off_slow(edit self, time: MonotonicTime, has_memory: Bool) {
 }
 
 fn Outbox.cut_off(edit self) {
-  var kept = Queue<Frozen<Text>>()
-  for _ in 0..max_outbox_lines { kept.push_back(@lines.pop_front() else break) }
-  @lines = kept
+  var kept = Queue<List<Frozen<Text>>>()
+  for _ in 0..max_outbox_lines / lines_per_write { kept.push_back(@batches.pop_front() else break) }
+  @batches = kept
+  @newest.clear()
   @has_overflowed = true
 }
