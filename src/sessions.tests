@@ -627,3 +627,81 @@ test "a shutdown's last reports have hints, and the log has none" {
     expect since.log_lines().count(line => line.ends_with(logged)) == 1
   })
 }
+
+// ## Withdrawing an unassigned repetition
+
+const settled = "SETTLED rack=r1 start=12000 end=13000"
+
+// Coaches A, B and C hear of what's unassigned. B follows Ann's sets and C her repetitions, and D
+// only follows her sets. Her stay has ended before the repetition.
+fn with_stray_rep(scenario: fn(Session)) {
+  with_session(session => {
+    open_coach("a", ["UNASSIGNED on"])
+    open_coach("b", ["UNASSIGNED on", "FOLLOW ann sets"])
+    open_coach("c", ["UNASSIGNED on", "FOLLOW ann reps"])
+    open_coach("d", ["FOLLOW ann sets"])
+    session.stay(0, 10_000)
+    session.lift(12_000, 13_000, "0.8")
+    scenario(session)
+  })
+}
+
+test "an unassigned repetition is withdrawn when a stay or an assignment credits it" {
+  with_stray_rep(session => {
+    wait(2500ms)
+    expect session.heard("a") == [unassigned(12_000, "nobody")]
+    for coach in ["b", "c"] {
+      expect session.heard(coach) == [unassigned(12_000, "nobody {seen_ann}")]
+    }
+
+    session.stay(0, 14_000)
+    for coach in ["a", "b"] { expect session.heard(coach) == [settled] }
+    expect session.heard("c") == ["REP {ann} start=12000 end=13000 speed=0.800 number=1"]
+
+    (void, discarded) = ("VOID {ann} start=12000 end=13000", unassigned(12_000, "discarded"))
+    expect session.discard(12_000, 13_000) == ["OK 1", void, discarded]
+    expect session.heard("a") == [discarded]
+    expect session.heard("b") == [void, discarded]
+
+    expect session.assign(12_000, 13_000, "bob 100") == ["OK 1", settled]
+    for coach in ["a", "b"] { expect session.heard(coach) == [settled] }
+    expect session.assign(12_000, 13_000, "cat 100") == ["OK 1"]
+    wait(18s)
+    for coach in ["a", "b", "c"] { expect session.heard(coach) == [] }
+    expect session.heard("d") == [void]
+  })
+}
+
+test "a repetition that's credited before it's reported brings nothing to withdraw" {
+  is_assigned = each(false, true)
+  with_stray_rep(session => {
+    wait(500ms)
+    if is_assigned {
+      expect session.assign(12_000, 13_000, "ann 100", coach: "a") == ["OK 1"]
+    } else {
+      session.stay(0, 14_000)
+    }
+
+    wait(18s)
+    expect session.heard("a") == []
+    expect session.heard("b").map(line => copy line.cut(' ').0) == ["SET"]
+    expect session.heard("c") == ["REP {ann} start=12000 end=13000 speed=0.800 number=1"]
+  })
+}
+
+test "a withdrawal comes where the repetition's own line would have, and isn't logged" {
+  with_stray_rep(session => {
+    session.lift(8000, 9000, "1")
+    wait(2500ms)
+    open_coach("e", ["UNASSIGNED on", "FOLLOW ann sets drop=20%"])
+    since = checkpoint()
+    expect session.assign(12_000, 13_000, "ann 100", coach: "e") == [
+      "OK 1",
+      "VOID {ann} start=8000 end=9000",
+      settled,
+      "DROP {ann} start=12000 end=13000 speed=0.800 best=1.000 percent=20",
+      "SET {ann} start=8000 end=13000 reps=2 best=1.000 mean=0.900 last=0.800 revised=false turn=0",
+    ]
+    expect since.log_lines().size == 1
+  })
+}
