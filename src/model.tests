@@ -5,7 +5,9 @@ import ./drops { Threshold }
 import ./events { Event }
 import ./gym { Gym }
 import ./hints { Hint }
+import ./interests { Interest, Interests }
 import ./lifting { Correction, Load, MetersPerSecond, Refusal, Rep, Ruling, Speed, Stay, Turn }
+import ./lines
 import ./ownership { Doubt }
 import ./sets { Summary }
 import ./timer
@@ -451,6 +453,25 @@ fn Model.check_outcome(self, heard: [Event]) {
     == @credits.map(each => describe_owner(each.turn, each.rep)).sorted()
 }
 
+// Checks that a coach who asked for unassigned repetitions is left with just those that have no
+// owner, whomever they follow, and was never told to withdraw one that they didn't have.
+fn Model.check_leftovers(self, heard: [Event], followed: [(Text, Interest)]) {
+  var coach = Interests { unassigned: true }, leftovers = Set<Text>()
+  for (athlete, interest) in followed { coach.apply(:follow(athlete, interest), Moment.epoch()) }
+  for notice in heard.flat_map(event => coach.notices(event)) {
+    line = lines.notice(notice)
+    key = line.words().filter(word => word.cut('=').0 is "rack" | "start").join(" ")
+    match line.cut(' ').0 {
+      "UNASSIGNED" => _ = leftovers.add(key)
+      "REP" => _ = leftovers.swap_remove(key)
+      "SETTLED" => expect leftovers.swap_remove(key)
+      else => {}
+    }
+  }
+
+  expect leftovers == Set.of(@waiting.map(each => "rack={each.rack} start={each.rep.start.ms()}"))
+}
+
 fn describe_owner(turn: Turn, rep: Rep) -> Text { "{turn.athlete} {turn.rack} {turn.load} {rep}" }
 
 const loads: List<Load> = [100, 100, 80]
@@ -513,7 +534,18 @@ fn compare(seed: u64, run: Run, has_corrections: Bool) {
     heard.append(news)
   }
 
-  model.check_outcome(heard + timer.tick(edit gym, now + 1h))
+  heard.append(timer.tick(edit gym, now + 1h))
+  model.check_outcome(heard)
+  model.check_leftovers(
+    heard,
+    List.filled_by(
+      rng.below(4),
+      n => (
+        "a{n}",
+        Interest { reps: rng.below(2) == 0, sets: rng.below(2) == 0, drop: :percent(20) },
+      ),
+    ),
+  )
 }
 
 fn refusal_of(command: fn() fails Refusal) -> Refusal? {
