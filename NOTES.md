@@ -18,6 +18,7 @@
 12. A hint changes no repetition's owner and no set.
 13. A hint gives only an athlete and a load that a tablet reported together on that rack.
 14. A coach who reads promptly isn't cut off by a burst of lines that others cause.
+15. A coach who keeps `UNASSIGNED on`, and applies `REP` and `SETTLED` lines, is left with no `UNASSIGNED` for a repetition that has an owner.
 
 ## Other rules
 - A step-in that's reported late, and came during a credited repetition, ends the set after that repetition.
@@ -35,7 +36,7 @@
 - Repeating a rack's last correction doesn't count toward its 1,000, and is accepted even when they're used up.
 - A rack that has only had corrections counts toward the 500 for two hours.
 - A correction that takes repetitions from a set can join what's left to another set, if that leaves an assigned repetition next to it.
-- After a correction's `VOID` lines come the `REP` and `DROP` lines, a set at a time in the order the sets began. Its `UNASSIGNED` lines and any `SET`s that are due come last.
+- After a correction's `VOID` lines come the `REP`, `SETTLED` and `DROP` lines, a set at a time in the order the sets began. Its `UNASSIGNED` lines and any `SET`s that are due come last.
 - The wait for a corrected set's `SET` runs from the correction.
 - A correction that comes after a shutdown's last reports isn't carried out, and gets `BYE shutdown` in place of `OK`.
 - A coach who is cut off as too slow is first sent the 20,000 lines that have waited longest.

@@ -54,6 +54,7 @@ The first line is `SENSOR rack token`, `TABLET rack token` or `COACH token`. The
 | `DROP athlete= rack= load= start= end= speed= best= percent=` | A set first has a repetition that's at least the chosen amount slower than an earlier one. A coach gets it once for a set, unless they change their threshold. |
 | `SET athlete= rack= load= start= end= reps= best= mean= last= revised= turn=` | A set has gained nothing for the rest time plus 2 s, or for just 2 s if another athlete or load has stepped in on the rack since its last repetition. `turn` is the `from` of the earliest turn that any of its repetitions was credited to, or as under Corrections. |
 | `UNASSIGNED rack= start= end= speed= reason= seen= seen_load=` | A repetition still has no clear owner 2 s after it arrived, or has been discarded. The last two fields are a hint, and may be left out. |
+| `SETTLED rack= start= end=` | A `STAY` or an `ASSIGN` has credited a repetition whose latest report was an `UNASSIGNED`, for any reason. It names nobody. It goes to each coach who then has `UNASSIGNED on` and isn't sent that repetition's `REP`, where the `REP` would have come. |
 | `VOID athlete= rack= load= start= end=` | A correction has changed this set. It goes to every coach who follows the athlete, with any option. |
 
 **Owners.** Unless a correction covers it, a repetition belongs to the turn whose `STAY` covers it from start to end, or to the latest if there are several with the same athlete and load. The reasons for leaving one unassigned are:
@@ -64,7 +65,7 @@ The first line is `SENSOR rack token`, `TABLET rack token` or `COACH token`. The
 - `too_old`: a stay that touches it came when it was already over an hour old.
 - `discarded`: a coach has discarded it. This replaces any earlier `UNASSIGNED` with the same rack and start.
 
-If a late `STAY` settles the owner within the hour, or an `ASSIGN` does, the repetition is credited then. That `REP` replaces the `UNASSIGNED` with the same rack and start.
+If a late `STAY` settles the owner within the hour, or an `ASSIGN` does, the repetition is credited then. Its `REP`, or else a `SETTLED`, withdraws the `UNASSIGNED` with the same rack and start. Ignore a `SETTLED` for which you have no `UNASSIGNED`.
 
 **Hints.** `seen` and `seen_load` are the athlete and load of the last step-in on the rack at or before the repetition's start, however soon that stay ended. **A hint isn't a credit.** It's there to help a coach write an `ASSIGN`, and changes no owner and no set. It goes by the stays that have been accepted when the line is sent, and a later `STAY` doesn't send the line again. An `ASSIGN` isn't a step-in. A shutdown's last reports have hints too.
 
@@ -166,7 +167,8 @@ These hold whatever the broker is sent, and in whatever order.
 **Coaches**
 - A request changes just the subscription that it names.
 - The lines picked for a coach are those that their subscription asks for, once each, and none is made up. A line keeps its hint exactly if the coach follows the athlete that it names.
-- Nothing is queued for a coach from news that's all about athletes they don't follow, or about unassigned repetitions that they haven't asked for.
+- When a repetition that has been reported as unassigned is credited, a coach with `UNASSIGNED on` has either its `REP` or a `SETTLED` picked for them, and not both. No other credit brings a `SETTLED`. That a `DISCARD` is reported before anything can follow it, which this relies on, is only tested.
+- Nothing is queued for a coach from news that's all about athletes they don't follow, or about unassigned repetitions that they haven't asked for. A credit that brings a `SETTLED` is about both.
 
 **Where the proofs stop.** They cover what the broker decides, given a command and the time, and not that a coach receives it. Except as said above, they leave out the code that reads and writes lines, passes each decision on to the coaches (a `VOID` included), or runs the timer and the shutdown. They say nothing of a call that panics, whose change is dropped, or of a restart. If the broker's clock is set back, they cover only repetitions that are within an hour of the latest time that it showed.
 

@@ -148,6 +148,7 @@ type Warning = not_wanted | at_25 | at_26
 type Happening =
   | fast_rep(Athlete)
   | slow_rep(Athlete)
+  | settling_rep(Athlete)
   | set(Athlete)
   | void(Athlete)
   | unassigned(seen: Athlete?)
@@ -189,6 +190,13 @@ fn Happening.event(self) -> Event {
       number: 2,
       slowdown: Slowdown { after: [Fall { rep: slow, best: 1 }] },
     })
+    :settling_rep(athlete) => :credited(Credit {
+      turn: stay_of(athlete.name, 0, 9).turn,
+      rep: slow,
+      number: 2,
+      slowdown: Slowdown {},
+      settles: true,
+    })
     :set(athlete) => :finished(Summary {
       turn: stay_of(athlete.name, 0, 9).turn,
       start: at(1),
@@ -212,6 +220,13 @@ fn ModelCoach.hear(edit self, happening: Happening) {
   slow = "start=1000 end=2000 speed=0.750"
   athlete = match happening {
     :fast_rep(lifter) | :slow_rep(lifter) | :set(lifter) | :void(lifter) => lifter
+    :settling_rep(lifter) => {
+      if @unassigned and @wishes.get(lifter)?.reps != true {
+        @unread += "SETTLED rack=r1 start=1000 end=2000\n"
+      }
+
+      lifter
+    }
     :unassigned(seen) => {
       if not @unassigned { return }
       @unread += "UNASSIGNED rack=r1 {slow} reason=partial"
@@ -230,7 +245,10 @@ fn ModelCoach.hear(edit self, happening: Happening) {
     @unread += "REP {who} start=1000 end=2000 speed=1.000 number=1\n"
   }
 
-  if wish.reps and happening is :slow_rep(_) { @unread += "REP {who} {slow} number=2\n" }
+  if wish.reps and happening is :slow_rep(_) | :settling_rep(_) {
+    @unread += "REP {who} {slow} number=2\n"
+  }
+
   if wish.drop is :at_25 and happening is :slow_rep(_) {
     @unread += "DROP {who} {slow} best=1.000 percent=25\n"
   }

@@ -63,7 +63,9 @@ pub spec fn Rack.parts_only_where(self, before: Rack) -> Bool {
 }
 
 pub spec fn Rack.is_reached_by(self, changes: Changes, before: Rack) -> Bool {
-  changes.lead_to(@sets, before.sets)
+  changes.lead_to(@sets, before.sets) and every credit in changes.credits {
+    credit.settles == was_reported(before.unowned, credit.rep)
+  }
 }
 
 // Withdraws the sets that the correction changes, and credits the repetitions of those that take
@@ -80,6 +82,7 @@ pub fn Rack.correct(edit self, correction: Correction, now: Moment) -> Changes {
 
   proof keeps_each_in_one_place(self)
   @corrections.add(correction, now)
+  unassigned = reported_reps(@unowned)
   var members = sets.members_of(@sets)
   spec listed = members
   match ownership.verdict_of(correction, @name) {
@@ -93,11 +96,22 @@ pub fn Rack.correct(edit self, correction: Correction, now: Moment) -> Changes {
   }
 
   spec corrected = members
-  changes = sets.regroup(edit @sets, members, @corrections, @rest, now)
+  changes = sets.regroup(edit @sets, members, unassigned, @corrections, @rest, now)
   proof takes_correction(self, old self, correction, corrected, listed, changes)
   proof regroups_by_the_rule(self, old self, corrected)
   proof parts_nothing_new(self, old self, correction)
   changes
+}
+
+fn reported_reps(unowned: [Unowned]) -> Set<Rep> {
+  claim every rep: Rep { result.has(rep) == was_reported(unowned, rep) }
+
+  var reps = Set<Rep>()
+  for waiting in unowned {
+    if waiting.report_at is none { reps.add(waiting.rep) }
+  }
+
+  reps
 }
 
 // No repetition is lost or doubled, and only those that the correction covers have changed hands.

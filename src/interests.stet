@@ -67,6 +67,7 @@ pub type Notice =
   | drop(Turn, Fall)
   | set(Summary)
   | void(Extent)
+  | settled(rack: Name, rep: Rep)
   | unassigned(rack: Name, rep: Rep, doubt: Doubt, hint: Hint?)
 
 spec fn Interests.asks_for(self, notice: Notice) -> Bool {
@@ -75,6 +76,7 @@ spec fn Interests.asks_for(self, notice: Notice) -> Bool {
       @athletes.get(credit.turn.athlete) is some(following) and following.interest.reps
     :set(set) => @athletes.get(set.turn.athlete) is some(following) and following.interest.sets
     :void(set) => @athletes.has(set.turn.athlete)
+    :settled(_, _) => @unassigned
     :drop(turn, fall) => @athletes.get(turn.athlete) is some(following)
       and following.interest.drop is some(threshold)
       and drops.is_drop(fall.best, fall.rep.speed, threshold)
@@ -108,6 +110,11 @@ pub fn Interests.notices(self, event: Event) -> List<Notice> {
     result.has(:drop(credit.turn, fall))
   }
 
+  // A coach who hears of unassigned repetitions has one withdrawn, by one line or the other.
+  claim if event is :credited(credit) and credit.settles and @unassigned {
+    result.has(:settled(credit.turn.rack, credit.rep)) != result.has(:rep(credit))
+  }
+
   // No notice is made up.
   claim every notice in result {
     match notice {
@@ -115,6 +122,10 @@ pub fn Interests.notices(self, event: Event) -> List<Notice> {
       :drop(_, _) => event is :credited(_)
       :set(set) => event == :finished(set)
       :void(set) => event == :voided(set)
+      :settled(rack, rep) => event is :credited(credit)
+        and credit.settles
+        and credit.turn.rack == rack
+        and credit.rep == rep
       :unassigned(_, _, _, _) => event is :unassigned(rack, rep, doubt, hint)
         and notice == :unassigned(rack, rep, doubt, @visible(hint))
     }
@@ -134,9 +145,15 @@ pub fn Interests.notices(self, event: Event) -> List<Notice> {
 
   match event {
     :credited(credit) => {
-      Following { interest, since } = @athletes.get(credit.turn.athlete) else return []
+      following = @athletes.get(credit.turn.athlete)
       var notices = List<Notice>()
-      if interest.reps { notices.push(:rep(credit)) }
+      if following?.interest.reps == true {
+        notices.push(:rep(credit))
+      } else if credit.settles and @unassigned {
+        notices.push(:settled(credit.turn.rack, credit.rep))
+      }
+
+      Following { interest, since } = following else return notices
       if interest.drop is some(threshold)
           and credit.slowdown.crossing(threshold, since) is some(fall) {
         notices.push(:drop(credit.turn, fall))

@@ -33,6 +33,7 @@ pub fn notice(notice: Notice) -> Text {
     :drop(turn, fall) => "DROP {turn_fields(turn)} {fall_fields(fall)}\n"
     :set(set) => "SET {turn_fields(set.turn)} {set_fields(set)}\n"
     :void(set) => "VOID {turn_fields(set.turn)} start={set.start.ms()} end={set.end.ms()}\n"
+    :settled(rack, rep) => "SETTLED rack={rack} start={rep.start.ms()} end={rep.end.ms()}\n"
     :unassigned(rack, rep, doubt, hint) =>
       "UNASSIGNED rack={rack} {rep_fields(rep)} reason={doubt.name}{hint_fields(hint)}\n"
   }

@@ -9,7 +9,7 @@ import ./hints
 import ./lifting { Correction, Name, Refusal, Rep, Stay, Turn }
 import ./ownership { Doubt, TurnsByAthlete, Verdict }
 import ./quotas
-import ./sets { Changes, LiftSet, Member, Scope }
+import ./sets { Changes, Credit, LiftSet, Member, Scope }
 import ./window
 
 // How long a repetition waits for the tablet before it's reported as unassigned.
@@ -83,6 +83,11 @@ pub spec fn Rack.has_discarded(self, rep: Rep) -> Bool {
   any waiting in @unowned { waiting.rep == rep and waiting.doubt is :discarded }
 }
 
+// The repetition's latest report was as unassigned, and no other is due.
+spec fn was_reported(unowned: [Unowned], rep: Rep) -> Bool {
+  any waiting in unowned { waiting.rep == rep and waiting.report_at is none }
+}
+
 pub spec fn Rack.has_credited(self, turn: Turn, rep: Rep) -> Bool { sets.holds(@sets, turn, rep) }
 
 pub spec fn Rack.knows(self, rep: Rep) -> Bool {
@@ -123,11 +128,15 @@ spec fn Rack.justifies(self, news: [Event], turns: TurnsByAthlete) -> Bool {
   }
 }
 
-// The events are just the credits that were made since `before`, once each. No earlier credit has
-// been withdrawn or moved, and nothing that coaches were owed has been dropped.
+// The events are just the credits that were made since `before`, once each, and say which of them
+// stood unassigned. No earlier credit has been withdrawn or moved, and nothing that coaches were
+// owed has been dropped.
 pub spec fn Rack.announces(self, before: Rack, news: [Event]) -> Bool {
   (every event in news {
-    event is :credited(credit) and @has_credited(credit.turn, credit.rep) and @owes(credit.rep)
+    event is :credited(credit)
+      and @has_credited(credit.turn, credit.rep)
+      and @owes(credit.rep)
+      and credit.settles == was_reported(before.unowned, credit.rep)
   })
     and (every rep: Rep {
       sets.times_held(@sets, rep)
@@ -324,8 +333,13 @@ fn Rack.judge_again(
 
   var news = List<Event>()
   spec before = self
+  proof keeps_each_in_one_place(self)
   all_waiting = replace(edit @unowned, [])
   for index, waiting in all_waiting {
+    invariant every event in news {
+      event is :credited(credit) and credit.settles == was_reported(before.unowned, credit.rep)
+    }
+
     invariant every rep: Rep {
       times_waiting(@unowned, rep) + events.times_credited(news, rep)
         == times_waiting(all_waiting[..index], rep)
@@ -381,7 +395,8 @@ fn Rack.judge_again(
       :owned(turn) => {
         var visit = ownership.visit_around(rep, turn, @stays, turns)
         sets.stretch(edit visit, @sets, turn, rep, @corrections)
-        news.push(:credited(sets.add(edit @sets, turn, rep, visit, @rest, now)))
+        credit = sets.add(edit @sets, turn, rep, visit, @rest, now)
+        news.push(:credited(Credit { ..credit, settles: waiting.report_at is none }))
       }
       :unclear(doubt) => @unowned.push(Unowned { ..waiting, doubt })
     }

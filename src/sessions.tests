@@ -271,7 +271,12 @@ test "a coach credits unassigned repetitions, and doing so again sends nothing" 
     session.lift(4000, 5000, "0.7")
     session.lift(7000, 8000, "0.6")
     expect session.settle() == []
-    expect session.assign(1000, 8000, "ann 100") == ["OK 3"]
+    expect session.assign(1000, 8000, "ann 100") == [
+      "OK 3",
+      "SETTLED rack=r1 start=1000 end=2000",
+      "SETTLED rack=r1 start=4000 end=5000",
+      "SETTLED rack=r1 start=7000 end=8000",
+    ]
     expect session.heard("a") == [
       "REP {ann} start=1000 end=2000 speed=0.800 number=1",
       "REP {ann} start=4000 end=5000 speed=0.700 number=2",
@@ -346,7 +351,7 @@ test "a discarded repetition stops being the set's best, until it's assigned aga
     session.lift(1000, 1500, "1.2")
     session.stay(0, 40_000)
     wait(18s)
-    expect session.assign(1000, 1500, "ann 100") == ["OK 1"]
+    expect session.assign(1000, 1500, "ann 100") == ["OK 1", "SETTLED rack=r1 start=1000 end=1500"]
     expect session.heard("a") == [
       "VOID {ann} start=4000 end=8000",
       "REP {ann} start=1000 end=1500 speed=1.200 number=1",
