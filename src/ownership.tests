@@ -54,3 +54,22 @@ test "stepping in to two racks at once earns neither" {
   stays = [stay_of("ann", 10, 60), stay_of("ann", 10, 60, rack: "r2")]
   expect verdict(rep_at(11, 12), stays) == :unclear(:elsewhere)
 }
+
+test "stays that cover a repetition together give it the latest turn that covers its beginning" {
+  (first, second) = (stay_of("ann", 0, 16), stay_of("ann", 5, 12))
+  stays = [first, second, stay_of("ann", 8, 10), stay_of("ann", 14, 30)]
+  expect verdict(rep_at(10, 20), stays) == :owned(second.turn)
+}
+
+test "a stay that covers a repetition alone keeps it, unless only a later turn is clear" {
+  (whole, later) = (stay_of("ann", 0, 30), stay_of("ann", 5, 12))
+  expect verdict(rep_at(10, 20), [whole, later]) == :owned(whole.turn)
+  between = each(stay_of("bob", 2, 3), stay_of("ann", 2, 3, rack: "r2"))
+  expect verdict(rep_at(10, 20), [whole, between, later]) == :owned(later.turn)
+}
+
+test "someone else's stay neither fills a gap nor hides that there's none" {
+  (first, bob) = (stay_of("ann", 0, 14), stay_of("bob", 9, 17))
+  expect verdict(rep_at(10, 20), [first, bob, stay_of("ann", 16, 30)]) == :unclear(:partial)
+  expect verdict(rep_at(10, 20), [first, bob, stay_of("ann", 14, 30)]) == :unclear(:contested)
+}
