@@ -93,6 +93,23 @@ fn Model.candidates(self, rack: Str, rep: Rep) -> List<Turn> {
     .reversed()
 }
 
+// The latest turn that covers the repetition's first millisecond, among stays that are alike and
+// leave no gap in it.
+fn Model.joint_candidate(self, rack: Str, rep: Rep) -> Turn? {
+  stays = @reports.filter(stay => stay.turn.rack == rack).sorted_by(stay => stay.turn.from)
+  stays.last_where(first => {
+    if not is_within(rep.start, rep.start + 1ms, first.turn.from, first.until) { return false }
+    var reached = rep.start
+    for stay in stays {
+      if are_alike(stay.turn, first.turn) and stay.turn.from <= reached {
+        reached = max(reached, stay.until)
+      }
+    }
+
+    reached >= rep.end
+  })?.turn
+}
+
 fn Model.objections(self, turn: Turn, rep: Rep) -> List<Doubt> {
   var doubts = List<Doubt>()
   for other in @reports {
@@ -111,7 +128,7 @@ fn Model.objections(self, turn: Turn, rep: Rep) -> List<Doubt> {
 // All the reasons that apply, since README.md doesn't rank them.
 fn Model.doubts(self, rack: Str, rep: Rep) -> List<Doubt> {
   if @is_discarded(rack, rep) { return [:discarded] }
-  if @candidates(rack, rep).first() is some(latest) { return @objections(latest, rep) }
+  if @joint_candidate(rack, rep) is some(turn) { return @objections(turn, rep) }
   is_touched = @reports.any(
     stay => stay.turn.rack == rack and stay.turn.from < rep.end and stay.until > rep.start
   )
@@ -198,7 +215,9 @@ fn Model.owner(self, rack: Text, rep: Rep) -> Turn? {
     return Turn { athlete, rack, load, from: correction.from }
   }
 
-  @candidates(rack, rep).filter(each => @objections(each, rep).is_empty()).first()
+  var candidates = @candidates(rack, rep)
+  if @joint_candidate(rack, rep) is some(turn) { candidates.push(turn) }
+  candidates.filter(each => @objections(each, rep).is_empty()).first()
 }
 
 // Credits what it can, and describes each credit with its number and the warnings that it brings.
@@ -489,6 +508,41 @@ test "the gym agrees with a plain model" (seed: u64, run: Run) { compare(seed, r
 
 test "the gym agrees with a plain model while coaches correct it" (seed: u64, run: Run) {
   compare(seed, run, true)
+}
+
+// The runs above seldom have a repetition that needs several stays. Here most do.
+test "the gym agrees with a plain model where stays are as short as repetitions" (seed: u64) {
+  var rng = random.new(seed), gym = Gym(1s), model = Model { rest: 1s }, heard = List<Event>()
+  zero = Moment.from_seconds(1_000_000)
+  now = zero + 1s
+  for _ in 0..40 {
+    from = zero + 1ms * rng.below(40)
+    until = from + 1ms * rng.below(8)
+    var news = List<Event>()
+    if from < until and rng.below(3) == 0 {
+      rep = Rep { start: from, end: until, speed: 1 }
+      expect refusal_of(() => news = gym.record_rep("r1", rep, now))
+        == model.add_rep("r1", rep, now)
+    } else {
+      usual = Turn { athlete: "a0", rack: "r1", load: 100, from }
+      turn = match rng.below(16) {
+        0 => Turn { ..usual, athlete: "a1" }
+        1 => Turn { ..usual, rack: "r0" }
+        2 => Turn { ..usual, load: 80 }
+        else => usual
+      }
+
+      news = gym.record_stay(Stay { turn, until }, now)
+      expect model.add_stay(Stay { turn, until }, now) is none
+    }
+
+    expect describe_credits(news) == model.settle(now)
+    heard.append(news)
+  }
+
+  news = timer.tick(edit gym, now + 3s)
+  model.check_reports(news, now + 3s)
+  model.check_outcome(heard + news)
 }
 
 fn compare(seed: u64, run: Run, has_corrections: Bool) {

@@ -26,7 +26,7 @@ pub fn verdict_of(correction: Correction, rack: Name) -> Verdict {
   }
 }
 
-// The rule, for the claims: a tablet has vouched for the turn throughout the repetition, and
+// The rule, for the claims: tablets have vouched for the turn throughout the repetition, and
 // nothing that began before the repetition ended speaks against it.
 pub spec fn is_clear_owner(turn: Turn, rep: Rep, stays: [Stay], turns: TurnsByAthlete) -> Bool {
   is_vouched_for(turn, rep, stays)
@@ -43,17 +43,32 @@ pub spec fn includes(stays: [Stay], report: Stay) -> Bool {
   any stay in stays { stay.turn == report.turn and stay.until >= report.until }
 }
 
+// The turn was going on as the repetition began, and its athlete was shown for all of it.
 spec fn is_vouched_for(turn: Turn, rep: Rep, stays: [Stay]) -> Bool {
+  (any stay in stays { stay.turn == turn and turn.from <= rep.start < stay.until })
+    and is_shown_throughout(turn, rep, stays)
+}
+
+// At each moment of the repetition, some tablet showed that athlete on that rack, at that load.
+spec fn is_shown_throughout(turn: Turn, rep: Rep, stays: [Stay]) -> Bool {
+  every time: Moment {
+    if rep.start <= time < rep.end {
+      any stay in stays { stay.turn.is_like(turn) and stay.turn.from <= time < stay.until }
+    }
+  }
+}
+
+spec fn covers_alone(turn: Turn, rep: Rep, stays: [Stay]) -> Bool {
   any stay in stays {
     stay.turn == turn and turn.from <= rep.start and stay.until >= rep.end
   }
 }
 
-// No later turn on its rack is vouched for throughout the repetition.
+// No later turn on its rack covers the repetition, or if this one doesn't do so alone, its beginning.
 pub spec fn is_latest(turn: Turn, rep: Rep, stays: [Stay]) -> Bool {
   every stay in stays {
-    if stay.turn.rack == turn.rack and stay.turn.from <= rep.start and stay.until >= rep.end {
-      stay.turn.from <= turn.from
+    if stay.turn.rack == turn.rack and turn.from < stay.turn.from <= rep.start < stay.until {
+      stay.until < rep.end and covers_alone(turn, rep, stays)
     }
   }
 }
@@ -127,6 +142,15 @@ pub fn judge(rep: Rep, stays: [Stay], turns: TurnsByAthlete) -> Verdict {
 
   // Of two turns that both cover it, it goes to the later one.
   claim if result is :owned(turn) { is_latest(turn, rep, stays) }
+
+  // Stays count together only where none is enough alone.
+  claim every stay in stays {
+    if stays.all(other => other.turn.rack == stay.turn.rack)
+        and covers_alone(stay.turn, rep, stays)
+        and is_clear_owner(stay.turn, rep, stays, turns) {
+      result is :owned(turn) and covers_alone(turn, rep, stays)
+    }
+  }
 
   claim if result is :unclear(doubt) { doubt.applies(rep, stays, turns) }
 
