@@ -19,10 +19,13 @@
 13. A hint gives only an athlete and a load that a tablet reported together on that rack.
 14. A coach who reads promptly isn't cut off by a burst of lines that others cause.
 15. A coach who keeps `UNASSIGNED on`, and applies `REP` and `SETTLED` lines, is left with no `UNASSIGNED` for a repetition that has an owner.
+16. A repetition that no correction covers is credited only if tablets showed that athlete, at that load, for all of it.
 
 ## Other rules
 - A step-in that's reported late, and came during a credited repetition, ends the set after that repetition.
 - An athlete who steps in to two racks in the same millisecond is credited on neither.
+- A repetition that one stay covers, but with a step-in against it, is still credited if a later turn of the same athlete and load covers its beginning and has none.
+- A stay that ends just as a repetition starts doesn't cover its first millisecond.
 - A set's mean speed is rounded to the nearest 0.001 m/s, with halves going up.
 - An unassigned or discarded repetition in the middle of a set isn't counted, and doesn't keep the set open.
 - A `DROP` that a late repetition brings about names the set's deepest fall in m/s if that reaches the threshold, and otherwise its deepest in percent. That may be a different repetition. So does a `DROP` for a finished set that grows after the coach followed.

@@ -57,9 +57,9 @@ The first line is `SENSOR rack token`, `TABLET rack token` or `COACH token`. The
 | `SETTLED rack= start= end=` | A `STAY` or an `ASSIGN` has credited a repetition whose latest report was an `UNASSIGNED`, for any reason. It names nobody. It goes to each coach who then has `UNASSIGNED on` and isn't sent that repetition's `REP`, where the `REP` would have come. |
 | `VOID athlete= rack= load= start= end=` | A correction has changed this set. It goes to every coach who follows the athlete, with any option. |
 
-**Owners.** Unless a correction covers it, a repetition belongs to the turn whose `STAY` covers it from start to end, or to the latest if there are several with the same athlete and load. The reasons for leaving one unassigned are:
+**Owners.** Unless a correction covers it, a repetition belongs to the turn whose `STAY` covers it from start to end, or to the latest if there are several with the same athlete and load. Several stays with the same athlete, rack and load also cover it together if they leave no gap in it, and meeting at the same millisecond is no gap. Where only that can give it an owner, its turn is the latest of them that covers its first millisecond, and `contested` and `elsewhere` go by that turn. The reasons for leaving one unassigned are:
 - `nobody`: no stay covers any of it.
-- `partial`: no one stay covers all of it, as at a handover.
+- `partial`: no one athlete and load is shown for all of it, as at a handover or a gap between stays.
 - `contested`: another athlete or load was reported on the rack during it, or has stepped in since the turn began.
 - `elsewhere`: the athlete has stepped in to another rack since the turn began. They have to step in again to come back.
 - `too_old`: a stay that touches it came when it was already over an hour old.
@@ -130,7 +130,7 @@ On SIGTERM or SIGINT, the broker answers devices for about another 0.3 s, and th
 These hold whatever the broker is sent, and in whatever order.
 
 **Owners**
-- A repetition that no correction covers is credited only to a clear owner, and to their latest turn if several cover it. It's never credited if it overlaps another athlete's reported time on that rack. Both go by every `STAY` accepted up to that moment, on any rack, even those since forgotten. A `STAY` that comes afterwards may still contradict the credit.
+- A repetition that no correction covers is credited only to a clear owner, whom tablets showed at that load for all of it. It goes to the latest turn that covers it alone, or else to the latest that covers its first millisecond. It's never credited if it overlaps another athlete's reported time on that rack. Both go by every `STAY` accepted up to that moment, on any rack, even those since forgotten. A `STAY` that comes afterwards may still contradict the credit.
 - No repetition from the last hour is left waiting once it has a clear owner, unless it was discarded.
 - A credit is announced once, and stands until a correction changes its set or the repetition is forgotten.
 - When a repetition is judged `nobody`, `partial`, `contested` or `elsewhere`, that reason is true. That it's still the true one when it's reported, and when `too_old` is given, are only tested.

@@ -239,6 +239,7 @@ pub fn Gym.record_stay(edit self, stay: Stay, now: Moment) -> List<Event> {
     @reports,
     @latest,
   )
+  proof vouches_only_on_its_rack(stay, old @reports)
   prove every name: Name { parts_only_at_step_ins(rack_in(@racks, name), @reports) } by {
     step_ins_were_reported(
       rack_in(@racks, name),

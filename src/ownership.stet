@@ -1,5 +1,7 @@
 // Decides whose a repetition is. Only the times at which things were measured count, and never the
 // times at which they were reported.
+part proofs/ownership
+
 import shared_state { Table }
 import ./lifting { Correction, Name, Rep, Stay, Turn }
 
@@ -9,7 +11,7 @@ pub type TurnsByAthlete = Table<Name, List<Turn>>
 // Why a repetition has no clear owner. Coaches are sent the case's name.
 pub type Doubt =
   | nobody     // No tablet report covers any of it.
-  | partial    // Reports touch it, but none covers all of it.
+  | partial    // Reports touch it, but no one athlete and load is shown for all of it.
   | contested  // Another athlete or load was reported on the rack.
   | elsewhere  // The athlete had stepped in to another rack.
   | too_old    // A report of it came when it was too old to be judged.
@@ -53,7 +55,9 @@ spec fn is_vouched_for(turn: Turn, rep: Rep, stays: [Stay]) -> Bool {
 spec fn is_shown_throughout(turn: Turn, rep: Rep, stays: [Stay]) -> Bool {
   every time: Moment {
     if rep.start <= time < rep.end {
-      any stay in stays { stay.turn.is_like(turn) and stay.turn.from <= time < stay.until }
+      any stay in stays {
+        stay.turn.is_like(turn) and stay.turn.from <= time < stay.until
+      }
     }
   }
 }
@@ -64,7 +68,8 @@ spec fn covers_alone(turn: Turn, rep: Rep, stays: [Stay]) -> Bool {
   }
 }
 
-// No later turn on its rack covers the repetition, or if this one doesn't do so alone, its beginning.
+// No later turn on its rack covers the repetition, or if this one doesn't do so alone, its
+// beginning.
 pub spec fn is_latest(turn: Turn, rep: Rep, stays: [Stay]) -> Bool {
   every stay in stays {
     if stay.turn.rack == turn.rack and turn.from < stay.turn.from <= rep.start < stay.until {
@@ -162,14 +167,69 @@ pub fn judge(rep: Rep, stays: [Stay], turns: TurnsByAthlete) -> Verdict {
     }
   }
 
-  latest = stays.filter(stay => covers(stay, rep)).max_by(stay => stay.turn.from)
-    else return :unclear(if stays.any(stay => touches(stay, rep)) { :partial } else { :nobody })
+  if not stays.any(stay => touches(stay, rep)) { return :unclear(:nobody) }
+  if latest_turn(stays, stay => covers(stay, rep)) is some(turn)
+      and doubt_about(turn, rep, stays, turns) is none {
+    return :owned(turn)
+  }
 
-  turn = latest.turn
-  if stays.any(other => contests(other, turn, rep)) { return :unclear(:contested) }
-  if has_moved_on(turn, rep, turns) { return :unclear(:elsewhere) }
-  :owned(turn)
+  turn = joint_turn(rep, stays) else return :unclear(:partial)
+  :unclear(doubt_about(turn, rep, stays, turns) else return :owned(turn))
 }
+
+fn doubt_about(turn: Turn, rep: Rep, stays: [Stay], turns: TurnsByAthlete) -> Doubt? {
+  claim match result {
+    some(:contested) => not has_no_rival(turn, rep, stays)
+    some(doubt) => doubt is :elsewhere and not has_stayed(turn, rep, turns)
+    none => has_no_rival(turn, rep, stays) and has_stayed(turn, rep, turns)
+  }
+
+  if stays.any(other => contests(other, turn, rep)) { return :contested }
+  if has_moved_on(turn, rep, turns) { :elsewhere } else { none }
+}
+
+// The latest turn that covers the repetition's beginning, of those whose athlete and load are shown
+// with no gap until its end.
+fn joint_turn(rep: Rep, stays: [Stay]) -> Turn? {
+  claim if result is some(turn) { is_vouched_for(turn, rep, stays) }
+  claim every stay in stays {
+    if is_vouched_for(stay.turn, rep, stays) {
+      result is some(turn) and stay.turn.from <= turn.from
+    }
+  }
+
+  proof gaps_follow_stays(rep, stays)
+  before_gaps =
+    stays.filter(stay => rep.start < stay.until < rep.end and not is_continued(stay, stays))
+  latest_turn(
+    stays,
+    stay => shows_at(stay, rep.start) and not before_gaps.any(last => last.turn.is_like(stay.turn)),
+  )
+}
+
+fn is_continued(stay: Stay, stays: [Stay]) -> Bool {
+  stays.any(next => shows_at(next, stay.until) and next.turn.is_like(stay.turn))
+}
+
+// A filter would copy the stays, and a flood of them is judged for every waiting repetition.
+fn latest_turn(stays: [Stay], matches: pure fn(Stay) -> Bool) -> Turn? {
+  claim if result is some(turn) {
+    any stay in stays { stay.turn == turn and matches(stay) }
+  }
+
+  claim every stay in stays {
+    if matches(stay) { result is some(turn) and stay.turn.from <= turn.from }
+  }
+
+  var latest = try stays.find_where(matches)
+  for index, stay in stays {
+    if matches(stay) and stay.turn.from > stays[latest].turn.from { latest = index }
+  }
+
+  stays[latest].turn
+}
+
+fn shows_at(stay: Stay, time: Moment) -> Bool { stay.turn.from <= time < stay.until }
 
 fn covers(stay: Stay, rep: Rep) -> Bool { stay.turn.from <= rep.start and rep.end <= stay.until }
 

@@ -109,6 +109,18 @@ def most_turns():
     assert loads == [f"load={n // 2}.00" for n in range(4000)]
 
 
+def most_stays_in_one_repetition():
+    """The gap that's closed last is in the middle."""
+    coach = Client("coach").send("FOLLOW ann reps")
+    start = coach.time - 3_100_000
+    Client("sensor", "r1").send(f"REP {start} {start + 600_000} 1")
+    stays = [f"STAY {t} {t + 300} ann 100" for t in range(start, start + 600_000, 300)]
+    tablet = Client("tablet", "r1").send(*stays[:1000], *stays[1001:])
+    coach.send("UNFOLLOW bob")
+    tablet.send(stays[1000])
+    assert coach.read(1)[0].startswith(f"REP athlete=ann rack=r1 load=100.00 start={start} ")
+
+
 def most_hints():
     """Each of a rack's 5,000 repetitions has its hint found among 2,000 step-ins."""
     follower = Client("coach").send("FOLLOW ann reps", "UNASSIGNED on")
@@ -244,6 +256,7 @@ if __name__ == "__main__":
         every_rack_at_once,
         largest_backlog,
         most_turns,
+        most_stays_in_one_repetition,
         most_hints,
         largest_correction,
         burst_of_corrections,

@@ -47,9 +47,28 @@ proof fn judges_as_reports_do(
   }
 
   claim every rep: Rep {
+    every turn: Turn {
+      if now - rep.start <= 1h and turn.rack == name and ownership.is_latest(turn, rep, stays) {
+        ownership.is_latest(turn, rep, reports)
+      }
+    }
+  }
+
+  claim every rep: Rep {
     if now - rep.start <= 1h {
       ownership.has_clear_owner(rep, stays, turns)
         == ownership.has_rightful_owner(name, rep, reports)
+    }
+  }
+}
+
+// A stay gives no repetition on another rack an owner.
+proof fn vouches_only_on_its_rack(stay: Stay, reports: [Stay]) {
+  claim every name: Name {
+    every rep: Rep {
+      if name != stay.turn.rack and ownership.has_rightful_owner(name, rep, reports + [stay]) {
+        ownership.has_rightful_owner(name, rep, reports)
+      }
     }
   }
 }
