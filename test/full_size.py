@@ -162,7 +162,10 @@ def largest_correction():
     ]
 
     more = [f"ASSIGN r1 {t} {t + 120} cy 100" for t in times[:999]]
-    coach.send(*more[:998], reply="OK 1").send(more[998], reply="ERR full")
+    assert coach.replies(more[:998]) + coach.read(998) == [
+        line for t in times[:998] for line in ("OK 1", f"SETTLED rack=r1 start={t} end={t + 120}")
+    ]
+    coach.send(more[998], reply="ERR full")
 
 
 def burst_of_corrections():
