@@ -762,3 +762,28 @@ test "a stay that closes the last gap settles a repetition" {
     expect session.heard("c") == ["SETTLED rack=r1 start=1000 end=2000"]
   })
 }
+
+// ## False repetitions
+
+test "a repetition is refused if it's too long to correct, and a discarded one keeps its time" {
+  with_coaches(scene => {
+    session = Session { zero: scene.zero - 1_200_000 }
+    _ = open_rack("r2")
+    cases = [
+      ("r1", 60_000, 660_001, "ERR too_long"),
+      ("r1", 61_000, 62_000, "OK"),
+      ("r1", 60_000, 660_001, "ERR too_long"),
+      ("r1", 60_000, 1_900_000, "ERR future"),
+      ("r1", -1_900_000, 62_000, "ERR too_old"),
+      ("r2", 60_000, 660_000, "OK"),
+    ]
+    for (rack, start, end, reply) in cases {
+      expect send("{rack} sensor", "REP {session.zero + start} {session.zero + end} 0.1\n")
+        == "{reply}\n"
+    }
+
+    expect session.discard(60_000, 660_000, "r2")[0] == "OK 1"
+    expect send("r2 sensor", "REP {session.zero + 61_000} {session.zero + 62_000} 0.8\n")
+      == "ERR overlap\n"
+  })
+}
