@@ -166,6 +166,11 @@ pub fn Gym.record_rep(edit self, rack: Name, rep: Rep, now: Moment) -> List<Even
       and has_room_for_rack(old @racks, rack)
       and before.has_place_for(rep))
 
+  // A coach could discard whatever is accepted.
+  claim if succeeds {
+    window.allows_correction(Correction { from: rep.start, until: rep.end, ruling: :discard }, now)
+  }
+
   // An accepted one is kept, and no other is made up. If it's new, coaches are owed word of it.
   claim if succeeds {
     rack_in(@racks, rack).announces(before, result)
