@@ -95,14 +95,14 @@ Each new or changed set is then sent afresh, as if its repetitions had just arri
 **The `turn` of a corrected set** is the earliest of its repetitions' turns. One that the `ASSIGN` covers, then or when it arrives, has the `ASSIGN`'s `from` as its turn. Any other that was already in a set has that set's `turn`. A set that doesn't change keeps its own.
 
 ### Errors
-A correction that's refused changes nothing. It gets the first that applies of `bad_line`, `future`, `too_old`, `too_long` and `full`.
+A correction that's refused changes nothing. It gets the first that applies of `bad_line`, `future`, `too_old`, `too_long` and `full`. A `REP` that's refused changes nothing either, and gets `future`, `too_old` or `too_long`, in that order, before `overlap` or `full`.
 
 | Reply | Why |
 |-|-|
 | `ERR overlap` | The rack already has a different repetition at that time. |
 | `ERR future` | A time is more than 2 s ahead of the broker's clock. |
 | `ERR too_old` | The repetition or the correction's span began over an hour ago, or the turn over two hours ago. |
-| `ERR too_long` | The turn has lasted over an hour, and the athlete has to step in again. Or the correction spans over 10 minutes. |
+| `ERR too_long` | The turn has lasted over an hour, and the athlete has to step in again. Or the repetition or the correction spans over 10 minutes. |
 | `ERR full` | Memory or a quota is used up: 500 racks, 1,000 athletes for a coach, and in two hours, 5,000 repetitions, 2,000 turns or 1,000 corrections on a rack, or 4,000 turns for an athlete. |
 | `ERR bad_line` | The line isn't a valid command for this role. The connection closes. |
 | `ERR denied`, `ERR try_later` | The token isn't this role's, or a public address has tried too many wrong ones. A token of 16 bytes or more is always checked. The connection closes. |
@@ -122,6 +122,7 @@ On SIGTERM or SIGINT, the broker answers devices for about another 0.3 s, and th
 - **A coach has to keep up, and so does their network.** One who reads lines as fast as they're sent gets a burst of any size, since the broker writes what it can before it makes more. It never waits for a coach to read, though, and can send about a million lines a second. A coach with over 20,000 lines waiting gets `BYE too_slow` once their connection has had no room for 0.1 s, or if it's still running out of room after 2 s. If the broker's memory is full, they get it as soon as there's no room.
 - **Any coach may follow any athlete, and correct any rack.** The broker has no roster of squads.
 - **A correction can be overruled, but not withdrawn.** What it covers never goes back to the stays.
+- **A discarded repetition keeps its time.** Any other on that rack that overlaps it still gets `ERR overlap`, so a false one can shut out real ones for up to 10 minutes.
 - **The devices' clocks have to agree.** The join leaves no margin around a handover.
 - **The broker's clock mustn't be set back.** If it is, a repetition that was already forgotten can be accepted again, as after a restart, and sets that are open wait that much longer.
 - **A client with a valid token is trusted with the shared quotas.** Broken tablets on two racks can use up an athlete's turns on every rack, and broken devices or coaches can take all 500 racks. Nothing limits a client's pace, so a rack that floods the broker slows the others.
@@ -142,6 +143,7 @@ These hold whatever the broker is sent, and in whatever order.
 
 **Corrections**
 - A repetition has the owner that the last correction covering it gave, or none if that was a `DISCARD`, whichever arrived first. Forgetting old corrections changes no owner, and makes no difference to a repetition that can still arrive.
+- Any repetition that's accepted is, at that moment, short and recent enough for a correction to cover.
 - A correction loses no repetition, makes none up, and changes no other's owner. Coaches are owed a report of each one that it newly discards.
 - After a correction, two consecutive repetitions of one athlete, rack and load share a set exactly if they're within a rest, and either is assigned or they shared one before. That an assigned repetition is joined to a neighbor that arrives later, or that it arrives next to, is only tested.
 - A correction voids each set that it changes, and leaves each set that it doesn't void as it was. That it voids no others, and that a `VOID` has the set's own start and end, are only tested.

@@ -31,7 +31,8 @@ def full_memory(process):
             if "ERR full" in replies:
                 break
 
-    # A correction's other refusals come first.
+    # A repetition's or a correction's other refusals come first.
+    sensors[0].send(f"REP {start} {start + 600_001} 1", reply="ERR too_long")
     corrector = Client("coach").send(f"DISCARD r0 {start} {start + 600_001}", reply="ERR too_long")
     for n in range(rack_count):
         replies = corrector.replies([f"DISCARD r{n} {start - k} {start}" for k in range(1000)])

@@ -55,6 +55,7 @@ fn Broker.publish(edit self, edit tx: Tx, news: [Event]) {
 }
 
 pub fn record_rep(rack: Name, rep: Rep) {
+  window.check_rep(rep, Clock.now())  // Its refusals come before the one for memory.
   check_memory()
   change_gym((gym, now) => gym.record_rep(rack, rep, now))
 }

@@ -61,5 +61,5 @@ pub type Refusal =
   | overlap   // The rack already has a different repetition at that time.
   | future    // The time is ahead of the broker's clock.
   | too_old   // The broker has forgotten that time.
-  | too_long  // The turn has gone on too long to be believed, or the correction spans too much.
+  | too_long  // The turn, the repetition or the correction spans too much time.
   | full      // A quota or the broker's memory is used up.

@@ -60,6 +60,7 @@ fn Model.new_set_id(edit self) -> Int {
 fn Model.add_rep(edit self, rack: Text, rep: Rep, now: Moment) -> Refusal? {
   if rep.end - now > 2s { return :future }
   if now - rep.start > 1h { return :too_old }
+  if rep.end - rep.start > 10m { return :too_long }
   known = @waiting.filter(each => each.rack == rack).map(each => each.rep)
     + @credits.filter(each => each.turn.rack == rack).map(each => each.rep)
   if known.has(rep) { return none }

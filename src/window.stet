@@ -5,6 +5,7 @@ import ./lifting { Correction, Refusal, Rep, Stay, Turn }
 const max_lateness = 1h
 const max_turn_length = 1h
 const max_correction_length = 10m
+const max_rep_length = max_correction_length  // so that a false one can be discarded
 
 // A device whose clock is further ahead than this would vouch for what hasn't happened yet.
 const max_clock_lead = 2s
@@ -35,7 +36,7 @@ pub proof fn forgotten_stays_do_not_matter(forgotten: Stay, kept: Turn, rep: Rep
 
 // The limits as README.md gives them, for the claims.
 pub spec fn allows_rep(rep: Rep, now: Moment) -> Bool {
-  rep.end - now <= 2s and now - rep.start <= 1h
+  rep.end - now <= 2s and now - rep.start <= 1h and rep.end - rep.start <= 10m
 }
 
 pub spec fn allows_stay(stay: Stay, now: Moment) -> Bool {
@@ -53,6 +54,7 @@ pub fn check_rep(rep: Rep, now: Moment) {
 
   if rep.end > now + max_clock_lead { fail Refusal.future }
   if not can_judge(rep, now) { fail Refusal.too_old }
+  if rep.end - rep.start > max_rep_length { fail Refusal.too_long }
 }
 
 pub fn check_stay(stay: Stay, now: Moment) {
