@@ -201,6 +201,24 @@ test "a warning in mid-set names the deepest fall in the threshold's own measure
   })
 }
 
+// Both falls are 20% once they're rounded down, and the deepest in m/s is only 15%.
+test "a late repetition's warning names the deepest fall in percent" {
+  with_server(() => {
+    scenarios.start(["--listen", "127.0.0.1:8090", "--rest", "1s"])
+    session = Session { zero: open_rack("r1") - 540_000 }
+    open_coach("kim", ["FOLLOW ann drop=20%"])
+    session.stay(20_000, 40_000)
+    for n, speed in ["0.399", "0.396", "0.8", "0.68"] {
+      session.lift(22_000 + 1000 * n, 22_500 + 1000 * n, speed)
+    }
+
+    expect session.heard("kim") == []
+    session.lift(21_000, 21_500, "0.5")
+    expect session.heard("kim")
+      == ["DROP {ann} start=23000 end=23500 speed=0.396 best=0.500 percent=20"]
+  })
+}
+
 // The last repetition is so slow that its set is reported while it's being lifted.
 test "a coach who came after a set was reported is warned if the set goes on" {
   with_session(session => {
