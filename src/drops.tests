@@ -1,3 +1,4 @@
+import random
 import ./samples { at, rep_at }
 
 // Lifts a set in order, and returns the number of each repetition that brings a warning.
@@ -38,5 +39,45 @@ test "a replayed set warns at the first repetition that reaches a threshold, and
   for (threshold, first) in cases {
     warned = slowdowns.map(each => each.crossing(threshold, Moment.epoch())?.rep.start.seconds())
     expect warned == List.filled_by(7, n => if n == first { some(first) } else { none })
+  }
+}
+
+// The first of the falls that are deepest by some measure, if it reaches the threshold.
+fn plain_deepest(reps: [Rep], measure: Threshold, threshold: Threshold) -> Fall? {
+  falls = List.filled_by(reps.size, n => Fall {
+    rep: reps[n],
+    best: reps[..n + 1].map(rep => rep.speed).max() else panic("there's one"),
+  })
+
+  deepest = falls.sorted_by(fall => -depth(fall, measure))[0]
+  least = match threshold {
+    :percent(percent) => percent * 10_000_000_000
+    :speed(speed) => speed.units
+  }
+
+  if depth(deepest, threshold) >= least { deepest } else { none }
+}
+
+// A share of the best has enough digits to tell any two apart.
+fn depth(fall: Fall, measure: Threshold) -> Int {
+  lost = fall.best.units - fall.rep.speed.units
+  if measure is :percent(_) { lost * 1_000_000_000_000 / fall.best.units } else { lost }
+}
+
+// The speeds come in clusters, so that many falls are nearly or exactly as deep as another.
+test "a warning names the fall that the rules give, however close the others are" (seed: u64) {
+  var rng = random.new(seed)
+  for _ in 0..200 {
+    reps = List.filled_by(1 + rng.below(8), n => {
+      units = [396, 500, 680, 800][rng.below(4)] + rng.below(4)
+      rep_at(n, n + 1, Speed(lifting.MetersPerSecond.units(units)))
+    })
+
+    for threshold in [Threshold.percent(14), :percent(20), :percent(41), :speed(0.104)] {
+      by_speed = plain_deepest(reps, :speed(1), threshold)
+      expect Slowdown { after: deepest_falls(reps) }.crossing(threshold, at(0))
+        == (by_speed else plain_deepest(reps, :percent(1), threshold))
+      expect deepest_drop(reps, threshold) == plain_deepest(reps, threshold, threshold)
+    }
   }
 }
