@@ -13,6 +13,11 @@ fn Fall.speed_lost(self) -> Int { @best.units - @rep.speed.units }
 // Rounded down, so that a coach is never warned of less than they chose.
 pub fn Fall.percent_lost(self) -> Int { 100 * @speed_lost() / @best.units }
 
+// Whether it's deeper in percent, with no rounding.
+fn Fall.loses_larger_share(self, other: Fall) -> Bool {
+  @speed_lost() * other.best.units > other.speed_lost() * @best.units
+}
+
 fn Fall.reaches(self, threshold: Threshold) -> Bool {
   claim result == is_drop(@best, @rep.speed, threshold)
 
@@ -59,6 +64,17 @@ proof fn best_falls_furthest(fall: Fall) {
   }
 }
 
+proof fn rounding_keeps_order(fall: Fall, other: Fall) {
+  claim if not fall.loses_larger_share(other) { fall.percent_lost() <= other.percent_lost() }
+
+  percent = fall.percent_lost()
+  prove percent * fall.best.units <= 100 * fall.speed_lost()
+  prove percent * fall.best.units * other.best.units <= 100 * fall.speed_lost() * other.best.units
+  prove if not fall.loses_larger_share(other) {
+    percent * other.best.units <= 100 * other.speed_lost()
+  }
+}
+
 proof fn deepest_reach_any_threshold(by_speed: Fall, by_percent: Fall) {
   claim every from: Speed {
     every to: Speed {
@@ -99,8 +115,10 @@ fn Deepest.add(edit self, rep: Rep) -> Fall {
   @best = max(@best, rep.speed)
   fall = Fall { rep, best: @best }
   proof best_falls_furthest(fall)
+  proof rounding_keeps_order(fall, @by_percent)
+  proof rounding_keeps_order(@by_percent, fall)
   if fall.speed_lost() > @by_speed.speed_lost() { @by_speed = fall }
-  if fall.percent_lost() > @by_percent.percent_lost() { @by_percent = fall }
+  if fall.loses_larger_share(@by_percent) { @by_percent = fall }
   fall
 }
 
@@ -130,7 +148,7 @@ pub fn deepest_falls(reps: [Rep]) -> List<Fall> {
 // Whether one fall is deeper than another in the threshold's own measure, with no rounding.
 fn Fall.is_deeper_than(self, other: Fall, threshold: Threshold) -> Bool {
   match threshold {
-    :percent(_) => @speed_lost() * other.best.units > other.speed_lost() * @best.units
+    :percent(_) => @loses_larger_share(other)
     :speed(_) => @speed_lost() > other.speed_lost()
   }
 }
