@@ -213,12 +213,7 @@ pub fn Coaches.cut_off_slow(edit self, time: MonotonicTime, has_memory: Bool) {
   }
 
   @surplus = 0
-  spec before = @outboxes
   for id in @outboxes.keys() {
-    invariant every other: CoachId {
-      is_at_risk(before, other) or identical(@outboxes.get(other), before.get(other))
-    }
-
     full_since = @outboxes.at(id).full_since else continue
     if not @outboxes.at(id).is_behind() { continue }
     edit outbox = @outboxes.at_to_edit(id)

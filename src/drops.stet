@@ -68,11 +68,7 @@ proof fn rounding_keeps_order(fall: Fall, other: Fall) {
   claim if not fall.loses_larger_share(other) { fall.percent_lost() <= other.percent_lost() }
 
   percent = fall.percent_lost()
-  prove percent * fall.best.units <= 100 * fall.speed_lost()
   prove percent * fall.best.units * other.best.units <= 100 * fall.speed_lost() * other.best.units
-  prove if not fall.loses_larger_share(other) {
-    percent * other.best.units <= 100 * other.speed_lost()
-  }
 }
 
 proof fn deepest_reach_any_threshold(by_speed: Fall, by_percent: Fall) {

@@ -42,7 +42,6 @@ proof fn takes_correction(
   claim rack.has_taken(correction, before)
 
   keeps_each_in_one_place(before)
-  prove every rep: Rep { before.knows(rep) == is_in(old_members, before.unowned, rep) }
   prove every rep: Rep { rack.knows(rep) == before.knows(rep) }
 
   prove every waiting in rack.unowned {
