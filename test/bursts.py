@@ -149,6 +149,9 @@ def any_mix(process, seed):
             owner = f"a{n} 100" if cause == "ASSIGN" else ""
             commands.append((coaches[seat].client, f"{cause} r{n} {span} {owner}"))
 
+    # These may still be waiting for the burst when a shutdown begins.
+    sensors = [Client("sensor", f"s{n}") for n in range(10)]
+    commands += [(sensor, f"REP {zero} {zero + 50} 0.8") for sensor in sensors]
     for coach in coaches:
         coach.client.send("UNASSIGNED on")
         coach.expect(float("inf"))
@@ -162,11 +165,13 @@ def any_mix(process, seed):
     process.terminate()
     assert process.wait(4) == 0
 
+    replies = [sensor.read(1)[0] for sensor in sensors]
+    assert set(replies) <= {"OK", "BYE shutdown"}, replies
     for coach in coaches:
         *lines, goodbye = coach.lines()
         assert goodbye == "BYE shutdown", (len(lines), goodbye)
         reported = set(re.findall(r"rack=(\w+) (?:load=\S+ )?start=(\d+)", "\n".join(lines)))
-        assert len(reported) == rack_count * rep_count
+        assert len(reported) == rack_count * rep_count + replies.count("OK")
 
 
 def one_request(_):
