@@ -119,7 +119,7 @@ On SIGTERM or SIGINT, the broker answers devices for about another 0.3 s, and th
 - **A reading may be an hour late at most,** so that the broker can forget.
 - **A set is forgotten whole,** once its turn is two hours old and no late repetition could join it. Until then all of it counts toward its rack's 5,000 repetitions, even if it has gone on for over two hours.
 - **Nothing is saved.** A coach isn't sent what was reported before they connected, and a restart forgets everything.
-- **A coach has to keep up, and so does their network.** One who reads lines as fast as they're sent gets a burst of any size, since the broker writes what it can before it makes more. It never waits for a coach to read, though, and can send about a million lines a second. A coach with over 20,000 lines waiting gets `BYE too_slow` once their connection has had no room for 0.1 s, or if it's still running out of room after 2 s. If the broker's memory is full, they get it as soon as there's no room.
+- **A coach has to keep up, and so does their network.** One who reads lines as fast as they're sent gets a burst of any size, since the broker writes what it can before it makes more. It never waits for a coach to read, though, and can send about a million lines a second. A coach with over 20,000 lines waiting gets `BYE too_slow` once their connection has had no room for 0.1 s, or if it's still running out of room after 2 s. Their lines can take some 200 MB in that time, so if the broker's memory is full, they get it as soon as there's no room.
 - **Any coach may follow any athlete, and correct any rack.** The broker has no roster of squads.
 - **A correction can be overruled, but not withdrawn.** What it covers never goes back to the stays.
 - **A discarded repetition keeps its time.** Any other on that rack that overlaps it still gets `ERR overlap`, so a false one can shut out real ones for up to 10 minutes.
@@ -131,7 +131,7 @@ On SIGTERM or SIGINT, the broker answers devices for about another 0.3 s, and th
 These hold whatever the broker is sent, and in whatever order.
 
 **Owners**
-- A repetition that no correction covers is credited only to a clear owner, whom tablets showed at that load for all of it. It goes to the latest turn that covers it alone, or else to the latest that covers its first millisecond. It's never credited if it overlaps another athlete's reported time on that rack. Both go by every `STAY` accepted up to that moment, on any rack, even those since forgotten. A `STAY` that comes afterwards may still contradict the credit.
+- A repetition that no correction covers is credited only to a clear owner, whom tablets showed at that load for all of it. It goes to the latest turn that covers it alone, if that's clear, and otherwise to the latest that covers its first millisecond. It's never credited if it overlaps another athlete's reported time on that rack. Both go by every `STAY` accepted up to that moment, on any rack, even those since forgotten. A `STAY` that comes afterwards may still contradict the credit.
 - No repetition from the last hour is left waiting once it has a clear owner, unless it was discarded.
 - A credit is announced once, and stands until a correction changes its set or the repetition is forgotten.
 - When a repetition is judged `nobody`, `partial`, `contested` or `elsewhere`, that reason is true. That it's still the true one when it's reported, and when `too_old` is given, are only tested.
@@ -171,19 +171,22 @@ These hold whatever the broker is sent, and in whatever order.
 - The lines picked for a coach are those that their subscription asks for, once each, and none is made up. A line keeps its hint exactly if the coach follows the athlete that it names.
 - When a repetition that has been reported as unassigned is credited, a coach with `UNASSIGNED on` has either its `REP` or a `SETTLED` picked for them, and not both. No other credit brings a `SETTLED`. That a `DISCARD` is reported before anything can follow it, which this relies on, is only tested.
 - Nothing is queued for a coach from news that's all about athletes they don't follow, or about unassigned repetitions that they haven't asked for. A credit that brings a `SETTLED` is about both.
+- Queuing lines cuts off no coach, however many there are. One is cut off only with over 20,000 waiting, and a connection that's marked as full. The marking, the times under Limits, and that a slow coach is cut off at all, are only tested.
 
 **Where the proofs stop.** They cover what the broker decides, given a command and the time, and not that a coach receives it. Except as said above, they leave out the code that reads and writes lines, passes each decision on to the coaches (a `VOID` included), or runs the timer and the shutdown. They say nothing of a call that panics, whose change is dropped, or of a restart. If the broker's clock is set back, they cover only repetitions that are within an hour of the latest time that it showed.
 
 ## What's only tested
-- When sets finish and unassigned repetitions are reported, their reasons, the errors, each repetition's `number`, and what a coach knows after revisions and `VOID` lines. These are compared with a plain model, on random late and contradictory reports and corrections.
+- When sets finish and unassigned repetitions are reported, their reasons, the errors, each repetition's `number`, and what a coach knows after revisions and `VOID` and `SETTLED` lines. These are compared with a plain model, on random late and contradictory reports and corrections.
 - That a set stays whole, with one warning, when several tablets watch it or its athlete steps in again, and that it's kept for as long as a late repetition could join it.
 - That a coach is warned once of each set, whenever they follow or change their threshold. This is compared with a plain model of two coaches.
+- Which fall a `DROP` names. This is compared with a plain version, on sets whose falls are close.
+- That a prompt coach gets all of a burst from sensors, tablets, corrections, the timer, a shutdown or their own `FOLLOW`, and that one who stops or reads slowly is cut off without holding up the rest. That's on real sockets, by test/bursts.py, and for 500 coaches by slow/crowded_burst.py, which is run by hand.
 - That a correction's reply comes first, that it's logged, and what happens when it races with other clients or a shutdown.
 - That a shutdown reports every accepted repetition, whenever it comes, and that a stuck coach holds up neither the others nor the exit.
 - That each notice reaches its coach's outbox, in order and rightly written. This is compared with a plain model of three coaches.
 - Reading lines, tokens and the limit on guessing them, `--rest`, the timer, races and shutdown, on a simulated network.
 - That a slow or broken client holds up nobody else: each role that stops reading, stops in mid-line or sends a bad line, and a tablet that uses up its rack's turns.
-- Real sockets at full size: 500 racks with 500 coaches, the largest backlog, 5,000 hints on a rack with 2,000 turns, a coach who stops reading, a rack that floods the broker with contradictory stays, the largest correction, a coach who floods it with corrections, and a shutdown with up to 50,000 last reports. Crediting the largest backlog, 5,000 repetitions in one set, pauses the broker for about 0.3 s, or 1.3 s if all 500 coaches follow that athlete. Each line of the worst flood pauses it for about 0.3 s, and others are served in between. A correction groups all of its rack's sets again, which takes about 2 ms for one set of 5,000, and 50 ms for 4,000 sets. A hint looks through its rack's turns, which takes about 10 µs for 2,000. A new threshold looks through every set, which takes about 1 ms for 200,000.
+- Real sockets at full size: 500 racks with 500 coaches, the largest backlog, a repetition that takes 2,000 stays to cover, 5,000 hints on a rack with 2,000 turns, a coach who stops reading, a rack that floods the broker with contradictory stays, the largest correction, a coach who floods it with corrections, and a shutdown with up to 50,000 last reports. Crediting the largest backlog, 5,000 repetitions in one set, pauses the broker for about 0.2 s, or 0.5 s if all 500 coaches follow that athlete. Each line of the worst flood pauses it for about 0.2 s, and others are served in between. A correction groups all of its rack's sets again, which takes about 2 ms for one set of 5,000, and 50 ms for 4,000 sets. A hint looks through its rack's turns, which takes about 10 µs for 2,000. A new threshold looks through every set, which takes about 1 ms for 200,000.
 - That sets are still reported once memory is full, by slow/full_memory.py, which is run by hand. That close to the limit, a device, or a coach who sends a correction, may lose its connection in place of getting `ERR full`.
 
 ## The source
