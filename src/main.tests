@@ -3,7 +3,7 @@ import tasks
 import server/scenarios {
   checkpoint, close, move_clock, run_command, send_sigterm, start, wait, write_bytes,
 }
-import ./scenes {
+import ./scenes/steps {
   lift, open_coach, open_rack, receive, report, send, sign_in, timing, token, tokens_setting,
   with_server,
 }

@@ -2,7 +2,7 @@
 import random
 import tasks
 import server/scenarios { checkpoint, close, send_sigterm, wait, write_bytes }
-import ./scenes { lift, open_coach, open_rack, receive, report, send, with_server }
+import ./steps { lift, open_coach, open_rack, receive, report, send, with_server }
 
 with scenarios
 

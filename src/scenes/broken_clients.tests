@@ -2,7 +2,7 @@
 import fake_net
 import tasks
 import server/scenarios { close, wait, write_bytes, write_bytes_until }
-import ./scenes {
+import ./steps {
   lift, open_coach, open_rack, receive, report, send, sign_in, timing, token, with_server,
 }
 

@@ -1,46 +1,11 @@
-// Scenes of one athlete's session, as her coach sees it. Times are in milliseconds after a moment
-// ten minutes ago, both in the steps and in the lines that are heard.
+// Scenes of one athlete's session, as her coach sees it.
 import server/scenarios { checkpoint, send_sigterm, wait }
-import ./scenes { open_coach, open_rack, report, send, with_server }
+import ./steps {
+  Session, ann, bob, follow_everything, now, open_coach, open_rack, seen_ann, unassigned, with_rest,
+  with_session,
+}
 
 with scenarios
-
-const ann = "athlete=ann rack=r1 load=100.00"
-
-data Session { zero: Int }
-
-fn with_session(scenario: fn(Session)) {
-  with_server(() => scenario(Session { zero: open_rack("r1") - 540_000 }))
-}
-
-fn follow_everything(coach: Str) {
-  open_coach(coach, ["FOLLOW ann reps sets drop=20%", "UNASSIGNED on"])
-}
-
-fn Session.stay(self, from: Int, until: Int, who: Str = "ann 100", rack: Str = "r1") {
-  report(rack, @zero + from, @zero + until, who)
-}
-
-fn Session.lift(self, start: Int, end: Int, speed: Str) {
-  expect send("r1 sensor", "REP {@zero + start} {@zero + end} {speed}\n") == "OK\n"
-}
-
-// Returns the lines that a coach has been sent since they last looked.
-fn Session.heard(self, coach: Str) -> List<Text> { @lines_of(send(coach, "")) }
-
-fn Session.ask(self, coach: Str, request: Str) -> List<Text> {
-  @lines_of(send(coach, "{request}\n"))
-}
-
-fn Session.lines_of(self, text: Str) -> List<Text> {
-  text.lines().map(line => line.words().map(word => @relative(word)).join(" "))
-}
-
-fn Session.relative(self, word: Str) -> Text {
-  (field, value) = word.cut('=')
-  if field is not "start" | "end" | "turn" { return word }
-  "{field}={(value?.to_int() else panic("not a time")) - @zero}"
-}
 
 test "a slow repetition after a pause of exactly the rest stays in its set, and brings a warning" {
   with_session(session => {
@@ -203,9 +168,7 @@ test "a warning in mid-set names the deepest fall in the threshold's own measure
 
 // Both falls are 20% once they're rounded down, and the deepest in m/s is only 15%.
 test "a late repetition's warning names the deepest fall in percent" {
-  with_server(() => {
-    scenarios.start(["--listen", "127.0.0.1:8090", "--rest", "1s"])
-    session = Session { zero: open_rack("r1") - 540_000 }
+  with_rest(1s, session => {
     open_coach("kim", ["FOLLOW ann drop=20%"])
     session.stay(20_000, 40_000)
     for n, speed in ["0.399", "0.396", "0.8", "0.68"] {
@@ -256,31 +219,20 @@ test "a shutdown first reports the unfinished set, and the repetition that's wai
 
 // ## Corrections
 
-const bob = "athlete=bob rack=r1 load=140.00"
-
-// Coach A follows Ann, and B follows Bob. C hears of what's unassigned, and makes the corrections.
 fn with_coaches(scenario: fn(Session)) {
   with_session(session => {
-    open_coach("a", ["FOLLOW ann reps sets drop=20%"])
-    open_coach("b", ["FOLLOW bob reps sets drop=20%"])
-    open_coach("c", ["UNASSIGNED on"])
+    open_coach("ann's", ["FOLLOW ann reps sets drop=20%"])
+    open_coach("bob's", ["FOLLOW bob reps sets drop=20%"])
+    open_coach("corrector", ["UNASSIGNED on"])
     scenario(session)
   })
 }
 
-// Waits until everything has been reported, and returns what A heard.
-fn Session.settle(self) -> List<Text> {
+// Waits until everything has been reported, has each coach read it, and returns what Ann's heard.
+fn Session.wait_for_reports(self) -> List<Text> {
   wait(18s)
-  for coach in ["b", "c"] { _ = @heard(coach) }
-  @heard("a")
-}
-
-fn Session.assign(self, from: Int, until: Int, who: Str, coach: Str = "c") -> List<Text> {
-  @ask(coach, "ASSIGN r1 {@zero + from} {@zero + until} {who}")
-}
-
-fn Session.discard(self, from: Int, until: Int, rack: Str = "r1") -> List<Text> {
-  @ask("c", "DISCARD {rack} {@zero + from} {@zero + until}")
+  for coach in ["bob's", "corrector"] { _ = @heard(coach) }
+  @heard("ann's")
 }
 
 test "a coach credits unassigned repetitions, and doing so again sends nothing" {
@@ -288,23 +240,23 @@ test "a coach credits unassigned repetitions, and doing so again sends nothing" 
     session.lift(1000, 2000, "0.8")
     session.lift(4000, 5000, "0.7")
     session.lift(7000, 8000, "0.6")
-    expect session.settle() == []
-    expect session.assign(1000, 8000, "ann 100") == [
+    expect session.wait_for_reports() == []
+    expect session.assign("corrector", 1000, 8000, "ann 100") == [
       "OK 3",
       "SETTLED rack=r1 start=1000 end=2000",
       "SETTLED rack=r1 start=4000 end=5000",
       "SETTLED rack=r1 start=7000 end=8000",
     ]
-    expect session.heard("a") == [
+    expect session.heard("ann's") == [
       "REP {ann} start=1000 end=2000 speed=0.800 number=1",
       "REP {ann} start=4000 end=5000 speed=0.700 number=2",
       "REP {ann} start=7000 end=8000 speed=0.600 number=3",
       "DROP {ann} start=7000 end=8000 speed=0.600 best=0.800 percent=25",
       "SET {ann} start=1000 end=8000 reps=3 best=0.800 mean=0.700 last=0.600 revised=false turn=1000",
     ]
-    expect session.assign(1000, 8000, "ann 100") == ["OK 3"]
+    expect session.assign("corrector", 1000, 8000, "ann 100") == ["OK 3"]
     wait(18s)
-    for coach in ["a", "b", "c"] { expect session.heard(coach) == [] }
+    for coach in ["ann's", "bob's", "corrector"] { expect session.heard(coach) == [] }
   })
 }
 
@@ -314,20 +266,20 @@ fn Session.lift_two_pairs(self) {
   @lift(4000, 5000, "0.78")
   @lift(12_000, 13_000, "0.5")
   @lift(15_000, 16_000, "0.48")
-  expect @settle().count(line => line.starts_with("DROP ")) == 1
+  expect @wait_for_reports().count(line => line.starts_with("DROP ")) == 1
 }
 
 test "a coach gives the end of a set to another athlete" {
   with_coaches(session => {
     session.lift_two_pairs()
-    expect session.assign(10_000, 16_000, "bob 140") == ["OK 2"]
-    expect session.heard("a") == [
+    expect session.assign("corrector", 10_000, 16_000, "bob 140") == ["OK 2"]
+    expect session.heard("ann's") == [
       "VOID {ann} start=1000 end=16000",
       "REP {ann} start=1000 end=2000 speed=0.800 number=1",
       "REP {ann} start=4000 end=5000 speed=0.780 number=2",
       "SET {ann} start=1000 end=5000 reps=2 best=0.800 mean=0.790 last=0.780 revised=false turn=0",
     ]
-    expect session.heard("b") == [
+    expect session.heard("bob's") == [
       "REP {bob} start=12000 end=13000 speed=0.500 number=1",
       "REP {bob} start=15000 end=16000 speed=0.480 number=2",
       "SET {bob} start=12000 end=16000 reps=2 best=0.500 mean=0.490 last=0.480 revised=false turn=10000",
@@ -338,7 +290,7 @@ test "a coach gives the end of a set to another athlete" {
 test "a correction leaves a repetition that it doesn't wholly cover, and its reply comes first" {
   with_coaches(session => {
     session.lift_two_pairs()
-    expect session.assign(10_000, 15_999, "bob 140", coach: "a") == [
+    expect session.assign("ann's", 10_000, 15_999, "bob 140") == [
       "OK 1",
       "VOID {ann} start=1000 end=16000",
       "REP {ann} start=1000 end=2000 speed=0.800 number=1",
@@ -356,10 +308,10 @@ test "a discarded repetition stops being the set's best, until it's assigned aga
     session.lift(1000, 1500, "1.2")
     session.lift(4000, 5000, "0.8")
     session.lift(7000, 8000, "0.75")
-    _ = session.settle()
-    expect session.discard(1000, 1500)
+    _ = session.wait_for_reports()
+    expect session.discard("corrector", 1000, 1500)
       == ["OK 1", "UNASSIGNED rack=r1 start=1000 end=1500 speed=1.200 reason=discarded"]
-    expect session.heard("a") == [
+    expect session.heard("ann's") == [
       "VOID {ann} start=1000 end=8000",
       "REP {ann} start=4000 end=5000 speed=0.800 number=1",
       "REP {ann} start=7000 end=8000 speed=0.750 number=2",
@@ -369,8 +321,9 @@ test "a discarded repetition stops being the set's best, until it's assigned aga
     session.lift(1000, 1500, "1.2")
     session.stay(0, 40_000)
     wait(18s)
-    expect session.assign(1000, 1500, "ann 100") == ["OK 1", "SETTLED rack=r1 start=1000 end=1500"]
-    expect session.heard("a") == [
+    expect session.assign("corrector", 1000, 1500, "ann 100")
+      == ["OK 1", "SETTLED rack=r1 start=1000 end=1500"]
+    expect session.heard("ann's") == [
       "VOID {ann} start=4000 end=8000",
       "REP {ann} start=1000 end=1500 speed=1.200 number=1",
       "REP {ann} start=4000 end=5000 speed=0.800 number=2",
@@ -387,10 +340,10 @@ test "correcting the load of a middle repetition leaves three sets" {
     session.lift(1000, 2000, "0.8")
     session.lift(12_000, 13_000, "0.7")
     session.lift(23_000, 24_000, "0.6")
-    _ = session.settle()
-    expect session.assign(12_000, 13_000, "ann 102.5") == ["OK 1"]
+    _ = session.wait_for_reports()
+    expect session.assign("corrector", 12_000, 13_000, "ann 102.5") == ["OK 1"]
     heavier = "athlete=ann rack=r1 load=102.50"
-    expect session.heard("a") == [
+    expect session.heard("ann's") == [
       "VOID {ann} start=1000 end=24000",
       "REP {ann} start=1000 end=2000 speed=0.800 number=1",
       "REP {heavier} start=12000 end=13000 speed=0.700 number=1",
@@ -411,9 +364,9 @@ test "an assignment joins two sets that a wrong step-in had parted" {
     session.lift(3000, 4000, "0.78")
     session.lift(7000, 8000, "0.7")
     session.lift(10_000, 11_000, "0.6")
-    _ = session.settle()
-    expect session.assign(7000, 11_000, "ann 100") == ["OK 2"]
-    expect session.heard("a") == [
+    _ = session.wait_for_reports()
+    expect session.assign("corrector", 7000, 11_000, "ann 100") == ["OK 2"]
+    expect session.heard("ann's") == [
       "VOID {ann} start=1000 end=4000",
       "VOID {ann} start=7000 end=11000",
       "REP {ann} start=1000 end=2000 speed=0.800 number=1",
@@ -423,34 +376,34 @@ test "an assignment joins two sets that a wrong step-in had parted" {
       "DROP {ann} start=10000 end=11000 speed=0.600 best=0.800 percent=25",
       "SET {ann} start=1000 end=11000 reps=4 best=0.800 mean=0.720 last=0.600 revised=false turn=0",
     ]
-    expect session.heard("b") == []
+    expect session.heard("bob's") == []
   })
 }
 
 test "corrections that come before any report decide the repetitions, with nothing to void" {
   with_coaches(session => {
-    open_coach("d", ["FOLLOW cy reps"])
-    expect session.assign(0, 20_000, "ann 100") == ["OK 0"]
-    expect session.assign(10_000, 20_000, "bob 140") == ["OK 0"]
-    expect session.discard(15_000, 17_000) == ["OK 0"]
+    open_coach("cy's", ["FOLLOW cy reps"])
+    expect session.assign("corrector", 0, 20_000, "ann 100") == ["OK 0"]
+    expect session.assign("corrector", 10_000, 20_000, "bob 140") == ["OK 0"]
+    expect session.discard("corrector", 15_000, 17_000) == ["OK 0"]
     session.stay(0, 30_000, "cy 100")
     for start in [1000, 9500, 12_000, 19_500, 15_000] { session.lift(start, start + 1000, "0.8") }
     wait(500ms)
-    expect session.heard("c")
+    expect session.heard("corrector")
       == ["UNASSIGNED rack=r1 start=15000 end=16000 speed=0.800 reason=discarded"]
 
     wait(18s)
     figures = "best=0.800 mean=0.800 last=0.800 revised=false"
-    expect session.heard("a") == [
+    expect session.heard("ann's") == [
       "REP {ann} start=1000 end=2000 speed=0.800 number=1",
       "REP {ann} start=9500 end=10500 speed=0.800 number=2",
       "SET {ann} start=1000 end=10500 reps=2 {figures} turn=0",
     ]
-    expect session.heard("b") == [
+    expect session.heard("bob's") == [
       "REP {bob} start=12000 end=13000 speed=0.800 number=1",
       "SET {bob} start=12000 end=13000 reps=1 {figures} turn=10000",
     ]
-    expect session.heard("d")
+    expect session.heard("cy's")
       == ["REP athlete=cy rack=r1 load=100.00 start=19500 end=20500 speed=0.800 number=1"]
   })
 }
@@ -458,14 +411,14 @@ test "corrections that come before any report decide the repetitions, with nothi
 test "a correction that's out of bounds is refused, and only one that's accepted is logged" {
   with_coaches(session => {
     since = checkpoint()
-    expect session.discard(600_000, 660_000) == ["ERR future"]
-    expect session.discard(-3_060_000, -3_000_000) == ["ERR too_old"]
-    expect session.discard(0, 600_001) == ["ERR too_long"]
-    expect session.discard(0, 600_000) == ["OK 0"]
-    expect session.assign(0, 1000, "ann 102.5", coach: "a") == ["OK 0"]
-    expect session.discard(2000, 1000) == ["ERR bad_line"]
+    expect session.discard("corrector", now, now + 60_000) == ["ERR future"]
+    expect session.discard("corrector", now - 3_660_000, now - 3_600_000) == ["ERR too_old"]
+    expect session.discard("corrector", 0, 600_001) == ["ERR too_long"]
+    expect session.discard("corrector", 0, 600_000) == ["OK 0"]
+    expect session.assign("ann's", 0, 1000, "ann 102.5") == ["OK 0"]
+    expect session.discard("corrector", 2000, 1000) == ["ERR bad_line"]
     for device in ["r1 tablet", "r1 sensor"] {
-      expect session.assign(0, 1000, "ann 100", coach: device) == ["ERR bad_line"]
+      expect session.assign(device, 0, 1000, "ann 100") == ["ERR bad_line"]
     }
 
     zero = Moment.from_ms(session.zero)
@@ -477,71 +430,56 @@ test "a correction that's out of bounds is refused, and only one that's accepted
 
 test "a rack that has had 1,000 corrections refuses a new one, which changes nothing" {
   with_coaches(session => {
-    discards = List.filled_by(1000, n => "DISCARD r1 {session.zero} {session.zero + 600_000 - n}")
-    expect session.ask("c", discards.join("\n")) == List.filled(1000, "OK 0")
-    expect session.assign(0, 2000, "ann 100") == ["ERR full"]
-    expect session.discard(0, 600_001) == ["ERR too_long"]
-    expect session.discard(0, 2000, "r2") == ["OK 0"]
+    discards = List.filled_by(1000, n => "DISCARD r1 {session.span(0, 600_000 - n)}")
+    expect session.ask("corrector", discards.join("\n")) == List.filled(1000, "OK 0")
+    expect session.assign("corrector", 0, 2000, "ann 100") == ["ERR full"]
+    expect session.discard("corrector", 0, 600_001) == ["ERR too_long"]
+    expect session.discard("corrector", 0, 2000, "r2") == ["OK 0"]
     session.lift(1000, 2000, "0.8")
-    expect session.settle() == []
+    expect session.wait_for_reports() == []
   })
 }
 
 test "an unfinished set that's corrected is never reported, and its successor waits its turn" {
   with_coaches(session => {
-    session.stay(590_000, 600_000, "bob 140")
-    session.lift(596_000, 597_000, "0.8")
-    session.lift(599_000, 600_000, "0.7")
-    expect session.heard("b").size == 2
-    expect session.assign(596_000, 600_000, "ann 100") == ["OK 2"]
+    session.stay(now - 10_000, now, "bob 140")
+    session.lift(now - 4000, now - 3000, "0.8")
+    session.lift(now - 1000, now, "0.7")
+    expect session.heard("bob's").size == 2
+    expect session.assign("corrector", now - 4000, now, "ann 100") == ["OK 2"]
     wait(5s)
-    expect session.heard("a") == [
-      "REP {ann} start=596000 end=597000 speed=0.800 number=1",
-      "REP {ann} start=599000 end=600000 speed=0.700 number=2",
+    expect session.heard("ann's") == [
+      "REP {ann} start={now - 4000} end={now - 3000} speed=0.800 number=1",
+      "REP {ann} start={now - 1000} end={now} speed=0.700 number=2",
     ]
 
     send_sigterm()
-    expect session.heard("a") == [
-      "SET {ann} start=596000 end=600000 reps=2 best=0.800 mean=0.750 last=0.700 revised=false turn=596000",
+    expect session.heard("ann's") == [
+      "SET {ann} start={now - 4000} end={now} reps=2 best=0.800 mean=0.750 last=0.700 revised=false turn={now - 4000}",
       "BYE shutdown",
     ]
-    expect session.heard("b") == ["VOID {bob} start=596000 end=600000", "BYE shutdown"]
+    expect session.heard("bob's") == ["VOID {bob} start={now - 4000} end={now}", "BYE shutdown"]
   })
 }
 
 // ## Hints
 
-const seen_ann = "seen=ann seen_load=100.00"
-
-// These times are after a moment half an hour ago. Coach C follows Ann and Bob, and hears of what's
-// unassigned.
-fn with_hints(scenario: fn(Session)) {
+fn with_squad_coach(scenario: fn(Session)) {
   with_session(session => {
-    open_coach("c", ["FOLLOW ann reps sets", "FOLLOW bob reps sets", "UNASSIGNED on"])
-    scenario(Session { zero: session.zero - 1_200_000 })
+    open_coach("squad", ["FOLLOW ann reps sets", "FOLLOW bob reps sets", "UNASSIGNED on"])
+    scenario(session)
   })
 }
 
-// Lifts for a second, and returns what C has heard once the wait for a tablet is over.
-fn Session.lift_and_listen(self, start: Int) -> List<Text> {
-  @lift(start, start + 1000, "0.8")
-  wait(2500ms)
-  @heard("c")
-}
-
-fn unassigned(start: Int, ending: Str) -> Text {
-  "UNASSIGNED rack=r1 start={start} end={start + 1000} speed=0.800 reason={ending}"
-}
-
 test "a hint says who was last seen, and credits nobody until a coach assigns the repetition" {
-  with_hints(session => {
+  with_squad_coach(session => {
     session.stay(0, 10_000)
     session.lift(12_000, 13_000, "0.8")
     wait(20s)
-    expect session.heard("c") == [
+    expect session.heard("squad") == [
       "UNASSIGNED rack=r1 start=12000 end=13000 speed=0.800 reason=nobody seen=ann seen_load=100.00",
     ]
-    expect session.assign(12_000, 13_000, "ann 100") == [
+    expect session.assign("squad", 12_000, 13_000, "ann 100") == [
       "OK 1",
       "REP {ann} start=12000 end=13000 speed=0.800 number=1",
       "SET {ann} start=12000 end=13000 reps=1 best=0.800 mean=0.800 last=0.800 revised=false turn=12000",
@@ -550,9 +488,9 @@ test "a hint says who was last seen, and credits nobody until a coach assigns th
 }
 
 test "a hint names an athlete only to the coaches who follow them when it's sent" {
-  with_hints(session => {
+  with_squad_coach(session => {
     open_coach("stranger", ["UNASSIGNED on"])
-    open_coach("bob's", ["FOLLOW bob reps", "UNASSIGNED on"])
+    open_coach("only bob", ["FOLLOW bob reps", "UNASSIGNED on"])
     for coach in ["joining", "leaving"] { open_coach(coach, ["UNASSIGNED on"]) }
     open_coach("uninterested", ["FOLLOW ann reps sets"])
     expect session.ask("leaving", "FOLLOW ann sets") == ["OK"]
@@ -562,11 +500,11 @@ test "a hint names an athlete only to the coaches who follow them when it's sent
     expect session.ask("joining", "FOLLOW ann drop=20%") == ["OK"]
     expect session.ask("leaving", "UNFOLLOW ann") == ["OK"]
     wait(2500ms)
-    for coach in ["c", "joining"] {
+    for coach in ["squad", "joining"] {
       expect session.heard(coach) == [unassigned(12_000, "nobody {seen_ann}")]
     }
 
-    for coach in ["stranger", "bob's", "leaving"] {
+    for coach in ["stranger", "only bob", "leaving"] {
       expect session.heard(coach) == [unassigned(12_000, "nobody")]
     }
 
@@ -575,77 +513,77 @@ test "a hint names an athlete only to the coaches who follow them when it's sent
 }
 
 test "a repetition that outlasts a stay has the hint of whoever was there as it began" {
-  with_hints(session => {
+  with_squad_coach(session => {
     session.stay(0, 20_000)
     session.stay(20_000, 30_000, "bob 142.5")
-    expect session.lift_and_listen(19_500) == [unassigned(19_500, "partial {seen_ann}")]
-    expect session.lift_and_listen(29_500)
+    expect session.lift_and_listen("squad", 19_500) == [unassigned(19_500, "partial {seen_ann}")]
+    expect session.lift_and_listen("squad", 29_500)
       == [unassigned(29_500, "partial seen=bob seen_load=142.50")]
   })
 }
 
 test "a step-in on another rack, or after the repetition began, gives no hint" {
-  with_hints(session => {
+  with_squad_coach(session => {
     _ = open_rack("r2")
     session.stay(0, 10_000, rack: "r2")
     session.stay(1500, 9000, "bob 100")
-    expect session.lift_and_listen(1000) == [unassigned(1000, "partial")]
+    expect session.lift_and_listen("squad", 1000) == [unassigned(1000, "partial")]
   })
 }
 
 test "a step-in gives a hint for exactly ten minutes" {
-  with_hints(session => {
+  with_squad_coach(session => {
     session.stay(0, 10_000)
-    expect session.lift_and_listen(600_000) == [unassigned(600_000, "nobody {seen_ann}")]
+    expect session.lift_and_listen("squad", 600_000) == [unassigned(600_000, "nobody {seen_ann}")]
   })
 
-  with_hints(session => {
+  with_squad_coach(session => {
     session.stay(0, 10_000)
     session.lift(600_001, 601_000, "0.8")
     wait(2500ms)
-    expect session.heard("c")
+    expect session.heard("squad")
       == ["UNASSIGNED rack=r1 start=600001 end=601000 speed=0.800 reason=nobody"]
   })
 }
 
 test "a contested repetition has a hint only if one athlete stepped in last" {
   (from, ending) = each((0, "contested"), (5000, "contested seen=bob seen_load=100.00"))
-  with_hints(session => {
+  with_squad_coach(session => {
     session.stay(0, 30_000)
     session.stay(from, 30_000, "bob 100")
-    expect session.lift_and_listen(5000) == [unassigned(5000, ending)]
+    expect session.lift_and_listen("squad", 5000) == [unassigned(5000, ending)]
   })
 }
 
 test "a hint goes by the stays that came before its line, and a later one sends nothing" {
-  with_hints(session => {
+  with_squad_coach(session => {
     session.lift(12_000, 13_000, "0.8")
     wait(500ms)
     session.stay(0, 10_000)
     wait(2s)
-    expect session.heard("c") == [unassigned(12_000, "nobody {seen_ann}")]
+    expect session.heard("squad") == [unassigned(12_000, "nobody {seen_ann}")]
     session.stay(11_000, 11_500, "bob 100")
     wait(20s)
-    expect session.heard("c") == []
+    expect session.heard("squad") == []
   })
 }
 
 test "an assignment isn't a step-in, and a discarded repetition has no hint" {
-  with_hints(session => {
+  with_squad_coach(session => {
     session.stay(0, 10_000)
-    expect session.assign(11_000, 11_500, "bob 140") == ["OK 0"]
-    expect session.lift_and_listen(12_000) == [unassigned(12_000, "nobody {seen_ann}")]
-    expect session.discard(12_000, 13_000) == ["OK 1", unassigned(12_000, "discarded")]
+    expect session.assign("squad", 11_000, 11_500, "bob 140") == ["OK 0"]
+    expect session.lift_and_listen("squad", 12_000) == [unassigned(12_000, "nobody {seen_ann}")]
+    expect session.discard("squad", 12_000, 13_000) == ["OK 1", unassigned(12_000, "discarded")]
   })
 }
 
 test "a shutdown's last reports have hints, and the log has none" {
-  with_hints(session => {
+  with_squad_coach(session => {
     since = checkpoint()
     session.stay(0, 10_000)
     session.lift(12_000, 13_000, "0.8")
     send_sigterm()
-    expect session.heard("c") == [unassigned(12_000, "nobody {seen_ann}"), "BYE shutdown"]
+    expect session.heard("squad") == [unassigned(12_000, "nobody {seen_ann}"), "BYE shutdown"]
     logged = "unassigned on r1 at {Moment.from_ms(session.zero + 12_000)}: nobody"
     expect since.log_lines().count(line => line.ends_with(logged)) == 1
   })
@@ -655,14 +593,13 @@ test "a shutdown's last reports have hints, and the log has none" {
 
 const settled = "SETTLED rack=r1 start=12000 end=13000"
 
-// Coaches A, B and C hear of what's unassigned. B follows Ann's sets and C her repetitions, and D
-// only follows her sets. Her stay has ended before the repetition.
+// Ann's stay has ended before the repetition. Each coach is named for what they ask for.
 fn with_stray_rep(scenario: fn(Session)) {
   with_session(session => {
-    open_coach("a", ["UNASSIGNED on"])
-    open_coach("b", ["UNASSIGNED on", "FOLLOW ann sets"])
-    open_coach("c", ["UNASSIGNED on", "FOLLOW ann reps"])
-    open_coach("d", ["FOLLOW ann sets"])
+    open_coach("unassigned", ["UNASSIGNED on"])
+    open_coach("unassigned+sets", ["UNASSIGNED on", "FOLLOW ann sets"])
+    open_coach("unassigned+reps", ["UNASSIGNED on", "FOLLOW ann reps"])
+    open_coach("sets", ["FOLLOW ann sets"])
     session.stay(0, 10_000)
     session.lift(12_000, 13_000, "0.8")
     scenario(session)
@@ -672,26 +609,30 @@ fn with_stray_rep(scenario: fn(Session)) {
 test "an unassigned repetition is withdrawn when a stay or an assignment credits it" {
   with_stray_rep(session => {
     wait(2500ms)
-    expect session.heard("a") == [unassigned(12_000, "nobody")]
-    for coach in ["b", "c"] {
+    expect session.heard("unassigned") == [unassigned(12_000, "nobody")]
+    for coach in ["unassigned+sets", "unassigned+reps"] {
       expect session.heard(coach) == [unassigned(12_000, "nobody {seen_ann}")]
     }
 
     session.stay(0, 14_000)
-    for coach in ["a", "b"] { expect session.heard(coach) == [settled] }
-    expect session.heard("c") == ["REP {ann} start=12000 end=13000 speed=0.800 number=1"]
+    for coach in ["unassigned", "unassigned+sets"] { expect session.heard(coach) == [settled] }
+    expect session.heard("unassigned+reps")
+      == ["REP {ann} start=12000 end=13000 speed=0.800 number=1"]
 
     (void, discarded) = ("VOID {ann} start=12000 end=13000", unassigned(12_000, "discarded"))
-    expect session.discard(12_000, 13_000) == ["OK 1", void, discarded]
-    expect session.heard("a") == [discarded]
-    expect session.heard("b") == [void, discarded]
+    expect session.discard("unassigned+reps", 12_000, 13_000) == ["OK 1", void, discarded]
+    expect session.heard("unassigned") == [discarded]
+    expect session.heard("unassigned+sets") == [void, discarded]
 
-    expect session.assign(12_000, 13_000, "bob 100") == ["OK 1", settled]
-    for coach in ["a", "b"] { expect session.heard(coach) == [settled] }
-    expect session.assign(12_000, 13_000, "cat 100") == ["OK 1"]
+    expect session.assign("unassigned+reps", 12_000, 13_000, "bob 100") == ["OK 1", settled]
+    for coach in ["unassigned", "unassigned+sets"] { expect session.heard(coach) == [settled] }
+    expect session.assign("unassigned+reps", 12_000, 13_000, "cat 100") == ["OK 1"]
     wait(18s)
-    for coach in ["a", "b", "c"] { expect session.heard(coach) == [] }
-    expect session.heard("d") == [void]
+    for coach in ["unassigned", "unassigned+sets", "unassigned+reps"] {
+      expect session.heard(coach) == []
+    }
+
+    expect session.heard("sets") == [void]
   })
 }
 
@@ -700,15 +641,16 @@ test "a repetition that's credited before it's reported brings nothing to withdr
   with_stray_rep(session => {
     wait(500ms)
     if is_assigned {
-      expect session.assign(12_000, 13_000, "ann 100", coach: "a") == ["OK 1"]
+      expect session.assign("unassigned", 12_000, 13_000, "ann 100") == ["OK 1"]
     } else {
       session.stay(0, 14_000)
     }
 
     wait(18s)
-    expect session.heard("a") == []
-    expect session.heard("b").map(line => copy line.cut(' ').0) == ["SET"]
-    expect session.heard("c") == ["REP {ann} start=12000 end=13000 speed=0.800 number=1"]
+    expect session.heard("unassigned") == []
+    expect session.heard("unassigned+sets").map(line => copy line.cut(' ').0) == ["SET"]
+    expect session.heard("unassigned+reps")
+      == ["REP {ann} start=12000 end=13000 speed=0.800 number=1"]
   })
 }
 
@@ -716,9 +658,9 @@ test "a withdrawal comes where the repetition's own line would have, and isn't l
   with_stray_rep(session => {
     session.lift(8000, 9000, "1")
     wait(2500ms)
-    open_coach("e", ["UNASSIGNED on", "FOLLOW ann sets drop=20%"])
+    open_coach("unassigned+sets+drop", ["UNASSIGNED on", "FOLLOW ann sets drop=20%"])
     since = checkpoint()
-    expect session.assign(12_000, 13_000, "ann 100", coach: "e") == [
+    expect session.assign("unassigned+sets+drop", 12_000, 13_000, "ann 100") == [
       "OK 1",
       "VOID {ann} start=8000 end=9000",
       settled,
@@ -764,44 +706,41 @@ test "stays don't cover a repetition together across a gap, a new load or anothe
   (stays, reason) = cases[each(0..4)]
   with_session(session => {
     _ = open_rack("r2")
-    open_coach("c", ["UNASSIGNED on"])
+    open_coach("unassigned", ["UNASSIGNED on"])
     for (from, until, who, rack) in stays { session.stay(from, until, who, rack) }
-    expect session.lift_and_listen(1000) == [unassigned(1000, reason)]
+    expect session.lift_and_listen("unassigned", 1000) == [unassigned(1000, reason)]
   })
 }
 
 test "a stay that closes the last gap settles a repetition" {
   with_session(session => {
-    open_coach("c", ["UNASSIGNED on"])
+    open_coach("unassigned", ["UNASSIGNED on"])
     session.stay(0, 1500)
     session.stay(1501, 9000)
-    expect session.lift_and_listen(1000) == [unassigned(1000, "partial")]
+    expect session.lift_and_listen("unassigned", 1000) == [unassigned(1000, "partial")]
     session.stay(0, 1501)
-    expect session.heard("c") == ["SETTLED rack=r1 start=1000 end=2000"]
+    expect session.heard("unassigned") == ["SETTLED rack=r1 start=1000 end=2000"]
   })
 }
 
 // ## False repetitions
 
 test "a repetition is refused if it's too long to correct, and a discarded one keeps its time" {
-  with_coaches(scene => {
-    session = Session { zero: scene.zero - 1_200_000 }
+  with_coaches(session => {
     _ = open_rack("r2")
     cases = [
       ("r1", 60_000, 660_001, "ERR too_long"),
       ("r1", 61_000, 62_000, "OK"),
       ("r1", 60_000, 660_001, "ERR too_long"),
-      ("r1", 60_000, 1_900_000, "ERR future"),
-      ("r1", -1_900_000, 62_000, "ERR too_old"),
+      ("r1", 60_000, now + 100_000, "ERR future"),
+      ("r1", now - 3_700_000, 62_000, "ERR too_old"),
       ("r2", 60_000, 660_000, "OK"),
     ]
     for (rack, start, end, reply) in cases {
-      expect send("{rack} sensor", "REP {session.zero + start} {session.zero + end} 0.1\n")
-        == "{reply}\n"
+      expect session.send_rep(start, end, "0.1", rack) == [reply]
     }
 
-    expect session.discard(60_000, 660_000, "r2")[0] == "OK 1"
-    expect send("r2 sensor", "REP {session.zero + 61_000} {session.zero + 62_000} 0.8\n")
-      == "ERR overlap\n"
+    expect session.discard("corrector", 60_000, 660_000, "r2")[0] == "OK 1"
+    expect session.send_rep(61_000, 62_000, "0.8", "r2") == ["ERR overlap"]
   })
 }
