@@ -2,7 +2,10 @@
 import random
 import tasks
 import server/scenarios { checkpoint, close, send_sigterm, wait, write_bytes }
-import ./steps { lift, open_coach, open_rack, receive, report, send, with_server }
+import ./steps {
+  ann, follow_everything, lift, open_coach, open_rack, receive, report, send, with_server,
+  with_session,
+}
 
 with scenarios
 
@@ -19,6 +22,37 @@ fn reported_count(lines: [Str]) -> Int {
   }
 
   in_sets.values().sum() + lines.count(line => line.starts_with("UNASSIGNED "))
+}
+
+// Sends up to six repetitions, and returns how many were accepted. It's always partway through a
+// line, so that the broker doesn't take it to be idle and close it.
+fn lift_until_stopped(rack: Str, t: Int, pause: Duration) -> Int {
+  for n in 0..6 {
+    _ = tasks.sleep(pause)
+    start = t + 2000 * n
+    line = "{if n == 0 { "REP" } else { "" }} {start} {start + 1000} 0.5\nREP"
+    if not send("{rack} sensor", line).starts_with("OK\n") { return n }
+  }
+
+  6
+}
+
+test "a shutdown first reports the unfinished set, and the repetition that's waiting" {
+  with_session(session => {
+    follow_everything("kim")
+    session.stay(0, 10_000)
+    session.lift(1000, 2000, "0.8")
+    session.lift(4000, 5000, "0.7")
+    session.lift(11_000, 12_000, "0.6")
+    send_sigterm()
+    expect session.heard("kim") == [
+      "REP {ann} start=1000 end=2000 speed=0.800 number=1",
+      "REP {ann} start=4000 end=5000 speed=0.700 number=2",
+      "UNASSIGNED rack=r1 start=11000 end=12000 speed=0.600 reason=nobody seen=ann seen_load=100.00",
+      "SET {ann} start=1000 end=5000 reps=2 best=0.800 mean=0.750 last=0.700 revised=false turn=0",
+      "BYE shutdown",
+    ]
+  })
 }
 
 // Three sensors go on sending at their own pace, and their stays cover only some of it.
@@ -45,19 +79,6 @@ test "whenever the broker is stopped, it reports each repetition that it accepte
     expect reported_count(heard.lines()) == accepted
     expect heard.ends_with("BYE shutdown\n")
   })
-}
-
-// Sends up to six repetitions, and returns how many were accepted. It's always partway through a
-// line, so that the broker doesn't take it to be idle and close it.
-fn lift_until_stopped(rack: Str, t: Int, pause: Duration) -> Int {
-  for n in 0..6 {
-    _ = tasks.sleep(pause)
-    start = t + 2000 * n
-    line = "{if n == 0 { "REP" } else { "" }} {start} {start + 1000} 0.5\nREP"
-    if not send("{rack} sensor", line).starts_with("OK\n") { return n }
-  }
-
-  6
 }
 
 test "a coach who is stuck or in mid-line holds up neither the other coaches nor the exit" {
