@@ -3,7 +3,8 @@ import fake_net
 import tasks
 import server/scenarios { close, wait, write_bytes, write_bytes_until }
 import ./steps {
-  lift, open_coach, open_rack, receive, report, send, sign_in, timing, token, with_server,
+  ann, begin_session, now, open_coach, open_rack, receive, send, sign_in, token, with_server,
+  with_session,
 }
 
 with scenarios
@@ -11,11 +12,11 @@ with scenarios
 // Checks that a new athlete's repetition, on a rack of that name, reaches a coach straight away.
 fn expect_service(athlete: Str) {
   open_coach(athlete, ["FOLLOW {athlete} reps"])
-  t = open_rack(athlete)
-  report(athlete, t, t + 1000, "{athlete} 100")
-  lift(athlete, t, "0.5")
-  expect receive(athlete)
-    == "REP athlete={athlete} rack={athlete} load=100.00 {timing(t)} speed=0.500 number=1\n"
+  session = begin_session(athlete)
+  session.stay(now - 1000, now, "{athlete} 100", rack: athlete)
+  session.lift(now - 1000, now, "0.5", rack: athlete)
+  who = "athlete={athlete} rack={athlete} load=100.00"
+  expect session.heard(athlete) == ["REP {who} start={now - 1000} end={now} speed=0.500 number=1"]
 }
 
 table Client | greeting: Str | command: Str       | reply: Str {
@@ -26,7 +27,7 @@ table Client | greeting: Str | command: Str       | reply: Str {
 
 // Sends commands and reads nothing. Their replies are more than the 64 KB that a scene buffers.
 fn Client.flood(self) -> Int {
-  _ = sign_in("stuck", @greeting)
+  sign_in("stuck", @greeting)
   count = 70_000 / @reply.size
   expect write_bytes("stuck", @command.repeat(count), 0s).bytes().is_empty()
   count
@@ -59,7 +60,7 @@ test "a client whose output is stuck for a minute is dropped without a word" {
 test "a client that stops in mid-line delays nobody, and can finish the line within a minute" {
   client = each(Client.all)
   with_server(() => {
-    _ = sign_in("stuck", client.greeting)
+    sign_in("stuck", client.greeting)
     expect send("stuck", client.command.first_bytes(5)) == ""
     expect_service("bob")
     wait(55s)
@@ -70,7 +71,7 @@ test "a client that stops in mid-line delays nobody, and can finish the line wit
 test "a client that stops in mid-line for a minute is dropped" {
   client = each(Client.all)
   with_server(() => {
-    _ = sign_in("stuck", client.greeting)
+    sign_in("stuck", client.greeting)
     expect send("stuck", client.command.first_bytes(5)) == ""
     wait(65s)
     last = write_bytes("stuck", "", 1s)
@@ -80,26 +81,23 @@ test "a client that stops in mid-line for a minute is dropped" {
 }
 
 test "a coach who stops in mid-line still hears of their athletes" {
-  with_server(() => {
-    t = open_rack("r1")
+  with_session(session => {
     open_coach("kim", ["FOLLOW ann reps"])
     expect send("kim", "UNFOLLOW an") == ""
-    report("r1", t, t + 1000, "ann 100")
-    lift("r1", t, "0.5")
-    expect receive("kim")
-      == "REP athlete=ann rack=r1 load=100.00 {timing(t)} speed=0.500 number=1\n"
+    session.stay(0, 1000)
+    session.lift(0, 1000, "0.5")
+    expect session.heard("kim") == ["REP {ann} start=0 end=1000 speed=0.500 number=1"]
     expect send("kim", "n\n") == "OK\n"
   })
 }
 
 test "a coach who stops reading doesn't keep the lines from another who follows the same athlete" {
-  with_server(() => {
-    t = open_rack("r1")
+  with_session(session => {
     for coach in ["stuck", "kim"] { open_coach(coach, ["FOLLOW ann reps"]) }
-    report("r1", t, t + 10_000, "ann 100")
+    session.stay(0, 10_000)
 
     // These make more lines than a scene's connection buffers.
-    reps = List.filled_by(800, n => "REP {t + 10 * n} {t + 10 * n + 5} 1\n")
+    reps = List.filled_by(800, n => "REP {session.span(10 * n, 10 * n + 5)} 1\n")
     expect send("r1 sensor", reps.join("")) == "OK\n".repeat(800)
     heard = receive("kim")
     expect heard.lines().size == 800 and heard.size > 70_000
@@ -110,14 +108,14 @@ test "a coach who stops reading doesn't keep the lines from another who follows 
 // Each coach has to go on sending while their own corrections wait for the others' lines.
 test "coaches who correct at once each get the whole burst, while one who is stuck is cut off" {
   set_time_limit(120s)
-  with_server(() => {
-    t = open_rack("r1")
-    reps = List.filled_by(1000, n => "REP {t + 10 * n} {t + 10 * n + 5} 1\n")
+  with_session(session => {
+    reps = List.filled_by(1000, n => "REP {session.span(10 * n, 10 * n + 5)} 1\n")
     expect send("r1 sensor", reps.join("")) == "OK\n".repeat(1000)
     for coach in ["0", "1", "2", "stuck"] { open_coach(coach, ["FOLLOW ann reps"]) }
 
     heard = tasks.map_index(3, seat => {
-      corrections = List.filled_by(10, n => "ASSIGN r1 {t} {t + 10_000} ann {10 * seat + n}\n")
+      corrections =
+        List.filled_by(10, n => "ASSIGN r1 {session.span(0, 10_000)} ann {10 * seat + n}\n")
       reply = write_bytes_until("{seat}", corrections.join(""), 5s, _ => false)
       lines = reply.bytes().utf8_lossy().lines().map(line => copy line)
       expect lines.count(line => line == "OK 1000") == 10 and not reply.is_closed()
@@ -134,8 +132,8 @@ test "coaches who correct at once each get the whole burst, while one who is stu
 test "a coach who hangs up, sends a bad line or gets stuck gives up their place" {
   ending = each("hangs up", "bad line", "stuck")
   with_server(() => {
-    for n in 0..499 { _ = sign_in("coach {n}", "COACH") }
-    if ending == "stuck" { _ = Client.coach.flood() } else { _ = sign_in("last", "COACH") }
+    for n in 0..499 { sign_in("coach {n}", "COACH") }
+    if ending == "stuck" { _ = Client.coach.flood() } else { sign_in("last", "COACH") }
     expect send("extra", "COACH {token("coach")}\n").ends_with("\nBYE full\n")
     match ending {
       "hangs up" => close("last")
@@ -150,26 +148,24 @@ test "a coach who hangs up, sends a bad line or gets stuck gives up their place"
 
 // Each of these would be a valid command, but with the wrong speed or the wrong load.
 test "a line that's cut off by a lost connection isn't carried out" {
-  with_server(() => {
-    t = open_rack("r1")
+  with_session(session => {
     open_coach("kim", ["FOLLOW ann reps"])
-    expect send("r1 sensor", "REP {t} {t + 1000} 0.5") == ""
-    expect send("r1 tablet", "STAY {t} {t + 1000} ann 10") == ""
+    expect send("r1 sensor", "REP {session.span(0, 1000)} 0.5") == ""
+    expect send("r1 tablet", "STAY {session.span(0, 1000)} ann 10") == ""
     close("r1 sensor")
     close("r1 tablet")
 
-    _ = open_rack("r1")
-    lift("r1", t, "0.55")
-    report("r1", t, t + 1000, "ann 100")
-    expect receive("kim")
-      == "REP athlete=ann rack=r1 load=100.00 {timing(t)} speed=0.550 number=1\n"
+    open_rack("r1")
+    session.lift(0, 1000, "0.55")
+    session.stay(0, 1000)
+    expect session.heard("kim") == ["REP {ann} start=0 end=1000 speed=0.550 number=1"]
   })
 }
 
 test "a bad line closes its connection, whatever the role, and what follows it is ignored" {
   client = each(Client.all)
   with_server(() => {
-    _ = sign_in("broken", client.greeting)
+    sign_in("broken", client.greeting)
     reply = write_bytes("broken", "{client.command}HELLO\n{client.command}", 1s)
     expect reply.bytes() == "{client.reply}ERR bad_line\n"
     expect reply.is_closed()
@@ -178,9 +174,8 @@ test "a bad line closes its connection, whatever the role, and what follows it i
 }
 
 test "a tablet that begins a turn with every report doesn't lock its athlete out of other racks" {
-  with_server(() => {
-    t = open_rack("r1") - 500_000
-    stays = List.filled_by(2001, n => "STAY {t + 200 * n} {t + 200 * n} ann 100\n")
+  with_session(session => {
+    stays = List.filled_by(2001, n => "STAY {session.span(200 * n, 200 * n)} ann 100\n")
     expect send("r1 tablet", stays.join("")) == "OK\n".repeat(2000) + "ERR full\n"
     expect_service("ann")
   })

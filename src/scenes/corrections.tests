@@ -1,4 +1,5 @@
 // Scenes in which a coach assigns or discards repetitions.
+import tasks
 import server/scenarios { checkpoint, send_sigterm, wait }
 import ./steps { Session, ann, bob, now, open_coach, open_rack, with_session }
 
@@ -249,7 +250,7 @@ test "an unfinished set that's corrected is never reported, and its successor wa
 
 test "a repetition is refused if it's too long to correct, and a discarded one keeps its time" {
   with_coaches(session => {
-    _ = open_rack("r2")
+    open_rack("r2")
     cases = [
       ("r1", 60_000, 660_001, "ERR too_long"),
       ("r1", 61_000, 62_000, "OK"),
@@ -264,5 +265,30 @@ test "a repetition is refused if it's too long to correct, and a discarded one k
 
     expect session.discard("corrector", 60_000, 660_000, "r2")[0] == "OK 1"
     expect session.send_rep(61_000, 62_000, "0.8", "r2") == ["ERR overlap"]
+  })
+}
+
+test "however two corrections, a sensor and a tablet race, one athlete ends up with a repetition" {
+  with_session(session => {
+    open_coach("kim", ["FOLLOW ann reps", "FOLLOW bob reps", "FOLLOW cy reps"])
+    for coach in ["for bob", "for cy"] { open_coach(coach, []) }
+    since = checkpoint()
+    simulate(only: [], () => {
+      _ = tasks.all(
+        () => session.lift(0, 1000, "0.5"),
+        () => session.stay(0, 5000),
+        () => expect session.assign("for bob", 0, 1000, "bob 100")[0].starts_with("OK "),
+        () => expect session.assign("for cy", 0, 1000, "cy 100")[0].starts_with("OK "),
+      )
+    })
+
+    var owners = List<Text>()
+    for line in session.heard("kim") {
+      [kind, athlete, ..] = line.words().list() else panic("not a notice")
+      if kind == "VOID" { expect owners.pop() == athlete } else { owners.push(athlete) }
+    }
+
+    last = since.log_lines().filter(line => line.contains("correction on"))[1]
+    expect owners == [if last.contains("bob") { "athlete=bob" } else { "athlete=cy" }]
   })
 }

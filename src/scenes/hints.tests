@@ -64,7 +64,7 @@ test "a repetition that outlasts a stay has the hint of whoever was there as it 
 
 test "a step-in on another rack, or after the repetition began, gives no hint" {
   with_squad_coach(session => {
-    _ = open_rack("r2")
+    open_rack("r2")
     session.stay(0, 10_000, rack: "r2")
     session.stay(1500, 9000, "bob 100")
     expect session.lift_and_listen("squad", 1000) == [unassigned(1000, "partial")]

@@ -1,8 +1,30 @@
 // Scenes of whom a repetition is credited to, going by the tablets.
-import server/scenarios { wait }
-import ./steps { ann, follow_everything, open_coach, open_rack, unassigned, with_session }
+import tasks
+import server/scenarios { close, wait }
+import ./steps {
+  ann, bob, follow_everything, open_coach, open_rack, sign_in, unassigned, with_session,
+}
 
 with scenarios
+
+test "each coach follows their own athlete from rack to rack" {
+  with_session(session => {
+    open_rack("r2")
+    open_coach("kim", ["FOLLOW ann reps"])
+    open_coach("lee", ["FOLLOW bob reps"])
+    session.stay(0, 10_000)
+    session.stay(10_000, 20_000, "bob 140")
+    session.stay(10_000, 20_000, "ann 62.5", "r2")
+    session.lift(15_000, 16_000, "0.5")
+    session.lift(15_000, 16_000, "0.9", "r2")
+    session.lift(5000, 6000, "0.7")
+    expect session.heard("kim") == [
+      "REP athlete=ann rack=r2 load=62.50 start=15000 end=16000 speed=0.900 number=1",
+      "REP {ann} start=5000 end=6000 speed=0.700 number=1",
+    ]
+    expect session.heard("lee") == ["REP {bob} start=15000 end=16000 speed=0.500 number=1"]
+  })
+}
 
 test "a repetition across an athlete's own step-in is hers, and the drop after it is noticed" {
   stays = each([(0, 1600), (1400, 9000)][..], [(0, 1300), (1300, 1700), (1700, 9000)][..])
@@ -36,9 +58,27 @@ test "stays don't cover a repetition together across a gap, a new load or anothe
   ]
   (stays, reason) = cases[each(0..4)]
   with_session(session => {
-    _ = open_rack("r2")
+    open_rack("r2")
     open_coach("unassigned", ["UNASSIGNED on"])
     for (from, until, who, rack) in stays { session.stay(from, until, who, rack) }
     expect session.lift_and_listen("unassigned", 1000) == [unassigned(1000, reason)]
+  })
+}
+
+test "a repetition is credited once, however two sensors, a tablet and a leaving coach race" {
+  with_session(session => {
+    sign_in("spare sensor", "SENSOR r1")
+    open_coach("kim", ["FOLLOW ann reps"])
+    open_coach("lee", ["FOLLOW ann reps"])
+    simulate(only: [], () => {
+      _ = tasks.all(
+        () => session.lift(0, 1000, "0.5"),
+        () => session.lift(0, 1000, "0.5", rack: "spare"),
+        () => session.stay(0, 5000),
+        () => close("lee"),
+      )
+    })
+
+    expect session.heard("kim") == ["REP {ann} start=0 end=1000 speed=0.500 number=1"]
   })
 }

@@ -3,8 +3,8 @@ import random
 import tasks
 import server/scenarios { checkpoint, close, send_sigterm, wait, write_bytes }
 import ./steps {
-  ann, follow_everything, lift, open_coach, open_rack, receive, report, send, with_server,
-  with_session,
+  Session, ann, begin_session, follow_everything, open_coach, open_rack, receive, send, sign_in,
+  with_server, with_session,
 }
 
 with scenarios
@@ -26,11 +26,11 @@ fn reported_count(lines: [Str]) -> Int {
 
 // Sends up to six repetitions, and returns how many were accepted. It's always partway through a
 // line, so that the broker doesn't take it to be idle and close it.
-fn lift_until_stopped(rack: Str, t: Int, pause: Duration) -> Int {
+fn Session.lift_until_stopped(self, rack: Str, pause: Duration) -> Int {
   for n in 0..6 {
     _ = tasks.sleep(pause)
-    start = t + 2000 * n
-    line = "{if n == 0 { "REP" } else { "" }} {start} {start + 1000} 0.5\nREP"
+    start = 2000 * n
+    line = "{if n == 0 { "REP" } else { "" }} {@span(start, start + 1000)} 0.5\nREP"
     if not send("{rack} sensor", line).starts_with("OK\n") { return n }
   }
 
@@ -60,15 +60,15 @@ test "whenever the broker is stopped, it reports each repetition that it accepte
   set_time_limit(120s)
   with_server(() => {
     var rng = random.new(seed)
-    t = open_rack("r0")
-    for n in 1..3 { _ = open_rack("r{n}") }
-    for n in 0..3 { report("r{n}", t - n, t + 2000 * rng.below(6), "a{n} 100") }
+    session = begin_session("r0")
+    for n in 1..3 { open_rack("r{n}") }
+    for n in 0..3 { session.stay(-n, 2000 * rng.below(6), "a{n} 100", "r{n}") }
     open_coach("kim", ["FOLLOW a0 sets", "FOLLOW a1 sets", "FOLLOW a2 sets", "UNASSIGNED on"])
     pauses = List.filled_by(3, _ => 1ms * rng.below(600))
     delay = 1ms * rng.below(3000)
 
     (accepted, _) = tasks.all(
-      () => tasks.map_index(3, n => lift_until_stopped("r{n}", t, pauses[n])).sum(),
+      () => tasks.map_index(3, n => session.lift_until_stopped("r{n}", pauses[n])).sum(),
       () => {
         _ = tasks.sleep(delay)
         send_sigterm()
@@ -82,14 +82,13 @@ test "whenever the broker is stopped, it reports each repetition that it accepte
 }
 
 test "a coach who is stuck or in mid-line holds up neither the other coaches nor the exit" {
-  with_server(() => {
-    t = open_rack("r1")
+  with_session(session => {
     for coach in ["stuck", "halfway", "kim"] { open_coach(coach, ["FOLLOW ann sets"]) }
     open_coach("lee", ["FOLLOW bob sets"])
     expect write_bytes("stuck", "UNFOLLOW a\n".repeat(24_000), 0s).bytes().is_empty()
     expect send("halfway", "UNFOLLOW an") == ""
-    report("r1", t, t + 1000, "ann 100")
-    lift("r1", t, "0.5")
+    session.stay(0, 1000)
+    session.lift(0, 1000, "0.5")
 
     since = checkpoint()
     _ = tasks.all(send_sigterm, () => {
@@ -108,13 +107,12 @@ test "a coach who is stuck or in mid-line holds up neither the other coaches nor
 }
 
 test "a line that's finished early in a shutdown is accepted, and a later one gets no reply" {
-  with_server(() => {
-    t = open_rack("r1")
-    expect send("r1 sensor", "REP {t} {t + 1000}") == ""
+  with_session(session => {
+    expect send("r1 sensor", "REP {session.span(0, 1000)}") == ""
     since = checkpoint()
     _ = tasks.all(send_sigterm, () => {
       _ = tasks.sleep(100ms)
-      expect send("r1 sensor", " 0.5\nREP {t + 2000} {t + 3000}") == "OK\n"
+      expect send("r1 sensor", " 0.5\nREP {session.span(2000, 3000)}") == "OK\n"
       _ = tasks.sleep(500ms)
       expect send("r1 sensor", " 0.5\n") == "BYE shutdown\n"
     })
@@ -124,13 +122,24 @@ test "a line that's finished early in a shutdown is accepted, and a later one ge
 }
 
 test "a shutdown logs a waiting repetition, even if nobody is connected" {
-  with_server(() => {
-    t = open_rack("r1")
-    lift("r1", t, "0.5")
+  with_session(session => {
+    session.lift(0, 1000, "0.5")
     for device in ["r1 sensor", "r1 tablet"] { close(device) }
     since = checkpoint()
     send_sigterm()
-    expect since.was_logged("unassigned on r1 at {Moment.from_ms(t)}: nobody")
+    expect since.was_logged("unassigned on r1 at {Moment.from_ms(session.zero)}: nobody")
+  })
+}
+
+test "a quiet client stays connected, and doesn't delay a shutdown" {
+  with_server(() => {
+    sign_in("sensor", "SENSOR r1")
+    wait(2m)
+    since = checkpoint()
+    send_sigterm()
+    expect since.exit_codes() == [0]
+    expect checkpoint().at - since.at < 1000
+    expect receive("sensor") == "BYE shutdown\n"
   })
 }
 

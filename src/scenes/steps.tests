@@ -20,37 +20,26 @@ pub fn send(connection: Str, text: Str) -> Text {
 pub fn receive(connection: Str) -> Text { send(connection, "") }
 
 // Opens a connection, and returns the broker's time in milliseconds.
-pub fn sign_in(connection: Str, line: Str) -> Int {
+pub fn sign_in(connection: Str, line: Str) -> ignorable Int {
   role = line.cut(' ').0.lower_ascii()
   send(connection, "{line} {token(role)}\n").trim().strip_prefix("OK ")?.to_int()
     else panic("not signed in")
 }
 
-// Signs in "r1 sensor", "r1 tablet" and so on, and returns a time that's a minute ago.
-pub fn open_rack(rack: Str) -> Int {
-  _ = sign_in("{rack} sensor", "SENSOR {rack}")
-  sign_in("{rack} tablet", "TABLET {rack}") - 60_000
+// Signs in the connections "r1 sensor" and "r1 tablet", or another rack's, and returns the time.
+pub fn open_rack(rack: Str) -> ignorable Int {
+  sign_in("{rack} sensor", "SENSOR {rack}")
+  sign_in("{rack} tablet", "TABLET {rack}")
 }
 
 pub fn open_coach(name: Str, requests: [Str]) {
-  _ = sign_in(name, "COACH")
+  sign_in(name, "COACH")
   for request in requests { expect send(name, "{request}\n") == "OK\n" }
 }
 
 pub fn follow_everything(coach: Str) {
   open_coach(coach, ["FOLLOW ann reps sets drop=20%", "UNASSIGNED on"])
 }
-
-pub fn report(rack: Str, from: Int, until: Int, athlete_and_load: Str) {
-  expect send("{rack} tablet", "STAY {from} {until} {athlete_and_load}\n") == "OK\n"
-}
-
-// Publishes a repetition that lasts a second.
-pub fn lift(rack: Str, start: Int, speed: Str) {
-  expect send("{rack} sensor", "REP {start} {start + 1000} {speed}\n") == "OK\n"
-}
-
-pub fn timing(start: Int) -> Text { "start={start} end={start + 1000}" }
 
 // ## Sessions
 
@@ -61,10 +50,7 @@ pub data Session { zero: Int }
 // The time at which a session begins. Its zero is half an hour before that.
 pub const now = 1_800_000
 
-pub fn begin_session(rack: Str = "r1") -> Session {
-  _ = sign_in("{rack} sensor", "SENSOR {rack}")
-  Session { zero: sign_in("{rack} tablet", "TABLET {rack}") - now }
-}
+pub fn begin_session(rack: Str = "r1") -> Session { Session { zero: open_rack(rack) - now } }
 
 pub fn with_session(scenario: fn(Session)) { with_server(() => scenario(begin_session())) }
 
@@ -78,8 +64,18 @@ pub fn with_rest(rest: Duration, scenario: fn(Session)) {
 // Two times, as a command gives them.
 pub fn Session.span(self, from: Int, until: Int) -> Text { "{@zero + from} {@zero + until}" }
 
+pub fn Session.send_stay(
+  self,
+  from: Int,
+  until: Int,
+  who: Str = "ann 100",
+  rack: Str = "r1",
+) -> List<Text> {
+  @ask("{rack} tablet", "STAY {@span(from, until)} {who}")
+}
+
 pub fn Session.stay(self, from: Int, until: Int, who: Str = "ann 100", rack: Str = "r1") {
-  expect @ask("{rack} tablet", "STAY {@span(from, until)} {who}") == ["OK"]
+  expect @send_stay(from, until, who, rack) == ["OK"]
 }
 
 pub fn Session.send_rep(self, start: Int, end: Int, speed: Str, rack: Str = "r1") -> List<Text> {

@@ -1,5 +1,5 @@
 // Scenes of how an unassigned repetition is reported, and how that's withdrawn.
-import server/scenarios { checkpoint, wait }
+import server/scenarios { checkpoint, close, wait }
 import ./steps { Session, ann, open_coach, seen_ann, unassigned, with_session }
 
 with scenarios
@@ -16,6 +16,29 @@ fn with_stray_rep(scenario: fn(Session)) {
     session.stay(0, 10_000)
     session.lift(12_000, 13_000, "0.8")
     scenario(session)
+  })
+}
+
+test "a repetition after a tablet goes silent is unassigned, and not given to the last athlete" {
+  with_session(session => {
+    open_coach("kim", ["FOLLOW ann reps", "UNASSIGNED on"])
+    session.stay(0, 10_000)
+    close("r1 tablet")
+    session.lift(11_000, 12_000, "0.5")
+    expect session.heard("kim") == []
+    wait(2500ms)
+    expect session.heard("kim")
+      == ["UNASSIGNED rack=r1 start=11000 end=12000 speed=0.500 reason=nobody {seen_ann}"]
+  })
+}
+
+test "an unassigned repetition is logged once, even if no coach is listening" {
+  with_session(session => {
+    since = checkpoint()
+    session.lift(0, 1000, "0.5")
+    wait(10s)
+    expect since.log_lines().count(line => line.contains("unassigned on")) == 1
+    expect since.was_logged("at {Moment.from_ms(session.zero)}: nobody")
   })
 }
 

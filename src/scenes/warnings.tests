@@ -4,6 +4,34 @@ import ./steps { ann, open_coach, with_rest, with_session }
 
 with scenarios
 
+test "each coach is warned at their own threshold, and a new load starts afresh" {
+  with_session(session => {
+    open_coach("kim", ["FOLLOW ann drop=10%"])
+    open_coach("lee", ["FOLLOW ann drop=0.2"])
+    session.stay(0, 10_000)
+    session.stay(10_000, 20_000, "ann 120")
+    for n, speed in ["0.8", "0.7", "0.6", "0.5", "0.4"] {
+      session.lift(3000 * n, 3000 * n + 1000, speed)
+    }
+
+    expect session.heard("kim")
+      == ["DROP {ann} start=3000 end=4000 speed=0.700 best=0.800 percent=12"]
+    expect session.heard("lee")
+      == ["DROP {ann} start=6000 end=7000 speed=0.600 best=0.800 percent=25"]
+  })
+}
+
+test "a late best repetition reveals a drop that came after it" {
+  with_session(session => {
+    open_coach("kim", ["FOLLOW ann drop=20%"])
+    session.stay(0, 10_000)
+    session.lift(3000, 4000, "0.6")
+    session.lift(0, 1000, "0.8")
+    expect session.heard("kim")
+      == ["DROP {ann} start=3000 end=4000 speed=0.600 best=0.800 percent=25"]
+  })
+}
+
 test "a coach who follows in mid-set is warned once, and one who follows after it isn't" {
   with_session(session => {
     session.stay(0, 60_000)
