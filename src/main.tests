@@ -1,6 +1,9 @@
 // Scenes of starting the broker, signing in, and what each role may say. The rest are in scenes/.
 import server/scenarios { checkpoint, run_command, write_bytes }
-import ./scenes/steps { open_rack, send, sign_in, token, tokens_setting, with_server, with_session }
+import ./scenes/steps {
+  open_coach, open_rack, send, sign_in, token, tokens_setting, unassigned, with_server,
+  with_session,
+}
 
 with scenarios
 
@@ -22,6 +25,35 @@ test "a wrong token, or another role's, closes the connection" {
 test "a sensor can't say who is lifting" {
   with_session(session => {
     expect session.ask("r1 sensor", "STAY {session.span(0, 0)} ann 100") == ["ERR bad_line"]
+  })
+}
+
+test "another role's command closes the connection, and has no effect" {
+  with_session(session => {
+    open_coach("kim", ["FOLLOW ann reps", "UNASSIGNED on"])
+    cases: List<(Text, Text)> = [
+      ("TABLET r1", "REP {session.span(1000, 2000)} 0.8"),
+      ("COACH", "REP {session.span(1000, 2000)} 0.8"),
+      ("COACH", "STAY {session.span(0, 9000)} ann 100"),
+      ("SENSOR r1", "FOLLOW ann reps"),
+    ]
+    for n, (greeting, command) in cases {
+      sign_in("client {n}", greeting)
+      reply = write_bytes("client {n}", "{command}\n", 1s)
+      expect reply.bytes() == "ERR bad_line\n"
+      expect reply.is_closed()
+    }
+
+    expect session.lift_and_listen("kim", 4000) == [unassigned(4000, "nobody")]
+  })
+}
+
+test "a line may have 512 bytes, not counting its ending" {
+  ending = each("\n", "\r\n")
+  with_server(() => {
+    open_coach("kim", [])
+    expect send("kim", "UNFOLLOW ann".pad_end(512) + ending) == "OK\n"
+    expect send("kim", "UNFOLLOW ann".pad_end(513) + ending) == "ERR bad_line\n"
   })
 }
 

@@ -194,6 +194,25 @@ test "corrections that come before any report decide the repetitions, with nothi
   })
 }
 
+test "a correction that's sent again after another coach's undoes theirs" {
+  with_session(session => {
+    open_coach("kim", ["FOLLOW ann sets drop=20%"])
+    for coach in ["assigner", "discarder"] { open_coach(coach, []) }
+    session.lift(1000, 2000, "1.2")
+    session.lift(4000, 5000, "0.8")
+    expect session.assign("assigner", 0, 9000, "ann 100") == ["OK 2"]
+    expect session.discard("discarder", 1000, 2000) == ["OK 1"]
+    _ = session.heard("kim")
+
+    expect session.assign("assigner", 0, 9000, "ann 100") == ["OK 2"]
+    expect session.heard("kim") == [
+      "VOID {ann} start=4000 end=5000",
+      "DROP {ann} start=4000 end=5000 speed=0.800 best=1.200 percent=33",
+      "SET {ann} start=1000 end=5000 reps=2 best=1.200 mean=1.000 last=0.800 revised=false turn=0",
+    ]
+  })
+}
+
 test "a correction that's out of bounds is refused, and only one that's accepted is logged" {
   with_coaches(session => {
     since = checkpoint()

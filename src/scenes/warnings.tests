@@ -119,3 +119,53 @@ test "a coach who came after a set was reported is warned if the set goes on" {
     expect session.heard("kim") == []
   })
 }
+
+test "a coach who unfollows and follows again is warned again, once" {
+  with_session(session => {
+    open_coach("kim", ["FOLLOW ann drop=20%"])
+    session.stay(0, 9000)
+    session.lift(1000, 2000, "0.8")
+    session.lift(4000, 5000, "0.6")
+    warning = "DROP {ann} start=4000 end=5000 speed=0.600 best=0.800 percent=25"
+    expect session.heard("kim") == [warning]
+    expect session.ask("kim", "UNFOLLOW ann") == ["OK"]
+    expect session.ask("kim", "FOLLOW ann drop=20%") == ["OK", warning]
+    session.lift(7000, 8000, "0.5")
+    expect session.heard("kim") == []
+  })
+}
+
+test "a late repetition that joins two sets, which have each warned, brings no third warning" {
+  with_session(session => {
+    open_coach("kim", ["FOLLOW ann sets drop=20%"])
+    session.stay(0, 40_000)
+    session.lift(1000, 2000, "0.8")
+    session.lift(4000, 5000, "0.6")
+    session.lift(25_000, 26_000, "0.8")
+    session.lift(28_000, 29_000, "0.6")
+    expect session.heard("kim") == [
+      "DROP {ann} start=4000 end=5000 speed=0.600 best=0.800 percent=25",
+      "DROP {ann} start=28000 end=29000 speed=0.600 best=0.800 percent=25",
+    ]
+
+    session.lift(14_000, 15_000, "0.7")
+    wait(18s)
+    expect session.heard("kim") == [
+      "SET {ann} start=1000 end=29000 reps=5 best=0.800 mean=0.700 last=0.600 revised=false turn=0",
+    ]
+  })
+}
+
+test "a threshold with no percent sign is in m/s, however large it is" {
+  with_session(session => {
+    open_coach("kim", ["FOLLOW ann drop=20"])
+    session.stay(0, 9000, "ann 10000")
+    session.lift(1000, 2000, "50")
+    session.lift(3000, 4000, "30.001")
+    session.lift(5000, 6000, "30")
+    wait(18s)
+    expect session.heard("kim") == [
+      "DROP athlete=ann rack=r1 load=10000.00 start=5000 end=6000 speed=30.000 best=50.000 percent=40",
+    ]
+  })
+}
