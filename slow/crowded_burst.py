@@ -9,8 +9,7 @@ import sys
 
 sys.dont_write_bytecode = True
 sys.path.insert(0, str(pathlib.Path(__file__).parents[1] / "test"))
-from bursts import at_once, lift, threads
-from full_size import Client, broker
+from harness import at_once, run, threads
 
 
 def read_to_the_end(coaches):
@@ -28,10 +27,12 @@ def read_to_the_end(coaches):
     return [(count, ending.splitlines()[-1]) for count, ending in heard.values()]
 
 
-with broker("crowded_shutdown") as process:
-    coaches = [Client("coach").send("UNASSIGNED on") for _ in range(500)]
+def crowded_shutdown(broker):
+    coaches = [broker.coach().send("UNASSIGNED on") for _ in range(500)]
     reading = threads.submit(read_to_the_end, coaches)
-    at_once(lambda n: lift(f"r{n}", coaches[0].time - 1_800_000), range(5))
-    process.terminate()
-    assert process.wait(4) == 0
+    at_once(lambda n: broker.fill_rack(f"r{n}", coaches[0].time - 1_800_000), range(5))
+    broker.shut_down(within=4)
     assert set(reading.result()) == {(25_001, b"BYE shutdown")}, set(reading.result())
+
+
+run(crowded_shutdown, rest="1s")

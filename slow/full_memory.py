@@ -10,17 +10,17 @@ import time
 
 sys.dont_write_bytecode = True
 sys.path.insert(0, str(pathlib.Path(__file__).parents[1] / "test"))
-from full_size import Client, broker, reps
+from harness import reps, run
 
 
-def full_memory(process):
+def full_memory(broker):
     """Racks take turns to send until memory is full, and then their sets all fall due together."""
     rack_count = 200
-    coach = Client("coach").send(*(f"FOLLOW a{n} sets" for n in range(rack_count)))
+    coach = broker.coach().send(*(f"FOLLOW a{n} sets" for n in range(rack_count)))
     start = coach.time - 3_100_000
-    sensors = [Client("sensor", f"r{n}") for n in range(rack_count)]
+    sensors = [broker.sensor(f"r{n}") for n in range(rack_count)]
     for n in range(rack_count):
-        Client("tablet", f"r{n}").send(f"STAY {start} {coach.time} a{n} 100")
+        broker.tablet(f"r{n}").send(f"STAY {start} {coach.time} a{n} 100")
 
     accepted, lines, replies = [0] * rack_count, reps(start, 5000), []
     while "ERR full" not in replies:
@@ -33,16 +33,16 @@ def full_memory(process):
 
     # A repetition's or a correction's other refusals come first.
     sensors[0].send(f"REP {start} {start + 600_001} 1", reply="ERR too_long")
-    corrector = Client("coach").send(f"DISCARD r0 {start} {start + 600_001}", reply="ERR too_long")
+    corrector = broker.coach().send(f"DISCARD r0 {start} {start + 600_001}", reply="ERR too_long")
     for n in range(rack_count):
         replies = corrector.replies([f"DISCARD r{n} {start - k} {start}" for k in range(1000)])
         if "ERR full" in replies:
             break
     assert set(replies) <= {"OK 0", "ERR full"} and "ERR full" in replies
 
-    process.send_signal(signal.SIGSTOP)
+    broker.process.send_signal(signal.SIGSTOP)
     time.sleep(3)
-    process.send_signal(signal.SIGCONT)
+    broker.process.send_signal(signal.SIGCONT)
 
     # A set that finished early is sent again once it's whole.
     reported = [0] * rack_count
@@ -51,5 +51,4 @@ def full_memory(process):
         reported[int(fields["athlete"][1:])] = int(fields["reps"])
 
 
-with broker("full_memory", STET_MEMORY="24M") as small_broker:
-    full_memory(small_broker)
+run(full_memory, rest="1s", STET_MEMORY="24M")

@@ -5,19 +5,16 @@ import re
 import signal
 import sys
 import time
-from concurrent.futures import ThreadPoolExecutor
 
 sys.dont_write_bytecode = True
-from full_size import Client, broker
-
-threads = ThreadPoolExecutor(200)
+from harness import at_once, reps, run, threads
 
 
 class Listener:
     """A coach who reads all that comes, as soon as it comes."""
 
-    def __init__(self, *requests):
-        self.client = Client("coach").send(*requests)
+    def __init__(self, broker, *requests):
+        self.client = broker.coach().send(*requests)
         self.zero = self.client.time - 1_800_000
         self.chunks = []
 
@@ -47,47 +44,38 @@ def tally(lines):
     return {kind: kinds.count(kind) for kind in set(kinds)}
 
 
-def at_once(work, items):
-    return list(threads.map(work, items))
-
-
-def lift(rack, zero, count=5000, gap=100, length=50):
-    times = range(zero, zero + gap * count, gap)
-    Client("sensor", rack).send(*(f"REP {t} {t + length} 0.8" for t in times))
-
-
-def sensors_with_no_stays(_):
-    coach = Listener("UNASSIGNED on").expect(30_000)
-    at_once(lambda n: lift(f"r{n}", coach.zero), range(6))
+def sensors_with_no_stays(broker):
+    coach = Listener(broker, "UNASSIGNED on").expect(30_000)
+    at_once(lambda n: broker.fill_rack(f"r{n}", coach.zero), range(6))
     coach.check(UNASSIGNED=30_000)
 
 
-def sensors_and_a_shutdown(process):
-    coach = Listener("UNASSIGNED on").expect(25_001)
-    at_once(lambda n: lift(f"r{n}", coach.zero), range(5))
-    process.terminate()
-    assert process.wait(4) == 0
+def sensors_and_a_shutdown(broker):
+    coach = Listener(broker, "UNASSIGNED on").expect(25_001)
+    at_once(lambda n: broker.fill_rack(f"r{n}", coach.zero), range(5))
+    broker.shut_down(within=4)
     *lines, goodbye = coach.lines()
     assert (tally(lines), goodbye) == ({"UNASSIGNED": 25_000}, "BYE shutdown"), len(lines)
 
 
-def tablets_coming_back(_):
-    coach = Listener(*(f"FOLLOW a{n} reps" for n in range(100))).expect(30_000)
-    at_once(lambda n: lift(f"r{n}", coach.zero, 300, gap=3000, length=1000), range(100))
-    tablets = [Client("tablet", f"r{n}") for n in range(100)]
+def tablets_coming_back(broker):
+    coach = Listener(broker, *(f"FOLLOW a{n} reps" for n in range(100))).expect(30_000)
+    backlog = reps(coach.zero, 300, gap=3000, length=1000, speeds=[0.8])
+    at_once(lambda n: broker.sensor(f"r{n}").send(*backlog), range(100))
+    tablets = [broker.tablet(f"r{n}") for n in range(100)]
     for n, tablet in enumerate(tablets):
         tablet.socket.sendall(f"STAY {coach.zero} {coach.zero + 900_000} a{n} 100\n".encode())
     assert [tablet.read(1) for tablet in tablets] == [["OK"]] * 100
     coach.check(REP=30_000)
 
 
-def coaches_correcting(_, has_stalled_follower=False):
-    correctors = [Client("coach") for _ in range(4)]
+def coaches_correcting(broker, has_stalled_follower=False):
+    correctors = [broker.coach() for _ in range(4)]
     zero = correctors[0].time - 1_800_000
-    Client("tablet", "r1").send(f"STAY {zero} {zero + 590_000} ann 100")
-    lift("r1", zero)
-    follower = Listener("FOLLOW ann reps").expect(120_024)
-    stalled = has_stalled_follower and Client("coach").send("FOLLOW ann reps")
+    broker.tablet("r1").send(f"STAY {zero} {zero + 590_000} ann 100")
+    broker.fill_rack("r1", zero)
+    follower = Listener(broker, "FOLLOW ann reps").expect(120_024)
+    stalled = has_stalled_follower and broker.coach().send("FOLLOW ann reps")
 
     def correct(n):
         lines = [f"ASSIGN r1 {zero} {zero + 590_000} ann {6 * n + k + 1}" for k in range(6)]
@@ -98,20 +86,20 @@ def coaches_correcting(_, has_stalled_follower=False):
     return follower, stalled
 
 
-def coaches_correcting_with_one_stalled(process):
-    follower, stalled = coaches_correcting(process, has_stalled_follower=True)
+def coaches_correcting_with_one_stalled(broker):
+    follower, stalled = coaches_correcting(broker, has_stalled_follower=True)
     time.sleep(0.5)
     *lines, goodbye = stalled.input.read().splitlines()
     assert goodbye == "BYE too_slow" and len(lines) >= 20_000, (len(lines), goodbye)
     assert lines == follower.lines()[: len(lines)]
 
 
-def one_who_reads_slowly(_):
+def one_who_reads_slowly(broker):
     """They never stop for long, and neither a corrector nor another rack waits for them."""
-    corrector, tablet = Client("coach"), Client("tablet", "r2")
+    corrector, tablet = broker.coach(), broker.tablet("r2")
     zero = corrector.time - 1_800_000
-    lift("r1", zero)
-    slow = Client("coach").send("FOLLOW ann reps")
+    broker.fill_rack("r1", zero)
+    slow = broker.coach().send("FOLLOW ann reps")
 
     def read_slowly():
         for count, line in enumerate(slow.input):
@@ -130,7 +118,7 @@ def one_who_reads_slowly(_):
     assert last_line.result() == "BYE too_slow\n"
 
 
-def any_mix(process, seed):
+def any_mix(broker, seed):
     """Each rack draws a way to report its repetitions, and the broker finds all of it due at once.
 
     Every coach hears of every repetition, even the ones who are waiting to make a correction.
@@ -139,31 +127,30 @@ def any_mix(process, seed):
     causes = rng.sample(["STAY", "ASSIGN", "DISCARD", "timer"], rng.randint(1, 4))
     is_stopped = rng.random() < 0.5
     print(f"seed {seed}: {causes}{', and a shutdown' * is_stopped}")
-    coaches = [Listener(*(f"FOLLOW a{n} reps" for n in range(rack_count))) for _ in range(3)]
+    coaches = [Listener(broker, *(f"FOLLOW a{n} reps" for n in range(rack_count))) for _ in range(3)]
     zero, commands = coaches[0].zero, []
     for n in range(rack_count):
         cause, seat, span = rng.choice(causes), rng.randrange(3), f"{zero} {zero + 590_000}"
         if cause == "STAY":
-            commands.append((Client("tablet", f"r{n}"), f"STAY {span} a{n} 100"))
+            commands.append((broker.tablet(f"r{n}"), f"STAY {span} a{n} 100"))
         elif cause != "timer":
             owner = f"a{n} 100" if cause == "ASSIGN" else ""
             commands.append((coaches[seat].client, f"{cause} r{n} {span} {owner}"))
 
     # These may still be waiting for the burst when a shutdown begins.
-    sensors = [Client("sensor", f"s{n}") for n in range(10)]
+    sensors = [broker.sensor(f"s{n}") for n in range(10)]
     commands += [(sensor, f"REP {zero} {zero + 50} 0.8") for sensor in sensors]
     for coach in coaches:
         coach.client.send("UNASSIGNED on")
         coach.expect(float("inf"))
-    at_once(lambda n: lift(f"r{n}", zero, rep_count), range(rack_count))
-    process.send_signal(signal.SIGSTOP)
+    at_once(lambda n: broker.fill_rack(f"r{n}", zero, rep_count), range(rack_count))
+    broker.process.send_signal(signal.SIGSTOP)
     for client, line in commands:
         client.socket.sendall(f"{line}\n".encode())
     time.sleep(0 if is_stopped else 2)
-    process.send_signal(signal.SIGCONT)
+    broker.process.send_signal(signal.SIGCONT)
     time.sleep(0 if is_stopped else 2)
-    process.terminate()
-    assert process.wait(4) == 0
+    broker.shut_down(within=4)
 
     replies = [sensor.read(1)[0] for sensor in sensors]
     assert set(replies) <= {"OK", "BYE shutdown"}, replies
@@ -174,32 +161,29 @@ def any_mix(process, seed):
         assert len(reported) == rack_count * rep_count + replies.count("OK")
 
 
-def one_request(_):
+def one_request(broker):
     """A new threshold brings a warning for each of 24,000 unfinished sets."""
-    coach = Listener()
+    coach = Listener(broker)
     zero = coach.client.time - 3_300_000
     for n in range(120):
         spans = range(zero, zero + 3_200_000, 400_000)
         coach.client.send(*(f"ASSIGN r{n} {t} {t + 400_000} ann 1" for t in spans), reply="OK 0")
     times = range(zero, zero + 3_200_000, 16_000)
     pairs = [f"REP {t + k} {t + k + 1} {2 - k}" for t in times for k in (0, 1)]
-    at_once(lambda n: Client("sensor", f"r{n}").send(*pairs), range(120))
+    at_once(lambda n: broker.sensor(f"r{n}").send(*pairs), range(120))
     coach.client.socket.sendall(b"FOLLOW ann drop=20%\n")
     coach.expect(24_001).check(OK=1, DROP=24_000)
 
 
-if __name__ == "__main__":
-    for scenario in (
-        sensors_with_no_stays,
-        sensors_and_a_shutdown,
-        tablets_coming_back,
-        coaches_correcting,
-        coaches_correcting_with_one_stalled,
-        one_who_reads_slowly,
-        one_request,
-    ):
-        with broker(scenario.__name__, rest="15s") as running:
-            scenario(running)
-    for seed in range(6):
-        with broker("any_mix", rest="15s") as running:
-            any_mix(running, seed)
+for scenario in (
+    sensors_with_no_stays,
+    sensors_and_a_shutdown,
+    tablets_coming_back,
+    coaches_correcting,
+    coaches_correcting_with_one_stalled,
+    one_who_reads_slowly,
+    one_request,
+):
+    run(scenario)
+for seed in range(6):
+    run(any_mix, seed)

@@ -1,68 +1,17 @@
 #!/usr/bin/env python3
 """Runs the built broker over real sockets, at the sizes that its quotas allow."""
-import contextlib
-import os
-import resource
-import socket
-import subprocess
+import sys
 import threading
 import time
 
-PORT = int(os.environ["PORT"])
-TOKENS = {role: os.urandom(16).hex() for role in ("sensor", "tablet", "coach")}
+sys.dont_write_bytecode = True
+from harness import reps, run
 
 
-class Client:
-    def __init__(self, role, rack=""):
-        self.socket = socket.create_connection(("127.0.0.1", PORT), timeout=60)
-        self.input = self.socket.makefile()
-        self.socket.sendall(f"{role.upper()} {rack} {TOKENS[role]}\n".encode())
-        self.time = int(self.read(1)[0].removeprefix("OK "))
-
-    def read(self, count):
-        return [self.input.readline().rstrip("\n") for _ in range(count)]
-
-    def replies(self, lines):
-        self.socket.sendall("".join(line + "\n" for line in lines).encode())
-        return self.read(len(lines))
-
-    def send(self, *lines, reply="OK"):
-        for first in range(0, len(lines), 1000):
-            batch = lines[first : first + 1000]
-            assert set(self.replies(batch)) == {reply}, batch[0]
-        return self
-
-
-@contextlib.contextmanager
-def broker(title, rest="1s", **settings):
-    tokens = ",".join(f"{role}:{token}" for role, token in TOKENS.items())
-    command = [os.environ["PROGRAM"], "--listen", f"127.0.0.1:{PORT}", "--rest", rest]
-    with open("broker.log", "a") as log:
-        env = {**os.environ, "TOKENS": tokens, **settings}
-        process = subprocess.Popen(command, env=env, stdout=subprocess.PIPE, stderr=log)
-    try:
-        assert process.stdout.readline().startswith(b"listening on")
-        started = time.monotonic()
-        yield process
-        print(f"{title}: {time.monotonic() - started:.1f} s")
-        process.terminate()
-        assert process.wait(10) == 0
-    finally:
-        process.kill()
-
-
-def reps(start, count, gap=600):
-    """Each is half a second long, and every tenth is slow."""
-    return [
-        f"REP {start + gap * n} {start + gap * n + 500} {0.5 if n % 10 == 9 else 0.8}"
-        for n in range(count)
-    ]
-
-
-def every_rack_at_once():
-    racks = [(Client("sensor", f"r{n}"), Client("tablet", f"r{n}")) for n in range(500)]
-    coaches = [Client("coach").send(f"FOLLOW a{n} sets drop=20%") for n in range(500)]
-    assert Client("coach").read(1) == ["BYE full"]
+def every_rack_at_once(broker):
+    racks = [(broker.sensor(f"r{n}"), broker.tablet(f"r{n}")) for n in range(500)]
+    coaches = [broker.coach().send(f"FOLLOW a{n} sets drop=20%") for n in range(500)]
+    assert broker.coach().read(1) == ["BYE full"]
     start = coaches[0].time - 60_000
 
     def use_rack(n):
@@ -83,15 +32,15 @@ def every_rack_at_once():
             f"SET athlete=a{n} rack=r{n} load=100.00 start={start} end={start + 5900} "
             f"reps=10 best=0.800 mean=0.770 last=0.500 revised=false turn={start}"
         ), finished
-    Client("sensor", "r500").send(*reps(start, 1), reply="ERR full")
+    broker.sensor("r500").send(*reps(start, 1), reply="ERR full")
 
 
-def largest_backlog():
-    coach = Client("coach").send("FOLLOW ann reps sets drop=0.3")
+def largest_backlog(broker):
+    coach = broker.coach().send("FOLLOW ann reps sets drop=0.3")
     start = coach.time - 3_100_000
-    sensor = Client("sensor", "r1").send(*reversed(reps(start, 5000)))
+    sensor = broker.sensor("r1").send(*reversed(reps(start, 5000)))
     sensor.send(*reps(start - 1000, 1), reply="ERR full")
-    Client("tablet", "r1").send(f"STAY {start} {coach.time} ann 100")
+    broker.tablet("r1").send(f"STAY {start} {coach.time} ann 100")
 
     lines = coach.read(5002)
     assert lines.pop(10).startswith("DROP ")
@@ -99,37 +48,37 @@ def largest_backlog():
     assert [line.split()[-1] for line in lines] == [f"number={n + 1}" for n in range(5000)]
 
 
-def most_turns():
-    coach = Client("coach").send("FOLLOW ann reps")
+def most_turns(broker):
+    coach = broker.coach().send("FOLLOW ann reps")
     start = coach.time - 3_100_000
-    Client("sensor", "r1").send(*reps(start, 4000, gap=750))
+    broker.sensor("r1").send(*reps(start, 4000, gap=750))
     stays = [f"STAY {start + 1500 * n} {start + 1500 * (n + 1)} ann {n}" for n in range(2001)]
-    Client("tablet", "r1").send(*stays[:2000]).send(stays[2000], reply="ERR full")
+    broker.tablet("r1").send(*stays[:2000]).send(stays[2000], reply="ERR full")
     loads = [line.split()[3] for line in coach.read(4000)]
     assert loads == [f"load={n // 2}.00" for n in range(4000)]
 
 
-def most_stays_in_one_repetition():
+def most_stays_in_one_repetition(broker):
     """The gap that's closed last is in the middle."""
-    coach = Client("coach").send("FOLLOW ann reps")
+    coach = broker.coach().send("FOLLOW ann reps")
     start = coach.time - 3_100_000
-    Client("sensor", "r1").send(f"REP {start} {start + 600_000} 1")
+    broker.sensor("r1").send(f"REP {start} {start + 600_000} 1")
     stays = [f"STAY {t} {t + 300} ann 100" for t in range(start, start + 600_000, 300)]
-    tablet = Client("tablet", "r1").send(*stays[:1000], *stays[1001:])
+    tablet = broker.tablet("r1").send(*stays[:1000], *stays[1001:])
     coach.send("UNFOLLOW bob")
     tablet.send(stays[1000])
     assert coach.read(1)[0].startswith(f"REP athlete=ann rack=r1 load=100.00 start={start} ")
 
 
-def most_hints():
+def most_hints(broker):
     """Each of a rack's 5,000 repetitions has its hint found among 2,000 step-ins."""
-    follower = Client("coach").send("FOLLOW ann reps", "UNASSIGNED on")
-    stranger = Client("coach").send("UNASSIGNED on")
+    follower = broker.coach().send("FOLLOW ann reps", "UNASSIGNED on")
+    stranger = broker.coach().send("UNASSIGNED on")
     start = follower.time - 3_100_000
     turns = range(start, start + 3_000_000, 1500)
-    Client("tablet", "r1").send(*(f"STAY {t} {t} ann {n}" for n, t in enumerate(turns)))
+    broker.tablet("r1").send(*(f"STAY {t} {t} ann {n}" for n, t in enumerate(turns)))
     times = range(start, start + 3_000_000, 600)
-    Client("sensor", "r1").send(*(f"REP {t} {t + 1} 1" for t in times))
+    broker.sensor("r1").send(*(f"REP {t} {t + 1} 1" for t in times))
 
     lines = [f"UNASSIGNED rack=r1 start={t} end={t + 1} speed=1.000 reason=nobody" for t in times]
     assert stranger.read(5000) == lines
@@ -138,13 +87,13 @@ def most_hints():
     ]
 
 
-def largest_correction():
-    coach = Client("coach").send("FOLLOW ann sets", "FOLLOW bob reps sets drop=0.3", "UNASSIGNED on")
+def largest_correction(broker):
+    coach = broker.coach().send("FOLLOW ann sets", "FOLLOW bob reps sets drop=0.3", "UNASSIGNED on")
     start = coach.time - 3_100_000
     span = f"r1 {start} {start + 600_000}"
-    Client("tablet", "r1").send(f"STAY {start} {start + 600_000} ann 100")
+    broker.tablet("r1").send(f"STAY {start} {start + 600_000} ann 100")
     times = range(start, start + 600_000, 120)
-    Client("sensor", "r1").send(*(f"REP {t} {t + 120} {1 if t == start else 0.5}" for t in times))
+    broker.sensor("r1").send(*(f"REP {t} {t + 120} {1 if t == start else 0.5}" for t in times))
     assert " reps=5000 " in coach.read(1)[0]
 
     void, *lines, finished = coach.send(f"ASSIGN {span} bob 140", reply="OK 5000").read(5003)
@@ -168,11 +117,11 @@ def largest_correction():
     coach.send(more[998], reply="ERR full")
 
 
-def burst_of_corrections():
+def burst_of_corrections(broker):
     """Together they make more lines than an outbox holds."""
-    corrector, follower = Client("coach"), Client("coach").send("FOLLOW ann reps")
+    corrector, follower = broker.coach(), broker.coach().send("FOLLOW ann reps")
     start = corrector.time - 3_100_000
-    Client("sensor", "r1").send(*(f"REP {start + 2 * n} {start + 2 * n + 1} 1" for n in range(5000)))
+    broker.sensor("r1").send(*(f"REP {start + 2 * n} {start + 2 * n + 1} 1" for n in range(5000)))
     corrections = [f"ASSIGN r1 {start} {start + 10_000} ann {load}" for load in range(6)]
     burst = threading.Thread(target=corrector.send, args=corrections, kwargs={"reply": "OK 5000"})
     burst.start()
@@ -180,13 +129,13 @@ def burst_of_corrections():
     burst.join()
 
 
-def broken_coach():
+def broken_coach(broker):
     """Each of its corrections has 4,000 sets grouped again."""
-    broken, other = Client("coach"), Client("tablet", "r2")
+    broken, other = broker.coach(), broker.tablet("r2")
     start = broken.time - 3_100_000
     turns = range(start, start + 3_000_000, 1500)
-    Client("sensor", "r1").send(*(f"REP {t + k} {t + k + 50} 1" for t in turns for k in (0, 1200)))
-    Client("tablet", "r1").send(*(f"STAY {t} {t + 1500} ann {n}" for n, t in enumerate(turns)))
+    broker.sensor("r1").send(*(f"REP {t + k} {t + k + 50} 1" for t in turns for k in (0, 1200)))
+    broker.tablet("r1").send(*(f"STAY {t} {t + 1500} ann {n}" for n, t in enumerate(turns)))
 
     corrections = [f"ASSIGN r1 {start} {start + 600_000} b{n} 100" for n in range(40)]
     flood = threading.Thread(target=broken.send, args=corrections, kwargs={"reply": "OK 800"})
@@ -199,17 +148,17 @@ def broken_coach():
     broken.send(corrections[-1], reply="OK 800")
 
 
-def stalled_coach():
+def stalled_coach(broker):
     """The lines have to fill the system's buffers before they fill the outbox."""
     athlete = "a" * 64
-    stalled, reader = (Client("coach").send(f"FOLLOW {athlete} reps") for _ in range(2))
+    stalled, reader = (broker.coach().send(f"FOLLOW {athlete} reps") for _ in range(2))
     rack_count, rep_count = 250, 400
     for n in range(rack_count):
         # The athlete is on one rack at a time, so the repetitions are only 2 ms long.
         start, rack = reader.time - 600_000 + 1000 * n, f"{n:064}"
-        Client("tablet", rack).send(f"STAY {start} {start + 1000} {athlete} 100")
+        broker.tablet(rack).send(f"STAY {start} {start + 1000} {athlete} 100")
         times = range(start, start + 2 * rep_count, 2)
-        Client("sensor", rack).send(*(f"REP {t} {t + 2} 1" for t in times))
+        broker.sensor(rack).send(*(f"REP {t} {t + 2} 1" for t in times))
         assert reader.read(rep_count)[-1].endswith(f"number={rep_count}")
 
     *lines, goodbye = stalled.input.read().splitlines()
@@ -217,12 +166,12 @@ def stalled_coach():
     assert all(line.endswith(f"number={n % rep_count + 1}") for n, line in enumerate(lines))
 
 
-def broken_rack():
+def broken_rack(broker):
     """Each of its stays has 5,000 repetitions judged against 1,900 rivals, the most work there is."""
-    broken, other = Client("tablet", "r1"), Client("tablet", "r2")
+    broken, other = broker.tablet("r1"), broker.tablet("r2")
     start, now = broken.time - 3_100_000, broken.time
     broken.send(*(f"STAY {start} {now} a{n} 100" for n in range(1900)))
-    Client("sensor", "r1").send(*reps(start, 5000))
+    broker.sensor("r1").send(*reps(start, 5000))
 
     flood = threading.Thread(
         target=broken.send, args=[f"STAY {start} {now} b{n} 100" for n in range(20)]
@@ -235,39 +184,33 @@ def broken_rack():
     flood.join()
 
 
-def largest_shutdown(process):
+def largest_shutdown(broker):
     """There are more last reports than an outbox holds, and one coach reads none of them."""
-    stalled, reader = (Client("coach").send("UNASSIGNED on") for _ in range(2))
-    sensors = [Client("sensor", f"{n:064}") for n in range(500)]
+    stalled, reader = (broker.coach().send("UNASSIGNED on") for _ in range(2))
+    sensors = [broker.sensor(f"{n:064}") for n in range(500)]
     lines = []
     listener = threading.Thread(target=lambda: lines.extend(reader.input))
     listener.start()
     for sensor in sensors:
         sensor.send(*reps(reader.time - 600_000, 100))
 
-    process.terminate()
-    assert process.wait(5) == 0
+    broker.shut_down(within=5)
     listener.join()
     assert lines.pop() == "BYE shutdown\n"
     assert len(lines) == len(set(lines)) == 500 * 100
 
 
-_, most_files = resource.getrlimit(resource.RLIMIT_NOFILE)
-resource.setrlimit(resource.RLIMIT_NOFILE, (min(most_files, 8192), most_files))
-if __name__ == "__main__":
-    for scenario in (
-        every_rack_at_once,
-        largest_backlog,
-        most_turns,
-        most_stays_in_one_repetition,
-        most_hints,
-        largest_correction,
-        burst_of_corrections,
-        broken_coach,
-        stalled_coach,
-        broken_rack,
-    ):
-        with broker(scenario.__name__):
-            scenario()
-    with broker("largest_shutdown") as running:
-        largest_shutdown(running)
+for scenario in (
+    every_rack_at_once,
+    largest_backlog,
+    most_turns,
+    most_stays_in_one_repetition,
+    most_hints,
+    largest_correction,
+    burst_of_corrections,
+    broken_coach,
+    stalled_coach,
+    broken_rack,
+    largest_shutdown,
+):
+    run(scenario, rest="1s")
