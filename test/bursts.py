@@ -1,5 +1,5 @@
 #!/usr/bin/env python3
-"""Has the built broker make more lines at once than a coach may be behind, over real sockets."""
+"""Sends bursts of over 20,000 lines to prompt, slow and stalled coaches, over real sockets."""
 import random
 import re
 import signal
@@ -69,6 +69,17 @@ def tablets_coming_back(broker):
     coach.check(REP=30_000)
 
 
+def burst_of_corrections(broker):
+    """One coach's six corrections make 30,000 lines for another."""
+    corrector, follower = broker.coach(), broker.coach().send("FOLLOW ann reps")
+    start = corrector.time - 3_100_000
+    broker.sensor("r1").send(*reps(start, 5000, gap=2, length=1, speeds=[1]))
+    corrections = [f"ASSIGN r1 {start} {start + 10_000} ann {load}" for load in range(6)]
+    burst = threads.submit(corrector.send, *corrections, reply="OK 5000")
+    assert follower.read(6 * 5001 - 1)[-1].endswith("number=5000")
+    burst.result()
+
+
 def coaches_correcting(broker, has_stalled_follower=False):
     correctors = [broker.coach() for _ in range(4)]
     zero = correctors[0].time - 1_800_000
@@ -92,6 +103,23 @@ def coaches_correcting_with_one_stalled(broker):
     *lines, goodbye = stalled.input.read().splitlines()
     assert goodbye == "BYE too_slow" and len(lines) >= 20_000, (len(lines), goodbye)
     assert lines == follower.lines()[: len(lines)]
+
+
+def stalled_coach(broker):
+    """The lines have to fill the system's buffers before any of them wait in the outbox."""
+    athlete = "a" * 64
+    stalled, reader = (broker.coach().send(f"FOLLOW {athlete} reps") for _ in range(2))
+    rack_count, rep_count = 250, 400
+    for n in range(rack_count):
+        # The athlete is on one rack at a time, so the repetitions are only 2 ms long.
+        start, rack = reader.time - 600_000 + 1000 * n, f"{n:064}"
+        broker.tablet(rack).send(f"STAY {start} {start + 1000} {athlete} 100")
+        broker.sensor(rack).send(*reps(start, rep_count, gap=2, length=2, speeds=[1]))
+        assert reader.read(rep_count)[-1].endswith(f"number={rep_count}")
+
+    *lines, goodbye = stalled.input.read().splitlines()
+    assert goodbye == "BYE too_slow", goodbye
+    assert all(line.endswith(f"number={n % rep_count + 1}") for n, line in enumerate(lines))
 
 
 def one_who_reads_slowly(broker):
@@ -127,7 +155,8 @@ def any_mix(broker, seed):
     causes = rng.sample(["STAY", "ASSIGN", "DISCARD", "timer"], rng.randint(1, 4))
     is_stopped = rng.random() < 0.5
     print(f"seed {seed}: {causes}{', and a shutdown' * is_stopped}")
-    coaches = [Listener(broker, *(f"FOLLOW a{n} reps" for n in range(rack_count))) for _ in range(3)]
+    requests = [f"FOLLOW a{n} reps" for n in range(rack_count)]
+    coaches = [Listener(broker, *requests) for _ in range(3)]
     zero, commands = coaches[0].zero, []
     for n in range(rack_count):
         cause, seat, span = rng.choice(causes), rng.randrange(3), f"{zero} {zero + 590_000}"
@@ -185,5 +214,7 @@ for scenario in (
     one_request,
 ):
     run(scenario)
+for scenario in (burst_of_corrections, stalled_coach):
+    run(scenario, rest="1s")
 for seed in range(6):
     run(any_mix, seed)

@@ -117,18 +117,6 @@ def largest_correction(broker):
     coach.send(more[998], reply="ERR full")
 
 
-def burst_of_corrections(broker):
-    """Together they make more lines than an outbox holds."""
-    corrector, follower = broker.coach(), broker.coach().send("FOLLOW ann reps")
-    start = corrector.time - 3_100_000
-    broker.sensor("r1").send(*(f"REP {start + 2 * n} {start + 2 * n + 1} 1" for n in range(5000)))
-    corrections = [f"ASSIGN r1 {start} {start + 10_000} ann {load}" for load in range(6)]
-    burst = threading.Thread(target=corrector.send, args=corrections, kwargs={"reply": "OK 5000"})
-    burst.start()
-    assert follower.read(6 * 5001 - 1)[-1].endswith("number=5000")
-    burst.join()
-
-
 def broken_coach(broker):
     """Each of its corrections has 4,000 sets grouped again."""
     broken, other = broker.coach(), broker.tablet("r2")
@@ -148,26 +136,8 @@ def broken_coach(broker):
     broken.send(corrections[-1], reply="OK 800")
 
 
-def stalled_coach(broker):
-    """The lines have to fill the system's buffers before they fill the outbox."""
-    athlete = "a" * 64
-    stalled, reader = (broker.coach().send(f"FOLLOW {athlete} reps") for _ in range(2))
-    rack_count, rep_count = 250, 400
-    for n in range(rack_count):
-        # The athlete is on one rack at a time, so the repetitions are only 2 ms long.
-        start, rack = reader.time - 600_000 + 1000 * n, f"{n:064}"
-        broker.tablet(rack).send(f"STAY {start} {start + 1000} {athlete} 100")
-        times = range(start, start + 2 * rep_count, 2)
-        broker.sensor(rack).send(*(f"REP {t} {t + 2} 1" for t in times))
-        assert reader.read(rep_count)[-1].endswith(f"number={rep_count}")
-
-    *lines, goodbye = stalled.input.read().splitlines()
-    assert goodbye == "BYE too_slow", goodbye
-    assert all(line.endswith(f"number={n % rep_count + 1}") for n, line in enumerate(lines))
-
-
 def broken_rack(broker):
-    """Each of its stays has 5,000 repetitions judged against 1,900 rivals, the most work there is."""
+    """Each of its stays has 5,000 repetitions judged against 1,900 rivals, the worst case."""
     broken, other = broker.tablet("r1"), broker.tablet("r2")
     start, now = broken.time - 3_100_000, broken.time
     broken.send(*(f"STAY {start} {now} a{n} 100" for n in range(1900)))
@@ -185,7 +155,7 @@ def broken_rack(broker):
 
 
 def largest_shutdown(broker):
-    """There are more last reports than an outbox holds, and one coach reads none of them."""
+    """There are up to 50,000 last reports, and one coach reads none of them."""
     stalled, reader = (broker.coach().send("UNASSIGNED on") for _ in range(2))
     sensors = [broker.sensor(f"{n:064}") for n in range(500)]
     lines = []
@@ -207,9 +177,7 @@ for scenario in (
     most_stays_in_one_repetition,
     most_hints,
     largest_correction,
-    burst_of_corrections,
     broken_coach,
-    stalled_coach,
     broken_rack,
     largest_shutdown,
 ):
