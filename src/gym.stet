@@ -337,7 +337,7 @@ fn list_turn(edit turns: TurnsByAthlete, turn: Turn) {
 pub fn Gym.drops_so_far(self, athlete: Name, threshold: Threshold) -> List<(Turn, Fall)> {
   // No such set is missed, and there's no warning for any other.
   claim every name: Name {
-    rack_in(@racks, name).is_covered_by(result, athlete, threshold)
+    rack_in(@racks, name).has_every_drop_in(result, athlete, threshold)
   }
 
   claim every warning in result {
@@ -348,7 +348,7 @@ pub fn Gym.drops_so_far(self, athlete: Name, threshold: Threshold) -> List<(Turn
   names = @rack_names()
   for index, name in names {
     invariant every done in names[..index] {
-      rack_in(@racks, done).is_covered_by(found, athlete, threshold)
+      rack_in(@racks, done).has_every_drop_in(found, athlete, threshold)
     }
 
     found.append(@racks.at(name).drops_so_far(athlete, threshold))
@@ -386,7 +386,7 @@ pub fn Gym.pass_time(edit self, rack: Name, now: Moment, scope: Scope) -> List<E
   claim if scope is :everything { rack_in(@racks, rack).owes_nothing() }
 
   // Only what was owed is reported, and it's then no longer owed.
-  claim every event in result { rack_in(@racks, rack).has_settled(before, event) }
+  claim every event in result { rack_in(@racks, rack).has_reported(before, event) }
 
   // Forgetting makes no difference to a hint, unless the report is about 50 minutes overdue.
   claim every event in result {

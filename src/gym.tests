@@ -441,7 +441,7 @@ test "a corrected set waits as usual, unless it ended over a rest and two second
   expect gym.tick(due) == ["set ann 100x1 1"]
 }
 
-test "a repetition that a late stay settles joins an assigned neighbor across a step-in" {
+test "a repetition that a late stay credits joins an assigned neighbor across a step-in" {
   var gym = Gym(15s)
   _ = gym.lift(1, now: 12) + gym.lift(10, now: 12) + gym.amend(assignment("ann", 1, 3), now: 12)
   expect gym.report(stay_of("bob", 4, 8)) + gym.report(stay_of("ann", 8, 12)) == ["ann 10"]

@@ -43,6 +43,9 @@ pub fn for_rep(rep: Rep, doubt: Doubt, stays: [Stay]) -> Hint? {
   // A filter would copy the stays for each repetition, and a shutdown has no time for that.
   last = try stays.max_by(stay => (stay.turn.from <= rep.start, stay.turn.from))?.turn
   if not (rep.start - max_age <= last.from <= rep.start) { return none }
-  if stays.any(stay => stay.turn.from == last.from and stay.turn.differs_from(last)) { return none }
+  if stays.any(stay => stay.turn.from == last.from and stay.turn.differs_in_athlete_or_load(last)) {
+    return none
+  }
+
   Hint { athlete: last.athlete, load: last.load }
 }

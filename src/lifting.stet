@@ -27,7 +27,7 @@ pub spec fn Rep.is_clear_of(self, other: Rep) -> Bool {
 // An athlete stepped in to a rack with this load on the bar. Changing the load starts a new turn.
 pub data Turn { athlete: Name, rack: Name, load: Load, from: Moment }
 
-pub fn Turn.differs_from(self, other: Turn) -> Bool {
+pub fn Turn.differs_in_athlete_or_load(self, other: Turn) -> Bool {
   @athlete != other.athlete or @load != other.load
 }
 
@@ -35,7 +35,7 @@ pub fn Turn.differs_from(self, other: Turn) -> Bool {
 pub fn Turn.is_like(self, other: Turn) -> Bool {
   claim result == (self == Turn { ..other, from: @from })
 
-  not @differs_from(other) and @rack == other.rack
+  not @differs_in_athlete_or_load(other) and @rack == other.rack
 }
 
 // A tablet's word that a turn went on at least until then. It says nothing about any later time.

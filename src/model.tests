@@ -222,7 +222,7 @@ fn Model.owner(self, rack: Text, rep: Rep) -> Turn? {
 }
 
 // Credits what it can, and describes each credit with its number and the warnings that it brings.
-fn Model.settle(edit self, now: Moment) -> List<Text> {
+fn Model.credit_waiting(edit self, now: Moment) -> List<Text> {
   var news = List<Text>()
   for waiting in replace(edit @waiting, []).sorted_by(each => each.rep.end) {
     Waiting { rack, rep, .. } = waiting
@@ -537,7 +537,7 @@ test "the gym agrees with a plain model where stays are as short as repetitions"
       expect model.add_stay(Stay { turn, until }, now) is none
     }
 
-    expect describe_credits(news) == model.settle(now)
+    expect describe_credits(news) == model.credit_waiting(now)
     heard.append(news)
   }
 
@@ -585,7 +585,7 @@ fn compare(seed: u64, run: Run, has_corrections: Bool) {
       }
     }
 
-    expect describe_credits(news) == model.settle(now)
+    expect describe_credits(news) == model.credit_waiting(now)
     heard.append(news)
   }
 

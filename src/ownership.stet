@@ -238,7 +238,8 @@ fn touches(stay: Stay, rep: Rep) -> Bool { stay.turn.from < rep.end and rep.star
 // A different athlete or load spoils a turn by being reported during the repetition, or by stepping
 // in at any time since the turn began.
 fn contests(other: Stay, turn: Turn, rep: Rep) -> Bool {
-  other.turn.differs_from(turn) and (touches(other, rep) or turn.from <= other.turn.from < rep.end)
+  other.turn.differs_in_athlete_or_load(turn)
+    and (touches(other, rep) or turn.from <= other.turn.from < rep.end)
 }
 
 // An athlete who walks off without stepping out is still shown on the old rack's tablet, while
@@ -291,7 +292,7 @@ pub fn visit_around(rep: Rep, owner: Turn, stays: [Stay], turns: TurnsByAthlete)
 
   var visit = Visit {}
   for stay in stays {
-    if stay.turn.differs_from(owner) { visit.cut_at(stay.turn.from, rep) }
+    if stay.turn.differs_in_athlete_or_load(owner) { visit.cut_at(stay.turn.from, rep) }
   }
 
   own_turns = turns.get(owner.athlete) else return visit

@@ -408,7 +408,7 @@ fn Rack.judge_again(
 // ## Catching a coach up
 
 // Each of the athlete's unfinished sets that has reached the threshold has a warning.
-pub spec fn Rack.is_covered_by(
+pub spec fn Rack.has_every_drop_in(
   self,
   warnings: [(Turn, Fall)],
   athlete: Name,
@@ -433,7 +433,7 @@ pub spec fn Rack.calls_for(
 }
 
 pub fn Rack.drops_so_far(self, athlete: Name, threshold: Threshold) -> List<(Turn, Fall)> {
-  claim @is_covered_by(result, athlete, threshold)
+  claim @has_every_drop_in(result, athlete, threshold)
   claim every warning in result { @calls_for(warning, athlete, threshold) }
 
   sets.drops_so_far(@sets, athlete, threshold)
@@ -454,7 +454,9 @@ fn Unowned.report(self, rack: Name, stays: [Stay]) -> Event {
 // turn that differs from its own, it has been followed by one of these that does.
 fn Rack.latest_turns(self) -> List<Turn> {
   latest = @stays.max_by(stay => stay.turn.from)?.turn else return []
-  other = @stays.max_by(stay => (stay.turn.differs_from(latest), stay.turn.from))?.turn else latest
+  other = @stays.max_by(
+    stay => (stay.turn.differs_in_athlete_or_load(latest), stay.turn.from)
+  )?.turn else latest
   [latest, other]
 }
 
@@ -509,7 +511,7 @@ pub spec fn Rack.has_caught_up(self, before: Rack, news: [Event], now: Moment) -
 }
 
 // The event reports something that was owed and no longer is, and so won't be reported again.
-pub spec fn Rack.has_settled(self, before: Rack, event: Event) -> Bool {
+pub spec fn Rack.has_reported(self, before: Rack, event: Event) -> Bool {
   (any rep: Rep { before.owes(rep) and before.is_told_by(rep, event) }) and every rep: Rep {
     if before.is_told_by(rep, event) { not @owes(rep) }
   }
@@ -521,7 +523,7 @@ pub fn Rack.pass_time(edit self, now: Moment, scope: Scope) -> List<Event> {
   claim @has_caught_up(old self, result, now)
   claim @parts_no_more_than(old self)
   claim if scope is :everything { @owes_nothing() }
-  claim every event in result { @has_settled(old self, event) }
+  claim every event in result { @has_reported(old self, event) }
   claim every event in result {
     if event is :unassigned(_, rep, doubt, hint) { hints.is_right(hint, @name, rep, doubt, @stays) }
   }
@@ -532,7 +534,7 @@ pub fn Rack.pass_time(edit self, now: Moment, scope: Scope) -> List<Event> {
   summaries = sets.finish_due(edit @sets, @latest_turns(), @rest, now, scope)
 
   // Taking one kind of event at a time keeps the proof quick.
-  prove every event in unassigned { @has_settled(old self, event) }
+  prove every event in unassigned { @has_reported(old self, event) }
 
   // A summary reports its set's first repetition, among others.
   prove every summary in summaries {
@@ -544,7 +546,7 @@ pub fn Rack.pass_time(edit self, now: Moment, scope: Scope) -> List<Event> {
   }
 
   // No other set has the same summary, or any of the same repetitions.
-  prove every summary in summaries { @has_settled(old self, :finished(summary)) }
+  prove every summary in summaries { @has_reported(old self, :finished(summary)) }
   unassigned + summaries.map(summary => Event.finished(summary))
 }
 

@@ -442,7 +442,9 @@ pub fn LiftSet.is_due(
   scope: Scope,
 ) -> Bool {
   grew_at = @grew_at else return false
-  is_over = latest_turns.any(turn => turn.from >= @last_rep().end and turn.differs_from(@turn))
+  is_over = latest_turns.any(
+    turn => turn.from >= @last_rep().end and turn.differs_in_athlete_or_load(@turn)
+  )
   scope is :everything or now >= grew_at + if is_over { grace } else { rest + grace }
 }
 
