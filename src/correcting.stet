@@ -2,7 +2,7 @@
 part of rack
 
 pub fn Rack.count_covered(self, correction: Correction) -> Int {
-  @unowned.count(waiting => correction.covers(waiting.rep))
+  @unowned.count(entry => correction.covers(entry.rep))
     + @sets.sum(set => set.reps.count(rep => correction.covers(rep)))
 }
 
@@ -18,7 +18,7 @@ pub spec fn Rack.has_taken(self, correction: Correction, before: Rack) -> Bool {
     })
     and every rep: Rep {
       correction.covers(rep)
-        or (@is_waiting(rep) == before.is_waiting(rep)
+        or (@is_unowned(rep) == before.is_unowned(rep)
           and @has_discarded(rep) == before.has_discarded(rep)
           and every turn: Turn {
             sets.owns(@sets, turn, rep) == sets.owns(before.sets, turn, rep)
@@ -92,7 +92,7 @@ pub fn Rack.correct(edit self, correction: Correction, now: Moment) -> Changes {
 
   prove every member in members { (old self).knows(member.rep) }
   prove every rep: Rep {
-    sets.times_listed(members, rep) + times_waiting(@unowned, rep) <= 1
+    sets.times_listed(members, rep) + times_unowned(@unowned, rep) <= 1
   }
 
   spec corrected = members
@@ -107,8 +107,8 @@ fn reported_reps(unowned: [Unowned]) -> Set<Rep> {
   claim every rep: Rep { result.has(rep) == was_reported(unowned, rep) }
 
   var reps = Set<Rep>()
-  for waiting in unowned {
-    if waiting.report_at is none { reps.add(waiting.rep) }
+  for entry in unowned {
+    if entry.report_at is none { reps.add(entry.rep) }
   }
 
   reps
@@ -123,14 +123,14 @@ spec fn are_corrected(
   correction: Correction,
 ) -> Bool {
   (every rep: Rep {
-    sets.times_listed(members, rep) + times_waiting(unowned, rep)
-      == sets.times_listed(old_members, rep) + times_waiting(old_unowned, rep)
+    sets.times_listed(members, rep) + times_unowned(unowned, rep)
+      == sets.times_listed(old_members, rep) + times_unowned(old_unowned, rep)
   })
     and (every rep: Rep {
       is_in(members, unowned, rep) == is_in(old_members, old_unowned, rep)
     })
     and (every member in old_members { correction.covers(member.rep) or members.has(member) })
-    and (every waiting in old_unowned { correction.covers(waiting.rep) or unowned.has(waiting) })
+    and (every entry in old_unowned { correction.covers(entry.rep) or unowned.has(entry) })
     and (every member in members {
       if correction.covers(member.rep) {
         correction.names(member.turn)
@@ -138,19 +138,19 @@ spec fn are_corrected(
         old_members.has(member)
       }
     })
-    and every waiting in unowned {
-      if correction.covers(waiting.rep) {
+    and every entry in unowned {
+      if correction.covers(entry.rep) {
         correction.ruling is :discard
-          and waiting.doubt is :discarded
-          and (waiting.report_at is not none or old_unowned.has(waiting))
+          and entry.doubt is :discarded
+          and (entry.report_at is not none or old_unowned.has(entry))
       } else {
-        old_unowned.has(waiting)
+        old_unowned.has(entry)
       }
     }
 }
 
 spec fn is_in(members: [Member], unowned: [Unowned], rep: Rep) -> Bool {
-  (any member in members { member.rep == rep }) or any waiting in unowned { waiting.rep == rep }
+  (any member in members { member.rep == rep }) or any entry in unowned { entry.rep == rep }
 }
 
 fn assign(
@@ -167,9 +167,9 @@ fn assign(
     if correction.covers(member.rep) { member = Member(turn, member.rep) }
   }
 
-  covered = unowned.filter(waiting => correction.covers(waiting.rep))
-  unowned.retain(waiting => not correction.covers(waiting.rep))
-  members.append(covered.map(waiting => Member(turn, waiting.rep)))
+  covered = unowned.filter(entry => correction.covers(entry.rep))
+  unowned.retain(entry => not correction.covers(entry.rep))
+  members.append(covered.map(entry => Member(turn, entry.rep)))
 }
 
 fn discard(
@@ -181,16 +181,16 @@ fn discard(
   proved require correction.ruling is :discard
   claim are_corrected(members, unowned, old members, old unowned, correction)
 
-  for edit waiting in unowned {
-    if correction.covers(waiting.rep) and waiting.doubt is not :discarded {
-      waiting = discarded(waiting.rep, now)
+  for edit entry in unowned {
+    if correction.covers(entry.rep) and entry.doubt is not :discarded {
+      entry = discarded(entry.rep, now)
     }
   }
 
   covered = members.filter(member => correction.covers(member.rep))
   members.retain(member => not correction.covers(member.rep))
   unowned.append(covered.map(member => discarded(member.rep, now)))
-  unowned.sort_by(waiting => waiting.rep.end)
+  unowned.sort_by(entry => entry.rep.end)
 }
 
 fn discarded(rep: Rep, now: Moment) -> Unowned {

@@ -48,7 +48,7 @@ pub type Gym {
   // discarded.
   claim every name: Name {
     every rep: Rep {
-      if @racks.get(name) is some(rack) and rack.is_waiting(rep) and @latest - rep.start <= 1h {
+      if @racks.get(name) is some(rack) and rack.is_unowned(rep) and @latest - rep.start <= 1h {
         rack.has_discarded(rep) or not ownership.has_rightful_owner(name, rep, @reports)
       }
     }

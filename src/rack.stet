@@ -31,7 +31,7 @@ pub type Rack {
 
   // No repetition is kept twice, whether in one set, in two, or in a set and among the unowned.
   claim every rep: Rep {
-    times_waiting(@unowned, rep) + sets.times_held(@sets, rep) <= 1
+    times_unowned(@unowned, rep) + sets.times_held(@sets, rep) <= 1
   }
 
   // No two of them overlap.
@@ -53,9 +53,9 @@ pub type Rack {
       if @corrections.deciding(rep) is some(correction) { correction.names(set.turn) }
     }
   }
-  claim every waiting in @unowned {
-    if @corrections.deciding(waiting.rep) is some(correction) {
-      correction.ruling is :discard and waiting.doubt is :discarded
+  claim every entry in @unowned {
+    if @corrections.deciding(entry.rep) is some(correction) {
+      correction.ruling is :discard and entry.doubt is :discarded
     }
   }
 
@@ -69,34 +69,35 @@ pub spec fn empty(name: Name, rest: Duration) -> Rack {
   Rack { name, rest }
 }
 
-spec fn times_waiting(unowned: [Unowned], rep: Rep) -> Int {
-  unowned.count(waiting => waiting.rep == rep)
+spec fn times_unowned(unowned: [Unowned], rep: Rep) -> Int {
+  unowned.count(entry => entry.rep == rep)
 }
 
 pub spec fn Rack.rep_total(self) -> Int { @unowned.size + sets.rep_total(@sets) }
 
-pub spec fn Rack.is_waiting(self, rep: Rep) -> Bool {
-  any waiting in @unowned { waiting.rep == rep }
+// The repetition is waiting for an owner, or has been discarded.
+pub spec fn Rack.is_unowned(self, rep: Rep) -> Bool {
+  any entry in @unowned { entry.rep == rep }
 }
 
 pub spec fn Rack.has_discarded(self, rep: Rep) -> Bool {
-  any waiting in @unowned { waiting.rep == rep and waiting.doubt is :discarded }
+  any entry in @unowned { entry.rep == rep and entry.doubt is :discarded }
 }
 
 // The repetition's latest report was as unassigned, and no other is due.
 spec fn was_reported(unowned: [Unowned], rep: Rep) -> Bool {
-  any waiting in unowned { waiting.rep == rep and waiting.report_at is none }
+  any entry in unowned { entry.rep == rep and entry.report_at is none }
 }
 
 pub spec fn Rack.has_credited(self, turn: Turn, rep: Rep) -> Bool { sets.holds(@sets, turn, rep) }
 
 pub spec fn Rack.knows(self, rep: Rep) -> Bool {
-  @is_waiting(rep) or any set in @sets { set.reps.has(rep) }
+  @is_unowned(rep) or any set in @sets { set.reps.has(rep) }
 }
 
 // Coaches have still to be told of the repetition, as unassigned or as part of a finished set.
 pub spec fn Rack.owes(self, rep: Rep) -> Bool {
-  (any waiting in @unowned { waiting.rep == rep and waiting.report_at is not none })
+  (any entry in @unowned { entry.rep == rep and entry.report_at is not none })
     or sets.is_open(@sets, rep)
 }
 
@@ -106,7 +107,7 @@ pub spec fn Rack.owes_nothing(self) -> Bool {
 
 // The repetition isn't new, or else it overlaps no other and there's room for it.
 pub spec fn Rack.has_place_for(self, rep: Rep) -> Bool {
-  is_free = (every waiting in @unowned { not waiting.rep.overlaps(rep) }) and every set in @sets {
+  is_free = (every entry in @unowned { not entry.rep.overlaps(rep) }) and every set in @sets {
     every each in set.reps { not each.overlaps(rep) }
   }
 
@@ -213,7 +214,7 @@ pub fn Rack.record_rep(edit self, rep: Rep, turns: TurnsByAthlete, now: Moment) 
   claim if succeeds and not (old self).knows(rep) {
     @owes(rep)
       and if @corrections.deciding(rep) is none {
-        @is_waiting(rep) == not ownership.has_clear_owner(rep, @stays, turns)
+        @is_unowned(rep) == not ownership.has_clear_owner(rep, @stays, turns)
           and not @has_discarded(rep)
       }
   }
@@ -221,7 +222,7 @@ pub fn Rack.record_rep(edit self, rep: Rep, turns: TurnsByAthlete, now: Moment) 
   claim every other: Rep {
     other == rep
       or (@knows(other) == (old self).knows(other)
-        and @is_waiting(other) == (old self).is_waiting(other)
+        and @is_unowned(other) == (old self).is_unowned(other)
         and @has_discarded(other) == (old self).has_discarded(other))
   }
 
@@ -237,7 +238,7 @@ pub fn Rack.record_rep(edit self, rep: Rep, turns: TurnsByAthlete, now: Moment) 
     }
     :unclear(doubt) => {
       report_at = if doubt is :discarded { now } else { now + tablet_wait }
-      position = @unowned.partition_point(waiting => waiting.rep.end < rep.end)
+      position = @unowned.partition_point(entry => entry.rep.end < rep.end)
       @unowned.insert(position, Unowned { rep, doubt, report_at })
       []
     }
@@ -252,8 +253,7 @@ fn Rack.judge(self, rep: Rep, turns: TurnsByAthlete) -> Verdict {
 fn Rack.rep_count(self) -> Int { @unowned.size + @sets.sum(set => set.reps.size) }
 
 fn Rack.any_rep(self, matches: fn(Rep) -> Bool) -> Bool {
-  @unowned.any(waiting => matches(waiting.rep))
-    or @sets.any(set => set.reps.any(rep => matches(rep)))
+  @unowned.any(entry => matches(entry.rep)) or @sets.any(set => set.reps.any(rep => matches(rep)))
 }
 
 // Records a new stay or lengthens a known one, and credits the repetitions that were waiting for
@@ -277,13 +277,13 @@ pub fn Rack.record_stay(edit self, stay: Stay, turns: TurnsByAthlete, now: Momen
   claim @rep_total() == (old self).rep_total()
   claim every rep: Rep { @knows(rep) == (old self).knows(rep) }
   claim every rep: Rep {
-    if @is_waiting(rep) { (old self).is_waiting(rep) }
+    if @is_unowned(rep) { (old self).is_unowned(rep) }
   }
 
   // None that this stay gives a clear owner is left waiting, unless it's over an hour old or was
   // discarded.
   claim every rep: Rep {
-    if @is_waiting(rep)
+    if @is_unowned(rep)
         and not @has_discarded(rep)
         and now - rep.start <= 1h
         and ownership.has_clear_owner(rep, @stays, turns) {
@@ -318,15 +318,15 @@ fn Rack.judge_again(
   claim @rep_total() == (old self).rep_total()
   claim every rep: Rep { @knows(rep) == (old self).knows(rep) }
   claim every rep: Rep {
-    if @is_waiting(rep) { (old self).is_waiting(rep) }
+    if @is_unowned(rep) { (old self).is_unowned(rep) }
   }
 
-  claim every waiting in @unowned {
-    rep = waiting.rep
+  claim every entry in @unowned {
+    rep = entry.rep
     if from < rep.end
         and rep.start < until
         and now - rep.start <= 1h
-        and waiting.doubt is not :discarded {
+        and entry.doubt is not :discarded {
       not ownership.has_clear_owner(rep, @stays, turns)
     }
   }
@@ -334,15 +334,15 @@ fn Rack.judge_again(
   var news = List<Event>()
   spec before = self
   proof keeps_each_in_one_place(self)
-  all_waiting = replace(edit @unowned, [])
-  for index, waiting in all_waiting {
+  entries = replace(edit @unowned, [])
+  for index, entry in entries {
     invariant every event in news {
       event is :credited(credit) and credit.settles == was_reported(before.unowned, credit.rep)
     }
 
     invariant every rep: Rep {
-      times_waiting(@unowned, rep) + events.times_credited(news, rep)
-        == times_waiting(all_waiting[..index], rep)
+      times_unowned(@unowned, rep) + events.times_credited(news, rep)
+        == times_unowned(entries[..index], rep)
     }
 
     invariant every rep: Rep {
@@ -355,18 +355,18 @@ fn Rack.judge_again(
     }
 
     invariant @keeps_sets_whole(before, turns)
-    invariant every done in all_waiting[..index] {
+    invariant every done in entries[..index] {
       sets.is_open(@sets, done.rep)
         or any kept in @unowned { kept.rep == done.rep and kept.report_at == done.report_at }
     }
 
     invariant every kept in @unowned {
-      any done in all_waiting {
+      any done in entries {
         done.rep == kept.rep and (done.doubt is :discarded) == (kept.doubt is :discarded)
       }
     }
 
-    invariant every done in all_waiting[..index] {
+    invariant every done in entries[..index] {
       if done.doubt is :discarded { @unowned.has(done) }
     }
 
@@ -380,14 +380,14 @@ fn Rack.judge_again(
       every rep in set.reps { before.knows(rep) }
     }
 
-    rep = waiting.rep
-    if rep.end <= from or until <= rep.start or waiting.doubt is :discarded {
-      @unowned.push(waiting)
+    rep = entry.rep
+    if rep.end <= from or until <= rep.start or entry.doubt is :discarded {
+      @unowned.push(entry)
       continue
     }
 
     if not window.can_judge(rep, now) {
-      @unowned.push(Unowned { ..waiting, doubt: :too_old })
+      @unowned.push(Unowned { ..entry, doubt: :too_old })
       continue
     }
 
@@ -396,9 +396,9 @@ fn Rack.judge_again(
         var visit = ownership.visit_around(rep, turn, @stays, turns)
         sets.stretch(edit visit, @sets, turn, rep, @corrections)
         credit = sets.add(edit @sets, turn, rep, visit, @rest, now)
-        news.push(:credited(Credit { ..credit, settles: waiting.report_at is none }))
+        news.push(:credited(Credit { ..credit, settles: entry.report_at is none }))
       }
-      :unclear(doubt) => @unowned.push(Unowned { ..waiting, doubt })
+      :unclear(doubt) => @unowned.push(Unowned { ..entry, doubt })
     }
   }
 
@@ -462,7 +462,7 @@ fn Rack.latest_turns(self) -> List<Turn> {
 
 // Something has waited its full time, and still hasn't been reported.
 pub spec fn Rack.is_overdue(self, now: Moment) -> Bool {
-  (any waiting in @unowned { waiting.report_at is some(due) and due <= now })
+  (any entry in @unowned { entry.report_at is some(due) and due <= now })
     or any set in @sets { set.grew_at is some(grew_at) and now - grew_at >= @rest + 2s }
 }
 
@@ -470,15 +470,15 @@ pub spec fn Rack.is_overdue(self, now: Moment) -> Bool {
 pub spec fn Rack.is_told_by(self, rep: Rep, event: Event) -> Bool {
   match event {
     :credited(_) | :voided(_) => false
-    :unassigned(rack, told, _, _) => rack == @name and told == rep and @is_waiting(rep)
+    :unassigned(rack, told, _, _) => rack == @name and told == rep and @is_unowned(rep)
     :finished(summary) => any set in @sets { set.reps.has(rep) and summary.describes(set) }
   }
 }
 
-// The two racks have the repetition with the same owner, or both waiting, or neither has it.
+// The two racks have the repetition with the same owner, or both unowned, or neither has it.
 pub spec fn Rack.agrees_on(self, rep: Rep, other: Rack) -> Bool {
   @knows(rep) == other.knows(rep)
-    and @is_waiting(rep) == other.is_waiting(rep)
+    and @is_unowned(rep) == other.is_unowned(rep)
     and @has_discarded(rep) == other.has_discarded(rep)
     and every turn: Turn { @has_credited(turn, rep) == other.has_credited(turn, rep) }
 }
@@ -489,7 +489,7 @@ pub fn Rack.has_news(self, now: Moment, scope: Scope) -> Bool {
   claim if scope is :everything and not @owes_nothing() { result }
 
   latest = @latest_turns()
-  @unowned.any(waiting => waiting.is_due(now, scope))
+  @unowned.any(entry => entry.is_due(now, scope))
     or @sets.any(set => set.is_due(latest, @rest, now, scope))
 }
 
@@ -558,27 +558,27 @@ fn report_due(
   scope: Scope,
 ) -> List<Event> {
   claim unowned.size == (old unowned).size
-  claim result.size == (old unowned).count(waiting => waiting.is_due(now, scope))
-  claim every index, waiting in old unowned {
-    if waiting.is_due(now, scope) {
-      unowned[index] == Unowned { ..waiting, report_at: none }
-        and result.has(waiting.report(rack, stays))
+  claim result.size == (old unowned).count(entry => entry.is_due(now, scope))
+  claim every index, entry in old unowned {
+    if entry.is_due(now, scope) {
+      unowned[index] == Unowned { ..entry, report_at: none }
+        and result.has(entry.report(rack, stays))
     } else {
-      unowned[index] == waiting
+      unowned[index] == entry
     }
   }
 
   claim every event in result {
-    any waiting in old unowned {
-      waiting.is_due(now, scope) and event == waiting.report(rack, stays)
+    any entry in old unowned {
+      entry.is_due(now, scope) and event == entry.report(rack, stays)
     }
   }
 
   var news = List<Event>()
-  for edit waiting in unowned {
-    if not waiting.is_due(now, scope) { continue }
-    waiting.report_at = none
-    news.push(waiting.report(rack, stays))
+  for edit entry in unowned {
+    if not entry.is_due(now, scope) { continue }
+    entry.report_at = none
+    news.push(entry.report(rack, stays))
   }
 
   news
@@ -609,7 +609,7 @@ pub fn Rack.forget(edit self, now: Moment) {
   proof keeps_each_in_one_place(self)
   @corrections.forget(now)
   @stays.retain(stay => window.keeps_turn(stay.turn, now))
-  @unowned.retain(waiting => waiting.report_at is not none or window.keeps_rep(waiting.rep, now))
+  @unowned.retain(entry => entry.report_at is not none or window.keeps_rep(entry.rep, now))
   @sets.retain(
     set => set.grew_at is not none or window.keeps_turn(set.turn, now) or set.can_grow(@rest, now)
   )

@@ -1,12 +1,12 @@
 part of rack
 
 proof fn keeps_each_in_one_place(rack: Rack) {
-  claim every index, waiting in rack.unowned {
-    every other_index, other in rack.unowned { index == other_index or waiting.rep != other.rep }
+  claim every index, entry in rack.unowned {
+    every other_index, other in rack.unowned { index == other_index or entry.rep != other.rep }
   }
 
   claim every set in rack.sets {
-    every rep in set.reps { not rack.is_waiting(rep) }
+    every rep in set.reps { not rack.is_unowned(rep) }
   }
 
   claim every index, set in rack.sets {
@@ -44,13 +44,9 @@ proof fn takes_correction(
   keeps_each_in_one_place(before)
   prove every rep: Rep { rack.knows(rep) == before.knows(rep) }
 
-  prove every waiting in rack.unowned {
-    waiting.report_at is not none or before.unowned.has(waiting)
-  }
+  prove every entry in rack.unowned { entry.report_at is not none or before.unowned.has(entry) }
 
-  prove every waiting in rack.unowned {
-    waiting.report_at is not none or not before.owes(waiting.rep)
-  }
+  prove every entry in rack.unowned { entry.report_at is not none or not before.owes(entry.rep) }
 
   prove every rep: Rep {
     if before.owes(rep) { rack.owes(rep) }
