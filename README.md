@@ -190,4 +190,4 @@ These hold whatever the broker is sent, and in whatever order.
 - That sets are still reported once memory is full, by slow/full_memory.py, which is run by hand. That close to the limit, a device, or a coach who sends a correction, may lose its connection in place of getting `ERR full`.
 
 ## The source
-The rules never wait or touch the network. `ownership` judges a repetition, `hints` finds who was last seen before one with no owner, `sets` and `drops` group and watch them, `rack` joins one rack's streams and keeps its `corrections`, which `correcting` and `regrouping` apply to what has already arrived, and `gym` holds the racks within the limits of `window` and `quotas`. `interests` and `coaches` route the `events`. `broker` shares all of that among connections, which `talk` serves with `requests` and `lines`. The lemmas are in src/proofs/, and `stet doc src/gym.stet --code` shows a file without its claims.
+The rules never wait or touch the network. `ownership` judges a repetition, `hints` finds who was last seen before one with no owner, `sets` and `drops` group and watch them, `rack` joins one rack's streams and keeps its `correction_history`, which `apply_correction` and `regrouping` apply to what has already arrived, and `gym` holds the racks within the limits of `window` and `quotas`. `interests` and `coaches` route the `events`. `broker` shares all of that among connections, which `talk` serves with `requests` and `lines`. The lemmas are in src/proofs/, and `stet doc src/gym.stet --code` shows a file without its claims.

@@ -1,8 +1,8 @@
 // Joins one rack's two streams by time: the sensor's repetitions and the tablet's stays. Either may
 // be late or out of order.
-part correcting, proofs/rack
+part apply_correction, proofs/rack
 
-import ./corrections { Corrections }
+import ./correction_history { CorrectionHistory }
 import ./drops { Fall, Threshold }
 import ./events { Event }
 import ./hints
@@ -25,7 +25,7 @@ pub type Rack {
   pub readonly stays: List<Stay> = [],
   unowned: List<Unowned> = [],  // in the order they were measured
   sets: List<LiftSet> = [],
-  pub readonly corrections: Corrections = Corrections(),
+  pub readonly corrections: CorrectionHistory = CorrectionHistory(),
 } where rest > 0s
   claim sets.are_grouped(@sets, @rest)
 

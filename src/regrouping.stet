@@ -33,7 +33,7 @@ pub spec fn are_made_of(sets: [LiftSet], members: [Member]) -> Bool {
 pub spec fn are_linked(
   sets: [LiftSet],
   members: [Member],
-  corrections: Corrections,
+  corrections: CorrectionHistory,
   rest: Duration,
 ) -> Bool {
   every member in members {
@@ -106,7 +106,7 @@ pub fn regroup(
   edit sets: List<LiftSet>,
   take members: List<Member>,
   unassigned: Set<Rep>,
-  corrections: Corrections,
+  corrections: CorrectionHistory,
   rest: Duration,
   now: Moment,
 ) -> Changes {
@@ -158,7 +158,7 @@ fn credits_not_in(sets: [LiftSet], others: [LiftSet], unassigned: Set<Rep>) -> L
 // The members are in the order they were measured, and so are the sets.
 fn group(
   members: [Member],
-  corrections: Corrections,
+  corrections: CorrectionHistory,
   rest: Duration,
   now: Moment,
 ) -> List<LiftSet> {
@@ -196,7 +196,7 @@ spec fn are_in_order(sets: [LiftSet], rest: Duration) -> Bool {
 fn place(
   edit sets: List<LiftSet>,
   member: Member,
-  corrections: Corrections,
+  corrections: CorrectionHistory,
   rest: Duration,
   now: Moment,
 ) {
@@ -254,7 +254,7 @@ fn LiftSet.append(edit self, turn: Turn, rep: Rep, grew_at: Moment) {
 
 // Whether the member shares a set with the previous repetition of its athlete, rack and load. Stays
 // have no say here, since a step-in has either parted the two already or came too late to.
-fn Member.follows(self, previous: Rep, corrections: Corrections, rest: Duration) -> Bool {
+fn Member.follows(self, previous: Rep, corrections: CorrectionHistory, rest: Duration) -> Bool {
   @rep.start - previous.end <= rest
     and (@set_start <= previous.start or corrections.links(previous, @rep))
 }

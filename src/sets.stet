@@ -2,7 +2,7 @@
 // late one can lengthen a set, or fill the gap between two and join them.
 part regrouping, proofs/sets
 
-import ./corrections { Corrections }
+import ./correction_history { CorrectionHistory }
 import ./drops { Fall, PastFall, Slowdown, Threshold }
 import ./lifting { MetersPerSecond, Name, Rep, Speed, Turn }
 import ./ownership { Visit }
@@ -160,7 +160,13 @@ pub spec fn times_held(sets: [LiftSet], rep: Rep) -> Int { sets.sum(set => set.r
 
 // Stretches a new repetition's visit to the previous or next one with the same athlete, rack and
 // load, where a correction links the two.
-pub fn stretch(edit visit: Visit, sets: [LiftSet], turn: Turn, rep: Rep, corrections: Corrections) {
+pub fn stretch(
+  edit visit: Visit,
+  sets: [LiftSet],
+  turn: Turn,
+  rep: Rep,
+  corrections: CorrectionHistory,
+) {
   claim every other: Rep {
     if (old visit).has(other) { visit.has(other) }
   }

@@ -61,7 +61,7 @@ proof fn same_sets_are_grouped_alike(
   sets: [LiftSet],
   others: [LiftSet],
   members: [Member],
-  corrections: Corrections,
+  corrections: CorrectionHistory,
   rest: Duration,
 ) {
   require are_same_sets(sets, others), are_linked(others, members, corrections, rest)

@@ -6,37 +6,45 @@ import ./window
 
 data Accepted { correction: Correction, at: Moment }
 
-pub type Corrections { accepted: List<Accepted> = [] }  // in the order they were accepted
+pub type CorrectionHistory { accepted: List<Accepted> = [] }  // in the order they were accepted
   claim every each in @accepted { each.correction.until - each.at <= 2s }
 
-pub fn Corrections.new() -> Corrections { Corrections {} }
+pub fn CorrectionHistory.new() -> CorrectionHistory { CorrectionHistory {} }
 
-pub fn Corrections.is_empty(self) -> Bool { @accepted.is_empty() }
+pub fn CorrectionHistory.is_empty(self) -> Bool { @accepted.is_empty() }
 
 // Returns the last correction that covers the repetition.
-pub fn Corrections.deciding(self, rep: Rep) -> Correction? {
+pub fn CorrectionHistory.deciding(self, rep: Rep) -> Correction? {
   @accepted.last_where(each => each.correction.covers(rep))?.correction
 }
 
-pub fn Corrections.assigns(self, rep: Rep) -> Bool { @deciding(rep)?.ruling is some(:assign(_, _)) }
+pub fn CorrectionHistory.assigns(self, rep: Rep) -> Bool {
+  @deciding(rep)?.ruling is some(:assign(_, _))
+}
 
 // Whether no step-in parts two repetitions that are next to each other among their owner's.
-pub fn Corrections.links(self, rep: Rep, other: Rep) -> Bool { @assigns(rep) or @assigns(other) }
+pub fn CorrectionHistory.links(self, rep: Rep, other: Rep) -> Bool {
+  @assigns(rep) or @assigns(other)
+}
 
-pub spec fn Corrections.has_room_for(self, correction: Correction, now: Moment) -> Bool {
+pub spec fn CorrectionHistory.has_room_for(self, correction: Correction, now: Moment) -> Bool {
   @accepted.count(each => now - each.at <= 2h) < 1000
     or (@accepted.last() is some(last) and last.correction == correction)
 }
 
 // The correction decides all that it covers, and the others decide the rest as they did `before`.
-pub spec fn Corrections.end_with(self, correction: Correction, before: Corrections) -> Bool {
+pub spec fn CorrectionHistory.end_with(
+  self,
+  correction: Correction,
+  before: CorrectionHistory,
+) -> Bool {
   every rep: Rep {
     @deciding(rep) == if correction.covers(rep) { some(correction) } else { before.deciding(rep) }
   }
 }
 
 // A coach who reconnects may send their last correction again, which changes nothing.
-pub fn Corrections.add(edit self, correction: Correction, now: Moment) {
+pub fn CorrectionHistory.add(edit self, correction: Correction, now: Moment) {
   proved require correction.until - now <= 2s
   claim succeeds == (old self).has_room_for(correction, now)
   claim if succeeds { @end_with(correction, old self) } else { identical(self, old self) }
@@ -49,7 +57,7 @@ pub fn Corrections.add(edit self, correction: Correction, now: Moment) {
 
 // Only the first few go, so that none outlasts one that overruled it, even if the clock is set
 // back.
-pub fn Corrections.forget(edit self, now: Moment) {
+pub fn CorrectionHistory.forget(edit self, now: Moment) {
   claim every rep: Rep {
     @deciding(rep) == (old self).deciding(rep) or (@deciding(rep) is none and now - rep.end > 1h)
   }

@@ -1,7 +1,7 @@
 import ./samples { assignment, at, discard, rep_at }
 
 test "the last correction that covers all of a repetition decides it" {
-  var corrections = Corrections()
+  var corrections = CorrectionHistory()
   for correction in [assignment("ann", 0, 20), assignment("bob", 10, 20), discard(15, 17)] {
     corrections.add(correction, at(30))
   }
@@ -16,7 +16,7 @@ test "the last correction that covers all of a repetition decides it" {
 }
 
 test "a rack takes 1,000 corrections in two hours, and a repeat of the last isn't counted" {
-  var corrections = Corrections()
+  var corrections = CorrectionHistory()
   for n in 0..1000 {
     for _ in 0..2 { corrections.add(discard(n, n), at(n)) }
   }
@@ -29,7 +29,7 @@ test "a rack takes 1,000 corrections in two hours, and a repeat of the last isn'
 }
 
 test "a correction is forgotten after two hours, but not before one that it overruled" {
-  var corrections = Corrections()
+  var corrections = CorrectionHistory()
   corrections.add(assignment("ann", 0, 9), at(20))
   corrections.add(discard(0, 9), at(10))  // The clock has been set back.
   corrections.forget(at(7220))
