@@ -26,14 +26,6 @@ pub fn keeps_correction(accepted_at: Moment, now: Moment) -> Bool { accepted_at 
 
 pub fn can_last(turn: Turn, until: Moment) -> Bool { until - turn.from <= max_turn_length }
 
-// A stay that has been forgotten, or refused as too old, ended before any repetition that can still
-// be judged, and began before any turn that could own one.
-pub proof fn forgotten_stays_do_not_matter(forgotten: Stay, kept: Turn, rep: Rep, now: Moment) {
-  require forgotten.until - forgotten.turn.from <= max_turn_length
-  require not keeps_turn(forgotten.turn, now), keeps_turn(kept, now), can_judge(rep, now)
-  claim forgotten.until < rep.start and forgotten.turn.from < kept.from
-}
-
 // The limits as README.md gives them, for the claims.
 pub spec fn allows_rep(rep: Rep, now: Moment) -> Bool {
   rep.end - now <= 2s and now - rep.start <= 1h and rep.end - rep.start <= 10m

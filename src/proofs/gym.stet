@@ -28,7 +28,8 @@ spec fn remembers(
     }
 }
 
-// Forgetting makes no difference to who owns a repetition from the last hour.
+// Forgetting makes no difference to who owns a repetition from the last hour. A stay that's over
+// two hours old ended before that repetition, and began before any turn that could own it.
 proof fn judges_as_reports_do(
   name: Name,
   stays: [Stay],
