@@ -76,15 +76,16 @@ proof fn deepest_reach_any_threshold(by_speed: Fall, by_percent: Fall) {
     every to: Speed {
       every threshold: Threshold {
         if is_as_deep(by_speed, by_percent, from, to) and is_drop(from, to, threshold) {
-          is_drop(by_speed.best, by_speed.rep.speed, threshold)
-            or is_drop(by_percent.best, by_percent.rep.speed, threshold)
+          deepest = if threshold is :percent(_) { by_percent } else { by_speed }
+          is_drop(deepest.best, deepest.rep.speed, threshold)
         }
       }
     }
   }
 }
 
-// A set's best speed and deepest falls so far, as its repetitions are gone through in order.
+// A set's best speed and deepest falls so far, as its repetitions are gone through in order. Of
+// several falls that are exactly as deep, it keeps the first.
 data Deepest { best: Speed, by_speed: Fall, by_percent: Fall }
 
 fn Deepest.new(first: Rep) -> Deepest {
@@ -120,7 +121,21 @@ fn Deepest.add(edit self, rep: Rep) -> Fall {
 
 fn Deepest.falls(self) -> List<Fall> { [@by_speed, @by_percent] }
 
-// Returns the deepest fall in speed and the deepest in percent. `reps` are a set's, in order.
+// `reps` are a set's, in order.
+fn find_deepest(reps: [Rep]) -> Deepest? {
+  claim if result is some(found) { found.sums_up(reps, reps.size) } else { reps.is_empty() }
+
+  var deepest = Deepest(try reps.first())
+  for index, rep in reps {
+    invariant deepest.sums_up(reps, index)
+
+    _ = deepest.add(rep)
+  }
+
+  deepest
+}
+
+// Returns a set's deepest fall in speed, and its deepest in percent.
 pub fn deepest_falls(reps: [Rep]) -> List<Fall> {
   claim every fall in result { is_fall_in(reps, fall) }
 
@@ -130,46 +145,26 @@ pub fn deepest_falls(reps: [Rep]) -> List<Fall> {
       == any fall in result { is_drop(fall.best, fall.rep.speed, threshold) }
   }
 
-  var deepest = Deepest(reps.first() else return [])
-  for index, rep in reps {
-    invariant deepest.sums_up(reps, index)
-
-    _ = deepest.add(rep)
-  }
-
+  deepest = find_deepest(reps) else return []
   proof deepest_reach_any_threshold(deepest.by_speed, deepest.by_percent)
   deepest.falls()
 }
 
-// Whether one fall is deeper than another in the threshold's own measure, with no rounding.
-fn Fall.is_deeper_than(self, other: Fall, threshold: Threshold) -> Bool {
-  match threshold {
-    :percent(_) => @loses_larger_share(other)
-    :speed(_) => @speed_lost() > other.speed_lost()
-  }
-}
-
-// Returns the deepest of a set's falls that reach the threshold, or the first if several are as
-// deep.
+// Returns a set's deepest fall in the threshold's own measure, if it reaches the threshold.
 pub fn deepest_drop(reps: [Rep], threshold: Threshold) -> Fall? {
   claim (result is not none) == has_drop(reps, threshold)
   claim if result is some(fall) {
     reps.has(fall.rep) and is_fall_in(reps, fall) and is_drop(fall.best, fall.rep.speed, threshold)
   }
 
-  var best = (try reps.first()).speed, deepest: Fall? = none
-  for index, rep in reps {
-    invariant every earlier in 0..index { reps[earlier].speed <= best }
-    invariant any earlier in 0..max(index, 1) { reps[earlier].speed == best }
-
-    best = max(best, rep.speed)
-    fall = Fall { rep, best }
-    if not fall.reaches(threshold) { continue }
-    if deepest is some(other) and not fall.is_deeper_than(other, threshold) { continue }
-    deepest = fall
+  deepest = try find_deepest(reps)
+  fall = match threshold {
+    :percent(_) => deepest.by_percent
+    :speed(_) => deepest.by_speed
   }
 
-  deepest
+  proof deepest_reach_any_threshold(deepest.by_speed, deepest.by_percent)
+  if fall.reaches(threshold) { fall } else { none }
 }
 
 // A fall in a set that a repetition has joined, and when that set was finished, if it was.
