@@ -1,6 +1,6 @@
 // Finds who was last seen on a rack before an unassigned repetition. That's only a help to the
 // coach who writes the correction, and is never used to credit anyone.
-import ./lifting { Load, Name, Rep, Stay, Turn }
+import ./lifting { Load, Name, Rep, Stay, Turn, latest_turn }
 import ./ownership { Doubt }
 
 const max_age = 10m
@@ -39,10 +39,8 @@ pub fn for_rep(rep: Rep, doubt: Doubt, stays: [Stay]) -> Hint? {
   }
 
   if doubt is :discarded { return none }
-
-  // A filter would copy the stays for each repetition, and a shutdown has no time for that.
-  last = try stays.max_by(stay => (stay.turn.from <= rep.start, stay.turn.from))?.turn
-  if not (rep.start - max_age <= last.from <= rep.start) { return none }
+  last = try latest_turn(stays, stay => stay.turn.from <= rep.start)
+  if rep.start - last.from > max_age { return none }
   if stays.any(stay => stay.turn.from == last.from and stay.turn.differs_in_athlete_or_load(last)) {
     return none
   }

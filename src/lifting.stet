@@ -41,6 +41,25 @@ pub fn Turn.is_like(self, other: Turn) -> Bool {
 // A tablet's word that a turn went on at least until then. It says nothing about any later time.
 pub data Stay { turn: Turn, until: Moment } where turn.from <= until
 
+// Returns the turn that began last, among the stays that match. It doesn't use a filter, which
+// would copy them, since it may be called for each of thousands of repetitions.
+pub fn latest_turn(stays: [Stay], matches: pure fn(Stay) -> Bool) -> Turn? {
+  claim if result is some(turn) {
+    any stay in stays { stay.turn == turn and matches(stay) }
+  }
+
+  claim every stay in stays {
+    if matches(stay) { result is some(turn) and stay.turn.from <= turn.from }
+  }
+
+  var latest = try stays.find_where(matches)
+  for index, stay in stays {
+    if matches(stay) and stay.turn.from > stays[latest].turn.from { latest = index }
+  }
+
+  stays[latest].turn
+}
+
 // A coach's word on the repetitions in a span of one rack's time. It outranks every stay.
 pub data Correction { from: Moment, until: Moment, ruling: Ruling } where from <= until
 pub type Ruling = assign(athlete: Name, load: Load) | discard

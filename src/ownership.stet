@@ -3,7 +3,7 @@
 part proofs/ownership
 
 import shared_state { Table }
-import ./lifting { Correction, Name, Rep, Stay, Turn }
+import ./lifting { Correction, Name, Rep, Stay, Turn, latest_turn }
 
 // Each athlete's recent turns, on every rack.
 pub type TurnsByAthlete = Table<Name, List<Turn>>
@@ -209,24 +209,6 @@ fn joint_turn(rep: Rep, stays: [Stay]) -> Turn? {
 
 fn is_continued(stay: Stay, stays: [Stay]) -> Bool {
   stays.any(next => shows_at(next, stay.until) and next.turn.is_like(stay.turn))
-}
-
-// A filter would copy the stays, and a flood of them is judged for every waiting repetition.
-fn latest_turn(stays: [Stay], matches: pure fn(Stay) -> Bool) -> Turn? {
-  claim if result is some(turn) {
-    any stay in stays { stay.turn == turn and matches(stay) }
-  }
-
-  claim every stay in stays {
-    if matches(stay) { result is some(turn) and stay.turn.from <= turn.from }
-  }
-
-  var latest = try stays.find_where(matches)
-  for index, stay in stays {
-    if matches(stay) and stay.turn.from > stays[latest].turn.from { latest = index }
-  }
-
-  stays[latest].turn
 }
 
 fn shows_at(stay: Stay, time: Moment) -> Bool { stay.turn.from <= time < stay.until }

@@ -6,7 +6,7 @@ import ./correction_history { CorrectionHistory }
 import ./drops { Fall, Threshold }
 import ./events { Event }
 import ./hints
-import ./lifting { Correction, Name, Refusal, Rep, Stay, Turn }
+import ./lifting { Correction, Name, Refusal, Rep, Stay, Turn, latest_turn }
 import ./ownership { Doubt, TurnsByAthlete, Verdict }
 import ./quotas
 import ./sets { Changes, Credit, LiftSet, Member, Scope }
@@ -453,10 +453,9 @@ fn Unowned.report(self, rack: Name, stays: [Stay]) -> Event {
 // The latest turn, and the latest with another athlete or load. If a set has been followed by a
 // turn that differs from its own, it has been followed by one of these that does.
 fn Rack.latest_turns(self) -> List<Turn> {
-  latest = @stays.max_by(stay => stay.turn.from)?.turn else return []
-  other = @stays.max_by(
-    stay => (stay.turn.differs_in_athlete_or_load(latest), stay.turn.from)
-  )?.turn else latest
+  latest = latest_turn(@stays, _ => true) else return []
+  other =
+    latest_turn(@stays, stay => stay.turn.differs_in_athlete_or_load(latest)) else return [latest]
   [latest, other]
 }
 
