@@ -62,15 +62,20 @@ pub spec fn Rack.parts_only_where(self, before: Rack) -> Bool {
   }
 }
 
-pub spec fn Rack.is_reached_by(self, changes: Changes, before: Rack) -> Bool {
-  changes.lead_to(@sets, before.sets) and every credit in changes.credits {
-    credit.settles == was_reported(before.unowned, credit.rep)
-  }
+// The events void and credit just what has changed since `before`, and say which credits are for
+// repetitions that stood unassigned.
+pub spec fn Rack.is_reached_by(self, news: [Event], before: Rack) -> Bool {
+  (any changes: Changes {
+    changes.lead_to(@sets, before.sets) and events.tell_of(news, changes)
+  })
+    and every event in news {
+      if event is :credited(credit, settles) { settles == was_reported(before.unowned, credit.rep) }
+    }
 }
 
 // Withdraws the sets that the correction changes, and credits the repetitions of those that take
 // their place. `pass_time` reports the new sets, and what was discarded.
-pub fn Rack.correct(edit self, correction: Correction, now: Moment) -> Changes {
+pub fn Rack.correct(edit self, correction: Correction, now: Moment) -> List<Event> {
   proved require correction.until - now <= 2s
   claim succeeds == (old @corrections).has_room_for(correction, now)
   claim if fails { identical(self, old self) }
@@ -96,11 +101,11 @@ pub fn Rack.correct(edit self, correction: Correction, now: Moment) -> Changes {
   }
 
   spec corrected = members
-  changes = sets.regroup(edit @sets, members, unassigned, @corrections, @rest, now)
+  changes = sets.regroup(edit @sets, members, @corrections, @rest, now)
   proof takes_correction(self, old self, correction, corrected, listed, changes)
   proof regroups_by_the_rule(self, old self, corrected)
   proof parts_nothing_new(self, old self, correction)
-  changes
+  events.of(changes, unassigned)
 }
 
 fn reported_reps(unowned: [Unowned]) -> Set<Rep> {
@@ -108,7 +113,7 @@ fn reported_reps(unowned: [Unowned]) -> Set<Rep> {
 
   var reps = Set<Rep>()
   for entry in unowned {
-    if entry.report_at is none { reps.add(entry.rep) }
+    if entry.is_reported() { reps.add(entry.rep) }
   }
 
   reps

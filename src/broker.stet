@@ -234,7 +234,7 @@ fn Broker.correct(
     :closed => return        // Other coaches may have gone, so the goodbye is the only reply.
   }
 
-  var news = events.of(@gym.correct(rack, correction, now))
+  var news = @gym.correct(rack, correction, now)
   news.append(@gym.pass_time(rack, now, scope))
   @coaches.reply(id, lines.corrected(@gym.count_covered(rack, correction)))
 

@@ -96,8 +96,8 @@ pub fn Coaches.reply(edit self, id: CoachId, take line: Text) {
 spec fn Coaches.ignores(self, id: CoachId, event: Event) -> Bool {
   interests = @interests.get(id) else return true
   match event {
-    :credited(credit) => not interests.athletes.has(credit.turn.athlete)
-      and not (credit.settles and interests.unassigned)
+    :credited(credit, settles) =>
+      not interests.athletes.has(credit.turn.athlete) and not (settles and interests.unassigned)
     :finished(set) => not interests.athletes.has(set.turn.athlete)
     :voided(set) => not interests.athletes.has(set.turn.athlete)
     :unassigned(_, _, _, _) => not interests.unassigned

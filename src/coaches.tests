@@ -18,7 +18,7 @@ fn Coaches.admit(edit self) -> CoachId { @join() else panic("there's room") }
 
 fn lift_by(athlete: Str) -> Event {
   turn = stay_of(athlete, 0, 9).turn
-  :credited(Credit { turn, rep: rep_at(1, 2), number: 1, slowdown: Slowdown {} })
+  :credited(Credit { turn, rep: rep_at(1, 2), number: 1, slowdown: Slowdown {} }, settles: false)
 }
 
 test "a coach hears of an athlete between following and unfollowing" {
@@ -184,19 +184,12 @@ fn Happening.event(self) -> Event {
   slow = rep_at(1, 2, 0.75)
   match self {
     :fast_rep(athlete) => lift_by(athlete.name)
-    :slow_rep(athlete) => :credited(Credit {
-      turn: stay_of(athlete.name, 0, 9).turn,
-      rep: slow,
-      number: 2,
-      slowdown: Slowdown { after: [Fall { rep: slow, best: 1 }] },
-    })
-    :settling_rep(athlete) => :credited(Credit {
-      turn: stay_of(athlete.name, 0, 9).turn,
-      rep: slow,
-      number: 2,
-      slowdown: Slowdown {},
-      settles: true,
-    })
+    :slow_rep(athlete) | :settling_rep(athlete) => {
+      settles = self is :settling_rep(_)
+      slowdown = Slowdown { after: if settles { [] } else { [Fall { rep: slow, best: 1 }] } }
+      turn = stay_of(athlete.name, 0, 9).turn
+      :credited(Credit { turn, rep: slow, number: 2, slowdown }, settles)
+    }
     :set(athlete) => :finished(Summary {
       turn: stay_of(athlete.name, 0, 9).turn,
       start: at(1),

@@ -9,7 +9,7 @@ import ./lifting { Correction, Name, Refusal, Rep, Stay, Turn }
 import ./ownership { TurnsByAthlete }
 import ./quotas
 import ./rack { Rack }
-import ./sets { Changes, Scope }
+import ./sets { Scope }
 import ./window
 
 type Racks = Table<Name, Rack>
@@ -138,7 +138,7 @@ spec fn Gym.has_room_for_turn(self, turn: Turn) -> Bool {
 // to its clear owner's latest turn, going by all that tablets have ever reported.
 spec fn Gym.justifies(self, rack: Name, news: [Event]) -> Bool {
   every event in news {
-    event is :credited(credit)
+    event is :credited(credit, _)
       and credit.turn.rack == rack
       and match rack_in(@racks, rack).corrections.deciding(credit.rep) {
         some(correction) => correction.names(credit.turn)
@@ -258,7 +258,7 @@ pub fn Gym.record_stay(edit self, stay: Stay, now: Moment) -> List<Event> {
   news
 }
 
-pub fn Gym.correct(edit self, rack: Name, correction: Correction, now: Moment) -> Changes {
+pub fn Gym.correct(edit self, rack: Name, correction: Correction, now: Moment) -> List<Event> {
   claim @reports == old @reports and @latest == old @latest
   claim @differs_only_on(rack, old self)
 
@@ -280,13 +280,13 @@ pub fn Gym.correct(edit self, rack: Name, correction: Correction, now: Moment) -
   window.check_correction(correction, now)
   ensure_rack(edit @racks, rack, @rest)
   spec ensured = @racks
-  changes = @racks.at_to_edit(rack).correct(correction, now)
+  news = @racks.at_to_edit(rack).correct(correction, now)
   prove every name: Name { name == rack or @racks.get(name) == ensured.get(name) }
   prove every name: Name { parts_only_at_step_ins(rack_in(@racks, name), @reports) } by {
     step_ins_still_part(rack_in(@racks, name), rack_in(ensured, name), @reports)
   }
 
-  changes
+  news
 }
 
 pub fn Gym.count_covered(self, rack: Name, correction: Correction) -> Int {

@@ -7,7 +7,7 @@ import ./timer
 // Describes each event in a few words, with the second at which its repetition began.
 fn brief(news: [Event]) -> List<Text> {
   news.map(event => match event {
-    :credited(credit) => "{credit.turn.athlete} {credit.rep.start.seconds()}"
+    :credited(credit, _) => "{credit.turn.athlete} {credit.rep.start.seconds()}"
     :finished(set) => {
       kind = if set.is_revised { "revised" } else { "set" }
       "{kind} {set.turn.athlete} {set.turn.load.units / 100}x{set.count} {set.start.seconds()}"
@@ -227,7 +227,8 @@ test "a rack or an athlete with too many turns is refused another, but can finis
 
 fn warning_count(news: [Event], threshold: Threshold) -> Int {
   news.count(
-    event => event is :credited(credit) and credit.slowdown.crossing(threshold, at(0)) is not none
+    event => event is :credited(credit, _)
+      and credit.slowdown.crossing(threshold, at(0)) is not none
   )
 }
 
@@ -343,7 +344,7 @@ test "a drop is found in each of an athlete's unfinished sets, on any rack, and 
 // ## Corrections
 
 fn Gym.amend(edit self, correction: Correction, now: Int) -> List<Text> {
-  brief(events.of(@correct("r1", correction, at(now))))
+  brief(@correct("r1", correction, at(now)))
 }
 
 test "a correction decides the repetitions that arrive after it, whatever the stays say" {

@@ -96,14 +96,14 @@ pub fn Interests.notices(self, event: Event) -> List<Notice> {
   // A coach is sent nothing that they didn't ask for, and misses nothing that they did.
   claim every notice in result { @asks_for(notice) }
   claim match event {
-    :credited(credit) => result.has(:rep(credit)) == @asks_for(:rep(credit))
+    :credited(credit, _) => result.has(:rep(credit)) == @asks_for(:rep(credit))
     :finished(set) => result.has(:set(set)) == @asks_for(:set(set))
     :voided(set) => result.has(:void(set)) == @asks_for(:void(set))
     :unassigned(rack, rep, doubt, hint) =>
       result.has(:unassigned(rack, rep, doubt, @visible(hint))) == @unassigned
   }
 
-  claim if event is :credited(credit)
+  claim if event is :credited(credit, _)
       and @athletes.get(credit.turn.athlete) is some(following)
       and following.interest.drop is some(threshold)
       and credit.slowdown.crossing(threshold, following.since) is some(fall) {
@@ -111,19 +111,19 @@ pub fn Interests.notices(self, event: Event) -> List<Notice> {
   }
 
   // A coach who hears of unassigned repetitions has one withdrawn, by one line or the other.
-  claim if event is :credited(credit) and credit.settles and @unassigned {
+  claim if event is :credited(credit, settles) and settles and @unassigned {
     result.has(:settled(credit.turn.rack, credit.rep)) != result.has(:rep(credit))
   }
 
   // No notice is made up.
   claim every notice in result {
     match notice {
-      :rep(credit) => event == :credited(credit)
-      :drop(_, _) => event is :credited(_)
+      :rep(credit) => event is :credited(made, _) and made == credit
+      :drop(_, _) => event is :credited(_, _)
       :set(set) => event == :finished(set)
       :void(set) => event == :voided(set)
-      :settled(rack, rep) => event is :credited(credit)
-        and credit.settles
+      :settled(rack, rep) => event is :credited(credit, settles)
+        and settles
         and credit.turn.rack == rack
         and credit.rep == rep
       :unassigned(_, _, _, _) => event is :unassigned(rack, rep, doubt, hint)
@@ -135,7 +135,7 @@ pub fn Interests.notices(self, event: Event) -> List<Notice> {
   claim every notice in result { result.count(each => each == notice) == 1 }
   claim every notice in result {
     if notice is :drop(turn, fall) {
-      event is :credited(credit)
+      event is :credited(credit, _)
         and credit.turn == turn
         and @athletes.get(turn.athlete) is some(following)
         and following.interest.drop is some(threshold)
@@ -144,12 +144,12 @@ pub fn Interests.notices(self, event: Event) -> List<Notice> {
   }
 
   match event {
-    :credited(credit) => {
+    :credited(credit, settles) => {
       following = @athletes.get(credit.turn.athlete)
       var notices = List<Notice>()
       if following?.interest.reps == true {
         notices.push(:rep(credit))
-      } else if credit.settles and @unassigned {
+      } else if settles and @unassigned {
         notices.push(:settled(credit.turn.rack, credit.rep))
       }
 

@@ -358,7 +358,7 @@ fn Model.correct(edit self, rack: Text, correction: Correction, now: Moment) -> 
 fn describe_credits(news: [Event]) -> List<Text> {
   news.filter_map(event => {
     if event is :voided(set) { return "void {set.turn} {set.start} {set.end}" }
-    :credited(credit) = event else return none
+    :credited(credit, _) = event else return none
     warnings = thresholds.map(each => credit.slowdown.crossing(each, Moment.epoch()) is not none)
     "{credit.turn} {credit.rep} {credit.number} {warnings}"
   })
@@ -403,7 +403,7 @@ fn Model.check_reports(edit self, news: [Event], now: Moment) {
   var unassigned = List<(Text, Rep, Doubt, Hint?)>(), finished = List<Summary>()
   for event in news {
     match event {
-      :credited(_) | :voided(_) => {}
+      :credited(_, _) | :voided(_) => {}
       :unassigned(rack, rep, doubt, hint) => unassigned.push((rack, rep, doubt, hint))
       :finished(set) => finished.push(set)
     }
@@ -433,7 +433,7 @@ fn Model.check_outcome(self, heard: [Event]) {
   var credits = List<(Turn, Rep)>()
   for event in heard {
     match event {
-      :credited(credit) => {
+      :credited(credit, _) => {
         unassigned.retain(each => each != (copy credit.turn.rack, credit.rep))
         credits.push((credit.turn, credit.rep))
       }
@@ -568,7 +568,7 @@ fn compare(seed: u64, run: Run, has_corrections: Bool) {
       }
       16..=18 => {
         correction = random_correction(edit rng, unit, now - run.lag)
-        refusal = refusal_of(() => news = events.of(gym.correct(rack, correction, now)))
+        refusal = refusal_of(() => news = gym.correct(rack, correction, now))
         expect refusal == refusal_for(correction, now)
         if refusal is not none { continue }
         expect (gym.count_covered(rack, correction), describe_credits(news))

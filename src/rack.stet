@@ -19,6 +19,8 @@ const tablet_wait = 2s
 // reported as unassigned, and it can still be credited after that.
 data Unowned { rep: Rep, doubt: Doubt, report_at: Moment? }
 
+fn Unowned.is_reported(self) -> Bool { @report_at is none }
+
 pub type Rack {
   pub readonly name: Name,
   rest: Duration,  // the longest pause between two repetitions in a set
@@ -119,7 +121,7 @@ pub spec fn Rack.has_place_for(self, rep: Rep) -> Bool {
 // one.
 spec fn Rack.justifies(self, news: [Event], turns: TurnsByAthlete) -> Bool {
   every event in news {
-    if event is :credited(credit) {
+    if event is :credited(credit, _) {
       match @corrections.deciding(credit.rep) {
         some(correction) => correction.names(credit.turn) and credit.turn.rack == @name
         none => ownership.is_clear_owner(credit.turn, credit.rep, @stays, turns)
@@ -134,10 +136,10 @@ spec fn Rack.justifies(self, news: [Event], turns: TurnsByAthlete) -> Bool {
 // owed has been dropped.
 pub spec fn Rack.announces(self, before: Rack, news: [Event]) -> Bool {
   (every event in news {
-    event is :credited(credit)
+    event is :credited(credit, settles)
       and @has_credited(credit.turn, credit.rep)
       and @owes(credit.rep)
-      and credit.settles == was_reported(before.unowned, credit.rep)
+      and settles == was_reported(before.unowned, credit.rep)
   })
     and (every rep: Rep {
       sets.times_held(@sets, rep)
@@ -234,7 +236,7 @@ pub fn Rack.record_rep(edit self, rep: Rep, turns: TurnsByAthlete, now: Moment) 
     :owned(turn) => {
       var visit = ownership.visit_around(rep, turn, @stays, turns)
       sets.stretch(edit visit, @sets, turn, rep, @corrections)
-      [:credited(sets.add(edit @sets, turn, rep, visit, @rest, now))]
+      [:credited(sets.add(edit @sets, turn, rep, visit, @rest, now), settles: false)]
     }
     :unclear(doubt) => {
       report_at = if doubt is :discarded { now } else { now + tablet_wait }
@@ -337,7 +339,7 @@ fn Rack.judge_again(
   entries = replace(edit @unowned, [])
   for index, entry in entries {
     invariant every event in news {
-      event is :credited(credit) and credit.settles == was_reported(before.unowned, credit.rep)
+      event is :credited(credit, settles) and settles == was_reported(before.unowned, credit.rep)
     }
 
     invariant every rep: Rep {
@@ -396,7 +398,7 @@ fn Rack.judge_again(
         var visit = ownership.visit_around(rep, turn, @stays, turns)
         sets.stretch(edit visit, @sets, turn, rep, @corrections)
         credit = sets.add(edit @sets, turn, rep, visit, @rest, now)
-        news.push(:credited(Credit { ..credit, settles: entry.report_at is none }))
+        news.push(:credited(credit, settles: entry.is_reported()))
       }
       :unclear(doubt) => @unowned.push(Unowned { ..entry, doubt })
     }
@@ -468,7 +470,7 @@ pub spec fn Rack.is_overdue(self, now: Moment) -> Bool {
 // The event is a true report of the repetition: as unassigned, or in the summary of its own set.
 pub spec fn Rack.is_told_by(self, rep: Rep, event: Event) -> Bool {
   match event {
-    :credited(_) | :voided(_) => false
+    :credited(_, _) | :voided(_) => false
     :unassigned(rack, told, _, _) => rack == @name and told == rep and @is_unowned(rep)
     :finished(summary) => any set in @sets { set.reps.has(rep) and summary.describes(set) }
   }
@@ -608,7 +610,7 @@ pub fn Rack.forget(edit self, now: Moment) {
   proof keeps_each_in_one_place(self)
   @corrections.forget(now)
   @stays.retain(stay => window.keeps_turn(stay.turn, now))
-  @unowned.retain(entry => entry.report_at is not none or window.keeps_rep(entry.rep, now))
+  @unowned.retain(entry => not entry.is_reported() or window.keeps_rep(entry.rep, now))
   @sets.retain(
     set => set.grew_at is not none or window.keeps_turn(set.turn, now) or set.can_grow(@rest, now)
   )

@@ -100,12 +100,10 @@ spec fn Credit.replays(self, set: LiftSet) -> Bool {
 }
 
 // Replaces the sets with those that the members make. One that comes out the same is kept as it
-// was, so coaches hear no more of it than they would have. `unassigned` are the repetitions that
-// were last reported as that.
+// was, so coaches hear no more of it than they would have.
 pub fn regroup(
   edit sets: List<LiftSet>,
   take members: List<Member>,
-  unassigned: Set<Rep>,
   corrections: CorrectionHistory,
   rest: Duration,
   now: Moment,
@@ -118,15 +116,11 @@ pub fn regroup(
   claim are_grouped(sets, rest) and are_made_of(sets, old members)
   claim are_linked(sets, old members, corrections, rest)
   claim result.lead_to(sets, old sets)
-  claim every credit in result.credits { credit.settles == unassigned.has(credit.rep) }
 
   members.sort_by(member => member.rep.end)
   groups = group(members, corrections, rest, now)
 
-  changes = Changes {
-    voided: extents_not_in(sets, groups),
-    credits: credits_not_in(groups, sets, unassigned),
-  }
+  changes = Changes { voided: extents_not_in(sets, groups), credits: credits_not_in(groups, sets) }
 
   spec before = sets
   sets = groups.map(set => sets.first_where(was => was.is_same_as(set)) else set)
@@ -143,13 +137,12 @@ fn extents_not_in(sets: [LiftSet], others: [LiftSet]) -> List<Extent> {
   extents
 }
 
-fn credits_not_in(sets: [LiftSet], others: [LiftSet], unassigned: Set<Rep>) -> List<Credit> {
+fn credits_not_in(sets: [LiftSet], others: [LiftSet]) -> List<Credit> {
   claim are_credits_not_in(result, sets, others)
-  claim every credit in result { credit.settles == unassigned.has(credit.rep) }
 
   var credits = List<Credit>()
   for set in sets {
-    if not set.is_among(others) { credits.append(set.credits(unassigned)) }
+    if not set.is_among(others) { credits.append(set.credits()) }
   }
 
   credits
@@ -270,10 +263,8 @@ fn LiftSet.extent(self) -> Extent {
 }
 
 // The set's repetitions, as if they had just arrived in order.
-fn LiftSet.credits(self, unassigned: Set<Rep>) -> List<Credit> {
-  claim every credit in result {
-    credit.replays(self) and credit.settles == unassigned.has(credit.rep)
-  }
+fn LiftSet.credits(self) -> List<Credit> {
+  claim every credit in result { credit.replays(self) }
 
   claim every rep: Rep {
     result.count(credit => credit.rep == rep) == @reps.count_of(rep)
@@ -285,6 +276,5 @@ fn LiftSet.credits(self, unassigned: Set<Rep>) -> List<Credit> {
     rep: @reps[index],
     number: index + 1,
     slowdown: slowdowns[index],
-    settles: unassigned.has(@reps[index]),
   })
 }

@@ -112,8 +112,7 @@ spec fn precedes(set: LiftSet, other: LiftSet) -> Bool {
 }
 
 // A repetition that has joined a set. `number` is its place among those that have arrived.
-// `settles` is whether its latest report was as unassigned.
-pub data Credit { turn: Turn, rep: Rep, number: Int, slowdown: Slowdown, settles: Bool = false }
+pub data Credit { turn: Turn, rep: Rep, number: Int, slowdown: Slowdown }
 
 // The repetition is in a set that goes by this turn, or by an earlier one that's like it.
 pub spec fn holds(sets: [LiftSet], turn: Turn, rep: Rep) -> Bool {
@@ -195,7 +194,7 @@ pub fn add(
   }
 
   claim are_grouped(sets, rest)
-  claim result.turn == turn and result.rep == rep and not result.settles
+  claim result.turn == turn and result.rep == rep
 
   // The repetition goes into a set of its own athlete and load, and no other is lost or passes to
   // another athlete or load.
