@@ -233,11 +233,7 @@ pub fn Rack.record_rep(edit self, rep: Rep, turns: TurnsByAthlete, now: Moment) 
   if @rep_count() >= quotas.max_reps_per_rack { fail Refusal.full }
 
   match @judge(rep, turns) {
-    :owned(turn) => {
-      var visit = ownership.visit_around(rep, turn, @stays, turns)
-      sets.stretch(edit visit, @sets, turn, rep, @corrections)
-      [:credited(sets.add(edit @sets, turn, rep, visit, @rest, now), settles: false)]
-    }
+    :owned(turn) => [:credited(@credit(rep, turn, turns, now), settles: false)]
     :unclear(doubt) => {
       report_at = if doubt is :discarded { now } else { now + tablet_wait }
       position = @unowned.partition_point(entry => entry.rep.end < rep.end)
@@ -250,6 +246,19 @@ pub fn Rack.record_rep(edit self, rep: Rep, turns: TurnsByAthlete, now: Moment) 
 fn Rack.judge(self, rep: Rep, turns: TurnsByAthlete) -> Verdict {
   correction = @corrections.deciding(rep) else return ownership.judge(rep, @stays, turns)
   ownership.verdict_of(correction, @name)
+}
+
+// Puts a repetition in its owner's set.
+fn Rack.credit(edit self, rep: Rep, owner: Turn, turns: TurnsByAthlete, now: Moment) -> Credit {
+  proved require owner.rack == @name
+  proved require if @corrections.deciding(rep) is some(correction) { correction.names(owner) }
+  proved require every other: Rep {
+    if @knows(other) { other != rep and other.is_clear_of(rep) }
+  }
+
+  var visit = ownership.visit_around(rep, owner, @stays, turns)
+  sets.stretch(edit visit, @sets, owner, rep, @corrections)
+  sets.add(edit @sets, owner, rep, visit, @rest, now)
 }
 
 fn Rack.rep_count(self) -> Int { @unowned.size + @sets.sum(set => set.reps.size) }
@@ -339,7 +348,9 @@ fn Rack.judge_again(
   entries = replace(edit @unowned, [])
   for index, entry in entries {
     invariant every event in news {
-      event is :credited(credit, settles) and settles == was_reported(before.unowned, credit.rep)
+      event is :credited(credit, settles)
+        and sets.is_open(@sets, credit.rep)
+        and settles == was_reported(before.unowned, credit.rep)
     }
 
     invariant every rep: Rep {
@@ -394,12 +405,8 @@ fn Rack.judge_again(
     }
 
     match ownership.judge(rep, @stays, turns) {
-      :owned(turn) => {
-        var visit = ownership.visit_around(rep, turn, @stays, turns)
-        sets.stretch(edit visit, @sets, turn, rep, @corrections)
-        credit = sets.add(edit @sets, turn, rep, visit, @rest, now)
-        news.push(:credited(credit, settles: entry.is_reported()))
-      }
+      :owned(turn) =>
+        news.push(:credited(@credit(rep, turn, turns, now), settles: entry.is_reported()))
       :unclear(doubt) => @unowned.push(Unowned { ..entry, doubt })
     }
   }
