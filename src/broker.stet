@@ -3,12 +3,13 @@
 import shared_state { SharedState, Tx, Visitor }
 import tasks
 import server/config
-import ./coaches { CoachId, Coaches }
+import ./coaches { Coaches }
 import ./events { Event }
 import ./gym { Gym }
 import ./interests { Request }
-import ./lifting { Correction, Name, Refusal, Rep, Stay }
+import ./lifting { CoachId, Correction, Name, Refusal, Rep, Stay }
 import ./lines
+import ./outboxes { Outboxes, fell_behind }
 import ./sets { Scope }
 import ./window
 
@@ -125,6 +126,19 @@ fn pick(names: pure fn(Gym, Moment) -> List<Name>) -> List<Name> {
   shared_state.read(Shared, broker => names(broker.gym, now))
 }
 
+// ## Outboxes
+
+pub fn read_outboxes<R: Owned>(question: pure fn(Outboxes) -> R) -> R {
+  shared_state.read(Shared, broker => question(broker.coaches.outboxes))
+}
+
+pub fn change_outboxes<R: Owned>(step: pure fn(edit Outboxes, edit Tx) -> R) -> R {
+  shared_state.change(
+    Shared,
+    (broker, tx) => broker.coaches.change_outboxes(outboxes => step(edit outboxes, edit tx)),
+  )
+}
+
 // ## Bursts
 
 // Call this just before anything that may queue lines, with no wait in between. In a burst, it
@@ -141,23 +155,19 @@ pub fn make_way<E>(meanwhile: fn() fails E) fails E {
   }
 }
 
-fn is_paused() -> Bool {
-  shared_state.read(Shared, broker => broker.coaches.is_paused())
-}
+fn is_paused() -> Bool { read_outboxes(outboxes => outboxes.is_paused()) }
 
 // While any coach is behind, this lets their connection send what it can, and then judges them.
 fn watch_coaches() {
-  while coaches.fell_behind.wait_until(
-    forever,
-    () => shared_state.read(Shared, broker => broker.coaches.need_watching()),
-  ) {
+  while fell_behind.wait_until(forever, () => read_outboxes(outboxes => outboxes.need_watching())) {
     time = Clock.monotonic()
 
     // The first sleep has the sockets looked at, and the second lets those with room go first.
     if tasks.sleep(1ms) is not :woke or tasks.sleep(0s) is not :woke { return }
     has_memory = config.has_memory_for_growth()
-    isolate(() => shared_state.change(Shared, (broker, tx) => {
-      broker.coaches.cut_off_slow(time, has_memory)
+    isolate(() => change_outboxes((outboxes, tx) => {
+      outboxes.cut_off_slow(time, has_memory)
+      outboxes.end_pause()
       tx.wake_all(pause_ended)
     }))
   }
@@ -181,7 +191,7 @@ pub fn close() {
 fn enter(phase: Phase) {
   isolate(() => shared_state.change(Shared, (broker, tx) => {
     broker.phase = phase
-    broker.coaches.wake_all(edit tx)
+    broker.coaches.outboxes.wake_all(edit tx)
   }))
 }
 
@@ -248,17 +258,15 @@ fn Broker.correct(
   @publish(edit tx, news)
 }
 
-pub fn Coach.has_output(self) -> Bool {
-  shared_state.read(Shared, broker => broker.coaches.has_output(@id))
-}
+pub fn Coach.has_output(self) -> Bool { read_outboxes(outboxes => outboxes.has_output(@id)) }
 
 // Whether the coach's connection has anything to send, if only its goodbye.
 pub fn Coach.has_news(self) -> Bool { @has_output() or is_closed() }
 
 pub fn Coach.take_output(self) -> Text? {
-  shared_state.change(Shared, (broker, _) => broker.coaches.take_output(@id))
+  change_outboxes((outboxes, _) => outboxes.take_output(@id))
 }
 
 pub fn Coach.set_full_since(self, time: MonotonicTime?) {
-  shared_state.change(Shared, (broker, _) => broker.coaches.set_full_since(@id, time))
+  change_outboxes((outboxes, _) => outboxes.set_full_since(@id, time))
 }

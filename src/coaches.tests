@@ -16,6 +16,10 @@ fn Coaches.ask(edit self, id: CoachId, request: Request) {
 
 fn Coaches.admit(edit self) -> CoachId { @join() else panic("there's room") }
 
+fn Coaches.take_output(edit self, id: CoachId) -> Text? {
+  @change_outboxes(outboxes => outboxes.take_output(id))
+}
+
 fn lift_by(athlete: Str) -> Event {
   turn = stay_of(athlete, 0, 9).turn
   :credited(Credit { turn, rep: rep_at(1, 2), number: 1, slowdown: Slowdown {} }, settles: false)
@@ -25,7 +29,7 @@ test "a coach hears of an athlete between following and unfollowing" {
   var coaches = Coaches()
   id = coaches.admit()
   coaches.tell([lift_by("ann")])
-  expect not coaches.has_output(id)
+  expect not coaches.outboxes.has_output(id)
 
   coaches.ask(id, :follow("ann", Interest { reps: true }))
   coaches.tell([lift_by("ann"), lift_by("bob")])
@@ -43,79 +47,22 @@ test "only the coaches who ask hear of unassigned repetitions" {
   coaches.tell([:unassigned("r1", rep_at(1, 2), :nobody, none)])
   expect coaches.take_output(asker)
     == "OK\nUNASSIGNED rack=r1 start=1000 end=2000 speed=1.000 reason=nobody\n"
-  expect not coaches.has_output(other)
-}
-
-// Admits a coach, and leaves them with that many lines waiting.
-fn Coaches.admit_behind(edit self, line_count: Int) -> CoachId {
-  id = @admit()
-  @ask(id, :follow("ann", Interest { reps: true }))
-  @tell(List.filled(line_count - 1, lift_by("ann")))
-  id
-}
-
-test "a coach who falls too far behind gets an unbroken run of lines, and then no more" {
-  var coaches = Coaches()
-  id = coaches.admit_behind(each(20_001, 25_000))
-  start = Clock.monotonic()
-  coaches.set_full_since(id, start)
-  coaches.cut_off_slow(start + 100ms, true)
-
-  var count = 0
-  while coaches.take_output(id) is some(text) {
-    count += text.count("\n")
-    coaches.tell([lift_by("ann")])
-  }
-
-  expect count == max_outbox_lines
-}
-
-test "a coach is cut off only if they're too far behind and their connection stays full" {
-  cases: List<(Int, Duration?, Bool, Bool)> = [
-    (20_001, 100ms, true, true),
-    (20_001, 99ms, true, false),
-    (20_001, 0ms, false, true),
-    (20_001, none, false, false),
-    (20_000, 50s, false, false),
-  ]
-  for (line_count, full_for, has_memory, is_cut) in cases {
-    var coaches = Coaches()
-    id = coaches.admit_behind(line_count)
-    now = Clock.monotonic()
-    coaches.set_full_since(id, full_for.map(duration => now - duration))
-    coaches.cut_off_slow(now, has_memory)
-    expect coaches.outboxes.at(id).has_overflowed == is_cut
-  }
-}
-
-// Each of the coach's writes has to wait, but not for long.
-test "a coach who keeps reading has two seconds to catch up, each time that they fall behind" {
-  var coaches = Coaches()
-  id = coaches.admit_behind(20_200)
-  start = Clock.monotonic()
-  for (elapsed, line_count) in [(0ms, 0), (1999ms, 0), (2s, 300), (3999ms, 0), (4s, 0)] {
-    expect not coaches.outboxes.at(id).has_overflowed
-    coaches.tell(List.filled(line_count, lift_by("ann")))
-    coaches.set_full_since(id, start + elapsed)
-    coaches.cut_off_slow(start + elapsed, true)
-    _ = coaches.take_output(id)
-  }
-
-  expect coaches.outboxes.at(id).has_overflowed
+  expect not coaches.outboxes.has_output(other)
 }
 
 test "a burst pauses the broker until the next look at the coaches, whether or not they've read" {
   var coaches = Coaches()
-  _ = coaches.admit_behind(20_000)
-  expect not coaches.is_paused() and not coaches.need_watching()
+  coaches.ask(coaches.admit(), :follow("ann", Interest { reps: true }))
+  coaches.tell(List.filled(19_999, lift_by("ann")))  // With the reply, 20,000 lines are waiting.
+  expect not coaches.outboxes.is_paused() and not coaches.outboxes.need_watching()
   for _ in 0..2 {
     coaches.tell(List.filled(999, lift_by("ann")))
     coaches.tell([lift_by("bob")])
-    expect not coaches.is_paused()
+    expect not coaches.outboxes.is_paused()
     coaches.tell([lift_by("ann")])
-    expect coaches.is_paused()
-    coaches.cut_off_slow(Clock.monotonic(), true)
-    expect not coaches.is_paused() and coaches.need_watching()
+    expect coaches.outboxes.is_paused()
+    coaches.outboxes.end_pause()
+    expect not coaches.outboxes.is_paused() and coaches.outboxes.need_watching()
   }
 }
 
@@ -131,7 +78,7 @@ test "a coach at the limit can't follow another athlete, but can change what the
   var coaches = Coaches()
   id = coaches.admit()
   for n in 0..1000 { coaches.ask(id, :follow("a{n}", Interest { reps: true })) }
-  while coaches.has_output(id) { expect coaches.take_output(id) == "OK\n".repeat(100) }
+  while coaches.outboxes.has_output(id) { expect coaches.take_output(id) == "OK\n".repeat(100) }
   for athlete in ["ann", "a0"] { coaches.ask(id, :follow(athlete, Interest { sets: true })) }
   expect coaches.take_output(id) == "ERR full\nOK\n"
 }
@@ -254,7 +201,7 @@ fn ModelCoach.hear(edit self, happening: Happening) {
 
 fn ModelCoach.check_output(edit self, edit coaches: Coaches) {
   var output = ""
-  while coaches.has_output(@id) {
+  while coaches.outboxes.has_output(@id) {
     output += coaches.take_output(@id) else panic("it isn't full")
   }
 

@@ -60,6 +60,9 @@ pub fn latest_turn(stays: [Stay], matches: pure fn(Stay) -> Bool) -> Turn? {
   stays[latest].turn
 }
 
+// Each connection that signs in as a coach gets a new one.
+pub type CoachId = distinct Int
+
 // A coach's word on the repetitions in a span of one rack's time. It outranks every stay.
 pub data Correction { from: Moment, until: Moment, ruling: Ruling } where from <= until
 pub type Ruling = assign(athlete: Name, load: Load) | discard

@@ -6,9 +6,9 @@ import server/config
 import server/http
 import server/listener { Connection, EndReason }
 import ./broker
-import ./coaches
 import ./lifting { Name }
 import ./lines
+import ./outboxes
 import ./requests
 
 const max_line_size = 512
@@ -76,7 +76,7 @@ fn serve_tablet(edit connection: Connection, rack: Name) {
 
 fn serve_coach(edit connection: Connection) {
   coach = broker.join() else return connection.send(lines.no_room)
-  signal = coaches.output_signal(coach.id)
+  signal = outboxes.output_signal(coach.id)
   loop {
     if not send_output(edit connection, coach) { return connection.send(lines.too_slow) }
     if broker.is_closed() { end_for_shutdown(edit connection) }
