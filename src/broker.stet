@@ -4,18 +4,18 @@ import shared_state { SharedState, Tx, Visitor }
 import tasks
 import server/config
 import ./coaches { Coaches }
+import ./delivery
 import ./events { Event }
 import ./gym { Gym }
 import ./interests { Request }
 import ./lifting { CoachId, Correction, Name, Refusal, Rep, Stay }
 import ./lines
-import ./outboxes { Outboxes, fell_behind }
+import ./outboxes { Outboxes }
 import ./sets { Scope }
 import ./window
 
 const tick_interval = 250ms
 const forget_interval = 1m
-const pause_ended = tasks.Notify.new()
 
 pub shared port Shared = SharedState<Broker>
 
@@ -75,7 +75,7 @@ pub fn keep_time() {
   _ = tasks.all(
     () => every_interval(tick_interval, pass_time),
     () => every_interval(forget_interval, forget),
-    watch_coaches,
+    delivery.watch_coaches,
   )
 }
 
@@ -83,7 +83,7 @@ fn every_interval(interval: Duration, work: concurrent fn()) {
   while tasks.sleep(interval) is :woke { isolate(work) }
 }
 
-fn isolate(work: concurrent fn()) {
+pub fn isolate(work: concurrent fn()) {
   tasks.isolated(() => work()) catch why { Log.line("the timer's work failed: {why}") }
 }
 
@@ -95,7 +95,7 @@ fn pass_time() {
 
 fn report(rack: Name, scope: Scope) {
   isolate(() => {
-    make_way(() => {})
+    delivery.make_way(() => {})
     change_gym((gym, now) => gym.pass_time(rack, now, scope))
   })
 }
@@ -137,40 +137,6 @@ pub fn change_outboxes<R: Owned>(step: pure fn(edit Outboxes, edit Tx) -> R) -> 
     Shared,
     (broker, tx) => broker.coaches.change_outboxes(outboxes => step(edit outboxes, edit tx)),
   )
-}
-
-// ## Bursts
-
-// Call this just before anything that may queue lines, with no wait in between. In a burst, it
-// waits for the coaches' connections to have had a turn, but never for a coach to read.
-// `meanwhile` sends what the caller's own connection has waiting.
-pub fn make_way<E>(meanwhile: fn() fails E) fails E {
-  if not is_paused() { return }
-
-  // Those who were already waiting go back in line first, or a flood could keep the front.
-  _ = tasks.sleep(0s)
-  loop {
-    meanwhile()
-    if not is_paused() or pause_ended.wait() is not :woke { return }
-  }
-}
-
-fn is_paused() -> Bool { read_outboxes(outboxes => outboxes.is_paused()) }
-
-// While any coach is behind, this lets their connection send what it can, and then judges them.
-fn watch_coaches() {
-  while fell_behind.wait_until(forever, () => read_outboxes(outboxes => outboxes.need_watching())) {
-    time = Clock.monotonic()
-
-    // The first sleep has the sockets looked at, and the second lets those with room go first.
-    if tasks.sleep(1ms) is not :woke or tasks.sleep(0s) is not :woke { return }
-    has_memory = config.has_memory_for_growth()
-    isolate(() => change_outboxes((outboxes, tx) => {
-      outboxes.cut_off_slow(time, has_memory)
-      outboxes.end_pause()
-      tx.wake_all(pause_ended)
-    }))
-  }
 }
 
 // ## Closing
@@ -258,15 +224,5 @@ fn Broker.correct(
   @publish(edit tx, news)
 }
 
-pub fn Coach.has_output(self) -> Bool { read_outboxes(outboxes => outboxes.has_output(@id)) }
-
 // Whether the coach's connection has anything to send, if only its goodbye.
-pub fn Coach.has_news(self) -> Bool { @has_output() or is_closed() }
-
-pub fn Coach.take_output(self) -> Text? {
-  change_outboxes((outboxes, _) => outboxes.take_output(@id))
-}
-
-pub fn Coach.set_full_since(self, time: MonotonicTime?) {
-  change_outboxes((outboxes, _) => outboxes.set_full_since(@id, time))
-}
+pub fn Coach.has_news(self) -> Bool { delivery.has_output(@id) or is_closed() }

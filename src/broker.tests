@@ -7,6 +7,8 @@ fn step_in(athlete: Name, rack: Name, from: Moment) -> Stay {
   Stay { turn: Turn { athlete, rack, load: 100, from }, until: from }
 }
 
+fn Coach.take_output(self) -> Text? { change_outboxes((outboxes, _) => outboxes.take_output(@id)) }
+
 // Each athlete has used up their turns on two racks, and one of those is too new to forget. The gym
 // is filled directly, since a scene would take too long.
 test "every rack and athlete has room again the first time that their turns can be forgotten" {

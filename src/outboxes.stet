@@ -1,5 +1,6 @@
 // The lines that are waiting for each coach, and the rules for one who falls behind. Only a coach's
-// own connection empties their outbox, so a slow one delays nobody else.
+// own connection empties their outbox, so a slow one delays nobody else. The top of delivery.stet
+// explains how it all fits together.
 import shared_state { Queue, Table, Tx, Visitor }
 import tasks
 import ./lifting { CoachId }

@@ -6,6 +6,7 @@ import server/config
 import server/http
 import server/listener { Connection, EndReason }
 import ./broker
+import ./delivery
 import ./lifting { Name }
 import ./lines
 import ./outboxes
@@ -47,7 +48,7 @@ fn next_line(edit connection: Connection) -> Text {
 // tells it to send that again.
 fn next_report(edit connection: Connection) -> Text {
   line = next_line(edit connection)
-  broker.make_way(() => connection.flush())
+  delivery.make_way(() => connection.flush())
   if not broker.is_open() { end_for_shutdown(edit connection) }
   line
 }
@@ -78,7 +79,10 @@ fn serve_coach(edit connection: Connection) {
   coach = broker.join() else return connection.send(lines.no_room)
   signal = outboxes.output_signal(coach.id)
   loop {
-    if not send_output(edit connection, coach) { return connection.send(lines.too_slow) }
+    if not delivery.send_output(edit connection, coach.id) {
+      return connection.send(lines.too_slow)
+    }
+
     if broker.is_closed() { end_for_shutdown(edit connection) }
 
     // A coach is never marked idle, or a shutdown would close them before the last reports.
@@ -88,31 +92,13 @@ fn serve_coach(edit connection: Connection) {
 
     line = connection.read_line_or(max_line_size, signal, () => coach.has_news()) else continue
     text = line.utf8_lossy()
-    broker.make_way(() => _ = send_output(edit connection, coach))
+    delivery.make_way(() => _ = delivery.send_output(edit connection, coach.id))
     if requests.parse_correction(text) is some((rack, correction)) {
       coach.correct(rack, correction)
     } else {
       coach.apply(requests.parse_request(text) else return connection.send(lines.bad_line))
     }
   }
-}
-
-// Returns false once a coach who was cut off has had all the lines that were kept. It lets no other
-// task run for as long as the connection has room, so one turn is enough for any backlog.
-fn send_output(edit connection: Connection, coach: broker.Coach) -> Bool {
-  connection.flush()
-  while coach.has_output() {
-    text = coach.take_output() else return false
-    :sent(count) = Net.write_some(connection.socket, text) else fail EndReason.aborted
-    if count == text.size { continue }
-
-    coach.set_full_since(Clock.monotonic())
-    connection.send(text.bytes[count..])
-    connection.flush()
-    coach.set_full_since(none)
-  }
-
-  true
 }
 
 // The shutdown waits for this even if no client is left, since unassigned repetitions are logged.
