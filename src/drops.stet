@@ -100,6 +100,8 @@ spec fn Deepest.sums_up(self, reps: [Rep], count: Int) -> Bool {
     and (any earlier in 0..max(count, 1) { reps[earlier].speed == @best })
     and is_fall_in(reps[..count], @by_speed)
     and is_fall_in(reps[..count], @by_percent)
+    and @by_percent.best <= @best
+    and @by_percent.speed_lost() <= @by_speed.speed_lost()
     and every later in 0..count {
       every earlier in 0..later {
         is_as_deep(@by_speed, @by_percent, reps[earlier].speed, reps[later].speed)
@@ -114,6 +116,9 @@ fn Deepest.add(edit self, rep: Rep) -> Fall {
   proof best_falls_furthest(fall)
   proof rounding_keeps_order(fall, @by_percent)
   proof rounding_keeps_order(@by_percent, fall)
+
+  // The best never goes down, so a fall that loses no more speed is no deeper in either measure.
+  if fall.speed_lost() <= @by_percent.speed_lost() { return fall }
   if fall.speed_lost() > @by_speed.speed_lost() { @by_speed = fall }
   if fall.loses_larger_share(@by_percent) { @by_percent = fall }
   fall
@@ -126,10 +131,10 @@ fn find_deepest(reps: [Rep]) -> Deepest? {
   claim if result is some(found) { found.sums_up(reps, reps.size) } else { reps.is_empty() }
 
   var deepest = Deepest(try reps.first())
-  for index, rep in reps {
+  for index in 1..reps.size {
     invariant deepest.sums_up(reps, index)
 
-    _ = deepest.add(rep)
+    _ = deepest.add(reps[index])
   }
 
   deepest

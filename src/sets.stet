@@ -426,7 +426,8 @@ pub fn drops_so_far(sets: [LiftSet], athlete: Name, threshold: Threshold) -> Lis
 
   sets.filter_map(set => {
     if set.grew_at is none or set.turn.athlete != athlete { return none }
-    (copy set.turn, try drops.deepest_drop(set.reps, threshold))
+    fall = try drops.deepest_drop(set.reps, threshold)
+    (copy set.turn, fall)
   })
 }
 
