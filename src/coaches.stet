@@ -55,7 +55,7 @@ pub fn Coaches.apply(edit self, edit tx: Tx, id: CoachId, request: Request, gym:
   @reply(id, lines.ok)
   (athlete, threshold) = new_threshold else return
   warnings = gym.drops_so_far(athlete, threshold)
-  for (turn, fall) in warnings { @reply(id, lines.notice(:drop(turn, fall))) }
+  @outboxes.add_each(id, warnings, ((turn, fall)) => lines.notice(:drop(turn, fall)))
   if @outboxes.is_behind(id) { @outboxes.count_burst(edit tx, warnings.size) }
 }
 

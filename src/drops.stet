@@ -71,6 +71,12 @@ proof fn rounding_keeps_order(fall: Fall, other: Fall) {
   prove percent * fall.best.units * other.best.units <= 100 * fall.speed_lost() * other.best.units
 }
 
+proof fn smaller_loss_is_smaller_share(fall: Fall, other: Fall) {
+  claim if other.best <= fall.best and fall.speed_lost() <= other.speed_lost() {
+    not fall.loses_larger_share(other)
+  }
+}
+
 proof fn deepest_reach_any_threshold(by_speed: Fall, by_percent: Fall) {
   claim every from: Speed {
     every to: Speed {
@@ -118,6 +124,7 @@ fn Deepest.add(edit self, rep: Rep) -> Fall {
   proof rounding_keeps_order(@by_percent, fall)
 
   // The best never goes down, so a fall that loses no more speed is no deeper in either measure.
+  proof smaller_loss_is_smaller_share(fall, @by_percent)
   if fall.speed_lost() <= @by_percent.speed_lost() { return fall }
   if fall.speed_lost() > @by_speed.speed_lost() { @by_speed = fall }
   if fall.loses_larger_share(@by_percent) { @by_percent = fall }

@@ -68,12 +68,19 @@ pub fn Outboxes.wake_all(self, edit tx: Tx) {
 }
 
 pub fn Outboxes.add(edit self, id: CoachId, take line: Frozen<Text>) {
+  @by_coach.at_to_edit(id).add(line)
+}
+
+// Adds a line for each item, and looks the outbox up only once.
+pub fn Outboxes.add_each<T>(edit self, id: CoachId, items: [T], line_for: pure fn(T) -> Text) {
   edit outbox = @by_coach.at_to_edit(id)
-  if outbox.is_cut_off { return }
-  outbox.newest.push(line)
-  if outbox.newest.size == lines_per_write {
-    outbox.batches.push_back(replace(edit outbox.newest, []))
-  }
+  for item in items { outbox.add(Frozen.of(line_for(item))) }
+}
+
+fn Outbox.add(edit self, take line: Frozen<Text>) {
+  if @is_cut_off { return }
+  @newest.push(line)
+  if @newest.size == lines_per_write { @batches.push_back(replace(edit @newest, [])) }
 }
 
 fn Outbox.line_count(self) -> Int { @batches.size() * lines_per_write + @newest.size }
