@@ -68,6 +68,8 @@ pub fn Outboxes.wake_all(self, edit tx: Tx) {
 }
 
 pub fn Outboxes.add(edit self, id: CoachId, take line: Frozen<Text>) {
+  claim every other: CoachId { other == id or @agree_on(other, old self) }
+
   @by_coach.at_to_edit(id).add(line)
 }
 
